@@ -1,0 +1,126 @@
+// The things that are present, and the words that fit each of them.
+import ./words { Term }
+
+pub table Relation | preposition: Str {
+  on               | "on"
+  inside           | "in"
+  under            | "under"
+  above            | "above"
+  behind           | "behind"
+  in_front         | "in front of"
+  beside           | "beside"
+  at               | "at"
+}
+
+// Where a thing is, relative to the thing that has this id. If that one isn't in the scene, the
+// location has no effect.
+pub data Location { relation: Relation, id: Text }
+
+pub data Thing {
+  // Identifies the thing in actions, and from one scene to the next.
+  id: Text,
+  // Singular nouns. Questions use the first.
+  names: List<Text>,
+  adjectives: List<Text> = [],
+  // Only these are known. A key in a box in the hall isn't "in the hall" unless that's listed too.
+  locations: List<Location> = [],
+  // Only needed for a plural that spelling doesn't give, such as "cacti".
+  plurals: List<Text> = [],
+  // Scenery can be named, but "everything" leaves it out.
+  is_scenery: Bool = false,
+}
+
+// Each case holds the id of the thing that's at fault.
+pub type SceneError = duplicate_id(Text) | no_name(Text) | blank_word(Text)
+
+SceneError is Shown {
+  fn text(self) -> Text {
+    match self {
+      :duplicate_id(id) => "two things have the id {id}"
+      :no_name(id) => "the thing {id} has no name"
+      :blank_word(id) => "the thing {id} has a name or an adjective with no words in it"
+    }
+  }
+}
+
+// A thing, with its words in the form that commands are compared with.
+internal data Entry {
+  // Such as "small red box", spelled as the caller gave it.
+  label: Text,
+  // Both singular and plural.
+  names: List<Term>,
+  adjectives: List<Term>,
+  locations: List<Location>,
+  is_scenery: Bool,
+}
+
+pub type Scene {
+  internal entries: Map<Text, Entry> = Map(),
+  singulars: Set<Term> = Set(),
+  plurals: Set<Term> = Set(),
+  adjectives: Set<Term> = Set(),
+}
+
+pub fn Scene.new(things: [Thing]) -> Scene fails SceneError {
+  var scene = Scene {}
+  for thing in things { scene.add(thing) }
+  scene
+}
+
+fn Scene.add(edit self, thing: Thing) fails SceneError {
+  if @entries.has(thing.id) { fail :duplicate_id(thing.id) }
+  name = thing.names.first() else fail :no_name(thing.id)
+  singulars = to_terms(thing.names, thing.id)
+  plurals = singulars.flat_map(term => words.plurals(term)) + to_terms(thing.plurals, thing.id)
+  adjectives = to_terms(thing.adjectives, thing.id)
+
+  @singulars.extend(singulars)
+  @plurals.extend(plurals)
+  @adjectives.extend(adjectives)
+  @entries[thing.id] = Entry {
+    label: (thing.adjectives + [name]).join(" "),
+    names: singulars + plurals,
+    adjectives,
+    locations: thing.locations,
+    is_scenery: thing.is_scenery,
+  }
+}
+
+fn to_terms(texts: [Text], id: Str) -> List<Term> fails SceneError {
+  terms = texts.map(text => words.split(text))
+  if terms.any(term => term.is_empty()) { fail :blank_word(id) }
+  terms
+}
+
+// Whether the words are the name or an adjective of something that's present.
+internal fn Scene.knows(self, term: [Text]) -> Bool { @is_name(term) or @adjectives.has(term) }
+
+internal fn Scene.is_name(self, term: [Text]) -> Bool { @singulars.has(term) or @plurals.has(term) }
+
+// A noun that could be either, such as "sheep", counts as singular, since that's the one that asks.
+internal fn Scene.ends_in_plural(self, said: [Text]) -> Bool {
+  for start in 0..said.size {
+    if @is_name(said[start..]) { return not @singulars.has(said[start..]) }
+  }
+
+  false
+}
+
+// Whether the words are one of the thing's names, after any number of its adjectives.
+internal fn Entry.is_called(self, said: [Text]) -> Bool {
+  @names.any(name => said.ends_with(name) and @is_described_by(said[..said.size - name.size]))
+}
+
+// Whether each word is one of the thing's adjectives, or part of one that was said in full.
+internal fn Entry.is_described_by(self, said: [Text]) -> Bool {
+  var covered = 0
+  for at in 0..said.size {
+    for adjective in @adjectives {
+      if said[at..].starts_with(adjective) { covered = max(covered, at + adjective.size) }
+    }
+
+    if covered <= at { return false }
+  }
+
+  true
+}
