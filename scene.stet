@@ -59,6 +59,7 @@ pub type Scene {
   singulars: Set<Term> = Set(),
   plurals: Set<Term> = Set(),
   adjectives: Set<Term> = Set(),
+  longest_term: Size = 0,
 }
 
 pub fn Scene.new(things: [Thing]) -> Scene fails SceneError {
@@ -74,6 +75,7 @@ fn Scene.add(edit self, thing: Thing) fails SceneError {
   plurals = singulars.flat_map(term => words.plurals(term)) + to_terms(thing.plurals, thing.id)
   adjectives = to_terms(thing.adjectives, thing.id)
 
+  for term in singulars + plurals + adjectives { @longest_term = max(@longest_term, term.size) }
   @singulars.extend(singulars)
   @plurals.extend(plurals)
   @adjectives.extend(adjectives)
@@ -92,8 +94,16 @@ fn to_terms(texts: [Text], id: Str) -> List<Term> fails SceneError {
   terms
 }
 
-// Whether the words are the name or an adjective of something that's present.
-internal fn Scene.knows(self, term: [Text]) -> Bool { @is_name(term) or @adjectives.has(term) }
+// Whether the word at this position is part of a name or an adjective of something that's present.
+internal fn Scene.knows_term_around(self, said: [Text], at: Int) -> Bool {
+  for start in max(0, at + 1 - @longest_term)..=at {
+    for end in at + 1..=min(said.size, start + @longest_term) {
+      if @is_name(said[start..end]) or @adjectives.has(said[start..end]) { return true }
+    }
+  }
+
+  false
+}
 
 internal fn Scene.is_name(self, term: [Text]) -> Bool { @singulars.has(term) or @plurals.has(term) }
 

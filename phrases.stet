@@ -1,0 +1,223 @@
+// Noun phrases, such as "two of the red boxes on the table". They hold words and not things, so one
+// can be resolved again when the scene has changed.
+import ./scene { Relation, Scene }
+import ./words { Term }
+
+pub type Quantity = one | exactly(Int) | all
+
+// What a phrase has in its noun's position.
+pub type Head =
+  | name    // "the red box"
+  | one     // "the red one"
+  | thing   // "the red thing", "everything" or "it"
+  | unsaid  // "the red" or "the box", in an answer or an exception, where the noun is optional
+
+pub data Phrase {
+  // The position of its first word, which tells it from the other phrases of its selection.
+  at: Int,
+  // Its words as they were said, without its places.
+  said: Text,
+  quantity: Quantity,
+  // Whether it refers to what was last spoken of, as "it" and "those boxes" do.
+  is_pronoun: Bool = false,
+  // Its adjectives, and then its name if it has one.
+  description: List<Text> = [],
+  head: Head = :thing,
+  places: List<Place> = [],
+}
+
+// Such as "on the table", where the table is the anchor. Any one of the relations will do.
+pub data Place { said: Text, relations: List<Relation>, anchor: Phrase }
+
+// Where a phrase stands. An answer or an exception picks from things that are already known, so it
+// can be shorter than a phrase that stands alone.
+pub type Setting = alone | among_others
+
+// Places are put in parentheses, which show what each one describes.
+pub fn Phrase.paraphrase(self) -> Text {
+  ([@said] + @places.map(place => "({place.said} {place.anchor.paraphrase()})")).join(" ")
+}
+
+// Returns each way to read the words as one phrase with no places. There can be several, as in "the
+// one ring", because a name may contain any word.
+pub fn read_simple(said: [Text], at: Int, setting: Setting, scene: Scene) -> List<Phrase> {
+  if pronoun_quantity(said.join(" ")) is some(quantity) {
+    return [Phrase { at, said: said.join(" "), quantity, is_pronoun: true }]
+  }
+
+  var found = List<Phrase>()
+  for cut in 0..=min(said.size, longest_lead) {
+    lead = read_lead(said[..cut]) else continue
+    phrase = read_after_lead(lead, said[cut..], setting, scene) else continue
+    found.push(Phrase { ..phrase, at, said: said.join(" ") })
+  }
+
+  found
+}
+
+table pronoun_quantity(said: Str) -> Quantity? {
+  "it"                 => :one
+  "them" or "them all" => :all
+  "them both"          => :exactly(2)
+  else                 => none
+}
+
+// The words before a phrase's adjectives, such as "all three of those".
+data Lead {
+  // This is none if it's up to the noun.
+  quantity: Quantity? = none,
+  article: Article? = none,
+  ends_in_of: Bool = false,
+}
+
+type Article = the | a | this | these
+
+// As in "all twenty one of the twenty one".
+const longest_lead = 7
+
+table article_of(word: Str) -> Article? {
+  "the"              => :the
+  "a" or "an"        => :a
+  "this" or "that"   => :this
+  "these" or "those" => :these
+  else               => none
+}
+
+fn read_lead(said: [Text]) -> Lead? {
+  var lead = Lead {}, rest = said
+  if rest.first() is some(word) and is_quantifier(word) {
+    lead.quantity = quantity_of_quantifier(word)
+    rest = rest[1..]
+  }
+
+  if words.leading_number(rest) is some(number) {
+    lead.quantity = counted(number.value)
+    rest = rest[number.word_count..]
+  }
+
+  if rest.size < said.size and rest.first() == "of" {
+    lead.ends_in_of = rest.size == 1
+
+    // "Any of the boxes" is one box, though the noun is plural.
+    lead.quantity = lead.quantity else :one
+    rest = rest[1..]
+  }
+
+  article = rest.first() else return lead
+  lead.article = try article_of(article)
+  if lead.article == :a {
+    return if said.size == 1 { Lead { ..lead, quantity: :one } } else { none }
+  }
+
+  if rest.size == 1 { return lead }
+
+  // In "two of the three boxes", it's the first number that says how many are wanted.
+  number = try words.leading_number(rest[1..])
+  if lead.quantity is none or lead.quantity == :all { lead.quantity = counted(number.value) }
+  if rest.size == 1 + number.word_count { lead } else { none }
+}
+
+fn is_quantifier(word: Str) -> Bool { word is "all" | "every" | "each" | "both" | "any" | "either" }
+
+table quantity_of_quantifier(word: Str) -> Quantity? {
+  "all" or "every" or "each" => :all
+  "both"                     => :exactly(2)
+  "either"                   => :one
+  else                       => none
+}
+
+fn counted(count: Int) -> Quantity {
+  if count == 1 { :one } else { :exactly(count) }
+}
+
+// The caller fills in `at` and `said`.
+fn read_after_lead(lead: Lead, rest: [Text], setting: Setting, scene: Scene) -> Phrase? {
+  is_pronoun = lead.article == :this or lead.article == :these
+  bare = Phrase { at: 0, said: "", quantity: lead.quantity else :one, is_pronoun }
+  if lead.ends_in_of {
+    return if rest == ["them"] { Phrase { ..bare, is_pronoun: true } } else { none }
+  }
+
+  last = rest.last() else return read_lead_alone(lead, bare, setting)
+  if rest == ["everything"] {
+    return if lead == Lead {} { Phrase { ..bare, quantity: :all } } else { none }
+  }
+
+  // A bare "one" is a number, and "that one" is left to the article, so neither is read twice.
+  if rest == ["one"] and (lead == Lead {} or is_pronoun) { return none }
+  (head, description, is_plural) = match last {
+    "one" | "ones" if not scene.is_name(rest) => (Head.one, rest[..rest.size - 1], last == "ones")
+    "thing" | "things" => (Head.thing, rest[..rest.size - 1], last == "things")
+    else =>
+      (if setting == :alone { Head.name } else { Head.unsaid }, rest, scene.ends_in_plural(rest))
+  }
+
+  if not can_describe(description, scene) { return none }
+  quantity = lead.quantity else if is_plural { :all } else { :one }
+  Phrase { ..bare, quantity, head, description }
+}
+
+// Reads "all", "those", "two" and the like, with no noun after them.
+fn read_lead_alone(lead: Lead, bare: Phrase, setting: Setting) -> Phrase? {
+  match lead.article {
+    some(:a) => none
+    some(:this) => bare
+    some(:these) => Phrase { ..bare, quantity: lead.quantity else :all }
+    some(:the) => if lead.quantity is some(:exactly(_)) { bare } else { none }
+    // "Take two" means two of them.
+    none => Phrase { ..bare, is_pronoun: try lead.quantity != :all and setting == :alone }
+  }
+}
+
+// A word that gives a command its structure can only describe a thing as part of a name or an
+// adjective that's in the scene, such as "jack in the box".
+fn can_describe(said: [Text], scene: Scene) -> Bool {
+  for at in 0..said.size {
+    is_count = at == 0 and words.number(said[at]) is not none
+    if (is_count or is_structural(said[at..])) and not scene.knows_term_around(said, at) {
+      return false
+    }
+  }
+
+  true
+}
+
+fn is_structural(rest: [Text]) -> Bool {
+  require not rest.is_empty()
+
+  word = rest[0]
+  word is "," | "and" | "of" | "it" | "them" | "everything"
+    or is_quantifier(word)
+    or article_of(word) is not none
+    or words.leading(rest, exception_openings) is not none
+    or read_preposition(rest) is not none
+}
+
+pub const exception_openings: List<Term> =
+  words.terms("except|except for|but|but not|apart from|other than|excluding")
+
+pub data Preposition { relations: List<Relation>, word_count: Int }
+
+const links: List<Term> = words.terms("that is|that are|that's|which is|which are")
+
+const prepositions: List<(List<Term>, List<Relation>)> = [
+  (words.terms("on|upon|on top of|off|off of|from on top of"), [:on]),
+  (words.terms("in|inside|inside of|within|out of|from inside"), [:inside]),
+  (words.terms("under|underneath|beneath|below|from under"), [:under]),
+  (words.terms("above|over|from above"), [:above]),
+  (words.terms("behind|from behind"), [:behind]),
+  (words.terms("in front of"), [:in_front]),
+  (words.terms("beside|next to|near|by"), [:beside]),
+  (words.terms("at"), [:at]),
+  (words.terms("from"), [:on, :inside, :under, :at]),
+]
+
+// Reads the longest preposition that the words begin with, and any "that is" before it.
+pub fn read_preposition(said: [Text]) -> Preposition? {
+  link_size = words.leading(said, links) else 0
+  found = prepositions.filter_map(((terms, relations)) => {
+    Preposition { relations, word_count: link_size + try words.leading(said[link_size..], terms) }
+  })
+
+  found.max_by(preposition => preposition.word_count)
+}
