@@ -186,7 +186,7 @@ fn is_structural(rest: [Text]) -> Bool {
   require not rest.is_empty()
 
   word = rest[0]
-  word is "," | "and" | "of" | "it" | "them" | "everything"
+  word is "," | "and" | "of" | "which" | "that's" | "it" | "them" | "everything"
     or is_quantifier(word)
     or article_of(word) is not none
     or words.leading(rest, exception_openings) is not none

@@ -1,0 +1,101 @@
+// Finds every way to read some words as a list of phrases with places and exceptions. The scene's
+// vocabulary is used here, but it's left to resolve.stet to say which readings fit its things.
+import ./phrases { Phrase, Place, Setting }
+import ./scene { Scene }
+import ./words
+
+// What fills a slot, such as "the lamp and the boxes on the table except the small one".
+pub data Selection { included: List<Phrase>, excepted: List<Phrase> = [] }
+
+pub fn Selection.paraphrase(self) -> Text {
+  included = paraphrase_list(@included)
+  if @excepted.is_empty() { included } else { "{included} except {paraphrase_list(@excepted)}" }
+}
+
+fn paraphrase_list(list: [Phrase]) -> Text { list.map(phrase => phrase.paraphrase()).join(" and ") }
+
+// Each place in a row can describe any phrase before it, so readings multiply quickly.
+pub data TooManyReadings {}
+
+data Span { start: Int, end: Int, setting: Setting }
+
+// Reads spans of one utterance, and remembers them so that none is read twice.
+pub type Reader {
+  pub readonly said: [Text],
+  scene: read Scene,
+  max_readings: Int,
+  phrases: Map<Span, List<Phrase>> = Map(),
+  lists: Map<Span, List<List<Phrase>>> = Map(),
+}
+
+pub fn Reader.new(said: [Text], scene: Scene, max_readings: Int) -> Reader {
+  Reader { said, scene, max_readings }
+}
+
+pub fn Reader.check_count(self, reading_count: Int) {
+  if reading_count > @max_readings { fail TooManyReadings {} }
+}
+
+pub fn Reader.selections(edit self, start: Int, end: Int, setting: Setting) -> List<Selection> {
+  var found =
+    @read_lists(@without_commas(start, end, setting)).map(included => Selection { included })
+  for at in start + 1..end {
+    opening = words.leading(@said[at..end], phrases.exception_openings) else continue
+    for included in @read_lists(@without_commas(start, at, setting)) {
+      for excepted in @read_lists(@without_commas(at + opening, end, :among_others)) {
+        found.push(Selection { included, excepted })
+      }
+
+      @check_count(found.size)
+    }
+  }
+
+  found
+}
+
+// A comma at either end is only a pause, as in "move the boxes, except that one, to the shelf".
+fn Reader.without_commas(self, start: Int, end: Int, setting: Setting) -> Span {
+  var span = Span { start, end, setting }
+  if span.start < span.end and @said[span.start] == "," { span.start += 1 }
+  if span.start < span.end and @said[span.end - 1] == "," { span.end -= 1 }
+  span
+}
+
+const separators: List<words.Term> = words.terms(",|and|, and")
+
+fn Reader.read_lists(edit self, span: Span) -> List<List<Phrase>> {
+  if @lists.get(span) is some(known) { return known }
+  var found: List<List<Phrase>> = @read_phrases(span).map(phrase => [phrase])
+  for at in span.start + 1..span.end {
+    separator = words.leading(@said[at..span.end], separators) else continue
+    for first in @read_phrases(Span { ..span, end: at }) {
+      for rest in @read_lists(Span { ..span, start: at + separator }) { found.push([first] + rest) }
+      @check_count(found.size)
+    }
+  }
+
+  @lists[span] = found
+  found
+}
+
+// A phrase is a simple one, or else a shorter phrase and then its last place.
+fn Reader.read_phrases(edit self, span: Span) -> List<Phrase> {
+  if @phrases.get(span) is some(known) { return known }
+  var found = phrases.read_simple(@said[span.start..span.end], span.start, span.setting, @scene)
+  for at in span.start + 1..span.end {
+    preposition = phrases.read_preposition(@said[at..span.end]) else continue
+    anchor_start = at + preposition.word_count
+    said = @said[at..anchor_start].join(" ")
+    for phrase in @read_phrases(Span { ..span, end: at }) {
+      for anchor in @read_phrases(Span { start: anchor_start, end: span.end, setting: :alone }) {
+        place = Place { said, relations: preposition.relations, anchor }
+        found.push(Phrase { ..phrase, places: phrase.places + [place] })
+      }
+
+      @check_count(found.size)
+    }
+  }
+
+  @phrases[span] = found
+  found
+}
