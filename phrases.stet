@@ -33,9 +33,18 @@ pub data Place { said: Text, relations: List<Relation>, anchor: Phrase }
 // can be shorter than a phrase that stands alone.
 pub type Setting = alone | among_others
 
+pub fn Phrase.full_text(self) -> Text {
+  ([@said] + @places.map(place => "{place.said} {place.anchor.full_text()}")).join(" ")
+}
+
 // Places are put in parentheses, which show what each one describes.
 pub fn Phrase.paraphrase(self) -> Text {
   ([@said] + @places.map(place => "({place.said} {place.anchor.paraphrase()})")).join(" ")
+}
+
+// Returns the words of the first pronoun in the phrase or its places.
+pub fn Phrase.pronoun(self) -> Text? {
+  if @is_pronoun { @said } else { @places.filter_map(place => place.anchor.pronoun()).first() }
 }
 
 // Returns each way to read the words as one phrase with no places. There can be several, as in "the

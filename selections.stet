@@ -12,6 +12,10 @@ pub fn Selection.paraphrase(self) -> Text {
   if @excepted.is_empty() { included } else { "{included} except {paraphrase_list(@excepted)}" }
 }
 
+pub fn Selection.pronoun(self) -> Text? {
+  (@included + @excepted).filter_map(phrase => phrase.pronoun()).first()
+}
+
 fn paraphrase_list(list: [Phrase]) -> Text { list.map(phrase => phrase.paraphrase()).join(" and ") }
 
 // Each place in a row can describe any phrase before it, so readings multiply quickly.

@@ -1,0 +1,35 @@
+// Why something that was said can't be acted on.
+
+// A thing, with words for it that can be shown to the person.
+pub data Mention { id: Text, text: Text }
+
+// A Text here is the phrase that's at fault, as it was said but in lower case.
+pub type Problem =
+  | nothing_mentioned(Text)  // There's a pronoun, but nothing has been spoken of yet.
+  | gone(List<Mention>)      // A pronoun means these things, which are no longer present.
+  | no_such_thing(Text)
+  | not_there(Text)     // There is such a thing, but not in the place that was said.
+  | not_among(Text)     // An exception fits none of the things that it's taken from.
+  | too_few(Text, Int)  // This many things fit.
+  | nothing_left(Text)  // All that fits was excepted or left out.
+  | changed(Text)       // What was chosen for this phrase has gone, or no longer fits it.
+
+Problem is Shown {
+  fn text(self) -> Text {
+    match self {
+      :nothing_mentioned(said) => "I don't know what \"{said}\" refers to."
+      :gone(things) => "I no longer see {join_list(things.map(thing => thing.text), "or")}."
+      :no_such_thing(said) | :not_there(said) => "Nothing here fits \"{said}\"."
+      :not_among(said) => "None of those fits \"{said}\"."
+      :too_few(said, count) => "I only see {count} for \"{said}\"."
+      :nothing_left(said) => "That leaves nothing for \"{said}\"."
+      :changed(said) => "What you chose for \"{said}\" doesn't fit any more."
+    }
+  }
+}
+
+// Makes "a, b or c".
+pub fn join_list(items: [Text], conjunction: Str) -> Text {
+  if items.size < 2 { return items.join("") }
+  "{items[..items.size - 1].join(", ")} {conjunction} {items[items.size - 1]}"
+}
