@@ -1,0 +1,85 @@
+// Sentence patterns, such as "move|put <things> to|on <target>".
+import ./words
+
+// `thing` and `things` are the same part of an action, and differ in whether it may be several.
+pub type Role = thing | things | target | tool
+
+// Any one of a part's words will do.
+pub type Part = word(List<Text>) | slot(Role)
+
+// `verb` is a position in the parser's list of verbs.
+pub data Pattern { verb: Int, parts: List<Part> }
+
+pub type PatternFault =
+  | bad_part(Text)  // It's neither a slot nor single words joined by "|".
+  | repeated_slot
+  | no_words
+  | conflict  // Another verb has a pattern that no command could tell from this one.
+
+pub data PatternError { pattern: Text, fault: PatternFault }
+
+PatternError is Shown {
+  fn text(self) -> Text {
+    fault = match @fault {
+      :bad_part(part) => "has {part}, which isn't a word, <thing>, <things>, <target> or <tool>"
+      :repeated_slot => "fills the same slot twice"
+      :no_words => "has no word of its own"
+      :conflict => "fits the same commands as a pattern of another verb"
+    }
+
+    "the pattern \"{@pattern}\" {fault}"
+  }
+}
+
+// Reads a pattern that's to join the ones that are known.
+pub fn parse(text: Str, verb: Int, known: [Pattern]) -> Pattern fails PatternError {
+  var parts = List<Part>()
+  for piece in text.words() {
+    parts.push(parse_part(piece) else fail PatternError { pattern: text, fault: :bad_part(piece) })
+  }
+
+  pattern = Pattern { verb, parts }
+  if pattern.fault(known) is some(fault) { fail PatternError { pattern: text, fault } }
+  pattern
+}
+
+fn parse_part(text: Str) -> Part? {
+  if text.has('<') or text.has('>') {
+    return :slot(try Role.from_name(try (try text.strip_prefix("<")).strip_suffix(">")))
+  }
+
+  var choices = List<Text>()
+  for choice in text.split('|') {
+    [word] = words.split(choice)[..] else return none
+    choices.push(word)
+  }
+
+  :word(choices)
+}
+
+fn Pattern.fault(self, known: [Pattern]) -> PatternFault? {
+  roles: List<Role> = @parts.filter_map(part => match part {
+    :word(_) => none
+    :slot(role) => if role == :things { Role.thing } else { role }
+  })
+
+  if Set.of(roles).size < roles.size { return :repeated_slot }
+  if roles.size == @parts.size { return :no_words }
+  if known.any(other => other.verb != @verb and @overlaps(other)) { :conflict } else { none }
+}
+
+fn Pattern.overlaps(self, other: Pattern) -> Bool {
+  if @parts.size != other.parts.size { return false }
+  for at, part in @parts {
+    is_alike = match part {
+      :word(choices) => choices.any(choice => other.parts[at].accepts(choice))
+      :slot(_) => other.parts[at] is :slot(_)
+    }
+
+    if not is_alike { return false }
+  }
+
+  true
+}
+
+pub fn Part.accepts(self, word: Text) -> Bool { self is :word(choices) and choices.has(word) }
