@@ -11,6 +11,7 @@ pub type Problem =
   | not_there(Text)     // There is such a thing, but not in the place that was said.
   | not_among(Text)     // An exception fits none of the things that it's taken from.
   | too_few(Text, Int)  // This many things fit.
+  | only_one(Text)      // The phrase means several things, where the verb takes one.
   | nothing_left(Text)  // All that fits was excepted or left out.
   | changed(Text)       // What was chosen for this phrase has gone, or no longer fits it.
 
@@ -22,6 +23,7 @@ Problem is Shown {
       :no_such_thing(said) | :not_there(said) => "Nothing here fits \"{said}\"."
       :not_among(said) => "None of those fits \"{said}\"."
       :too_few(said, count) => "I only see {count} for \"{said}\"."
+      :only_one(said) => "That takes just one thing, and \"{said}\" is several."
       :nothing_left(said) => "That leaves nothing for \"{said}\"."
       :changed(said) => "What you chose for \"{said}\" doesn't fit any more."
     }

@@ -7,16 +7,23 @@ import ./words
 // What fills a slot, such as "the lamp and the boxes on the table except the small one".
 pub data Selection { included: List<Phrase>, excepted: List<Phrase> = [] }
 
-pub fn Selection.paraphrase(self) -> Text {
-  included = paraphrase_list(@included)
-  if @excepted.is_empty() { included } else { "{included} except {paraphrase_list(@excepted)}" }
+pub fn Selection.full_text(self) -> Text { @join(phrase => phrase.full_text()) }
+pub fn Selection.paraphrase(self) -> Text { @join(phrase => phrase.paraphrase()) }
+
+fn Selection.join(self, text_of: fn(Phrase) -> Text) -> Text {
+  included = @included.map(text_of).join(" and ")
+  if @excepted.is_empty() { return included }
+  "{included} except {@excepted.map(text_of).join(" and ")}"
 }
 
 pub fn Selection.pronoun(self) -> Text? {
   (@included + @excepted).filter_map(phrase => phrase.pronoun()).first()
 }
 
-fn paraphrase_list(list: [Phrase]) -> Text { list.map(phrase => phrase.paraphrase()).join(" and ") }
+// Whether it asks for several things, whichever they turn out to be.
+pub fn Selection.counts_several(self) -> Bool {
+  @excepted.is_empty() and @included.any(phrase => phrase.quantity is :exactly(_))
+}
 
 // Each place in a row can describe any phrase before it, so readings multiply quickly.
 pub data TooManyReadings {}

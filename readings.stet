@@ -1,0 +1,113 @@
+// Matches a command's words with patterns, and works out what each reading would do.
+import ./patterns { Part, Pattern, Role }
+import ./problems { Problem }
+import ./resolve { Choices, Context, Doubt, Focus }
+import ./scene { Scene }
+import ./selections { Reader, Selection }
+
+pub data Slot { role: Role, selection: Selection, choices: Choices = Map() }
+
+// What was said for one part of a pattern.
+pub type Piece = word(Text) | slot(Slot)
+
+// One way to understand a command's words.
+pub data Reading { verb: Int, pieces: List<Piece> }
+
+pub fn Reading.paraphrase(self) -> Text {
+  texts = @pieces.map(piece => match piece {
+    :word(word) => word
+    :slot(slot) => slot.selection.paraphrase()
+  })
+
+  texts.join(" ")
+}
+
+pub fn read_command(patterns: [Pattern], edit reader: Reader) -> List<Reading> {
+  var found = List<Reading>()
+  for pattern in patterns {
+    for pieces in match_parts(pattern.parts, 0, edit reader) {
+      found.push(Reading { verb: pattern.verb, pieces })
+    }
+
+    reader.check_count(found.size)
+  }
+
+  found
+}
+
+// Returns each way that the words from `start` on fill these parts.
+fn match_parts(parts: [Part], start: Int, edit reader: Reader) -> List<List<Piece>> {
+  word = reader.said.get(start) else return if parts.is_empty() { [[]] } else { [] }
+  part = parts.first() else return []
+  :slot(role) = part else {
+    if not part.accepts(word) { return [] }
+    return match_parts(parts[1..], start + 1, edit reader).map(rest => [Piece.word(word)] + rest)
+  }
+
+  var found = List<List<Piece>>()
+  for end in start + 1..=reader.said.size {
+    rests = match_parts(parts[1..], end, edit reader)
+    if rests.is_empty() { continue }
+    for selection in reader.selections(start, end, :alone) {
+      for rest in rests { found.push([Piece.slot(Slot { role, selection })] + rest) }
+      reader.check_count(found.size)
+    }
+  }
+
+  found
+}
+
+// An action, with its verb as a position in the parser's list.
+pub data Deed { verb: Int, things: Set<Text>, target: Text?, tool: Text? }
+
+pub type Outcome = deed(Deed) | doubt(Role, Doubt)
+
+pub fn Reading.slot(self, role: Role) -> read Slot? {
+  for piece in @pieces {
+    if piece is :slot(slot) and slot.role == role { return slot }
+  }
+
+  none
+}
+
+fn Reading.pronoun(self) -> Text? {
+  @pieces
+    .filter_map(piece => if piece is :slot(slot) { slot.selection.pronoun() } else { none })
+    .first()
+}
+
+pub fn Reading.outcome(self, scene: Scene, focus: Focus) -> Outcome fails Problem {
+  resolve.check_pronoun(@pronoun(), focus, scene)
+  target = @fill(:target, Set(), scene, focus)
+  tool = @fill(:tool, Set(), scene, focus)
+
+  // "Put everything in the crate" doesn't mean the crate.
+  spared = target.settled().union(tool.settled())
+  things = @fill(if @slot(:thing) is none { :things } else { :thing }, spared, scene, focus)
+
+  if things.doubt is some(doubt) { return :doubt(things.role, doubt) }
+  if target.doubt is some(doubt) { return :doubt(:target, doubt) }
+  if tool.doubt is some(doubt) { return :doubt(:tool, doubt) }
+  :deed(Deed { verb: @verb, things: things.ids, target: target.only(), tool: tool.only() })
+}
+
+data Filling { role: Role, ids: Set<Text> = Set(), doubt: Doubt? = none }
+
+fn Filling.settled(self) -> Set<Text> {
+  if @doubt is none { @ids } else { Set() }
+}
+
+fn Filling.only(self) -> Text? { @ids.keys().first() }
+
+fn Reading.fill(self, role: Role, spared: Set<Text>, scene: Scene, focus: Focus) -> Filling
+    fails Problem {
+  slot = @slot(role) else return Filling { role }
+  var doubts = List<Doubt>()
+  context = Context { scene, focus, choices: slot.choices }
+  ids = resolve.resolve(slot.selection, spared, context, edit doubts)
+  if role != :things and ((doubts.is_empty() and ids.size > 1) or slot.selection.counts_several()) {
+    fail :only_one(slot.selection.full_text())
+  }
+
+  Filling { role, ids, doubt: doubts.first() }
+}
