@@ -1,8 +1,12 @@
 // Sentence patterns, such as "move|put <things> to|on <target>".
 import ./words
 
-// `thing` and `things` are the same part of an action, and differ in whether it may be several.
+// `thing` and `things` are the same field of an action, and differ in whether it may be several.
 pub type Role = thing | things | target | tool
+
+pub fn Role.field(self) -> Role {
+  if self == :thing { :things } else { self }
+}
 
 // Any one of a part's words will do.
 pub type Part = word(List<Text>) | slot(Role)
@@ -60,7 +64,7 @@ fn parse_part(text: Str) -> Part? {
 fn Pattern.fault(self, known: [Pattern]) -> PatternFault? {
   roles: List<Role> = @parts.filter_map(part => match part {
     :word(_) => none
-    :slot(role) => if role == :things { Role.thing } else { role }
+    :slot(role) => role.field()
   })
 
   if Set.of(roles).size < roles.size { return :repeated_slot }

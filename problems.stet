@@ -5,6 +5,9 @@ pub data Mention { id: Text, text: Text }
 
 // A Text here is the phrase that's at fault, as it was said but in lower case.
 pub type Problem =
+  | not_understood           // It fits no pattern.
+  | too_long(Int)            // It has more words than `Limits.max_words`, which is this.
+  | too_many_readings(Int)   // It has more readings than `Limits.max_readings`, which is this.
   | nothing_mentioned(Text)  // There's a pronoun, but nothing has been spoken of yet.
   | gone(List<Mention>)      // A pronoun means these things, which are no longer present.
   | no_such_thing(Text)
@@ -18,6 +21,9 @@ pub type Problem =
 Problem is Shown {
   fn text(self) -> Text {
     match self {
+      :not_understood => "I don't understand that."
+      :too_long(limit) => "That's longer than my limit of {limit} words."
+      :too_many_readings(limit) => "That can be read in more ways than my limit of {limit}."
       :nothing_mentioned(said) => "I don't know what \"{said}\" refers to."
       :gone(things) => "I no longer see {join_list(things.map(thing => thing.text), "or")}."
       :no_such_thing(said) | :not_there(said) => "Nothing here fits \"{said}\"."

@@ -60,11 +60,18 @@ fn match_parts(parts: [Part], start: Int, edit reader: Reader) -> List<List<Piec
 // An action, with its verb as a position in the parser's list.
 pub data Deed { verb: Int, things: Set<Text>, target: Text?, tool: Text? }
 
+pub fn Deed.ids(self) -> List<Text> { @things.keys() + [@target, @tool].filter_map(id => id) }
+
+// What a pronoun means after this deed.
+pub fn Deed.subjects(self) -> List<Text> {
+  if @things.is_empty() { @ids().first_items(1) } else { @things.keys() }
+}
+
 pub type Outcome = deed(Deed) | doubt(Role, Doubt)
 
 pub fn Reading.slot(self, role: Role) -> read Slot? {
   for piece in @pieces {
-    if piece is :slot(slot) and slot.role == role { return slot }
+    if piece is :slot(slot) and slot.role.field() == role { return slot }
   }
 
   none
@@ -83,15 +90,15 @@ pub fn Reading.outcome(self, scene: Scene, focus: Focus) -> Outcome fails Proble
 
   // "Put everything in the crate" doesn't mean the crate.
   spared = target.settled().union(tool.settled())
-  things = @fill(if @slot(:thing) is none { :things } else { :thing }, spared, scene, focus)
+  things = @fill(:things, spared, scene, focus)
 
-  if things.doubt is some(doubt) { return :doubt(things.role, doubt) }
+  if things.doubt is some(doubt) { return :doubt(:things, doubt) }
   if target.doubt is some(doubt) { return :doubt(:target, doubt) }
   if tool.doubt is some(doubt) { return :doubt(:tool, doubt) }
   :deed(Deed { verb: @verb, things: things.ids, target: target.only(), tool: tool.only() })
 }
 
-data Filling { role: Role, ids: Set<Text> = Set(), doubt: Doubt? = none }
+data Filling { ids: Set<Text> = Set(), doubt: Doubt? = none }
 
 fn Filling.settled(self) -> Set<Text> {
   if @doubt is none { @ids } else { Set() }
@@ -101,13 +108,14 @@ fn Filling.only(self) -> Text? { @ids.keys().first() }
 
 fn Reading.fill(self, role: Role, spared: Set<Text>, scene: Scene, focus: Focus) -> Filling
     fails Problem {
-  slot = @slot(role) else return Filling { role }
+  slot = @slot(role) else return Filling {}
   var doubts = List<Doubt>()
   context = Context { scene, focus, choices: slot.choices }
   ids = resolve.resolve(slot.selection, spared, context, edit doubts)
-  if role != :things and ((doubts.is_empty() and ids.size > 1) or slot.selection.counts_several()) {
+  if slot.role != :things
+      and ((doubts.is_empty() and ids.size > 1) or slot.selection.counts_several()) {
     fail :only_one(slot.selection.full_text())
   }
 
-  Filling { role, ids, doubt: doubts.first() }
+  Filling { ids, doubt: doubts.first() }
 }

@@ -1,4 +1,5 @@
 // The things that are present, and the words that fit each of them.
+import unicode
 import ./words { Term }
 
 pub table Relation | preposition: Str {
@@ -45,7 +46,7 @@ SceneError is Shown {
 
 // A thing, with its words in the form that commands are compared with.
 internal data Entry {
-  // Such as "small red box", spelled as the caller gave it.
+  // Such as "the small red box", spelled as the caller gave it.
   label: Text,
   // Both singular and plural.
   names: List<Term>,
@@ -80,7 +81,7 @@ fn Scene.add(edit self, thing: Thing) fails SceneError {
   @plurals.extend(plurals)
   @adjectives.extend(adjectives)
   @entries[thing.id] = Entry {
-    label: (thing.adjectives + [name]).join(" "),
+    label: with_article((thing.adjectives + [name]).join(" ")),
     names: singulars + plurals,
     adjectives,
     locations: thing.locations,
@@ -88,10 +89,29 @@ fn Scene.add(edit self, thing: Thing) fails SceneError {
   }
 }
 
+// A capital letter marks a proper name, such as "Ann".
+fn with_article(label: Str) -> Text {
+  if label.char_list().first() is some(first) and unicode.is_upper(first) {
+    label
+  } else {
+    "the {label}"
+  }
+}
+
 fn to_terms(texts: [Text], id: Str) -> List<Term> fails SceneError {
   terms = texts.map(text => words.split(text))
   if terms.any(term => term.is_empty()) { fail :blank_word(id) }
   terms
+}
+
+// All that's known of an absent thing is its id.
+internal fn Scene.label(self, id: Text) -> Text { @entries.get(id)?.label else id }
+
+// Such as " on the table in the hall", or nothing.
+internal fn Scene.whereabouts(self, id: Text) -> Text {
+  entry = @entries.get(id) else return ""
+  places = entry.locations.filter(location => @entries.has(location.id))
+  places.map(place => " {place.relation.preposition} {@label(place.id)}").join("")
 }
 
 // Whether the word at this position is part of a name or an adjective of something that's present.

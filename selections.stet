@@ -1,6 +1,7 @@
 // Finds every way to read some words as a list of phrases with places and exceptions. The scene's
 // vocabulary is used here, but it's left to resolve.stet to say which readings fit its things.
 import ./phrases { Phrase, Place, Setting }
+import ./problems { Problem }
 import ./scene { Scene }
 import ./words
 
@@ -25,9 +26,6 @@ pub fn Selection.counts_several(self) -> Bool {
   @excepted.is_empty() and @included.any(phrase => phrase.quantity is :exactly(_))
 }
 
-// Each place in a row can describe any phrase before it, so readings multiply quickly.
-pub data TooManyReadings {}
-
 data Span { start: Int, end: Int, setting: Setting }
 
 // Reads spans of one utterance, and remembers them so that none is read twice.
@@ -43,8 +41,9 @@ pub fn Reader.new(said: [Text], scene: Scene, max_readings: Int) -> Reader {
   Reader { said, scene, max_readings }
 }
 
+// Each place in a row can describe any phrase before it, so readings multiply quickly.
 pub fn Reader.check_count(self, reading_count: Int) {
-  if reading_count > @max_readings { fail TooManyReadings {} }
+  if reading_count > @max_readings { fail Problem.too_many_readings(@max_readings) }
 }
 
 pub fn Reader.selections(edit self, start: Int, end: Int, setting: Setting) -> List<Selection> {

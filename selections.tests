@@ -51,5 +51,5 @@ test "broken phrases have no reading" {
 
 test "a long row of places is given up on" {
   expect readings("a key" + " on a cup".repeat(4)).size == 14
-  expect readings("a key" + " on a cup".repeat(5)) fails TooManyReadings {}
+  expect readings("a key" + " on a cup".repeat(5)) fails :too_many_readings(20)
 }

@@ -1,0 +1,45 @@
+// Lets the things that are present choose among a command's readings.
+import ./patterns { Role }
+import ./problems { Problem }
+import ./readings { Deed, Outcome, Reading }
+import ./resolve { Doubt, Focus }
+import ./scene { Scene }
+
+// The readings that lead to the same outcome, so that nobody need choose among them yet.
+pub data Meaning { outcome: Outcome, readings: List<Reading> }
+
+// What has to be asked, with the readings that the answer will apply to.
+pub type Query = which_things(Role, Doubt, List<Reading>) | which_meaning(List<Meaning>)
+
+pub type Decision = act(Deed) | ask(Query)
+
+pub fn decide(readings: [Reading], scene: Scene, focus: Focus) -> Decision fails Problem {
+  var meanings = List<Meaning>(), problems = List<Problem>()
+  for reading in readings {
+    outcome = reading.outcome(scene, focus) catch problem {
+      problems.push(problem)
+      continue
+    }
+
+    match meanings.find_where(meaning => meaning.outcome == outcome) {
+      some(at) => meanings[at].readings.push(reading)
+      none => meanings.push(Meaning { outcome, readings: [reading] })
+    }
+  }
+
+  if meanings.size > 1 { return :ask(:which_meaning(meanings)) }
+  meaning = meanings.first() else fail (problems.min_by(rank) else Problem.not_understood)
+  match meaning.outcome {
+    :deed(deed) => :act(deed)
+    :doubt(role, doubt) => :ask(:which_things(role, doubt, meaning.readings))
+  }
+}
+
+// When every reading fails, the lowest is reported. A reading that was never meant tends to fail by
+// putting things in the wrong place, or by running words together into a name that nothing has.
+table rank(problem: Problem) -> Int {
+  :gone(_) or :nothing_mentioned(_) => 0
+  :no_such_thing(_)                 => 2
+  :not_there(_)                     => 3
+  else                              => 1
+}

@@ -1,0 +1,59 @@
+// Puts a query into words.
+import ./decide { Meaning, Query }
+import ./problems { join_list }
+import ./resolve { Doubt }
+import ./scene { Scene }
+
+// `id` is the thing that it stands for, unless it's a way to read the command.
+pub data Option { text: Text, id: Text? = none }
+
+// `text` numbers the options from 1, and `wanted` is how many of them to choose.
+pub data Question { text: Text, options: List<Option>, wanted: Int = 1 }
+
+pub fn word(query: Query, scene: Scene) -> Question {
+  match query {
+    :which_things(_, doubt, _) => {
+      options = thing_options(doubt, scene)
+      count = if doubt.wanted == 1 { "" } else { " {doubt.wanted}" }
+      text = "Which{count} do you mean by \"{doubt.said}\": {numbered(options)}?"
+      Question { text, options, wanted: doubt.wanted }
+    }
+    :which_meaning(meanings) => {
+      options = meaning_options(meanings, scene)
+      Question { text: "Do you mean {numbered(options)}?", options }
+    }
+  }
+}
+
+fn numbered(options: [Option]) -> Text {
+  join_list(List.filled_by(options.size, at => "{at + 1}) {options[at].text}"), "or")
+}
+
+fn thing_options(doubt: Doubt, scene: Scene) -> List<Option> {
+  ids = doubt.options.keys()
+  texts = tell_apart(ids.map(id => scene.label(id)), at => scene.whereabouts(ids[at]))
+  List.filled_by(ids.size, at => Option { text: texts[at], id: ids[at] })
+}
+
+fn meaning_options(meanings: [Meaning], scene: Scene) -> List<Option> {
+  paraphrases = meanings.map(meaning => meaning.readings[0].paraphrase())
+  texts = tell_apart(paraphrases, at => {
+    ids = match meanings[at].outcome {
+      :deed(deed) => deed.ids()
+      :doubt(_, doubt) => doubt.options.keys()
+    }
+
+    " [{ids.map(id => scene.label(id)).join(", ")}]"
+  })
+
+  texts.map(text => Option { text })
+}
+
+// Adds more detail to the texts that are the same as another.
+fn tell_apart(texts: [Text], detail: fn(Int) -> Text) -> List<Text> {
+  var counts = Map<Text, Int>()
+  for text in texts { counts.increment(text) }
+  List.filled_by(texts.size, at => {
+    if counts.get(texts[at]) == 1 { texts[at] } else { texts[at] + detail(at) }
+  })
+}

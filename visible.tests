@@ -1,0 +1,121 @@
+import ./conversation { Verb, last_reply, new_parser, summary }
+import ./storeroom { placed, scene_of, storeroom, storeroom_without, thing }
+
+fn reply(script: Str) -> Text { last_reply(script, storeroom()) }
+
+test "the spec's example" {
+  var parser = new_parser()
+  expect parser.hear("move the two red boxes except the small one to the top shelf", storeroom())
+    == :action(Action { verb: Verb.move, things: ["big_red_box"], target: "top_shelf" })
+}
+
+test "commands" {
+  expect reply("Please, pick up the LAMP!") == "get lamp"
+  expect reply("look, please") == "look"
+  expect reply("open the blue box with the key") == "open blue_box with key"
+  expect reply("move the boxes, except the red ones, to the table") == "move blue_box -> table"
+  expect reply("put everything on the table in the small box") == "put_in lamp -> small_red_box"
+  expect reply("turn the lamp on the table off") == "turn_off lamp"
+  expect reply(each("", "please", "dance", "don't take the lamp")) == "I don't understand that."
+}
+
+test "the things decide between a description and a destination" {
+  command = "put the apple on the towel in the box"
+  on_towel = [placed("apple", :on, "towel"), thing("apple#2"), thing("towel"), thing("box")]
+  in_box = [thing("apple"), placed("towel", :inside, "box"), thing("towel#2"), thing("box")]
+  both = [placed("apple", :on, "towel"), placed("towel", :inside, "box"), thing("box")]
+  expect last_reply(command, scene_of(on_towel)) == "put_in apple -> box"
+  expect last_reply(command, scene_of(in_box)) == "put_on apple -> towel"
+  expect last_reply(command, scene_of(both))
+    == "Do you mean 1) put the apple on the towel (in the box) or "
+      + "2) put the apple (on the towel) in the box?"
+}
+
+test "readings that agree need no question" {
+  near = [Location { relation: :on, id: "table" }, Location { relation: :inside, id: "hall" }]
+  things = [
+    Thing { ..thing("lamp"), locations: near },
+    placed("table", :inside, "hall"),
+    thing("hall"),
+  ]
+  expect last_reply("take the lamp on the table in the hall", scene_of(things)) == "get lamp"
+}
+
+test "the problem that's reported is from the likeliest reading" {
+  expect reply("put the key in the blue box on the sofa") == `Nothing here fits "the sofa".`
+  expect reply("drop four boxes on the lamp") == `I only see 3 for "four boxes".`
+}
+
+test "a question lists its options" {
+  var parser = new_parser()
+  expect parser.hear("take a red box", storeroom()) == :question(Question {
+    text: `Which do you mean by "a red box": 1) the small red box or 2) the big red box?`,
+    options: [
+      Option { text: "the small red box", id: "small_red_box" },
+      Option { text: "the big red box", id: "big_red_box" },
+    ],
+  })
+}
+
+test "options that look alike say where they are" {
+  things = [
+    placed("cup", :on, "Ann"),
+    placed("cup#2", :inside, "gone"),
+    placed("red_cup", :on, "Ann"),
+    thing("Ann"),
+  ]
+  expect last_reply("take 2 cups", scene_of(things))
+    == `Which 2 do you mean by "2 cups": 1) the cup on Ann, 2) the cup or 3) the red cup?`
+}
+
+test "readings that look alike say what they'd act on" {
+  scene = scene_of([Thing { id: "a", names: ["One Ring"] }, thing("gold_ring")])
+  expect last_reply("take the one ring", scene)
+    == "Do you mean 1) take the one ring [One Ring] or 2) take the one ring [the gold ring]?"
+}
+
+test "a pronoun means what was last acted on" {
+  expect reply("take the lamp / put it on the top shelf") == "put_on lamp -> top_shelf"
+  expect reply("move the key to the table / look / dance / take it") == "get key"
+  expect reply("look at the table / take everything on it") == "get small_red_box lamp"
+  expect reply("take the red boxes / drop them except the big one") == "drop small_red_box"
+  expect reply("take the red boxes / open it").starts_with(`Which do you mean by "it"`)
+  expect reply("take it") == `I don't know what "it" refers to.`
+}
+
+test "a pronoun whose thing is gone is reported" {
+  var parser = new_parser()
+  _ = parser.hear("take the lamp and the key", storeroom())
+  command = each(
+    "drop them",
+    "drop it",
+    "take that key",
+    "take all but them",
+    "put a sofa on it",
+    "take the box by it",
+  )
+  expect parser.hear(command, storeroom_without("lamp"))
+    == :problem(:gone([Mention { id: "lamp", text: "the lamp" }]))
+}
+
+test "the program can say what a pronoun means" {
+  var parser = new_parser()
+  parser.mention(["key"], storeroom())
+  expect summary(parser.hear("take it", storeroom())) == "get key"
+}
+
+test "a pattern that's refused adds nothing" {
+  var parser = Parser<Int>.new()
+  parser.add(1, "say please")
+  expect parser.add(2, "say please") fails PatternError { fault: :conflict, .. }
+  parser.add(3, "wait")
+  expect parser.hear("say please", storeroom()) == :action(Action { verb: 1 })
+  expect parser.hear("wait", storeroom()) == :action(Action { verb: 3 })
+}
+
+test "the limits can be changed" {
+  var parser = new_parser(Limits { max_words: 8, max_readings: 1 })
+  expect summary(parser.hear("take key in box", storeroom())) == "get key"
+  expect parser.hear("take key in box on shelf", storeroom()) == :problem(:too_many_readings(1))
+  expect parser.hear("take the key in the box on the shelf", storeroom()) == :problem(:too_long(8))
+}
