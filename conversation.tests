@@ -40,6 +40,7 @@ pub fn summary(reply: Reply<Verb>) -> Text {
     }
     :question(question) => question.text
     :problem(problem) => "{problem}"
+    :canceled => "canceled"
   }
 }
 

@@ -1,10 +1,11 @@
 // Carries what was last spoken of from one utterance to the next.
+import ./answers
 import ./decide { Decision, Query }
 import ./patterns { Pattern }
 import ./problems { Problem }
 import ./questions { Question }
 import ./readings { Deed, Reading }
-import ./resolve { Focus }
+import ./resolve { Doubt, Focus }
 import ./scene { Scene }
 import ./selections { Reader }
 import ./words
@@ -12,9 +13,17 @@ import ./words
 // These bound the work that one utterance can cause.
 pub data Limits { max_words: Int = 100, max_readings: Int = 200 }
 
-pub type Step = act(Deed) | ask(Question)
+pub type Step = act(Deed) | ask(Question) | canceled
 
-pub type Dialog { limits: Limits, patterns: List<Pattern> = [], focus: Focus = Map() }
+// A question that hasn't been answered. Until it is, pronouns mean what they did in its command.
+data Pending { query: Query, question: Question, focus: Focus }
+
+pub type Dialog {
+  limits: Limits,
+  patterns: List<Pattern> = [],
+  focus: Focus = Map(),
+  pending: Pending? = none,
+}
 
 pub fn Dialog.new(limits: Limits) -> Dialog { Dialog { limits } }
 
@@ -26,21 +35,74 @@ pub fn Dialog.mention(edit self, ids: [Text], scene: Scene) {
   @focus = Map.of(ids, id => (id, scene.label(id)))
 }
 
+pub fn Dialog.question(self) -> Question? { @pending?.question }
+pub fn Dialog.cancel(edit self) { @pending = none }
+
 pub fn Dialog.hear(edit self, text: Str, scene: Scene) -> Step fails Problem {
   spoken = words.split(text)
   if spoken.size > @limits.max_words { fail :too_long(@limits.max_words) }
   var reader = Reader(@without_please(spoken), scene, @limits.max_readings)
+  if @pending is some(pending) {
+    if answers.is_cancel(reader.said) {
+      @cancel()
+      return :canceled
+    }
+
+    if @try_answer(pending, reader) is some(step) { return step }
+  }
+
   command = readings.read_command(@patterns, edit reader)
-  match decide.decide(command, scene, @focus) {
+  if command.is_empty() and @pending is not none { fail :not_an_answer }
+  @cancel()
+  @conclude(decide.decide(command, scene, @focus), @focus, scene)
+}
+
+// Returns none if what was said isn't an answer.
+fn Dialog.try_answer(edit self, pending: Pending, reader: Reader) -> Step? fails Problem {
+  answered = match pending.query {
+    :which_meaning(meanings) => {
+      [at] = (try answers.read_positions(reader.said, meanings.size))[..] else return none
+      meanings[at].readings
+    }
+    :which_things(role, doubt, asked) => {
+      match try answers.read_answer(reader, doubt, asked[0].preposition(role), pending.focus) {
+        :chosen(ids) => asked.map(reading => reading.choosing(role, doubt.at, ids))
+        :narrowed(options) => {
+          query = Query.which_things(role, Doubt { ..doubt, options }, asked)
+          return @conclude(:ask(query), pending.focus, reader.scene)
+        }
+      }
+    }
+  }
+
+  // The whole command is resolved again, since the scene may have changed since it was given.
+  decision = decide.decide(answered, reader.scene, pending.focus) catch problem {
+    // After "both" for a verb that takes one thing, another answer can still do.
+    if problem is not :only_one(_) { @cancel() }
+    fail problem
+  }
+
+  @conclude(decision, pending.focus, reader.scene)
+}
+
+fn Dialog.conclude(edit self, decision: Decision, focus: Focus, scene: Scene) -> Step {
+  match decision {
     :act(deed) => {
+      @cancel()
       if not deed.ids().is_empty() { @mention(deed.subjects(), scene) }
       :act(deed)
     }
-    :ask(query) => :ask(questions.word(query, scene))
+    :ask(query) => {
+      question = questions.word(query, scene)
+      @pending = Pending { query, question, focus }
+      :ask(question)
+    }
   }
 }
 
 fn Dialog.without_please(self, said: [Text]) -> [Text] {
+  from said
+
   if @patterns.any(pattern => pattern.parts.any(part => part.accepts("please"))) { return said }
   start = said.find_where(is_content) else return []
   last = said.find_last_where(is_content) else return []

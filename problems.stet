@@ -17,6 +17,8 @@ pub type Problem =
   | only_one(Text)      // The phrase means several things, where the verb takes one.
   | nothing_left(Text)  // All that fits was excepted or left out.
   | changed(Text)       // What was chosen for this phrase has gone, or no longer fits it.
+  | not_an_answer       // It neither answers the open question nor is a new command.
+  | wrong_count(Int)    // An answer chose fewer things than this.
 
 Problem is Shown {
   fn text(self) -> Text {
@@ -32,6 +34,8 @@ Problem is Shown {
       :only_one(said) => "That takes just one thing, and \"{said}\" is several."
       :nothing_left(said) => "That leaves nothing for \"{said}\"."
       :changed(said) => "What you chose for \"{said}\" doesn't fit any more."
+      :not_an_answer => "That doesn't answer the question."
+      :wrong_count(count) => "Please choose {count}."
     }
   }
 }

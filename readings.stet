@@ -77,6 +77,21 @@ pub fn Reading.slot(self, role: Role) -> read Slot? {
   none
 }
 
+// The pattern's word before a target or a tool, such as "with".
+pub fn Reading.preposition(self, role: Role) -> Text? {
+  at = try @pieces.find_where(piece => piece is :slot(slot) and slot.role == role)
+  if role != :things and @pieces.get(at - 1) is some(:word(word)) { word } else { none }
+}
+
+// Returns this reading with the phrase at this position of a slot settled.
+pub fn Reading.choosing(take self, role: Role, at: Int, ids: Set<Text>) -> Reading {
+  for edit piece in @pieces {
+    if edit piece is :slot(slot) and slot.role.field() == role { slot.choices[at] = ids }
+  }
+
+  self
+}
+
 fn Reading.pronoun(self) -> Text? {
   @pieces
     .filter_map(piece => if piece is :slot(slot) { slot.selection.pronoun() } else { none })
@@ -111,7 +126,7 @@ fn Reading.fill(self, role: Role, spared: Set<Text>, scene: Scene, focus: Focus)
   slot = @slot(role) else return Filling {}
   var doubts = List<Doubt>()
   context = Context { scene, focus, choices: slot.choices }
-  ids = resolve.resolve(slot.selection, spared, context, edit doubts)
+  ids = resolve.resolve(slot.selection, :sparing(spared), context, edit doubts)
   if slot.role != :things
       and ((doubts.is_empty() and ids.size > 1) or slot.selection.counts_several()) {
     fail :only_one(slot.selection.full_text())

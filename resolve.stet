@@ -15,21 +15,26 @@ pub data Context { scene: read Scene, focus: read Focus, choices: read Choices }
 // More things fit the phrase at this position than it asks for.
 pub data Doubt { at: Int, said: Text, wanted: Int, options: Set<Text> }
 
-// Returns the things that a selection means. An open-ended phrase such as "the boxes" leaves out
-// those that are `spared`.
+// A command may mean anything, though an open-ended phrase such as "the boxes" leaves out the
+// things that are spared. An answer may only mean what was offered.
+pub type Scope = sparing(Set<Text>) | offered(Set<Text>)
+
+// Returns the things that a selection means.
 //
 // If it adds a doubt, the result is only all that the selection might mean. It carries on all the
 // same, so that nobody is asked a question about a command that can't work.
 pub fn resolve(
   selection: Selection,
-  spared: Set<Text>,
+  scope: Scope,
   context: Context,
   edit doubts: List<Doubt>,
 ) -> Set<Text> fails Problem {
   doubts_before = doubts.size
   var groups = List<Set<Text>>(), whole = Set<Text>()
   for phrase in selection.included {
-    group = narrow_by_places(phrase, require_matches(phrase, context), context, edit doubts)
+    var matches = require_matches(phrase, context)
+    if scope is :offered(options) { matches.retain_all(options) }
+    group = narrow_by_places(phrase, matches, context, edit doubts)
     whole.add_all(group)
     groups.push(group)
   }
@@ -40,7 +45,7 @@ pub fn resolve(
   var ids = Set<Text>()
   for at, phrase in selection.included {
     var picked = pick(phrase, groups[at], excepted, context.choices, edit doubts)
-    if phrase.quantity == :all {
+    if phrase.quantity == :all and scope is :sparing(spared) {
       picked.retain(id => not spared.has(id) and not is_unnamed_scenery(id, phrase, context.scene))
     }
 

@@ -11,7 +11,12 @@ fn meaning(text: Str) -> Text {
   selection = found.first() else return "no reading"
   focus: Focus = Map.of_pairs([("red_ball", "the red ball"), ("lamp", "the lamp")])
   choices = Choices()
-  ids = resolve(selection, Set(), Context { scene, focus, choices }, edit doubts) catch problem {
+  ids = resolve(
+    selection,
+    :sparing(Set()),
+    Context { scene, focus, choices },
+    edit doubts,
+  ) catch problem {
     return "{problem}"
   }
 

@@ -127,6 +127,15 @@ internal fn Scene.knows_term_around(self, said: [Text], at: Int) -> Bool {
 
 internal fn Scene.is_name(self, term: [Text]) -> Bool { @singulars.has(term) or @plurals.has(term) }
 
+// Returns where the shortest name that the words end with begins.
+internal fn Scene.name_start(self, said: [Text]) -> Int? {
+  for start in reverse 0..said.size {
+    if @is_name(said[start..]) { return start }
+  }
+
+  none
+}
+
 // A noun that could be either, such as "sheep", counts as singular, since that's the one that asks.
 internal fn Scene.ends_in_plural(self, said: [Text]) -> Bool {
   for start in 0..said.size {

@@ -31,8 +31,8 @@ data Span { start: Int, end: Int, setting: Setting }
 // Reads spans of one utterance, and remembers them so that none is read twice.
 pub type Reader {
   pub readonly said: [Text],
-  scene: read Scene,
-  max_readings: Int,
+  pub readonly scene: read Scene,
+  pub readonly max_readings: Int,
   phrases: Map<Span, List<Phrase>> = Map(),
   lists: Map<Span, List<List<Phrase>>> = Map(),
 }

@@ -31,9 +31,14 @@ pub data Action<Verb: Owned> {
   tool: Text? = none,
 }
 
-pub type Reply<Verb: Owned> = action(Action<Verb>) | question(Question) | problem(Problem)
+pub type Reply<Verb: Owned> =
+  | action(Action<Verb>)
+  | question(Question)  // Pass the person's answer to `hear`.
+  | problem(Problem)
+  | canceled  // The person answered a question with "never mind" or the like.
 
-// One person's side of a conversation. It remembers what "it" means, so give each person a copy.
+// One person's side of a conversation. It remembers what "it" means and any open question, so give
+// each person a copy.
 pub type Parser<Verb: Owned + Copy + Equal> { verbs: List<Verb>, dialog: Dialog }
 
 pub fn Parser.new(limits: Limits = Limits {}) -> Parser<Verb> {
@@ -47,7 +52,8 @@ pub fn Parser.add(edit self, take verb: Verb, pattern: Str) fails PatternError {
   @verbs.push_unique(verb)
 }
 
-// Interprets a command against the things that are present now.
+// Interprets a command, or an answer to the open question, against the things that are present now.
+// A new command replaces the question.
 pub fn Parser.hear(edit self, text: Str, present: Scene) -> Reply<Verb> {
   step = @dialog.hear(text, present) catch problem { return :problem(problem) }
   match step {
@@ -58,8 +64,15 @@ pub fn Parser.hear(edit self, text: Str, present: Scene) -> Reply<Verb> {
       tool: deed.tool,
     })
     :ask(question) => :question(question)
+    :canceled => :canceled
   }
 }
+
+// Returns the question that's waiting for an answer. One stays open after an answer that won't do.
+pub fn Parser.question(self) -> Question? { @dialog.question() }
+
+// Drops the open question and its command, as when the person has taken too long to answer.
+pub fn Parser.cancel(edit self) { @dialog.cancel() }
 
 // Makes "it" and "them" mean these things, as when the program has just spoken of them.
 pub fn Parser.mention(edit self, ids: [Text], present: Scene) { @dialog.mention(ids, present) }

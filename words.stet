@@ -64,6 +64,18 @@ pub fn number(word: Str) -> Int? {
   compound_number(ten, try unit)
 }
 
+const ordinals: List<Text> = [
+  "first", "second", "third", "fourth", "fifth", "sixth", "seventh", "eighth", "ninth", "tenth",
+]
+
+// Reads "third" or "23rd".
+pub fn ordinal(word: Str) -> Int? {
+  if ordinals.find_where(name => name == word) is some(at) { return at + 1 }
+  ending = try ["st", "nd", "rd", "th"].first_where(ending => word.ends_with(ending))
+  digits = word.trim_suffix(ending)
+  if is_digits(digits) { number(digits) } else { none }
+}
+
 pub fn is_digits(word: Str) -> Bool { word.bytes.all(byte => byte.is_digit()) }
 
 fn compound_number(ten: Str, unit: Str) -> Int? {

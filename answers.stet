@@ -1,0 +1,134 @@
+// Reads short answers to questions, such as "the red one", "both" or "2".
+import ./phrases { Phrase }
+import ./problems { Problem }
+import ./resolve { Choices, Context, Doubt, Focus }
+import ./scene { Scene }
+import ./selections { Reader, Selection }
+import ./words
+
+// `narrowed` holds the options that an answer which is itself ambiguous might mean.
+pub type Answer = chosen(Set<Text>) | narrowed(Set<Text>)
+
+pub fn is_cancel(said: [Text]) -> Bool {
+  said.join(" ") is "cancel" | "never mind" | "nevermind" | "no" | "neither" | "none" | "nothing"
+}
+
+// Returns none if the words don't pick from the options. `echo` is the command's word before the
+// phrase, which people repeat: "Put it on the shelf." "Which?" "On the top one."
+pub fn read_answer(reader: Reader, doubt: Doubt, echo: Text?, focus: Focus) -> Answer?
+    fails Problem {
+  found = read_any(reader, doubt)
+    else read_numbered(reader, doubt)
+    else read_description(reader, doubt, echo, focus)
+  answer = try found
+
+  // "Both" may answer a question about one thing, but a number in the command has to be met.
+  match answer {
+    :chosen(ids) | :narrowed(ids) if ids.size < doubt.wanted => fail :wrong_count(doubt.wanted)
+    :chosen(ids) if ids.size > doubt.wanted and doubt.wanted > 1 => Answer.narrowed(ids)
+    else => answer
+  }
+}
+
+// Reads "any", "either one" or "any two of them", which leave the choice to the parser.
+fn read_any(reader: Reader, doubt: Doubt) -> Answer? {
+  first = try reader.said.first()
+  if first is not "any" | "either" | "whichever" { return none }
+  var rest = reader.said[1..]
+  if words.leading_number(rest) is some(number) and number.value == doubt.wanted {
+    rest = rest[number.word_count..]
+  }
+
+  if not rest.is_empty() and rest != ["of", "them"] { return none }
+  present = doubt.options.keys().filter(id => reader.scene.entries.has(id))
+  :chosen(Set.of(present.first_items(doubt.wanted)))
+}
+
+fn read_numbered(reader: Reader, doubt: Doubt) -> Answer? {
+  // "The first" means the first drawer, if that's an option, wherever it is in the list.
+  is_adjective = reader.said.any(word => {
+    not words.is_digits(word) and doubt.options.any(id => {
+      reader.scene.entries.get(id) is some(entry) and entry.is_described_by([word])
+    })
+  })
+
+  if is_adjective { return none }
+  positions = try read_positions(reader.said, doubt.options.size)
+  :chosen(Set.of(positions.map(at => doubt.options.key_at(at))))
+}
+
+// Reads "2", "the last one" or "first and third" as positions that count from 0.
+pub fn read_positions(said: [Text], option_count: Int) -> List<Int>? {
+  var positions = List<Int>()
+  for item in said.split_where(word => word is "," | "and") {
+    if item.is_empty() { continue }
+    number = try read_position(item, option_count)
+    if number > option_count { return none }
+    positions.push(number - 1)
+  }
+
+  if positions.is_empty() { none } else { positions }
+}
+
+fn read_position(item: [Text], option_count: Int) -> Int? {
+  cardinal = item.strip_prefix(["number"]) else item.strip_prefix(["option"]) else item
+  if words.leading_number(cardinal) is some(number) and number.word_count == cardinal.size {
+    return number.value
+  }
+
+  rest = item.strip_prefix(["the"]) else item
+  ordinal = rest.strip_suffix(["one"]) else rest
+  [word] = ordinal else return none
+  if word == "last" { option_count } else { words.ordinal(word) }
+}
+
+fn read_description(reader: Reader, doubt: Doubt, echo: Text?, focus: Focus) -> Answer?
+    fails Problem {
+  var meanings = List<Set<Text>>(), doubts = List<Doubt>()
+  choices = Choices()
+  context = Context { scene: reader.scene, focus, choices }
+  for selection in answer_selections(reader, doubt.wanted, echo) {
+    resolve.check_pronoun(selection.pronoun(), focus, reader.scene)
+    var own_doubts = List<Doubt>()
+
+    // As with a command, a reading that doesn't fit the things isn't the one that was meant.
+    ids = resolve.resolve(selection, :offered(doubt.options), context, edit own_doubts) catch _ {
+      continue
+    }
+
+    meanings.push_unique(ids)
+    doubts.append(own_doubts)
+  }
+
+  first = try meanings.first()
+  if meanings.size == 1 and doubts.is_empty() { return :chosen(first) }
+  :narrowed(doubt.options.filter(id => meanings.any(ids => ids.has(id))))
+}
+
+fn answer_selections(reader: Reader, wanted: Int, echo: Text?) -> List<Selection> fails Problem {
+  said = reader.said
+  var wordings: List<List<Text>> = [said]
+  if said.size > 1 and said.first() == echo { wordings.push(said[1..]) }
+  if phrases.read_preposition(said) is not none {
+    wordings.push(["the", if wanted == 1 { "one" } else { "ones" }] + said)
+  }
+
+  var found = List<Selection>()
+  for wording in wordings {
+    var own_reader = Reader(wording, reader.scene, reader.max_readings)
+    found.append(own_reader.selections(0, wording.size, :among_others))
+  }
+
+  // A bare "red" is neither singular nor plural, so it's whichever the question needs.
+  for edit selection in found {
+    for edit phrase in selection.included {
+      if wanted > 1 and is_bare_adjective(phrase, reader.scene) { phrase.quantity = :all }
+    }
+  }
+
+  found
+}
+
+fn is_bare_adjective(phrase: Phrase, scene: Scene) -> Bool {
+  phrase.said == phrase.description.join(" ") and scene.name_start(phrase.description) is none
+}

@@ -1,0 +1,121 @@
+import ./conversation { last_reply, new_parser, summary }
+import ./storeroom { placed, scene_of, storeroom, storeroom_things, storeroom_without, thing }
+
+fn reply(script: Str) -> Text { last_reply(script, storeroom()) }
+
+test "a short answer completes the command" {
+  answer = each(
+    "small",
+    "the small one",
+    "small red box",
+    "on the table",
+    "the one on the table, please",
+    "1",
+    "one",
+    "the first one",
+    "1st",
+    "number 1",
+    "any",
+    "either one",
+    "all but the big one and the blue one",
+  )
+  expect reply("move a box to the top shelf / {answer}") == "move small_red_box -> top_shelf"
+}
+
+test "an answer may repeat the preposition" {
+  expect reply("put the key on the shelf / on the top one") == "put_on key -> top_shelf"
+}
+
+test "an answer may choose several" {
+  answer = each("the red ones", "1 and 2", "small and big", "all except the blue one", "red / both")
+  expect reply("take a box / {answer}") == "get small_red_box big_red_box"
+  expect reply("take a shelf / all") == "get top_shelf bottom_shelf"
+}
+
+test "a number in the command has to be met" {
+  expect reply("take two boxes / {each("red", "any two", "1, 2")}")
+    == "get small_red_box big_red_box"
+  expect reply("take two boxes / the blue one") == "Please choose 2."
+  expect reply("take two boxes / blue / first and last") == "get small_red_box blue_box"
+  expect reply("take two boxes / all").starts_with("Which 2")
+}
+
+test "an ambiguous answer narrows the question" {
+  expect reply("take a box / the red one")
+    == `Which do you mean by "a box": 1) the small red box or 2) the big red box?`
+  expect reply("take a box / on a shelf / 2") == "get blue_box"
+}
+
+test "questions come one at a time" {
+  expect reply("move a box to the shelf / blue / bottom") == "move blue_box -> bottom_shelf"
+  expect reply("take the boxes on the shelf / top") == "get blue_box"
+  expect reply("take the boxes except the red one / big") == "get small_red_box blue_box"
+}
+
+test "an answer can't reach past the options" {
+  answer = each("the red ball", "blue", "3", "0", "what?", "")
+  expect reply("take a red box / {answer}") == "That doesn't answer the question."
+  expect reply("take a red box / {answer} / big") == "get big_red_box"
+  expect reply("take a box except the blue one / all") == "get small_red_box big_red_box"
+}
+
+test "a verb that takes one thing asks again after several" {
+  expect reply("open a red box / both") == `That takes just one thing, and "a red box" is several.`
+  expect reply("open a red box / both / big") == "open big_red_box"
+}
+
+test "a question ends with its answer, a new command or a cancel" {
+  expect reply("take a box / take the lamp") == "get lamp"
+  expect reply("take a box / never mind") == "canceled"
+  ending = each("blue", "take the lamp", "take the sofa", "cancel")
+  expect reply("take a box / {ending} / 1") == "I don't understand that."
+
+  var parser = new_parser()
+  asked = summary(parser.hear("take a box", storeroom()))
+  expect parser.question()?.text == asked
+  parser.cancel()
+  expect parser.question() is none
+}
+
+test "a reading is chosen by its number" {
+  expect reply("drop the lamp on the table / first") == "drop lamp"
+  expect reply("drop the red box on the table / 2 / big") == "drop big_red_box -> table"
+  expect reply("drop the lamp on the table / 1 and 2") == "That doesn't answer the question."
+}
+
+test "twins are told apart by number" {
+  expect last_reply("take a coin / 2", scene_of([thing("coin"), thing("coin#2")])) == "get coin#2"
+}
+
+test "an adjective comes before a position" {
+  scene = scene_of([thing("second_drawer"), thing("first_drawer")])
+  expect last_reply("open a drawer / the first one", scene) == "open first_drawer"
+  expect last_reply("open a drawer / 1", scene) == "open second_drawer"
+}
+
+test "the scene may change before the answer" {
+  var parser = new_parser()
+  _ = parser.hear("move a box to the table", storeroom())
+  var other = copy parser, third = copy parser
+  expect summary(parser.hear("1", storeroom_without("small_red_box")))
+    == `What you chose for "a box" doesn't fit any more.`
+  expect summary(other.hear("1", storeroom_without("table"))) == `Nothing here fits "the table".`
+  expect summary(third.hear("1", scene_of(storeroom_things() + [thing("low_table")])))
+    == `Which do you mean by "the table": 1) the table or 2) the low table?`
+}
+
+test "a choice that has gone isn't replaced by what's left" {
+  var parser = new_parser()
+  _ = parser.hear("take two boxes", storeroom())
+  expect parser.hear("1 and 2", storeroom_without("big_red_box")) == :problem(:changed("two boxes"))
+}
+
+test "a pronoun keeps its meaning while a question is open" {
+  var parser = new_parser()
+  _ = parser.hear("take the lamp", storeroom())
+  _ = parser.hear("put it on a shelf", storeroom())
+  parser.mention(["key"], storeroom())
+  var other = copy parser
+  expect summary(parser.hear("top", storeroom())) == "put_on lamp -> top_shelf"
+  expect summary(other.hear("top", storeroom_without("lamp"))) == "I no longer see the lamp."
+}
