@@ -1,5 +1,6 @@
 import ./conversation { last_reply, new_parser, summary }
 import ./storeroom { placed, scene_of, storeroom, storeroom_things, storeroom_without, thing }
+import ./visible { Parser }
 
 fn reply(script: Str) -> Text { last_reply(script, storeroom()) }
 
@@ -118,4 +119,45 @@ test "a pronoun keeps its meaning while a question is open" {
   var other = copy parser
   expect summary(parser.hear("top", storeroom())) == "put_on lamp -> top_shelf"
   expect summary(other.hear("top", storeroom_without("lamp"))) == "I no longer see the lamp."
+}
+
+test "an unfinished command asks for the rest" {
+  expect reply("move") == "Move what?"
+  expect reply("pick") == "Pick up what?"
+  expect reply("move the box on the table") == "Move the box on the table to what?"
+  expect reply("put the key") == "Put the key on what or in what?"
+  expect reply("turn the lamp") == "Turn the lamp on or off?"
+  expect reply("give the red box") == "Give the red box to what?"
+  expect reply("move the sofa") == `Nothing here fits "the sofa".`
+}
+
+test "the rest of a command is a short answer too" {
+  script = each(
+    "move the key / the table",
+    "move the key / to the table",
+    "move / key / table",
+    "move / key to table",
+    "move the key to / table",
+    "move the key / sofa / table",
+  )
+  expect reply(script) == "move key -> table"
+  expect reply("turn the lamp / off") == "turn_off lamp"
+  expect reply("give the key / the lamp") == "give key -> lamp"
+  expect reply("put the key / in a box / big") == "put_in key -> big_red_box"
+  expect reply("put the key / the table")
+    == "Do you mean 1) put the key on the table or 2) put the key in the table?"
+  expect reply("move a box / a shelf / blue / bottom") == "move blue_box -> bottom_shelf"
+}
+
+test "what doesn't finish a command is a new one, or a problem" {
+  expect reply("move the key / take lamp") == "get lamp"
+  expect reply("move the key / the sofa") == `Nothing here fits "the sofa".`
+  expect reply("turn the lamp / the table") == "That doesn't answer the question."
+}
+
+test "a noun alone doesn't start a command" {
+  var parser = Parser<Int>.new()
+  parser.add(0, "<things> off")
+  expect parser.hear("lamp", storeroom()) == :problem(:not_understood)
+  expect parser.hear("lamp off", storeroom()) is :action(_)
 }

@@ -9,15 +9,23 @@ import ./scene { Scene }
 pub data Meaning { outcome: Outcome, readings: List<Reading> }
 
 // What has to be asked, with the readings that the answer will apply to.
-pub type Query = which_things(Role, Doubt, List<Reading>) | which_meaning(List<Meaning>)
+pub type Query =
+  | which_things(Role, Doubt, List<Reading>)
+  | which_meaning(List<Meaning>)
+  | rest(List<Reading>)
 
 pub type Decision = act(Deed) | ask(Query)
 
 pub fn decide(readings: [Reading], scene: Scene, focus: Focus) -> Decision fails Problem {
-  var meanings = List<Meaning>(), problems = List<Problem>()
+  var meanings = List<Meaning>(), unfinished = List<Reading>(), problems = List<Problem>()
   for reading in readings {
     outcome = reading.outcome(scene, focus) catch problem {
       problems.push(problem)
+      continue
+    }
+
+    if not reading.missing.is_empty() {
+      unfinished.push(reading)
       continue
     }
 
@@ -28,11 +36,19 @@ pub fn decide(readings: [Reading], scene: Scene, focus: Focus) -> Decision fails
   }
 
   if meanings.size > 1 { return :ask(:which_meaning(meanings)) }
+  if meanings.is_empty() and not unfinished.is_empty() { return :ask(ask_for_rest(unfinished)) }
   meaning = meanings.first() else fail (problems.min_by(rank) else Problem.not_understood)
   match meaning.outcome {
     :deed(deed) => :act(deed)
     :doubt(role, doubt) => :ask(:which_things(role, doubt, meaning.readings))
   }
+}
+
+// "Give the key" gets "Give the key to what?", and the answer mustn't be taken as a gift for the
+// key.
+fn ask_for_rest(unfinished: [Reading]) -> Query {
+  worded = unfinished.filter(reading => reading.missing.first() is some(:word(_)))
+  :rest(if worded.is_empty() { copy unfinished } else { worded })
 }
 
 // When every reading fails, the lowest is reported. A reading that was never meant tends to fail by

@@ -42,24 +42,41 @@ pub fn Dialog.hear(edit self, text: Str, scene: Scene) -> Step fails Problem {
   spoken = words.split(text)
   if spoken.size > @limits.max_words { fail :too_long(@limits.max_words) }
   var reader = Reader(@without_please(spoken), scene, @limits.max_readings)
+  var unanswered = Problem.not_an_answer
   if @pending is some(pending) {
     if answers.is_cancel(reader.said) {
       @cancel()
       return :canceled
     }
 
-    if @try_answer(pending, reader) is some(step) { return step }
+    if @try_answer(pending, edit reader, edit unanswered) is some(step) { return step }
   }
 
   command = readings.read_command(@patterns, edit reader)
-  if command.is_empty() and @pending is not none { fail :not_an_answer }
+  if command.is_empty() and @pending is not none { fail unanswered }
   @cancel()
   @conclude(decide.decide(command, scene, @focus), @focus, scene)
 }
 
-// Returns none if what was said isn't an answer.
-fn Dialog.try_answer(edit self, pending: Pending, reader: Reader) -> Step? fails Problem {
+// Returns none if what was said isn't an answer. It may yet be a new command, so the reason is left
+// in `unanswered` in case it isn't.
+fn Dialog.try_answer(
+  edit self,
+  pending: Pending,
+  edit reader: Reader,
+  edit unanswered: Problem,
+) -> Step? fails Problem {
   answered = match pending.query {
+    :rest(unfinished) => {
+      continued = readings.read_rest(unfinished, edit reader)
+      if continued.is_empty() { return none }
+      decision = decide.decide(continued, reader.scene, pending.focus) catch problem {
+        unanswered = problem
+        return none
+      }
+
+      return @conclude(decision, pending.focus, reader.scene)
+    }
     :which_meaning(meanings) => {
       [at] = (try answers.read_positions(reader.said, meanings.size))[..] else return none
       meanings[at].readings

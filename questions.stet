@@ -1,13 +1,16 @@
 // Puts a query into words.
+import unicode
 import ./decide { Meaning, Query }
 import ./problems { join_list }
+import ./readings { Reading }
 import ./resolve { Doubt }
 import ./scene { Scene }
 
 // `id` is the thing that it stands for, unless it's a way to read the command.
 pub data Option { text: Text, id: Text? = none }
 
-// `text` numbers the options from 1, and `wanted` is how many of them to choose.
+// `text` numbers the options from 1, and `wanted` is how many of them to choose. A question that
+// asks for the rest of a command has no options.
 pub data Question { text: Text, options: List<Option>, wanted: Int = 1 }
 
 pub fn word(query: Query, scene: Scene) -> Question {
@@ -22,7 +25,22 @@ pub fn word(query: Query, scene: Scene) -> Question {
       options = meaning_options(meanings, scene)
       Question { text: "Do you mean {numbered(options)}?", options }
     }
+    :rest(unfinished) => Question { text: ask_for_rest(unfinished), options: [] }
   }
+}
+
+// Such as "Put the key on what or in what?".
+fn ask_for_rest(unfinished: [Reading]) -> Text {
+  var endings = List<Text>()
+  for reading in unfinished {
+    var ending = reading.next_words()
+    if ending.size < reading.missing.size { ending.push("what") }
+    endings.push_unique(ending.join(" "))
+  }
+
+  so_far = unfinished[0].full_text()
+  initial = unicode.first_graphemes(so_far, 1)
+  "{unicode.upper(initial)}{so_far.trim_prefix(initial)} {join_list(endings, "or")}?"
 }
 
 fn numbered(options: [Option]) -> Text {

@@ -10,23 +10,61 @@ pub data Slot { role: Role, selection: Selection, choices: Choices = Map() }
 // What was said for one part of a pattern.
 pub type Piece = word(Text) | slot(Slot)
 
-// One way to understand a command's words.
-pub data Reading { verb: Int, pieces: List<Piece> }
+// One way to understand a command's words. `missing` is the end of its pattern, if the words ran
+// out.
+pub data Reading { verb: Int, pieces: List<Piece> = [], missing: List<Part> }
 
-pub fn Reading.paraphrase(self) -> Text {
+pub fn Reading.full_text(self) -> Text { @join(selection => selection.full_text()) }
+pub fn Reading.paraphrase(self) -> Text { @join(selection => selection.paraphrase()) }
+
+fn Reading.join(self, text_of: fn(Selection) -> Text) -> Text {
   texts = @pieces.map(piece => match piece {
     :word(word) => word
-    :slot(slot) => slot.selection.paraphrase()
+    :slot(slot) => text_of(slot.selection)
   })
 
   texts.join(" ")
 }
 
 pub fn read_command(patterns: [Pattern], edit reader: Reader) -> List<Reading> {
+  starts = patterns.map(pattern => Reading { verb: pattern.verb, missing: pattern.parts })
+
+  // Without this, any noun would be the start of a pattern such as "<things> off".
+  extend(starts, edit reader).filter(reading => reading.pieces.any(piece => piece is :word(_)))
+}
+
+// Continues unfinished readings with an answer, which may be "to the shelf" or just "the shelf".
+pub fn read_rest(unfinished: [Reading], edit reader: Reader) -> List<Reading> {
+  extend(unfinished + unfinished.filter_map(reading => reading.skip_to_slot()), edit reader)
+}
+
+fn Reading.skip_to_slot(self) -> Reading? {
+  implied = @next_words()
+  if implied.is_empty() or implied.size == @missing.size { return none }
+  @followed_by(implied.map(word => Piece.word(word)))
+}
+
+// The words that the pattern has before its next slot.
+pub fn Reading.next_words(self) -> List<Text> {
+  var found = List<Text>()
+  for part in @missing {
+    :word(choices) = part else break
+    found.push(choices[0])
+  }
+
+  found
+}
+
+fn Reading.followed_by(self, pieces: [Piece]) -> Reading {
+  Reading { verb: @verb, pieces: @pieces + pieces, missing: @missing[pieces.size..] }
+}
+
+fn extend(starts: [Reading], edit reader: Reader) -> List<Reading> {
   var found = List<Reading>()
-  for pattern in patterns {
-    for pieces in match_parts(pattern.parts, 0, edit reader) {
-      found.push(Reading { verb: pattern.verb, pieces })
+  if reader.said.is_empty() { return found }
+  for start in starts {
+    for pieces in match_parts(start.missing, 0, edit reader) {
+      found.push(start.followed_by(pieces))
     }
 
     reader.check_count(found.size)
@@ -35,9 +73,9 @@ pub fn read_command(patterns: [Pattern], edit reader: Reader) -> List<Reading> {
   found
 }
 
-// Returns each way that the words from `start` on fill these parts.
+// Returns each way that the words from `start` on fill these parts, or the first few of them.
 fn match_parts(parts: [Part], start: Int, edit reader: Reader) -> List<List<Piece>> {
-  word = reader.said.get(start) else return if parts.is_empty() { [[]] } else { [] }
+  word = reader.said.get(start) else return [[]]
   part = parts.first() else return []
   :slot(role) = part else {
     if not part.accepts(word) { return [] }

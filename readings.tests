@@ -8,6 +8,7 @@ fn outcomes(text: Str) -> List<Text> {
   said = words.split(text)
   var reader = Reader(said, scene, max_readings: 20)
   read_command(known, edit reader)
+    .filter(reading => reading.missing.is_empty())
     .map(reading => "{reading.paraphrase()}: {summary(reading, scene)}")
 }
 
