@@ -17,6 +17,8 @@ pub data Phrase {
   at: Int,
   // Its words as they were said, without its places.
   said: Text,
+  // The words before its adjectives, such as "two of the".
+  lead: List<Text> = [],
   quantity: Quantity,
   // Whether it refers to what was last spoken of, as "it" and "those boxes" do.
   is_pronoun: Bool = false,
@@ -58,7 +60,7 @@ pub fn read_simple(said: [Text], at: Int, setting: Setting, scene: Scene) -> Lis
   for cut in 0..=min(said.size, longest_lead) {
     lead = read_lead(said[..cut]) else continue
     phrase = read_after_lead(lead, said[cut..], setting, scene) else continue
-    found.push(Phrase { ..phrase, at, said: said.join(" ") })
+    found.push(Phrase { ..phrase, at, said: said.join(" "), lead: said[..cut] })
   }
 
   found
@@ -139,7 +141,7 @@ fn counted(count: Int) -> Quantity {
   if count == 1 { :one } else { :exactly(count) }
 }
 
-// The caller fills in `at` and `said`.
+// The caller fills in `at`, `said` and `lead`.
 fn read_after_lead(lead: Lead, rest: [Text], setting: Setting, scene: Scene) -> Phrase? {
   is_pronoun = lead.article == :this or lead.article == :these
   bare = Phrase { at: 0, said: "", quantity: lead.quantity else :one, is_pronoun }
@@ -154,14 +156,19 @@ fn read_after_lead(lead: Lead, rest: [Text], setting: Setting, scene: Scene) -> 
 
   // A bare "one" is a number, and "that one" is left to the article, so neither is read twice.
   if rest == ["one"] and (lead == Lead {} or is_pronoun) { return none }
-  (head, description, is_plural) = match last {
+  (head, describing, is_plural) = match last {
     "one" | "ones" if not scene.is_name(rest) => (Head.one, rest[..rest.size - 1], last == "ones")
     "thing" | "things" => (Head.thing, rest[..rest.size - 1], last == "things")
     else =>
       (if setting == :alone { Head.name } else { Head.unsaid }, rest, scene.ends_in_plural(rest))
   }
 
-  if not can_describe(description, scene) { return none }
+  description = if can_describe(describing, scene) {
+    copy describing
+  } else {
+    try without_joiners(describing, scene)
+  }
+
   quantity = lead.quantity else if is_plural { :all } else { :one }
   Phrase { ..bare, quantity, head, description }
 }
@@ -176,6 +183,20 @@ fn read_lead_alone(lead: Lead, bare: Phrase, setting: Setting) -> Phrase? {
     // "Take two" means two of them.
     none => Phrase { ..bare, is_pronoun: try lead.quantity != :all and setting == :alone }
   }
+}
+
+// Drops the commas and "and"s between adjectives, as in "big, black and white cat".
+fn without_joiners(said: [Text], scene: Scene) -> List<Text>? {
+  var kept = List<Text>()
+  for at, word in said {
+    if word is not "," | "and" {
+      kept.push(word)
+    } else if not scene.ends_in_adjective(kept) or not scene.starts_with_adjective(said[at + 1..]) {
+      return none
+    }
+  }
+
+  if can_describe(kept, scene) { kept } else { none }
 }
 
 // A word that gives a command its structure can only describe a thing as part of a name or an

@@ -127,6 +127,22 @@ internal fn Scene.knows_term_around(self, said: [Text], at: Int) -> Bool {
 
 internal fn Scene.is_name(self, term: [Text]) -> Bool { @singulars.has(term) or @plurals.has(term) }
 
+internal fn Scene.starts_with_adjective(self, said: [Text]) -> Bool {
+  for end in 1..=min(said.size, @longest_term) {
+    if @adjectives.has(said[..end]) { return true }
+  }
+
+  false
+}
+
+internal fn Scene.ends_in_adjective(self, said: [Text]) -> Bool {
+  for start in max(0, said.size - @longest_term)..said.size {
+    if @adjectives.has(said[start..]) { return true }
+  }
+
+  false
+}
+
 // Returns where the shortest name that the words end with begins.
 internal fn Scene.name_start(self, said: [Text]) -> Int? {
   for start in reverse 0..said.size {

@@ -3,6 +3,7 @@
 import ./phrases { Phrase, Place, Setting }
 import ./problems { Problem }
 import ./scene { Scene }
+import ./sharing
 import ./words
 
 // What fills a slot, such as "the lamp and the boxes on the table except the small one".
@@ -47,6 +48,16 @@ pub fn Reader.check_count(self, reading_count: Int) {
 }
 
 pub fn Reader.selections(edit self, start: Int, end: Int, setting: Setting) -> List<Selection> {
+  var found = List<Selection>()
+  for selection in @read_literally(start, end, setting) {
+    found.append(sharing.readings(selection, @said, @scene))
+    @check_count(found.size)
+  }
+
+  found
+}
+
+fn Reader.read_literally(edit self, start: Int, end: Int, setting: Setting) -> List<Selection> {
   var found =
     @read_lists(@without_commas(start, end, setting)).map(included => Selection { included })
   for at in start + 1..end {

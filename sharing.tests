@@ -1,0 +1,67 @@
+import ./conversation { last_reply }
+import ./storeroom { placed, scene_of, thing }
+
+fn reply(script: Str) -> Text {
+  things = [
+    thing("table"),
+    placed("red_cup", :on, "table"),
+    thing("blue_cup"),
+    thing("big_green_cup"),
+    placed("red_plate", :on, "table"),
+    thing("blue_plate"),
+    placed("black_white_cat", :on, "table"),
+    thing("black_cat"),
+    thing("white_cat"),
+  ]
+
+  last_reply(script, scene_of(things))
+}
+
+test "adjectives can share a noun" {
+  expect reply("take the red and blue cups") == "get red_cup blue_cup"
+  expect reply("take the red and the blue cup") == "get red_cup blue_cup"
+  expect reply("take all red, green, and blue cups") == "get red_cup big_green_cup blue_cup"
+  expect reply("take the cups except the red and blue ones") == "get big_green_cup"
+  expect reply("take a cup / the red and blue ones") == "get red_cup blue_cup"
+}
+
+test "adjectives can describe the same thing" {
+  expect reply("take the big, green cup") == "get big_green_cup"
+  expect reply("take the black and white cat") == "get black_white_cat"
+  expect reply("take the black and white cats")
+    == "Do you mean 1) take the black and white cats or 2) take the black cats and white cats?"
+  command =
+    each("take the big, red cups", "take the red and blue cup", "take two red and blue cups")
+  expect reply(command).starts_with("Nothing here fits")
+}
+
+test "a word that's an adjective and a name is read both ways" {
+  fruit = [thing("orange"), thing("red_box"), thing("orange_pen")]
+  expect last_reply("take the orange and red boxes", scene_of(fruit)) == "get orange red_box"
+  expect last_reply("take the orange and pen", scene_of(fruit)) == "get orange orange_pen"
+  expect last_reply("take the orange and red boxes", scene_of(fruit + [thing("orange_box")]))
+    == "Do you mean 1) take the orange boxes and red boxes or 2) take the orange and red boxes?"
+}
+
+test "\"one\" stands for the noun before it" {
+  expect reply("take the blue cups and the red ones") == "get blue_cup red_cup"
+  expect reply("take the red ones") == "get red_cup red_plate"
+}
+
+test "an adjective or a place may cover a whole list" {
+  expect reply("take the red cups and plates")
+    == "Do you mean 1) take the red cups and plates or 2) take the red cups and red plates?"
+  expect reply("take the green cups and plates") == "get big_green_cup red_plate blue_plate"
+  expect reply("take the cups and plates on the table / 2") == "get red_cup red_plate"
+  expect reply("take the red cup and the plate on the table") == "get red_cup red_plate"
+  expect reply("take the red things / drop those cups and plates / 2") == "drop red_cup red_plate"
+}
+
+test "a count can't cover a whole list" {
+  expect reply("take one of the cups and plates") == "I don't understand that."
+}
+
+test "a source after an exception says where everything comes from" {
+  expect reply("take everything except the cat from the table") == "get red_cup red_plate"
+  expect reply("take the cups except the one from the table") == "get blue_cup big_green_cup"
+}
