@@ -1,0 +1,230 @@
+// Compares the parser with a plain model, in small random worlds. A request is made as data and
+// then put into words, so the model never parses anything, and it uses none of the package's code.
+import random { Rng }
+import ./conversation { Verb, new_parser }
+import ./visible { Action, Location, Reply, Scene, Thing }
+
+table Noun | plural: Str {
+  box      | "boxes"
+  shelf    | "shelves"
+  key      | "keys"
+}
+
+type Color = red | blue
+
+// An item's id is its position, and it's on the item at `support`.
+data Item { noun: Noun, color: Color, is_small: Bool, support: Int }
+
+// Such as "small red box".
+data Kind { noun: Noun, color: Color?, is_small: Bool }
+
+// A count of 0 means all of them. An exception is a color: "the red one" or "the red ones".
+data Request { count: Int, kind: Kind, support: Kind?, excepted: Color?, excepts_many: Bool }
+
+type Expected = things(List<Int>) | question(List<Int>) | problem
+
+fn random_world(edit rng: Rng) -> List<Item> {
+  size = 2 + rng.below(8)
+  List.filled_by(size, _ => Item {
+    noun: Noun.all[rng.below(3)],
+    color: Color.all[rng.below(2)],
+    is_small: rng.below(2) == 0,
+    support: rng.below(size + 1),
+  })
+}
+
+fn maybe_color(edit rng: Rng) -> Color? { Color.all.get(rng.below(5)) }
+
+fn random_kind(edit rng: Rng) -> Kind {
+  Kind { noun: Noun.all[rng.below(3)], color: maybe_color(edit rng), is_small: rng.below(5) == 0 }
+}
+
+fn scene_of(world: [Item]) -> Scene {
+  Scene.new(List.filled_by(world.size, at => Thing {
+    id: "{at}",
+    names: ["{world[at].noun}"],
+    adjectives: [if world[at].is_small { "small" } else { "big" }, "{world[at].color}"],
+    locations: [Location { relation: :on, id: "{world[at].support}" }],
+  })) catch e {
+    panic("{e}")
+  }
+}
+
+fn Kind.text(self, is_plural: Bool = false) -> Text {
+  color = if @color is some(named) { "{named} " } else { "" }
+  "{if @is_small { "small " } else { "" }}{color}{if is_plural { @noun.plural } else { @noun.name }}"
+}
+
+fn Request.text(self) -> Text {
+  var text = "take {["all the", "the", "the two", "3"][@count]} {@kind.text(@count != 1)}"
+  if @support is some(kind) { text.add(" on the {kind.text()}") }
+  if @excepted is some(color) {
+    text.add(" except the {color} {if @excepts_many { "ones" } else { "one" }}")
+  }
+
+  text
+}
+
+fn of_kind(world: [Item], kind: Kind) -> List<Int> {
+  List.filled_by(world.size, at => at).filter(at => {
+    item = world[at]
+    item.noun == kind.noun
+      and (kind.color else item.color) == item.color
+      and (item.is_small or not kind.is_small)
+  })
+}
+
+// Returns what follows the answers so far, each of which is the ids that were chosen.
+fn expected(world: [Item], request: Request, answers: [List<Int>]) -> Expected {
+  var fitting = of_kind(world, request.kind), unused = answers
+  if request.support is some(kind) {
+    var supports = of_kind(world, kind).filter(at => fitting.any(id => world[id].support == at))
+    if supports.size > 1 {
+      supports = unused.first() else return :question(supports)
+      unused = unused[1..]
+    }
+
+    fitting.retain(id => supports.has(world[id].support))
+  }
+
+  var left = copy fitting
+  if request.excepted is some(color) {
+    var excepted = fitting.filter(id => world[id].color == color)
+    if excepted.is_empty() { return :problem }
+    if excepted.size > 1 and not request.excepts_many {
+      excepted = unused.first() else return :question(excepted)
+      unused = unused[1..]
+    }
+
+    left.retain(id => not excepted.has(id))
+  }
+
+  if left.is_empty() { return :problem }
+  if request.count is 0 or fitting.size == request.count or left.size == request.count {
+    return :things(left)
+  }
+
+  if left.size < request.count { return :problem }
+  :things(unused.first() else return :question(left))
+}
+
+// Whether the request fails however its questions are answered.
+fn is_hopeless(world: [Item], request: Request, answers: [List<Int>]) -> Bool {
+  match expected(world, request, answers) {
+    :problem => true
+    :things(_) => false
+    :question(options) => options.all(id => is_hopeless(world, request, answers + [[id]]))
+  }
+}
+
+fn ids(positions: [Int]) -> List<Text> { positions.map(at => "{at}") }
+
+test "quantities, places, exceptions and answers agree with the model" (seed: u32) {
+  var rng = random.new(seed)
+  for _ in 0..40 {
+    world = random_world(edit rng)
+    request = Request {
+      count: rng.below(4),
+      kind: random_kind(edit rng),
+      support: if rng.below(3) == 0 { random_kind(edit rng) } else { none },
+      excepted: maybe_color(edit rng),
+      excepts_many: rng.below(2) == 0,
+    }
+
+    follow(world, request, edit rng)
+  }
+}
+
+fn follow(world: [Item], request: Request, edit rng: Rng) {
+  scene = scene_of(world)
+  var parser = new_parser(), answers = List<List<Int>>()
+  var reply = parser.hear(request.text(), scene)
+  while reply is :question(question) {
+    :question(options) =
+      expected(world, request, answers) else panic("{request.text()}: {question.text}")
+    expect question.options.filter_map(option => option.id) == ids(options)
+
+    first = rng.below(options.size - question.wanted + 1)
+    answers.push(copy options[first..first + question.wanted])
+    numbers = List.filled_by(question.wanted, at => "{first + at + 1}")
+    reply = parser.hear(numbers.join(" and "), scene)
+  }
+
+  match expected(world, request, answers) {
+    :things(things) => expect reply == :action(Action { verb: Verb.get, things: ids(things) })
+    else => expect reply is :problem(_) and is_hopeless(world, request, answers)
+  }
+}
+
+fn on_one_of(world: [Item], kind: Kind, supports: [Int]) -> List<Int> {
+  of_kind(world, kind).filter(at => supports.has(world[at].support))
+}
+
+test "a command with two possible destinations is only acted on if just one fits" (seed: u32) {
+  var rng = random.new(seed)
+  for _ in 0..40 {
+    world = random_world(edit rng)
+    (a, b, c) = (random_kind(edit rng), random_kind(edit rng), random_kind(edit rng))
+
+    // Each reading's things, and then its targets.
+    readings = [
+      (on_one_of(world, a, of_kind(world, b)), of_kind(world, c)),
+      (of_kind(world, a), on_one_of(world, b, of_kind(world, c))),
+    ].filter(((things, targets)) => not things.is_empty() and not targets.is_empty())
+
+    var parser = new_parser()
+    reply = parser.hear("put the {a.text()} on the {b.text()} on the {c.text()}", scene_of(world))
+    [(things, targets), ..] = readings[..] else {
+      expect reply is :problem(_)
+      continue
+    }
+
+    if things.size == 1 and targets.size == 1 and readings.all(other => other == readings[0]) {
+      expect reply
+        == :action(Action { verb: Verb.put_on, things: ids(things), target: "{targets[0]}" })
+    } else {
+      expect reply is :question(_)
+    }
+  }
+}
+
+const openings: List<Text> = ["take", "put", "give", "open", "move", "drop", "turn", "", "", ""]
+
+const vocabulary: List<Text> = [
+  "the box", "the keys", "a shelf", "the red one", "boxes", "shelves", "key", "it", "them", "those",
+  "everything", "red", "blue", "small", "the", "all", "both", "any", "two", "one", "1", "2", "last",
+  "of", "on", "on", "in", "to", "from", "with", "and", "and", ",", "except", "that is", "please",
+]
+
+test "whatever is said while the world changes, an action names only what's present" (seed: u32) {
+  var rng = random.new(seed), parser = new_parser(), world = random_world(edit rng)
+  for _ in 0..200 {
+    if rng.below(4) == 0 { world = random_world(edit rng) }
+    opening = openings[rng.below(openings.size)]
+    rest =
+      List.filled_by(1 + rng.below(1 + rng.below(7)), _ => vocabulary[rng.below(vocabulary.size)])
+    match parser.hear("{opening} {rest.join(" ")}", scene_of(world)) {
+      :action(action) => {
+        named = action.things + [action.target, action.tool].filter_map(id => id)
+        expect not action.things.is_empty() and parser.question() is none
+        expect named.all(id => id.to_int() is some(at) and at < world.size)
+      }
+      :question(question) => expect parser.question() == question
+      :problem(_) | :canceled => {}
+    }
+  }
+}
+
+test "any text gets a reply" (first: Text, second: Text, name: Text) {
+  scene = Scene.new([
+    Thing { id: "a", names: [name] },
+    Thing { id: "b", names: ["box"], adjectives: [name] },
+  ]) catch _ {
+    return
+  }
+
+  var parser = new_parser()
+  for text in ["take {first}", second, "take a thing", first, "take {name}"] {
+    _ = parser.hear(text, scene)
+  }
+}
