@@ -1,7 +1,7 @@
 // Reads short answers to questions, such as "the red one", "both" or "2".
 import ./phrases { Phrase }
 import ./problems { Problem }
-import ./resolve { Choices, Context, Doubt, Focus }
+import ./resolve { Choices, Context, Doubt, Focus, Scope }
 import ./scene { Scene }
 import ./selections { Reader, Selection }
 import ./words
@@ -46,9 +46,9 @@ fn read_any(reader: Reader, doubt: Doubt) -> Answer? {
 
 fn read_numbered(reader: Reader, doubt: Doubt) -> Answer? {
   // "The first" means the first drawer, if that's an option, wherever it is in the list.
-  is_adjective = reader.said.any(word => {
-    not words.is_digits(word) and doubt.options.any(id => {
-      reader.scene.entries.get(id) is some(entry) and entry.is_described_by([word])
+  is_adjective = reader.said.chunks(1).any(word => {
+    not words.is_digits(word[0]) and doubt.options.any(id => {
+      reader.scene.entries.get(id) is some(entry) and entry.is_described_by(word)
     })
   })
 
@@ -86,15 +86,14 @@ fn read_description(reader: Reader, doubt: Doubt, echo: Text?, focus: Focus) -> 
     fails Problem {
   var meanings = List<Set<Text>>(), doubts = List<Doubt>()
   choices = Choices()
+  scope = Scope.offered(doubt.options)
   context = Context { scene: reader.scene, focus, choices }
   for selection in answer_selections(reader, doubt.wanted, echo) {
     resolve.check_pronoun(selection.pronoun(), focus, reader.scene)
     var own_doubts = List<Doubt>()
 
     // As with a command, a reading that doesn't fit the things isn't the one that was meant.
-    ids = resolve.resolve(selection, :offered(doubt.options), context, edit own_doubts) catch _ {
-      continue
-    }
+    ids = resolve.resolve(selection, scope, context, edit own_doubts) catch _ { continue }
 
     meanings.push_unique(ids)
     doubts.append(own_doubts)
