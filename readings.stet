@@ -74,6 +74,7 @@ fn extend(starts: [Reading], edit reader: Reader) -> List<Reading> {
 }
 
 // Returns each way that the words from `start` on fill these parts, or the first few of them.
+// allow(may-not-terminate): each call has fewer words left, and `Limits.max_words` bounds those.
 fn match_parts(parts: [Part], start: Int, edit reader: Reader) -> List<List<Piece>> {
   word = reader.said.get(start) else return [[]]
   part = parts.first() else return []

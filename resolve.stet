@@ -1,6 +1,7 @@
 // Decides which things a selection means.
 import ./phrases { Phrase, Place }
 import ./problems { Mention, Problem }
+import ./rules { describes }
 import ./scene { Entry, Scene }
 import ./selections { Selection }
 
@@ -150,8 +151,20 @@ fn pick(
 
 // Returns every thing that fits all of a phrase's words, whatever its quantity.
 pub fn matching(phrase: Phrase, context: Context) -> Set<Text> {
+  claim every id: Text {
+    result.has(id) == describes(phrase, id, context.scene, context.focus)
+  }
+
   var ids = matching_words(phrase, context)
-  for place in phrase.places {
+  for at, place in phrase.places {
+    invariant every id: Text {
+      ids.has(id)
+        == (rules.words_fit(phrase, id, context.scene, context.focus)
+          and every done in phrase.places[..at] {
+            rules.is_in_place(done, id, context.scene, context.focus)
+          })
+    }
+
     anchors = matching(place.anchor, context)
     ids.retain(id => is_placed(id, place, anchors, context.scene))
   }
@@ -160,6 +173,10 @@ pub fn matching(phrase: Phrase, context: Context) -> Set<Text> {
 }
 
 fn matching_words(phrase: Phrase, context: Context) -> Set<Text> {
+  claim every id: Text {
+    result.has(id) == rules.words_fit(phrase, id, context.scene, context.focus)
+  }
+
   var ids = Set<Text>()
   for id, entry in context.scene.entries {
     if (not phrase.is_pronoun or context.focus.has(id)) and fits(entry, phrase) { ids.add(id) }

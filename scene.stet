@@ -1,5 +1,6 @@
 // The things that are present, and the words that fit each of them.
 import unicode
+import ./rules
 import ./words { Term }
 
 pub table Relation | preposition: Str {
@@ -163,19 +164,46 @@ internal fn Scene.ends_in_plural(self, said: [Text]) -> Bool {
 
 // Whether the words are one of the thing's names, after any number of its adjectives.
 internal fn Entry.is_called(self, said: [Text]) -> Bool {
+  claim result == rules.are_adjectives_and_name(said, self)
+
   @names.any(name => said.ends_with(name) and @is_described_by(said[..said.size - name.size]))
 }
 
 // Whether each word is one of the thing's adjectives, or part of one that was said in full.
 internal fn Entry.is_described_by(self, said: [Text]) -> Bool {
+  claim result == rules.are_adjectives(said, @adjectives)
+
   var covered = 0
   for at in 0..said.size {
-    for adjective in @adjectives {
-      if said[at..].starts_with(adjective) { covered = max(covered, at + adjective.size) }
+    invariant at <= covered <= said.size
+    invariant every done in 0..covered { rules.is_in_adjective(said, done, @adjectives) }
+    invariant every start in 0..at {
+      every adjective in @adjectives {
+        if said[start..].starts_with(adjective) { start + adjective.size <= covered }
+      }
     }
+
+    covered = max(covered, at + @adjective_size(said[at..]))
 
     if covered <= at { return false }
   }
 
   true
+}
+
+// The size of the longest of the thing's adjectives that the words begin with, or 0.
+fn Entry.adjective_size(self, said: [Text]) -> Size {
+  claim every adjective in @adjectives {
+    if said.starts_with(adjective) { adjective.size <= result }
+  }
+
+  claim result == 0
+    or any adjective in @adjectives { said.starts_with(adjective) and adjective.size == result }
+
+  var longest: Size = 0
+  for adjective in @adjectives {
+    if said.starts_with(adjective) { longest = max(longest, adjective.size) }
+  }
+
+  longest
 }

@@ -84,6 +84,7 @@ fn Reader.without_commas(self, start: Int, end: Int, setting: Setting) -> Span {
 
 const separators: List<words.Term> = words.terms(",|and|, and")
 
+// allow(may-not-terminate): each call has a shorter span, and `Limits.max_words` bounds those.
 fn Reader.read_lists(edit self, span: Span) -> List<List<Phrase>> {
   if @lists.get(span) is some(known) { return known }
   var found: List<List<Phrase>> = @read_phrases(span).map(phrase => [phrase])
@@ -100,6 +101,7 @@ fn Reader.read_lists(edit self, span: Span) -> List<List<Phrase>> {
 }
 
 // A phrase is a simple one, or else a shorter phrase and then its last place.
+// allow(may-not-terminate): each call has a shorter span, and `Limits.max_words` bounds those.
 fn Reader.read_phrases(edit self, span: Span) -> List<Phrase> {
   if @phrases.get(span) is some(known) { return known }
   var found = phrases.read_simple(@said[span.start..span.end], span.start, span.setting, @scene)
