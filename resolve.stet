@@ -1,7 +1,7 @@
 // Decides which things a selection means.
 import ./phrases { Phrase, Place }
 import ./problems { Mention, Problem }
-import ./rules { describes }
+import ./rules { describes, is_unanswered }
 import ./scene { Entry, Scene }
 import ./selections { Selection }
 
@@ -30,21 +30,115 @@ pub fn resolve(
   context: Context,
   edit doubts: List<Doubt>,
 ) -> Set<Text> fails Problem {
-  doubts_before = doubts.size
-  var groups = List<Set<Text>>(), whole = Set<Text>()
-  for phrase in selection.included {
-    var matches = require_matches(phrase, context)
-    if scope is :offered(options) { matches.retain_all(options) }
-    group = narrow_by_places(phrase, matches, context, edit doubts)
-    whole.add_all(group)
-    groups.push(group)
+  spec scene = context.scene
+  spec focus = context.focus
+
+  claim if succeeds { rules.all_fit(result, selection, scene, focus) }
+  claim if succeeds and doubts.size == old doubts.size {
+    rules.none_excepted(result, selection, scene, focus, context.choices)
   }
 
-  var excepted = resolve_exceptions(selection.excepted, whole, context, edit doubts)
+  claim if succeeds and doubts.size == old doubts.size and scope is :sparing(_) {
+    rules.needs_no_question(selection, scene, focus, context.choices)
+  }
+
+  claim if succeeds and scope is :offered(options) {
+    every id in result { options.has(id) }
+  }
+
+  doubts_before = doubts.size
+  groups = gather(selection.included, scope, context, edit doubts)
+  var excepted = resolve_exceptions(selection.excepted, union_of(groups), context, edit doubts)
   if doubts.size > doubts_before { excepted.clear() }
+  pick_each(selection.included, groups, excepted, scope, context, edit doubts)
+}
+
+// Returns the things that fit each phrase.
+fn gather(
+  included: [Phrase],
+  scope: Scope,
+  context: Context,
+  edit doubts: List<Doubt>,
+) -> List<Set<Text>> fails Problem {
+  claim doubts.size >= old doubts.size
+  claim if succeeds { result.size == included.size }
+  claim if succeeds {
+    every at, group in result { is_group(group, included[at], scope, context) }
+  }
+
+  var groups = List<Set<Text>>()
+  for done, phrase in included {
+    invariant doubts.size >= old doubts.size and groups.size == done
+    invariant every at, group in groups { is_group(group, included[at], scope, context) }
+
+    groups.push(group_of(phrase, scope, context, edit doubts))
+  }
+
+  groups
+}
+
+fn group_of(phrase: Phrase, scope: Scope, context: Context, edit doubts: List<Doubt>) -> Set<Text>
+    fails Problem {
+  claim doubts.size >= old doubts.size
+  claim if succeeds { is_group(result, phrase, scope, context) }
+
+  var matches = require_matches(phrase, context)
+  if scope is :offered(options) { matches.retain_all(options) }
+  narrow_by_places(phrase, matches, context, edit doubts)
+}
+
+spec fn is_group(group: Set<Text>, phrase: Phrase, scope: Scope, context: Context) -> Bool {
+  (every id in group { describes(phrase, id, context.scene, context.focus) }) and match scope {
+    :offered(options) => every id in group { options.has(id) }
+    :sparing(_) => not is_unanswered(phrase, context.choices) or every id: Text {
+      if describes(phrase, id, context.scene, context.focus) { group.has(id) }
+    }
+  }
+}
+
+fn union_of(groups: [Set<Text>]) -> Set<Text> {
+  claim every group in groups {
+    every id in group { result.has(id) }
+  }
+
+  var whole = Set<Text>()
+  for group in groups { whole.add_all(group) }
+  whole
+}
+
+fn pick_each(
+  included: [Phrase],
+  groups: [Set<Text>],
+  excepted: Set<Text>,
+  scope: Scope,
+  context: Context,
+  edit doubts: List<Doubt>,
+) -> Set<Text> fails Problem {
+  require groups.size == included.size
+  claim doubts.size >= old doubts.size
+  claim if succeeds {
+    every id in result {
+      not excepted.has(id) and any group in groups { group.has(id) }
+    }
+  }
+
+  claim if succeeds and doubts.size == old doubts.size {
+    every at, phrase in included { is_certain(phrase, groups[at], excepted, context.choices) }
+  }
 
   var ids = Set<Text>()
-  for at, phrase in selection.included {
+  for at, phrase in included {
+    invariant doubts.size >= old doubts.size
+    invariant every id in ids {
+      not excepted.has(id) and any group in groups { group.has(id) }
+    }
+
+    invariant if doubts.size == old doubts.size {
+      every done in 0..at {
+        is_certain(included[done], groups[done], excepted, context.choices)
+      }
+    }
+
     var picked = pick(phrase, groups[at], excepted, context.choices, edit doubts)
     if phrase.quantity == :all and scope is :sparing(spared) {
       picked.retain(id => not spared.has(id) and not is_unnamed_scenery(id, phrase, context.scene))
@@ -55,6 +149,18 @@ pub fn resolve(
   }
 
   ids
+}
+
+// Whether a phrase that's singular has been answered, or has at most one candidate left.
+spec fn is_certain(
+  phrase: Phrase,
+  candidates: Set<Text>,
+  excepted: Set<Text>,
+  choices: Choices,
+) -> Bool {
+  phrase.quantity != :one or choices.has(phrase.at) or every a in candidates {
+    every b in candidates { a == b or excepted.has(a) or excepted.has(b) }
+  }
 }
 
 fn is_unnamed_scenery(id: Text, phrase: Phrase, scene: Scene) -> Bool {
@@ -70,8 +176,38 @@ fn resolve_exceptions(
   context: Context,
   edit doubts: List<Doubt>,
 ) -> Set<Text> fails Problem {
+  claim doubts.size >= old doubts.size
+  claim if succeeds {
+    every id in result {
+      rules.any_describes(exceptions, id, context.scene, context.focus)
+    }
+  }
+
+  claim if succeeds {
+    every id in whole {
+      every phrase in exceptions {
+        if rules.excepts(phrase, id, context.scene, context.focus, context.choices) {
+          result.has(id)
+        }
+      }
+    }
+  }
+
   var excepted = Set<Text>()
-  for phrase in exceptions {
+  for at, phrase in exceptions {
+    invariant doubts.size >= old doubts.size
+    invariant every id in excepted {
+      rules.any_describes(exceptions, id, context.scene, context.focus)
+    }
+
+    invariant every id in whole {
+      every done in 0..at {
+        if rules.excepts(exceptions[done], id, context.scene, context.focus, context.choices) {
+          excepted.has(id)
+        }
+      }
+    }
+
     among = require_matches(phrase, context).intersection(whole)
 
     // The person expects something that isn't so, and may have meant to protect another thing.
@@ -88,6 +224,21 @@ fn resolve_phrase(
   context: Context,
   edit doubts: List<Doubt>,
 ) -> Set<Text> fails Problem {
+  claim doubts.size >= old doubts.size
+  claim if succeeds {
+    every id in result { among.has(id) }
+  }
+
+  claim if succeeds
+      and is_unanswered(phrase, context.choices)
+      and every id in among { describes(phrase, id, context.scene, context.focus) } {
+    every id in among { result.has(id) }
+  }
+
+  claim if succeeds and phrase.quantity != :all and context.choices.get(phrase.at) is some(chosen) {
+    every id in chosen { result.has(id) }
+  }
+
   candidates = narrow_by_places(phrase, among, context, edit doubts)
   pick(phrase, candidates, Set(), context.choices, edit doubts)
 }
@@ -99,8 +250,31 @@ fn narrow_by_places(
   context: Context,
   edit doubts: List<Doubt>,
 ) -> Set<Text> fails Problem {
+  claim doubts.size >= old doubts.size
+  claim if succeeds {
+    every id in result { matches.has(id) }
+  }
+
+  claim if succeeds
+      and is_unanswered(phrase, context.choices)
+      and every id in matches { describes(phrase, id, context.scene, context.focus) } {
+    every id in matches { result.has(id) }
+  }
+
+  spec is_whole = is_unanswered(phrase, context.choices)
+    and every id in matches { describes(phrase, id, context.scene, context.focus) }
   var ids = copy matches
   for place in phrase.places {
+    invariant doubts.size >= old doubts.size
+    invariant every id in ids { matches.has(id) }
+    invariant if is_whole {
+      every id in matches { ids.has(id) }
+    }
+
+    prove if is_whole {
+      every id in ids { rules.is_in_place(place, id, context.scene, context.focus) }
+    }
+
     var anchors = matching(place.anchor, context)
 
     // "The box" in "the key in the box" isn't an empty one, but one of "the two boxes" may be.
@@ -110,7 +284,15 @@ fn narrow_by_places(
 
     if anchors.is_empty() { fail :not_there(phrase.full_text()) }
 
+    prove if is_whole {
+      every id in ids { is_placed(id, place, anchors, context.scene) }
+    }
+
     meant = resolve_phrase(place.anchor, anchors, context, edit doubts)
+    prove if is_whole {
+      every id in anchors { meant.has(id) }
+    }
+
     ids.retain(id => is_placed(id, place, meant, context.scene))
     if ids.is_empty() { fail :not_there(phrase.full_text()) }
   }
@@ -126,6 +308,23 @@ fn pick(
   choices: Choices,
   edit doubts: List<Doubt>,
 ) -> Set<Text> fails Problem {
+  claim doubts.size >= old doubts.size
+  claim if succeeds {
+    every id in result { candidates.has(id) and not excepted.has(id) }
+  }
+
+  claim if succeeds {
+    if phrase.quantity != :all and choices.get(phrase.at) is some(chosen) {
+      identical(result, chosen)
+    } else {
+      every id in candidates { excepted.has(id) or result.has(id) }
+    }
+  }
+
+  claim if succeeds and doubts.size == old doubts.size {
+    is_certain(phrase, candidates, excepted, choices)
+  }
+
   remaining = candidates.difference(excepted)
   wanted = match phrase.quantity {
     :all => return remaining
@@ -202,6 +401,14 @@ fn is_placed(id: Text, place: Place, anchors: Set<Text>, scene: Scene) -> Bool {
 
 // Returns what these things are on, if the place's preposition is "on", and so forth.
 fn holders(ids: Set<Text>, place: Place, scene: Scene) -> Set<Text> {
+  claim every id in ids {
+    if scene.entries.get(id) is some(entry) {
+      every location in entry.locations {
+        if place.relations.has(location.relation) { result.has(location.id) }
+      }
+    }
+  }
+
   var found = Set<Text>()
   for id in ids {
     entry = scene.entries.get(id) else panic("a match is in the scene")

@@ -1,8 +1,9 @@
 // What it means for words to fit a thing. The claims of other modules are written in these terms.
 // None of this is compiled, and it calls none of the code that it judges.
 import ./phrases { Phrase, Place }
-import ./resolve { Focus }
+import ./resolve { Choices, Focus }
 import ./scene { Entry, Scene }
+import ./selections { Selection }
 import ./words { Term }
 
 // Whether each word is part of one of these adjectives, which was said in full.
@@ -41,5 +42,85 @@ pub spec fn is_in_place(place: Place, id: Text, scene: Scene, focus: Focus) -> B
   entry = scene.entries.get(id) else return false
   any location in entry.locations {
     place.relations.has(location.relation) and describes(place.anchor, location.id, scene, focus)
+  }
+}
+
+// Whether no answer has chosen things for the phrase, or for a phrase in its places.
+pub spec fn is_unanswered(phrase: Phrase, choices: Choices) -> Bool {
+  not choices.has(phrase.at)
+    and every place in phrase.places { is_unanswered(place.anchor, choices) }
+}
+
+pub spec fn any_describes(list: [Phrase], id: Text, scene: Scene, focus: Focus) -> Bool {
+  any phrase in list { describes(phrase, id, scene, focus) }
+}
+
+// Whether an exception covers the thing, either by describing it or by an answer that chose it.
+pub spec fn excepts(
+  phrase: Phrase,
+  id: Text,
+  scene: Scene,
+  focus: Focus,
+  choices: Choices,
+) -> Bool {
+  (is_unanswered(phrase, choices) and describes(phrase, id, scene, focus))
+    or (phrase.quantity != :all and choices.get(phrase.at) is some(chosen) and chosen.has(id))
+}
+
+// Whether at most one thing fits the phrase, apart from those that an exception describes.
+pub spec fn fits_at_most_one(
+  phrase: Phrase,
+  exceptions: [Phrase],
+  scene: Scene,
+  focus: Focus,
+) -> Bool {
+  every a: Text {
+    every b: Text {
+      a == b
+        or not is_candidate(phrase, exceptions, a, scene, focus)
+        or not is_candidate(phrase, exceptions, b, scene, focus)
+    }
+  }
+}
+
+pub spec fn is_candidate(
+  phrase: Phrase,
+  exceptions: [Phrase],
+  id: Text,
+  scene: Scene,
+  focus: Focus,
+) -> Bool {
+  describes(phrase, id, scene, focus) and not any_describes(exceptions, id, scene, focus)
+}
+
+// Rule 1 of NOTES.md.
+pub spec fn all_fit(ids: Set<Text>, selection: Selection, scene: Scene, focus: Focus) -> Bool {
+  every id in ids { any_describes(selection.included, id, scene, focus) }
+}
+
+// Rule 2.
+pub spec fn needs_no_question(
+  selection: Selection,
+  scene: Scene,
+  focus: Focus,
+  choices: Choices,
+) -> Bool {
+  every phrase in selection.included {
+    if phrase.quantity == :one and is_unanswered(phrase, choices) {
+      fits_at_most_one(phrase, selection.excepted, scene, focus)
+    }
+  }
+}
+
+// Rule 3.
+pub spec fn none_excepted(
+  ids: Set<Text>,
+  selection: Selection,
+  scene: Scene,
+  focus: Focus,
+  choices: Choices,
+) -> Bool {
+  every id in ids {
+    every phrase in selection.excepted { not excepts(phrase, id, scene, focus, choices) }
   }
 }
