@@ -3,6 +3,7 @@ import ./patterns { Role }
 import ./problems { Problem }
 import ./readings { Deed, Outcome, Reading }
 import ./resolve { Doubt, Focus }
+import ./rules
 import ./scene { Scene }
 
 // The readings that lead to the same outcome, so that nobody need choose among them yet.
@@ -17,8 +18,37 @@ pub type Query =
 pub type Decision = act(Deed) | ask(Query)
 
 pub fn decide(readings: [Reading], scene: Scene, focus: Focus) -> Decision fails Problem {
+  claim if succeeds and result is :act(deed) {
+    any reading in readings {
+      reading.missing.is_empty() and rules.permits(reading, deed, scene, focus)
+    }
+  }
+
+  claim if succeeds and result is :act(deed) { rules.are_present(deed, scene) }
+  claim if rules.is_lost(focus, scene)
+      and not readings.is_empty()
+      and every reading in readings { rules.has_pronoun(reading) } {
+    fails :gone(_)
+  }
+
   var meanings = List<Meaning>(), unfinished = List<Reading>(), problems = List<Problem>()
-  for reading in readings {
+  for at, reading in readings {
+    invariant every meaning in meanings {
+      if meaning.outcome is :deed(deed) {
+        any source in readings {
+          source.missing.is_empty() and rules.permits(source, deed, scene, focus)
+        }
+      }
+    }
+
+    invariant if rules.is_lost(focus, scene)
+        and every other in readings { rules.has_pronoun(other) } {
+      meanings.is_empty()
+        and unfinished.is_empty()
+        and problems.size == at
+        and every problem in problems { problem is :gone(_) }
+    }
+
     outcome = reading.outcome(scene, focus) catch problem {
       problems.push(problem)
       continue
@@ -30,7 +60,7 @@ pub fn decide(readings: [Reading], scene: Scene, focus: Focus) -> Decision fails
     }
 
     match meanings.find_where(meaning => meaning.outcome == outcome) {
-      some(at) => meanings[at].readings.push(reading)
+      some(same) => meanings[same].readings.push(reading)
       none => meanings.push(Meaning { outcome, readings: [reading] })
     }
   }

@@ -6,6 +6,7 @@ import ./problems { Problem }
 import ./questions { Question }
 import ./readings { Deed, Reading }
 import ./resolve { Doubt, Focus }
+import ./rules
 import ./scene { Scene }
 import ./selections { Reader }
 import ./words
@@ -39,6 +40,8 @@ pub fn Dialog.question(self) -> Question? { @pending?.question }
 pub fn Dialog.cancel(edit self) { @pending = none }
 
 pub fn Dialog.hear(edit self, text: Str, scene: Scene) -> Step fails Problem {
+  claim if succeeds and result is :act(deed) { rules.are_present(deed, scene) }
+
   spoken = words.split(text)
   if spoken.size > @limits.max_words { fail :too_long(@limits.max_words) }
   var reader = Reader(@without_please(spoken), scene, @limits.max_readings)
@@ -66,6 +69,8 @@ fn Dialog.try_answer(
   edit reader: Reader,
   edit unanswered: Problem,
 ) -> Step? fails Problem {
+  claim if succeeds and result is some(:act(deed)) { rules.are_present(deed, reader.scene) }
+
   answered = match pending.query {
     :rest(unfinished) => {
       continued = readings.read_rest(unfinished, edit reader)

@@ -1,5 +1,6 @@
 // Noun phrases, such as "two of the red boxes on the table". They hold words and not things, so one
 // can be resolved again when the scene has changed.
+import ./rules
 import ./scene { Relation, Scene }
 import ./words { Term }
 
@@ -46,6 +47,8 @@ pub fn Phrase.paraphrase(self) -> Text {
 
 // Returns the words of the first pronoun in the phrase or its places.
 pub fn Phrase.pronoun(self) -> Text? {
+  claim (result is not none) == rules.phrase_has_pronoun(self)
+
   if @is_pronoun { @said } else { @places.filter_map(place => place.anchor.pronoun()).first() }
 }
 

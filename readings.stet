@@ -2,6 +2,7 @@
 import ./patterns { Part, Pattern, Role }
 import ./problems { Problem }
 import ./resolve { Choices, Context, Doubt, Focus }
+import ./rules
 import ./scene { Scene }
 import ./selections { Reader, Selection }
 
@@ -132,12 +133,17 @@ pub fn Reading.choosing(take self, role: Role, at: Int, ids: Set<Text>) -> Readi
 }
 
 fn Reading.pronoun(self) -> Text? {
+  claim (result is not none) == rules.has_pronoun(self)
+
   @pieces
     .filter_map(piece => if piece is :slot(slot) { slot.selection.pronoun() } else { none })
     .first()
 }
 
 pub fn Reading.outcome(self, scene: Scene, focus: Focus) -> Outcome fails Problem {
+  claim if succeeds and result is :deed(deed) { rules.permits(self, deed, scene, focus) }
+  claim if rules.has_pronoun(self) and rules.is_lost(focus, scene) { fails :gone(_) }
+
   resolve.check_pronoun(@pronoun(), focus, scene)
   target = @fill(:target, Set(), scene, focus)
   tool = @fill(:tool, Set(), scene, focus)
@@ -162,6 +168,10 @@ fn Filling.only(self) -> Text? { @ids.keys().first() }
 
 fn Reading.fill(self, role: Role, spared: Set<Text>, scene: Scene, focus: Focus) -> Filling
     fails Problem {
+  claim if succeeds and result.doubt is none {
+    every id in result.ids { rules.may_fill(self, role, id, scene, focus) }
+  }
+
   slot = @slot(role) else return Filling {}
   var doubts = List<Doubt>()
   context = Context { scene, focus, choices: slot.choices }

@@ -439,6 +439,8 @@ fn why_no_match(phrase: Phrase, context: Context) -> Problem {
 // Fails if there's a pronoun and any of what it refers to has gone. Callers check this before they
 // resolve anything, so that no other problem or question hides it.
 pub fn check_pronoun(pronoun: Text?, focus: Focus, scene: Scene) fails Problem {
+  claim if pronoun is not none and rules.is_lost(focus, scene) { fails :gone(_) }
+
   said = pronoun else return
   if focus.is_empty() { fail :nothing_mentioned(said) }
   var gone = List<Mention>()

@@ -1,6 +1,8 @@
 // What it means for words to fit a thing. The claims of other modules are written in these terms.
 // None of this is compiled, and it calls none of the code that it judges.
+import ./patterns { Role }
 import ./phrases { Phrase, Place }
+import ./readings { Deed, Reading, Slot }
 import ./resolve { Choices, Focus }
 import ./scene { Entry, Scene }
 import ./selections { Selection }
@@ -123,4 +125,54 @@ pub spec fn none_excepted(
   every id in ids {
     every phrase in selection.excepted { not excepts(phrase, id, scene, focus, choices) }
   }
+}
+
+// Rule 4.
+pub spec fn is_lost(focus: Focus, scene: Scene) -> Bool {
+  any id, _ in focus { not scene.entries.has(id) }
+}
+
+pub spec fn phrase_has_pronoun(phrase: Phrase) -> Bool {
+  phrase.is_pronoun or any place in phrase.places { phrase_has_pronoun(place.anchor) }
+}
+
+pub spec fn selection_has_pronoun(selection: Selection) -> Bool {
+  (any phrase in selection.included { phrase_has_pronoun(phrase) })
+    or any phrase in selection.excepted { phrase_has_pronoun(phrase) }
+}
+
+pub spec fn has_pronoun(reading: Reading) -> Bool {
+  any piece in reading.pieces {
+    piece is :slot(slot) and selection_has_pronoun(slot.selection)
+  }
+}
+
+// Whether a deed keeps rules 1 to 3 in every slot of a reading.
+pub spec fn permits(reading: Reading, deed: Deed, scene: Scene, focus: Focus) -> Bool {
+  deed.verb == reading.verb
+    and (every id in deed.things { may_fill(reading, :things, id, scene, focus) })
+    and (if deed.target is some(target) { may_fill(reading, :target, target, scene, focus) })
+    and (if deed.tool is some(tool) { may_fill(reading, :tool, tool, scene, focus) })
+}
+
+pub spec fn may_fill(reading: Reading, role: Role, id: Text, scene: Scene, focus: Focus) -> Bool {
+  any piece in reading.pieces {
+    piece is :slot(slot)
+      and (slot.role == role or (slot.role == :thing and role == :things))
+      and slot_allows(slot, id, scene, focus)
+  }
+}
+
+pub spec fn slot_allows(slot: Slot, id: Text, scene: Scene, focus: Focus) -> Bool {
+  any_describes(slot.selection.included, id, scene, focus)
+    and needs_no_question(slot.selection, scene, focus, slot.choices)
+    and every phrase in slot.selection.excepted {
+      not excepts(phrase, id, scene, focus, slot.choices)
+    }
+}
+
+pub spec fn are_present(deed: Deed, scene: Scene) -> Bool {
+  (every id in deed.things { scene.entries.has(id) })
+    and (if deed.target is some(target) { scene.entries.has(target) })
+    and (if deed.tool is some(tool) { scene.entries.has(tool) })
 }

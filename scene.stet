@@ -65,10 +65,18 @@ pub type Scene {
 }
 
 pub fn Scene.new(things: [Thing]) -> Scene fails SceneError {
+  claim if succeeds {
+    every id: Text {
+      result.has(id) == any thing in things { thing.id == id }
+    }
+  }
+
   var scene = Scene {}
   for thing in things { scene.add(thing) }
   scene
 }
+
+pub fn Scene.has(self, id: Str) -> Bool { @entries.has(id) }
 
 fn Scene.add(edit self, thing: Thing) fails SceneError {
   if @entries.has(thing.id) { fail :duplicate_id(thing.id) }

@@ -2,6 +2,7 @@
 // vocabulary is used here, but it's left to resolve.stet to say which readings fit its things.
 import ./phrases { Phrase, Place, Setting }
 import ./problems { Problem }
+import ./rules
 import ./scene { Scene }
 import ./sharing
 import ./words
@@ -19,6 +20,8 @@ fn Selection.join(self, text_of: fn(Phrase) -> Text) -> Text {
 }
 
 pub fn Selection.pronoun(self) -> Text? {
+  claim (result is not none) == rules.selection_has_pronoun(self)
+
   (@included + @excepted).filter_map(phrase => phrase.pronoun()).first()
 }
 

@@ -55,6 +55,12 @@ pub fn Parser.add(edit self, take verb: Verb, pattern: Str) fails PatternError {
 // Interprets a command, or an answer to the open question, against the things that are present now.
 // A new command replaces the question.
 pub fn Parser.hear(edit self, text: Str, present: Scene) -> Reply<Verb> {
+  claim if result is :action(action) {
+    (every id in action.things { present.has(id) })
+      and (if action.target is some(target) { present.has(target) })
+      and (if action.tool is some(tool) { present.has(tool) })
+  }
+
   step = @dialog.hear(text, present) catch problem { return :problem(problem) }
   match step {
     :act(deed) => :action(Action {
