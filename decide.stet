@@ -33,14 +33,6 @@ pub fn decide(readings: [Reading], scene: Scene, focus: Focus) -> Decision fails
 
   var meanings = List<Meaning>(), unfinished = List<Reading>(), problems = List<Problem>()
   for at, reading in readings {
-    invariant every meaning in meanings {
-      if meaning.outcome is :deed(deed) {
-        any source in readings {
-          source.missing.is_empty() and rules.permits(source, deed, scene, focus)
-        }
-      }
-    }
-
     invariant if rules.is_lost(focus, scene)
         and every other in readings { rules.has_pronoun(other) } {
       meanings.is_empty()

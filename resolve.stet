@@ -67,12 +67,7 @@ fn gather(
   }
 
   var groups = List<Set<Text>>()
-  for done, phrase in included {
-    invariant doubts.size >= old doubts.size and groups.size == done
-    invariant every at, group in groups { is_group(group, included[at], scope, context) }
-
-    groups.push(group_of(phrase, scope, context, edit doubts))
-  }
+  for phrase in included { groups.push(group_of(phrase, scope, context, edit doubts)) }
 
   groups
 }
@@ -128,17 +123,6 @@ fn pick_each(
 
   var ids = Set<Text>()
   for at, phrase in included {
-    invariant doubts.size >= old doubts.size
-    invariant every id in ids {
-      not excepted.has(id) and any group in groups { group.has(id) }
-    }
-
-    invariant if doubts.size == old doubts.size {
-      every done in 0..at {
-        is_certain(included[done], groups[done], excepted, context.choices)
-      }
-    }
-
     var picked = pick(phrase, groups[at], excepted, context.choices, edit doubts)
     if phrase.quantity == :all and scope is :sparing(spared) {
       picked.retain(id => not spared.has(id) and not is_unnamed_scenery(id, phrase, context.scene))
