@@ -12,6 +12,7 @@ pub fn readings(selection: Selection, said: [Text], scene: Scene) -> List<Select
     return found
   }
 
+  if selection.included.any(is_bare_one) { return found }
   for excepted in with_shared_nouns(selection.excepted, said, scene) {
     for list in with_shared_nouns(selection.included, said, scene) {
       named = replace_ones(list, scene)
@@ -26,6 +27,14 @@ pub fn readings(selection: Selection, said: [Text], scene: Scene) -> List<Select
   }
 
   found
+}
+
+// "The ones" says nothing about which, and mustn't be taken to mean everything.
+fn is_bare_one(phrase: Phrase) -> Bool {
+  phrase.head == :one
+    and phrase.description.is_empty()
+    and phrase.places.is_empty()
+    and not phrase.is_pronoun
 }
 
 // "Two of the cups and plates" isn't understood. Read item by item, it would take every plate.

@@ -46,6 +46,7 @@ test "a word that's an adjective and a name is read both ways" {
 test "\"one\" stands for the noun before it" {
   expect reply("take the blue cups and the red ones") == "get blue_cup red_cup"
   expect reply("take the red ones") == "get red_cup red_plate"
+  expect reply("take the ones") == "I don't understand that."
 }
 
 test "an adjective or a place may cover a whole list" {
