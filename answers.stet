@@ -112,6 +112,10 @@ fn answer_selections(reader: Reader, wanted: Int, echo: Text?) -> List<Selection
     wordings.push(["the", if wanted == 1 { "one" } else { "ones" }] + said)
   }
 
+  if said.first() == "not" {
+    wordings.push([if wanted == 1 { "one" } else { "all" }, "but"] + said)
+  }
+
   var found = List<Selection>()
   for wording in wordings {
     var own_reader = Reader(wording, reader.scene, reader.max_readings)

@@ -47,6 +47,12 @@ test "an ambiguous answer narrows the question" {
   expect reply("take a box / on a shelf / 2") == "get blue_box"
 }
 
+test "an answer may rule an option out" {
+  expect reply("take a red box / not the big one") == "get small_red_box"
+  expect reply("take a box / not the blue one / 2") == "get big_red_box"
+  expect reply("take two boxes / not the big one") == "get small_red_box blue_box"
+}
+
 test "questions come one at a time" {
   expect reply("move a box to the shelf / blue / bottom") == "move blue_box -> bottom_shelf"
   expect reply("take the boxes on the shelf / top") == "get blue_box"
