@@ -57,6 +57,8 @@ test "questions come one at a time" {
   expect reply("move a box to the shelf / blue / bottom") == "move blue_box -> bottom_shelf"
   expect reply("take the boxes on the shelf / top") == "get blue_box"
   expect reply("take the boxes except the red one / big") == "get small_red_box blue_box"
+  expect reply("take the boxes except the ones on the shelf / top")
+    == "get small_red_box big_red_box"
 }
 
 test "an answer can't reach past the options" {

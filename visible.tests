@@ -119,3 +119,26 @@ test "the limits can be changed" {
   expect parser.hear("take key in box on shelf", storeroom()) == :problem(:too_many_readings(1))
   expect parser.hear("take the key in the box on the shelf", storeroom()) == :problem(:too_long(8))
 }
+
+test "a caller's mistake says what's wrong" {
+  var parser = Parser<Int>.new()
+  parser.add(1, "open <door>") catch e {
+    expect "{e}"
+      == `the pattern "open <door>" has <door>, which isn't a word, <thing>, <things>, <target> or <tool>`
+  }
+
+  _ = Scene.new([thing("lamp"), thing("lamp")]) catch e {
+    expect "{e}" == "two things have the id lamp"
+    return
+  }
+}
+
+test "a crowded scene" {
+  scene = scene_of(List.filled_by(5_000, at => thing("n{at}_box")))
+  var parser = new_parser()
+  expect parser.hear("take all boxes except the n7 one", scene) is :action(action)
+    and action.things.size == 4_999
+    and not action.things.has("n7_box")
+  expect parser.hear("take a box", scene) is :question(question) and question.options.size == 5_000
+  expect summary(parser.hear("4321", scene)) == "get n4320_box"
+}
