@@ -17,3 +17,32 @@
 4. If "it" or "them" means something that has gone, I'm told, and nothing takes its place.
 5. If my command could mean two different actions on the things present, I'm asked which.
 6. My answer completes the command that I gave, and only picks from what I was offered.
+
+## Other rules
+- "It" and "them" both mean the things of the last action, or else its target or tool. An action with
+  no slots, a problem and a cancel leave that alone. If it's several things, "it" asks which.
+- If any of those things has gone, every pronoun reports it, even "that key" when the key remains.
+- While a question is open, pronouns mean what they did in its command, whatever `mention` is given.
+- "Everything" leaves out scenery. A plural with no number leaves out the action's target and tool.
+  A singular or counted phrase doesn't, so an action can name one thing in two slots.
+- An exception covers the whole list before it, and all that follows "except" is excepted. One that
+  fits none of the listed things is a problem, since the person may have meant to protect another.
+- "From" after an exception says where everything comes from, as in "all but the lamp from the
+  table", unless it's all that describes the exception.
+- In a list, "one" and "ones" stand for the noun before them. Elsewhere in a command they stand for
+  any thing, and not for an earlier command's noun. A bare "the ones" isn't understood.
+- A command needs a noun or "one". An answer or an exception can be just an adjective.
+- A noun that's both singular and plural among the things present, such as "sheep", is singular.
+- A place has one anchor: "the cups on the table and the shelf" is the cups and the shelf. A count
+  can't span a list: "two of the cups and plates" isn't understood.
+- A complete reading that fits the scene wins over an unfinished one.
+- Words that could be an answer or a new command are an answer. Digits are always an option's number,
+  but "the first" is an adjective if an option has it.
+- An answer to a singular question may choose several things, if the slot takes several.
+- A question stays open after words that neither answer it nor are a command, and after an answer
+  with the wrong number of things.
+- After an answer, the whole command is resolved against the new scene. A chosen thing that has gone,
+  or no longer fits, is a problem.
+- Case, quotes and closing punctuation are ignored. So is "please" at either end, unless a pattern
+  has that word.
+- Questions put "the" before a thing, unless its description begins with a capital letter.

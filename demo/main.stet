@@ -8,6 +8,7 @@ fn new_parser() -> Parser<Verb> {
   var parser = Parser<Verb>.new()
   parser.add(:look, "look")
   parser.add(:put_on, "move|put <things> to|on|onto <target>")
+  parser.add(:put_on, "put <things> on top of <target>")
   parser.add(:put_in, "put <things> in|into <target>")
   parser.add(:burn, "burn <things>")
   parser
