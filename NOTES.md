@@ -1,6 +1,9 @@
 # Notes
 
 ## Open questions about the spec
+None.
+
+## Questions that the owner has settled
 - **What does "the two red boxes except the small one" count?** Either count is accepted. With two
   red boxes it means the one that isn't small, and with three it means the two that aren't. With
   more, the parser asks which two.
