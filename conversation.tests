@@ -1,7 +1,7 @@
 // A parser for tests, and a short form for its replies.
 import ./visible { Limits, Parser, Reply, Scene }
 
-pub type Verb = get | drop | move | put_on | put_in | give | open | look | turn_on | turn_off
+pub type Verb = get | drop | move | put_on | put_in | give | open | look | turn_on | turn_off | burn
 
 const sentences: List<(Verb, Text)> = [
   (:get, "take|get <things>"),
