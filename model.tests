@@ -2,7 +2,7 @@
 // then put into words, so the model never parses anything, and it uses none of the package's code.
 import random { Rng }
 import ./conversation { Verb, new_parser }
-import ./visible { Action, Location, Reply, Scene, Thing }
+import ./visible { Action, Location, Parser, Reply, Scene, Thing }
 
 table Noun | plural: Str {
   box      | "boxes"
@@ -55,14 +55,16 @@ fn Kind.text(self, is_plural: Bool = false) -> Text {
   "{if @is_small { "small " } else { "" }}{color}{if is_plural { @noun.plural } else { @noun.name }}"
 }
 
-fn Request.text(self) -> Text {
-  var text = "take {["all the", "the", "the two", "3"][@count]} {@kind.text(@count != 1)}"
-  if @support is some(kind) { text.add(" on the {kind.text()}") }
-  if @excepted is some(color) {
-    text.add(" except the {color} {if @excepts_many { "ones" } else { "one" }}")
-  }
+fn Request.text(self) -> Text { "take {@phrase()}{@exception()}" }
 
-  text
+fn Request.phrase(self) -> Text {
+  place = if @support is some(kind) { " on the {kind.text()}" } else { "" }
+  "{["all the", "the", "the two", "3"][@count]} {@kind.text(@count != 1)}{place}"
+}
+
+fn Request.exception(self) -> Text {
+  color = @excepted else return ""
+  " except the {color} {if @excepts_many { "ones" } else { "one" }}"
 }
 
 fn of_kind(world: [Item], kind: Kind) -> List<Int> {
@@ -185,6 +187,90 @@ test "a command with two possible destinations is only acted on if just one fits
     } else {
       expect reply is :question(_)
     }
+  }
+}
+
+// The things and the target of an action.
+data Ending { things: List<Text>, target: Text? = none }
+
+// Every way to choose `count` of the options.
+fn combinations(options: [Int], count: Int) -> List<List<Int>> {
+  if count == 0 { return [[]] }
+  first = options.first() else return []
+  with_first: List<List<Int>> = combinations(options[1..], count - 1).map(rest => [first] + rest)
+  with_first + combinations(options[1..], count)
+}
+
+// Every action that the parser comes to after these words, by any answers to its questions. If this
+// is just what the words could mean, it has neither guessed nor let an excepted thing in.
+fn endings(take parser: Parser<Verb>, text: Str, scene: Scene) -> Set<Ending> {
+  var found = Set<Ending>()
+  match parser.hear(text, scene) {
+    :action(action) => found.add(Ending { things: action.things.sorted(), target: action.target })
+    :question(question) => {
+      numbers = List.filled_by(question.options.size, at => at + 1)
+      for answer in combinations(numbers, question.wanted) {
+        found.add_all(endings(parser, ids(answer).join(" and "), scene))
+      }
+    }
+    :problem(_) | :canceled => {}
+  }
+
+  found
+}
+
+// Every list of things that the model comes to, by any further answers.
+fn meanings(world: [Item], request: Request, answers: [List<Int>] = []) -> List<List<Int>> {
+  match expected(world, request, answers) {
+    :problem => []
+    :things(things) => [things]
+    :question(options) => {
+      // The question about the count is the last, and its answer is the things.
+      is_last = expected(world, request, answers + [[]]) == :things([])
+      combinations(options, if is_last { request.count } else { 1 })
+        .flat_map(answer => meanings(world, request, answers + [answer]))
+    }
+  }
+}
+
+fn moves(world: [Item], things: Request, target: Request) -> Set<Ending> {
+  var found = Set<Ending>()
+  for destination in meanings(world, target) {
+    for named in meanings(world, things) {
+      moved = named.filter(id => things.count != 0 or id != destination[0])
+      if not moved.is_empty() {
+        found.add(Ending { things: ids(moved), target: ids(destination)[0] })
+      }
+    }
+  }
+
+  found
+}
+
+test "an exception that ends a command may be taken from the things or the target" (seed: u32) {
+  var rng = random.new(seed)
+  for _ in 0..20 {
+    world = random_world(edit rng)
+    scene = scene_of(world)
+    things = Request {
+      count: rng.below(3),
+      kind: random_kind(edit rng),
+      support: if rng.below(4) == 0 { random_kind(edit rng) } else { none },
+      excepted: Color.all[rng.below(2)],
+      excepts_many: rng.below(2) == 0,
+    }
+
+    target = Request { ..things, count: 1, kind: random_kind(edit rng), support: none }
+    possible = moves(world, things, Request { ..target, excepted: none })
+      .union(moves(world, Request { ..things, excepted: none }, target))
+    (start, rest) = ("move {things.phrase()}", "to {target.phrase()}{things.exception()}")
+    var parser = new_parser()
+    expect endings(parser, "{start} {rest}", scene) == possible
+    expect endings(parser, "turn {things.phrase()} off{things.exception()}", scene)
+      == Set.of(meanings(world, things).map(meant => Ending { things: ids(meant) }))
+
+    _ = parser.hear(start, scene)
+    expect endings(parser, rest, scene) == possible
   }
 }
 
