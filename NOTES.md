@@ -16,7 +16,7 @@ None.
 ## Rules that must always hold
 1. An action only names things that are present, and that fit every word I used for them.
 2. If I speak of one thing and several fit, I'm asked which.
-3. What I excepted is never included.
+3. What I excepted is never included, whether I say so in the middle of the command or at its end.
 4. If "it" or "them" means something that has gone, I'm told, and nothing takes its place.
 5. If my command could mean two different actions on the things present, I'm asked which.
 6. My answer completes the command that I gave, and only picks from what I was offered.
@@ -30,6 +30,11 @@ None.
   A singular or counted phrase doesn't, so an action can name one thing in two slots.
 - An exception covers the whole list before it, and all that follows "except" is excepted. One that
   fits none of the listed things is a problem, since the person may have meant to protect another.
+- An exception that ends a command, after a target or a tool, is read as that slot's and as the
+  things', even if the command is unfinished or this is its rest. After a pattern's last word it's
+  the things'. There it means what it would straight after them. `<thing>` counts as things too, and
+  things that have an exception take no second one.
+- If such an exception fits neither way, the problem is from the reading whose things it's among.
 - "From" after an exception says where everything comes from, as in "all but the lamp from the
   table", unless it's all that describes the exception.
 - In a list, "one" and "ones" stand for the noun before them. Elsewhere in a command they stand for

@@ -17,6 +17,9 @@ pub type Query =
 
 pub type Decision = act(Deed) | ask(Query)
 
+// Why a reading doesn't fit.
+data Failure { problem: Problem, is_misreading: Bool }
+
 pub fn decide(readings: [Reading], scene: Scene, focus: Focus) -> Decision fails Problem {
   claim if succeeds and result is :act(deed) {
     any reading in readings {
@@ -31,18 +34,18 @@ pub fn decide(readings: [Reading], scene: Scene, focus: Focus) -> Decision fails
     fails :gone(_)
   }
 
-  var meanings = List<Meaning>(), unfinished = List<Reading>(), problems = List<Problem>()
+  var meanings = List<Meaning>(), unfinished = List<Reading>(), failures = List<Failure>()
   for at, reading in readings {
     invariant if rules.is_lost(focus, scene)
         and every other in readings { rules.has_pronoun(other) } {
       meanings.is_empty()
         and unfinished.is_empty()
-        and problems.size == at
-        and every problem in problems { problem is :gone(_) }
+        and failures.size == at
+        and every failure in failures { failure.problem is :gone(_) }
     }
 
     outcome = reading.outcome(scene, focus) catch problem {
-      problems.push(problem)
+      failures.push(Failure { problem, is_misreading: is_misreading(reading, problem, readings) })
       continue
     }
 
@@ -59,7 +62,11 @@ pub fn decide(readings: [Reading], scene: Scene, focus: Focus) -> Decision fails
 
   if meanings.size > 1 { return :ask(:which_meaning(meanings)) }
   if meanings.is_empty() and not unfinished.is_empty() { return :ask(ask_for_rest(unfinished)) }
-  meaning = meanings.first() else fail (problems.min_by(rank) else Problem.not_understood)
+  meaning = meanings.first() else {
+    likeliest = failures.min_by(failure => (failure.is_misreading, rank(failure.problem)))
+    fail (likeliest?.problem else Problem.not_understood)
+  }
+
   match meaning.outcome {
     :deed(deed) => :act(deed)
     :doubt(role, doubt) => :ask(:which_things(role, doubt, meaning.readings))
@@ -71,6 +78,19 @@ pub fn decide(readings: [Reading], scene: Scene, focus: Focus) -> Decision fails
 fn ask_for_rest(unfinished: [Reading]) -> Query {
   worded = unfinished.filter(reading => reading.missing.first() is some(:word(_)))
   :rest(if worded.is_empty() { copy unfinished } else { worded })
+}
+
+// Whether the problem only shows that the same words should be read the other way, in which case
+// that reading's problem says more.
+fn is_misreading(reading: Reading, problem: Problem, readings: [Reading]) -> Bool {
+  // "Pick the balls up except the vase" isn't an unfinished command about "the balls up".
+  if not reading.missing.is_empty()
+      and readings.any(other => other.has_late_exception and other.missing.is_empty()) {
+    return true
+  }
+
+  is_unmatched = problem is :not_among(_) | :not_there(_) | :no_such_thing(_)
+  is_unmatched and reading.ends_in_loose_exception()
 }
 
 // When every reading fails, the lowest is reported. A reading that was never meant tends to fail by

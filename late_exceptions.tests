@@ -40,3 +40,66 @@ test "an exception may end the rest of a command" {
   expect reply("put the balls / {each("in ", "")}the blue box except the red one")
     == "put_in green_ball yellow_ball -> blue_box"
 }
+
+test "an exception may follow a tool, and be taken from a slot for one thing" {
+  expect reply("open the box with the lamp except the red one") == "open blue_box with lamp"
+  command = "push the balls to the table with the box except the red one"
+  expect reply("{command} / 1") == "move red_ball green_ball yellow_ball -> table with blue_box"
+  expect reply("{command} / 2 / red") == "move green_ball yellow_ball -> table with red_box"
+}
+
+test "an exception may end a command that's still unfinished" {
+  expect reply("push the balls to the box except the red one / the lamp / 2 / blue")
+    == "move green_ball yellow_ball -> blue_box with lamp"
+}
+
+test "a late exception gets the reply that it would get straight after the things" {
+  things = each("the balls", "two balls", "four balls", "a ball", "them", "everything", "the sofas")
+  exception = each(
+    "except the green one",
+    "but not the green and yellow balls",
+    "except it",
+    "except a ball",
+    "except the balls",
+    "except the lamp from the table",
+    "except the vase",
+  )
+  before = each("", "pick the green ball and the yellow ball up / ")
+  expect reply("{before}put {things} in the blue box {exception}")
+    == reply("{before}put {things} {exception} in the blue box")
+  expect reply("{before}pick {things} up {exception}")
+    == reply("{before}burn {things} {exception}").replace("burn", "get")
+}
+
+test "a count can't cover a whole list in a late exception" {
+  command = each("put everything in the blue box", "pick everything up")
+  expect reply("{command} except two of the balls and lamps") == "I don't understand that."
+}
+
+test "the problem is from the reading that the exception fits" {
+  expect reply("put four balls in the blue box except the red one")
+    == `I only see 2 for "four balls".`
+  expect reply("put the lamp in the red box except the red one")
+    == `That leaves nothing for "the red box".`
+}
+
+test "answers about the things and about an exception from a later utterance are kept apart" {
+  // "A ball" and "a box" each begin at the fifth word of their utterance.
+  script = "put the boxes and a ball / in the table except a box / red / green"
+  expect reply(script) == "put_in blue_box green_ball -> table"
+}
+
+test "an exception stays with the last slot if the things have one, or there are none" {
+  expect reply("put the balls except the green one in the box except the red one")
+    == "put_in red_ball yellow_ball -> blue_box"
+  expect reply("look at the box except the red one") == "look -> blue_box"
+  expect reply("give the blue box the balls except the red one")
+    == "give green_ball yellow_ball -> blue_box"
+  expect reply("put the balls in the box / not the red one")
+    == "put_in red_ball green_ball yellow_ball -> blue_box"
+}
+
+test "the target and the things may each have an exception at the end" {
+  expect reply("put the balls in any box but the red one except the green one")
+    == "put_in red_ball yellow_ball -> blue_box"
+}

@@ -14,7 +14,8 @@ pub type Head =
   | unsaid  // "the red" or "the box", in an answer or an exception, where the noun is optional
 
 pub data Phrase {
-  // The position of its first word, which tells it from the other phrases of its selection.
+  // The position of its first word, which tells it from the other phrases of its selection. In a
+  // late exception, it's counted back from the end of the utterance, and so it's negative.
   at: Int,
   // Its words as they were said, without its places.
   said: Text,
@@ -43,6 +44,12 @@ pub fn Phrase.full_text(self) -> Text {
 // Places are put in parentheses, which show what each one describes.
 pub fn Phrase.paraphrase(self) -> Text {
   ([@said] + @places.map(place => "({place.said} {place.anchor.paraphrase()})")).join(" ")
+}
+
+// Adds an offset to the positions of the phrase and of those in its places.
+pub fn Phrase.shifted(self, offset: Int) -> Phrase {
+  places = @places.map(place => Place { ..place, anchor: place.anchor.shifted(offset) })
+  Phrase { ..self, at: @at + offset, places }
 }
 
 // Returns the words of the first pronoun in the phrase or its places.

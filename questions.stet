@@ -54,7 +54,13 @@ fn thing_options(doubt: Doubt, scene: Scene) -> List<Option> {
 }
 
 fn meaning_options(meanings: [Meaning], scene: Scene) -> List<Option> {
-  paraphrases = meanings.map(meaning => meaning.readings[0].paraphrase())
+  // Without brackets, one option would only repeat a command that ends in an exception.
+  late_count = meanings.count(meaning => meaning.readings[0].has_late_exception)
+  needs_brackets = 0 < late_count < meanings.size
+  paraphrases = meanings.map(meaning => {
+    if needs_brackets { meaning.readings[0].bracketed() } else { meaning.readings[0].paraphrase() }
+  })
+
   texts = tell_apart(paraphrases, at => {
     ids = match meanings[at].outcome {
       :deed(deed) => deed.ids()

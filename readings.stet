@@ -1,10 +1,12 @@
 // Matches a command's words with patterns, and works out what each reading would do.
 import ./patterns { Part, Pattern, Role }
+import ./phrases
 import ./problems { Problem }
 import ./resolve { Choices, Context, Doubt, Focus }
 import ./rules
 import ./scene { Scene }
 import ./selections { Reader, Selection }
+import ./words
 
 pub data Slot { role: Role, selection: Selection, choices: Choices = Map() }
 
@@ -12,11 +14,17 @@ pub data Slot { role: Role, selection: Selection, choices: Choices = Map() }
 pub type Piece = word(Text) | slot(Slot)
 
 // One way to understand a command's words. `missing` is the end of its pattern, if the words ran
-// out.
-pub data Reading { verb: Int, pieces: List<Piece> = [], missing: List<Part> }
+// out. A late exception is in the things' slot, though it was said at the end of the command.
+pub data Reading {
+  verb: Int,
+  pieces: List<Piece> = [],
+  missing: List<Part>,
+  has_late_exception: Bool = false,
+}
 
 pub fn Reading.full_text(self) -> Text { @join(selection => selection.full_text()) }
 pub fn Reading.paraphrase(self) -> Text { @join(selection => selection.paraphrase()) }
+pub fn Reading.bracketed(self) -> Text { @join(selection => selection.bracketed()) }
 
 fn Reading.join(self, text_of: fn(Selection) -> Text) -> Text {
   texts = @pieces.map(piece => match piece {
@@ -57,14 +65,60 @@ pub fn Reading.next_words(self) -> List<Text> {
 }
 
 fn Reading.followed_by(self, pieces: [Piece]) -> Reading {
-  Reading { verb: @verb, pieces: @pieces + pieces, missing: @missing[pieces.size..] }
+  Reading { ..self, pieces: @pieces + pieces, missing: @missing[pieces.size..] }
 }
 
 fn extend(starts: [Reading], edit reader: Reader) -> List<Reading> {
+  var found = extend_to(reader.said.size, starts, edit reader)
+  for at in 1..reader.said.size {
+    opening = words.leading(reader.said[at..], phrases.exception_openings) else continue
+    end = if reader.said[at - 1] == "," { at - 1 } else { at }
+    for reading in extend_to(end, starts, edit reader) {
+      things = reading.open_to_late_exception() else continue
+      for selection in reader.late_exceptions(things, at + opening) {
+        found.push(reading.with_late_exception(selection))
+      }
+
+      reader.check_count(found.size)
+    }
+  }
+
+  found
+}
+
+// Returns the things, if they could take an exception that's said after this reading's words.
+fn Reading.open_to_late_exception(self) -> read Selection? {
+  things = try @slot(:things)
+  is_past_things = match try @pieces.last() {
+    :word(_) => @missing.is_empty()
+    :slot(last) => last.role is :target | :tool
+  }
+
+  if is_past_things and things.selection.excepted.is_empty() { things.selection } else { none }
+}
+
+fn Reading.with_late_exception(take self, things: Selection) -> Reading {
+  for edit piece in @pieces {
+    if edit piece is :slot(slot) and slot.role.field() == :things { slot.selection = things }
+  }
+
+  @has_late_exception = true
+  self
+}
+
+// Whether it ends with an exception to its target or tool, which may be meant for its things.
+pub fn Reading.ends_in_loose_exception(self) -> Bool {
+  @pieces.last() is some(:slot(last))
+    and not last.selection.excepted.is_empty()
+    and @open_to_late_exception() is not none
+}
+
+// Continues each reading with the words before `end`.
+fn extend_to(end: Int, starts: [Reading], edit reader: Reader) -> List<Reading> {
   var found = List<Reading>()
-  if reader.said.is_empty() { return found }
+  if end == 0 { return found }
   for start in starts {
-    for pieces in match_parts(start.missing, 0, edit reader) {
+    for pieces in match_parts(start.missing, 0, end, edit reader) {
       found.push(start.followed_by(pieces))
     }
 
@@ -74,21 +128,22 @@ fn extend(starts: [Reading], edit reader: Reader) -> List<Reading> {
   found
 }
 
-// Returns each way that the words from `start` on fill these parts, or the first few of them.
+// Returns each way that the words from `start` to `end` fill these parts, or the first few of them.
 // allow(may-not-terminate): each call has fewer words left, and `Limits.max_words` bounds those.
-fn match_parts(parts: [Part], start: Int, edit reader: Reader) -> List<List<Piece>> {
-  word = reader.said.get(start) else return [[]]
+fn match_parts(parts: [Part], start: Int, end: Int, edit reader: Reader) -> List<List<Piece>> {
+  word = reader.said[..end].get(start) else return [[]]
   part = parts.first() else return []
   :slot(role) = part else {
     if not part.accepts(word) { return [] }
-    return match_parts(parts[1..], start + 1, edit reader).map(rest => [Piece.word(word)] + rest)
+    return match_parts(parts[1..], start + 1, end, edit reader)
+      .map(rest => [Piece.word(word)] + rest)
   }
 
   var found = List<List<Piece>>()
-  for end in start + 1..=reader.said.size {
-    rests = match_parts(parts[1..], end, edit reader)
+  for cut in start + 1..=end {
+    rests = match_parts(parts[1..], cut, end, edit reader)
     if rests.is_empty() { continue }
-    for selection in reader.selections(start, end, :alone) {
+    for selection in reader.selections(start, cut, :alone) {
       for rest in rests { found.push([Piece.slot(Slot { role, selection })] + rest) }
       reader.check_count(found.size)
     }

@@ -13,6 +13,11 @@ pub data Selection { included: List<Phrase>, excepted: List<Phrase> = [] }
 pub fn Selection.full_text(self) -> Text { @join(phrase => phrase.full_text()) }
 pub fn Selection.paraphrase(self) -> Text { @join(phrase => phrase.paraphrase()) }
 
+// Such as "(the boxes except the red one)", which shows what the exception is taken from.
+pub fn Selection.bracketed(self) -> Text {
+  if @excepted.is_empty() { @paraphrase() } else { "({@paraphrase()})" }
+}
+
 fn Selection.join(self, text_of: fn(Phrase) -> Text) -> Text {
   included = @included.map(text_of).join(" and ")
   if @excepted.is_empty() { return included }
@@ -58,6 +63,12 @@ pub fn Reader.selections(edit self, start: Int, end: Int, setting: Setting) -> L
   }
 
   found
+}
+
+// Returns each way to read the words from `start` on as what's excepted from a selection.
+pub fn Reader.late_exceptions(edit self, selection: Selection, start: Int) -> List<Selection> {
+  lists = @read_lists(@without_commas(start, @said.size, :among_others))
+  lists.flat_map(list => sharing.with_late_exception(selection, list, @said, @scene))
 }
 
 fn Reader.read_literally(edit self, start: Int, end: Int, setting: Setting) -> List<Selection> {

@@ -29,6 +29,22 @@ pub fn readings(selection: Selection, said: [Text], scene: Scene) -> List<Select
   found
 }
 
+// Gives one of those readings an exception that came later, as if it had come straight after it.
+// `said` is the exception's utterance, which needn't be the selection's.
+pub fn with_late_exception(
+  selection: Selection,
+  list: [Phrase],
+  said: [Text],
+  scene: Scene,
+) -> List<Selection> {
+  if counts_across_items(list) { return [] }
+  with_shared_nouns(list, said, scene).map(named => {
+    // Answers are kept by position, so these mustn't have the positions of an earlier utterance.
+    excepted = named.map(phrase => phrase.shifted(-said.size))
+    move_source(Selection { ..selection, excepted })
+  })
+}
+
 // "The ones" says nothing about which, and mustn't be taken to mean everything.
 fn is_bare_one(phrase: Phrase) -> Bool {
   phrase.head == :one
