@@ -274,6 +274,88 @@ test "an exception that ends a command may be taken from the things or the targe
   }
 }
 
+// Every way to choose one item from each of the lists.
+fn one_of_each(lists: [List<Int>]) -> List<List<Int>> {
+  firsts = lists.first() else return [[]]
+  var found = List<List<Int>>()
+  for rest in one_of_each(lists[1..]) {
+    for first in firsts { found.push([first] + rest) }
+  }
+
+  found
+}
+
+// Every set of things that the request could mean, if "on" and this list come after it.
+fn meanings_with_list(world: [Item], request: Request, list: [Kind]) -> List<Set<Int>> {
+  var found = List<Set<Int>>()
+  most_places = if request.count == 1 { 1 } else { list.size }
+  for place_count in 1..=most_places {
+    holders = list[..place_count].map(kind => {
+      of_kind(world, kind).filter(at => not on_one_of(world, request.kind, [at]).is_empty())
+    })
+
+    for supports in one_of_each(holders) {
+      fitting = on_one_of(world, request.kind, supports)
+      for things in combinations(
+        fitting,
+        if request.count == 0 { fitting.size } else { request.count },
+      ) {
+        for others in one_of_each(list[place_count..].map(kind => of_kind(world, kind))) {
+          found.push(Set.of(things + others))
+        }
+      }
+    }
+  }
+
+  found
+}
+
+fn ending_of(things: [Int]) -> Ending { Ending { things: ids(things).sorted() } }
+
+// Describes one of the items, so that a request is likely to fit.
+fn kind_at(world: [Item], at: Int, edit rng: Rng) -> Kind {
+  item = world.get(at) else return random_kind(edit rng)
+  Kind {
+    noun: item.noun,
+    color: if rng.below(3) == 0 { none } else { item.color },
+    is_small: false,
+  }
+}
+
+test "a list after a preposition may begin with any number of places" (seed: u32) {
+  var rng = random.new(seed)
+  for _ in 0..10 {
+    world = random_world(edit rng)
+    scene = scene_of(world)
+    kind = Kind { noun: world[0].noun, color: none, is_small: false }
+    alike = of_kind(world, kind)
+    list = List.filled_by(2 + rng.below(2), _ => {
+      holder = world[alike[rng.below(alike.size)]].support
+      kind_at(world, if rng.below(4) == 0 { rng.below(world.size) } else { holder }, edit rng)
+    })
+
+    request = Request {
+      count: rng.below(3),
+      kind,
+      support: none,
+      excepted: none,
+      excepts_many: false,
+    }
+
+    separator = [" and ", ", "][rng.below(2)]
+    text = "{request.phrase()} on {list.map(item => "the {item.text()}").join(separator)}"
+    possible = meanings_with_list(world, request, list)
+    expect endings(new_parser(), "take {text}", scene)
+      == Set.of(possible.map(meant => ending_of(meant.keys())))
+
+    everything = List.filled_by(world.size, at => at)
+    rests = possible.map(excepted => everything.filter(at => not excepted.has(at)))
+    command = ["take everything", "turn everything off"][rng.below(2)]
+    expect endings(new_parser(), "{command} except {text}", scene)
+      == Set.of(rests.filter(rest => not rest.is_empty()).map(rest => ending_of(rest)))
+  }
+}
+
 const openings: List<Text> = ["take", "put", "give", "open", "move", "drop", "turn", "", "", ""]
 
 const vocabulary: List<Text> = [
