@@ -1,7 +1,12 @@
 # Notes
 
 ## Open questions about the spec
-None.
+- **Is "one of the balls on the table and the shelf" a plural phrase?** For its list of places it is,
+  since they describe the balls. Otherwise the shelf would be burned with no question.
+- **If phrases share a list of places, must each place hold something of each phrase?** No. In
+  "the red and green balls on the table and the shelf", each needs a red ball or a green one.
+- **Does "everything except the lamp from the table and the shelf" have a list of places?** No,
+  because the list comes straight after a singular phrase. The shelf is a second exception.
 
 ## Questions that the owner has settled
 - **What does "the two red boxes except the small one" count?** Either count is accepted. With two
@@ -41,8 +46,11 @@ None.
   any thing, and not for an earlier command's noun. A bare "the ones" isn't understood.
 - A command needs a noun or "one". An answer or an exception can be just an adjective.
 - A noun that's both singular and plural among the things present, such as "sheep", is singular.
-- A place has one anchor: "the cups on the table and the shelf" is the cups and the shelf. A count
-  can't span a list: "two of the cups and plates" isn't understood.
+- After a plural phrase or "everything", a list that follows a preposition may be places, or places
+  and then things. Its items share words as in any list, and a count covers all its places together.
+- A list is only places if each holds such a thing. In an exception, that thing has to be among those
+  that the exception is taken from, and for "everything" it can't be scenery.
+- A count can't span a list of things: "two of the cups and plates" isn't understood.
 - A complete reading that fits the scene wins over an unfinished one.
 - Words that could be an answer or a new command are an answer. Digits are always an option's number,
   but "the first" is an adjective if an option has it.

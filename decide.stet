@@ -89,6 +89,7 @@ fn is_misreading(reading: Reading, problem: Problem, readings: [Reading]) -> Boo
     return true
   }
 
+  if problem is :not_there(_) and reading.has_place_list() { return true }
   is_unmatched = problem is :not_among(_) | :not_there(_) | :no_such_thing(_)
   is_unmatched and reading.ends_in_loose_exception()
 }

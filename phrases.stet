@@ -30,25 +30,49 @@ pub data Phrase {
   places: List<Place> = [],
 }
 
-// Such as "on the table", where the table is the anchor. Any one of the relations will do.
-pub data Place { said: Text, relations: List<Relation>, anchor: Phrase }
+// Such as "on the table and the shelf", where the table and the shelf are the anchors. Any one of
+// the relations will do, to any one of the anchors.
+pub data Place { said: Text, relations: List<Relation>, anchors: List<Phrase> }
+
+pub fn Place.with_anchors(self, take anchors: List<Phrase>) -> Place { Place { ..self, anchors } }
 
 // Where a phrase stands. An answer or an exception picks from things that are already known, so it
 // can be shorter than a phrase that stands alone.
 pub type Setting = alone | among_others
 
 pub fn Phrase.full_text(self) -> Text {
-  ([@said] + @places.map(place => "{place.said} {place.anchor.full_text()}")).join(" ")
+  places = @places.map(place => {
+    "{place.said} {place.anchors.map(anchor => anchor.full_text()).join(" and ")}"
+  })
+
+  ([@said] + places).join(" ")
 }
 
 // Places are put in parentheses, which show what each one describes.
 pub fn Phrase.paraphrase(self) -> Text {
-  ([@said] + @places.map(place => "({place.said} {place.anchor.paraphrase()})")).join(" ")
+  places = @places.map(place => {
+    "({place.anchors.map(anchor => "{place.said} {anchor.paraphrase()}").join(" and ")})"
+  })
+
+  ([@said] + places).join(" ")
+}
+
+// In "one of the balls", it's the balls that a place describes.
+pub fn Phrase.is_plural(self) -> Bool { @quantity != :one or @lead.has("of") }
+
+// Whether a place of the phrase, or of a phrase in its places, has several anchors.
+pub fn Phrase.has_place_list(self) -> Bool {
+  @places.any(
+    place => place.anchors.size > 1 or place.anchors.any(anchor => anchor.has_place_list())
+  )
 }
 
 // Adds an offset to the positions of the phrase and of those in its places.
 pub fn Phrase.shifted(self, offset: Int) -> Phrase {
-  places = @places.map(place => Place { ..place, anchor: place.anchor.shifted(offset) })
+  places = @places.map(place => {
+    place.with_anchors(place.anchors.map(anchor => anchor.shifted(offset)))
+  })
+
   Phrase { ..self, at: @at + offset, places }
 }
 
@@ -56,7 +80,13 @@ pub fn Phrase.shifted(self, offset: Int) -> Phrase {
 pub fn Phrase.pronoun(self) -> Text? {
   claim (result is not none) == rules.phrase_has_pronoun(self)
 
-  if @is_pronoun { @said } else { @places.filter_map(place => place.anchor.pronoun()).first() }
+  if @is_pronoun { @said } else { @places.filter_map(place => place.pronoun()).first() }
+}
+
+fn Place.pronoun(self) -> Text? {
+  claim (result is not none) == rules.place_has_pronoun(self)
+
+  @anchors.filter_map(anchor => anchor.pronoun()).first()
 }
 
 // Returns each way to read the words as one phrase with no places. There can be several, as in "the

@@ -1,5 +1,7 @@
 // Lists that follow a preposition, such as "on the table and the shelf".
 import ./playroom { reply }
+import ./storeroom { placed, thing }
+import ./visible { Thing }
 
 test "a list that may be places or things is a question" {
   command = "burn the balls on the table and the shelf"
@@ -25,4 +27,100 @@ test "a list that only fits as places needs no question" {
 
 test "a list isn't places if one of them holds no such thing" {
   expect reply("burn the balls on the table and the lamp") == "burn red_ball lamp"
+}
+
+test "what's in a place only counts if the phrase could mean it" {
+  expect reply("burn the balls on the table and the red box", [placed("pen", :on, "red_box")])
+    == "burn red_ball red_box"
+  expect reply("burn the red things except the ones on the table and the shelf")
+    == `None of those fits "the shelf".`
+  rug = [thing("floor"), Thing { ..placed("rug", :on, "floor"), is_scenery: true }]
+  expect reply("burn everything on the table and the floor", rug) == "burn red_ball lamp floor"
+}
+
+test "a count covers all the places together" {
+  expect reply("burn two balls on the table and the shelf") == "burn red_ball green_ball"
+  expect reply("burn three balls on the table and the shelf")
+    == `I only see 2 for "three balls on the table and the shelf".`
+  expect reply("burn one of the balls on the table and the shelf / 1 / green") == "burn green_ball"
+}
+
+test "a list after a singular phrase isn't places" {
+  expect reply("burn {each("the", "a", "any")} ball on the table and the shelf")
+    == "burn red_ball shelf"
+}
+
+test "a singular place that could be several things asks which" {
+  more = [thing("low_shelf"), placed("blue_ball", :on, "low_shelf"), thing("empty_shelf")]
+  command = "burn the balls except the ones on the table and the shelf"
+  expect reply(command, more)
+    == `Which do you mean by "the shelf": 1) the shelf or 2) the low shelf?`
+  expect reply("{command} / low", more) == "burn green_ball yellow_ball"
+}
+
+fn house() -> List<Thing> {
+  [
+    thing("kitchen"),
+    thing("hall"),
+    thing("big_bedroom"),
+    thing("small_bedroom"),
+    placed("white_cup", :inside, "kitchen"),
+    placed("black_cup", :inside, "hall"),
+    placed("gray_cup", :inside, "big_bedroom"),
+    placed("pink_cup", :inside, "red_box"),
+    placed("plate", :inside, "small_bedroom"),
+  ]
+}
+
+test "places are listed as things are" {
+  expect reply("burn the cups except the ones in the kitchen, hall and bedroom", house())
+    == "burn pink_cup"
+  expect reply("burn the things in the big and small bedrooms", house()) == "burn gray_cup plate"
+  expect reply("burn two things in the big bedroom and the small one", house())
+    == "burn gray_cup plate"
+}
+
+test "a list may go on with things after its places" {
+  expect reply("burn two balls on the table, the shelf and the lamp")
+    == "burn red_ball green_ball lamp"
+}
+
+test "phrases that share a list of places count together" {
+  expect reply("burn the red and green balls on the table and the shelf")
+    == "burn red_ball green_ball"
+  expect reply("burn everything except the red and green balls on the table and the shelf")
+    == "burn red_box blue_box yellow_ball lamp"
+}
+
+test "a place's own phrase may have a list" {
+  more = [placed("bag", :on, "table"), placed("bag#2", :on, "shelf"), placed("key", :inside, "bag")]
+  command = "burn the key in the bags on the table and the shelf"
+  expect reply("{command} / 1", more) == "burn key"
+  expect reply("{command} / 2", more) == "burn key shelf"
+}
+
+test "a list of places may be in a destination's command, a late exception or an answer" {
+  expect reply("put the balls on the table and the shelf in the blue box / 1")
+    == "put_in red_ball green_ball -> blue_box"
+  expect reply("put the balls / in the blue box except the ones on the table and the shelf")
+    == "put_in yellow_ball -> blue_box"
+  expect reply("burn two balls / the ones on the table and the shelf") == "burn red_ball green_ball"
+}
+
+test "a list of places may be a source, or have a pronoun" {
+  expect reply("burn everything except the balls from the table and the shelf / 1") == "burn lamp"
+  expect reply("look at the shelf / burn two balls on the table and it")
+    == "burn red_ball green_ball"
+}
+
+test "if the places don't fit, the problem is from the other reading" {
+  expect reply("burn the boxes on the table and the shelf")
+    == `Nothing here fits "the boxes on the table".`
+}
+
+test "a long list of things with places of their own has few readings" {
+  more = List.filled_by(12, at => [thing("n{at}_desk"), placed("n{at}_pen", :on, "n{at}_desk")])
+  items = List.filled_by(12, at => "the pens on the n{at} desk")
+  expect reply("burn {items.join(", ")}", more.flat_map(pair => pair))
+    == "burn {List.filled_by(12, at => "n{at}_pen").join(" ")}"
 }

@@ -113,6 +113,10 @@ pub fn Reading.ends_in_loose_exception(self) -> Bool {
     and @open_to_late_exception() is not none
 }
 
+pub fn Reading.has_place_list(self) -> Bool {
+  @pieces.any(piece => piece is :slot(slot) and slot.selection.has_place_list())
+}
+
 // Continues each reading with the words before `end`.
 fn extend_to(end: Int, starts: [Reading], edit reader: Reader) -> List<Reading> {
   var found = List<Reading>()

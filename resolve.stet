@@ -48,6 +48,7 @@ pub fn resolve(
 
   doubts_before = doubts.size
   groups = gather(selection.included, scope, context, edit doubts)
+  if selection.has_place_list() { check_selection(selection, groups, scope, context) }
   var excepted = resolve_exceptions(selection.excepted, union_of(groups), context, edit doubts)
   if doubts.size > doubts_before { excepted.clear() }
   pick_each(selection.included, groups, excepted, scope, context, edit doubts)
@@ -99,6 +100,53 @@ fn union_of(groups: [Set<Text>]) -> Set<Text> {
   var whole = Set<Text>()
   for group in groups { whole.add_all(group) }
   whole
+}
+
+// Fails unless each place in a list holds one of the things that its phrase stands for here.
+fn check_selection(selection: Selection, groups: [Set<Text>], scope: Scope, context: Context)
+    fails Problem {
+  require groups.size == selection.included.size
+
+  var meant = copy groups
+  for at, phrase in selection.included {
+    if phrase.quantity == :all and scope is :sparing(_) {
+      meant[at].retain(id => not is_unnamed_scenery(id, phrase, context.scene))
+    }
+  }
+
+  check_place_lists(selection.included, meant, context)
+  whole = union_of(groups)
+  excepted = selection.excepted.map(phrase => matching(phrase, context).intersection(whole))
+  check_place_lists(selection.excepted, excepted, context)
+}
+
+// Each phrase has its things in `groups`. Phrases that share a list of places count together, as in
+// "the cups and plates on the table and the shelf".
+fn check_place_lists(list: [Phrase], groups: [Set<Text>], context: Context) fails Problem {
+  require groups.size == list.size
+
+  for phrase in list {
+    if not phrase.has_place_list() { continue }
+    for place in phrase.places {
+      var ids = Set<Text>()
+      for at, other in list {
+        if other.places.has(place) { ids.add_all(groups[at]) }
+      }
+
+      held = holders(ids, place, context.scene)
+      anchors = place.anchors.map(anchor => matching(anchor, context))
+      if not anchors.all(group => group.has_any(held)) { fail :not_there(phrase.full_text()) }
+      check_place_lists(place.anchors, anchors, context)
+    }
+  }
+}
+
+// Whether anything is in this place, or might be, depending on what a pronoun means.
+pub fn may_be_occupied(place: Place, scene: Scene) -> Bool {
+  (focus, choices) = (Focus(), Choices())
+  everything = Phrase { at: 0, said: "", quantity: :all, places: [place] }
+  everything.pronoun() is not none
+    or not matching(everything, Context { scene, focus, choices }).is_empty()
 }
 
 fn pick_each(
@@ -259,22 +307,13 @@ fn narrow_by_places(
       every id in ids { rules.is_in_place(place, id, context.scene, context.focus) }
     }
 
-    var anchors = matching(place.anchor, context)
-
-    // "The box" in "the key in the box" isn't an empty one, but one of "the two boxes" may be.
-    if place.anchor.quantity is not :exactly(_) {
-      anchors.retain_all(holders(ids, place, context.scene))
+    meant = resolve_anchors(place, holders(ids, place, context.scene), context, edit doubts)
+    prove if is_whole {
+      every anchor in place.anchors { is_unanswered(anchor, context.choices) }
     }
 
-    if anchors.is_empty() { fail :not_there(phrase.full_text()) }
-
     prove if is_whole {
-      every id in ids { is_placed(id, place, anchors, context.scene) }
-    }
-
-    meant = resolve_phrase(place.anchor, anchors, context, edit doubts)
-    prove if is_whole {
-      every id in anchors { meant.has(id) }
+      every id in ids { is_placed(id, place, meant, context.scene) }
     }
 
     ids.retain(id => is_placed(id, place, meant, context.scene))
@@ -282,6 +321,43 @@ fn narrow_by_places(
   }
 
   ids
+}
+
+// Returns what a place's anchors mean, where `held` is all that holds one of the things in
+// question.
+fn resolve_anchors(
+  place: Place,
+  held: Set<Text>,
+  context: Context,
+  edit doubts: List<Doubt>,
+) -> Set<Text> fails Problem {
+  claim doubts.size >= old doubts.size
+  claim if succeeds and every anchor in place.anchors { is_unanswered(anchor, context.choices) } {
+    every id in held {
+      if rules.any_describes(place.anchors, id, context.scene, context.focus) { result.has(id) }
+    }
+  }
+
+  var meant = Set<Text>()
+  for at, anchor in place.anchors {
+    invariant doubts.size >= old doubts.size
+    invariant if every other in place.anchors { is_unanswered(other, context.choices) } {
+      every id in held {
+        every done in 0..at {
+          if describes(place.anchors[done], id, context.scene, context.focus) { meant.has(id) }
+        }
+      }
+    }
+
+    var candidates = matching(anchor, context)
+
+    // "The box" in "the key in the box" isn't an empty one, but one of "the two boxes" may be.
+    if anchor.quantity is not :exactly(_) { candidates.retain_all(held) }
+    if candidates.is_empty() { continue }
+    merge(edit meant, resolve_phrase(anchor, candidates, context, edit doubts))
+  }
+
+  meant
 }
 
 // Applies a phrase's quantity to the things that fit it. This is the only place that has a doubt.
@@ -348,11 +424,26 @@ pub fn matching(phrase: Phrase, context: Context) -> Set<Text> {
           })
     }
 
-    anchors = matching(place.anchor, context)
+    anchors = matching_any(place.anchors, context)
     ids.retain(id => is_placed(id, place, anchors, context.scene))
   }
 
   ids
+}
+
+fn matching_any(list: [Phrase], context: Context) -> Set<Text> {
+  claim every id: Text {
+    result.has(id) == rules.any_describes(list, id, context.scene, context.focus)
+  }
+
+  var ids = Set<Text>()
+  for phrase in list { merge(edit ids, matching(phrase, context)) }
+  ids
+}
+
+// A place usually has one anchor, so this doesn't copy the first set.
+fn merge(edit ids: Set<Text>, take more: Set<Text>) {
+  if ids.is_empty() { ids = more } else { ids.add_all(more) }
 }
 
 fn matching_words(phrase: Phrase, context: Context) -> Set<Text> {
@@ -414,7 +505,9 @@ fn require_matches(phrase: Phrase, context: Context) -> Set<Text> fails Problem 
 fn why_no_match(phrase: Phrase, context: Context) -> Problem {
   if matching_words(phrase, context).is_empty() { return :no_such_thing(phrase.said) }
   for place in phrase.places {
-    if matching(place.anchor, context).is_empty() { return why_no_match(place.anchor, context) }
+    for anchor in place.anchors {
+      if matching(anchor, context).is_empty() { return why_no_match(anchor, context) }
+    }
   }
 
   :not_there(phrase.full_text())

@@ -43,14 +43,16 @@ pub spec fn describes(phrase: Phrase, id: Text, scene: Scene, focus: Focus) -> B
 pub spec fn is_in_place(place: Place, id: Text, scene: Scene, focus: Focus) -> Bool {
   entry = scene.entries.get(id) else return false
   any location in entry.locations {
-    place.relations.has(location.relation) and describes(place.anchor, location.id, scene, focus)
+    place.relations.has(location.relation)
+      and any_describes(place.anchors, location.id, scene, focus)
   }
 }
 
 // Whether no answer has chosen things for the phrase, or for a phrase in its places.
 pub spec fn is_unanswered(phrase: Phrase, choices: Choices) -> Bool {
-  not choices.has(phrase.at)
-    and every place in phrase.places { is_unanswered(place.anchor, choices) }
+  not choices.has(phrase.at) and every place in phrase.places {
+    every anchor in place.anchors { is_unanswered(anchor, choices) }
+  }
 }
 
 pub spec fn any_describes(list: [Phrase], id: Text, scene: Scene, focus: Focus) -> Bool {
@@ -133,7 +135,11 @@ pub spec fn is_lost(focus: Focus, scene: Scene) -> Bool {
 }
 
 pub spec fn phrase_has_pronoun(phrase: Phrase) -> Bool {
-  phrase.is_pronoun or any place in phrase.places { phrase_has_pronoun(place.anchor) }
+  phrase.is_pronoun or any place in phrase.places { place_has_pronoun(place) }
+}
+
+pub spec fn place_has_pronoun(place: Place) -> Bool {
+  any anchor in place.anchors { phrase_has_pronoun(anchor) }
 }
 
 pub spec fn selection_has_pronoun(selection: Selection) -> Bool {

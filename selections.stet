@@ -1,7 +1,9 @@
 // Finds every way to read some words as a list of phrases with places and exceptions. The scene's
-// vocabulary is used here, but it's left to resolve.stet to say which readings fit its things.
+// vocabulary is used here, but it's left to resolve.stet to say which readings fit its things. Only
+// lists of places are sifted first, since there would be too many.
 import ./phrases { Phrase, Place, Setting }
 import ./problems { Problem }
+import ./resolve
 import ./rules
 import ./scene { Scene }
 import ./sharing
@@ -30,6 +32,11 @@ pub fn Selection.pronoun(self) -> Text? {
   (@included + @excepted).filter_map(phrase => phrase.pronoun()).first()
 }
 
+pub fn Selection.has_place_list(self) -> Bool {
+  @included.any(phrase => phrase.has_place_list())
+    or @excepted.any(phrase => phrase.has_place_list())
+}
+
 // Whether it asks for several things, whichever they turn out to be.
 pub fn Selection.counts_several(self) -> Bool {
   @excepted.is_empty() and @included.any(phrase => phrase.quantity is :exactly(_))
@@ -44,6 +51,7 @@ pub type Reader {
   pub readonly max_readings: Int,
   phrases: Map<Span, List<Phrase>> = Map(),
   lists: Map<Span, List<List<Phrase>>> = Map(),
+  occupied: Map<Place, Bool> = Map(),
 }
 
 pub fn Reader.new(said: [Text], scene: Scene, max_readings: Int) -> Reader {
@@ -123,9 +131,12 @@ fn Reader.read_phrases(edit self, span: Span) -> List<Phrase> {
     preposition = phrases.read_preposition(@said[at..span.end]) else continue
     anchor_start = at + preposition.word_count
     said = @said[at..anchor_start].join(" ")
+    opening = Place { said, relations: preposition.relations, anchors: [] }
+    anchors = Span { start: anchor_start, end: span.end, setting: :alone }
     for phrase in @read_phrases(Span { ..span, end: at }) {
-      for anchor in @read_phrases(Span { start: anchor_start, end: span.end, setting: :alone }) {
-        place = Place { said, relations: preposition.relations, anchor }
+      var places = @read_phrases(anchors).map(anchor => opening.with_anchors([anchor]))
+      if phrase.is_plural() { places.append(@read_place_lists(opening, anchors)) }
+      for place in take places {
         found.push(Phrase { ..phrase, places: phrase.places + [place] })
       }
 
@@ -135,4 +146,31 @@ fn Reader.read_phrases(edit self, span: Span) -> List<Phrase> {
 
   @phrases[span] = found
   found
+}
+
+// Returns each way to give a place several anchors. A list is dropped if an anchor holds nothing.
+// It could never fit, and in "the cups on the table, the plates on the shelf, the keys in …", such
+// lists would soon use up `Limits.max_readings`.
+// allow(may-not-terminate): the span is shorter than that of the phrase which the place describes.
+fn Reader.read_place_lists(edit self, opening: Place, span: Span) -> List<Place> {
+  var found = List<Place>()
+  for list in @read_lists(span) {
+    if list.size == 1 { continue }
+    for shared in sharing.readings(Selection { included: list }, @said, @scene) {
+      if shared.included.all(anchor => @may_be_occupied(opening.with_anchors([anchor]))) {
+        found.push(opening.with_anchors(shared.included))
+      }
+    }
+
+    @check_count(found.size)
+  }
+
+  found
+}
+
+fn Reader.may_be_occupied(edit self, place: Place) -> Bool {
+  if @occupied.get(place) is some(known) { return known }
+  answer = resolve.may_be_occupied(place, @scene)
+  @occupied[place] = answer
+  answer
 }
