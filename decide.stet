@@ -89,7 +89,10 @@ fn is_misreading(reading: Reading, problem: Problem, readings: [Reading]) -> Boo
     return true
   }
 
+  // The lamp in "the balls on the table and the lamp" isn't a place that has no ball.
   if problem is :not_there(_) and reading.has_place_list() { return true }
+
+  // An exception that doesn't suit the target was meant for the things.
   is_unmatched = problem is :not_among(_) | :not_there(_) | :no_such_thing(_)
   is_unmatched and reading.ends_in_loose_exception()
 }

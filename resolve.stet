@@ -353,6 +353,8 @@ fn resolve_anchors(
 
     // "The box" in "the key in the box" isn't an empty one, but one of "the two boxes" may be.
     if anchor.quantity is not :exactly(_) { candidates.retain_all(held) }
+
+    // It's for `check_place_lists` to say whether a list can do without this anchor.
     if candidates.is_empty() { continue }
     merge(edit meant, resolve_phrase(anchor, candidates, context, edit doubts))
   }
