@@ -2,58 +2,15 @@
 // then put into words, so the model never parses anything, and it uses none of the package's code.
 import random { Rng }
 import ./conversation { Verb, new_parser }
-import ./visible { Action, Location, Parser, Reply, Scene, Thing }
-
-table Noun | plural: Str {
-  box      | "boxes"
-  shelf    | "shelves"
-  key      | "keys"
+import ./visible { Action, Parser, Scene, Thing }
+import ./worlds {
+  Color, Item, Kind, ids, maybe_color, of_kind, random_kind, random_world, scene_of,
 }
-
-type Color = red | blue
-
-// An item's id is its position, and it's on the item at `support`.
-data Item { noun: Noun, color: Color, is_small: Bool, support: Int }
-
-// Such as "small red box".
-data Kind { noun: Noun, color: Color?, is_small: Bool }
 
 // A count of 0 means all of them. An exception is a color: "the red one" or "the red ones".
 data Request { count: Int, kind: Kind, support: Kind?, excepted: Color?, excepts_many: Bool }
 
 type Expected = things(List<Int>) | question(List<Int>) | problem
-
-fn random_world(edit rng: Rng) -> List<Item> {
-  size = 2 + rng.below(8)
-  List.filled_by(size, _ => Item {
-    noun: Noun.all[rng.below(3)],
-    color: Color.all[rng.below(2)],
-    is_small: rng.below(2) == 0,
-    support: rng.below(size + 1),
-  })
-}
-
-fn maybe_color(edit rng: Rng) -> Color? { Color.all.get(rng.below(5)) }
-
-fn random_kind(edit rng: Rng) -> Kind {
-  Kind { noun: Noun.all[rng.below(3)], color: maybe_color(edit rng), is_small: rng.below(5) == 0 }
-}
-
-fn scene_of(world: [Item]) -> Scene {
-  Scene.new(List.filled_by(world.size, at => Thing {
-    id: "{at}",
-    names: ["{world[at].noun}"],
-    adjectives: [if world[at].is_small { "small" } else { "big" }, "{world[at].color}"],
-    locations: [Location { relation: :on, id: "{world[at].support}" }],
-  })) catch e {
-    panic("{e}")
-  }
-}
-
-fn Kind.text(self, is_plural: Bool = false) -> Text {
-  color = if @color is some(named) { "{named} " } else { "" }
-  "{if @is_small { "small " } else { "" }}{color}{if is_plural { @noun.plural } else { @noun.name }}"
-}
 
 fn Request.text(self) -> Text { "take {@phrase()}{@exception()}" }
 
@@ -65,15 +22,6 @@ fn Request.phrase(self) -> Text {
 fn Request.exception(self) -> Text {
   color = @excepted else return ""
   " except the {color} {if @excepts_many { "ones" } else { "one" }}"
-}
-
-fn of_kind(world: [Item], kind: Kind) -> List<Int> {
-  List.filled_by(world.size, at => at).filter(at => {
-    item = world[at]
-    item.noun == kind.noun
-      and (kind.color else item.color) == item.color
-      and (item.is_small or not kind.is_small)
-  })
 }
 
 // Returns what follows the answers so far, each of which is the ids that were chosen.
@@ -118,8 +66,6 @@ fn is_hopeless(world: [Item], request: Request, answers: [List<Int>]) -> Bool {
     :question(options) => options.all(id => is_hopeless(world, request, answers + [[id]]))
   }
 }
-
-fn ids(positions: [Int]) -> List<Text> { positions.map(at => "{at}") }
 
 test "quantities, places, exceptions and answers agree with the model" (seed: u32) {
   var rng = random.new(seed)
