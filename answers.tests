@@ -129,6 +129,24 @@ test "a pronoun keeps its meaning while a question is open" {
   expect summary(other.hear("top", storeroom_without("lamp"))) == "I no longer see the lamp."
 }
 
+test "a new command's pronoun doesn't depend on the question that it replaces" {
+  var parser = new_parser()
+  scene = storeroom_without("lamp")
+  if each(false, true) { _ = parser.hear("take the lamp", storeroom()) }
+  _ = parser.hear("take a box", scene)
+  parser.mention(["key"], scene)
+  expect summary(parser.hear("look at it", scene)) == "look -> key"
+}
+
+test "an answer's pronoun is reported if its thing has gone, and the question stays open" {
+  var parser = new_parser()
+  scene = storeroom_without("table")
+  _ = parser.hear("look at the table", storeroom())
+  _ = parser.hear("take a box", scene)
+  expect summary(parser.hear("the one on it", scene)) == "I no longer see the table."
+  expect summary(parser.hear("blue", scene)) == "get blue_box"
+}
+
 test "an unfinished command asks for the rest" {
   expect reply("move") == "Move what?"
   expect reply("pick") == "Pick up what?"

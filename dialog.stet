@@ -87,7 +87,15 @@ fn Dialog.try_answer(
       meanings[at].readings
     }
     :which_things(role, doubt, asked) => {
-      match try answers.read_answer(reader, doubt, asked[0].preposition(role), pending.focus) {
+      echo = asked[0].preposition(role)
+      answer = answers.read_answer(reader, doubt, echo, pending.focus) catch problem {
+        // "Look at it" can be read as a description too, and its pronoun mustn't block the command.
+        if problem is not :gone(_) | :nothing_mentioned(_) { fail problem }
+        unanswered = problem
+        return none
+      }
+
+      match try answer {
         :chosen(ids) => asked.map(reading => reading.choosing(role, doubt.at, ids))
         :narrowed(options) => {
           query = Query.which_things(role, Doubt { ..doubt, options }, asked)
