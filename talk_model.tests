@@ -1,0 +1,370 @@
+// Compares whole conversations with a plain model, while the world changes between utterances.
+// What's said is made as data and then put into words, and the model uses none of the package's
+// code.
+import random { Rng }
+import ./visible { Parser, Reply }
+import ./worlds { Color, Item, Kind, ids, of_kind, present, random_kind, random_world, scene_of }
+
+// A slot, with the word before it.
+table Role | opening: Str {
+  things   | ""
+  thing    | ""
+  target   | "to "
+  tool     | "with "
+}
+
+// A verb is a position in this list.
+const verbs: List<(Text, List<Role>)> = [
+  ("take", [:things]),
+  ("move", [:things, :target]),
+  ("push", [:things, :target, :tool]),
+  ("open", [:thing, :tool]),
+  ("point", [:target]),
+  ("dig", [:tool]),
+  ("wait", []),
+]
+
+fn new_parser() -> Parser<Int> {
+  var parser = Parser<Int>.new()
+  for verb, (word, roles) in verbs {
+    parts = [word] + roles.map(role => "{role.opening}<{role}>")
+    parser.add(verb, parts.join(" ")) catch e { panic("{e}") }
+  }
+
+  parser
+}
+
+type Head = kind(Kind) | color(Color) | pronoun | anything
+
+// A count of 0 means all of them.
+data Phrase { count: Int, head: Head }
+
+data Slot { phrase: Phrase, support: Phrase?, excepted: Phrase? }
+
+// It's unfinished if it has fewer slots than its verb.
+data Command { verb: Int, slots: List<Slot> }
+
+fn Phrase.text(self) -> Text {
+  lead = ["the", "the", "two"][@count]
+  match @head {
+    :kind(kind) => "{lead} {kind.text(@count != 1)}"
+    :color(color) => "{lead} {color} {if @count == 1 { "one" } else { "ones" }}"
+    :pronoun => ["them", "it", "two of them"][@count]
+    :anything => ["everything", "a thing", "two things"][@count]
+  }
+}
+
+fn Slot.text(self) -> Text {
+  support = @support.map(phrase => " on {phrase.text()}") else ""
+  excepted = @excepted.map(phrase => " except {phrase.text()}") else ""
+  "{@phrase.text()}{support}{excepted}"
+}
+
+fn Slot.has_pronoun(self) -> Bool {
+  @phrase.head == :pronoun or @support?.head == :pronoun or @excepted?.head == :pronoun
+}
+
+fn Command.roles(self) -> List<Role> { verbs[@verb].1 }
+
+// The words for its slots from this one on.
+fn Command.slots_text(self, start: Int) -> Text {
+  roles = @roles()
+  List.filled_by(@slots.size, at => roles[at].opening + @slots[at].text())[start..].join(" ")
+}
+
+// Which of a command's phrases a question is about.
+type Part = phrase | support | excepted
+data Spot { role: Role, part: Part }
+
+data Ask { spot: Spot, wanted: Int, options: List<Int> }
+
+// All that's known when a command is worked out.
+data View { world: List<Item>, focus: List<Int>, chosen: Map<Spot, List<Int>> = Map() }
+
+type Refusal = gone(List<Int>) | several | other
+
+type Expected =
+  | action(Int, List<Int>, List<Int>, List<Int>)  // The verb, things, target and tool.
+  | question(Int, List<Int>)                      // How many are wanted, and the options.
+  | refusal(Refusal)
+  | canceled
+
+fn View.fitting(self, phrase: Phrase) -> List<Int> {
+  match phrase.head {
+    :kind(kind) => of_kind(@world, kind)
+    :color(color) => present(@world).filter(at => @world[at].color == color)
+    :pronoun => present(@world).filter(at => @focus.has(at))
+    :anything => present(@world)
+  }
+}
+
+fn View.check_focus(self) fails Refusal {
+  if @focus.is_empty() { fail :other }
+  gone = @focus.filter(at => not @world[at].is_present)
+  if not gone.is_empty() { fail :gone(gone.sorted()) }
+}
+
+// Applies a count. Until its question is answered, a phrase stands for all that it might mean.
+fn View.count_out(
+  self,
+  spot: Spot,
+  count: Int,
+  fitting: [Int],
+  left: [Int],
+  edit asks: List<Ask>,
+) -> List<Int> fails Refusal {
+  if left.is_empty() { fail :other }
+  if @chosen.get(spot) is some(chosen) {
+    return if chosen.all(at => left.has(at)) { chosen } else { fail :other }
+  }
+
+  if count == 0 or fitting.size == count { return left }
+  if left.size < count { fail :other }
+  if left.size > count { asks.push(Ask { spot, wanted: count, options: left }) }
+  left
+}
+
+fn View.fill(self, role: Role, slot: Slot, among: [Int], edit asks: List<Ask>) -> List<Int>
+    fails Refusal {
+  var fitting = @fitting(slot.phrase).filter(at => among.has(at))
+  if slot.support is some(phrase) {
+    holders =
+      @fitting(phrase).filter(at => phrase.count > 1 or fitting.any(id => @world[id].support == at))
+    meant = @count_out(Spot { role, part: :support }, phrase.count, holders, holders, edit asks)
+    fitting.retain(at => meant.has(@world[at].support))
+  }
+
+  var left = copy fitting
+  if slot.excepted is some(phrase) {
+    described = @fitting(phrase).filter(at => fitting.has(at))
+    spot = Spot { role, part: :excepted }
+    meant = @count_out(spot, phrase.count, described, described, edit asks)
+    if asks.is_empty() { left.retain(at => not meant.has(at)) }
+  }
+
+  @count_out(Spot { role, part: :phrase }, slot.phrase.count, fitting, left, edit asks)
+}
+
+// The things in each slot, and the first question.
+data Outcome { filled: Map<Role, List<Int>> = Map(), ask: Ask? = none }
+
+fn View.work_out(self, command: Command) -> Outcome fails Refusal {
+  if command.slots.any(slot => slot.has_pronoun()) { @check_focus() }
+  var outcome = Outcome {}, spared = List<Int>()
+  for role in [Role.target, :tool, :things, :thing] {
+    slot = command.slots.get(command.roles().find(role) else continue) else continue
+    var asks = List<Ask>()
+    var meant = @fill(role, slot, present(@world), edit asks)
+    if slot.phrase.count == 0 {
+      if role is :things | :thing { meant.retain(at => not spared.has(at)) }
+      if slot.phrase.head == :anything { meant.retain(at => not @world[at].is_scenery) }
+    }
+
+    if meant.is_empty() { fail :other }
+    is_counted = slot.phrase.count > 1 and slot.excepted is none
+    if role != :things and (is_counted or (asks.is_empty() and meant.size > 1)) { fail :several }
+    if asks.is_empty() { spared.extend(meant) }
+
+    // Questions come in the order things, target, tool.
+    outcome.ask = if role == :tool {
+      outcome.ask else asks.first()
+    } else {
+      asks.first() else outcome.ask
+    }
+
+    outcome.filled[if role == :thing { :things } else { role }] = meant.sorted()
+  }
+
+  outcome
+}
+
+// A command that's waiting for an answer, or for its rest if there's no `ask`.
+data Open { command: Command, focus: List<Int>, chosen: Map<Spot, List<Int>>, ask: Ask? }
+
+data Model { world: List<Item>, focus: List<Int> = [], open: Open? = none }
+
+fn Model.attempt(edit self, open: Open) -> Expected fails Refusal {
+  outcome = View { world: @world, focus: open.focus, chosen: open.chosen }.work_out(open.command)
+  if open.command.slots.size < open.command.roles().size {
+    @open = Open { ..open, ask: none }
+    return :question(1, [])
+  }
+
+  if outcome.ask is some(ask) {
+    @open = Open { ..open, ask }
+    return :question(ask.wanted, ask.options)
+  }
+
+  @open = none
+  things = outcome.filled.get(:things) else []
+  (target, tool) = (outcome.filled.get(:target), outcome.filled.get(:tool))
+  @focus = outcome.filled.get(:things) else target else tool else @focus
+  :action(open.command.verb, things, target else [], tool else [])
+}
+
+fn Model.command(edit self, command: Command) -> Expected fails Refusal {
+  @open = none
+  @attempt(Open { command, focus: @focus, chosen: Map(), ask: none })
+}
+
+fn Model.choose(edit self, take open: Open, ask: Ask, chosen: [Int]) -> Expected fails Refusal {
+  if chosen.size < ask.wanted { fail :other }
+  if chosen.size > ask.wanted and ask.wanted > 1 { return @narrow(open, ask, chosen) }
+  open.chosen[ask.spot] = chosen
+  @attempt(open) catch refusal {
+    if refusal != :several { @open = none }
+    fail refusal
+  }
+}
+
+fn Model.narrow(edit self, open: Open, ask: Ask, options: [Int]) -> Expected fails Refusal {
+  if options.size < ask.wanted { fail :other }
+  @open = Open { ..open, ask: Ask { ..ask, options } }
+  :question(ask.wanted, options)
+}
+
+fn random_phrase(world: [Item], counts: [Int], edit rng: Rng) -> Phrase {
+  item = world[rng.below(world.size)]
+  head: Head = match rng.below(12) {
+    0 | 1 => :pronoun
+    2 => :anything
+    3 => :kind(random_kind(edit rng))
+    4 | 5 | 6 => :color(item.color)
+    7 | 8 => :kind(Kind { noun: item.noun, color: item.color, is_small: item.is_small })
+    else => :kind(Kind { noun: item.noun, color: none, is_small: false })
+  }
+
+  Phrase { count: counts[rng.below(counts.size)], head }
+}
+
+// Only the things get an exception. One at the end has two readings, which model.tests covers.
+fn random_slot(world: [Item], role: Role, edit rng: Rng) -> Slot {
+  counts: List<Int> = if role == :things { [0, 0, 1, 1, 2] } else { [0, 2] + List.filled(18, 1) }
+  has_exception = role is :things | :thing and rng.below(4) == 0
+  Slot {
+    phrase: random_phrase(world, counts, edit rng),
+    support: if rng.below(5) == 0 { random_phrase(world, [0, 1, 1, 2], edit rng) } else { none },
+    excepted: if has_exception { random_phrase(world, [0, 1, 1, 2], edit rng) } else { none },
+  }
+}
+
+// Adds at least one slot, if there's one to add, and usually all of them.
+fn extended(take command: Command, world: [Item], edit rng: Rng) -> Command {
+  for role in command.roles()[command.slots.size..] {
+    command.slots.push(random_slot(world, role, edit rng))
+    if rng.below(6) == 0 { break }
+  }
+
+  command
+}
+
+// An utterance, as the model sees it.
+type Move = command(Command) | rest(Command) | numbers(List<Int>) | any | cancel | nonsense
+
+fn random_move(model: Model, edit rng: Rng) -> Move {
+  open = model.open else return random_command(model.world, edit rng)
+  match rng.below(12) {
+    0 => random_command(model.world, edit rng)
+    1 => if rng.below(2) == 0 { :cancel } else { :nonsense }
+    else => match open.ask {
+      some(ask) => random_answer(ask, edit rng)
+      none => :rest(extended(open.command, model.world, edit rng))
+    }
+  }
+}
+
+fn random_command(world: [Item], edit rng: Rng) -> Move {
+  :command(extended(Command { verb: rng.below(verbs.size), slots: [] }, world, edit rng))
+}
+
+fn random_answer(ask: Ask, edit rng: Rng) -> Move {
+  if rng.below(4) == 0 { return :any }
+
+  // One of these numbers isn't an option's.
+  var numbers = List.filled_by(ask.options.size + 1, at => at + 1)
+  rng.shuffle(edit numbers)
+  :numbers(
+    numbers.first_items(if rng.below(4) == 0 { 1 + rng.below(3) } else { ask.wanted }).sorted()
+  )
+}
+
+fn Move.text(self, model: Model) -> Text {
+  match self {
+    :command(command) => "{verbs[command.verb].0} {command.slots_text(0)}"
+    :rest(command) => command.slots_text(model.open?.command.slots.size else panic("it's open"))
+    :numbers(numbers) => ids(numbers).join(" and ")
+    :any => "any"
+    :cancel => "never mind"
+    :nonsense => "of course"  // A word such as "what" could be the name of a thing.
+  }
+}
+
+fn Model.hear(edit self, move: Move) -> Expected fails Refusal {
+  if move is :command(command) { return @command(command) }
+  open = copy @open else panic("only a command is said with no question open")
+  match (move, open.ask) {
+    (:rest(command), _) => @attempt(Open { ..open, command })
+    (:numbers(numbers), some(ask)) => {
+      @choose(open, ask, numbers.map(number => ask.options.get(number - 1) else fail Refusal.other))
+    }
+    (:any, some(ask)) => {
+      @choose(open, ask, ask.options.filter(at => @world[at].is_present).first_items(ask.wanted))
+    }
+    (:cancel, _) => {
+      @open = none
+      :canceled
+    }
+    else => fail :other
+  }
+}
+
+fn position(id: Str) -> Int { id.to_int() else panic("every id is a position") }
+
+fn observed(reply: Reply<Int>) -> Expected {
+  match reply {
+    :action(action) => :action(
+      action.verb,
+      action.things.map(id => position(id)).sorted(),
+      [action.target].filter_map(id => position(try id)),
+      [action.tool].filter_map(id => position(try id)),
+    )
+    :question(question) =>
+      :question(question.wanted, question.options.map(option => position(option.id else "")))
+    :problem(:gone(things)) => :refusal(:gone(things.map(thing => position(thing.id)).sorted()))
+    :problem(:only_one(_)) => :refusal(:several)
+    :problem(_) => :refusal(:other)
+    :canceled => :canceled
+  }
+}
+
+fn change(edit world: List<Item>, edit rng: Rng) {
+  size = world.size
+  edit item = world[rng.below(size)]
+  match rng.below(5) {
+    0 | 1 => item.is_present = not item.is_present
+    2 => item.support = rng.below(size)
+    3 => item.color = Color.all[rng.below(2)]
+    else => item.is_scenery = not item.is_scenery
+  }
+}
+
+test "a conversation agrees with the model, while the world changes" (seed: u32) {
+  var rng = random.new(seed), parser = new_parser()
+  var model = Model { world: random_world(edit rng) }
+  for _ in 0..100 {
+    if rng.below(3) == 0 { change(edit model.world, edit rng) }
+    scene = scene_of(model.world)
+    if rng.below(10) == 0 {
+      model.focus = [rng.below(model.world.size)]
+      parser.mention(ids(model.focus), scene)
+    }
+
+    move = random_move(model, edit rng)
+    text = move.text(model)
+    expected = model.hear(move) catch refusal { Expected.refusal(refusal) }
+    reply = parser.hear(text, scene)
+    expect "{text}: {observed(reply)}" == "{text}: {expected}"
+    expect "{text}: {parser.question() is none}" == "{text}: {model.open is none}"
+    if reply is :question(question) { expect parser.question() == question }
+  }
+}
