@@ -259,7 +259,14 @@ fn extended(take command: Command, world: [Item], edit rng: Rng) -> Command {
 }
 
 // An utterance, as the model sees it.
-type Move = command(Command) | rest(Command) | numbers(List<Int>) | any | cancel | nonsense
+type Move =
+  | command(Command)
+  | rest(Command)
+  | numbers(List<Int>)
+  | description(Slot, Text)  // What an answer in words means, and its words.
+  | any
+  | cancel
+  | nonsense
 
 fn random_move(model: Model, edit rng: Rng) -> Move {
   open = model.open else return random_command(model.world, edit rng)
@@ -267,7 +274,7 @@ fn random_move(model: Model, edit rng: Rng) -> Move {
     0 => random_command(model.world, edit rng)
     1 => if rng.below(2) == 0 { :cancel } else { :nonsense }
     else => match open.ask {
-      some(ask) => random_answer(ask, edit rng)
+      some(ask) => random_answer(model.world, ask, edit rng)
       none => :rest(extended(open.command, model.world, edit rng))
     }
   }
@@ -277,7 +284,34 @@ fn random_command(world: [Item], edit rng: Rng) -> Move {
   :command(extended(Command { verb: rng.below(verbs.size), slots: [] }, world, edit rng))
 }
 
-fn random_answer(ask: Ask, edit rng: Rng) -> Move {
+// The words are mostly those of an option, as it is now.
+fn random_description(world: [Item], ask: Ask, edit rng: Rng) -> Move {
+  options = if rng.below(5) == 0 { copy world } else { ask.options.map(at => world[at]) }
+  phrase = random_phrase(options, [0, 1, 1, 2], edit rng)
+  color = options[rng.below(options.size)].color
+  support = random_phrase(world, [0, 1, 1], edit rng)
+
+  // A short answer with no noun is singular if the question is.
+  count = if ask.wanted == 1 { 1 } else { 0 }
+  bare = Slot { phrase: Phrase { count, head: :anything }, support: none, excepted: none }
+  (slot, text) = match rng.below(8) {
+    0 => (Slot { ..bare, phrase: Phrase { count, head: :color(color) } }, "{color}")
+    1 => (Slot { ..bare, support }, "on {support.text()}")
+    2 => (Slot { ..bare, excepted: phrase }, "not {phrase.text()}")
+    3 => (Slot { ..bare, phrase: Phrase { count: 0, head: :anything } }, "all")
+    4 => (Slot { ..bare, phrase: Phrase { count: 2, head: :anything } }, "both")
+    else => {
+      full = random_slot(options, :things, edit rng)
+      echo = if rng.below(2) == 0 { ask.spot.role.opening } else { "" }
+      (full, "{echo}{full.text()}")
+    }
+  }
+
+  :description(slot, text)
+}
+
+fn random_answer(world: [Item], ask: Ask, edit rng: Rng) -> Move {
+  if rng.below(3) > 0 { return random_description(world, ask, edit rng) }
   if rng.below(4) == 0 { return :any }
 
   // One of these numbers isn't an option's.
@@ -293,6 +327,7 @@ fn Move.text(self, model: Model) -> Text {
     :command(command) => "{verbs[command.verb].0} {command.slots_text(0)}"
     :rest(command) => command.slots_text(model.open?.command.slots.size else panic("it's open"))
     :numbers(numbers) => ids(numbers).join(" and ")
+    :description(_, text) => text
     :any => "any"
     :cancel => "never mind"
     :nonsense => "of course"  // A word such as "what" could be the name of a thing.
@@ -306,6 +341,13 @@ fn Model.hear(edit self, move: Move) -> Expected fails Refusal {
     (:rest(command), _) => @attempt(Open { ..open, command })
     (:numbers(numbers), some(ask)) => {
       @choose(open, ask, numbers.map(number => ask.options.get(number - 1) else fail Refusal.other))
+    }
+    (:description(slot, _), some(ask)) => {
+      view = View { world: @world, focus: open.focus }
+      if slot.has_pronoun() { view.check_focus() }
+      var asks = List<Ask>()
+      meant = view.fill(:things, slot, ask.options, edit asks)
+      if asks.is_empty() { @choose(open, ask, meant) } else { @narrow(open, ask, meant) }
     }
     (:any, some(ask)) => {
       @choose(open, ask, ask.options.filter(at => @world[at].is_present).first_items(ask.wanted))
