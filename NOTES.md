@@ -1,6 +1,9 @@
 # Notes
 
 ## Open questions about the spec
+- **Can "the shelf" in "the red and blue boxes on the shelf" be a different shelf for each color?**
+  No. If no shelf holds both, those words don't fit. Otherwise I'm asked among the shelves that hold
+  either, if there are several.
 - **Is "one of the balls on the table and the shelf" a plural phrase?** For its list of places it is,
   since they describe the balls. Otherwise the shelf would be burned with no question.
 - **If phrases share a list of places, must each place hold something of each phrase?** No. In

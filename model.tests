@@ -4,7 +4,7 @@ import random { Rng }
 import ./conversation { Verb, new_parser }
 import ./visible { Action, Parser, Scene, Thing }
 import ./worlds {
-  Color, Item, Kind, ids, maybe_color, of_kind, random_kind, random_world, scene_of,
+  Color, Item, Kind, Noun, ids, maybe_color, of_kind, present, random_kind, random_world, scene_of,
 }
 
 // A count of 0 means all of them. An exception is a color: "the red one" or "the red ones".
@@ -299,6 +299,32 @@ test "a list after a preposition may begin with any number of places" (seed: u32
     command = ["take everything", "turn everything off"][rng.below(2)]
     expect endings(new_parser(), "{command} except {text}", scene)
       == Set.of(rests.filter(rest => not rest.is_empty()).map(rest => ending_of(rest)))
+  }
+}
+
+// Every way for "the red and blue boxes on the shelf" to mean some of each on one shelf.
+fn meanings_with_one_place(world: [Item], noun: Noun, support: Kind) -> List<List<Int>> {
+  boxes = Kind { noun, color: none, is_small: false }
+  of_kind(world, support)
+    .map(at => on_one_of(world, boxes, [at]))
+    .filter(things => Color.all.all(color => things.any(at => world[at].color == color)))
+}
+
+test "phrases that share a singular place are all in the same one" (seed: u32) {
+  var rng = random.new(seed)
+  for _ in 0..10 {
+    // Few things hold others, so that several are often in one place.
+    var world = random_world(edit rng)
+    for edit item in world { item.support %= 3 }
+    (noun, support) = (world[world.size - 1].noun, kind_at(world, 0, edit rng))
+    text = "the red and blue {noun.plural} on the {support.text()}"
+    possible = meanings_with_one_place(world, noun, support)
+    scene = scene_of(world)
+    expect endings(new_parser(), "take {text}", scene) == Set.of(possible.map(ending_of))
+
+    rests = possible.map(excepted => present(world).filter(at => not excepted.has(at)))
+    expect endings(new_parser(), "take everything except {text}", scene)
+      == Set.of(rests.filter(rest => not rest.is_empty()).map(ending_of))
   }
 }
 

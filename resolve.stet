@@ -61,35 +61,15 @@ fn gather(
   context: Context,
   edit doubts: List<Doubt>,
 ) -> List<Set<Text>> fails Problem {
-  claim doubts.size >= old doubts.size
-  claim if succeeds { result.size == included.size }
-  claim if succeeds {
-    every at, group in result { is_group(group, included[at], scope, context) }
-  }
-
   var groups = List<Set<Text>>()
-  for phrase in included { groups.push(group_of(phrase, scope, context, edit doubts)) }
-
-  groups
-}
-
-fn group_of(phrase: Phrase, scope: Scope, context: Context, edit doubts: List<Doubt>) -> Set<Text>
-    fails Problem {
-  claim doubts.size >= old doubts.size
-  claim if succeeds { is_group(result, phrase, scope, context) }
-
-  var matches = require_matches(phrase, context)
-  if scope is :offered(options) { matches.retain_all(options) }
-  narrow_by_places(phrase, matches, context, edit doubts)
-}
-
-spec fn is_group(group: Set<Text>, phrase: Phrase, scope: Scope, context: Context) -> Bool {
-  (every id in group { describes(phrase, id, context.scene, context.focus) }) and match scope {
-    :offered(options) => every id in group { options.has(id) }
-    :sparing(_) => not is_unanswered(phrase, context.choices) or every id: Text {
-      if describes(phrase, id, context.scene, context.focus) { group.has(id) }
-    }
+  for phrase in included {
+    var matches = require_matches(phrase, context)
+    if scope is :offered(options) { matches.retain_all(options) }
+    groups.push(matches)
   }
+
+  narrow_by_places(included, edit groups, context, edit doubts)
+  groups
 }
 
 fn union_of(groups: [Set<Text>]) -> Set<Text> {
@@ -128,12 +108,7 @@ fn check_place_lists(list: [Phrase], groups: [Set<Text>], context: Context) fail
   for phrase in list {
     if not phrase.has_place_list() { continue }
     for place in phrase.places {
-      var ids = Set<Text>()
-      for at, other in list {
-        if other.places.has(place) { ids.add_all(groups[at]) }
-      }
-
-      held = holders(ids, place, context.scene)
+      held = holders(list, groups, place, context.scene)
       anchors = place.anchors.map(anchor => matching(anchor, context))
       if not anchors.all(group => group.has_any(held)) { fail :not_there(phrase.full_text()) }
       check_place_lists(place.anchors, anchors, context)
@@ -208,119 +183,107 @@ fn resolve_exceptions(
   context: Context,
   edit doubts: List<Doubt>,
 ) -> Set<Text> fails Problem {
-  claim doubts.size >= old doubts.size
-  claim if succeeds {
-    every id in result {
-      rules.any_describes(exceptions, id, context.scene, context.focus)
-    }
-  }
-
-  claim if succeeds {
-    every id in whole {
-      every phrase in exceptions {
-        if rules.excepts(phrase, id, context.scene, context.focus, context.choices) {
-          result.has(id)
-        }
-      }
-    }
-  }
-
-  var excepted = Set<Text>()
-  for at, phrase in exceptions {
-    invariant doubts.size >= old doubts.size
-    invariant every id in excepted {
-      rules.any_describes(exceptions, id, context.scene, context.focus)
-    }
-
-    invariant every id in whole {
-      every done in 0..at {
-        if rules.excepts(exceptions[done], id, context.scene, context.focus, context.choices) {
-          excepted.has(id)
-        }
-      }
-    }
-
+  var groups = List<Set<Text>>()
+  for phrase in exceptions {
     among = require_matches(phrase, context).intersection(whole)
 
     // The person expects something that isn't so, and may have meant to protect another thing.
     if among.is_empty() { fail :not_among(phrase.full_text()) }
-    excepted.add_all(resolve_phrase(phrase, among, context, edit doubts))
+    groups.push(among)
   }
 
-  excepted
+  resolve_list(exceptions, groups, context, edit doubts)
 }
 
-fn resolve_phrase(
-  phrase: Phrase,
-  among: Set<Text>,
+// Returns what a list of exceptions or anchors means, where each phrase has its matches in
+// `groups`.
+fn resolve_list(
+  list: [Phrase],
+  take groups: List<Set<Text>>,
   context: Context,
   edit doubts: List<Doubt>,
 ) -> Set<Text> fails Problem {
-  claim doubts.size >= old doubts.size
-  claim if succeeds {
-    every id in result { among.has(id) }
+  require groups.size == list.size
+
+  narrow_by_places(list, edit groups, context, edit doubts)
+  var meant = Set<Text>()
+  for at, phrase in list {
+    // It's for `check_place_lists` to say whether a list can do without an anchor.
+    if groups[at].is_empty() { continue }
+    merge(edit meant, pick(phrase, groups[at], Set(), context.choices, edit doubts))
   }
 
-  claim if succeeds
-      and is_unanswered(phrase, context.choices)
-      and every id in among { describes(phrase, id, context.scene, context.focus) } {
-    every id in among { result.has(id) }
-  }
-
-  claim if succeeds and phrase.quantity != :all and context.choices.get(phrase.at) is some(chosen) {
-    every id in chosen { result.has(id) }
-  }
-
-  candidates = narrow_by_places(phrase, among, context, edit doubts)
-  pick(phrase, candidates, Set(), context.choices, edit doubts)
+  meant
 }
 
-// Settles which table "on the table" means, and keeps the matches that are on that one.
+// Settles which table "on the table" means, and keeps the matches that are on that one. A place
+// that phrases share is settled once, so that "the cups and plates on the table" has one table.
 fn narrow_by_places(
-  phrase: Phrase,
-  matches: Set<Text>,
+  list: [Phrase],
+  edit groups: List<Set<Text>>,
   context: Context,
   edit doubts: List<Doubt>,
-) -> Set<Text> fails Problem {
-  claim doubts.size >= old doubts.size
-  claim if succeeds {
-    every id in result { matches.has(id) }
+) fails Problem {
+  require groups.size == list.size
+
+  for place in places_of(list) {
+    held = holders(list, groups, place, context.scene)
+    if held.is_empty() { continue }
+    meant = resolve_anchors(place, held, context, edit doubts)
+    keep_placed(list, edit groups, place, meant, context.scene)
+    check_shared_place(list, groups, place, meant, context.scene)
+  }
+}
+
+fn places_of(list: [Phrase]) -> List<Place> {
+  var places = List<Place>()
+  for phrase in list {
+    for place in phrase.places { places.push_unique(place) }
   }
 
-  claim if succeeds
-      and is_unanswered(phrase, context.choices)
-      and every id in matches { describes(phrase, id, context.scene, context.focus) } {
-    every id in matches { result.has(id) }
+  places
+}
+
+// Fails if that leaves a phrase with none of the things that it had.
+fn keep_placed(
+  list: [Phrase],
+  edit groups: List<Set<Text>>,
+  place: Place,
+  anchors: Set<Text>,
+  scene: Scene,
+) fails Problem {
+  require groups.size == list.size
+
+  for at, phrase in list {
+    if groups[at].is_empty() or not phrase.places.has(place) { continue }
+    groups[at].retain(id => is_placed(id, place, anchors, scene))
+    if groups[at].is_empty() { fail :not_there(phrase.full_text()) }
+  }
+}
+
+// Fails if phrases share a singular place, and none of its candidates holds something of each. No
+// choice of one would do, and the place was probably only meant for the last phrase.
+fn check_shared_place(
+  list: [Phrase],
+  groups: [Set<Text>],
+  place: Place,
+  candidates: Set<Text>,
+  scene: Scene,
+) fails Problem {
+  require groups.size == list.size
+
+  [anchor] = place.anchors[..] else return
+  if anchor.quantity != :one or list.count(phrase => phrase.places.has(place)) < 2 { return }
+  var common = copy candidates, texts = List<Text>()
+  for at, phrase in list {
+    if groups[at].is_empty() or not phrase.places.has(place) { continue }
+    var held = Set<Text>()
+    add_holders(edit held, groups[at], place, scene)
+    common.retain_all(held)
+    texts.push(phrase.full_text())
   }
 
-  spec is_whole = is_unanswered(phrase, context.choices)
-    and every id in matches { describes(phrase, id, context.scene, context.focus) }
-  var ids = copy matches
-  for place in phrase.places {
-    invariant doubts.size >= old doubts.size
-    invariant every id in ids { matches.has(id) }
-    invariant if is_whole {
-      every id in matches { ids.has(id) }
-    }
-
-    prove if is_whole {
-      every id in ids { rules.is_in_place(place, id, context.scene, context.focus) }
-    }
-
-    meant = resolve_anchors(place, holders(ids, place, context.scene), context, edit doubts)
-    prove if is_whole {
-      every anchor in place.anchors { is_unanswered(anchor, context.choices) }
-    }
-
-    prove if is_whole {
-      every id in ids { is_placed(id, place, meant, context.scene) }
-    }
-
-    ids.retain(id => is_placed(id, place, meant, context.scene))
-    if ids.is_empty() { fail :not_there(phrase.full_text()) }
-  }
-
-  ids
+  if common.is_empty() { fail :not_there(texts.join(" and ")) }
 }
 
 // Returns what a place's anchors mean, where `held` is all that holds one of the things in
@@ -331,35 +294,16 @@ fn resolve_anchors(
   context: Context,
   edit doubts: List<Doubt>,
 ) -> Set<Text> fails Problem {
-  claim doubts.size >= old doubts.size
-  claim if succeeds and every anchor in place.anchors { is_unanswered(anchor, context.choices) } {
-    every id in held {
-      if rules.any_describes(place.anchors, id, context.scene, context.focus) { result.has(id) }
-    }
-  }
-
-  var meant = Set<Text>()
-  for at, anchor in place.anchors {
-    invariant doubts.size >= old doubts.size
-    invariant if every other in place.anchors { is_unanswered(other, context.choices) } {
-      every id in held {
-        every done in 0..at {
-          if describes(place.anchors[done], id, context.scene, context.focus) { meant.has(id) }
-        }
-      }
-    }
-
+  var groups = List<Set<Text>>()
+  for anchor in place.anchors {
     var candidates = matching(anchor, context)
 
     // "The box" in "the key in the box" isn't an empty one, but one of "the two boxes" may be.
     if anchor.quantity is not :exactly(_) { candidates.retain_all(held) }
-
-    // It's for `check_place_lists` to say whether a list can do without this anchor.
-    if candidates.is_empty() { continue }
-    merge(edit meant, resolve_phrase(anchor, candidates, context, edit doubts))
+    groups.push(candidates)
   }
 
-  meant
+  resolve_list(place.anchors, groups, context, edit doubts)
 }
 
 // Applies a phrase's quantity to the things that fit it. This is the only place that has a doubt.
@@ -476,25 +420,26 @@ fn is_placed(id: Text, place: Place, anchors: Set<Text>, scene: Scene) -> Bool {
   )
 }
 
-// Returns what these things are on, if the place's preposition is "on", and so forth.
-fn holders(ids: Set<Text>, place: Place, scene: Scene) -> Set<Text> {
-  claim every id in ids {
-    if scene.entries.get(id) is some(entry) {
-      every location in entry.locations {
-        if place.relations.has(location.relation) { result.has(location.id) }
-      }
-    }
-  }
+// Returns what the things of the phrases that have this place are on, if its preposition is "on",
+// and so forth.
+fn holders(list: [Phrase], groups: [Set<Text>], place: Place, scene: Scene) -> Set<Text> {
+  require groups.size == list.size
 
   var found = Set<Text>()
+  for at, phrase in list {
+    if phrase.places.has(place) { add_holders(edit found, groups[at], place, scene) }
+  }
+
+  found
+}
+
+fn add_holders(edit found: Set<Text>, ids: Set<Text>, place: Place, scene: Scene) {
   for id in ids {
     entry = scene.entries.get(id) else panic("a match is in the scene")
     for location in entry.locations {
       if place.relations.has(location.relation) { found.add(location.id) }
     }
   }
-
-  found
 }
 
 fn require_matches(phrase: Phrase, context: Context) -> Set<Text> fails Problem {

@@ -1,0 +1,55 @@
+// A singular place that's said once for several phrases, as in "the cups and plates on the shelf".
+import ./conversation { last_reply }
+import ./storeroom { placed, scene_of, thing }
+import ./visible { Thing }
+
+fn reply(script: Str, more_things: [Thing] = []) -> Text {
+  things = [
+    thing("top_shelf"),
+    thing("low_shelf"),
+    placed("red_box", :on, "top_shelf"),
+    placed("blue_box", :on, "low_shelf"),
+    placed("key", :inside, "red_box"),
+    placed("key#2", :inside, "blue_box"),
+  ]
+  last_reply(script, scene_of(things + more_things))
+}
+
+test "a shared place isn't one thing for one phrase and another for the next" {
+  command = each(
+    "take the red and blue boxes on the shelf",
+    "take everything except the red and blue boxes on the shelf",
+    "take the keys except the ones in the red and blue boxes on the shelf",
+  )
+  expect reply(command) == `Nothing here fits "the red and blue boxes".`
+}
+
+test "a place that can't be shared belongs to the last phrase" {
+  expect reply("take the red box and the blue box on the shelf") == "get red_box blue_box"
+}
+
+test "the answer about a shared place holds for each phrase" {
+  command = "take the red and blue boxes on the shelf"
+  more = [placed("red_box#2", :on, "low_shelf")]
+  expect reply(command, more)
+    == `Which do you mean by "the shelf": 1) the top shelf or 2) the low shelf?`
+  expect reply("{command} / low", more) == "get red_box#2 blue_box"
+  expect reply("{command} / both", more) == "get red_box red_box#2 blue_box"
+  expect reply("{command} / top", more) == `Nothing here fits "blue boxes on the shelf".`
+}
+
+test "a singular place in a shared list asks, though each phrase is only in one" {
+  more = [thing("table"), placed("red_box#2", :on, "table")]
+  command = "take the red and blue boxes on the table and the shelf"
+  expect reply(command, more)
+    == `Which do you mean by "the shelf": 1) the top shelf or 2) the low shelf?`
+  expect reply("{command} / low", more) == "get red_box#2 blue_box"
+}
+
+test "a source is shared too" {
+  more = [placed("cup", :on, "top_shelf"), placed("box", :on, "low_shelf")]
+  expect reply("take the cups and the boxes except the blue one from the shelf", more)
+    == `Which do you mean by "the shelf": 1) the top shelf or 2) the low shelf?`
+  expect reply("take the cups and the blue boxes except the red one from the shelf", more)
+    == `Nothing here fits "the cups from the shelf and the blue boxes from the shelf".`
+}
