@@ -169,6 +169,8 @@ pub fn Deed.subjects(self) -> List<Text> {
 pub type Outcome = deed(Deed) | doubt(Role, Doubt)
 
 pub fn Reading.slot(self, role: Role) -> read Slot? {
+  claim identical(result, rules.slot_for(self, role))
+
   for piece in @pieces {
     if piece is :slot(slot) and slot.role.field() == role { return slot }
   }
@@ -228,8 +230,12 @@ fn Filling.only(self) -> Text? { @ids.keys().first() }
 fn Reading.fill(self, role: Role, spared: Set<Text>, scene: Scene, focus: Focus) -> Filling
     fails Problem {
   claim if succeeds and result.doubt is none {
-    every id in result.ids { rules.may_fill(self, role, id, scene, focus) }
+    every id: Text {
+      result.ids.has(id) == rules.fills(self, role, id, spared.has(id), scene, focus)
+    }
   }
+
+  claim if succeeds and result.doubt is none and role != :things { result.ids.size <= 1 }
 
   slot = @slot(role) else return Filling {}
   var doubts = List<Doubt>()

@@ -1,7 +1,7 @@
 // Decides which things a selection means.
 import ./phrases { Phrase, Place }
 import ./problems { Mention, Problem }
-import ./rules { describes, is_unanswered }
+import ./rules { any_means, describes, means }
 import ./scene { Entry, Scene }
 import ./selections { Selection }
 
@@ -30,20 +30,20 @@ pub fn resolve(
   context: Context,
   edit doubts: List<Doubt>,
 ) -> Set<Text> fails Problem {
-  spec scene = context.scene
-  spec focus = context.focus
-
-  claim if succeeds { rules.all_fit(result, selection, scene, focus) }
-  claim if succeeds and doubts.size == old doubts.size {
-    rules.none_excepted(result, selection, scene, focus, context.choices)
-  }
-
-  claim if succeeds and doubts.size == old doubts.size and scope is :sparing(_) {
-    rules.needs_no_question(selection, scene, focus, context.choices)
+  claim if succeeds and doubts.size == old doubts.size and scope is :sparing(spared) {
+    every id: Text {
+      result.has(id) == rules.selects(selection, id, spared.has(id), context)
+    }
   }
 
   claim if succeeds and scope is :offered(options) {
-    every id in result { options.has(id) }
+    every id in result {
+      options.has(id) and any_means(selection.included, id, context)
+    }
+  }
+
+  claim if succeeds and doubts.size == old doubts.size {
+    every id in result { not any_means(selection.excepted, id, context) }
   }
 
   doubts_before = doubts.size
@@ -61,8 +61,25 @@ fn gather(
   context: Context,
   edit doubts: List<Doubt>,
 ) -> List<Set<Text>> fails Problem {
+  claim doubts.size >= old doubts.size
+  claim if succeeds { result.size == included.size }
+  claim if succeeds {
+    every at, phrase in included {
+      every id: Text {
+        result[at].has(id) == (is_in_scope(id, scope) and rules.fits(phrase, id, context))
+      }
+    }
+  }
+
   var groups = List<Set<Text>>()
-  for phrase in included {
+  for done, phrase in included {
+    invariant groups.size == done and every at in 0..done {
+      every id: Text {
+        groups[at].has(id)
+          == (is_in_scope(id, scope) and describes(included[at], id, context.scene, context.focus))
+      }
+    }
+
     var matches = require_matches(phrase, context)
     if scope is :offered(options) { matches.retain_all(options) }
     groups.push(matches)
@@ -72,9 +89,34 @@ fn gather(
   groups
 }
 
+spec fn is_in_scope(id: Text, scope: Scope) -> Bool {
+  if scope is :offered(options) { options.has(id) }
+}
+
+// Whether each phrase of a list has a group, of things that it describes.
+spec fn are_matches(groups: [Set<Text>], list: [Phrase], context: Context) -> Bool {
+  groups.size == list.size and every at, phrase in list {
+    every id in groups[at] { describes(phrase, id, context.scene, context.focus) }
+  }
+}
+
+// Whether the groups have kept just those of their things that fit.
+spec fn are_narrowed(
+  groups: [Set<Text>],
+  before: [Set<Text>],
+  list: [Phrase],
+  context: Context,
+) -> Bool {
+  groups.size == list.size and before.size == list.size and every at, phrase in list {
+    every id: Text {
+      groups[at].has(id) == (before[at].has(id) and rules.fits(phrase, id, context))
+    }
+  }
+}
+
 fn union_of(groups: [Set<Text>]) -> Set<Text> {
-  claim every group in groups {
-    every id in group { result.has(id) }
+  claim every id: Text {
+    result.has(id) == any group in groups { group.has(id) }
   }
 
   var whole = Set<Text>()
@@ -135,18 +177,17 @@ fn pick_each(
   require groups.size == included.size
   claim doubts.size >= old doubts.size
   claim if succeeds {
-    every id in result {
-      not excepted.has(id) and any group in groups { group.has(id) }
+    every id: Text {
+      result.has(id)
+        == (not excepted.has(id) and any at in 0..included.size {
+          groups[at].has(id) and is_kept(included[at], id, scope, context)
+        })
     }
-  }
-
-  claim if succeeds and doubts.size == old doubts.size {
-    every at, phrase in included { is_certain(phrase, groups[at], excepted, context.choices) }
   }
 
   var ids = Set<Text>()
   for at, phrase in included {
-    var picked = pick(phrase, groups[at], excepted, context.choices, edit doubts)
+    var picked = pick(phrase, groups[at], excepted, context, edit doubts)
     if phrase.quantity == :all and scope is :sparing(spared) {
       picked.retain(id => not spared.has(id) and not is_unnamed_scenery(id, phrase, context.scene))
     }
@@ -158,16 +199,15 @@ fn pick_each(
   ids
 }
 
-// Whether a phrase that's singular has been answered, or has at most one candidate left.
-spec fn is_certain(
-  phrase: Phrase,
-  candidates: Set<Text>,
-  excepted: Set<Text>,
-  choices: Choices,
-) -> Bool {
-  phrase.quantity != :one or choices.has(phrase.at) or every a in candidates {
-    every b in candidates { a == b or excepted.has(a) or excepted.has(b) }
-  }
+spec fn is_kept(phrase: Phrase, id: Text, scope: Scope, context: Context) -> Bool {
+  is_chosen(phrase, id, context)
+    and if scope is :sparing(spared) {
+      not rules.leaves_out(phrase, id, spared.has(id), context.scene)
+    }
+}
+
+spec fn is_chosen(phrase: Phrase, id: Text, context: Context) -> Bool {
+  if rules.answer_for(phrase, context) is some(chosen) { chosen.has(id) }
 }
 
 fn is_unnamed_scenery(id: Text, phrase: Phrase, scene: Scene) -> Bool {
@@ -183,6 +223,13 @@ fn resolve_exceptions(
   context: Context,
   edit doubts: List<Doubt>,
 ) -> Set<Text> fails Problem {
+  claim doubts.size >= old doubts.size
+  claim if succeeds {
+    every id: Text {
+      result.has(id) == (whole.has(id) and any_means(exceptions, id, context))
+    }
+  }
+
   var groups = List<Set<Text>>()
   for phrase in exceptions {
     among = require_matches(phrase, context).intersection(whole)
@@ -192,25 +239,35 @@ fn resolve_exceptions(
     groups.push(among)
   }
 
-  resolve_list(exceptions, groups, context, edit doubts)
+  resolve_list(exceptions, edit groups, context, edit doubts)
 }
 
 // Returns what a list of exceptions or anchors means, where each phrase has its matches in
 // `groups`.
+// allow(may-not-terminate): each call is for the anchors of a place in the list before it.
 fn resolve_list(
   list: [Phrase],
-  take groups: List<Set<Text>>,
+  edit groups: List<Set<Text>>,
   context: Context,
   edit doubts: List<Doubt>,
 ) -> Set<Text> fails Problem {
   require groups.size == list.size
+  proved require are_matches(groups, list, context)
+  claim doubts.size >= old doubts.size
+  claim if succeeds { are_narrowed(groups, old groups, list, context) }
+  claim if succeeds {
+    every id: Text {
+      result.has(id)
+        == any at in 0..list.size { groups[at].has(id) and is_chosen(list[at], id, context) }
+    }
+  }
 
   narrow_by_places(list, edit groups, context, edit doubts)
   var meant = Set<Text>()
   for at, phrase in list {
     // It's for `check_place_lists` to say whether a list can do without an anchor.
     if groups[at].is_empty() { continue }
-    merge(edit meant, pick(phrase, groups[at], Set(), context.choices, edit doubts))
+    merge(edit meant, pick(phrase, groups[at], Set(), context, edit doubts))
   }
 
   meant
@@ -225,8 +282,24 @@ fn narrow_by_places(
   edit doubts: List<Doubt>,
 ) fails Problem {
   require groups.size == list.size
+  proved require are_matches(groups, list, context)
+  claim doubts.size >= old doubts.size
+  claim if succeeds { are_narrowed(groups, old groups, list, context) }
 
-  for place in places_of(list) {
+  places = places_of(list)
+  for done, place in places {
+    invariant doubts.size >= old doubts.size and groups.size == list.size
+    invariant every at, phrase in list {
+      every id: Text {
+        groups[at].has(id)
+          == ((old groups)[at].has(id) and every earlier in 0..done {
+            if phrase.places.has(places[earlier]) {
+              rules.is_in_meant_place(places[earlier], id, context)
+            }
+          })
+      }
+    }
+
     held = holders(list, groups, place, context.scene)
     if held.is_empty() { continue }
     meant = resolve_anchors(place, held, context, edit doubts)
@@ -236,6 +309,10 @@ fn narrow_by_places(
 }
 
 fn places_of(list: [Phrase]) -> List<Place> {
+  claim every phrase in list {
+    every place in phrase.places { result.has(place) }
+  }
+
   var places = List<Place>()
   for phrase in list {
     for place in phrase.places { places.push_unique(place) }
@@ -253,6 +330,16 @@ fn keep_placed(
   scene: Scene,
 ) fails Problem {
   require groups.size == list.size
+  claim groups.size == list.size
+  claim if succeeds {
+    every at, phrase in list {
+      every id: Text {
+        groups[at].has(id)
+          == ((old groups)[at].has(id)
+            and if phrase.places.has(place) { is_placed(id, place, anchors, scene) })
+      }
+    }
+  }
 
   for at, phrase in list {
     if groups[at].is_empty() or not phrase.places.has(place) { continue }
@@ -294,8 +381,21 @@ fn resolve_anchors(
   context: Context,
   edit doubts: List<Doubt>,
 ) -> Set<Text> fails Problem {
+  claim doubts.size >= old doubts.size
+  claim if succeeds {
+    every id in held { result.has(id) == any_means(place.anchors, id, context) }
+  }
+
   var groups = List<Set<Text>>()
-  for anchor in place.anchors {
+  for done, anchor in place.anchors {
+    invariant groups.size == done and every at in 0..done {
+      every id: Text {
+        groups[at].has(id)
+          == (describes(place.anchors[at], id, context.scene, context.focus)
+            and (held.has(id) or place.anchors[at].quantity is :exactly(_)))
+      }
+    }
+
     var candidates = matching(anchor, context)
 
     // "The box" in "the key in the box" isn't an empty one, but one of "the two boxes" may be.
@@ -303,7 +403,7 @@ fn resolve_anchors(
     groups.push(candidates)
   }
 
-  resolve_list(place.anchors, groups, context, edit doubts)
+  resolve_list(place.anchors, edit groups, context, edit doubts)
 }
 
 // Applies a phrase's quantity to the things that fit it. This is the only place that has a doubt.
@@ -311,24 +411,15 @@ fn pick(
   phrase: Phrase,
   candidates: Set<Text>,
   excepted: Set<Text>,
-  choices: Choices,
+  context: Context,
   edit doubts: List<Doubt>,
 ) -> Set<Text> fails Problem {
   claim doubts.size >= old doubts.size
   claim if succeeds {
-    every id in result { candidates.has(id) and not excepted.has(id) }
-  }
-
-  claim if succeeds {
-    if phrase.quantity != :all and choices.get(phrase.at) is some(chosen) {
-      identical(result, chosen)
-    } else {
-      every id in candidates { excepted.has(id) or result.has(id) }
+    every id: Text {
+      result.has(id)
+        == (candidates.has(id) and not excepted.has(id) and is_chosen(phrase, id, context))
     }
-  }
-
-  claim if succeeds and doubts.size == old doubts.size {
-    is_certain(phrase, candidates, excepted, choices)
   }
 
   remaining = candidates.difference(excepted)
@@ -338,7 +429,7 @@ fn pick(
     :exactly(count) => count
   }
 
-  if choices.get(phrase.at) is some(chosen) {
+  if context.choices.get(phrase.at) is some(chosen) {
     if not remaining.has_all(chosen) { fail :changed(phrase.full_text()) }
     return chosen
   }
@@ -424,6 +515,9 @@ fn is_placed(id: Text, place: Place, anchors: Set<Text>, scene: Scene) -> Bool {
 // and so forth.
 fn holders(list: [Phrase], groups: [Set<Text>], place: Place, scene: Scene) -> Set<Text> {
   require groups.size == list.size
+  claim every at, phrase in list {
+    if phrase.places.has(place) { has_holders(result, groups[at], place, scene) }
+  }
 
   var found = Set<Text>()
   for at, phrase in list {
@@ -434,10 +528,23 @@ fn holders(list: [Phrase], groups: [Set<Text>], place: Place, scene: Scene) -> S
 }
 
 fn add_holders(edit found: Set<Text>, ids: Set<Text>, place: Place, scene: Scene) {
+  claim every id in old found { found.has(id) }
+  claim has_holders(found, ids, place, scene)
+
   for id in ids {
     entry = scene.entries.get(id) else panic("a match is in the scene")
     for location in entry.locations {
       if place.relations.has(location.relation) { found.add(location.id) }
+    }
+  }
+}
+
+spec fn has_holders(held: Set<Text>, ids: Set<Text>, place: Place, scene: Scene) -> Bool {
+  every id in ids {
+    if scene.entries.get(id) is some(entry) {
+      every location in entry.locations {
+        if place.relations.has(location.relation) { held.has(location.id) }
+      }
     }
   }
 }

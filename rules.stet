@@ -3,7 +3,7 @@
 import ./patterns { Role }
 import ./phrases { Phrase, Place }
 import ./readings { Deed, Reading, Slot }
-import ./resolve { Choices, Focus }
+import ./resolve { Context, Focus }
 import ./scene { Entry, Scene }
 import ./selections { Selection }
 import ./words { Term }
@@ -48,84 +48,53 @@ pub spec fn is_in_place(place: Place, id: Text, scene: Scene, focus: Focus) -> B
   }
 }
 
-// Whether no answer has chosen things for the phrase, or for a phrase in its places.
-pub spec fn is_unanswered(phrase: Phrase, choices: Choices) -> Bool {
-  not choices.has(phrase.at) and every place in phrase.places {
-    every anchor in place.anchors { is_unanswered(anchor, choices) }
-  }
-}
-
 pub spec fn any_describes(list: [Phrase], id: Text, scene: Scene, focus: Focus) -> Bool {
   any phrase in list { describes(phrase, id, scene, focus) }
 }
 
-// Whether an exception covers the thing, either by describing it or by an answer that chose it.
-pub spec fn excepts(
-  phrase: Phrase,
-  id: Text,
-  scene: Scene,
-  focus: Focus,
-  choices: Choices,
-) -> Bool {
-  (is_unanswered(phrase, choices) and describes(phrase, id, scene, focus))
-    or (phrase.quantity != :all and choices.get(phrase.at) is some(chosen) and chosen.has(id))
+// What an answer has chosen for this very phrase. One about its place doesn't count.
+pub spec fn answer_for(phrase: Phrase, context: Context) -> Set<Text>? {
+  if phrase.quantity == :all { none } else { context.choices.get(phrase.at) }
 }
 
-// Whether at most one thing fits the phrase, apart from those that an exception describes.
-pub spec fn fits_at_most_one(
-  phrase: Phrase,
-  exceptions: [Phrase],
-  scene: Scene,
-  focus: Focus,
-) -> Bool {
-  every a: Text {
-    every b: Text {
-      a == b
-        or not is_candidate(phrase, exceptions, a, scene, focus)
-        or not is_candidate(phrase, exceptions, b, scene, focus)
-    }
+// Whether the phrase describes the thing, with each place as the answers have settled it.
+pub spec fn fits(phrase: Phrase, id: Text, context: Context) -> Bool {
+  describes(phrase, id, context.scene, context.focus)
+    and every place in phrase.places { is_in_meant_place(place, id, context) }
+}
+
+pub spec fn is_in_meant_place(place: Place, id: Text, context: Context) -> Bool {
+  entry = context.scene.entries.get(id) else return false
+  any location in entry.locations {
+    place.relations.has(location.relation) and any_means(place.anchors, location.id, context)
   }
 }
 
-pub spec fn is_candidate(
-  phrase: Phrase,
-  exceptions: [Phrase],
-  id: Text,
-  scene: Scene,
-  focus: Focus,
-) -> Bool {
-  describes(phrase, id, scene, focus) and not any_describes(exceptions, id, scene, focus)
+// Whether the thing fits the phrase, and no answer has passed it over.
+pub spec fn means(phrase: Phrase, id: Text, context: Context) -> Bool {
+  fits(phrase, id, context) and if answer_for(phrase, context) is some(chosen) { chosen.has(id) }
 }
 
-// Rule 1 of NOTES.md.
-pub spec fn all_fit(ids: Set<Text>, selection: Selection, scene: Scene, focus: Focus) -> Bool {
-  every id in ids { any_describes(selection.included, id, scene, focus) }
+pub spec fn any_fits(list: [Phrase], id: Text, context: Context) -> Bool {
+  any phrase in list { fits(phrase, id, context) }
 }
 
-// Rule 2.
-pub spec fn needs_no_question(
-  selection: Selection,
-  scene: Scene,
-  focus: Focus,
-  choices: Choices,
-) -> Bool {
-  every phrase in selection.included {
-    if phrase.quantity == :one and is_unanswered(phrase, choices) {
-      fits_at_most_one(phrase, selection.excepted, scene, focus)
-    }
-  }
+pub spec fn any_means(list: [Phrase], id: Text, context: Context) -> Bool {
+  any phrase in list { means(phrase, id, context) }
 }
 
-// Rule 3.
-pub spec fn none_excepted(
-  ids: Set<Text>,
-  selection: Selection,
-  scene: Scene,
-  focus: Focus,
-  choices: Choices,
-) -> Bool {
-  every id in ids {
-    every phrase in selection.excepted { not excepts(phrase, id, scene, focus, choices) }
+// A plural with no number leaves out what's spared, which is the action's target and tool, and
+// "everything" leaves out scenery too.
+pub spec fn leaves_out(phrase: Phrase, id: Text, is_spared: Bool, scene: Scene) -> Bool {
+  is_scenery = scene.entries.get(id) is some(entry) and entry.is_scenery
+  is_everything = phrase.description.is_empty() and not phrase.is_pronoun
+  phrase.quantity == :all and (is_spared or (is_everything and is_scenery))
+}
+
+// Rules 1 and 3 of NOTES.md. These are all the things of a selection, and the only ones.
+pub spec fn selects(selection: Selection, id: Text, is_spared: Bool, context: Context) -> Bool {
+  not any_means(selection.excepted, id, context) and any phrase in selection.included {
+    means(phrase, id, context) and not leaves_out(phrase, id, is_spared, context.scene)
   }
 }
 
@@ -153,28 +122,41 @@ pub spec fn has_pronoun(reading: Reading) -> Bool {
   }
 }
 
-// Whether a deed keeps rules 1 to 3 in every slot of a reading.
+// Whether a deed has just what a reading's slots mean.
 pub spec fn permits(reading: Reading, deed: Deed, scene: Scene, focus: Focus) -> Bool {
   deed.verb == reading.verb
-    and (every id in deed.things { may_fill(reading, :things, id, scene, focus) })
-    and (if deed.target is some(target) { may_fill(reading, :target, target, scene, focus) })
-    and (if deed.tool is some(tool) { may_fill(reading, :tool, tool, scene, focus) })
+    and (every id: Text {
+      is_spared = deed.target == id or deed.tool == id
+      deed.things.has(id) == fills(reading, :things, id, is_spared, scene, focus)
+    })
+    and (every id: Text {
+      (deed.target == id) == fills(reading, :target, id, false, scene, focus)
+    })
+    and (every id: Text {
+      (deed.tool == id) == fills(reading, :tool, id, false, scene, focus)
+    })
 }
 
-pub spec fn may_fill(reading: Reading, role: Role, id: Text, scene: Scene, focus: Focus) -> Bool {
-  any piece in reading.pieces {
-    piece is :slot(slot)
-      and (slot.role == role or (slot.role == :thing and role == :things))
-      and slot_allows(slot, id, scene, focus)
-  }
+pub spec fn fills(
+  reading: Reading,
+  field: Role,
+  id: Text,
+  is_spared: Bool,
+  scene: Scene,
+  focus: Focus,
+) -> Bool {
+  slot = slot_for(reading, field) else return false
+  selects(slot.selection, id, is_spared, Context { scene, focus, choices: slot.choices })
 }
 
-pub spec fn slot_allows(slot: Slot, id: Text, scene: Scene, focus: Focus) -> Bool {
-  any_describes(slot.selection.included, id, scene, focus)
-    and needs_no_question(slot.selection, scene, focus, slot.choices)
-    and every phrase in slot.selection.excepted {
-      not excepts(phrase, id, scene, focus, slot.choices)
-    }
+pub spec fn is_for(role: Role, field: Role) -> Bool {
+  if role == :thing { field == :things } else { role == field }
+}
+
+// A pattern has at most one slot for each field of an action.
+pub spec fn slot_for(reading: Reading, field: Role) -> Slot? {
+  at = try reading.pieces.find_where(piece => piece is :slot(slot) and is_for(slot.role, field))
+  if reading.pieces[at] is :slot(slot) { slot } else { none }
 }
 
 pub spec fn are_present(deed: Deed, scene: Scene) -> Bool {
