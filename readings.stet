@@ -235,6 +235,7 @@ fn Reading.fill(self, role: Role, spared: Set<Text>, scene: Scene, focus: Focus)
     }
   }
 
+  claim if succeeds and result.doubt is none { rules.is_field_settled(self, role, scene, focus) }
   claim if succeeds and result.doubt is none and role != :things { result.ids.size <= 1 }
 
   slot = @slot(role) else return Filling {}

@@ -1,4 +1,6 @@
 // Decides which things a selection means.
+part proofs/resolve
+
 import ./phrases { Phrase, Place }
 import ./problems { Mention, Problem }
 import ./rules { any_means, describes, means }
@@ -36,6 +38,10 @@ pub fn resolve(
     }
   }
 
+  claim if succeeds and doubts.size == old doubts.size and scope is :sparing(_) {
+    rules.is_settled(selection, context)
+  }
+
   claim if succeeds and scope is :offered(options) {
     every id in result {
       options.has(id) and any_means(selection.included, id, context)
@@ -49,9 +55,16 @@ pub fn resolve(
   doubts_before = doubts.size
   groups = gather(selection.included, scope, context, edit doubts)
   if selection.has_place_list() { check_selection(selection, groups, scope, context) }
-  var excepted = resolve_exceptions(selection.excepted, union_of(groups), context, edit doubts)
+  var excepted = resolve_exceptions(selection, union_of(groups), context, edit doubts)
   if doubts.size > doubts_before { excepted.clear() }
-  pick_each(selection.included, groups, excepted, scope, context, edit doubts)
+  ids = pick_each(selection.included, groups, excepted, scope, context, edit doubts)
+  prove if doubts.size == doubts_before and scope is :sparing(_) {
+    rules.are_included_settled(selection, context)
+  } by {
+    included_are_settled(selection, groups, excepted, context)
+  }
+
+  ids
 }
 
 // Returns the things that fit each phrase.
@@ -62,6 +75,10 @@ fn gather(
   edit doubts: List<Doubt>,
 ) -> List<Set<Text>> fails Problem {
   claim doubts.size >= old doubts.size
+  claim if succeeds and doubts.size == old doubts.size {
+    are_placed_alike(result, included, context)
+  }
+
   claim if succeeds { result.size == included.size }
   claim if succeeds {
     every at, phrase in included {
@@ -87,31 +104,6 @@ fn gather(
 
   narrow_by_places(included, edit groups, context, edit doubts)
   groups
-}
-
-spec fn is_in_scope(id: Text, scope: Scope) -> Bool {
-  if scope is :offered(options) { options.has(id) }
-}
-
-// Whether each phrase of a list has a group, of things that it describes.
-spec fn are_matches(groups: [Set<Text>], list: [Phrase], context: Context) -> Bool {
-  groups.size == list.size and every at, phrase in list {
-    every id in groups[at] { describes(phrase, id, context.scene, context.focus) }
-  }
-}
-
-// Whether the groups have kept just those of their things that fit.
-spec fn are_narrowed(
-  groups: [Set<Text>],
-  before: [Set<Text>],
-  list: [Phrase],
-  context: Context,
-) -> Bool {
-  groups.size == list.size and before.size == list.size and every at, phrase in list {
-    every id: Text {
-      groups[at].has(id) == (before[at].has(id) and rules.fits(phrase, id, context))
-    }
-  }
 }
 
 fn union_of(groups: [Set<Text>]) -> Set<Text> {
@@ -185,6 +177,10 @@ fn pick_each(
     }
   }
 
+  claim if succeeds and doubts.size == old doubts.size {
+    every at, phrase in included { is_certain(phrase, groups[at], excepted, context) }
+  }
+
   var ids = Set<Text>()
   for at, phrase in included {
     var picked = pick(phrase, groups[at], excepted, context, edit doubts)
@@ -199,17 +195,6 @@ fn pick_each(
   ids
 }
 
-spec fn is_kept(phrase: Phrase, id: Text, scope: Scope, context: Context) -> Bool {
-  is_chosen(phrase, id, context)
-    and if scope is :sparing(spared) {
-      not rules.leaves_out(phrase, id, spared.has(id), context.scene)
-    }
-}
-
-spec fn is_chosen(phrase: Phrase, id: Text, context: Context) -> Bool {
-  if rules.answer_for(phrase, context) is some(chosen) { chosen.has(id) }
-}
-
 fn is_unnamed_scenery(id: Text, phrase: Phrase, scene: Scene) -> Bool {
   phrase.description.is_empty()
     and not phrase.is_pronoun
@@ -218,20 +203,35 @@ fn is_unnamed_scenery(id: Text, phrase: Phrase, scene: Scene) -> Bool {
 }
 
 fn resolve_exceptions(
-  exceptions: [Phrase],
+  selection: Selection,
   whole: Set<Text>,
   context: Context,
   edit doubts: List<Doubt>,
 ) -> Set<Text> fails Problem {
+  spec is_whole = every id: Text {
+    whole.has(id) == rules.any_fits(selection.included, id, context)
+  }
+
   claim doubts.size >= old doubts.size
   claim if succeeds {
     every id: Text {
-      result.has(id) == (whole.has(id) and any_means(exceptions, id, context))
+      result.has(id) == (whole.has(id) and any_means(selection.excepted, id, context))
     }
   }
 
+  claim if succeeds and doubts.size == old doubts.size and is_whole {
+    rules.are_exceptions_settled(selection, context)
+  }
+
   var groups = List<Set<Text>>()
-  for phrase in exceptions {
+  for done, phrase in selection.excepted {
+    invariant groups.size == done and every at in 0..done {
+      not groups[at].is_empty() and every id: Text {
+        groups[at].has(id)
+          == (whole.has(id) and describes(selection.excepted[at], id, context.scene, context.focus))
+      }
+    }
+
     among = require_matches(phrase, context).intersection(whole)
 
     // The person expects something that isn't so, and may have meant to protect another thing.
@@ -239,7 +239,20 @@ fn resolve_exceptions(
     groups.push(among)
   }
 
-  resolve_list(exceptions, edit groups, context, edit doubts)
+  excepted = resolve_list(selection.excepted, edit groups, context, edit doubts)
+  prove every at, phrase in selection.excepted {
+    every id: Text {
+      groups[at].has(id) == (whole.has(id) and rules.fits(phrase, id, context))
+    }
+  }
+
+  prove if doubts.size == old doubts.size and is_whole {
+    rules.are_exceptions_settled(selection, context)
+  } by {
+    exceptions_are_settled(selection, groups, context)
+  }
+
+  excepted
 }
 
 // Returns what a list of exceptions or anchors means, where each phrase has its matches in
@@ -254,11 +267,18 @@ fn resolve_list(
   require groups.size == list.size
   proved require are_matches(groups, list, context)
   claim doubts.size >= old doubts.size
+  claim if succeeds { are_still_filled(groups, old groups) }
   claim if succeeds { are_narrowed(groups, old groups, list, context) }
   claim if succeeds {
     every id: Text {
       result.has(id)
         == any at in 0..list.size { groups[at].has(id) and is_chosen(list[at], id, context) }
+    }
+  }
+
+  claim if succeeds and doubts.size == old doubts.size {
+    are_placed_alike(groups, list, context) and every at, phrase in list {
+      groups[at].is_empty() or is_certain(phrase, groups[at], Set(), context)
     }
   }
 
@@ -284,11 +304,14 @@ fn narrow_by_places(
   require groups.size == list.size
   proved require are_matches(groups, list, context)
   claim doubts.size >= old doubts.size
+  claim if succeeds { are_still_filled(groups, old groups) }
   claim if succeeds { are_narrowed(groups, old groups, list, context) }
+  claim if succeeds and doubts.size == old doubts.size { are_placed_alike(groups, list, context) }
 
   places = places_of(list)
   for done, place in places {
     invariant doubts.size >= old doubts.size and groups.size == list.size
+    invariant are_still_filled(groups, old groups)
     invariant every at, phrase in list {
       every id: Text {
         groups[at].has(id)
@@ -298,6 +321,10 @@ fn narrow_by_places(
             }
           })
       }
+    }
+
+    invariant if doubts.size == old doubts.size {
+      every earlier in 0..done { is_place_settled(places[earlier], groups, list, context) }
     }
 
     held = holders(list, groups, place, context.scene)
@@ -331,6 +358,7 @@ fn keep_placed(
 ) fails Problem {
   require groups.size == list.size
   claim groups.size == list.size
+  claim if succeeds { are_still_filled(groups, old groups) }
   claim if succeeds {
     every at, phrase in list {
       every id: Text {
@@ -386,6 +414,12 @@ fn resolve_anchors(
     every id in held { result.has(id) == any_means(place.anchors, id, context) }
   }
 
+  claim if succeeds and doubts.size == old doubts.size {
+    every a in held {
+      every b in held { rules.anchors_agree(place.anchors, a, b, context) }
+    }
+  }
+
   var groups = List<Set<Text>>()
   for done, anchor in place.anchors {
     invariant groups.size == done and every at in 0..done {
@@ -403,7 +437,23 @@ fn resolve_anchors(
     groups.push(candidates)
   }
 
-  resolve_list(place.anchors, edit groups, context, edit doubts)
+  meant = resolve_list(place.anchors, edit groups, context, edit doubts)
+  prove every at, anchor in place.anchors {
+    every id: Text {
+      groups[at].has(id)
+        == (rules.fits(anchor, id, context) and (held.has(id) or anchor.quantity is :exactly(_)))
+    }
+  }
+
+  prove every a in held {
+    every b in held {
+      if doubts.size == old doubts.size { rules.anchors_agree(place.anchors, a, b, context) }
+    }
+  } by {
+    anchors_are_settled(place.anchors, groups, held, a, b, context)
+  }
+
+  meant
 }
 
 // Applies a phrase's quantity to the things that fit it. This is the only place that has a doubt.
@@ -420,6 +470,10 @@ fn pick(
       result.has(id)
         == (candidates.has(id) and not excepted.has(id) and is_chosen(phrase, id, context))
     }
+  }
+
+  claim if succeeds and doubts.size == old doubts.size {
+    is_certain(phrase, candidates, excepted, context)
   }
 
   remaining = candidates.difference(excepted)
@@ -535,16 +589,6 @@ fn add_holders(edit found: Set<Text>, ids: Set<Text>, place: Place, scene: Scene
     entry = scene.entries.get(id) else panic("a match is in the scene")
     for location in entry.locations {
       if place.relations.has(location.relation) { found.add(location.id) }
-    }
-  }
-}
-
-spec fn has_holders(held: Set<Text>, ids: Set<Text>, place: Place, scene: Scene) -> Bool {
-  every id in ids {
-    if scene.entries.get(id) is some(entry) {
-      every location in entry.locations {
-        if place.relations.has(location.relation) { held.has(location.id) }
-      }
     }
   }
 }

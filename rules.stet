@@ -98,6 +98,133 @@ pub spec fn selects(selection: Selection, id: Text, is_spared: Bool, context: Co
   }
 }
 
+// How many things a phrase asks for, unless that's all of them.
+pub spec fn count_of(phrase: Phrase) -> Int? {
+  match phrase.quantity {
+    :one => 1
+    :exactly(count) => count
+    :all => none
+  }
+}
+
+// Whether the thing could be meant by the phrase, given the exceptions to it.
+pub spec fn is_left(phrase: Phrase, exceptions: [Phrase], id: Text, context: Context) -> Bool {
+  fits(phrase, id, context) and not any_means(exceptions, id, context)
+}
+
+// Whether the thing could be meant by an exception to these phrases.
+pub spec fn is_among(phrase: Phrase, included: [Phrase], id: Text, context: Context) -> Bool {
+  fits(phrase, id, context) and any_fits(included, id, context)
+}
+
+pub spec fn count_fitting(phrase: Phrase, context: Context) -> Int {
+  context.scene.entries.entry_list().count(entry => fits(phrase, entry.key, context))
+}
+
+pub spec fn count_left(phrase: Phrase, exceptions: [Phrase], context: Context) -> Int {
+  context.scene.entries.entry_list().count(entry => is_left(phrase, exceptions, entry.key, context))
+}
+
+pub spec fn count_among(phrase: Phrase, included: [Phrase], context: Context) -> Int {
+  context.scene.entries.entry_list().count(entry => is_among(phrase, included, entry.key, context))
+}
+
+// Rule 2, and its like for counts: nothing in the selection is left to a guess.
+pub spec fn is_settled(selection: Selection, context: Context) -> Bool {
+  are_included_settled(selection, context) and are_exceptions_settled(selection, context)
+}
+
+pub spec fn are_included_settled(selection: Selection, context: Context) -> Bool {
+  (every phrase in selection.included { is_phrase_settled(phrase, selection.excepted, context) })
+    and every a: Text {
+      every b: Text { places_agree(selection.included, a, b, context) }
+    }
+}
+
+pub spec fn are_exceptions_settled(selection: Selection, context: Context) -> Bool {
+  (every phrase in selection.excepted { is_exception_settled(phrase, selection.included, context) })
+    and every a: Text {
+      every b: Text {
+        if any_fits(selection.included, a, context) and any_fits(selection.included, b, context) {
+          places_agree(selection.excepted, a, b, context)
+        }
+      }
+    }
+}
+
+// All that was chosen for it still fits, or else just as many things fit as it asks for. They may
+// be counted before the exceptions or after them.
+pub spec fn is_phrase_settled(phrase: Phrase, exceptions: [Phrase], context: Context) -> Bool {
+  if answer_for(phrase, context) is some(chosen) {
+    return every id in chosen { is_left(phrase, exceptions, id, context) }
+  }
+
+  wanted = count_of(phrase) else return true
+  count_fitting(phrase, context) == wanted or count_left(phrase, exceptions, context) == wanted
+}
+
+pub spec fn is_exception_settled(phrase: Phrase, included: [Phrase], context: Context) -> Bool {
+  if answer_for(phrase, context) is some(chosen) {
+    return every id in chosen { is_among(phrase, included, id, context) }
+  }
+
+  wanted = count_of(phrase) else return true
+  count_among(phrase, included, context) == wanted
+}
+
+// Whether two things that fit phrases of a list are in the same place, wherever one place was said
+// for both. They may be one thing, since it can have two locations.
+pub spec fn places_agree(list: [Phrase], a: Text, b: Text, context: Context) -> Bool {
+  every first in list {
+    every second in list {
+      if fits(first, a, context) and fits(second, b, context) {
+        every place in first.places {
+          if second.places.has(place) { is_same_place(place, a, b, context) }
+        }
+      }
+    }
+  }
+}
+
+pub spec fn is_same_place(place: Place, a: Text, b: Text, context: Context) -> Bool {
+  every under_a: Text {
+    every under_b: Text {
+      if holds(under_a, a, place, context.scene) and holds(under_b, b, place, context.scene) {
+        anchors_agree(place.anchors, under_a, under_b, context)
+      }
+    }
+  }
+}
+
+// Whether the thing is on the holder, if the place's preposition is "on", and so forth.
+pub spec fn holds(holder: Text, id: Text, place: Place, scene: Scene) -> Bool {
+  entry = scene.entries.get(id) else return false
+  any location in entry.locations {
+    location.id == holder and place.relations.has(location.relation)
+  }
+}
+
+pub spec fn anchors_agree(anchors: [Phrase], a: Text, b: Text, context: Context) -> Bool {
+  places_agree(anchors, a, b, context) and every anchor in anchors {
+    if fits(anchor, a, context) and fits(anchor, b, context) {
+      is_anchor_settled(anchor, a, b, context)
+    }
+  }
+}
+
+// Here `a` and `b` both fit the anchor, and hold things that are in question.
+pub spec fn is_anchor_settled(anchor: Phrase, a: Text, b: Text, context: Context) -> Bool {
+  if answer_for(anchor, context) is some(chosen) {
+    return every id in chosen { fits(anchor, id, context) }
+  }
+
+  match anchor.quantity {
+    :one => a == b
+    :exactly(count) => count_fitting(anchor, context) == count
+    :all => true
+  }
+}
+
 // Rule 4.
 pub spec fn is_lost(focus: Focus, scene: Scene) -> Bool {
   any id, _ in focus { not scene.entries.has(id) }
@@ -122,9 +249,12 @@ pub spec fn has_pronoun(reading: Reading) -> Bool {
   }
 }
 
-// Whether a deed has just what a reading's slots mean.
+// Whether a reading needs no question, and a deed has just what its slots mean.
 pub spec fn permits(reading: Reading, deed: Deed, scene: Scene, focus: Focus) -> Bool {
   deed.verb == reading.verb
+    and is_field_settled(reading, :things, scene, focus)
+    and is_field_settled(reading, :target, scene, focus)
+    and is_field_settled(reading, :tool, scene, focus)
     and (every id: Text {
       is_spared = deed.target == id or deed.tool == id
       deed.things.has(id) == fills(reading, :things, id, is_spared, scene, focus)
@@ -135,6 +265,11 @@ pub spec fn permits(reading: Reading, deed: Deed, scene: Scene, focus: Focus) ->
     and (every id: Text {
       (deed.tool == id) == fills(reading, :tool, id, false, scene, focus)
     })
+}
+
+pub spec fn is_field_settled(reading: Reading, field: Role, scene: Scene, focus: Focus) -> Bool {
+  slot = slot_for(reading, field) else return true
+  is_settled(slot.selection, Context { scene, focus, choices: slot.choices })
 }
 
 pub spec fn fills(

@@ -1,0 +1,278 @@
+// The terms and lemmas that carry a proof from resolve.stet's sets to the rules of rules.stet.
+part of resolve
+
+spec fn is_in_scope(id: Text, scope: Scope) -> Bool {
+  if scope is :offered(options) { options.has(id) }
+}
+
+// Whether each phrase of a list has a group, of things that it describes.
+spec fn are_matches(groups: [Set<Text>], list: [Phrase], context: Context) -> Bool {
+  groups.size == list.size and every at, phrase in list {
+    every id in groups[at] { describes(phrase, id, context.scene, context.focus) }
+  }
+}
+
+// Whether the groups have kept just those of their things that fit.
+spec fn are_narrowed(
+  groups: [Set<Text>],
+  before: [Set<Text>],
+  list: [Phrase],
+  context: Context,
+) -> Bool {
+  groups.size == list.size and before.size == list.size and every at, phrase in list {
+    every id: Text {
+      groups[at].has(id) == (before[at].has(id) and rules.fits(phrase, id, context))
+    }
+  }
+}
+
+spec fn are_still_filled(groups: [Set<Text>], before: [Set<Text>]) -> Bool {
+  groups.size == before.size
+    and every at, group in before { group.is_empty() or not groups[at].is_empty() }
+}
+
+spec fn is_kept(phrase: Phrase, id: Text, scope: Scope, context: Context) -> Bool {
+  is_chosen(phrase, id, context)
+    and if scope is :sparing(spared) {
+      not rules.leaves_out(phrase, id, spared.has(id), context.scene)
+    }
+}
+
+spec fn is_chosen(phrase: Phrase, id: Text, context: Context) -> Bool {
+  if rules.answer_for(phrase, context) is some(chosen) { chosen.has(id) }
+}
+
+spec fn has_holders(held: Set<Text>, ids: Set<Text>, place: Place, scene: Scene) -> Bool {
+  every id in ids {
+    if scene.entries.get(id) is some(entry) {
+      every location in entry.locations {
+        if place.relations.has(location.relation) { held.has(location.id) }
+      }
+    }
+  }
+}
+
+// Whether a phrase's answer is among its candidates, or else they're as many as it asks for.
+spec fn is_certain(
+  phrase: Phrase,
+  candidates: Set<Text>,
+  excepted: Set<Text>,
+  context: Context,
+) -> Bool {
+  if rules.answer_for(phrase, context) is some(chosen) {
+    return every id in chosen { candidates.has(id) and not excepted.has(id) }
+  }
+
+  wanted = rules.count_of(phrase) else return true
+  candidates.size == wanted or any left: Set<Text> {
+    left.size == wanted and every id: Text {
+      left.has(id) == (candidates.has(id) and not excepted.has(id))
+    }
+  }
+}
+
+spec fn are_placed_alike(groups: [Set<Text>], list: [Phrase], context: Context) -> Bool {
+  every phrase in list {
+    every place in phrase.places { is_place_settled(place, groups, list, context) }
+  }
+}
+
+// Whether the place is the same one for all the things of the phrases that have it.
+spec fn is_place_settled(
+  place: Place,
+  groups: [Set<Text>],
+  list: [Phrase],
+  context: Context,
+) -> Bool {
+  groups.size == list.size and every first in 0..list.size {
+    every second in 0..list.size {
+      if list[first].places.has(place) and list[second].places.has(place) {
+        every a in groups[first] {
+          every b in groups[second] { rules.is_same_place(place, a, b, context) }
+        }
+      }
+    }
+  }
+}
+
+proof fn size_is_count(ids: Set<Text>, scene: Scene, test: fn(Text) -> Bool) {
+  require every id: Text { ids.has(id) == (scene.entries.has(id) and test(id)) }
+  claim ids.size == scene.entries.entry_list().count(entry => test(entry.key))
+
+  passing = scene.entries.entry_list().filter(entry => test(entry.key))
+  pigeonhole(passing, entry => entry.key, ids.keys())
+  pigeonhole(ids.keys(), id => id, passing.map(entry => entry.key))
+}
+
+proof fn phrase_is_settled(
+  phrase: Phrase,
+  exceptions: [Phrase],
+  candidates: Set<Text>,
+  excepted: Set<Text>,
+  context: Context,
+) {
+  require every id: Text { candidates.has(id) == rules.fits(phrase, id, context) }
+  require every id in candidates { excepted.has(id) == any_means(exceptions, id, context) }
+  require is_certain(phrase, candidates, excepted, context)
+  claim rules.is_phrase_settled(phrase, exceptions, context)
+
+  size_is_count(candidates, context.scene, id => rules.fits(phrase, id, context))
+  prove every left: Set<Text> {
+    if every id: Text {
+      left.has(id) == (candidates.has(id) and not excepted.has(id))
+    } {
+      left.size == rules.count_left(phrase, exceptions, context)
+    }
+  } by {
+    size_is_count(left, context.scene, id => rules.is_left(phrase, exceptions, id, context))
+  }
+}
+
+proof fn exception_is_settled(
+  phrase: Phrase,
+  included: [Phrase],
+  candidates: Set<Text>,
+  context: Context,
+) {
+  require every id: Text {
+    candidates.has(id) == rules.is_among(phrase, included, id, context)
+  }
+
+  require is_certain(phrase, candidates, Set(), context)
+  claim rules.is_exception_settled(phrase, included, context)
+
+  prove every left: Set<Text> {
+    if every id: Text { left.has(id) == candidates.has(id) } {
+      left.size == rules.count_among(phrase, included, context)
+    }
+  } by {
+    size_is_count(left, context.scene, id => rules.is_among(phrase, included, id, context))
+  }
+}
+
+proof fn places_do_agree(list: [Phrase], groups: [Set<Text>], a: Text, b: Text, context: Context) {
+  require groups.size == list.size, are_placed_alike(groups, list, context)
+  require every at, phrase in list {
+    (if rules.fits(phrase, a, context) { groups[at].has(a) })
+      and (if rules.fits(phrase, b, context) { groups[at].has(b) })
+  }
+
+  claim rules.places_agree(list, a, b, context)
+}
+
+proof fn included_are_settled(
+  selection: Selection,
+  groups: [Set<Text>],
+  excepted: Set<Text>,
+  context: Context,
+) {
+  require groups.size == selection.included.size,
+    are_placed_alike(groups, selection.included, context)
+  require every at, phrase in selection.included {
+    is_certain(phrase, groups[at], excepted, context)
+      and (every id: Text { groups[at].has(id) == rules.fits(phrase, id, context) })
+      and every id in groups[at] {
+        excepted.has(id) == any_means(selection.excepted, id, context)
+      }
+  }
+
+  claim rules.are_included_settled(selection, context)
+
+  prove every at, phrase in selection.included {
+    rules.is_phrase_settled(phrase, selection.excepted, context)
+  } by {
+    phrase_is_settled(phrase, selection.excepted, groups[at], excepted, context)
+  }
+
+  prove every a: Text {
+    every b: Text { rules.places_agree(selection.included, a, b, context) }
+  } by {
+    places_do_agree(selection.included, groups, a, b, context)
+  }
+}
+
+proof fn exceptions_are_settled(selection: Selection, groups: [Set<Text>], context: Context) {
+  require groups.size == selection.excepted.size,
+    are_placed_alike(groups, selection.excepted, context)
+  require every at, phrase in selection.excepted {
+    is_certain(phrase, groups[at], Set(), context) and every id: Text {
+      groups[at].has(id) == rules.is_among(phrase, selection.included, id, context)
+    }
+  }
+
+  claim rules.are_exceptions_settled(selection, context)
+
+  prove every at, phrase in selection.excepted {
+    rules.is_exception_settled(phrase, selection.included, context)
+  } by {
+    exception_is_settled(phrase, selection.included, groups[at], context)
+  }
+
+  prove every a: Text {
+    every b: Text {
+      if rules.any_fits(selection.included, a, context)
+          and rules.any_fits(selection.included, b, context) {
+        rules.places_agree(selection.excepted, a, b, context)
+      }
+    }
+  } by {
+    places_do_agree(selection.excepted, groups, a, b, context)
+  }
+}
+
+proof fn anchors_are_settled(
+  anchors: [Phrase],
+  groups: [Set<Text>],
+  held: Set<Text>,
+  a: Text,
+  b: Text,
+  context: Context,
+) {
+  require held.has(a),
+    held.has(b),
+    groups.size == anchors.size,
+    are_placed_alike(groups, anchors, context)
+  require every at, anchor in anchors {
+    (groups[at].is_empty() or is_certain(anchor, groups[at], Set(), context)) and every id: Text {
+      groups[at].has(id)
+        == (rules.fits(anchor, id, context) and (held.has(id) or anchor.quantity is :exactly(_)))
+    }
+  }
+
+  claim rules.anchors_agree(anchors, a, b, context)
+
+  places_do_agree(anchors, groups, a, b, context)
+  prove every at, anchor in anchors {
+    if rules.fits(anchor, a, context) and rules.fits(anchor, b, context) {
+      rules.is_anchor_settled(anchor, a, b, context)
+    }
+  } by {
+    anchor_is_settled(anchor, groups[at], a, b, context)
+  }
+}
+
+proof fn anchor_is_settled(
+  anchor: Phrase,
+  candidates: Set<Text>,
+  a: Text,
+  b: Text,
+  context: Context,
+) {
+  require candidates.has(a), candidates.has(b), is_certain(anchor, candidates, Set(), context)
+  require every id in candidates { rules.fits(anchor, id, context) }
+  require if anchor.quantity is :exactly(_) {
+    every id: Text {
+      if rules.fits(anchor, id, context) { candidates.has(id) }
+    }
+  }
+
+  claim rules.is_anchor_settled(anchor, a, b, context)
+
+  prove every left: Set<Text> {
+    if every id: Text { left.has(id) == rules.fits(anchor, id, context) } {
+      left.size == rules.count_fitting(anchor, context)
+    }
+  } by {
+    size_is_count(left, context.scene, id => rules.fits(anchor, id, context))
+  }
+}
