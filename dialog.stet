@@ -44,7 +44,7 @@ pub fn Dialog.hear(edit self, text: Str, scene: Scene) -> Step fails Problem {
 
   spoken = words.split(text)
   if spoken.size > @limits.max_words { fail :too_long(@limits.max_words) }
-  var reader = Reader(@without_please(spoken), scene, @limits.max_readings)
+  reader = Reader(@without_please(spoken), scene, @limits.max_readings)
   var unanswered = Problem.not_an_answer
   if @pending is some(pending) {
     if answers.is_cancel(reader.said) {
@@ -52,10 +52,10 @@ pub fn Dialog.hear(edit self, text: Str, scene: Scene) -> Step fails Problem {
       return :canceled
     }
 
-    if @try_answer(pending, edit reader, edit unanswered) is some(step) { return step }
+    if @try_answer(pending, reader, edit unanswered) is some(step) { return step }
   }
 
-  command = readings.read_command(@patterns, edit reader)
+  command = readings.read_command(@patterns, reader)
   if command.is_empty() and @pending is not none { fail unanswered }
   @cancel()
   @conclude(decide.decide(command, scene, @focus), @focus, scene)
@@ -63,17 +63,13 @@ pub fn Dialog.hear(edit self, text: Str, scene: Scene) -> Step fails Problem {
 
 // Returns none if what was said isn't an answer. It may yet be a new command, so the reason is left
 // in `unanswered` in case it isn't.
-fn Dialog.try_answer(
-  edit self,
-  pending: Pending,
-  edit reader: Reader,
-  edit unanswered: Problem,
-) -> Step? fails Problem {
+fn Dialog.try_answer(edit self, pending: Pending, reader: Reader, edit unanswered: Problem) -> Step?
+    fails Problem {
   claim if succeeds and result is some(:act(deed)) { rules.are_present(deed, reader.scene) }
 
   answered = match pending.query {
     :rest(unfinished) => {
-      continued = readings.read_rest(unfinished, edit reader)
+      continued = readings.read_rest(unfinished, reader)
       if continued.is_empty() { return none }
       decision = decide.decide(continued, reader.scene, pending.focus) catch problem {
         unanswered = problem

@@ -1,4 +1,5 @@
 // Sentence patterns, such as "move|put <things> to|on <target>".
+import ./rules
 import ./words
 
 // `thing` and `things` are the same field of an action, and differ in whether it may be several.
@@ -37,6 +38,8 @@ PatternError is Shown {
 
 // Reads a pattern that's to join the ones that are known.
 pub fn parse(text: Str, verb: Int, known: [Pattern]) -> Pattern fails PatternError {
+  claim if succeeds { result.verb == verb and rules.has_distinct_slots(result) }
+
   var parts = List<Part>()
   for piece in text.words() {
     parts.push(parse_part(piece) else fail PatternError { pattern: text, fault: :bad_part(piece) })

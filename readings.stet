@@ -1,4 +1,6 @@
 // Matches a command's words with patterns, and works out what each reading would do.
+part proofs/readings
+
 import ./patterns { Part, Pattern, Role }
 import ./phrases
 import ./problems { Problem }
@@ -12,6 +14,8 @@ pub data Slot { role: Role, selection: Selection, choices: Choices = Map() }
 
 // What was said for one part of a pattern.
 pub type Piece = word(Text) | slot(Slot)
+
+fn Piece.is_for(self, field: Role) -> Bool { self is :slot(slot) and slot.role.field() == field }
 
 // One way to understand a command's words. `missing` is the end of its pattern, if the words ran
 // out. A late exception is in the things' slot, though it was said at the end of the command.
@@ -35,7 +39,12 @@ fn Reading.join(self, text_of: fn(Selection) -> Text) -> Text {
   texts.join(" ")
 }
 
-pub fn read_command(patterns: [Pattern], edit reader: Reader) -> List<Reading> {
+pub fn read_command(patterns: [Pattern], take reader: Reader) -> List<Reading> {
+  claim if succeeds { rules.all_follow(result, patterns) }
+  claim if succeeds {
+    every reading in result { rules.are_unanswered(reading.pieces) }
+  }
+
   starts = patterns.map(pattern => Reading { verb: pattern.verb, missing: pattern.parts })
 
   // Without this, any noun would be the start of a pattern such as "<things> off".
@@ -43,11 +52,19 @@ pub fn read_command(patterns: [Pattern], edit reader: Reader) -> List<Reading> {
 }
 
 // Continues unfinished readings with an answer, which may be "to the shelf" or just "the shelf".
-pub fn read_rest(unfinished: [Reading], edit reader: Reader) -> List<Reading> {
-  extend(unfinished + unfinished.filter_map(reading => reading.skip_to_slot()), edit reader)
+pub fn read_rest(unfinished: [Reading], take reader: Reader) -> List<Reading> {
+  claim if succeeds { rules.all_continue(result, unfinished) }
+
+  starts = unfinished + unfinished.filter_map(reading => reading.skip_to_slot())
+  found = extend(starts, edit reader)
+  prove rules.all_continue(starts, unfinished)
+  proof all_continue_through(found, starts, unfinished)
+  found
 }
 
 fn Reading.skip_to_slot(self) -> Reading? {
+  claim if result is some(skipped) { rules.continues(skipped, self) }
+
   implied = @next_words()
   if implied.is_empty() or implied.size == @missing.size { return none }
   @followed_by(implied.map(word => Piece.word(word)))
@@ -55,6 +72,9 @@ fn Reading.skip_to_slot(self) -> Reading? {
 
 // The words that the pattern has before its next slot.
 pub fn Reading.next_words(self) -> List<Text> {
+  claim result.size <= @missing.size
+  claim every at, word in result { rules.is_piece_for(:word(word), @missing[at]) }
+
   var found = List<Text>()
   for part in @missing {
     :word(choices) = part else break
@@ -65,18 +85,33 @@ pub fn Reading.next_words(self) -> List<Text> {
 }
 
 fn Reading.followed_by(self, pieces: [Piece]) -> Reading {
+  claim if rules.are_pieces_for(pieces, @missing) and rules.are_unanswered(pieces) {
+    rules.continues(result, self)
+  }
+
   Reading { ..self, pieces: @pieces + pieces, missing: @missing[pieces.size..] }
 }
 
 fn extend(starts: [Reading], edit reader: Reader) -> List<Reading> {
+  claim if succeeds { rules.all_continue(result, starts) }
+
   var found = extend_to(reader.said.size, starts, edit reader)
   for at in 1..reader.said.size {
+    invariant rules.all_continue(found, starts)
+
     opening = words.leading(reader.said[at..], phrases.exception_openings) else continue
     end = if reader.said[at - 1] == "," { at - 1 } else { at }
     for reading in extend_to(end, starts, edit reader) {
+      invariant rules.all_continue(found, starts)
+
       things = reading.open_to_late_exception() else continue
       for selection in reader.late_exceptions(things, at + opening) {
+        invariant rules.all_continue(found, starts)
+
         found.push(reading.with_late_exception(selection))
+        prove every start in starts {
+          if rules.continues(reading, start) { rules.continues(found[found.size - 1], start) }
+        }
       }
 
       reader.check_count(found.size)
@@ -98,8 +133,14 @@ fn Reading.open_to_late_exception(self) -> read Selection? {
 }
 
 fn Reading.with_late_exception(take self, things: Selection) -> Reading {
-  for edit piece in @pieces {
-    if edit piece is :slot(slot) and slot.role.field() == :things { slot.selection = things }
+  claim if rules.slot_for(old self, :things) is some(slot)
+      and slot.selection.excepted.is_empty()
+      and rules.keeps_phrases(things.included, slot.selection.included) {
+    rules.continues(result, old self)
+  }
+
+  if edit @pieces.first_where(piece => piece.is_for(:things)) is some(:slot(slot)) {
+    slot.selection = things
   }
 
   @has_late_exception = true
@@ -119,6 +160,8 @@ pub fn Reading.has_place_list(self) -> Bool {
 
 // Continues each reading with the words before `end`.
 fn extend_to(end: Int, starts: [Reading], edit reader: Reader) -> List<Reading> {
+  claim if succeeds { rules.all_continue(result, starts) }
+
   var found = List<Reading>()
   if end == 0 { return found }
   for start in starts {
@@ -135,6 +178,12 @@ fn extend_to(end: Int, starts: [Reading], edit reader: Reader) -> List<Reading> 
 // Returns each way that the words from `start` to `end` fill these parts, or the first few of them.
 // allow(may-not-terminate): each call has fewer words left, and `Limits.max_words` bounds those.
 fn match_parts(parts: [Part], start: Int, end: Int, edit reader: Reader) -> List<List<Piece>> {
+  claim if succeeds {
+    every pieces in result {
+      rules.are_pieces_for(pieces, parts) and rules.are_unanswered(pieces)
+    }
+  }
+
   word = reader.said[..end].get(start) else return [[]]
   part = parts.first() else return []
   :slot(role) = part else {
@@ -236,7 +285,7 @@ fn Reading.fill(self, role: Role, spared: Set<Text>, scene: Scene, focus: Focus)
   }
 
   claim if succeeds and result.doubt is none { rules.is_field_settled(self, role, scene, focus) }
-  claim if succeeds and result.doubt is none and role != :things { result.ids.size <= 1 }
+  claim if succeeds and result.doubt is none { rules.is_filled(self, role, result.ids.size) }
 
   slot = @slot(role) else return Filling {}
   var doubts = List<Doubt>()

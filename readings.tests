@@ -6,8 +6,8 @@ fn outcomes(text: Str) -> List<Text> {
   known = sentences.map(sentence => patterns.parse(sentence, 0, []))
   scene = storeroom()
   said = words.split(text)
-  var reader = Reader(said, scene, max_readings: 20)
-  read_command(known, edit reader)
+  reader = Reader(said, scene, max_readings: 20)
+  read_command(known, reader)
     .filter(reading => reading.missing.is_empty())
     .map(reading => "{reading.paraphrase()}: {summary(reading, scene)}")
 }

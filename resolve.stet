@@ -52,6 +52,8 @@ pub fn resolve(
     every id in result { not any_means(selection.excepted, id, context) }
   }
 
+  claim if succeeds { selection.included.is_empty() or not result.is_empty() }
+
   doubts_before = doubts.size
   groups = gather(selection.included, scope, context, edit doubts)
   if selection.has_place_list() { check_selection(selection, groups, scope, context) }
@@ -168,6 +170,7 @@ fn pick_each(
 ) -> Set<Text> fails Problem {
   require groups.size == included.size
   claim doubts.size >= old doubts.size
+  claim if succeeds { included.is_empty() or not result.is_empty() }
   claim if succeeds {
     every id: Text {
       result.has(id)

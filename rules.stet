@@ -1,8 +1,8 @@
 // What it means for words to fit a thing. The claims of other modules are written in these terms.
 // None of this is compiled, and it calls none of the code that it judges.
-import ./patterns { Role }
+import ./patterns { Part, Pattern, Role }
 import ./phrases { Phrase, Place }
-import ./readings { Deed, Reading, Slot }
+import ./readings { Deed, Piece, Reading, Slot }
 import ./resolve { Context, Focus }
 import ./scene { Entry, Scene }
 import ./selections { Selection }
@@ -252,6 +252,10 @@ pub spec fn has_pronoun(reading: Reading) -> Bool {
 // Whether a reading needs no question, and a deed has just what its slots mean.
 pub spec fn permits(reading: Reading, deed: Deed, scene: Scene, focus: Focus) -> Bool {
   deed.verb == reading.verb
+    and not (has_pronoun(reading) and is_lost(focus, scene))
+    and is_filled(reading, :things, deed.things.size)
+    and is_filled(reading, :target, Int(deed.target is not none))
+    and is_filled(reading, :tool, Int(deed.tool is not none))
     and is_field_settled(reading, :things, scene, focus)
     and is_field_settled(reading, :target, scene, focus)
     and is_field_settled(reading, :tool, scene, focus)
@@ -265,6 +269,12 @@ pub spec fn permits(reading: Reading, deed: Deed, scene: Scene, focus: Focus) ->
     and (every id: Text {
       (deed.tool == id) == fills(reading, :tool, id, false, scene, focus)
     })
+}
+
+// Whether a field may have this many things.
+pub spec fn is_filled(reading: Reading, field: Role, count: Int) -> Bool {
+  slot = slot_for(reading, field) else return count == 0
+  (count > 0 or slot.selection.included.is_empty()) and (count <= 1 or slot.role == :things)
 }
 
 pub spec fn is_field_settled(reading: Reading, field: Role, scene: Scene, focus: Focus) -> Bool {
@@ -292,6 +302,86 @@ pub spec fn is_for(role: Role, field: Role) -> Bool {
 pub spec fn slot_for(reading: Reading, field: Role) -> Slot? {
   at = try reading.pieces.find_where(piece => piece is :slot(slot) and is_for(slot.role, field))
   if reading.pieces[at] is :slot(slot) { slot } else { none }
+}
+
+pub spec fn has_distinct_slots(pattern: Pattern) -> Bool {
+  every field: Role {
+    pattern.parts.count(part => part is :slot(role) and is_for(role, field)) <= 1
+  }
+}
+
+// Whether the reading has a piece for each part of the pattern, up to those that are missing.
+pub spec fn follows(reading: Reading, pattern: Pattern) -> Bool {
+  reading.verb == pattern.verb
+    and are_pieces_for(reading.pieces, pattern.parts)
+    and reading.missing == pattern.parts[reading.pieces.size..]
+}
+
+pub spec fn are_pieces_for(pieces: [Piece], parts: [Part]) -> Bool {
+  pieces.size <= parts.size and every at, piece in pieces { is_piece_for(piece, parts[at]) }
+}
+
+pub spec fn is_piece_for(piece: Piece, part: Part) -> Bool {
+  match piece {
+    :word(word) => part is :word(choices) and choices.has(word)
+    :slot(slot) =>
+      part is :slot(role) and role == slot.role and not slot.selection.included.is_empty()
+  }
+}
+
+pub spec fn all_follow(readings: [Reading], patterns: [Pattern]) -> Bool {
+  every reading in readings {
+    any pattern in patterns { follows(reading, pattern) }
+  }
+}
+
+// Whether nothing has been chosen, so that each singular phrase and count has yet to be met.
+pub spec fn are_unanswered(pieces: [Piece]) -> Bool {
+  every piece in pieces {
+    if piece is :slot(slot) { slot.choices.is_empty() }
+  }
+}
+
+// Whether a reading is the start of a command with more words read, and perhaps a late exception.
+pub spec fn continues(reading: Reading, start: Reading) -> Bool {
+  added = reading.pieces.size - start.pieces.size
+  reading.verb == start.verb
+    and 0 <= added <= start.missing.size
+    and reading.missing == start.missing[added..]
+    and every at, piece in reading.pieces {
+      if at < start.pieces.size {
+        is_kept(piece, start.pieces[at])
+      } else {
+        is_piece_for(piece, start.missing[at - start.pieces.size])
+          and if piece is :slot(slot) { slot.choices.is_empty() }
+      }
+    }
+}
+
+// Only the things can change, since a late exception is theirs.
+pub spec fn is_kept(piece: Piece, before: Piece) -> Bool {
+  identical(piece, before)
+    or (piece is :slot(slot)
+      and before is :slot(earlier)
+      and slot.role == earlier.role
+      and is_for(slot.role, :things)
+      and identical(slot.choices, earlier.choices)
+      and earlier.selection.excepted.is_empty()
+      and keeps_phrases(slot.selection.included, earlier.selection.included))
+}
+
+// An exception may bring one more place for each phrase, as in "except the lamp from the table".
+pub spec fn keeps_phrases(list: [Phrase], before: [Phrase]) -> Bool {
+  list.size == before.size and every at, phrase in list {
+    phrase == Phrase { ..before[at], places: phrase.places }
+      and before[at].places.is_prefix_of(phrase.places)
+  }
+}
+
+pub spec fn all_continue(readings: [Reading], starts: [Reading]) -> Bool {
+  every reading in readings {
+    any start in starts { continues(reading, start) }
+  }
 }
 
 pub spec fn are_present(deed: Deed, scene: Scene) -> Bool {

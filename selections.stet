@@ -53,6 +53,9 @@ pub type Reader {
   lists: Map<Span, List<List<Phrase>>> = Map(),
   occupied: Map<Place, Bool> = Map(),
 }
+  claim every _, known in @lists {
+    every list in known { not list.is_empty() }
+  }
 
 pub fn Reader.new(said: [Text], scene: Scene, max_readings: Int) -> Reader {
   Reader { said, scene, max_readings }
@@ -64,6 +67,10 @@ pub fn Reader.check_count(self, reading_count: Int) {
 }
 
 pub fn Reader.selections(edit self, start: Int, end: Int, setting: Setting) -> List<Selection> {
+  claim if succeeds {
+    every selection in result { not selection.included.is_empty() }
+  }
+
   var found = List<Selection>()
   for selection in @read_literally(start, end, setting) {
     found.append(sharing.readings(selection, @said, @scene))
@@ -75,11 +82,19 @@ pub fn Reader.selections(edit self, start: Int, end: Int, setting: Setting) -> L
 
 // Returns each way to read the words from `start` on as what's excepted from a selection.
 pub fn Reader.late_exceptions(edit self, selection: Selection, start: Int) -> List<Selection> {
+  claim if succeeds {
+    every other in result { rules.keeps_phrases(other.included, selection.included) }
+  }
+
   lists = @read_lists(@without_commas(start, @said.size, :among_others))
   lists.flat_map(list => sharing.with_late_exception(selection, list, @said, @scene))
 }
 
 fn Reader.read_literally(edit self, start: Int, end: Int, setting: Setting) -> List<Selection> {
+  claim if succeeds {
+    every selection in result { not selection.included.is_empty() }
+  }
+
   var found =
     @read_lists(@without_commas(start, end, setting)).map(included => Selection { included })
   for at in start + 1..end {
@@ -108,6 +123,10 @@ const separators: List<words.Term> = words.terms(",|and|, and")
 
 // allow(may-not-terminate): each call has a shorter span, and `Limits.max_words` bounds those.
 fn Reader.read_lists(edit self, span: Span) -> List<List<Phrase>> {
+  claim if succeeds {
+    every list in result { not list.is_empty() }
+  }
+
   if @lists.get(span) is some(known) { return known }
   var found: List<List<Phrase>> = @read_phrases(span).map(phrase => [phrase])
   for at in span.start + 1..span.end {

@@ -2,11 +2,14 @@
 // cups and plates on the table". Where that's only a possibility, both readings are returned, so
 // that the things present can decide or a question can be asked.
 import ./phrases { Phrase }
+import ./rules
 import ./scene { Scene }
 import ./selections { Selection }
 
 // `said` is the utterance that the selection was read from.
 pub fn readings(selection: Selection, said: [Text], scene: Scene) -> List<Selection> {
+  claim every other in result { other.included.size == selection.included.size }
+
   var found = List<Selection>()
   if counts_across_items(selection.included) or counts_across_items(selection.excepted) {
     return found
@@ -37,6 +40,8 @@ pub fn with_late_exception(
   said: [Text],
   scene: Scene,
 ) -> List<Selection> {
+  claim every other in result { rules.keeps_phrases(other.included, selection.included) }
+
   if counts_across_items(list) { return [] }
   with_shared_nouns(list, said, scene).map(named => {
     // Answers are kept by position, so these mustn't have the positions of an earlier utterance.
@@ -152,6 +157,8 @@ fn share_places(list: [Phrase]) -> List<Phrase> {
 // In "everything except the lamp from the table", the table is where everything comes from. In
 // "except the one from the table", it's all that describes the exception, and so it stays there.
 fn move_source(take selection: Selection) -> Selection {
+  claim rules.keeps_phrases(result.included, (old selection).included)
+
   edit exception = selection.excepted.last() else return selection
   is_source = exception.places.last() is some(place) and place.said.starts_with("from")
   if not is_source or (exception.description.is_empty() and not exception.is_pronoun) {
