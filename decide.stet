@@ -1,4 +1,5 @@
 // Lets the things that are present choose among a command's readings.
+import ./decisions
 import ./patterns { Role }
 import ./problems { Problem }
 import ./readings { Deed, Outcome, Reading }
@@ -21,17 +22,13 @@ pub type Decision = act(Deed) | ask(Query)
 data Failure { problem: Problem, is_misreading: Bool }
 
 pub fn decide(readings: [Reading], scene: Scene, focus: Focus) -> Decision fails Problem {
-  claim if succeeds and result is :act(deed) {
-    any reading in readings {
-      reading.missing.is_empty() and rules.permits(reading, deed, scene, focus)
-    }
-  }
-
+  claim if succeeds { decisions.is_right(result, readings, scene, focus) }
   claim if succeeds and result is :act(deed) { rules.are_present(deed, scene) }
-  claim if rules.is_lost(focus, scene)
-      and not readings.is_empty()
-      and every reading in readings { rules.has_pronoun(reading) } {
-    fails :gone(_)
+  claim if decisions.speak_of_lost(readings, scene, focus) { fails :gone(_) }
+
+  // There's only a problem if no reading fits.
+  claim if fails {
+    every reading in readings { reading.outcome(scene, focus) fails _ }
   }
 
   var meanings = List<Meaning>(), unfinished = List<Reading>(), failures = List<Failure>()
@@ -42,6 +39,29 @@ pub fn decide(readings: [Reading], scene: Scene, focus: Focus) -> Decision fails
         and unfinished.is_empty()
         and failures.size == at
         and every failure in failures { failure.problem is :gone(_) }
+    }
+
+    invariant decisions.are_meanings(meanings, readings, scene, focus)
+    invariant every meaning in meanings {
+      if meaning.outcome is :deed(deed) {
+        any other in readings {
+          other.missing.is_empty() and rules.permits(other, deed, scene, focus)
+        }
+      }
+    }
+
+    invariant every done in 0..at {
+      if decisions.is_candidate(readings[done], scene, focus) {
+        decisions.is_offered(readings[done], meanings)
+      }
+    }
+
+    invariant every other in unfinished {
+      decisions.is_one_of(other, readings) and not other.missing.is_empty()
+    }
+
+    invariant if meanings.is_empty() and unfinished.is_empty() {
+      every done in 0..at { readings[done].outcome(scene, focus) fails _ }
     }
 
     outcome = reading.outcome(scene, focus) catch problem {
