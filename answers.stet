@@ -1,22 +1,56 @@
 // Reads short answers to questions, such as "the red one", "both" or "2".
+import ./decide { Query }
+import ./decisions
 import ./phrases { Phrase }
 import ./problems { Problem }
+import ./readings { Reading }
 import ./resolve { Choices, Context, Doubt, Focus, Scope }
+import ./rules
 import ./scene { Scene }
 import ./selections { Reader, Selection }
 import ./words
 
 // `narrowed` holds the options that an answer which is itself ambiguous might mean.
-pub type Answer = chosen(Set<Text>) | narrowed(Set<Text>)
+type Answer = chosen(Set<Text>) | narrowed(Set<Text>)
+
+// The command with an answer worked into it, or else the same question with fewer options.
+pub type Progress = answered(List<Reading>) | narrowed(Query)
 
 pub fn is_cancel(said: [Text]) -> Bool {
   said.join(" ") is "cancel" | "never mind" | "nevermind" | "no" | "neither" | "none" | "nothing"
 }
 
+// Returns none if the words don't answer the query.
+pub fn apply(query: Query, reader: Reader, focus: Focus) -> Progress? fails Problem {
+  claim if succeeds and result is some(:answered(command)) { decisions.completes(command, query) }
+  claim if succeeds and result is some(:narrowed(next)) { decisions.narrows(next, query) }
+
+  match query {
+    :rest(unfinished) => {
+      continued = readings.read_rest(unfinished, reader)
+      if continued.is_empty() { none } else { :answered(continued) }
+    }
+    :which_meaning(meanings) => {
+      [at] = (try read_positions(reader.said, meanings.size))[..] else return none
+      :answered(meanings[at].readings)
+    }
+    :which_things(role, doubt, asked) => {
+      match try read_answer(reader, doubt, asked[0].preposition(role), focus) {
+        :chosen(ids) => :answered(asked.map(reading => reading.choosing(role, doubt.at, ids)))
+        :narrowed(options) => :narrowed(:which_things(role, Doubt { ..doubt, options }, asked))
+      }
+    }
+  }
+}
+
 // Returns none if the words don't pick from the options. `echo` is the command's word before the
 // phrase, which people repeat: "Put it on the shelf." "Which?" "On the top one."
-pub fn read_answer(reader: Reader, doubt: Doubt, echo: Text?, focus: Focus) -> Answer?
-    fails Problem {
+fn read_answer(reader: Reader, doubt: Doubt, echo: Text?, focus: Focus) -> Answer? fails Problem {
+  claim if succeeds and result is some(:chosen(ids)) { decisions.picks_from(ids, doubt) }
+  claim if succeeds and result is some(:narrowed(ids)) {
+    every id in ids { doubt.options.has(id) }
+  }
+
   found = read_any(reader, doubt)
     else read_numbered(reader, doubt)
     else read_description(reader, doubt, echo, focus)
@@ -58,7 +92,7 @@ fn read_numbered(reader: Reader, doubt: Doubt) -> Answer? {
 }
 
 // Reads "2", "the last one" or "first and third" as positions that count from 0.
-pub fn read_positions(said: [Text], option_count: Int) -> List<Int>? {
+fn read_positions(said: [Text], option_count: Int) -> List<Int>? {
   var positions = List<Int>()
   for item in said.split_where(word => word is "," | "and") {
     if item.is_empty() { continue }
@@ -84,6 +118,17 @@ fn read_position(item: [Text], option_count: Int) -> Int? {
 
 fn read_description(reader: Reader, doubt: Doubt, echo: Text?, focus: Focus) -> Answer?
     fails Problem {
+  claim if succeeds and result is some(:chosen(ids) | :narrowed(ids)) {
+    every id in ids { doubt.options.has(id) }
+  }
+
+  // What the words choose fits all of them, and isn't what they rule out.
+  claim if succeeds and result is some(:chosen(ids)) {
+    any selection in answer_selections(reader, doubt.wanted, echo) {
+      is_meant(ids, selection, reader.scene, focus)
+    }
+  }
+
   var meanings = List<Set<Text>>(), doubts = List<Doubt>()
   choices = Choices()
   scope = Scope.offered(doubt.options)
@@ -102,6 +147,15 @@ fn read_description(reader: Reader, doubt: Doubt, echo: Text?, focus: Focus) -> 
   first = try meanings.first()
   if meanings.size == 1 and doubts.is_empty() { return :chosen(first) }
   :narrowed(doubt.options.filter(id => meanings.any(ids => ids.has(id))))
+}
+
+spec fn is_meant(ids: Set<Text>, selection: Selection, scene: Scene, focus: Focus) -> Bool {
+  choices = Choices()
+  context = Context { scene, focus, choices }
+  every id in ids {
+    rules.any_means(selection.included, id, context)
+      and not rules.any_means(selection.excepted, id, context)
+  }
 }
 
 fn answer_selections(reader: Reader, wanted: Int, echo: Text?) -> List<Selection> fails Problem {

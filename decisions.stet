@@ -1,8 +1,10 @@
-// What may be decided from a command's readings. Like rules.stet, none of this is compiled. It does
-// call `Reading.outcome`, whose own claims say what its deeds have.
+// What may be decided from a command's readings, and how an answer may change them. Like
+// rules.stet, none of this is compiled. It does call `Reading.outcome`, whose own claims say what
+// its deeds have.
 import ./decide { Decision, Meaning, Query }
-import ./readings { Deed, Outcome, Reading }
-import ./resolve { Focus }
+import ./patterns { Role }
+import ./readings { Deed, Outcome, Piece, Reading }
+import ./resolve { Doubt, Focus }
 import ./rules
 import ./scene { Scene }
 
@@ -94,4 +96,67 @@ pub spec fn speak_of_lost(readings: [Reading], scene: Scene, focus: Focus) -> Bo
   rules.is_lost(focus, scene)
     and not readings.is_empty()
     and every reading in readings { rules.has_pronoun(reading) }
+}
+
+// Rule 6. The command is the one that was asked about, with only the answer added.
+pub spec fn completes(command: [Reading], query: Query) -> Bool {
+  match query {
+    :rest(unfinished) => rules.all_continue(command, unfinished)
+    :which_meaning(meanings) => any meaning in meanings { identical(command, meaning.readings) }
+    :which_things(role, doubt, asked) => any ids: Set<Text> {
+      picks_from(ids, doubt)
+        and command.size == asked.size
+        and every at, reading in command { adds_choice(reading, asked[at], role, doubt.at, ids) }
+    }
+  }
+}
+
+// A question about one thing may be answered with several.
+pub spec fn picks_from(ids: Set<Text>, doubt: Doubt) -> Bool {
+  (every id in ids { doubt.options.has(id) })
+    and (ids.size == doubt.wanted or (doubt.wanted <= 1 and ids.size > doubt.wanted))
+}
+
+pub spec fn adds_choice(
+  reading: Reading,
+  before: Reading,
+  field: Role,
+  position: Int,
+  ids: Set<Text>,
+) -> Bool {
+  reading.verb == before.verb
+    and reading.missing == before.missing
+    and reading.pieces.size == before.pieces.size
+    and every at, piece in reading.pieces {
+      has_choice(piece, before.pieces[at], field, position, ids)
+    }
+}
+
+// Only this field's slot changes, and only for the phrase at this position.
+pub spec fn has_choice(
+  piece: Piece,
+  before: Piece,
+  field: Role,
+  position: Int,
+  ids: Set<Text>,
+) -> Bool {
+  :slot(earlier) = before else return piece == before
+  if not rules.is_for(earlier.role, field) { return identical(piece, before) }
+  piece is :slot(slot)
+    and slot.role == earlier.role
+    and slot.selection == earlier.selection
+    and (slot.choices.get(position) is some(chosen) and identical(chosen, ids))
+    and every other: Int {
+      other == position or identical(slot.choices.get(other), earlier.choices.get(other))
+    }
+}
+
+// It's the same question about the same command, with no new option.
+pub spec fn narrows(query: Query, before: Query) -> Bool {
+  :which_things(role, doubt, asked) = before else return false
+  query is :which_things(next_role, next, next_asked)
+    and next_role == role
+    and identical(next_asked, asked)
+    and identical(next, Doubt { ..doubt, options: next.options })
+    and every id in next.options { doubt.options.has(id) }
 }

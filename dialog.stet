@@ -67,45 +67,26 @@ fn Dialog.try_answer(edit self, pending: Pending, reader: Reader, edit unanswere
     fails Problem {
   claim if succeeds and result is some(:act(deed)) { rules.are_present(deed, reader.scene) }
 
-  answered = match pending.query {
-    :rest(unfinished) => {
-      continued = readings.read_rest(unfinished, reader)
-      if continued.is_empty() { return none }
-      decision = decide.decide(continued, reader.scene, pending.focus) catch problem {
-        unanswered = problem
-        return none
-      }
-
-      return @conclude(decision, pending.focus, reader.scene)
-    }
-    :which_meaning(meanings) => {
-      [at] = (try answers.read_positions(reader.said, meanings.size))[..] else return none
-      meanings[at].readings
-    }
-    :which_things(role, doubt, asked) => {
-      echo = asked[0].preposition(role)
-      answer = answers.read_answer(reader, doubt, echo, pending.focus) catch problem {
-        // "Look at it" can be read as a description too, and its pronoun mustn't block the command.
-        if problem is not :gone(_) | :nothing_mentioned(_) { fail problem }
-        unanswered = problem
-        return none
-      }
-
-      match try answer {
-        :chosen(ids) => asked.map(reading => reading.choosing(role, doubt.at, ids))
-        :narrowed(options) => {
-          query = Query.which_things(role, Doubt { ..doubt, options }, asked)
-          return @conclude(:ask(query), pending.focus, reader.scene)
-        }
-      }
-    }
+  progress = answers.apply(pending.query, reader, pending.focus) catch problem {
+    // "Look at it" can be read as a description too, and its pronoun mustn't block the command.
+    if problem is not :gone(_) | :nothing_mentioned(_) { fail problem }
+    unanswered = problem
+    return none
   }
 
-  // The whole command is resolved again, since the scene may have changed since it was given.
-  decision = decide.decide(answered, reader.scene, pending.focus) catch problem {
-    // After "both" for a verb that takes one thing, another answer can still do.
-    if problem is not :only_one(_) { @cancel() }
-    fail problem
+  decision = match try progress {
+    :narrowed(query) => Decision.ask(query)
+    // The whole command is resolved again, since the scene may have changed since it was given.
+    :answered(command) => decide.decide(command, reader.scene, pending.focus) catch problem {
+      if pending.query is :rest(_) {
+        unanswered = problem
+        return none
+      }
+
+      // After "both" for a verb that takes one thing, another answer can still do.
+      if problem is not :only_one(_) { @cancel() }
+      fail problem
+    }
   }
 
   @conclude(decision, pending.focus, reader.scene)

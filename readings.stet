@@ -1,6 +1,7 @@
 // Matches a command's words with patterns, and works out what each reading would do.
 part proofs/readings
 
+import ./decisions
 import ./patterns { Part, Pattern, Role }
 import ./phrases
 import ./problems { Problem }
@@ -235,6 +236,8 @@ pub fn Reading.preposition(self, role: Role) -> Text? {
 
 // Returns this reading with the phrase at this position of a slot settled.
 pub fn Reading.choosing(take self, role: Role, at: Int, ids: Set<Text>) -> Reading {
+  claim decisions.adds_choice(result, old self, role, at, ids)
+
   for edit piece in @pieces {
     if edit piece is :slot(slot) and slot.role.field() == role { slot.choices[at] = ids }
   }
