@@ -3,6 +3,7 @@
 // its deeds have.
 import ./decide { Decision, Meaning, Query }
 import ./patterns { Role }
+import ./questions { Question }
 import ./readings { Deed, Outcome, Piece, Reading }
 import ./resolve { Doubt, Focus }
 import ./rules
@@ -96,6 +97,17 @@ pub spec fn speak_of_lost(readings: [Reading], scene: Scene, focus: Focus) -> Bo
   rules.is_lost(focus, scene)
     and not readings.is_empty()
     and every reading in readings { rules.has_pronoun(reading) }
+}
+
+// Whether the question has the query's options in their order, since answers may use their numbers.
+pub spec fn shows(question: Question, query: Query) -> Bool {
+  match query {
+    :which_things(_, doubt, _) => question.wanted == doubt.wanted
+      and question.options.size == doubt.options.size
+      and every at, option in question.options { option.id == doubt.options.key_at(at) }
+    :which_meaning(meanings) => question.wanted == 1 and question.options.size == meanings.size
+    :rest(_) => question.options.is_empty()
+  }
 }
 
 // Rule 6. The command is the one that was asked about, with only the answer added.

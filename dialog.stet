@@ -1,6 +1,9 @@
 // Carries what was last spoken of from one utterance to the next.
+part dialog_rules
+
 import ./answers
 import ./decide { Decision, Query }
+import ./decisions
 import ./patterns { Pattern }
 import ./problems { Problem }
 import ./questions { Question }
@@ -33,6 +36,9 @@ pub fn Dialog.add_pattern(edit self, text: Str, verb: Int) {
 }
 
 pub fn Dialog.mention(edit self, ids: [Text], scene: Scene) {
+  claim every id: Text { @focus.has(id) == ids.has(id) }
+  claim identical(@pending, old @pending)
+
   @focus = Map.of(ids, id => (id, scene.label(id)))
 }
 
@@ -41,10 +47,11 @@ pub fn Dialog.cancel(edit self) { @pending = none }
 
 pub fn Dialog.hear(edit self, text: Str, scene: Scene) -> Step fails Problem {
   claim if succeeds and result is :act(deed) { rules.are_present(deed, scene) }
+  claim if succeeds { (old self).may_take(result, self, text, scene) }
+  claim if fails { (old self).is_undisturbed(self) }
+  claim if (old self).hears_of_lost(text, scene) { fails :gone(_) }
 
-  spoken = words.split(text)
-  if spoken.size > @limits.max_words { fail :too_long(@limits.max_words) }
-  reader = Reader(@without_please(spoken), scene, @limits.max_readings)
+  reader = @listen(text, scene)
   var unanswered = Problem.not_an_answer
   if @pending is some(pending) {
     if answers.is_cancel(reader.said) {
@@ -59,6 +66,14 @@ pub fn Dialog.hear(edit self, text: Str, scene: Scene) -> Step fails Problem {
   if command.is_empty() and @pending is not none { fail unanswered }
   @cancel()
   @conclude(decide.decide(command, scene, @focus), @focus, scene)
+}
+
+fn Dialog.listen(self, text: Str, scene: Scene) -> Reader fails Problem {
+  from scene
+
+  spoken = words.split(text)
+  if spoken.size > @limits.max_words { fail :too_long(@limits.max_words) }
+  Reader(@without_please(spoken), scene, @limits.max_readings)
 }
 
 // Returns none if what was said isn't an answer. It may yet be a new command, so the reason is left
@@ -93,6 +108,14 @@ fn Dialog.try_answer(edit self, pending: Pending, reader: Reader, edit unanswere
 }
 
 fn Dialog.conclude(edit self, decision: Decision, focus: Focus, scene: Scene) -> Step {
+  claim match decision {
+    :act(deed) =>
+      result is :act(done) and identical(done, deed) and (old self).has_acted(deed, self)
+    :ask(query) => (old self).asks(result, self, focus)
+      and @pending is some(next)
+      and identical(next.query, query)
+  }
+
   match decision {
     :act(deed) => {
       @cancel()

@@ -1,6 +1,7 @@
 // Puts a query into words.
 import unicode
 import ./decide { Meaning, Query }
+import ./decisions
 import ./problems { join_list }
 import ./readings { Reading }
 import ./resolve { Doubt }
@@ -14,6 +15,8 @@ pub data Option { text: Text, id: Text? = none }
 pub data Question { text: Text, options: List<Option>, wanted: Int = 1 }
 
 pub fn word(query: Query, scene: Scene) -> Question {
+  claim decisions.shows(result, query)
+
   match query {
     :which_things(_, doubt, _) => {
       options = thing_options(doubt, scene)

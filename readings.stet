@@ -213,6 +213,10 @@ pub fn Deed.ids(self) -> List<Text> { @things.keys() + [@target, @tool].filter_m
 
 // What a pronoun means after this deed.
 pub fn Deed.subjects(self) -> List<Text> {
+  claim every id: Text {
+    result.has(id) == if @things.is_empty() { (@target else @tool) == id } else { @things.has(id) }
+  }
+
   if @things.is_empty() { @ids().first_items(1) } else { @things.keys() }
 }
 

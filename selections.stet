@@ -46,7 +46,7 @@ data Span { start: Int, end: Int, setting: Setting }
 
 // Reads spans of one utterance, and remembers them so that none is read twice.
 pub type Reader {
-  pub readonly said: [Text],
+  pub readonly said: List<Text>,
   pub readonly scene: read Scene,
   pub readonly max_readings: Int,
   phrases: Map<Span, List<Phrase>> = Map(),

@@ -7,6 +7,7 @@ import ./dialog { Dialog }
 import ./patterns
 import ./problems
 import ./questions
+import ./readings { Deed }
 import ./scene
 
 pub type Scene = scene.Scene
@@ -61,6 +62,19 @@ pub fn Parser.hear(edit self, text: Str, present: Scene) -> Reply<Verb> {
       and (if action.tool is some(tool) { present.has(tool) })
   }
 
+  // The rules of NOTES.md, in the terms of dialog_rules.stet.
+  spec before = old @dialog
+  claim match result {
+    :action(action) => any deed: Deed {
+      is_action_for(action, deed, @verbs) and before.may_take(:act(deed), @dialog, text, present)
+    }
+    :question(question) => before.may_take(:ask(question), @dialog, text, present)
+    :canceled => before.may_take(:canceled, @dialog, text, present)
+    :problem(_) => before.is_undisturbed(@dialog)
+  }
+
+  claim if before.hears_of_lost(text, present) { result is :problem(:gone(_)) }
+
   step = @dialog.hear(text, present) catch problem { return :problem(problem) }
   match step {
     :act(deed) => :action(Action {
@@ -72,6 +86,20 @@ pub fn Parser.hear(edit self, text: Str, present: Scene) -> Reply<Verb> {
     :ask(question) => :question(question)
     :canceled => :canceled
   }
+}
+
+spec fn is_action_for<Verb: Owned + Copy + Equal>(
+  action: Action<Verb>,
+  deed: Deed,
+  verbs: [Verb],
+) -> Bool {
+  0 <= deed.verb < verbs.size
+    and identical(action.verb, verbs[deed.verb])
+    and action.things.all_distinct(id => id)
+    and action.things.size == deed.things.size
+    and (every id: Text { action.things.has(id) == deed.things.has(id) })
+    and action.target == deed.target
+    and action.tool == deed.tool
 }
 
 // Returns the question that's waiting for an answer. One stays open after an answer that won't do.

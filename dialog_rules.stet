@@ -1,0 +1,101 @@
+// What an utterance may do to a dialog. None of this is compiled. It calls the code that reads
+// words, and so holds for whatever that returns.
+part of dialog
+
+// Whether the step, and the dialog that it leaves, are right for what was said.
+pub spec fn Dialog.may_take(self, step: Step, after: Dialog, text: Str, scene: Scene) -> Bool {
+  @listen(text, scene) returns reader
+    and (@obeys(step, after, reader) or @follows_up(step, after, reader))
+}
+
+// The words are a new command, and nothing of any earlier one is in it.
+spec fn Dialog.obeys(self, step: Step, after: Dialog, reader: Reader) -> Bool {
+  readings.read_command(@patterns, reader) returns command
+    and (every reading in command { rules.are_unanswered(reading.pieces) })
+    and @carries_out(step, after, command, reader.scene, @focus)
+}
+
+// The words cancel the open question or answer it.
+spec fn Dialog.follows_up(self, step: Step, after: Dialog, reader: Reader) -> Bool {
+  pending = @pending else return false
+  if step is :canceled {
+    return answers.is_cancel(reader.said)
+      and after.pending is none
+      and identical(after.focus, @focus)
+  }
+
+  answers.apply(pending.query, reader, pending.focus) returns some(progress) and match progress {
+    :answered(command) => decisions.completes(command, pending.query)
+      and @carries_out(step, after, command, reader.scene, pending.focus)
+    :narrowed(query) => decisions.narrows(query, pending.query)
+      and @asks(step, after, pending.focus)
+      and after.pending is some(next)
+      and identical(next.query, query)
+  }
+}
+
+spec fn Dialog.carries_out(
+  self,
+  step: Step,
+  after: Dialog,
+  command: [Reading],
+  scene: Scene,
+  focus: Focus,
+) -> Bool {
+  if step is :act(deed) {
+    return decisions.may_act(deed, command, scene, focus) and @has_acted(deed, after)
+  }
+
+  @asks(step, after, focus)
+    and after.pending is some(next)
+    and decisions.may_ask(next.query, command, scene, focus)
+}
+
+// No question is left open, and a pronoun now means the deed's things, or else its target or tool.
+spec fn Dialog.has_acted(self, deed: Deed, after: Dialog) -> Bool {
+  if after.pending is not none { return false }
+  if not deed.things.is_empty() {
+    return every id: Text { after.focus.has(id) == deed.things.has(id) }
+  }
+
+  subject = deed.target else deed.tool
+  if subject is none { return identical(after.focus, @focus) }
+  every id: Text { after.focus.has(id) == (subject == id) }
+}
+
+// The question that's returned is the one that's kept, along with what its command's pronouns mean.
+spec fn Dialog.asks(self, step: Step, after: Dialog, focus: Focus) -> Bool {
+  step is :ask(question)
+    and after.pending is some(next)
+    and next.question == question
+    and decisions.shows(question, next.query)
+    and identical(next.focus, focus)
+    and identical(after.focus, @focus)
+}
+
+// After a problem, pronouns mean what they did, and any question is as it was or has been dropped.
+pub spec fn Dialog.is_undisturbed(self, after: Dialog) -> Bool {
+  identical(after.focus, @focus) and (after.pending is none or identical(after.pending, @pending))
+}
+
+// Rule 4 of NOTES.md. The words give or complete a command whose pronoun means something that's
+// gone.
+pub spec fn Dialog.hears_of_lost(self, text: Str, scene: Scene) -> Bool {
+  @listen(text, scene) returns reader and match @pending {
+    none => @is_lost_command(reader)
+    some(pending) => not answers.is_cancel(reader.said)
+      and answers.apply(pending.query, reader, pending.focus) returns progress
+      and match progress {
+        none => @is_lost_command(reader)
+        some(:narrowed(_)) => false
+        // The rest of a command that doesn't fit may be a new command.
+        some(:answered(command)) => decisions.speak_of_lost(command, scene, pending.focus)
+          and (pending.query is not :rest(_) or readings.read_command(@patterns, reader) returns [])
+      }
+  }
+}
+
+spec fn Dialog.is_lost_command(self, reader: Reader) -> Bool {
+  readings.read_command(@patterns, reader) returns command
+    and decisions.speak_of_lost(command, reader.scene, @focus)
+}
