@@ -1,8 +1,10 @@
 // What may be decided from a command's readings, and how an answer may change them. Like
 // rules.stet, none of this is compiled. It does call `Reading.outcome`, whose own claims say what
 // its deeds have.
+part proofs/decisions
+
 import ./decide { Decision, Meaning, Query }
-import ./patterns { Role }
+import ./patterns { Pattern, Role }
 import ./questions { Question }
 import ./readings { Deed, Outcome, Piece, Reading }
 import ./resolve { Doubt, Focus }
@@ -171,4 +173,14 @@ pub spec fn narrows(query: Query, before: Query) -> Bool {
     and identical(next_asked, asked)
     and identical(next, Doubt { ..doubt, options: next.options })
     and every id in next.options { doubt.options.has(id) }
+}
+
+// Whether each of the query's readings is of one of the patterns.
+pub spec fn follows(query: Query, patterns: [Pattern]) -> Bool {
+  match query {
+    :which_things(_, _, readings) | :rest(readings) => rules.all_follow(readings, patterns)
+    :which_meaning(meanings) => every meaning in meanings {
+      rules.all_follow(meaning.readings, patterns)
+    }
+  }
 }

@@ -24,20 +24,30 @@ data Pending { query: Query, question: Question, focus: Focus }
 
 pub type Dialog {
   limits: Limits,
-  patterns: List<Pattern> = [],
+  pub readonly patterns: List<Pattern> = [],
   focus: Focus = Map(),
   pending: Pending? = none,
 }
+  claim every pattern in @patterns { rules.has_distinct_slots(pattern) }
+  claim if @pending is some(pending) {
+    decisions.shows(pending.question, pending.query) and decisions.follows(pending.query, @patterns)
+  }
 
 pub fn Dialog.new(limits: Limits) -> Dialog { Dialog { limits } }
 
 pub fn Dialog.add_pattern(edit self, text: Str, verb: Int) {
+  claim if succeeds {
+    @patterns.last() is some(added) and added.verb == verb and @patterns == old @patterns + [added]
+  } else {
+    @patterns == old @patterns
+  }
+
   @patterns.push(patterns.parse(text, verb, @patterns))
 }
 
 pub fn Dialog.mention(edit self, ids: [Text], scene: Scene) {
   claim every id: Text { @focus.has(id) == ids.has(id) }
-  claim identical(@pending, old @pending)
+  claim identical(self, Dialog { ..old self, focus: @focus })
 
   @focus = Map.of(ids, id => (id, scene.label(id)))
 }
@@ -47,6 +57,7 @@ pub fn Dialog.cancel(edit self) { @pending = none }
 
 pub fn Dialog.hear(edit self, text: Str, scene: Scene) -> Step fails Problem {
   claim if succeeds and result is :act(deed) { rules.are_present(deed, scene) }
+  claim if succeeds and result is :act(deed) { rules.fills_pattern(deed, @patterns) }
   claim if succeeds { (old self).may_take(result, self, text, scene) }
   claim if fails { (old self).is_undisturbed(self) }
   claim if (old self).hears_of_lost(text, scene) { fails :gone(_) }
@@ -65,7 +76,9 @@ pub fn Dialog.hear(edit self, text: Str, scene: Scene) -> Step fails Problem {
   command = readings.read_command(@patterns, reader)
   if command.is_empty() and @pending is not none { fail unanswered }
   @cancel()
-  @conclude(decide.decide(command, scene, @focus), @focus, scene)
+  decision = decide.decide(command, scene, @focus)
+  proof decisions.keeps_to_patterns(decision, command, @patterns, scene, @focus)
+  @conclude(decision, @focus, scene)
 }
 
 fn Dialog.listen(self, text: Str, scene: Scene) -> Reader fails Problem {
@@ -80,7 +93,10 @@ fn Dialog.listen(self, text: Str, scene: Scene) -> Reader fails Problem {
 // in `unanswered` in case it isn't.
 fn Dialog.try_answer(edit self, pending: Pending, reader: Reader, edit unanswered: Problem) -> Step?
     fails Problem {
-  claim if succeeds and result is some(:act(deed)) { rules.are_present(deed, reader.scene) }
+  proved require decisions.follows(pending.query, @patterns)
+  claim if succeeds and result is some(:act(deed)) {
+    rules.are_present(deed, reader.scene) and rules.fills_pattern(deed, @patterns)
+  }
 
   progress = answers.apply(pending.query, reader, pending.focus) catch problem {
     // "Look at it" can be read as a description too, and its pronoun mustn't block the command.
@@ -104,10 +120,18 @@ fn Dialog.try_answer(edit self, pending: Pending, reader: Reader, edit unanswere
     }
   }
 
+  prove if progress is some(:answered(_)) { decisions.is_from(decision, @patterns) } by {
+    if progress is some(:answered(command)) {
+      decisions.answers_keep_to_patterns(command, pending.query, @patterns)
+      decisions.keeps_to_patterns(decision, command, @patterns, reader.scene, pending.focus)
+    }
+  }
+
   @conclude(decision, pending.focus, reader.scene)
 }
 
 fn Dialog.conclude(edit self, decision: Decision, focus: Focus, scene: Scene) -> Step {
+  proved require if decision is :ask(query) { decisions.follows(query, @patterns) }
   claim match decision {
     :act(deed) =>
       result is :act(done) and identical(done, deed) and (old self).has_acted(deed, self)

@@ -304,6 +304,20 @@ pub spec fn slot_for(reading: Reading, field: Role) -> Slot? {
   if reading.pieces[at] is :slot(slot) { slot } else { none }
 }
 
+// Whether a pattern of the deed's verb has a slot for just those fields that aren't empty.
+pub spec fn fills_pattern(deed: Deed, patterns: [Pattern]) -> Bool {
+  any pattern in patterns { has_shape(deed, pattern) }
+}
+
+pub spec fn has_shape(deed: Deed, pattern: Pattern) -> Bool {
+  deed.verb == pattern.verb
+    and (deed.things.size > 0)
+      == (pattern.parts.has(:slot(:things)) or pattern.parts.has(:slot(:thing)))
+    and (deed.things.size <= 1 or pattern.parts.has(:slot(:things)))
+    and (deed.target is not none) == pattern.parts.has(:slot(:target))
+    and (deed.tool is not none) == pattern.parts.has(:slot(:tool))
+}
+
 pub spec fn has_distinct_slots(pattern: Pattern) -> Bool {
   every field: Role {
     pattern.parts.count(part => part is :slot(role) and is_for(role, field)) <= 1

@@ -8,6 +8,7 @@ import ./patterns
 import ./problems
 import ./questions
 import ./readings { Deed }
+import ./rules
 import ./scene
 
 pub type Scene = scene.Scene
@@ -41,6 +42,7 @@ pub type Reply<Verb: Owned> =
 // One person's side of a conversation. It remembers what "it" means and any open question, so give
 // each person a copy.
 pub type Parser<Verb: Owned + Copy + Equal> { verbs: List<Verb>, dialog: Dialog }
+  claim every pattern in @dialog.patterns { 0 <= pattern.verb < @verbs.size }
 
 pub fn Parser.new(limits: Limits = Limits {}) -> Parser<Verb> {
   Parser { verbs: [], dialog: Dialog(limits) }
@@ -49,6 +51,12 @@ pub fn Parser.new(limits: Limits = Limits {}) -> Parser<Verb> {
 // Adds a way to say a verb, such as "move|put <things> to|on <target>". The slots are <things>,
 // which takes any number, and <thing>, <target> and <tool>, which take one each.
 pub fn Parser.add(edit self, take verb: Verb, pattern: Str) fails PatternError {
+  // Each pattern stays with the verb that it was added for.
+  claim (old @verbs).is_prefix_of(@verbs) and (old @dialog.patterns).is_prefix_of(@dialog.patterns)
+  claim if succeeds {
+    @dialog.patterns.last() is some(added) and @verbs[added.verb] == old verb
+  }
+
   @dialog.add_pattern(pattern, @verbs.find(verb) else @verbs.size)
   @verbs.push_unique(verb)
 }
@@ -66,7 +74,9 @@ pub fn Parser.hear(edit self, text: Str, present: Scene) -> Reply<Verb> {
   spec before = old @dialog
   claim match result {
     :action(action) => any deed: Deed {
-      is_action_for(action, deed, @verbs) and before.may_take(:act(deed), @dialog, text, present)
+      is_action_for(action, deed, @verbs)
+        and rules.fills_pattern(deed, @dialog.patterns)
+        and before.may_take(:act(deed), @dialog, text, present)
     }
     :question(question) => before.may_take(:ask(question), @dialog, text, present)
     :canceled => before.may_take(:canceled, @dialog, text, present)

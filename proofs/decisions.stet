@@ -1,0 +1,52 @@
+// Lemmas that a command keeps to its pattern, through its questions and answers to its deed.
+part of decisions
+
+pub spec fn is_from(decision: Decision, patterns: [Pattern]) -> Bool {
+  match decision {
+    :act(deed) => rules.fills_pattern(deed, patterns)
+    :ask(query) => follows(query, patterns)
+  }
+}
+
+pub proof fn keeps_to_patterns(
+  decision: Decision,
+  readings: [Reading],
+  patterns: [Pattern],
+  scene: Scene,
+  focus: Focus,
+) {
+  require rules.all_follow(readings, patterns), is_right(decision, readings, scene, focus)
+  claim is_from(decision, patterns)
+
+  if decision is :act(deed) {
+    prove every reading in readings {
+      every pattern in patterns {
+        if reading.missing.is_empty()
+            and rules.follows(reading, pattern)
+            and rules.permits(reading, deed, scene, focus) {
+          rules.has_shape(deed, pattern)
+        }
+      }
+    } by {
+      deed_has_shape(deed, reading, pattern, scene, focus)
+    }
+  }
+}
+
+proof fn deed_has_shape(
+  deed: Deed,
+  reading: Reading,
+  pattern: Pattern,
+  scene: Scene,
+  focus: Focus,
+) {
+  require reading.missing.is_empty(),
+    rules.follows(reading, pattern),
+    rules.permits(reading, deed, scene, focus)
+  claim rules.has_shape(deed, pattern)
+}
+
+pub proof fn answers_keep_to_patterns(command: [Reading], query: Query, patterns: [Pattern]) {
+  require follows(query, patterns), completes(command, query)
+  claim rules.all_follow(command, patterns)
+}
