@@ -259,6 +259,10 @@ fn Reading.pronoun(self) -> Text? {
 
 pub fn Reading.outcome(self, scene: Scene, focus: Focus) -> Outcome fails Problem {
   claim if succeeds and result is :deed(deed) { rules.permits(self, deed, scene, focus) }
+  claim if succeeds and result is :doubt(role, doubt) {
+    rules.may_doubt(self, role, doubt, scene, focus)
+  }
+
   claim if rules.has_pronoun(self) and rules.is_lost(focus, scene) { fails :gone(_) }
 
   resolve.check_pronoun(@pronoun(), focus, scene)
@@ -289,6 +293,10 @@ fn Reading.fill(self, role: Role, spared: Set<Text>, scene: Scene, focus: Focus)
     every id: Text {
       result.ids.has(id) == rules.fills(self, role, id, spared.has(id), scene, focus)
     }
+  }
+
+  claim if succeeds and result.doubt is some(doubt) {
+    rules.may_doubt(self, role, doubt, scene, focus)
   }
 
   claim if succeeds and result.doubt is none { rules.is_field_settled(self, role, scene, focus) }

@@ -54,6 +54,11 @@ pub fn resolve(
 
   claim if succeeds { selection.included.is_empty() or not result.is_empty() }
 
+  claim every at in old doubts.size..doubts.size {
+    rules.is_about(doubts[at], selection.included, context)
+      or rules.is_about(doubts[at], selection.excepted, context)
+  }
+
   doubts_before = doubts.size
   groups = gather(selection.included, scope, context, edit doubts)
   if selection.has_place_list() { check_selection(selection, groups, scope, context) }
@@ -76,7 +81,7 @@ fn gather(
   context: Context,
   edit doubts: List<Doubt>,
 ) -> List<Set<Text>> fails Problem {
-  claim doubts.size >= old doubts.size
+  claim adds_doubts(doubts, old doubts, included, context)
   claim if succeeds and doubts.size == old doubts.size {
     are_placed_alike(result, included, context)
   }
@@ -169,7 +174,11 @@ fn pick_each(
   edit doubts: List<Doubt>,
 ) -> Set<Text> fails Problem {
   require groups.size == included.size
-  claim doubts.size >= old doubts.size
+  proved require every at, phrase in included {
+    every id in groups[at] { rules.fits(phrase, id, context) }
+  }
+
+  claim adds_doubts(doubts, old doubts, included, context)
   claim if succeeds { included.is_empty() or not result.is_empty() }
   claim if succeeds {
     every id: Text {
@@ -215,7 +224,7 @@ fn resolve_exceptions(
     whole.has(id) == rules.any_fits(selection.included, id, context)
   }
 
-  claim doubts.size >= old doubts.size
+  claim adds_doubts(doubts, old doubts, selection.excepted, context)
   claim if succeeds {
     every id: Text {
       result.has(id) == (whole.has(id) and any_means(selection.excepted, id, context))
@@ -269,7 +278,7 @@ fn resolve_list(
 ) -> Set<Text> fails Problem {
   require groups.size == list.size
   proved require are_matches(groups, list, context)
-  claim doubts.size >= old doubts.size
+  claim adds_doubts(doubts, old doubts, list, context)
   claim if succeeds { are_still_filled(groups, old groups) }
   claim if succeeds { are_narrowed(groups, old groups, list, context) }
   claim if succeeds {
@@ -306,14 +315,14 @@ fn narrow_by_places(
 ) fails Problem {
   require groups.size == list.size
   proved require are_matches(groups, list, context)
-  claim doubts.size >= old doubts.size
+  claim adds_doubts(doubts, old doubts, list, context)
   claim if succeeds { are_still_filled(groups, old groups) }
   claim if succeeds { are_narrowed(groups, old groups, list, context) }
   claim if succeeds and doubts.size == old doubts.size { are_placed_alike(groups, list, context) }
 
   places = places_of(list)
   for done, place in places {
-    invariant doubts.size >= old doubts.size and groups.size == list.size
+    invariant adds_doubts(doubts, old doubts, list, context) and groups.size == list.size
     invariant are_still_filled(groups, old groups)
     invariant every at, phrase in list {
       every id: Text {
@@ -330,15 +339,63 @@ fn narrow_by_places(
       every earlier in 0..done { is_place_settled(places[earlier], groups, list, context) }
     }
 
-    held = holders(list, groups, place, context.scene)
-    if held.is_empty() { continue }
-    meant = resolve_anchors(place, held, context, edit doubts)
-    keep_placed(list, edit groups, place, meant, context.scene)
-    check_shared_place(list, groups, place, meant, context.scene)
+    narrow_by_place(list, edit groups, place, context, edit doubts)
   }
 }
 
+fn narrow_by_place(
+  list: [Phrase],
+  edit groups: List<Set<Text>>,
+  place: Place,
+  context: Context,
+  edit doubts: List<Doubt>,
+) fails Problem {
+  require groups.size == list.size
+  proved require are_matches(groups, list, context)
+  claim adds_doubts(doubts, old doubts, place.anchors, context)
+  claim if succeeds { are_still_filled(groups, old groups) }
+  claim if succeeds {
+    every at, phrase in list {
+      every id: Text {
+        groups[at].has(id)
+          == ((old groups)[at].has(id)
+            and if phrase.places.has(place) { rules.is_in_meant_place(place, id, context) })
+      }
+    }
+  }
+
+  claim if succeeds and doubts.size == old doubts.size {
+    is_place_settled(place, groups, list, context)
+  }
+
+  held = holders(list, groups, place, context.scene)
+  prove every at, phrase in list {
+    if phrase.places.has(place) {
+      every id in groups[at] {
+        rules.is_in_place(place, id, context.scene, context.focus) and not held.is_empty()
+      }
+    }
+  }
+
+  if held.is_empty() { return }
+  meant = resolve_anchors(place, held, context, edit doubts)
+  prove every at, phrase in list {
+    if phrase.places.has(place) {
+      every id in groups[at] {
+        is_placed(id, place, meant, context.scene) == rules.is_in_meant_place(place, id, context)
+      }
+    }
+  }
+
+  keep_placed(list, edit groups, place, meant, context.scene)
+  check_shared_place(list, groups, place, meant, context.scene)
+}
+
 fn places_of(list: [Phrase]) -> List<Place> {
+  claim every place in result {
+    any phrase in list { phrase.places.has(place) }
+  }
+
   claim every phrase in list {
     every place in phrase.places { result.has(place) }
   }
@@ -412,7 +469,7 @@ fn resolve_anchors(
   context: Context,
   edit doubts: List<Doubt>,
 ) -> Set<Text> fails Problem {
-  claim doubts.size >= old doubts.size
+  claim adds_doubts(doubts, old doubts, place.anchors, context)
   claim if succeeds {
     every id in held { result.has(id) == any_means(place.anchors, id, context) }
   }
@@ -467,7 +524,14 @@ fn pick(
   context: Context,
   edit doubts: List<Doubt>,
 ) -> Set<Text> fails Problem {
-  claim doubts.size >= old doubts.size
+  proved require every id in candidates { rules.fits(phrase, id, context) }
+  claim keeps_doubts(doubts, old doubts)
+
+  // A question offers all that the phrase could mean.
+  claim every at in old doubts.size..doubts.size {
+    rules.is_doubt_of(doubts[at], phrase, context) and succeeds and doubts[at].options == result
+  }
+
   claim if succeeds {
     every id: Text {
       result.has(id)

@@ -3,7 +3,7 @@
 import ./patterns { Part, Pattern, Role }
 import ./phrases { Phrase, Place }
 import ./readings { Deed, Piece, Reading, Slot }
-import ./resolve { Context, Focus }
+import ./resolve { Context, Doubt, Focus }
 import ./scene { Entry, Scene }
 import ./selections { Selection }
 import ./words { Term }
@@ -223,6 +223,36 @@ pub spec fn is_anchor_settled(anchor: Phrase, a: Text, b: Text, context: Context
     :exactly(count) => count_fitting(anchor, context) == count
     :all => true
   }
+}
+
+// Whether the doubt is about an unanswered phrase in the list or its places. It wants as many
+// things as that phrase does, and has more than that to choose from, which all fit.
+pub spec fn is_about(doubt: Doubt, list: [Phrase], context: Context) -> Bool {
+  any phrase in list {
+    is_doubt_of(doubt, phrase, context)
+      or any place in phrase.places { is_about(doubt, place.anchors, context) }
+  }
+}
+
+pub spec fn is_doubt_of(doubt: Doubt, phrase: Phrase, context: Context) -> Bool {
+  doubt.at == phrase.at
+    and answer_for(phrase, context) is none
+    and count_of(phrase) == doubt.wanted
+    and doubt.options.size > doubt.wanted
+    and every id in doubt.options { fits(phrase, id, context) }
+}
+
+pub spec fn may_doubt(
+  reading: Reading,
+  field: Role,
+  doubt: Doubt,
+  scene: Scene,
+  focus: Focus,
+) -> Bool {
+  slot = slot_for(reading, field) else return false
+  context = Context { scene, focus, choices: slot.choices }
+  is_about(doubt, slot.selection.included, context)
+    or is_about(doubt, slot.selection.excepted, context)
 }
 
 // Rule 4.

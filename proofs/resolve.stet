@@ -31,6 +31,16 @@ spec fn are_still_filled(groups: [Set<Text>], before: [Set<Text>]) -> Bool {
     and every at, group in before { group.is_empty() or not groups[at].is_empty() }
 }
 
+spec fn keeps_doubts(doubts: [Doubt], before: [Doubt]) -> Bool {
+  before.size <= doubts.size and every at, doubt in before { identical(doubts[at], doubt) }
+}
+
+// Whether doubts have only been added, and only about this list.
+spec fn adds_doubts(doubts: [Doubt], before: [Doubt], list: [Phrase], context: Context) -> Bool {
+  keeps_doubts(doubts, before)
+    and every at in before.size..doubts.size { rules.is_about(doubts[at], list, context) }
+}
+
 spec fn is_kept(phrase: Phrase, id: Text, scope: Scope, context: Context) -> Bool {
   is_chosen(phrase, id, context)
     and if scope is :sparing(spared) {
