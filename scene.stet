@@ -71,14 +71,48 @@ pub fn Scene.new(things: [Thing]) -> Scene fails SceneError {
     }
   }
 
+  claim if succeeds {
+    every thing in things {
+      result.entries.get(thing.id) is some(entry) and is_entry_for(entry, thing)
+    }
+  }
+
   var scene = Scene {}
   for thing in things { scene.add(thing) }
   scene
 }
 
+// An entry has its thing's own words and locations. How words are split and made plural isn't said.
+spec fn is_entry_for(entry: Entry, thing: Thing) -> Bool {
+  entry.locations == thing.locations
+    and entry.is_scenery == thing.is_scenery
+    and are_terms_for(entry.adjectives, thing.adjectives)
+    and (every text in thing.names + thing.plurals { entry.names.has(words.split(text)) })
+    and every name in entry.names { is_name_of(name, thing) }
+}
+
+spec fn are_terms_for(terms: [Term], texts: [Text]) -> Bool {
+  terms.size == texts.size and every at, text in texts { terms[at] == words.split(text) }
+}
+
+spec fn is_name_of(name: Term, thing: Thing) -> Bool {
+  (any text in thing.plurals { name == words.split(text) }) or any text in thing.names {
+    term = words.split(text)
+    not term.is_empty() and (name == term or words.plurals(term).has(name))
+  }
+}
+
 pub fn Scene.has(self, id: Str) -> Bool { @entries.has(id) }
 
 fn Scene.add(edit self, thing: Thing) fails SceneError {
+  claim if succeeds {
+    not (old @entries).has(thing.id)
+      and @entries.get(thing.id) is some(entry)
+      and is_entry_for(entry, thing)
+  }
+
+  claim every id: Text { id == thing.id or @entries.get(id) == (old @entries).get(id) }
+
   if @entries.has(thing.id) { fail :duplicate_id(thing.id) }
   name = thing.names.first() else fail :no_name(thing.id)
   singulars = to_terms(thing.names, thing.id)
@@ -108,6 +142,10 @@ fn with_article(label: Str) -> Text {
 }
 
 fn to_terms(texts: [Text], id: Str) -> List<Term> fails SceneError {
+  claim if succeeds {
+    are_terms_for(result, texts) and every term in result { not term.is_empty() }
+  }
+
   terms = texts.map(text => words.split(text))
   if terms.any(term => term.is_empty()) { fail :blank_word(id) }
   terms
