@@ -1,0 +1,112 @@
+// What must never happen, in simpler terms than the rules that `hear` claims to keep. A slip in
+// rules.stet that let one of these through would be caught here.
+import ./phrases { Phrase }
+import ./resolve { Context }
+import ./rules { describes, means }
+import ./scene { Scene }
+import ./selections { Selection }
+
+// Whether no answer has chosen things for the phrase, or for a phrase in its places.
+pub spec fn is_unanswered(phrase: Phrase, context: Context) -> Bool {
+  not context.choices.has(phrase.at) and every place in phrase.places {
+    every anchor in place.anchors { is_unanswered(anchor, context) }
+  }
+}
+
+// Only an answer can make a phrase mean less than it describes.
+pub proof fn unanswered_means_all(phrase: Phrase, id: Text, context: Context) {
+  require is_unanswered(phrase, context)
+  claim means(phrase, id, context) == describes(phrase, id, context.scene, context.focus)
+
+  prove every place in phrase.places {
+    every anchor in place.anchors {
+      every holder: Text {
+        means(anchor, holder, context) == describes(anchor, holder, context.scene, context.focus)
+      }
+    }
+  } by {
+    unanswered_means_all(anchor, holder, context)
+  }
+}
+
+// No answer can bring in a thing that's absent, or that the words don't describe.
+pub proof fn only_described_is_selected(
+  selection: Selection,
+  id: Text,
+  is_spared: Bool,
+  context: Context,
+) {
+  require rules.selects(selection, id, is_spared, context)
+  claim context.scene.entries.has(id)
+    and rules.any_describes(selection.included, id, context.scene, context.focus)
+}
+
+// Nothing is selected that an exception describes, or that was chosen when I was asked which.
+pub proof fn excepted_is_never_selected(
+  selection: Selection,
+  exception: Phrase,
+  id: Text,
+  is_spared: Bool,
+  context: Context,
+) {
+  require rules.is_settled(selection, context), rules.selects(selection, id, is_spared, context)
+  require selection.excepted.has(exception)
+  claim if is_unanswered(exception, context) {
+    not describes(exception, id, context.scene, context.focus)
+  }
+
+  claim if rules.answer_for(exception, context) is some(chosen) { not chosen.has(id) }
+
+  if is_unanswered(exception, context) { unanswered_means_all(exception, id, context) }
+}
+
+// A singular phrase isn't settled while two things are left for it, until I've been asked about
+// that very phrase.
+pub proof fn two_things_need_a_question(
+  selection: Selection,
+  phrase: Phrase,
+  a: Text,
+  b: Text,
+  context: Context,
+) {
+  require rules.is_settled(selection, context), selection.included.has(phrase)
+  require phrase.quantity == :one, not context.choices.has(phrase.at)
+  require rules.is_left(phrase, selection.excepted, a, context),
+    rules.is_left(phrase, selection.excepted, b, context)
+  claim a == b
+
+  two_count_twice(context.scene, a, b, id => rules.fits(phrase, id, context))
+  two_count_twice(context.scene, a, b, id => rules.is_left(phrase, selection.excepted, id, context))
+}
+
+// Nor is a singular exception, while it fits two of the things that it's taken from.
+pub proof fn two_exceptions_need_a_question(
+  selection: Selection,
+  phrase: Phrase,
+  a: Text,
+  b: Text,
+  context: Context,
+) {
+  require rules.is_settled(selection, context), selection.excepted.has(phrase)
+  require phrase.quantity == :one, not context.choices.has(phrase.at)
+  require rules.is_among(phrase, selection.included, a, context),
+    rules.is_among(phrase, selection.included, b, context)
+  claim a == b
+
+  two_count_twice(
+    context.scene,
+    a,
+    b,
+    id => rules.is_among(phrase, selection.included, id, context),
+  )
+}
+
+proof fn two_count_twice(scene: Scene, a: Text, b: Text, test: fn(Text) -> Bool) {
+  require scene.entries.has(a), scene.entries.has(b), test(a), test(b)
+  claim a == b or scene.entries.entry_list().count(entry => test(entry.key)) >= 2
+
+  passing = scene.entries.entry_list().filter(entry => test(entry.key))
+  if a != b {
+    pigeonhole([a, b], id => id, passing.map(entry => entry.key))
+  }
+}
