@@ -53,6 +53,10 @@ test "an answer may rule an option out" {
   expect reply("take two boxes / not the big one") == "get small_red_box blue_box"
 }
 
+test "an answer whose exception is itself in doubt gets the same question again" {
+  expect reply("take a box / not the red one") == reply("take a box")
+}
+
 test "questions come one at a time" {
   expect reply("move a box to the shelf / blue / bottom") == "move blue_box -> bottom_shelf"
   expect reply("take the boxes on the shelf / top") == "get blue_box"

@@ -28,6 +28,12 @@ test "a place that can't be shared belongs to the last phrase" {
   expect reply("take the red box and the blue box on the shelf") == "get red_box blue_box"
 }
 
+test "a phrase that doesn't share the place needn't be there" {
+  more = [thing("lamp"), placed("red_box#2", :on, "low_shelf")]
+  expect reply("take the lamp and the red and blue boxes on the shelf / low", more)
+    == "get lamp red_box#2 blue_box"
+}
+
 test "the answer about a shared place holds for each phrase" {
   command = "take the red and blue boxes on the shelf"
   more = [placed("red_box#2", :on, "low_shelf")]
