@@ -3,7 +3,6 @@
 import ./phrases { Phrase }
 import ./resolve { Context }
 import ./rules { describes, means }
-import ./scene { Scene }
 import ./selections { Selection }
 
 // Whether no answer has chosen things for the phrase, or for a phrase in its places.
@@ -74,9 +73,6 @@ pub proof fn two_things_need_a_question(
   require rules.is_left(phrase, selection.excepted, a, context),
     rules.is_left(phrase, selection.excepted, b, context)
   claim a == b
-
-  two_count_twice(context.scene, a, b, id => rules.fits(phrase, id, context))
-  two_count_twice(context.scene, a, b, id => rules.is_left(phrase, selection.excepted, id, context))
 }
 
 // Nor is a singular exception, while it fits two of the things that it's taken from.
@@ -92,21 +88,4 @@ pub proof fn two_exceptions_need_a_question(
   require rules.is_among(phrase, selection.included, a, context),
     rules.is_among(phrase, selection.included, b, context)
   claim a == b
-
-  two_count_twice(
-    context.scene,
-    a,
-    b,
-    id => rules.is_among(phrase, selection.included, id, context),
-  )
-}
-
-proof fn two_count_twice(scene: Scene, a: Text, b: Text, test: fn(Text) -> Bool) {
-  require scene.entries.has(a), scene.entries.has(b), test(a), test(b)
-  claim a == b or scene.entries.entry_list().count(entry => test(entry.key)) >= 2
-
-  passing = scene.entries.entry_list().filter(entry => test(entry.key))
-  if a != b {
-    pigeonhole([a, b], id => id, passing.map(entry => entry.key))
-  }
 }

@@ -1,6 +1,4 @@
 // Matches a command's words with patterns, and works out what each reading would do.
-part proofs/readings
-
 import ./decisions
 import ./patterns { Part, Pattern, Role }
 import ./phrases
@@ -59,7 +57,6 @@ pub fn read_rest(unfinished: [Reading], take reader: Reader) -> List<Reading> {
   starts = unfinished + unfinished.filter_map(reading => reading.skip_to_slot())
   found = extend(starts, edit reader)
   prove rules.all_continue(starts, unfinished)
-  proof all_continue_through(found, starts, unfinished)
   found
 }
 

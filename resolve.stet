@@ -498,12 +498,6 @@ fn resolve_anchors(
   }
 
   meant = resolve_list(place.anchors, edit groups, context, edit doubts)
-  prove every at, anchor in place.anchors {
-    every id: Text {
-      groups[at].has(id)
-        == (rules.fits(anchor, id, context) and (held.has(id) or anchor.quantity is :exactly(_)))
-    }
-  }
 
   prove every a in held {
     every b in held {

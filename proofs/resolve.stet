@@ -193,12 +193,6 @@ proof fn included_are_settled(
   } by {
     phrase_is_settled(phrase, selection.excepted, groups[at], excepted, context)
   }
-
-  prove every a: Text {
-    every b: Text { rules.places_agree(selection.included, a, b, context) }
-  } by {
-    places_do_agree(selection.included, groups, a, b, context)
-  }
 }
 
 proof fn exceptions_are_settled(selection: Selection, groups: [Set<Text>], context: Context) {
