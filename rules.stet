@@ -1,5 +1,6 @@
-// What it means for words to fit a thing. The claims of other modules are written in these terms.
-// None of this is compiled, and it calls none of the code that it judges.
+// What it means for words to fit a thing, and for a deed to fit a reading and its pattern. The
+// claims of other modules are written in these terms. None of this is compiled, and it calls none
+// of the code that it judges.
 import ./patterns { Part, Pattern, Role }
 import ./phrases { Phrase, Place }
 import ./readings { Deed, Piece, Reading, Slot }
