@@ -53,8 +53,15 @@ test "an answer may rule an option out" {
   expect reply("take two boxes / not the big one") == "get small_red_box blue_box"
 }
 
-test "an answer whose exception is itself in doubt gets the same question again" {
-  expect reply("take a box / not the red one") == reply("take a box")
+test "what an ambiguous answer rules out isn't offered again" {
+  answer = each("not the red one", "not red", "all but the red one")
+  expect reply("take a box / {answer}") == `Which do you mean by "a box": 1) the blue box?`
+  expect reply("take a box / {answer} / {each("any", "all")}") == "get blue_box"
+  expect reply("take a red box / {answer}") == "That doesn't answer the question."
+}
+
+test "an answer's exception holds though its place is in doubt" {
+  expect reply("take a box / the ones on the shelf but not the blue one / all") == "get big_red_box"
 }
 
 test "questions come one at a time" {
