@@ -125,7 +125,16 @@ fn read_description(reader: Reader, doubt: Doubt, echo: Text?, focus: Focus) -> 
   // What the words choose fits all of them, and isn't what they rule out.
   claim if succeeds and result is some(:chosen(ids)) {
     any selection in answer_selections(reader, doubt.wanted, echo) {
-      is_meant(ids, selection, reader.scene, focus)
+      every id in ids { is_meant(id, selection, reader.scene, focus) }
+    }
+  }
+
+  // Nor is anything offered again that they rule out, or a later "any" could choose it.
+  claim if succeeds and result is some(:narrowed(ids)) {
+    every id in ids {
+      any selection in answer_selections(reader, doubt.wanted, echo) {
+        is_meant(id, selection, reader.scene, focus)
+      }
     }
   }
 
@@ -149,13 +158,11 @@ fn read_description(reader: Reader, doubt: Doubt, echo: Text?, focus: Focus) -> 
   :narrowed(doubt.options.filter(id => meanings.any(ids => ids.has(id))))
 }
 
-spec fn is_meant(ids: Set<Text>, selection: Selection, scene: Scene, focus: Focus) -> Bool {
+spec fn is_meant(id: Text, selection: Selection, scene: Scene, focus: Focus) -> Bool {
   choices = Choices()
   context = Context { scene, focus, choices }
-  every id in ids {
-    rules.any_means(selection.included, id, context)
-      and not rules.any_means(selection.excepted, id, context)
-  }
+  rules.any_means(selection.included, id, context)
+    and not rules.any_means(selection.excepted, id, context)
 }
 
 fn answer_selections(reader: Reader, wanted: Int, echo: Text?) -> List<Selection> fails Problem {

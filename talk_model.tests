@@ -78,8 +78,13 @@ data Spot { role: Role, part: Part }
 
 data Ask { spot: Spot, wanted: Int, options: List<Int> }
 
-// All that's known when a command is worked out.
-data View { world: List<Item>, focus: List<Int>, chosen: Map<Spot, List<Int>> = Map() }
+// All that's known when a command or an answer is worked out.
+data View {
+  world: List<Item>,
+  focus: List<Int>,
+  chosen: Map<Spot, List<Int>> = Map(),
+  is_answer: Bool = false,
+}
 
 type Refusal = gone(List<Int>) | several | other
 
@@ -139,7 +144,7 @@ fn View.fill(self, role: Role, slot: Slot, among: [Int], edit asks: List<Ask>) -
     described = @fitting(phrase).filter(at => fitting.has(at))
     spot = Spot { role, part: :excepted }
     meant = @count_out(spot, phrase.count, described, described, edit asks)
-    if asks.is_empty() { left.retain(at => not meant.has(at)) }
+    if asks.is_empty() or @is_answer { left.retain(at => not meant.has(at)) }
   }
 
   @count_out(Spot { role, part: :phrase }, slot.phrase.count, fitting, left, edit asks)
@@ -343,7 +348,7 @@ fn Model.hear(edit self, move: Move) -> Expected fails Refusal {
       @choose(open, ask, numbers.map(number => ask.options.get(number - 1) else fail Refusal.other))
     }
     (:description(slot, _), some(ask)) => {
-      view = View { world: @world, focus: open.focus }
+      view = View { world: @world, focus: open.focus, is_answer: true }
       if slot.has_pronoun() { view.check_focus() }
       var asks = List<Ask>()
       meant = view.fill(:things, slot, ask.options, edit asks)
