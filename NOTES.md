@@ -6,8 +6,8 @@
   either, if there are several.
 - **If the scene changes before my answer, can a reading that didn't fit come back?** No. Only the
   readings that fitted when I was asked are resolved again, so rule 5 is about those.
-- **Does an answer such as "not the red one" rule anything out, if two options are red?** No. The same
-  question is asked again, so "any" could then pick a red one.
+- **What does an answer such as "not the red one" rule out, if two options are red?** Both. I'm asked
+  again among the others, even if that's just one. The alternative is to ask which red one I meant.
 - **Is "one of the balls on the table and the shelf" a plural phrase?** For its list of places it is,
   since they describe the balls. Otherwise the shelf would be burned with no question.
 - **If phrases share a list of places, must each place hold something of each phrase?** No. In

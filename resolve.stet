@@ -25,7 +25,8 @@ pub type Scope = sparing(Set<Text>) | offered(Set<Text>)
 // Returns the things that a selection means.
 //
 // If it adds a doubt, the result is only all that the selection might mean. It carries on all the
-// same, so that nobody is asked a question about a command that can't work.
+// same, so that nobody is asked a question about a command that can't work. An answer's doubts are
+// never asked about, so it leaves out all that its exception might mean.
 pub fn resolve(
   selection: Selection,
   scope: Scope,
@@ -48,7 +49,7 @@ pub fn resolve(
     }
   }
 
-  claim if succeeds and doubts.size == old doubts.size {
+  claim if succeeds and (doubts.size == old doubts.size or scope is :offered(_)) {
     every id in result { not any_means(selection.excepted, id, context) }
   }
 
@@ -63,7 +64,7 @@ pub fn resolve(
   groups = gather(selection.included, scope, context, edit doubts)
   if selection.has_place_list() { check_selection(selection, groups, scope, context) }
   var excepted = resolve_exceptions(selection, union_of(groups), context, edit doubts)
-  if doubts.size > doubts_before { excepted.clear() }
+  if doubts.size > doubts_before and scope is :sparing(_) { excepted.clear() }
   ids = pick_each(selection.included, groups, excepted, scope, context, edit doubts)
   prove if doubts.size == doubts_before and scope is :sparing(_) {
     rules.are_included_settled(selection, context)
