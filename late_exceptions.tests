@@ -48,6 +48,16 @@ test "an exception may follow a tool, and be taken from a slot for one thing" {
   expect reply("{command} / 2 / red") == "move green_ball yellow_ball -> table with red_box"
 }
 
+test "an exception may come between a target and a tool" {
+  expect reply("push the balls to the box except the red one with the lamp")
+    == "Do you mean 1) push the balls to (the box except the red one) with the lamp or "
+      + "2) push (the balls except the red one) to the box with the lamp?"
+  expect reply("push the balls to the blue box, except the red one, with the lamp")
+    == "move green_ball yellow_ball -> blue_box with lamp"
+  expect reply("push the balls / to the table except the red one with / the lamp")
+    == "move green_ball yellow_ball -> table with lamp"
+}
+
 test "an exception may end a command that's still unfinished" {
   expect reply("push the balls to the box except the red one / the lamp / 2 / blue")
     == "move green_ball yellow_ball -> blue_box with lamp"
