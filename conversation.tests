@@ -9,6 +9,8 @@ const sentences: List<(Verb, Text)> = [
   (:drop, "drop <things>"),
   (:drop, "drop <things> on <target>"),
   (:move, "move <things> to <target>"),
+  (:move, "push <things> to <target> with <tool>"),
+  (:move, "send <things> to <target> now"),
   (:put_on, "put <things> on <target>"),
   (:put_in, "put <things> in|into <target>"),
   (:give, "give <things> to <target>"),

@@ -193,11 +193,11 @@ fn moves(world: [Item], things: Request, target: Request) -> Set<Ending> {
   found
 }
 
-test "an exception that ends a command may be taken from the things or the target" (seed: u32) {
+test "an exception after the target may be taken from it or from the things" (seed: u32) {
   var rng = random.new(seed)
   for _ in 0..20 {
     world = random_world(edit rng)
-    scene = scene_of(world)
+    scene = scene_of(world, [Thing { id: "stick", names: ["stick"] }])
     things = Request {
       count: rng.below(3),
       kind: random_kind(edit rng),
@@ -209,7 +209,9 @@ test "an exception that ends a command may be taken from the things or the targe
     target = Request { ..things, count: 1, kind: random_kind(edit rng), support: none }
     possible = moves(world, things, Request { ..target, excepted: none })
       .union(moves(world, Request { ..things, excepted: none }, target))
-    (start, rest) = ("move {things.phrase()}", "to {target.phrase()}{things.exception()}")
+    (verb, end) = [("move", ""), ("push", "with the stick"), ("send", "now")][rng.below(3)]
+    start = "{verb} {things.phrase()}"
+    rest = "to {target.phrase()}{things.exception()} {end}"
     var parser = new_parser()
     expect endings(parser, "{start} {rest}", scene) == possible
     expect endings(parser, "turn {things.phrase()} off{things.exception()}", scene)

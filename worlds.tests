@@ -39,16 +39,16 @@ pub fn random_kind(edit rng: Rng) -> Kind {
   Kind { noun: Noun.all[rng.below(3)], color: maybe_color(edit rng), is_small: rng.below(5) == 0 }
 }
 
-pub fn scene_of(world: [Item]) -> Scene {
-  Scene.new(present(world).map(at => Thing {
+pub fn scene_of(world: [Item], more_things: [Thing] = []) -> Scene {
+  things = present(world).map(at => Thing {
     id: "{at}",
     names: ["{world[at].noun}"],
     adjectives: [if world[at].is_small { "small" } else { "big" }, "{world[at].color}"],
     locations: [Location { relation: :on, id: "{world[at].support}" }],
     is_scenery: world[at].is_scenery,
-  })) catch e {
-    panic("{e}")
-  }
+  })
+
+  Scene.new(things + more_things) catch e { panic("{e}") }
 }
 
 pub fn Kind.text(self, is_plural: Bool = false) -> Text {
