@@ -43,8 +43,8 @@
   A singular or counted phrase doesn't, so an action can name one thing in two slots.
 - An exception covers the whole list before it, and all that follows "except" is excepted. One that
   fits none of the listed things is a problem, since the person may have meant to protect another.
-- An exception that ends a command, after a target or a tool, is read as that slot's and as the
-  things', even if the command is unfinished or this is its rest. After a pattern's last word it's
+- An exception after a target or a tool is read as that slot's and as the things', even if more words
+  follow, the command is unfinished or this is its rest. After a pattern's last word it's
   the things'. There it means what it would straight after them. `<thing>` counts as things too, and
   things that have an exception take no second one.
 - If such an exception fits neither way, the problem is from the reading whose things it's among.

@@ -114,7 +114,7 @@ fn is_misreading(reading: Reading, problem: Problem, readings: [Reading]) -> Boo
 
   // An exception that doesn't suit the target was meant for the things.
   is_unmatched = problem is :not_among(_) | :not_there(_) | :no_such_thing(_)
-  is_unmatched and reading.ends_in_loose_exception()
+  is_unmatched and reading.has_loose_exception()
 }
 
 // When every reading fails, the lowest is reported. A reading that was never meant tends to fail by

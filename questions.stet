@@ -57,7 +57,7 @@ fn thing_options(doubt: Doubt, scene: Scene) -> List<Option> {
 }
 
 fn meaning_options(meanings: [Meaning], scene: Scene) -> List<Option> {
-  // Without brackets, one option would only repeat a command that ends in an exception.
+  // Without brackets, one option would only repeat a command that has a late exception.
   late_count = meanings.count(meaning => meaning.readings[0].has_late_exception)
   needs_brackets = 0 < late_count < meanings.size
   paraphrases = meanings.map(meaning => {

@@ -16,8 +16,12 @@ pub type Piece = word(Text) | slot(Slot)
 
 fn Piece.is_for(self, field: Role) -> Bool { self is :slot(slot) and slot.role.field() == field }
 
+fn Piece.has_exception(self) -> Bool {
+  self is :slot(slot) and not slot.selection.excepted.is_empty()
+}
+
 // One way to understand a command's words. `missing` is the end of its pattern, if the words ran
-// out. A late exception is in the things' slot, though it was said at the end of the command.
+// out. A late exception is in the things' slot, though it was said after a later part.
 pub data Reading {
   verb: Int,
   pieces: List<Piece> = [],
@@ -102,16 +106,35 @@ fn extend(starts: [Reading], edit reader: Reader) -> List<Reading> {
     for reading in extend_to(end, starts, edit reader) {
       invariant rules.all_continue(found, starts)
 
-      things = reading.open_to_late_exception() else continue
-      for selection in reader.late_exceptions(things, at + opening) {
-        invariant rules.all_continue(found, starts)
+      found.append(extend_from_exception(reading, at + opening, edit reader))
+      reader.check_count(found.size)
+    }
+  }
 
-        found.push(reading.with_late_exception(selection))
-        prove every start in starts {
-          if rules.continues(reading, start) { rules.continues(found[found.size - 1], start) }
-        }
-      }
+  found
+}
 
+// Continues a reading with an exception to its things, whose list begins at `start`, and then with
+// any words that are left, as in "… except the red one with the tongs".
+fn extend_from_exception(reading: Reading, start: Int, edit reader: Reader) -> List<Reading> {
+  claim if succeeds { rules.all_continue(result, [reading]) }
+
+  var found = List<Reading>()
+  things = reading.open_to_late_exception() else return found
+  for end in start + 1..=reader.said.size {
+    invariant rules.all_continue(found, [reading])
+
+    rests = match_parts(reading.missing, end, reader.said.size, edit reader)
+    if rests.is_empty() { continue }
+    starts = reader.late_exceptions(things, start, end)
+      .map(selection => reading.with_late_exception(selection))
+    prove rules.all_continue(starts, [reading])
+    for rest in rests {
+      invariant rules.all_continue(found, [reading])
+
+      continued = starts.map(excepting => excepting.followed_by(rest))
+      prove rules.all_continue(continued, starts)
+      found.append(continued)
       reader.check_count(found.size)
     }
   }
@@ -145,11 +168,11 @@ fn Reading.with_late_exception(take self, things: Selection) -> Reading {
   self
 }
 
-// Whether it ends with an exception to its target or tool, which may be meant for its things.
-pub fn Reading.ends_in_loose_exception(self) -> Bool {
-  @pieces.last() is some(:slot(last))
-    and not last.selection.excepted.is_empty()
-    and @open_to_late_exception() is not none
+// Whether a target or a tool has an exception, which may be meant for the things before it.
+pub fn Reading.has_loose_exception(self) -> Bool {
+  things_at = @pieces.find_where(piece => piece.is_for(:things)) else return false
+  not @pieces[things_at].has_exception()
+    and @pieces[things_at..].any(piece => piece.has_exception())
 }
 
 pub fn Reading.has_place_list(self) -> Bool {

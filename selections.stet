@@ -80,13 +80,18 @@ pub fn Reader.selections(edit self, start: Int, end: Int, setting: Setting) -> L
   found
 }
 
-// Returns each way to read the words from `start` on as what's excepted from a selection.
-pub fn Reader.late_exceptions(edit self, selection: Selection, start: Int) -> List<Selection> {
+// Returns each way to read these words as what's excepted from a selection.
+pub fn Reader.late_exceptions(
+  edit self,
+  selection: Selection,
+  start: Int,
+  end: Int,
+) -> List<Selection> {
   claim if succeeds {
     every other in result { rules.keeps_phrases(other.included, selection.included) }
   }
 
-  lists = @read_lists(@without_commas(start, @said.size, :among_others))
+  lists = @read_lists(@without_commas(start, end, :among_others))
   lists.flat_map(list => sharing.with_late_exception(selection, list, @said, @scene))
 }
 
