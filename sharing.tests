@@ -1,6 +1,10 @@
 import ./conversation { last_reply }
 import ./storeroom { placed, scene_of, thing }
 
+fn reply_among(ids: [Str], script: Str) -> Text {
+  last_reply(script, scene_of(ids.map(id => thing(id))))
+}
+
 fn reply(script: Str) -> Text {
   things = [
     thing("table"),
@@ -23,6 +27,24 @@ test "adjectives can share a noun" {
   expect reply("take all red, green, and blue cups") == "get red_cup big_green_cup blue_cup"
   expect reply("take the cups except the red and blue ones") == "get big_green_cup"
   expect reply("take a cup / the red and blue ones") == "get red_cup blue_cup"
+}
+
+test "a name of several words is shared whole" {
+  ids = ["red_coffee table", "blue_coffee table", "red_table", "red_chair", "blue_chair"]
+  both = "get red_coffee table blue_coffee table"
+  expect reply_among(ids, "take the red and blue coffee tables") == both
+  expect reply_among(ids, "take the red coffee table and the blue one") == both
+  expect reply_among(ids, "take everything except the red and blue coffee tables")
+    == "get red_table red_chair blue_chair"
+  expect reply_among(ids, "take the red coffee tables and chairs / 2")
+    == "get red_coffee table red_chair"
+}
+
+test "the adjectives before a shared noun may be shared with it" {
+  ids = ["small_red_box", "big_red_box", "small_blue_box"]
+  expect reply_among(ids, "take the small and big red boxes")
+    == "Do you mean 1) take the small boxes and big red boxes or "
+      + "2) take the small red boxes and big red boxes?"
 }
 
 test "adjectives can describe the same thing" {
