@@ -137,7 +137,7 @@ test "a command with two possible destinations is only acted on if just one fits
 }
 
 // The things and the target of an action.
-data Ending { things: List<Text>, target: Text? = none }
+pub data Ending { things: List<Text>, target: Text? = none }
 
 // Every way to choose `count` of the options.
 fn combinations(options: [Int], count: Int) -> List<List<Int>> {
@@ -149,7 +149,7 @@ fn combinations(options: [Int], count: Int) -> List<List<Int>> {
 
 // Every action that the parser comes to after these words, by any answers to its questions. If this
 // is just what the words could mean, it has neither guessed nor let an excepted thing in.
-fn endings(take parser: Parser<Verb>, text: Str, scene: Scene) -> Set<Ending> {
+pub fn endings(take parser: Parser<Verb>, text: Str, scene: Scene) -> Set<Ending> {
   var found = Set<Ending>()
   match parser.hear(text, scene) {
     :action(action) => found.add(Ending { things: action.things.sorted(), target: action.target })
