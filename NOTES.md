@@ -50,6 +50,8 @@
 - If such an exception fits neither way, the problem is from the reading whose things it's among.
 - "From" after an exception says where everything comes from, as in "all but the lamp from the
   table", unless it's all that describes the exception.
+- A noun that a list shares is a whole name, and may bring the adjectives before it. "The small and big
+  red boxes" asks whether the small ones have to be red.
 - In a list, "one" and "ones" stand for the noun before them. Elsewhere in a command they stand for
   any thing, and not for an earlier command's noun. A bare "the ones" isn't understood.
 - A command needs a noun or "one". An answer or an exception can be just an adjective.

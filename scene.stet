@@ -199,6 +199,30 @@ internal fn Scene.name_start(self, said: [Text]) -> Int? {
   none
 }
 
+// Returns where the name begins, in words that describe a thing. In "blue coffee table" it's at
+// "coffee", though "table" is a name too, unless "coffee" is an adjective of such a thing.
+internal fn Scene.noun_start(self, said: [Text]) -> Int? {
+  shortest = try @name_start(said)
+  for start in reverse 0..=shortest {
+    (adjectives, name) = (said[..start], said[start..])
+    if @is_name(name)
+        and @entries.any(
+          (_, entry) => entry.names.has(name) and entry.is_described_by(adjectives)
+        ) {
+      return start
+    }
+  }
+
+  shortest
+}
+
+// Returns each position at which one of these adjectives ends and the next begins.
+internal fn Scene.adjective_breaks(self, said: [Text]) -> List<Int> {
+  List
+    .filled_by(said.size, at => at)
+    .filter(at => @ends_in_adjective(said[..at]) and @starts_with_adjective(said[at..]))
+}
+
 // A noun that could be either, such as "sheep", counts as singular, since that's the one that asks.
 internal fn Scene.ends_in_plural(self, said: [Text]) -> Bool {
   for start in 0..said.size {

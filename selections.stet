@@ -73,7 +73,7 @@ pub fn Reader.selections(edit self, start: Int, end: Int, setting: Setting) -> L
 
   var found = List<Selection>()
   for selection in @read_literally(start, end, setting) {
-    found.append(sharing.readings(selection, @said, @scene))
+    found.append(sharing.readings(selection, self))
     @check_count(found.size)
   }
 
@@ -92,7 +92,7 @@ pub fn Reader.late_exceptions(
   }
 
   lists = @read_lists(@without_commas(start, end, :among_others))
-  lists.flat_map(list => sharing.with_late_exception(selection, list, @said, @scene))
+  lists.flat_map(list => sharing.with_late_exception(selection, list, self))
 }
 
 fn Reader.read_literally(edit self, start: Int, end: Int, setting: Setting) -> List<Selection> {
@@ -180,7 +180,7 @@ fn Reader.read_place_lists(edit self, opening: Place, span: Span) -> List<Place>
   var found = List<Place>()
   for list in @read_lists(span) {
     if list.size == 1 { continue }
-    for shared in sharing.readings(Selection { included: list }, @said, @scene) {
+    for shared in sharing.readings(Selection { included: list }, self) {
       if shared.included.all(anchor => @may_be_occupied(opening.with_anchors([anchor]))) {
         found.push(opening.with_anchors(shared.included))
       }

@@ -4,20 +4,23 @@
 import ./phrases { Phrase }
 import ./rules
 import ./scene { Scene }
-import ./selections { Selection }
+import ./selections { Reader, Selection }
 
-// `said` is the utterance that the selection was read from.
-pub fn readings(selection: Selection, said: [Text], scene: Scene) -> List<Selection> {
-  claim every other in result { other.included.size == selection.included.size }
+// `reader` is the one that the selection came from.
+pub fn readings(selection: Selection, reader: Reader) -> List<Selection> {
+  claim if succeeds {
+    every other in result { other.included.size == selection.included.size }
+  }
 
+  scene = reader.scene
   var found = List<Selection>()
   if counts_across_items(selection.included) or counts_across_items(selection.excepted) {
     return found
   }
 
   if selection.included.any(is_bare_one) { return found }
-  for excepted in with_shared_nouns(selection.excepted, said, scene) {
-    for list in with_shared_nouns(selection.included, said, scene) {
+  for excepted in with_shared_nouns(selection.excepted, reader) {
+    for list in with_shared_nouns(selection.included, reader) {
       named = replace_ones(list, scene)
 
       // These two aren't tried on exceptions, where a wrong guess would except too little.
@@ -25,6 +28,8 @@ pub fn readings(selection: Selection, said: [Text], scene: Scene) -> List<Select
         for included in [described, share_places(described)] {
           found.push_unique(move_source(Selection { included, excepted }))
         }
+
+        reader.check_count(found.size)
       }
     }
   }
@@ -33,19 +38,20 @@ pub fn readings(selection: Selection, said: [Text], scene: Scene) -> List<Select
 }
 
 // Gives one of those readings an exception that came later, as if it had come straight after it.
-// `said` is the exception's utterance, which needn't be the selection's.
+// `reader` has the exception's utterance, which needn't be the selection's.
 pub fn with_late_exception(
   selection: Selection,
   list: [Phrase],
-  said: [Text],
-  scene: Scene,
+  reader: Reader,
 ) -> List<Selection> {
-  claim every other in result { rules.keeps_phrases(other.included, selection.included) }
+  claim if succeeds {
+    every other in result { rules.keeps_phrases(other.included, selection.included) }
+  }
 
   if counts_across_items(list) { return [] }
-  with_shared_nouns(list, said, scene).map(named => {
+  with_shared_nouns(list, reader).map(named => {
     // Answers are kept by position, so these mustn't have the positions of an earlier utterance.
-    excepted = named.map(phrase => phrase.shifted(-said.size))
+    excepted = named.map(phrase => phrase.shifted(-reader.said.size))
     move_source(Selection { ..selection, excepted })
   })
 }
@@ -69,33 +75,64 @@ fn counts_across_items(list: [Phrase]) -> Bool {
   false
 }
 
-fn with_shared_nouns(list: [Phrase], said: [Text], scene: Scene) -> List<List<Phrase>> {
-  var filled = copy list, could_be_names = true
+fn with_shared_nouns(list: [Phrase], reader: Reader) -> List<List<Phrase>> {
+  claim if succeeds {
+    every other in result { other.size == list.size }
+  }
+
+  scene = reader.scene
+  var found: List<List<Phrase>> = [list], could_be_names = true
 
   // With only commas, as in "the big, red boxes", the adjectives all describe the same things.
   for at in 1..list.size {
     donor = list[at]
-    if said.get(donor.at - 1) != "and" { continue }
-    for before in reverse 0..at {
-      filled[before] = borrow_noun(list[before], donor, scene) else break
-      if scene.name_start(list[before].description) is none { could_be_names = false }
+    if reader.said.get(donor.at - 1) != "and" or not lacks_noun(list[at - 1], scene) { continue }
+    var next = List<List<Phrase>>()
+    for ending in endings(donor, scene) {
+      for known in found {
+        var filled = copy known
+        for before in reverse 0..at {
+          filled[before] = borrow_ending(list[before], donor, ending, scene) else break
+          if scene.name_start(list[before].description) is none { could_be_names = false }
+        }
+
+        next.push_unique(filled)
+      }
+
+      reader.check_count(next.size)
     }
+
+    if not next.is_empty() { found = next }
   }
 
   // "The orange and red boxes" may begin with a fruit.
-  if could_be_names and filled != list { [filled, copy list] } else { [filled] }
+  if could_be_names { found.push_unique(list) }
+  found
 }
 
-fn borrow_noun(phrase: Phrase, donor: Phrase, scene: Scene) -> Phrase? {
-  has_noun = phrase.head is :one | :thing or not phrase.places.is_empty()
-  if has_noun or not scene.ends_in_adjective(phrase.description) { return none }
-  noun = if donor.head is :one | :thing { [] } else { try noun_of(donor, scene) }
-  (_, last_word) = donor.said.cut_last(' ')
-  noun_text = if noun.is_empty() { try last_word } else { noun.join(" ") }
+fn lacks_noun(phrase: Phrase, scene: Scene) -> Bool {
+  phrase.head is :name | :unsaid
+    and phrase.places.is_empty()
+    and scene.ends_in_adjective(phrase.description)
+}
+
+// Returns each end of a description that may be meant for the items before it. In "the small and
+// big red boxes", those are "boxes" and "red boxes".
+fn endings(donor: Phrase, scene: Scene) -> List<List<Text>> {
+  said = donor.description
+  noun = if donor.head is :one | :thing { [] } else { noun_of(donor, scene) else return [] }
+  noun_at = said.size - noun.size
+  ([noun_at] + scene.adjective_breaks(said[..noun_at]).reversed()).map(at => copy said[at..])
+}
+
+fn borrow_ending(phrase: Phrase, donor: Phrase, ending: [Text], scene: Scene) -> Phrase? {
+  if not lacks_noun(phrase, scene) { return none }
+  var spoken = copy ending
+  if donor.head is :one | :thing { spoken.push(try donor.said.cut_last(' ').1) }
   borrower = Phrase {
     ..phrase,
-    said: "{phrase.said} {noun_text}",
-    description: phrase.description + noun,
+    said: "{phrase.said} {spoken.join(" ")}",
+    description: phrase.description + ending,
     head: donor.head,
   }
 
@@ -108,7 +145,7 @@ fn borrow_noun(phrase: Phrase, donor: Phrase, scene: Scene) -> Phrase? {
 
 fn noun_of(phrase: Phrase, scene: Scene) -> List<Text>? {
   if phrase.head is :one | :thing { return none }
-  copy phrase.description[try scene.name_start(phrase.description)..]
+  copy phrase.description[try scene.noun_start(phrase.description)..]
 }
 
 // In "the blue boxes and the red ones", the red ones are boxes.
