@@ -80,6 +80,29 @@ test "an adjective or a place may cover a whole list" {
   expect reply("take the red things / drop those cups and plates / 2") == "drop red_cup red_plate"
 }
 
+test "a place or an adjective may cover just part of a list" {
+  expect reply("take the black white cat, the green cup and the cups and plates on the table / 2")
+    == "get black_white_cat big_green_cup red_cup red_plate"
+  expect reply("take the blue cups, plates and cats / 2")
+    == "get blue_cup blue_plate black_white_cat black_cat white_cat"
+}
+
+test "the words that open a list may be meant for items that have adjectives of their own" {
+  ids = ["small_red_box", "small_blue_box", "big_blue_box"]
+  expect reply_among(ids, "take the small red and blue boxes")
+    == "Do you mean 1) take the small red boxes and blue boxes or "
+      + "2) take the small red boxes and small blue boxes?"
+  expect reply_among(ids, "take the small boxes / drop those red and blue boxes / 2")
+    == "drop small_red_box small_blue_box"
+}
+
+test "a count may be meant for the next item too" {
+  expect reply("take three cups and plates")
+    == "get red_cup blue_cup big_green_cup red_plate blue_plate"
+  expect reply("take two plates and cups")
+    == "Do you mean 1) take two plates and cups or 2) take two plates and two cups?"
+}
+
 test "a count can't cover a whole list" {
   expect reply("take one of the cups and plates") == "I don't understand that."
 }
