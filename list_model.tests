@@ -4,7 +4,7 @@ import random { Rng }
 import ./conversation { new_parser }
 import ./model { Ending, endings }
 import ./storeroom { scene_of }
-import ./visible { Thing }
+import ./visible { Location, Thing }
 
 const sizes: List<Text> = ["small", "big"]
 const colors: List<Text> = ["red", "blue"]
@@ -19,58 +19,110 @@ fn maybe_one_of(words: [Text], edit rng: Rng) -> List<Text> {
 }
 
 fn random_things(edit rng: Rng) -> List<Thing> {
-  List.filled_by(6 + rng.below(20), at => Thing {
+  List.filled_by(6 + rng.below(30), at => Thing {
     id: "{at}",
     names: [one_of(names, edit rng)],
     adjectives: [one_of(sizes, edit rng), one_of(colors, edit rng)],
+    locations: [Location { relation: :on, id: "table" }][..rng.below(2)],
   })
 }
 
 // An item of a list, with all the words that are meant for it.
-data Item { adjectives: List<Text>, name: Text }
-
-fn Item.fits(self, thing: Thing) -> Bool {
-  thing.names.has(@name) and @adjectives.all(word => thing.adjectives.has(word))
+data Item {
+  adjectives: List<Text>,
+  name: Text,
+  is_pronoun: Bool = false,
+  is_on_table: Bool = false,
 }
 
-// Items that are said together, such as "the red and blue cups".
+// Two of every three things have just been spoken of.
+fn is_mentioned(thing: Thing) -> Bool { thing.id.to_int() is some(at) and at % 3 > 0 }
+
+fn Item.fits(self, thing: Thing) -> Bool {
+  thing.names.has(@name)
+    and @adjectives.all(word => thing.adjectives.has(word))
+    and (is_mentioned(thing) or not @is_pronoun)
+    and not (@is_on_table and thing.locations.is_empty())
+}
+
+// Items that are said together, such as "red and blue cups".
 data Group { text: Text, items: List<Item> }
 
 fn random_group(edit rng: Rng) -> Group {
-  name = one_of(names, edit rng)
-  color = maybe_one_of(colors, edit rng)
-  match rng.below(3) {
-    0 => Group { text: "the {color.join("")} {name}s", items: [Item { adjectives: color, name }] }
+  var shuffled = copy names
+  rng.shuffle(edit shuffled)
+  name = shuffled[0]
+  (size, color) = (maybe_one_of(sizes, edit rng), maybe_one_of(colors, edit rng))
+  match rng.below(5) {
+    0 => Group { text: "{color.join("")} {name}s", items: [Item { adjectives: color, name }] }
     1 => Group {
-      text: "the small and big {color.join("")} {name}s",
-      items: sizes.map(size => Item { adjectives: [size] + color, name }),
+      text: "small and big {color.join("")} {name}s",
+      items: sizes.map(own => Item { adjectives: [own] + color, name }),
+    }
+    2 => Group {
+      text: "{size.join("")} red and blue {name}s",
+      items: colors.map(own => Item { adjectives: size + [own], name }),
+    }
+    3 => {
+      // The first few adjectives are meant for the second name too, and perhaps for the third.
+      adjectives = size + color
+      shared = copy adjectives[..rng.below(adjectives.size + 1)]
+      last = if rng.below(2) == 0 { copy shared } else { [] }
+      Group {
+        text: "{adjectives.join(" ")} {name}s, {shuffled[1]}s and {shuffled[2]}s",
+        items: [
+          Item { adjectives, name },
+          Item { adjectives: shared, name: shuffled[1] },
+          Item { adjectives: last, name: shuffled[2] },
+        ],
+      }
     }
     else => Group {
-      text: "the red {name}s and the blue ones",
+      text: "red {name}s and the blue ones",
       items: colors.map(own => Item { adjectives: [own], name }),
     }
   }
 }
 
-fn ending_of(things: [Thing]) -> Ending {
-  Ending { things: things.map(thing => thing.id).sorted() }
+// "Those" is meant for each item that has no "the", if they all have the same number of adjectives.
+fn with_article(group: Group, edit rng: Rng) -> Group {
+  is_alike = group.items.all(item => item.adjectives.size == group.items[0].adjectives.size)
+  if not is_alike or group.text.contains("the") or rng.below(3) > 0 {
+    return Group { ..group, text: "the {group.text}" }
+  }
+
+  items = group.items.map(item => Item { ..item, is_pronoun: true })
+  Group { text: "those {group.text}", items }
+}
+
+// Half of these end with a place, which is meant for the last few groups.
+fn random_list(edit rng: Rng) -> Group {
+  groups = List.filled_by(1 + rng.below(2), _ => with_article(random_group(edit rng), edit rng))
+  first_placed = if rng.below(2) == 0 { rng.below(groups.size) } else { groups.size }
+  var items = List<Item>()
+  for at, group in groups {
+    items.append(group.items.map(item => Item { ..item, is_on_table: at >= first_placed }))
+  }
+
+  place = if first_placed < groups.size { " on the table" } else { "" }
+  Group { text: groups.map(group => group.text).join(" and ") + place, items }
 }
 
 test "what a list means is acted on or offered" (seed: u32) {
   var rng = random.new(seed)
   for _ in 0..10 {
     things = random_things(edit rng)
-    groups = List.filled_by(1 + rng.below(2), _ => random_group(edit rng))
-    items = groups.flat_map(group => group.items)
-    if not items.all(item => things.any(thing => item.fits(thing))) { continue }
+    list = random_list(edit rng)
+    if not list.items.all(item => things.any(thing => item.fits(thing))) { continue }
 
-    text = groups.map(group => group.text).join(" and ")
-    meant = things.filter(thing => items.any(item => item.fits(thing)))
-    expect endings(new_parser(), "take {text}", scene_of(things)).has(ending_of(meant))
+    scene = scene_of(things + [Thing { id: "table", names: ["table"], is_scenery: true }])
+    var parser = new_parser()
+    parser.mention(things.filter(is_mentioned).map(thing => thing.id), scene)
+    meant = things.filter(thing => list.items.any(item => item.fits(thing))).map(thing => thing.id)
+    expect endings(parser, "take {list.text}", scene).has(Ending { things: meant.sorted() })
 
     // An exception may leave out more than was meant, but never less.
-    spared = endings(new_parser(), "take everything except {text}", scene_of(things))
-    expect spared.is_empty()
-      or spared.any(ending => not meant.any(thing => ending.things.has(thing.id)))
+    spared = endings(parser, "take everything except {list.text}", scene)
+    expect spared.is_empty() or spared.any(ending => not meant.any(id => ending.things.has(id)))
   }
 }
