@@ -52,6 +52,9 @@
   table", unless it's all that describes the exception.
 - A noun that a list shares is a whole name, and may bring the adjectives before it. "The small and big
   red boxes" asks whether the small ones have to be red.
+- An item with no article may take adjectives, "those" or a count from the item before it, and one with
+  no place may take the place of the item after it. That may stop anywhere in the list. An item with
+  adjectives of its own only takes more if it has the same noun.
 - In a list, "one" and "ones" stand for the noun before them. Elsewhere in a command they stand for
   any thing, and not for an earlier command's noun. A bare "the ones" isn't understood.
 - A command needs a noun or "one". An answer or an exception can be just an adjective.
@@ -60,7 +63,8 @@
   and then things. Its items share words as in any list, and a count covers all its places together.
 - A list is only places if each holds such a thing. In an exception, that thing has to be among those
   that the exception is taken from, and for "everything" it can't be scenery.
-- A count can't span a list of things: "two of the cups and plates" isn't understood.
+- A count can't span a list of things. "Two of the cups and plates" isn't understood, and "two cups and
+  plates" means two plates or all of them.
 - A complete reading that fits the scene wins over an unfinished one.
 - Words that could be an answer or a new command are an answer. Digits are always an option's number,
   but "the first" is an adjective if an option has it.

@@ -158,12 +158,10 @@ fn check_place_lists(list: [Phrase], groups: [Set<Text>], context: Context) fail
   }
 }
 
-// Whether anything is in this place, or might be, depending on what a pronoun means.
-pub fn may_be_occupied(place: Place, scene: Scene) -> Bool {
+// Whether anything fits the phrase, or might, depending on what a pronoun means.
+pub fn may_fit(phrase: Phrase, scene: Scene) -> Bool {
   (focus, choices) = (Focus(), Choices())
-  everything = Phrase { at: 0, said: "", quantity: :all, places: [place] }
-  everything.pronoun() is not none
-    or not matching(everything, Context { scene, focus, choices }).is_empty()
+  phrase.pronoun() is not none or not matching(phrase, Context { scene, focus, choices }).is_empty()
 }
 
 fn pick_each(

@@ -1,6 +1,6 @@
 // Finds every way to read some words as a list of phrases with places and exceptions. The scene's
 // vocabulary is used here, but it's left to resolve.stet to say which readings fit its things. Only
-// lists of places are sifted first, since there would be too many.
+// lists of places and shared words are sifted first, since there would be too many.
 import ./phrases { Phrase, Place, Setting }
 import ./problems { Problem }
 import ./resolve
@@ -194,7 +194,7 @@ fn Reader.read_place_lists(edit self, opening: Place, span: Span) -> List<Place>
 
 fn Reader.may_be_occupied(edit self, place: Place) -> Bool {
   if @occupied.get(place) is some(known) { return known }
-  answer = resolve.may_be_occupied(place, @scene)
+  answer = resolve.may_fit(Phrase { at: 0, said: "", quantity: :all, places: [place] }, @scene)
   @occupied[place] = answer
   answer
 }

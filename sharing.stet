@@ -1,7 +1,9 @@
 // The items of a list often share words that are said once, as in "the red and blue boxes" or "the
-// cups and plates on the table". Where that's only a possibility, both readings are returned, so
-// that the things present can decide or a question can be asked.
+// cups and plates on the table". Where that's only a possibility, each reading is returned, so
+// that the things present can decide or a question can be asked. They multiply, so words aren't
+// offered to an item that nothing would then fit.
 import ./phrases { Phrase }
+import ./resolve
 import ./rules
 import ./scene { Scene }
 import ./selections { Reader, Selection }
@@ -24,8 +26,8 @@ pub fn readings(selection: Selection, reader: Reader) -> List<Selection> {
       named = replace_ones(list, scene)
 
       // These two aren't tried on exceptions, where a wrong guess would except too little.
-      for described in [named, share_adjectives(named, scene)] {
-        for included in [described, share_places(described)] {
+      for described in share_openings(named, reader) {
+        for included in share_places(described, reader) {
           found.push_unique(move_source(Selection { included, excepted }))
         }
 
@@ -163,32 +165,98 @@ fn replace_ones(list: [Phrase], scene: Scene) -> List<Phrase> {
   named
 }
 
-// "The red cups and plates" may mean red plates, and "those cups and plates" those plates.
-fn share_adjectives(list: [Phrase], scene: Scene) -> List<Phrase> {
-  var described = copy list
-  for at in 1..described.size {
-    before = copy described[at - 1]
-    noun = noun_of(before, scene) else continue
-    edit phrase = described[at]
-    if not phrase.lead.is_empty() or not scene.is_name(phrase.description) { continue }
-    adjectives = before.description[..before.description.size - noun.size]
-    determiner = if before.is_pronoun { before.lead.last_items(1) } else { [] }
-    phrase.said = (determiner + adjectives + [phrase.said]).join(" ")
-    phrase.description = adjectives + phrase.description
-    phrase.is_pronoun = before.is_pronoun
+// "The red cups and plates" may mean red plates, "those cups and plates" those plates, and "two
+// cups and plates" two plates. Each item may or may not take such words from the one before it.
+fn share_openings(list: [Phrase], reader: Reader) -> List<List<Phrase>> {
+  claim if succeeds {
+    every other in result { other.size == list.size }
   }
 
-  described
+  var found: List<List<Phrase>> = [list]
+  for at in 1..list.size {
+    if not list[at].lead.is_empty() or list[at].description.is_empty() { continue }
+    for known in copy found {
+      var options = with_openings(list[at], known[at - 1], reader.scene)
+
+      // A bare name passes on all the words that it was given, or none.
+      if known[at - 1] != list[at - 1] and reader.scene.is_name(list[at - 1].description) {
+        options.truncate(1)
+      }
+
+      for option in options {
+        if resolve.may_fit(option, reader.scene) { found.push(replacing(known, at, option)) }
+      }
+
+      reader.check_count(found.size)
+    }
+  }
+
+  found
 }
 
-// "The cups and plates on the table" may mean cups on the table.
-fn share_places(list: [Phrase]) -> List<Phrase> {
-  var placed = copy list
-  for at in reverse 1..placed.size {
-    if placed[at - 1].places.is_empty() { placed[at - 1].places = copy placed[at].places }
+// Returns the phrase with each choice of the words that open the one before it, fullest first.
+fn with_openings(phrase: Phrase, before: Phrase, scene: Scene) -> List<Phrase> {
+  noun = noun_of(before, scene) else return []
+  adjectives = before.description[..before.description.size - noun.size]
+  var counts = List<Int>()
+  if scene.is_name(phrase.description) and not adjectives.is_empty() {
+    counts.push(adjectives.size)
   }
 
-  placed
+  // In "the small red and blue boxes", "blue" takes the place of "red" at least.
+  if scene.is_name(phrase.description) or phrase.description.ends_with(noun) {
+    counts.append(scene.adjective_breaks(adjectives).reversed())
+  }
+
+  counts.retain(count => not phrase.description.starts_with(adjectives[..count]))
+  var found = (counts + [0]).map(count => with_adjectives(phrase, adjectives[..count]))
+  if before.quantity is :exactly(count) and phrase.quantity == :all {
+    found = found.flat_map(plural => {
+      [Phrase { ..plural, said: "{count} {plural.said}", quantity: before.quantity }, plural]
+    })
+  }
+
+  if not before.is_pronoun { return found.filter(other => other != phrase) }
+  determiner = if phrase.quantity == :one { "that" } else { "those" }
+  found.map(other => Phrase { ..other, said: "{determiner} {other.said}", is_pronoun: true })
+}
+
+fn with_adjectives(phrase: Phrase, adjectives: [Text]) -> Phrase {
+  Phrase {
+    ..phrase,
+    said: (adjectives + [phrase.said]).join(" "),
+    description: adjectives + phrase.description,
+  }
+}
+
+// "The cups and plates on the table" may mean cups on the table. Each item that has no place may or
+// may not take those of the one after it.
+fn share_places(list: [Phrase], reader: Reader) -> List<List<Phrase>> {
+  claim if succeeds {
+    every other in result { other.size == list.size }
+  }
+
+  var found: List<List<Phrase>> = [list]
+  for at in reverse 1..list.size {
+    if not list[at - 1].places.is_empty() { continue }
+    for known in copy found {
+      placed = Phrase { ..list[at - 1], places: known[at].places }
+      if not placed.places.is_empty() and resolve.may_fit(placed, reader.scene) {
+        found.push(replacing(known, at - 1, placed))
+      }
+    }
+
+    reader.check_count(found.size)
+  }
+
+  found
+}
+
+fn replacing(take list: List<Phrase>, at: Int, take phrase: Phrase) -> List<Phrase> {
+  claim result.size == (old list).size
+
+  list[at] = phrase
+  list
 }
 
 // In "everything except the lamp from the table", the table is where everything comes from. In

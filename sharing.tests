@@ -100,7 +100,7 @@ test "a count may be meant for the next item too" {
   expect reply("take three cups and plates")
     == "get red_cup blue_cup big_green_cup red_plate blue_plate"
   expect reply("take two plates and cups")
-    == "Do you mean 1) take two plates and cups or 2) take two plates and two cups?"
+    == "Do you mean 1) take two plates and cups or 2) take two plates and 2 cups?"
 }
 
 test "a count can't cover a whole list" {
