@@ -27,6 +27,22 @@ test "an answer may repeat the preposition" {
   expect reply("put the key on the shelf / on the top one") == "put_on key -> top_shelf"
 }
 
+test "a repeated preposition isn't only taken to say where the option is" {
+  things = [
+    thing("lamp"),
+    thing("big_box"),
+    placed("small_box", :inside, "big_box"),
+    placed("key", :inside, "big_box"),
+    placed("key#2", :inside, "small_box"),
+  ]
+  command = each("take the key in the box", "put the lamp into the box", "move the lamp to the box")
+  expect last_reply("{command} / in the big one", scene_of(things))
+    == `Which do you mean by "the box": 1) the big box or 2) the small box?`
+  expect last_reply("{command} / under the big one", scene_of(things))
+    == "That doesn't answer the question."
+  expect reply("take the boxes on the shelf / on the top one") == "get blue_box"
+}
+
 test "an answer may choose several" {
   answer = each("the red ones", "1 and 2", "small and big", "all except the blue one", "red / both")
   expect reply("take a box / {answer}") == "get small_red_box big_red_box"
