@@ -330,6 +330,36 @@ test "phrases that share a singular place are all in the same one" (seed: u32) {
   }
 }
 
+const commands_ending_in_on: List<Text> = [
+  "take the things on",
+  "take everything except the things that are on top of",
+  "put the stick on",
+  "put the stick onto",
+  "put the stick on top of",
+  "sit on",
+]
+
+test "an answer that repeats the preposition means no other thing than one without it" (seed: u32) {
+  var rng = random.new(seed), parser = Parser<Int>.new()
+  for pattern in ["take <things>", "put <things> on|onto <target>", "sit on <thing>"] {
+    parser.add(0, pattern)
+  }
+
+  parser.add(0, "put <things> on top of <target>")
+  for _ in 0..20 {
+    world = random_world(edit rng)
+    scene = scene_of(world, [Thing { id: "stick", names: ["stick"] }])
+    command = commands_ending_in_on[rng.below(commands_ending_in_on.size)]
+    if parser.hear("{command} the {world[0].noun}", scene) is not :question(_) { continue }
+
+    var other = copy parser
+    answer = "the {world[rng.below(world.size)].color} one"
+    plain = other.hear(answer, scene)
+    repeating = parser.hear("{["on", "upon", "on top of"][rng.below(3)]} {answer}", scene)
+    if plain is not :problem(_) { expect repeating == plain or repeating is :question(_) }
+  }
+}
+
 const openings: List<Text> = ["take", "put", "give", "open", "move", "drop", "turn", "", "", ""]
 
 const vocabulary: List<Text> = [
