@@ -68,6 +68,8 @@
 - A complete reading that fits the scene wins over an unfinished one.
 - Words that could be an answer or a new command are an answer. Digits are always an option's number,
   but "the first" is an adjective if an option has it.
+- An answer may repeat the preposition before the phrase, or use one like it. If "in the big one" could
+  be the big box or the box that's in it, I'm asked again.
 - An answer to a singular question may choose several things, if the slot takes several.
 - A question stays open after words that neither answer it nor are a command, and after an answer
   with the wrong number of things.

@@ -6,9 +6,9 @@ import ./problems { Problem }
 import ./readings { Reading }
 import ./resolve { Choices, Context, Doubt, Focus, Scope }
 import ./rules
-import ./scene { Scene }
+import ./scene { Relation, Scene }
 import ./selections { Reader, Selection }
-import ./words
+import ./words { Term }
 
 // `narrowed` holds the options that an answer which is itself ambiguous might mean.
 type Answer = chosen(Set<Text>) | narrowed(Set<Text>)
@@ -35,7 +35,7 @@ pub fn apply(query: Query, reader: Reader, focus: Focus) -> Progress? fails Prob
       :answered(meanings[at].readings)
     }
     :which_things(role, doubt, asked) => {
-      match try read_answer(reader, doubt, asked[0].preposition(role), focus) {
+      match try read_answer(reader, doubt, asked[0].words_before(role, doubt.at), focus) {
         :chosen(ids) => :answered(asked.map(reading => reading.choosing(role, doubt.at, ids)))
         :narrowed(options) => :narrowed(:which_things(role, Doubt { ..doubt, options }, asked))
       }
@@ -43,9 +43,10 @@ pub fn apply(query: Query, reader: Reader, focus: Focus) -> Progress? fails Prob
   }
 }
 
-// Returns none if the words don't pick from the options. `echo` is the command's word before the
-// phrase, which people repeat: "Put it on the shelf." "Which?" "On the top one."
-fn read_answer(reader: Reader, doubt: Doubt, echo: Text?, focus: Focus) -> Answer? fails Problem {
+// Returns none if the words don't pick from the options. `echoes` are the command's words before
+// the phrase, which people repeat: "Put it on the shelf." "Which?" "On the top one."
+fn read_answer(reader: Reader, doubt: Doubt, echoes: [Term], focus: Focus) -> Answer?
+    fails Problem {
   claim if succeeds and result is some(:chosen(ids)) { decisions.picks_from(ids, doubt) }
   claim if succeeds and result is some(:narrowed(ids)) {
     every id in ids { doubt.options.has(id) }
@@ -53,7 +54,7 @@ fn read_answer(reader: Reader, doubt: Doubt, echo: Text?, focus: Focus) -> Answe
 
   found = read_any(reader, doubt)
     else read_numbered(reader, doubt)
-    else read_description(reader, doubt, echo, focus)
+    else read_description(reader, doubt, echoes, focus)
   answer = try found
 
   // "Both" may answer a question about one thing, but a number in the command has to be met.
@@ -116,7 +117,7 @@ fn read_position(item: [Text], option_count: Int) -> Int? {
   if word == "last" { option_count } else { words.ordinal(word) }
 }
 
-fn read_description(reader: Reader, doubt: Doubt, echo: Text?, focus: Focus) -> Answer?
+fn read_description(reader: Reader, doubt: Doubt, echoes: [Term], focus: Focus) -> Answer?
     fails Problem {
   claim if succeeds and result is some(:chosen(ids) | :narrowed(ids)) {
     every id in ids { doubt.options.has(id) }
@@ -124,7 +125,7 @@ fn read_description(reader: Reader, doubt: Doubt, echo: Text?, focus: Focus) -> 
 
   // What the words choose fits all of them, and isn't what they rule out.
   claim if succeeds and result is some(:chosen(ids)) {
-    any selection in answer_selections(reader, doubt.wanted, echo) {
+    any selection in answer_selections(reader, doubt.wanted, echoes) {
       every id in ids { is_meant(id, selection, reader.scene, focus) }
     }
   }
@@ -132,7 +133,7 @@ fn read_description(reader: Reader, doubt: Doubt, echo: Text?, focus: Focus) -> 
   // Nor is anything offered again that they rule out, or a later "any" could choose it.
   claim if succeeds and result is some(:narrowed(ids)) {
     every id in ids {
-      any selection in answer_selections(reader, doubt.wanted, echo) {
+      any selection in answer_selections(reader, doubt.wanted, echoes) {
         is_meant(id, selection, reader.scene, focus)
       }
     }
@@ -142,7 +143,7 @@ fn read_description(reader: Reader, doubt: Doubt, echo: Text?, focus: Focus) -> 
   choices = Choices()
   scope = Scope.offered(doubt.options)
   context = Context { scene: reader.scene, focus, choices }
-  for selection in answer_selections(reader, doubt.wanted, echo) {
+  for selection in answer_selections(reader, doubt.wanted, echoes) {
     resolve.check_pronoun(selection.pronoun(), focus, reader.scene)
     var own_doubts = List<Doubt>()
 
@@ -165,10 +166,10 @@ spec fn is_meant(id: Text, selection: Selection, scene: Scene, focus: Focus) -> 
     and not rules.any_means(selection.excepted, id, context)
 }
 
-fn answer_selections(reader: Reader, wanted: Int, echo: Text?) -> List<Selection> fails Problem {
+fn answer_selections(reader: Reader, wanted: Int, echoes: [Term]) -> List<Selection> fails Problem {
   said = reader.said
   var wordings: List<List<Text>> = [said]
-  if said.size > 1 and said.first() == echo { wordings.push(said[1..]) }
+  wordings.append(echoes.filter_map(echo => without_echo(said, echo)))
   if phrases.read_preposition(said) is not none {
     wordings.push(["the", if wanted == 1 { "one" } else { "ones" }] + said)
   }
@@ -191,6 +192,31 @@ fn answer_selections(reader: Reader, wanted: Int, echo: Text?) -> List<Selection
   }
 
   found
+}
+
+// Returns the rest of an answer that begins with the end of `echo`, or with a preposition like it.
+fn without_echo(said: [Text], echo: [Text]) -> List<Text>? {
+  preposition = phrases.read_preposition(said)
+  for start in 0..echo.size {
+    if preposition is some(own)
+        and relations_of(echo[start..]).any(relation => own.relations.has(relation)) {
+      return copy said[own.word_count..]
+    }
+
+    if said.strip_prefix(echo[start..]) is some(rest) { return copy rest }
+  }
+
+  none
+}
+
+// A destination has prepositions that no place has.
+fn relations_of(said: [Text]) -> List<Relation> {
+  match said.join(" ") {
+    "into" => [:inside]
+    "onto" => [:on]
+    "to" => [:on, :inside, :at]
+    else => phrases.read_preposition(said)?.relations else []
+  }
 }
 
 fn is_bare_adjective(phrase: Phrase, scene: Scene) -> Bool {

@@ -76,6 +76,18 @@ pub fn Phrase.shifted(self, offset: Int) -> Phrase {
   Phrase { ..self, at: @at + offset, places }
 }
 
+// Returns the place, however deep in the list, that has the phrase at this position as an anchor.
+pub fn place_of(at: Int, list: [Phrase]) -> Place? {
+  for phrase in list {
+    for place in phrase.places {
+      if place.anchors.any(anchor => anchor.at == at) { return place }
+      if place_of(at, place.anchors) is some(inner) { return inner }
+    }
+  }
+
+  none
+}
+
 // Returns the words of the first pronoun in the phrase or its places.
 pub fn Phrase.pronoun(self) -> Text? {
   claim (result is not none) == rules.phrase_has_pronoun(self)

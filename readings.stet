@@ -7,7 +7,7 @@ import ./resolve { Choices, Context, Doubt, Focus }
 import ./rules
 import ./scene { Scene }
 import ./selections { Reader, Selection }
-import ./words
+import ./words { Term }
 
 pub data Slot { role: Role, selection: Selection, choices: Choices = Map() }
 
@@ -252,10 +252,23 @@ pub fn Reading.slot(self, role: Role) -> read Slot? {
   none
 }
 
-// The pattern's word before a target or a tool, such as "with".
-pub fn Reading.preposition(self, role: Role) -> Text? {
-  at = try @pieces.find_where(piece => piece is :slot(slot) and slot.role == role)
-  if role != :things and @pieces.get(at - 1) is some(:word(word)) { word } else { none }
+// The words that lead up to the phrase at this position of a slot, such as "on top of" or "with".
+// There are those of the slot, apart from the pattern's first word, and those of any place it's in.
+pub fn Reading.words_before(self, role: Role, at: Int) -> List<Term> {
+  var found = List<Text>()
+  for position, piece in @pieces {
+    match piece {
+      :word(word) => if position > 0 { found.push(word) }
+      :slot(slot) if piece.is_for(role) => {
+        list = slot.selection.included + slot.selection.excepted
+        place = phrases.place_of(at, list) else return [found]
+        return [found, words.split(place.said)]
+      }
+      :slot(_) => found.clear()
+    }
+  }
+
+  panic("a question is about a slot of its reading")
 }
 
 // Returns this reading with the phrase at this position of a slot settled.

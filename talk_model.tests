@@ -228,6 +228,20 @@ fn Model.narrow(edit self, open: Open, ask: Ask, options: [Int]) -> Expected fai
   :question(ask.wanted, options)
 }
 
+fn Model.describe(edit self, open: Open, ask: Ask, slots: [Slot]) -> Expected fails Refusal {
+  view = View { world: @world, focus: open.focus, is_answer: true }
+  if slots.any(slot => slot.has_pronoun()) { view.check_focus() }
+  var meanings = List<List<Int>>(), is_certain = true
+  for slot in slots {
+    var asks = List<Ask>()
+    meanings.push_unique(view.fill(:things, slot, ask.options, edit asks) catch _ { continue })
+    if not asks.is_empty() { is_certain = false }
+  }
+
+  if meanings.size == 1 and is_certain { return @choose(open, ask, meanings[0]) }
+  @narrow(open, ask, ask.options.filter(at => meanings.any(meant => meant.has(at))))
+}
+
 fn random_phrase(world: [Item], counts: [Int], edit rng: Rng) -> Phrase {
   item = world[rng.below(world.size)]
   head: Head = match rng.below(12) {
@@ -268,7 +282,7 @@ type Move =
   | command(Command)
   | rest(Command)
   | numbers(List<Int>)
-  | description(Slot, Text)  // What an answer in words means, and its words.
+  | description(List<Slot>, Text)  // What an answer in words may mean, and its words.
   | any
   | cancel
   | nonsense
@@ -312,7 +326,9 @@ fn random_description(world: [Item], ask: Ask, edit rng: Rng) -> Move {
     }
   }
 
-  :description(slot, text)
+  // After "on" or "to", the "on" of "on the key" may only repeat that word.
+  is_echo = text.starts_with("on ") and (ask.spot.part == :support or ask.spot.role == :target)
+  :description(if is_echo { [slot, Slot { ..bare, phrase: support }] } else { [slot] }, text)
 }
 
 fn random_answer(world: [Item], ask: Ask, edit rng: Rng) -> Move {
@@ -347,13 +363,7 @@ fn Model.hear(edit self, move: Move) -> Expected fails Refusal {
     (:numbers(numbers), some(ask)) => {
       @choose(open, ask, numbers.map(number => ask.options.get(number - 1) else fail Refusal.other))
     }
-    (:description(slot, _), some(ask)) => {
-      view = View { world: @world, focus: open.focus, is_answer: true }
-      if slot.has_pronoun() { view.check_focus() }
-      var asks = List<Ask>()
-      meant = view.fill(:things, slot, ask.options, edit asks)
-      if asks.is_empty() { @choose(open, ask, meant) } else { @narrow(open, ask, meant) }
-    }
+    (:description(slots, _), some(ask)) => @describe(open, ask, slots)
     (:any, some(ask)) => {
       @choose(open, ask, ask.options.filter(at => @world[at].is_present).first_items(ask.wanted))
     }
