@@ -74,6 +74,15 @@ test "readings that look alike say what they'd act on" {
     == "Do you mean 1) take the one ring [One Ring] or 2) take the one ring [the gold ring]?"
 }
 
+test "a name may end in a word that stands for any thing" {
+  scene = scene_of([thing("Swamp Thing"), thing("swamp_boot"), thing("old_Player One")])
+  expect last_reply("take the Swamp Thing", scene).starts_with("Do you mean")
+  expect last_reply("take all but the Swamp Thing", scene).starts_with("Do you mean")
+  expect last_reply("take the old Player One", scene) == "get old_Player One"
+  expect last_reply("take Everything", scene_of([thing("Everything"), thing("lamp")]))
+    == "Do you mean 1) take everything [Everything, the lamp] or 2) take everything [Everything]?"
+}
+
 test "a pronoun means what was last acted on" {
   expect reply("take the lamp / put it on the top shelf") == "put_on lamp -> top_shelf"
   expect reply("move the key to the table / look / dance / take it") == "get key"
