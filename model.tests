@@ -400,3 +400,26 @@ test "any text gets a reply" (first: Text, second: Text, name: Text) {
     _ = parser.hear(text, scene)
   }
 }
+
+const name_words: List<Text> = [
+  "thing", "things", "one", "ones", "everything", "all", "both", "two", "2", "the", "a", "that",
+  "it", "them", "of", "in", "and", "but", "red", "box",
+]
+
+test "a thing can be named and excepted, whatever words its name has" (seed: u32) {
+  var rng = random.new(seed)
+  for _ in 0..10 {
+    name = List.filled_by(1 + rng.below(3), _ => name_words[rng.below(name_words.size)]).join(" ")
+    scene = Scene.new([
+      Thing { id: "named", names: [name], adjectives: ["old"] },
+      Thing { id: "other", names: ["ball"], adjectives: ["old", "red"] },
+    ])
+
+    // A bare "it" or "them" is always a pronoun, so that nothing takes the place of a lost thing.
+    leads = if name is "it" | "them" or name.starts_with("them ") { ["the"] } else { ["the", ""] }
+    said = "{(leads + ["the old"])[rng.below(leads.size + 1)]} {name}"
+    expect (said, endings(new_parser(), "take {said}", scene).has(Ending { things: ["named"] }))
+      == (said, true)
+    expect endings(new_parser(), "take all except {said}", scene).has(Ending { things: ["other"] })
+  }
+}
