@@ -418,8 +418,10 @@ test "a thing can be named and excepted, whatever words its name has" (seed: u32
     // A bare "it" or "them" is always a pronoun, so that nothing takes the place of a lost thing.
     leads = if name is "it" | "them" or name.starts_with("them ") { ["the"] } else { ["the", ""] }
     said = "{(leads + ["the old"])[rng.below(leads.size + 1)]} {name}"
-    expect (said, endings(new_parser(), "take {said}", scene).has(Ending { things: ["named"] }))
-      == (said, true)
-    expect endings(new_parser(), "take all except {said}", scene).has(Ending { things: ["other"] })
+    for (command, id) in [("take {said}", "named"), ("take all except {said}", "other")] {
+      if not endings(new_parser(), command, scene).has(Ending { things: [id] }) {
+        panic("{command}")
+      }
+    }
   }
 }

@@ -111,8 +111,9 @@ pub fn read_simple(said: [Text], at: Int, setting: Setting, scene: Scene) -> Lis
   var found = List<Phrase>()
   for cut in 0..=min(said.size, longest_lead) {
     lead = read_lead(said[..cut]) else continue
-    phrase = read_after_lead(lead, said[cut..], setting, scene) else continue
-    found.push(Phrase { ..phrase, at, said: said.join(" "), lead: said[..cut] })
+    for phrase in read_after_lead(lead, said[cut..], setting, scene) {
+      found.push(Phrase { ..phrase, at, said: said.join(" "), lead: said[..cut] })
+    }
   }
 
   found
@@ -194,33 +195,54 @@ fn counted(count: Int) -> Quantity {
 }
 
 // The caller fills in `at`, `said` and `lead`.
-fn read_after_lead(lead: Lead, rest: [Text], setting: Setting, scene: Scene) -> Phrase? {
+fn read_after_lead(lead: Lead, rest: [Text], setting: Setting, scene: Scene) -> List<Phrase> {
   is_pronoun = lead.article == :this or lead.article == :these
   bare = Phrase { at: 0, said: "", quantity: lead.quantity else :one, is_pronoun }
   if lead.ends_in_of {
-    return if rest == ["them"] { Phrase { ..bare, is_pronoun: true } } else { none }
+    return if rest == ["them"] { [Phrase { ..bare, is_pronoun: true }] } else { [] }
   }
 
-  last = rest.last() else return read_lead_alone(lead, bare, setting)
-  if rest == ["everything"] {
-    return if lead == Lead {} { Phrase { ..bare, quantity: :all } } else { none }
+  last = rest.last() else return [read_lead_alone(lead, bare, setting)].filter_map(found => found)
+  unnamed = read_unnamed(lead, bare, rest, scene)
+
+  // A name may end in any word, as "Swamp Thing" does.
+  is_named = last is not "one" | "ones" | "thing" | "things" | "everything"
+    or scene.name_start(rest) is not none
+  head = if setting == :alone { Head.name } else { Head.unsaid }
+  named = if is_named {
+    describe(lead, bare, head, rest, scene.ends_in_plural(rest), scene)
+  } else {
+    none
   }
+
+  [unnamed, named].filter_map(found => found)
+}
+
+// Reads "everything", and words such as "red ones" that end in a word for any thing.
+fn read_unnamed(lead: Lead, bare: Phrase, rest: [Text], scene: Scene) -> Phrase? {
+  if rest == ["everything"] and lead == Lead {} { return Phrase { ..bare, quantity: :all } }
 
   // A bare "one" is a number, and "that one" is left to the article, so neither is read twice.
-  if rest == ["one"] and (lead == Lead {} or is_pronoun) { return none }
-  (head, describing, is_plural) = match last {
-    "one" | "ones" if not scene.is_name(rest) => (Head.one, rest[..rest.size - 1], last == "ones")
-    "thing" | "things" => (Head.thing, rest[..rest.size - 1], last == "things")
-    else =>
-      (if setting == :alone { Head.name } else { Head.unsaid }, rest, scene.ends_in_plural(rest))
+  if rest == ["one"] and (lead == Lead {} or bare.is_pronoun) { return none }
+  last = try rest.last()
+  head: Head = match last {
+    "one" | "ones" => :one
+    "thing" | "things" => :thing
+    else => return none
   }
 
-  description = if can_describe(describing, scene) {
-    copy describing
-  } else {
-    try without_joiners(describing, scene)
-  }
+  describe(lead, bare, head, rest[..rest.size - 1], last is "ones" | "things", scene)
+}
 
+fn describe(
+  lead: Lead,
+  bare: Phrase,
+  head: Head,
+  said: [Text],
+  is_plural: Bool,
+  scene: Scene,
+) -> Phrase? {
+  description = if can_describe(said, scene) { copy said } else { try without_joiners(said, scene) }
   quantity = lead.quantity else if is_plural { :all } else { :one }
   Phrase { ..bare, quantity, head, description }
 }
