@@ -92,6 +92,14 @@ test "a pronoun means what was last acted on" {
   expect reply("take it") == `I don't know what "it" refers to.`
 }
 
+test "\"each\" and \"every one\" mean all of the things in question, and no others" {
+  expect reply("take the red boxes / drop {each("each", "each one", "every one")}")
+    == "drop small_red_box big_red_box"
+  expect reply("take everything except every one of the boxes") == "get lamp key red_ball"
+  expect reply("take a red box / every one") == "get small_red_box big_red_box"
+  expect reply("take every") == "I don't understand that."
+}
+
 test "a pronoun whose thing is gone is reported" {
   var parser = new_parser()
   _ = parser.hear("take the lamp and the key", storeroom())
