@@ -100,6 +100,24 @@ test "\"each\" and \"every one\" mean all of the things in question, and no othe
   expect reply("take every") == "I don't understand that."
 }
 
+test "words with no noun only reach past what was spoken of if one of them is \"all\"" {
+  first = each("every", "each", "both", "any", "either", "the", "those", "that", "one", "two")
+  rest = each("", "one", "ones", "two", "of them", "one of them", "of those", "one of those")
+  var parser = new_parser()
+  parser.mention(["lamp", "key"], storeroom())
+  if parser.hear("take {first} {rest}", storeroom()) is :action(action) {
+    expect action.things.all(id => id is "lamp" | "key")
+  }
+}
+
+test "each way to say \"all of\" means the same" {
+  lead = each("each of", "each one of", "every one of")
+  command = each("take", "take everything except", "take the things on", "take a box /")
+  noun = each("the boxes", "the shelves", "the three boxes", "them")
+  expect reply("take the red boxes / {command} {lead} {noun}").replace(lead, "all of")
+    == reply("take the red boxes / {command} all of {noun}")
+}
+
 test "a pronoun whose thing is gone is reported" {
   var parser = new_parser()
   _ = parser.hear("take the lamp and the key", storeroom())
