@@ -57,6 +57,8 @@
   adjectives of its own only takes more if it has the same noun.
 - In a list, "one" and "ones" stand for the noun before them. Elsewhere in a command they stand for
   any thing, and not for an earlier command's noun. A bare "the ones" isn't understood.
+- With no noun, "each" and a number are of what "them" means, but "all" is everything. A bare "every"
+  isn't understood.
 - A name may have any words, and is read beside their usual meaning. Only a bare "it" or "them" is
   never a name, so a book called "It" has to be "the It".
 - A command needs a noun or "one". An answer or an exception can be just an adjective.

@@ -108,6 +108,9 @@ pub fn read_simple(said: [Text], at: Int, setting: Setting, scene: Scene) -> Lis
     return [Phrase { at, said: said.join(" "), quantity, is_pronoun: true }]
   }
 
+  // These words were probably cut off.
+  if said == ["every"] and not scene.is_name(said) { return [] }
+
   var found = List<Phrase>()
   for cut in 0..=min(said.size, longest_lead) {
     lead = read_lead(said[..cut]) else continue
@@ -130,6 +133,8 @@ table pronoun_quantity(said: Str) -> Quantity? {
 data Lead {
   // This is none if it's up to the noun.
   quantity: Quantity? = none,
+  // Whether it begins with "each" or "every".
+  is_each: Bool = false,
   article: Article? = none,
   ends_in_of: Bool = false,
 }
@@ -151,11 +156,13 @@ fn read_lead(said: [Text]) -> Lead? {
   var lead = Lead {}, rest = said
   if rest.first() is some(word) and is_quantifier(word) {
     lead.quantity = quantity_of_quantifier(word)
+    lead.is_each = word is "each" | "every"
     rest = rest[1..]
   }
 
   if words.leading_number(rest) is some(number) {
-    lead.quantity = counted(number.value)
+    // "Every one" is still all of them.
+    if not lead.is_each or number.value > 1 { lead.quantity = counted(number.value) }
     rest = rest[number.word_count..]
   }
 
@@ -254,8 +261,11 @@ fn read_lead_alone(lead: Lead, bare: Phrase, setting: Setting) -> Phrase? {
     some(:this) => bare
     some(:these) => Phrase { ..bare, quantity: lead.quantity else :all }
     some(:the) => if lead.quantity is some(:exactly(_)) { bare } else { none }
-    // "Take two" means two of them.
-    none => Phrase { ..bare, is_pronoun: try lead.quantity != :all and setting == :alone }
+    // "Take two" means two of them, and "take each" each of them. Only "all" is everything.
+    none => {
+      is_partitive = try lead.quantity != :all or lead.is_each
+      Phrase { ..bare, is_pronoun: is_partitive and setting == :alone }
+    }
   }
 }
 
