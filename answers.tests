@@ -184,6 +184,13 @@ test "an unfinished command asks for the rest" {
   expect reply("move the sofa") == `Nothing here fits "the sofa".`
 }
 
+test "one phrase doesn't fill two slots that are side by side" {
+  expect reply("take the lamp / give one key") == "Give one key to what?"
+  expect reply("take the lamp / give that lamp") == "Give that lamp to what?"
+  expect reply("give one sofa") == `Nothing here fits "one sofa".`
+  expect reply("take the lamp / give that {each("the", "one")} key") == "give key -> lamp"
+}
+
 test "the rest of a command is a short answer too" {
   script = each(
     "move the key / the table",
