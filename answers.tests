@@ -191,6 +191,15 @@ test "one phrase doesn't fill two slots that are side by side" {
   expect reply("take the lamp / give that {each("the", "one")} key") == "give key -> lamp"
 }
 
+test "whatever a phrase begins with, it's asked where it goes" {
+  lead =
+    each("the", "a", "one", "1", "either", "each", "all", "both", "two", "this", "that", "those")
+  noun = each("box", "boxes", "red box", "small red one", "box on the table")
+  before = each("take the small box", "take the red boxes")
+  if not reply("{before} / move {lead} {noun}").starts_with("Move") { return }
+  expect reply("{before} / give {lead} {noun}") == "Give {lead} {noun} to what?"
+}
+
 test "the rest of a command is a short answer too" {
   script = each(
     "move the key / the table",
