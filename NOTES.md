@@ -69,7 +69,8 @@
   that the exception is taken from, and for "everything" it can't be scenery.
 - A count can't span a list of things. "Two of the cups and plates" isn't understood, and "two cups and
   plates" means two plates or all of them.
-- A complete reading that fits the scene wins over an unfinished one.
+- A complete reading that fits the scene wins over an unfinished one. But two slots in a row don't
+  part a word such as "that" or "one" from its noun, so "give that lamp" is unfinished.
 - Words that could be an answer or a new command are an answer. Digits are always an option's number,
   but "the first" is an adjective if an option has it.
 - An answer may repeat the preposition before the phrase, or use one like it. If "in the big one" could

@@ -194,7 +194,7 @@ test "one phrase doesn't fill two slots that are side by side" {
 test "whatever a phrase begins with, it's asked where it goes" {
   lead =
     each("the", "a", "one", "1", "either", "each", "all", "both", "two", "this", "that", "those")
-  noun = each("box", "boxes", "red box", "small red one", "box on the table")
+  noun = each("one", "two", "box", "boxes", "red box", "small red one", "box on the table")
   before = each("take the small box", "take the red boxes")
   if not reply("{before} / move {lead} {noun}").starts_with("Move") { return }
   expect reply("{before} / give {lead} {noun}") == "Give {lead} {noun} to what?"

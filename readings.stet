@@ -217,7 +217,9 @@ fn match_parts(parts: [Part], start: Int, end: Int, edit reader: Reader) -> List
   for cut in start + 1..=end {
     rests = match_parts(parts[1..], cut, end, edit reader)
     if rests.is_empty() { continue }
+    is_before_slot = cut < end and parts.get(1) is some(:slot(_))
     for selection in reader.selections(start, cut, :alone) {
+      if is_before_slot and reader.leads_into(selection, cut) { continue }
       for rest in rests { found.push([Piece.slot(Slot { role, selection })] + rest) }
       reader.check_count(found.size)
     }

@@ -95,6 +95,17 @@ pub fn Reader.late_exceptions(
   lists.flat_map(list => sharing.with_late_exception(selection, list, self))
 }
 
+// Whether a selection is only the lead of a phrase that goes on at this position, as "that" is in
+// "give that lamp". "That one" is whole.
+pub fn Reader.leads_into(self, selection: Selection, at: Int) -> Bool {
+  [phrase] = selection.included[..] else return false
+  phrase.description.is_empty()
+    and phrase.at + phrase.lead.size == at
+    and phrase.lead[1..].last() != "one"
+    and phrases.read_simple(@said[phrase.at..at + 1], phrase.at, :alone, @scene)
+      .any(longer => longer.lead == phrase.lead or at + 1 == @said.size)
+}
+
 fn Reader.read_literally(edit self, start: Int, end: Int, setting: Setting) -> List<Selection> {
   claim if succeeds {
     every selection in result { not selection.included.is_empty() }
