@@ -95,6 +95,12 @@ test "an answer can't reach past the options" {
   expect reply("take a box except the blue one / all") == "get small_red_box big_red_box"
 }
 
+test "\"any\" doesn't except a thing that would be left out anyway" {
+  expect reply("take all but one / any") == "get big_red_box blue_box lamp key red_ball"
+  expect reply("put the boxes except one in the small box / any")
+    == "put_in blue_box -> small_red_box"
+}
+
 test "a verb that takes one thing asks again after several" {
   expect reply("open a red box / both") == `That takes just one thing, and "a red box" is several.`
   expect reply("open a red box / both / big") == "open big_red_box"
