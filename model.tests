@@ -425,3 +425,25 @@ test "a thing can be named and excepted, whatever words its name has" (seed: u32
     }
   }
 }
+
+test "\"all but two\" leaves out two more things than \"all\", if the parser chooses" (seed: u32) {
+  var rng = random.new(seed)
+  for _ in 0..20 {
+    var world = random_world(edit rng)
+    for edit item in world { item.is_scenery = rng.below(3) == 0 }
+    scene = scene_of(world)
+    things = ["everything", "the {world[0].noun.plural}"][rng.below(2)]
+    (target, count) = (random_kind(edit rng), 1 + rng.below(2))
+    (verb, rest) = [("take", ""), ("move", "to the {target.text()}")][rng.below(2)]
+
+    var parser = new_parser()
+    :action(whole) = parser.hear("{verb} {things} {rest}", scene) else continue
+    var reply = parser.hear("{verb} {things} but {count} {rest}", scene)
+    if reply is :question(_) { reply = parser.hear("any", scene) }
+    if whole.things.size > count {
+      expect reply is :action(action) and action.things.size == whole.things.size - count
+    } else {
+      expect reply is :problem(_)
+    }
+  }
+}
