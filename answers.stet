@@ -1,6 +1,7 @@
 // Reads short answers to questions, such as "the red one", "both" or "2".
 import ./decide { Query }
 import ./decisions
+import ./patterns { Role }
 import ./phrases { Phrase }
 import ./problems { Problem }
 import ./readings { Reading }
@@ -35,7 +36,7 @@ pub fn apply(query: Query, reader: Reader, focus: Focus) -> Progress? fails Prob
       :answered(meanings[at].readings)
     }
     :which_things(role, doubt, asked) => {
-      match try read_answer(reader, doubt, asked[0].words_before(role, doubt.at), focus) {
+      match try read_answer(reader, doubt, asked[0], role, focus) {
         :chosen(ids) => :answered(asked.map(reading => reading.choosing(role, doubt.at, ids)))
         :narrowed(options) => :narrowed(:which_things(role, Doubt { ..doubt, options }, asked))
       }
@@ -43,18 +44,17 @@ pub fn apply(query: Query, reader: Reader, focus: Focus) -> Progress? fails Prob
   }
 }
 
-// Returns none if the words don't pick from the options. `echoes` are the command's words before
-// the phrase, which people repeat: "Put it on the shelf." "Which?" "On the top one."
-fn read_answer(reader: Reader, doubt: Doubt, echoes: [Term], focus: Focus) -> Answer?
+// Returns none if the words don't pick from the options. The doubt is about this slot of `asked`.
+fn read_answer(reader: Reader, doubt: Doubt, asked: Reading, role: Role, focus: Focus) -> Answer?
     fails Problem {
   claim if succeeds and result is some(:chosen(ids)) { decisions.picks_from(ids, doubt) }
   claim if succeeds and result is some(:narrowed(ids)) {
     every id in ids { doubt.options.has(id) }
   }
 
-  found = read_any(reader, doubt)
+  found = read_any(reader, doubt, asked, focus)
     else read_numbered(reader, doubt)
-    else read_description(reader, doubt, echoes, focus)
+    else read_description(reader, doubt, asked.words_before(role, doubt.at), focus)
   answer = try found
 
   // "Both" may answer a question about one thing, but a number in the command has to be met.
@@ -66,7 +66,7 @@ fn read_answer(reader: Reader, doubt: Doubt, echoes: [Term], focus: Focus) -> An
 }
 
 // Reads "any", "either one" or "any two of them", which leave the choice to the parser.
-fn read_any(reader: Reader, doubt: Doubt) -> Answer? {
+fn read_any(reader: Reader, doubt: Doubt, asked: Reading, focus: Focus) -> Answer? {
   first = try reader.said.first()
   if first is not "any" | "either" | "whichever" { return none }
   var rest = reader.said[1..]
@@ -75,8 +75,13 @@ fn read_any(reader: Reader, doubt: Doubt) -> Answer? {
   }
 
   if not rest.is_empty() and rest != ["of", "them"] { return none }
+
+  // In "all but one", it would do nothing to except a thing that's left out anyway.
+  spared = asked.spared(reader.scene, focus)
   present = doubt.options.keys().filter(id => reader.scene.entries.has(id))
-  :chosen(Set.of(present.first_items(doubt.wanted)))
+  best_first =
+    present.sorted_by(id => (spared.has(id), reader.scene.entries.get(id)?.is_scenery == true))
+  :chosen(Set.of(best_first.first_items(doubt.wanted)))
 }
 
 fn read_numbered(reader: Reader, doubt: Doubt) -> Answer? {
@@ -117,6 +122,8 @@ fn read_position(item: [Text], option_count: Int) -> Int? {
   if word == "last" { option_count } else { words.ordinal(word) }
 }
 
+// `echoes` are the command's words before the phrase, which people repeat: "Put it on the shelf."
+// "Which?" "On the top one."
 fn read_description(reader: Reader, doubt: Doubt, echoes: [Term], focus: Focus) -> Answer?
     fails Problem {
   claim if succeeds and result is some(:chosen(ids) | :narrowed(ids)) {

@@ -314,6 +314,17 @@ pub fn Reading.outcome(self, scene: Scene, focus: Focus) -> Outcome fails Proble
   :deed(Deed { verb: @verb, things: things.ids, target: target.only(), tool: tool.only() })
 }
 
+// The target and the tool, where they fit and need no question.
+pub fn Reading.spared(self, scene: Scene, focus: Focus) -> Set<Text> {
+  var ids = Set<Text>()
+  for role in [Role.target, :tool] {
+    filling = @fill(role, Set(), scene, focus) catch _ { continue }
+    ids.add_all(filling.settled())
+  }
+
+  ids
+}
+
 data Filling { ids: Set<Text> = Set(), doubt: Doubt? = none }
 
 fn Filling.settled(self) -> Set<Text> {

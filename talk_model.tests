@@ -153,21 +153,37 @@ fn View.fill(self, role: Role, slot: Slot, among: [Int], edit asks: List<Ask>) -
 // The things in each slot, and the first question.
 data Outcome { filled: Map<Role, List<Int>> = Map(), ask: Ask? = none }
 
+fn View.fill_slot(self, role: Role, slot: Slot, spared: [Int], edit asks: List<Ask>) -> List<Int>
+    fails Refusal {
+  var meant = @fill(role, slot, present(@world), edit asks)
+  if slot.phrase.count == 0 {
+    if role is :things | :thing { meant.retain(at => not spared.has(at)) }
+    if slot.phrase.head == :anything { meant.retain(at => not @world[at].is_scenery) }
+  }
+
+  if meant.is_empty() { fail :other }
+  is_counted = slot.phrase.count > 1 and slot.excepted is none
+  if role != :things and (is_counted or (asks.is_empty() and meant.size > 1)) { fail :several }
+  meant
+}
+
+fn View.is_target_or_tool(self, at: Int, command: Command) -> Bool {
+  for position, role in command.roles() {
+    var asks = List<Ask>()
+    meant = @fill_slot(role, command.slots[position], [], edit asks) catch _ { continue }
+    if role is :target | :tool and asks.is_empty() and meant == [at] { return true }
+  }
+
+  false
+}
+
 fn View.work_out(self, command: Command) -> Outcome fails Refusal {
   if command.slots.any(slot => slot.has_pronoun()) { @check_focus() }
   var outcome = Outcome {}, spared = List<Int>()
   for role in [Role.target, :tool, :things, :thing] {
     slot = command.slots.get(command.roles().find(role) else continue) else continue
     var asks = List<Ask>()
-    var meant = @fill(role, slot, present(@world), edit asks)
-    if slot.phrase.count == 0 {
-      if role is :things | :thing { meant.retain(at => not spared.has(at)) }
-      if slot.phrase.head == :anything { meant.retain(at => not @world[at].is_scenery) }
-    }
-
-    if meant.is_empty() { fail :other }
-    is_counted = slot.phrase.count > 1 and slot.excepted is none
-    if role != :things and (is_counted or (asks.is_empty() and meant.size > 1)) { fail :several }
+    meant = @fill_slot(role, slot, spared, edit asks)
     if asks.is_empty() { spared.extend(meant) }
 
     // Questions come in the order things, target, tool.
@@ -365,7 +381,11 @@ fn Model.hear(edit self, move: Move) -> Expected fails Refusal {
     }
     (:description(slots, _), some(ask)) => @describe(open, ask, slots)
     (:any, some(ask)) => {
-      @choose(open, ask, ask.options.filter(at => @world[at].is_present).first_items(ask.wanted))
+      view = View { world: @world, focus: open.focus, chosen: open.chosen }
+      options = ask.options
+        .filter(at => @world[at].is_present)
+        .sorted_by(at => (view.is_target_or_tool(at, open.command), @world[at].is_scenery))
+      @choose(open, ask, options.first_items(ask.wanted))
     }
     (:cancel, _) => {
       @open = none
