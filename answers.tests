@@ -162,6 +162,16 @@ test "a pronoun keeps its meaning while a question is open" {
   expect summary(other.hear("top", storeroom_without("lamp"))) == "I no longer see the lamp."
 }
 
+test "a question about a pronoun reports it once its things have gone" {
+  var parser = new_parser()
+  _ = parser.hear("take the red boxes", storeroom())
+  _ = parser.hear("open it", storeroom())
+  scene = scene_of(storeroom_things().filter(thing => not thing.id.ends_with("red_box")))
+  expect summary(parser.hear(each("the small one", "any", "1"), scene))
+    == "I no longer see the small red box or the big red box."
+  expect parser.question() is none
+}
+
 test "a new command's pronoun doesn't depend on the question that it replaces" {
   var parser = new_parser()
   scene = storeroom_without("lamp")
