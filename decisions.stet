@@ -101,6 +101,15 @@ pub spec fn speak_of_lost(readings: [Reading], scene: Scene, focus: Focus) -> Bo
     and every reading in readings { rules.has_pronoun(reading) }
 }
 
+// The same, of the command that a question is about.
+pub spec fn asks_of_lost(query: Query, scene: Scene, focus: Focus) -> Bool {
+  match query {
+    :which_things(_, _, readings) | :rest(readings) => speak_of_lost(readings, scene, focus)
+    :which_meaning(meanings) => not meanings.is_empty()
+      and every meaning in meanings { speak_of_lost(meaning.readings, scene, focus) }
+  }
+}
+
 // Whether the question has the query's options in their order, since answers may use their numbers.
 pub spec fn shows(question: Question, query: Query) -> Bool {
   match query {

@@ -78,20 +78,29 @@ pub spec fn Dialog.is_undisturbed(self, after: Dialog) -> Bool {
   identical(after.focus, @focus) and (after.pending is none or identical(after.pending, @pending))
 }
 
-// Rule 4 of NOTES.md. The words give or complete a command whose pronoun means something that's
-// gone.
+// Rule 4 of NOTES.md. The words give, complete or try to go on with a command whose pronoun means
+// something that's gone.
 pub spec fn Dialog.hears_of_lost(self, text: Str, scene: Scene) -> Bool {
   @listen(text, scene) returns reader and match @pending {
     none => @is_lost_command(reader)
     some(pending) => not answers.is_cancel(reader.said)
-      and answers.apply(pending.query, reader, pending.focus) returns progress
-      and match progress {
-        none => @is_lost_command(reader)
-        some(:narrowed(_)) => false
-        // The rest of a command that doesn't fit may be a new command.
-        some(:answered(command)) => decisions.speak_of_lost(command, scene, pending.focus)
-          and (pending.query is not :rest(_) or readings.read_command(@patterns, reader) returns [])
-      }
+      and (@is_stuck(pending, reader) or @is_lost_reply(pending, reader))
+  }
+}
+
+// The open question's command has lost its thing, and the words aren't a new command.
+spec fn Dialog.is_stuck(self, pending: Pending, reader: Reader) -> Bool {
+  decisions.asks_of_lost(pending.query, reader.scene, pending.focus)
+    and readings.read_command(@patterns, reader) returns []
+}
+
+spec fn Dialog.is_lost_reply(self, pending: Pending, reader: Reader) -> Bool {
+  answers.apply(pending.query, reader, pending.focus) returns progress and match progress {
+    none => @is_lost_command(reader)
+    some(:narrowed(_)) => false
+    // The rest of a command that doesn't fit may be a new command.
+    some(:answered(command)) => decisions.speak_of_lost(command, reader.scene, pending.focus)
+      and (pending.query is not :rest(_) or readings.read_command(@patterns, reader) returns [])
   }
 }
 

@@ -374,6 +374,13 @@ fn Move.text(self, model: Model) -> Text {
 fn Model.hear(edit self, move: Move) -> Expected fails Refusal {
   if move is :command(command) { return @command(command) }
   open = copy @open else panic("only a command is said with no question open")
+  if move != :cancel and open.command.slots.any(slot => slot.has_pronoun()) {
+    View { world: @world, focus: open.focus }.check_focus() catch refusal {
+      @open = none
+      fail refusal
+    }
+  }
+
   match (move, open.ask) {
     (:rest(command), _) => @attempt(Open { ..open, command })
     (:numbers(numbers), some(ask)) => {
