@@ -40,7 +40,8 @@
   no slots, a problem and a cancel leave that alone. If it's several things, "it" asks which.
 - If any of those things has gone, every pronoun reports it, even "that key" when the key remains.
 - While a question is open, pronouns in its command and its answers mean what they did when the
-  command was given, whatever `mention` is given. A new command gets the new meaning.
+  command was given, whatever `mention` is given. A new command gets the new meaning. If what the
+  command's pronoun means has gone, any answer is told so, and the question is dropped.
 - "Everything" leaves out scenery. A plural with no number leaves out the action's target and tool.
   A singular or counted phrase doesn't, so an action can name one thing in two slots.
 - An exception covers the whole list before it, and all that follows "except" is excepted. One that

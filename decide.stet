@@ -18,6 +18,24 @@ pub type Query =
 
 pub type Decision = act(Deed) | ask(Query)
 
+// Returns the problem to report, if each reading has a pronoun and what that means has gone.
+pub fn Query.lost(self, scene: Scene, focus: Focus) -> Problem? {
+  claim result is none or result is some(:gone(_))
+  claim if decisions.asks_of_lost(self, scene, focus) { result is not none }
+
+  asked = match self {
+    :which_things(_, _, readings) | :rest(readings) => readings
+    :which_meaning(meanings) => meanings.flat_map(meaning => meaning.readings)
+  }
+
+  if asked.any(reading => reading.pronoun() is none) { return none }
+  resolve.check_pronoun((try asked.first()).pronoun(), focus, scene) catch problem {
+    return if problem is :gone(_) { problem } else { none }
+  }
+
+  none
+}
+
 // Why a reading doesn't fit.
 data Failure { problem: Problem, is_misreading: Bool }
 

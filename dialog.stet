@@ -70,6 +70,11 @@ pub fn Dialog.hear(edit self, text: Str, scene: Scene) -> Step fails Problem {
       return :canceled
     }
 
+    if @dead_end(pending, reader) is some(problem) {
+      @cancel()
+      fail problem
+    }
+
     if @try_answer(pending, reader, edit unanswered) is some(step) { return step }
   }
 
@@ -87,6 +92,17 @@ fn Dialog.listen(self, text: Str, scene: Scene) -> Reader fails Problem {
   spoken = words.split(text)
   if spoken.size > @limits.max_words { fail :too_long(@limits.max_words) }
   Reader(@without_please(spoken), scene, @limits.max_readings)
+}
+
+// No answer can complete a command whose pronoun has lost its thing. Returns that problem, unless
+// the words may be a new command.
+fn Dialog.dead_end(self, pending: Pending, reader: Reader) -> Problem? {
+  claim result is none or result is some(:gone(_))
+  claim if @is_stuck(pending, reader) { result is not none }
+
+  problem = try pending.query.lost(reader.scene, pending.focus)
+  command = readings.read_command(@patterns, reader) catch _ { return none }
+  if command.is_empty() { problem } else { none }
 }
 
 // Returns none if what was said isn't an answer. It may yet be a new command, so the reason is left

@@ -284,7 +284,7 @@ pub fn Reading.choosing(take self, role: Role, at: Int, ids: Set<Text>) -> Readi
   self
 }
 
-fn Reading.pronoun(self) -> Text? {
+pub fn Reading.pronoun(self) -> Text? {
   claim (result is not none) == rules.has_pronoun(self)
 
   @pieces
