@@ -168,6 +168,17 @@ test "a caller's mistake says what's wrong" {
   }
 }
 
+test "a number may have commas" {
+  scene = scene_of([thing("lamp")] + List.filled_by(1_200, at => thing("coin#{at}")))
+  var parser = new_parser()
+  _ = parser.hear("take the lamp", scene)
+  expect parser.hear("take 1,200 coins", scene) is :action(action) and action.things.size == 1_200
+  _ = parser.hear("take a coin", scene)
+  var other = copy parser
+  expect summary(parser.hear("1,005", scene)) == "get coin#1004"
+  expect summary(other.hear("1,5, 100", scene)) == "get coin#0 coin#4 coin#99"
+}
+
 test "a crowded scene" {
   scene = scene_of(List.filled_by(5_000, at => thing("n{at}_box")))
   var parser = new_parser()
