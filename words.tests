@@ -26,6 +26,12 @@ test value_of {
   ""                     => none
 }
 
+test "a number is read back, however it's written and whatever follows it" (value: u32) {
+  written = each("{value}", Int(value).with_commas())
+  after = each("", " coins", ".", ", 200", ",2")
+  if value > 0 { expect value_of(written + after) == Int(value) }
+}
+
 fn plurals_text(name: Str) -> Text { plurals(split(name)).map(term => term.join(" ")).join("/") }
 
 test plurals_text {
