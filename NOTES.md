@@ -84,6 +84,7 @@
   with the wrong number of things.
 - After an answer, the whole command is resolved against the new scene. A chosen thing that has gone,
   or no longer fits, is a problem.
+- A comma between a digit and just three more is part of a number, so "1,200" isn't options 1 and 200.
 - Case, quotes and closing punctuation are ignored. So is "please" at either end, unless a pattern
   has that word.
 - Questions put "the" before a thing, unless its description begins with a capital letter.

@@ -4,11 +4,12 @@ import unicode
 // A name or an adjective, which may be several words long.
 pub type Term = List<Text>
 
-// Returns the words in a form that ignores case. A comma is a word of its own. Quotes and
-// sentence punctuation are dropped only at a word's edge, so "notes.txt" and "c++" stay whole.
+// Returns the words in a form that ignores case. A comma is a word of its own, except in a number.
+// Quotes and sentence punctuation are dropped only at a word's edge, so "notes.txt" and "c++" stay
+// whole.
 pub fn split(text: Str) -> List<Text> {
   var words = List<Text>()
-  spaced = unicode.name_key(text).replace("’", "'").replace(",", " , ")
+  spaced = with_spaced_commas(unicode.name_key(text).replace("’", "'"))
   for chunk in unicode.words(spaced) {
     (_, unquoted) = unicode.split_prefix_where(chunk, is_quote)
     (word, _) = unicode.split_suffix_where(unquoted, c => is_quote(c) or is_stop(c))
@@ -16,6 +17,23 @@ pub fn split(text: Str) -> List<Text> {
   }
 
   words
+}
+
+// The comma of "1,200" is dropped instead.
+fn with_spaced_commas(text: Str) -> Text {
+  parts = text.split(',').list()
+  var spaced = ""
+  for at, part in parts {
+    if at > 0 and not is_within_number(parts[at - 1], part) { spaced.add(" , ") }
+    spaced.add(part)
+  }
+
+  spaced
+}
+
+fn is_within_number(before: Str, after: Str) -> Bool {
+  digit_count = after.bytes.find_where(byte => not byte.is_digit()) else after.size
+  digit_count == 3 and before.bytes.last() is some(last) and last.is_digit()
 }
 
 fn is_quote(c: Char) -> Bool { c is '"' | '\'' | '“' | '”' | '‘' }
