@@ -168,6 +168,11 @@ test "a caller's mistake says what's wrong" {
   }
 }
 
+test "a plural isn't another noun's" {
+  scene = scene_of([thing("safe"), thing("save"), thing("cafe"), thing("cave")])
+  expect last_reply("take the saves and the caves", scene) == "get save cave"
+}
+
 test "a number may have commas" {
   scene = scene_of([thing("lamp")] + List.filled_by(1_200, at => thing("coin#{at}")))
   var parser = new_parser()
