@@ -45,6 +45,20 @@ test plurals_text {
   "cup of tea"   => "cups of tea"
 }
 
+// Nouns that look irregular, with their real plurals.
+const dictionary: List<Term> = terms(
+  "safe safes|save saves|cafe cafes|cave caves|serf serfs|serve serves|fife fifes|five fives|"
+    + "proof proofs|belief beliefs|believe believes|relief reliefs|relieve relieves|chief chiefs|"
+    + "leaf leaves|loaf loaves|thief thieves|scarf scarves|dwarf dwarves|hoof hooves|staff staves|"
+    + "calf calves|elf elves|wolf wolves|wife wives|penknife penknives|life lives|hero heroes"
+)
+
+test "a noun has its real plural, and no other noun's" {
+  noun = dictionary[each(0..dictionary.size)]
+  owners = dictionary.filter(other => plurals([other[0]]).has([noun[1]]))
+  expect owners == [noun]
+}
+
 test "the longest expression is the one that's found" {
   expressions = terms("on|on top of")
   expect leading(split("on top of it"), expressions) == 3
