@@ -115,8 +115,15 @@ pub fn plurals(name: Term) -> List<Term> {
 }
 
 const irregular_endings: List<(Text, Text)> = [
-  ("f", "ves"),
-  ("fe", "ves"),
+  ("lf", "lves"),
+  ("af", "aves"),
+  ("arf", "arves"),
+  ("hoof", "hooves"),
+  ("thief", "thieves"),
+  ("staff", "staves"),
+  ("knife", "knives"),
+  ("life", "lives"),
+  ("wife", "wives"),
   ("o", "oes"),
   ("man", "men"),
   ("child", "children"),
@@ -127,7 +134,7 @@ const irregular_endings: List<(Text, Text)> = [
   ("goose", "geese"),
 ]
 
-// Spelling doesn't say whether an ending is irregular ("shelves", but "roofs"), so both forms
+// Spelling doesn't say whether an ending is irregular ("heroes", but "pianos"), so both forms
 // count.
 fn plurals_of_word(word: Str) -> List<Text> {
   var forms: List<Text> = [regular_plural(word)]
