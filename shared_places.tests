@@ -21,7 +21,8 @@ test "a shared place isn't one thing for one phrase and another for the next" {
     "take everything except the red and blue boxes on the shelf",
     "take the keys except the ones in the red and blue boxes on the shelf",
   )
-  expect reply(command) == `Nothing here fits "the red and blue boxes".`
+  expect reply(command)
+    == `Nothing here fits "the red boxes on the shelf and blue boxes on the shelf".`
 }
 
 test "a place that can't be shared belongs to the last phrase" {
