@@ -330,6 +330,23 @@ test "phrases that share a singular place are all in the same one" (seed: u32) {
   }
 }
 
+test "words that are said to fit nothing don't fit anything when they're said alone" (seed: u32) {
+  var rng = random.new(seed)
+  for _ in 0..10 {
+    world = random_world(edit rng)
+    scene = scene_of(world)
+    nouns = world[0].noun.plural
+    things =
+      ["the red and blue {nouns}", "the small and big {nouns}", "the red {nouns}"][rng.below(3)]
+    verb = ["take", "take everything except", "move"][rng.below(3)]
+    var parser = new_parser()
+    reply = parser.hear("{verb} {things} on the {random_kind(edit rng).text()}", scene)
+    if reply is :problem(:no_such_thing(said) | :not_there(said)) {
+      expect parser.hear("take {said}", scene) is :problem(_)
+    }
+  }
+}
+
 const commands_ending_in_on: List<Text> = [
   "take the things on",
   "take everything except the things that are on top of",
