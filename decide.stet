@@ -6,6 +6,7 @@ import ./readings { Deed, Outcome, Reading }
 import ./resolve { Doubt, Focus }
 import ./rules
 import ./scene { Scene }
+import ./words
 
 // The readings that lead to the same outcome, so that nobody need choose among them yet.
 pub data Meaning { outcome: Outcome, readings: List<Reading> }
@@ -37,7 +38,7 @@ pub fn Query.lost(self, scene: Scene, focus: Focus) -> Problem? {
 }
 
 // Why a reading doesn't fit.
-data Failure { problem: Problem, is_misreading: Bool }
+data Failure { problem: Problem, is_misgrouped: Bool, is_misreading: Bool }
 
 pub fn decide(readings: [Reading], scene: Scene, focus: Focus) -> Decision fails Problem {
   claim if succeeds { decisions.is_right(result, readings, scene, focus) }
@@ -83,7 +84,12 @@ pub fn decide(readings: [Reading], scene: Scene, focus: Focus) -> Decision fails
     }
 
     outcome = reading.outcome(scene, focus) catch problem {
-      failures.push(Failure { problem, is_misreading: is_misreading(reading, problem, readings) })
+      failures.push(Failure {
+        problem,
+        is_misgrouped: is_misgrouped(reading, problem, scene),
+        is_misreading: is_misreading(reading, problem, readings),
+      })
+
       continue
     }
 
@@ -101,7 +107,9 @@ pub fn decide(readings: [Reading], scene: Scene, focus: Focus) -> Decision fails
   if meanings.size > 1 { return :ask(:which_meaning(meanings)) }
   if meanings.is_empty() and not unfinished.is_empty() { return :ask(ask_for_rest(unfinished)) }
   meaning = meanings.first() else {
-    likeliest = failures.min_by(failure => (failure.is_misreading, rank(failure.problem)))
+    likeliest = failures.min_by(
+      failure => (failure.is_misgrouped, failure.is_misreading, rank(failure.problem))
+    )
     fail (likeliest?.problem else Problem.not_understood)
   }
 
@@ -116,6 +124,13 @@ pub fn decide(readings: [Reading], scene: Scene, focus: Focus) -> Decision fails
 fn ask_for_rest(unfinished: [Reading]) -> Query {
   worded = unfinished.filter(reading => reading.missing.first() is some(:word(_)))
   :rest(if worded.is_empty() { copy unfinished } else { worded })
+}
+
+// Whether the problem blames words that were wrongly grouped. "The red and blue boxes" needn't each
+// be red and blue, and "the red" there isn't a thing with no name.
+fn is_misgrouped(reading: Reading, problem: Problem, scene: Scene) -> Bool {
+  problem is :no_such_thing(said)
+    and (reading.has_joined_plural() or scene.ends_in_adjective(words.split(said)))
 }
 
 // Whether the problem only shows that the same words should be read the other way, in which case

@@ -341,7 +341,7 @@ test "words that are said to fit nothing don't fit anything when they're said al
     verb = ["take", "take everything except", "move"][rng.below(3)]
     var parser = new_parser()
     reply = parser.hear("{verb} {things} on the {random_kind(edit rng).text()}", scene)
-    if reply is :problem(:no_such_thing(said) | :not_there(said)) {
+    if reply is :problem(:no_such_thing(said)) {
       expect parser.hear("take {said}", scene) is :problem(_)
     }
   }

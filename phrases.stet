@@ -67,6 +67,12 @@ pub fn Phrase.has_place_list(self) -> Bool {
   )
 }
 
+// Whether it, or a phrase in its places, is a plural whose adjectives are joined by "and".
+pub fn Phrase.has_joined_plural(self) -> Bool {
+  (@quantity == :all and @said.contains(" and ") and not @description.has("and"))
+    or @places.any(place => place.anchors.any(anchor => anchor.has_joined_plural()))
+}
+
 // Adds an offset to the positions of the phrase and of those in its places.
 pub fn Phrase.shifted(self, offset: Int) -> Phrase {
   places = @places.map(place => {

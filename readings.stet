@@ -179,6 +179,15 @@ pub fn Reading.has_place_list(self) -> Bool {
   @pieces.any(piece => piece is :slot(slot) and slot.selection.has_place_list())
 }
 
+pub fn Reading.has_joined_plural(self) -> Bool {
+  @pieces.any(piece => {
+    piece is :slot(slot)
+      and (slot.selection.included + slot.selection.excepted).any(
+        phrase => phrase.has_joined_plural()
+      )
+  })
+}
+
 // Continues each reading with the words before `end`.
 fn extend_to(end: Int, starts: [Reading], edit reader: Reader) -> List<Reading> {
   claim if succeeds { rules.all_continue(result, starts) }
