@@ -96,6 +96,13 @@ test "the words that open a list may be meant for items that have adjectives of 
     == "drop small_red_box small_blue_box"
 }
 
+test "an option shows each reading that it stands for" {
+  expect reply("take a cat, the cups and plates on the table")
+    == "Do you mean 1) take a cat and the cups and plates (on the table) / "
+      + "take a cat and the cups (on the table) and plates (on the table) or "
+      + "2) take a cat (on the table) and the cups (on the table) and plates (on the table)?"
+}
+
 test "a count may be meant for the next item too" {
   expect reply("take three cups and plates")
     == "get red_cup blue_cup big_green_cup red_plate blue_plate"
