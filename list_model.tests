@@ -1,10 +1,10 @@
 // Draws what a list means, and then says it with the words that its items share said only once.
 // The parser has to act on that meaning, or else offer it.
 import random { Rng }
-import ./conversation { new_parser }
+import ./conversation { Verb, new_parser }
 import ./model { Ending, endings }
 import ./storeroom { scene_of }
-import ./visible { Location, Thing }
+import ./visible { Location, Parser, Scene, Thing }
 
 const sizes: List<Text> = ["small", "big"]
 const colors: List<Text> = ["red", "blue"]
@@ -125,4 +125,27 @@ test "what a list means is acted on or offered" (seed: u32) {
     spared = endings(parser, "take everything except {list.text}", scene)
     expect spared.is_empty() or spared.any(ending => not meant.any(id => ending.things.has(id)))
   }
+}
+
+// Follows every answer, and expects each wording that's asked about to have been in the last one
+// that was chosen.
+fn check_wordings(parser: Parser<Verb>, chosen: Text?, scene: Scene) {
+  question = parser.question() else return
+  for at, option in question.options {
+    wording = if option.id is none { option.text } else { chosen }
+    if option.id is none and chosen is some(earlier) {
+      expect option.text.split_text(" / ").all(reading => earlier.contains(reading))
+    }
+
+    var next = copy parser
+    if next.hear("{at + 1}", scene) is :question(_) { check_wordings(next, wording, scene) }
+  }
+}
+
+test "no reading turns up after I've chosen an option that didn't show it" (seed: u32) {
+  var rng = random.new(seed), parser = new_parser()
+  scene = scene_of(random_things(edit rng) + [Thing { id: "table", names: ["table"] }])
+  list = with_article(random_group(edit rng), edit rng)
+  _ = parser.hear("take a small red plate, {list.text} on the table", scene)
+  check_wordings(parser, none, scene)
 }
