@@ -87,4 +87,5 @@
 - A comma between a digit and just three more is part of a number, so "1,200" isn't options 1 and 200.
 - Case, quotes and closing punctuation are ignored. So is "please" at either end, unless a pattern
   has that word.
+- Readings that go on to the same question share an option, which shows them with " / " between.
 - Questions put "the" before a thing, unless its description begins with a capital letter.

@@ -57,11 +57,22 @@ fn thing_options(doubt: Doubt, scene: Scene) -> List<Option> {
 }
 
 fn meaning_options(meanings: [Meaning], scene: Scene) -> List<Option> {
+  // Readings that only share their next question may still end differently, so each is shown.
+  shown: List<List<Reading>> = meanings.map(meaning => {
+    if meaning.outcome is :deed(_) { meaning.readings[..1] } else { meaning.readings }
+  })
+
   // Without brackets, one option would only repeat a command that has a late exception.
-  late_count = meanings.count(meaning => meaning.readings[0].has_late_exception)
-  needs_brackets = 0 < late_count < meanings.size
-  paraphrases = meanings.map(meaning => {
-    if needs_brackets { meaning.readings[0].bracketed() } else { meaning.readings[0].paraphrase() }
+  all_shown = shown.flat_map(readings => readings)
+  needs_brackets = 0 < all_shown.count(reading => reading.has_late_exception) < all_shown.size
+  paraphrases = shown.map(readings => {
+    wordings = readings.map(reading => if needs_brackets {
+      reading.bracketed()
+    } else {
+      reading.paraphrase()
+    })
+
+    Set.of(wordings).keys().join(" / ")
   })
 
   texts = tell_apart(paraphrases, at => {
