@@ -39,7 +39,7 @@ data Item {
 fn is_mentioned(thing: Thing) -> Bool { thing.id.to_int() is some(at) and at % 3 > 0 }
 
 fn Item.fits(self, thing: Thing) -> Bool {
-  thing.names.has(@name)
+  (@name == "thing" or thing.names.has(@name))
     and @adjectives.all(word => thing.adjectives.has(word))
     and (is_mentioned(thing) or not @is_pronoun)
     and not (@is_on_table and thing.locations.is_empty())
@@ -59,9 +59,12 @@ fn random_group(edit rng: Rng) -> Group {
       text: "small and big {color.join("")} {name}s",
       items: sizes.map(own => Item { adjectives: [own] + color, name }),
     }
-    2 => Group {
-      text: "{size.join("")} red and blue {name}s",
-      items: colors.map(own => Item { adjectives: size + [own], name }),
+    2 => {
+      noun = one_of([name, "thing"], edit rng)
+      Group {
+        text: "{size.join("")} red and blue {noun}s",
+        items: colors.map(own => Item { adjectives: size + [own], name: noun }),
+      }
     }
     3 => {
       // The first few adjectives are meant for the second name too, and perhaps for the third.

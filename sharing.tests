@@ -92,7 +92,8 @@ test "the words that open a list may be meant for items that have adjectives of 
   expect reply_among(ids, "take the small red and blue boxes")
     == "Do you mean 1) take the small red boxes and blue boxes or "
       + "2) take the small red boxes and small blue boxes?"
-  expect reply_among(ids, "take the small boxes / drop those red and blue boxes / 2")
+  noun = each("boxes", "ones", "things")
+  expect reply_among(ids, "take the small boxes / drop those red and blue {noun} / 2")
     == "drop small_red_box small_blue_box"
 }
 
