@@ -196,7 +196,8 @@ fn share_openings(list: [Phrase], reader: Reader) -> List<List<Phrase>> {
 
 // Returns the phrase with each choice of the words that open the one before it, fullest first.
 fn with_openings(phrase: Phrase, before: Phrase, scene: Scene) -> List<Phrase> {
-  noun = noun_of(before, scene) else return []
+  are_unnamed = before.head is :one | :thing and phrase.head == before.head
+  noun = if are_unnamed { [] } else { noun_of(before, scene) else return [] }
   adjectives = before.description[..before.description.size - noun.size]
   var counts = List<Int>()
   if scene.is_name(phrase.description) and not adjectives.is_empty() {
