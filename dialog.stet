@@ -25,7 +25,7 @@ data Pending { query: Query, question: Question, focus: Focus }
 pub type Dialog {
   limits: Limits,
   pub readonly patterns: List<Pattern> = [],
-  focus: Focus = Map(),
+  pub readonly focus: Focus = Map(),
   pending: Pending? = none,
 }
   claim every pattern in @patterns { rules.has_distinct_slots(pattern) }

@@ -43,8 +43,12 @@ pub type Reply<Verb: Owned> =
 // each person a copy.
 pub type Parser<Verb: Owned + Copy + Equal> { verbs: List<Verb>, dialog: Dialog }
   claim every pattern in @dialog.patterns { 0 <= pattern.verb < @verbs.size }
+  // Nothing else changes what a pronoun means.
+  claim every pub method except [hear, mention] { identical(@dialog.focus, old @dialog.focus) }
 
 pub fn Parser.new(limits: Limits = Limits {}) -> Parser<Verb> {
+  claim result.dialog.focus.is_empty() and result.question() is none
+
   Parser { verbs: [], dialog: Dialog(limits) }
 }
 
@@ -117,7 +121,16 @@ spec fn is_action_for<Verb: Owned + Copy + Equal>(
 pub fn Parser.question(self) -> Question? { @dialog.question() }
 
 // Drops the open question and its command, as when the person has taken too long to answer.
-pub fn Parser.cancel(edit self) { @dialog.cancel() }
+pub fn Parser.cancel(edit self) {
+  claim @question() is none
+
+  @dialog.cancel()
+}
 
 // Makes "it" and "them" mean these things, as when the program has just spoken of them.
-pub fn Parser.mention(edit self, ids: [Text], present: Scene) { @dialog.mention(ids, present) }
+pub fn Parser.mention(edit self, ids: [Text], present: Scene) {
+  claim every id: Text { @dialog.focus.has(id) == ids.has(id) }
+  claim @question() == (old self).question()
+
+  @dialog.mention(ids, present)
+}
