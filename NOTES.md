@@ -1,6 +1,13 @@
 # Notes
 
 ## Open questions about the spec
+- **Should a list of exceptions ask about words that it may share?** It only shares nouns, and otherwise
+  excepts the most that it could mean. "Everything except the cups and plates on the table" keeps every
+  cup, and in "except the blue boxes and the red ones" any red thing is kept. Rule 5 would have it ask.
+- **Can the things take a second exception?** No. "Put the balls except the green one in the box except
+  the red one" moves the red ball to the box that isn't red. It could ask instead.
+- **Does the "nine" of "two of the nine boxes" have to be true?** No, it's ignored. It could be a problem
+  if there aren't nine.
 - **Can "the shelf" in "the red and blue boxes on the shelf" be a different shelf for each color?**
   No. If no shelf holds both, those words don't fit. Otherwise I'm asked among the shelves that hold
   either, if there are several.
