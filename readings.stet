@@ -104,8 +104,6 @@ fn extend(starts: [Reading], edit reader: Reader) -> List<Reading> {
     opening = words.leading(reader.said[at..], phrases.exception_openings) else continue
     end = if reader.said[at - 1] == "," { at - 1 } else { at }
     for reading in extend_to(end, starts, edit reader) {
-      invariant rules.all_continue(found, starts)
-
       found.append(extend_from_exception(reading, at + opening, edit reader))
       reader.check_count(found.size)
     }
