@@ -1,5 +1,5 @@
 // Exceptions that end a command, apart from the things that they may be taken from.
-import ./playroom { reply }
+import ./playroom { reply, tidy_reply }
 
 test "an exception that fits both the things and the target is a question" {
   command = "put the balls in the box except the red one"
@@ -99,9 +99,7 @@ test "answers about the things and about an exception from a later utterance are
   expect reply(script) == "put_in blue_box green_ball -> table"
 }
 
-test "an exception stays with the last slot if the things have one, or there are none" {
-  expect reply("put the balls except the green one in the box except the red one")
-    == "put_in red_ball yellow_ball -> blue_box"
+test "an exception stays with the last slot if there are no things before it" {
   expect reply("look at the box except the red one") == "look -> blue_box"
   expect reply("give the blue box the balls except the red one")
     == "give green_ball yellow_ball -> blue_box"
@@ -112,4 +110,57 @@ test "an exception stays with the last slot if the things have one, or there are
 test "the target and the things may each have an exception at the end" {
   expect reply("put the balls in any box but the red one except the green one")
     == "put_in red_ball yellow_ball -> blue_box"
+}
+
+test "things that have an exception may take a late one too" {
+  command = "put the balls except the green one in the box except the red one"
+  expect tidy_reply(command)
+    == "Do you mean 1) put (the balls except the green one) in (the box except the red one) or "
+      + "2) put (the balls except the green one and except the red one) in the box?"
+  expect tidy_reply("{command} / 1") == "put_in red_ball yellow_ball -> blue_box"
+  expect tidy_reply("{command} / 2")
+    == `Which do you mean by "the box": 1) the red box or 2) the blue box?`
+  expect tidy_reply("{command} / 2 / red") == "put_in yellow_ball -> red_box"
+  expect tidy_reply("put the balls except the green one in the blue box but not the yellow one")
+    == "put_in red_ball -> blue_box"
+  expect tidy_reply("pick the balls except the green one up except the red one")
+    == "get yellow_ball"
+}
+
+test "a second exception is taken from what the first leaves" {
+  expect tidy_reply("put the balls except the red one in the box except the red one")
+    == "put_in green_ball yellow_ball -> blue_box"
+  expect tidy_reply("put everything except the red box in the blue box except the red one")
+    == "put_in green_ball yellow_ball lamp -> blue_box"
+  expect tidy_reply("pick the balls except the red one up except the red one")
+    == `None of those fits "the red one".`
+}
+
+test "a count may be met before, between or after two exceptions" {
+  things = each("the three balls", "the two balls", "the ball")
+  expect tidy_reply("pick {things} except the green one up except the red one") == "get yellow_ball"
+}
+
+test "there may be a late exception after the target and another after the tool" {
+  command = "push the balls to the box except the red one with the lamp except the green one"
+  expect reply(command)
+    == "Do you mean 1) push (the balls except the green one) to (the box except the red one) "
+      + "with the lamp or 2) push (the balls except the red one and except the green one) "
+      + "to the box with the lamp?"
+  expect reply("{command} / 2 / blue") == "move yellow_ball -> blue_box with lamp"
+}
+
+test "answers about late exceptions from two utterances are kept apart" {
+  expect reply("push the balls to the table except a ball / the lamp except a ball / red / green")
+    == "move yellow_ball -> table with lamp"
+}
+
+test "two exceptions in a row aren't understood" {
+  command = each(
+    "burn the balls except the red one except the green one",
+    "pick the balls up except the red one, but not the green one",
+    "put the balls except the red one except the green one in the blue box",
+    "put the balls except the green one in the box except the red one except the yellow one",
+  )
+  expect tidy_reply(command) == "I don't understand that."
 }
