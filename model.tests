@@ -140,7 +140,7 @@ test "a command with two possible destinations is only acted on if just one fits
 pub data Ending { things: List<Text>, target: Text? = none }
 
 // Every way to choose `count` of the options.
-fn combinations(options: [Int], count: Int) -> List<List<Int>> {
+pub fn combinations(options: [Int], count: Int) -> List<List<Int>> {
   if count == 0 { return [[]] }
   first = options.first() else return []
   with_first: List<List<Int>> = combinations(options[1..], count - 1).map(rest => [first] + rest)
