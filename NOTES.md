@@ -4,8 +4,9 @@
 - **Should a list of exceptions ask about words that it may share?** It only shares nouns, and otherwise
   excepts the most that it could mean. "Everything except the cups and plates on the table" keeps every
   cup, and in "except the blue boxes and the red ones" any red thing is kept. Rule 5 would have it ask.
-- **Can the things take a second exception?** No. "Put the balls except the green one in the box except
-  the red one" moves the red ball to the box that isn't red. It could ask instead.
+- **Are an exception for the target and one for the things "two in a row"?** "Put the balls in any box
+  but the red one except the green one" was understood, and still is. If the balls have an exception
+  straight after them as well, it wasn't, and still isn't. Both could be read, or both refused.
 - **Does the "nine" of "two of the nine boxes" have to be true?** No, it's ignored. It could be a problem
   if there aren't nine.
 - **Can "the shelf" in "the red and blue boxes on the shelf" be a different shelf for each color?**
@@ -37,7 +38,8 @@
 ## Rules that must always hold
 1. An action only names things that are present, and that fit every word I used for them.
 2. If I speak of one thing and several fit, I'm asked which.
-3. What I excepted is never included, whether I say so in the middle of the command or at its end.
+3. What I excepted is never included, whether I say so in the middle of the command or at its end,
+   and however many exceptions I gave.
 4. If "it" or "them" means something that has gone, I'm told, and nothing takes its place.
 5. If my command could mean two different actions on the things present, I'm asked which.
 6. My answer completes the command that I gave, and only picks from what I was offered.
@@ -55,8 +57,9 @@
   fits none of the listed things is a problem, since the person may have meant to protect another.
 - An exception after a target or a tool is read as that slot's and as the things', even if more words
   follow, the command is unfinished or this is its rest. After a pattern's last word it's
-  the things'. There it means what it would straight after them. `<thing>` counts as things too, and
-  things that have an exception take no second one.
+  the things'. There it means what it would straight after them. `<thing>` counts as things too.
+- Things may take late exceptions though they already have one. Each is taken from what those before it
+  leave, and a count may be met before, between or after them. They don't take two in a row.
 - If such an exception fits neither way, the problem is from the reading whose things it's among.
 - "From" after an exception says where everything comes from, as in "all but the lamp from the
   table", unless it's all that describes the exception.

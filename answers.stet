@@ -170,7 +170,7 @@ spec fn is_meant(id: Text, selection: Selection, scene: Scene, focus: Focus) -> 
   choices = Choices()
   context = Context { scene, focus, choices }
   rules.any_means(selection.included, id, context)
-    and not rules.any_means(selection.excepted, id, context)
+    and not rules.is_excepted(selection.exceptions, id, context)
 }
 
 fn answer_selections(reader: Reader, wanted: Int, echoes: [Term]) -> List<Selection> fails Problem {

@@ -138,7 +138,7 @@ fn is_misgrouped(reading: Reading, problem: Problem, scene: Scene) -> Bool {
 fn is_misreading(reading: Reading, problem: Problem, readings: [Reading]) -> Bool {
   // "Pick the balls up except the vase" isn't an unfinished command about "the balls up".
   if not reading.missing.is_empty()
-      and readings.any(other => other.has_late_exception and other.missing.is_empty()) {
+      and readings.any(other => other.late_exception_count > 0 and other.missing.is_empty()) {
     return true
   }
 

@@ -15,7 +15,7 @@ pub type Head =
 
 pub data Phrase {
   // The position of its first word, which tells it from the other phrases of its selection. In a
-  // late exception, it's counted back from the end of the utterance, and so it's negative.
+  // late exception, it's negative, and below those of any earlier one.
   at: Int,
   // Its words as they were said, without its places.
   said: Text,

@@ -43,13 +43,14 @@ pub proof fn only_described_is_selected(
 // Nothing is selected that an exception describes, or that was chosen when I was asked which.
 pub proof fn excepted_is_never_selected(
   selection: Selection,
+  list: List<Phrase>,
   exception: Phrase,
   id: Text,
   is_spared: Bool,
   context: Context,
 ) {
   require rules.is_settled(selection, context), rules.selects(selection, id, is_spared, context)
-  require selection.excepted.has(exception)
+  require selection.exceptions.has(list), list.has(exception)
   claim if is_unanswered(exception, context) {
     not describes(exception, id, context.scene, context.focus)
   }
@@ -70,22 +71,25 @@ pub proof fn two_things_need_a_question(
 ) {
   require rules.is_settled(selection, context), selection.included.has(phrase)
   require phrase.quantity == :one, not context.choices.has(phrase.at)
-  require rules.is_left(phrase, selection.excepted, a, context),
-    rules.is_left(phrase, selection.excepted, b, context)
+  require rules.is_left(phrase, selection.exceptions, a, context),
+    rules.is_left(phrase, selection.exceptions, b, context)
   claim a == b
 }
 
 // Nor is a singular exception, while it fits two of the things that it's taken from.
 pub proof fn two_exceptions_need_a_question(
   selection: Selection,
+  turn: Int,
   phrase: Phrase,
   a: Text,
   b: Text,
   context: Context,
 ) {
-  require rules.is_settled(selection, context), selection.excepted.has(phrase)
+  require rules.is_settled(selection, context),
+    0 <= turn < selection.exceptions.size,
+    selection.exceptions[turn].has(phrase)
   require phrase.quantity == :one, not context.choices.has(phrase.at)
-  require rules.is_among(phrase, selection.included, a, context),
-    rules.is_among(phrase, selection.included, b, context)
+  require rules.is_among(phrase, selection, turn, a, context),
+    rules.is_among(phrase, selection, turn, b, context)
   claim a == b
 }

@@ -64,7 +64,7 @@ fn meaning_options(meanings: [Meaning], scene: Scene) -> List<Option> {
 
   // Without brackets, one option would only repeat a command that has a late exception.
   all_shown = shown.flat_map(readings => readings)
-  needs_brackets = 0 < all_shown.count(reading => reading.has_late_exception) < all_shown.size
+  needs_brackets = Set.of(all_shown.map(reading => reading.late_exception_count)).size > 1
   paraphrases = shown.map(readings => {
     wordings = readings.map(reading => if needs_brackets {
       reading.bracketed()

@@ -17,7 +17,7 @@ pub type Piece = word(Text) | slot(Slot)
 fn Piece.is_for(self, field: Role) -> Bool { self is :slot(slot) and slot.role.field() == field }
 
 fn Piece.has_exception(self) -> Bool {
-  self is :slot(slot) and not slot.selection.excepted.is_empty()
+  self is :slot(slot) and not slot.selection.exceptions.is_empty()
 }
 
 // One way to understand a command's words. `missing` is the end of its pattern, if the words ran
@@ -26,7 +26,7 @@ pub data Reading {
   verb: Int,
   pieces: List<Piece> = [],
   missing: List<Part>,
-  has_late_exception: Bool = false,
+  late_exception_count: Int = 0,
 }
 
 pub fn Reading.full_text(self) -> Text { @join(selection => selection.full_text()) }
@@ -94,37 +94,44 @@ fn Reading.followed_by(self, pieces: [Piece]) -> Reading {
   Reading { ..self, pieces: @pieces + pieces, missing: @missing[pieces.size..] }
 }
 
+// A reading whose things may take the exception that has its list at `start`.
+data Opening { reading: Reading, start: Int }
+
 fn extend(starts: [Reading], edit reader: Reader) -> List<Reading> {
   claim if succeeds { rules.all_continue(result, starts) }
 
-  var found = extend_to(reader.said.size, starts, edit reader)
+  var openings = List<Opening>()
   for at in 1..reader.said.size {
-    invariant rules.all_continue(found, starts)
+    invariant every opening in openings { rules.all_continue([opening.reading], starts) }
 
-    opening = words.leading(reader.said[at..], phrases.exception_openings) else continue
+    size = words.leading(reader.said[at..], phrases.exception_openings) else continue
     end = if reader.said[at - 1] == "," { at - 1 } else { at }
-    for reading in extend_to(end, starts, edit reader) {
-      found.append(extend_from_exception(reading, at + opening, edit reader))
-      reader.check_count(found.size)
+    for reading in extend_to(end, starts, openings, edit reader) {
+      if reading.is_open_to_late_exception() {
+        openings.push(Opening { reading, start: at + size })
+      }
     }
   }
 
-  found
+  extend_to(reader.said.size, starts, openings, edit reader)
 }
 
-// Continues a reading with an exception to its things, whose list begins at `start`, and then with
-// any words that are left, as in "… except the red one with the tongs".
-fn extend_from_exception(reading: Reading, start: Int, edit reader: Reader) -> List<Reading> {
-  claim if succeeds { rules.all_continue(result, [reading]) }
+// Continues a reading with an exception to its things, and then with any words that are left before
+// `end`, as in "… except the red one with the tongs".
+fn extend_from_exception(opening: Opening, end: Int, edit reader: Reader) -> List<Reading> {
+  claim if succeeds { rules.all_continue(result, [opening.reading]) }
 
+  reading = opening.reading
+  things = reading.slot(:things) else panic("only things are open to a late exception")
   var found = List<Reading>()
-  things = reading.open_to_late_exception() else return found
-  for end in start + 1..=reader.said.size {
+  for cut in opening.start + 1..=end {
     invariant rules.all_continue(found, [reading])
 
-    rests = match_parts(reading.missing, end, reader.said.size, edit reader)
+    // Another exception follows, and the things don't take two in a row.
+    if cut == end and end < reader.said.size { continue }
+    rests = match_parts(reading.missing, cut, end, edit reader)
     if rests.is_empty() { continue }
-    starts = reader.late_exceptions(things, start, end)
+    starts = reader.late_exceptions(things.selection, opening.start, cut)
       .map(selection => reading.with_late_exception(selection))
     prove rules.all_continue(starts, [reading])
     for rest in rests {
@@ -140,21 +147,21 @@ fn extend_from_exception(reading: Reading, start: Int, edit reader: Reader) -> L
   found
 }
 
-// Returns the things, if they could take an exception that's said after this reading's words.
-fn Reading.open_to_late_exception(self) -> read Selection? {
-  things = try @slot(:things)
-  is_past_things = match try @pieces.last() {
-    :word(_) => @missing.is_empty()
-    :slot(last) => last.role is :target | :tool
-  }
+// Whether the things could take an exception that's said after this reading's words.
+fn Reading.is_open_to_late_exception(self) -> Bool {
+  things = @slot(:things) else return false
+  last = @pieces.last() else return false
+  :slot(slot) = last else return @missing.is_empty()
 
-  if is_past_things and things.selection.excepted.is_empty() { things.selection } else { none }
+  // "In any box but the red one except the green one" has two in a row. That's only understood if
+  // the things had no exception straight after them.
+  has_early_exception = things.selection.exceptions.size > @late_exception_count
+  slot.role is :target | :tool and not (last.has_exception() and has_early_exception)
 }
 
 fn Reading.with_late_exception(take self, things: Selection) -> Reading {
   claim if rules.slot_for(old self, :things) is some(slot)
-      and slot.selection.excepted.is_empty()
-      and rules.keeps_phrases(things.included, slot.selection.included) {
+      and rules.adds_exception(things, slot.selection) {
     rules.continues(result, old self)
   }
 
@@ -162,15 +169,14 @@ fn Reading.with_late_exception(take self, things: Selection) -> Reading {
     slot.selection = things
   }
 
-  @has_late_exception = true
+  @late_exception_count += 1
   self
 }
 
 // Whether a target or a tool has an exception, which may be meant for the things before it.
 pub fn Reading.has_loose_exception(self) -> Bool {
   things_at = @pieces.find_where(piece => piece.is_for(:things)) else return false
-  not @pieces[things_at].has_exception()
-    and @pieces[things_at..].any(piece => piece.has_exception())
+  @pieces[things_at + 1..].any(piece => piece.has_exception())
 }
 
 pub fn Reading.has_place_list(self) -> Bool {
@@ -179,15 +185,19 @@ pub fn Reading.has_place_list(self) -> Bool {
 
 pub fn Reading.has_joined_plural(self) -> Bool {
   @pieces.any(piece => {
-    piece is :slot(slot)
-      and (slot.selection.included + slot.selection.excepted).any(
-        phrase => phrase.has_joined_plural()
-      )
+    piece is :slot(slot) and slot.selection.phrases().any(phrase => phrase.has_joined_plural())
   })
 }
 
-// Continues each reading with the words before `end`.
-fn extend_to(end: Int, starts: [Reading], edit reader: Reader) -> List<Reading> {
+// Continues each reading with the words before `end`, both with no late exception and by way of
+// each opening for one.
+fn extend_to(
+  end: Int,
+  starts: [Reading],
+  openings: [Opening],
+  edit reader: Reader,
+) -> List<Reading> {
+  proved require every opening in openings { rules.all_continue([opening.reading], starts) }
   claim if succeeds { rules.all_continue(result, starts) }
 
   var found = List<Reading>()
@@ -197,6 +207,13 @@ fn extend_to(end: Int, starts: [Reading], edit reader: Reader) -> List<Reading> 
       found.push(start.followed_by(pieces))
     }
 
+    reader.check_count(found.size)
+  }
+
+  for opening in openings {
+    invariant rules.all_continue(found, starts)
+
+    found.append(extend_from_exception(opening, end, edit reader))
     reader.check_count(found.size)
   }
 
@@ -269,8 +286,7 @@ pub fn Reading.words_before(self, role: Role, at: Int) -> List<Term> {
     match piece {
       :word(word) => if position > 0 { found.push(word) }
       :slot(slot) if piece.is_for(role) => {
-        list = slot.selection.included + slot.selection.excepted
-        place = phrases.place_of(at, list) else return [found]
+        place = phrases.place_of(at, slot.selection.phrases()) else return [found]
         return [found, words.split(place.said)]
       }
       :slot(_) => found.clear()

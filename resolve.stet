@@ -50,19 +50,18 @@ pub fn resolve(
   }
 
   claim if succeeds and (doubts.size == old doubts.size or scope is :offered(_)) {
-    every id in result { not any_means(selection.excepted, id, context) }
+    every id in result { not rules.is_excepted(selection.exceptions, id, context) }
   }
 
   claim if succeeds { selection.included.is_empty() or not result.is_empty() }
 
   claim every at in old doubts.size..doubts.size {
-    rules.is_about(doubts[at], selection.included, context)
-      or rules.is_about(doubts[at], selection.excepted, context)
+    rules.is_about_selection(doubts[at], selection, context)
   }
 
   doubts_before = doubts.size
   groups = gather(selection.included, scope, context, edit doubts)
-  if selection.has_place_list() { check_selection(selection, groups, scope, context) }
+  check_included(selection.included, groups, scope, context)
   var excepted = resolve_exceptions(selection, union_of(groups), context, edit doubts)
   if doubts.size > doubts_before and scope is :sparing(_) { excepted.clear() }
   ids = pick_each(selection.included, groups, excepted, scope, context, edit doubts)
@@ -125,21 +124,19 @@ fn union_of(groups: [Set<Text>]) -> Set<Text> {
 }
 
 // Fails unless each place in a list holds one of the things that its phrase stands for here.
-fn check_selection(selection: Selection, groups: [Set<Text>], scope: Scope, context: Context)
+fn check_included(included: [Phrase], groups: [Set<Text>], scope: Scope, context: Context)
     fails Problem {
-  require groups.size == selection.included.size
+  require groups.size == included.size
 
+  if not included.any(phrase => phrase.has_place_list()) { return }
   var meant = copy groups
-  for at, phrase in selection.included {
+  for at, phrase in included {
     if phrase.quantity == :all and scope is :sparing(_) {
       meant[at].retain(id => not is_unnamed_scenery(id, phrase, context.scene))
     }
   }
 
-  check_place_lists(selection.included, meant, context)
-  whole = union_of(groups)
-  excepted = selection.excepted.map(phrase => matching(phrase, context).intersection(whole))
-  check_place_lists(selection.excepted, excepted, context)
+  check_place_lists(included, meant, context)
 }
 
 // Each phrase has its things in `groups`. Phrases that share a list of places count together, as in
@@ -167,7 +164,7 @@ pub fn may_fit(phrase: Phrase, scene: Scene) -> Bool {
 fn pick_each(
   included: [Phrase],
   groups: [Set<Text>],
-  excepted: Set<Text>,
+  excepted: [Set<Text>],
   scope: Scope,
   context: Context,
   edit doubts: List<Doubt>,
@@ -182,7 +179,7 @@ fn pick_each(
   claim if succeeds {
     every id: Text {
       result.has(id)
-        == (not excepted.has(id) and any at in 0..included.size {
+        == (not is_in_any(excepted, id) and any at in 0..included.size {
           groups[at].has(id) and is_kept(included[at], id, scope, context)
         })
     }
@@ -213,54 +210,118 @@ fn is_unnamed_scenery(id: Text, phrase: Phrase, scene: Scene) -> Bool {
     and entry.is_scenery
 }
 
+// Returns the things of each exception, which are among those that the ones before it leave.
 fn resolve_exceptions(
   selection: Selection,
-  whole: Set<Text>,
+  take whole: Set<Text>,
   context: Context,
   edit doubts: List<Doubt>,
-) -> Set<Text> fails Problem {
+) -> List<Set<Text>> fails Problem {
   spec is_whole = every id: Text {
-    whole.has(id) == rules.any_fits(selection.included, id, context)
+    (old whole).has(id) == rules.any_fits(selection.included, id, context)
   }
 
-  claim adds_doubts(doubts, old doubts, selection.excepted, context)
+  claim keeps_doubts(doubts, old doubts)
+  claim every at in old doubts.size..doubts.size {
+    rules.is_about_selection(doubts[at], selection, context)
+  }
+
   claim if succeeds {
-    every id: Text {
-      result.has(id) == (whole.has(id) and any_means(selection.excepted, id, context))
-    }
+    are_excepted(result, selection.exceptions, old whole, context)
   }
 
   claim if succeeds and doubts.size == old doubts.size and is_whole {
     rules.are_exceptions_settled(selection, context)
   }
 
-  var groups = List<Set<Text>>()
-  for done, phrase in selection.excepted {
-    invariant groups.size == done and every at in 0..done {
-      not groups[at].is_empty() and every id: Text {
-        groups[at].has(id)
-          == (whole.has(id) and describes(selection.excepted[at], id, context.scene, context.focus))
+  doubts_before = doubts.size
+  var excepted = List<Set<Text>>(), left = whole
+  for turn, list in selection.exceptions {
+    invariant keeps_doubts(doubts, old doubts)
+    invariant every at in doubts_before..doubts.size {
+      rules.is_about_selection(doubts[at], selection, context)
+    }
+
+    invariant are_excepted(excepted, selection.exceptions[..turn], old whole, context)
+    invariant every id in old whole { left.has(id) or is_in_any(excepted, id) }
+    invariant if doubts.size == doubts_before and is_whole {
+      is_remaining(left, selection, turn, context) and every done in 0..turn {
+        rules.is_list_settled(selection.exceptions[done], selection, done, context)
       }
     }
 
-    among = require_matches(phrase, context).intersection(whole)
+    ids = resolve_exception(list, left, context, edit doubts)
+
+    // An exception that's in doubt may yet leave any of its things.
+    if doubts.size == doubts_before { left.remove_all(ids) }
+    excepted.push(ids)
+  }
+
+  excepted
+}
+
+fn resolve_exception(
+  list: [Phrase],
+  left: Set<Text>,
+  context: Context,
+  edit doubts: List<Doubt>,
+) -> Set<Text> fails Problem {
+  claim adds_doubts(doubts, old doubts, list, context)
+  claim if succeeds {
+    every id: Text {
+      result.has(id) == (left.has(id) and any_means(list, id, context))
+    }
+  }
+
+  claim if succeeds and doubts.size == old doubts.size {
+    every selection: Selection {
+      every turn: Int {
+        if is_remaining(left, selection, turn, context) {
+          rules.is_list_settled(list, selection, turn, context)
+        }
+      }
+    }
+  }
+
+  if list.any(phrase => phrase.has_place_list()) {
+    check_place_lists(
+      list,
+      list.map(phrase => matching(phrase, context).intersection(left)),
+      context,
+    )
+  }
+
+  var groups = List<Set<Text>>()
+  for done, phrase in list {
+    invariant groups.size == done and every at in 0..done {
+      not groups[at].is_empty() and every id: Text {
+        groups[at].has(id)
+          == (left.has(id) and describes(list[at], id, context.scene, context.focus))
+      }
+    }
+
+    among = require_matches(phrase, context).intersection(left)
 
     // The person expects something that isn't so, and may have meant to protect another thing.
     if among.is_empty() { fail :not_among(phrase.full_text()) }
     groups.push(among)
   }
 
-  excepted = resolve_list(selection.excepted, edit groups, context, edit doubts)
-  prove every at, phrase in selection.excepted {
+  excepted = resolve_list(list, edit groups, context, edit doubts)
+  prove every at, phrase in list {
     every id: Text {
-      groups[at].has(id) == (whole.has(id) and rules.fits(phrase, id, context))
+      groups[at].has(id) == (left.has(id) and rules.fits(phrase, id, context))
     }
   }
 
-  prove if doubts.size == old doubts.size and is_whole {
-    rules.are_exceptions_settled(selection, context)
+  prove every selection: Selection {
+    every turn: Int {
+      if doubts.size == old doubts.size and is_remaining(left, selection, turn, context) {
+        rules.is_list_settled(list, selection, turn, context)
+      }
+    }
   } by {
-    exceptions_are_settled(selection, groups, context)
+    list_is_settled(list, selection, turn, groups, context)
   }
 
   excepted
@@ -289,7 +350,7 @@ fn resolve_list(
 
   claim if succeeds and doubts.size == old doubts.size {
     are_placed_alike(groups, list, context) and every at, phrase in list {
-      groups[at].is_empty() or is_certain(phrase, groups[at], Set(), context)
+      groups[at].is_empty() or is_certain(phrase, groups[at], [], context)
     }
   }
 
@@ -298,7 +359,7 @@ fn resolve_list(
   for at, phrase in list {
     // It's for `check_place_lists` to say whether a list can do without an anchor.
     if groups[at].is_empty() { continue }
-    merge(edit meant, pick(phrase, groups[at], Set(), context, edit doubts))
+    merge(edit meant, pick(phrase, groups[at], [], context, edit doubts))
   }
 
   meant
@@ -509,11 +570,12 @@ fn resolve_anchors(
   meant
 }
 
-// Applies a phrase's quantity to the things that fit it. This is the only place that has a doubt.
+// Applies a phrase's quantity to the things that fit it, where `excepted` has the things of each
+// exception in turn. This is the only place that has a doubt.
 fn pick(
   phrase: Phrase,
   candidates: Set<Text>,
-  excepted: Set<Text>,
+  excepted: [Set<Text>],
   context: Context,
   edit doubts: List<Doubt>,
 ) -> Set<Text> fails Problem {
@@ -528,7 +590,7 @@ fn pick(
   claim if succeeds {
     every id: Text {
       result.has(id)
-        == (candidates.has(id) and not excepted.has(id) and is_chosen(phrase, id, context))
+        == (candidates.has(id) and not is_in_any(excepted, id) and is_chosen(phrase, id, context))
     }
   }
 
@@ -536,7 +598,7 @@ fn pick(
     is_certain(phrase, candidates, excepted, context)
   }
 
-  remaining = candidates.difference(excepted)
+  remaining = without(candidates, excepted)
   wanted = match phrase.quantity {
     :all => return remaining
     :one => 1
@@ -548,8 +610,11 @@ fn pick(
     return chosen
   }
 
-  // "The two boxes except the small one" may count the boxes before the exception or after it.
-  if candidates.size == wanted { return remaining }
+  // "The two boxes except the small one" may count the boxes before an exception or after it.
+  for turn in 0..excepted.size {
+    if without(candidates, excepted[..turn]).size == wanted { return remaining }
+  }
+
   if remaining.is_empty() { fail :nothing_left(phrase.full_text()) }
   if remaining.size < wanted { fail :too_few(phrase.full_text(), remaining.size) }
   if remaining.size > wanted {
@@ -557,6 +622,12 @@ fn pick(
   }
 
   remaining
+}
+
+fn without(ids: Set<Text>, excepted: [Set<Text>]) -> Set<Text> {
+  claim is_rest(result, ids, excepted)
+
+  ids.filter(id => not excepted.any(set => set.has(id)))
 }
 
 // Returns every thing that fits all of a phrase's words, whatever its quantity.

@@ -92,9 +92,13 @@ pub spec fn leaves_out(phrase: Phrase, id: Text, is_spared: Bool, scene: Scene) 
   phrase.quantity == :all and (is_spared or (is_everything and is_scenery))
 }
 
+pub spec fn is_excepted(exceptions: [List<Phrase>], id: Text, context: Context) -> Bool {
+  any list in exceptions { any_means(list, id, context) }
+}
+
 // Rules 1 and 3 of NOTES.md. These are all the things of a selection, and the only ones.
 pub spec fn selects(selection: Selection, id: Text, is_spared: Bool, context: Context) -> Bool {
-  not any_means(selection.excepted, id, context) and any phrase in selection.included {
+  not is_excepted(selection.exceptions, id, context) and any phrase in selection.included {
     means(phrase, id, context) and not leaves_out(phrase, id, is_spared, context.scene)
   }
 }
@@ -109,25 +113,43 @@ pub spec fn count_of(phrase: Phrase) -> Int? {
 }
 
 // Whether the thing could be meant by the phrase, given the exceptions to it.
-pub spec fn is_left(phrase: Phrase, exceptions: [Phrase], id: Text, context: Context) -> Bool {
-  fits(phrase, id, context) and not any_means(exceptions, id, context)
+pub spec fn is_left(
+  phrase: Phrase,
+  exceptions: [List<Phrase>],
+  id: Text,
+  context: Context,
+) -> Bool {
+  fits(phrase, id, context) and not is_excepted(exceptions, id, context)
 }
 
-// Whether the thing could be meant by an exception to these phrases.
-pub spec fn is_among(phrase: Phrase, included: [Phrase], id: Text, context: Context) -> Bool {
-  fits(phrase, id, context) and any_fits(included, id, context)
+// Whether the thing is one of those that the exception at this turn is taken from.
+pub spec fn remains(selection: Selection, turn: Int, id: Text, context: Context) -> Bool {
+  any_fits(selection.included, id, context)
+    and every at, list in selection.exceptions { at >= turn or not any_means(list, id, context) }
+}
+
+// Whether the thing could be meant by a phrase of the exception at this turn.
+pub spec fn is_among(
+  phrase: Phrase,
+  selection: Selection,
+  turn: Int,
+  id: Text,
+  context: Context,
+) -> Bool {
+  fits(phrase, id, context) and remains(selection, turn, id, context)
 }
 
 pub spec fn count_fitting(phrase: Phrase, context: Context) -> Int {
   context.scene.entries.entry_list().count(entry => fits(phrase, entry.key, context))
 }
 
-pub spec fn count_left(phrase: Phrase, exceptions: [Phrase], context: Context) -> Int {
+pub spec fn count_left(phrase: Phrase, exceptions: [List<Phrase>], context: Context) -> Int {
   context.scene.entries.entry_list().count(entry => is_left(phrase, exceptions, entry.key, context))
 }
 
-pub spec fn count_among(phrase: Phrase, included: [Phrase], context: Context) -> Int {
-  context.scene.entries.entry_list().count(entry => is_among(phrase, included, entry.key, context))
+pub spec fn count_among(phrase: Phrase, selection: Selection, turn: Int, context: Context) -> Int {
+  context.scene.entries.entry_list()
+    .count(entry => is_among(phrase, selection, turn, entry.key, context))
 }
 
 // Rule 2, and its like for counts: nothing in the selection is left to a guess.
@@ -136,41 +158,59 @@ pub spec fn is_settled(selection: Selection, context: Context) -> Bool {
 }
 
 pub spec fn are_included_settled(selection: Selection, context: Context) -> Bool {
-  (every phrase in selection.included { is_phrase_settled(phrase, selection.excepted, context) })
+  (every phrase in selection.included { is_phrase_settled(phrase, selection.exceptions, context) })
     and every a: Text {
       every b: Text { places_agree(selection.included, a, b, context) }
     }
 }
 
 pub spec fn are_exceptions_settled(selection: Selection, context: Context) -> Bool {
-  (every phrase in selection.excepted { is_exception_settled(phrase, selection.included, context) })
+  every turn, list in selection.exceptions { is_list_settled(list, selection, turn, context) }
+}
+
+pub spec fn is_list_settled(
+  list: [Phrase],
+  selection: Selection,
+  turn: Int,
+  context: Context,
+) -> Bool {
+  (every phrase in list { is_exception_settled(phrase, selection, turn, context) })
     and every a: Text {
       every b: Text {
-        if any_fits(selection.included, a, context) and any_fits(selection.included, b, context) {
-          places_agree(selection.excepted, a, b, context)
+        if remains(selection, turn, a, context) and remains(selection, turn, b, context) {
+          places_agree(list, a, b, context)
         }
       }
     }
 }
 
 // All that was chosen for it still fits, or else just as many things fit as it asks for. They may
-// be counted before the exceptions or after them.
-pub spec fn is_phrase_settled(phrase: Phrase, exceptions: [Phrase], context: Context) -> Bool {
+// be counted before the exceptions, between them or after them.
+pub spec fn is_phrase_settled(
+  phrase: Phrase,
+  exceptions: [List<Phrase>],
+  context: Context,
+) -> Bool {
   if answer_for(phrase, context) is some(chosen) {
     return every id in chosen { is_left(phrase, exceptions, id, context) }
   }
 
   wanted = count_of(phrase) else return true
-  count_fitting(phrase, context) == wanted or count_left(phrase, exceptions, context) == wanted
+  any turn in 0..=exceptions.size { count_left(phrase, exceptions[..turn], context) == wanted }
 }
 
-pub spec fn is_exception_settled(phrase: Phrase, included: [Phrase], context: Context) -> Bool {
+pub spec fn is_exception_settled(
+  phrase: Phrase,
+  selection: Selection,
+  turn: Int,
+  context: Context,
+) -> Bool {
   if answer_for(phrase, context) is some(chosen) {
-    return every id in chosen { is_among(phrase, included, id, context) }
+    return every id in chosen { is_among(phrase, selection, turn, id, context) }
   }
 
   wanted = count_of(phrase) else return true
-  count_among(phrase, included, context) == wanted
+  count_among(phrase, selection, turn, context) == wanted
 }
 
 // Whether two things that fit phrases of a list are in the same place, wherever one place was said
@@ -235,6 +275,11 @@ pub spec fn is_about(doubt: Doubt, list: [Phrase], context: Context) -> Bool {
   }
 }
 
+pub spec fn is_about_selection(doubt: Doubt, selection: Selection, context: Context) -> Bool {
+  is_about(doubt, selection.included, context)
+    or any list in selection.exceptions { is_about(doubt, list, context) }
+}
+
 pub spec fn is_doubt_of(doubt: Doubt, phrase: Phrase, context: Context) -> Bool {
   doubt.at == phrase.at
     and answer_for(phrase, context) is none
@@ -251,9 +296,7 @@ pub spec fn may_doubt(
   focus: Focus,
 ) -> Bool {
   slot = slot_for(reading, field) else return false
-  context = Context { scene, focus, choices: slot.choices }
-  is_about(doubt, slot.selection.included, context)
-    or is_about(doubt, slot.selection.excepted, context)
+  is_about_selection(doubt, slot.selection, Context { scene, focus, choices: slot.choices })
 }
 
 // Rule 4.
@@ -271,7 +314,9 @@ pub spec fn place_has_pronoun(place: Place) -> Bool {
 
 pub spec fn selection_has_pronoun(selection: Selection) -> Bool {
   (any phrase in selection.included { phrase_has_pronoun(phrase) })
-    or any phrase in selection.excepted { phrase_has_pronoun(phrase) }
+    or any list in selection.exceptions {
+      any phrase in list { phrase_has_pronoun(phrase) }
+    }
 }
 
 pub spec fn has_pronoun(reading: Reading) -> Bool {
@@ -387,7 +432,7 @@ pub spec fn are_unanswered(pieces: [Piece]) -> Bool {
   }
 }
 
-// Whether a reading is the start of a command with more words read, and perhaps a late exception.
+// Whether a reading is the start of a command with more words read, and perhaps late exceptions.
 pub spec fn continues(reading: Reading, start: Reading) -> Bool {
   added = reading.pieces.size - start.pieces.size
   reading.verb == start.verb
@@ -411,8 +456,13 @@ pub spec fn is_kept(piece: Piece, before: Piece) -> Bool {
       and slot.role == earlier.role
       and is_for(slot.role, :things)
       and identical(slot.choices, earlier.choices)
-      and earlier.selection.excepted.is_empty()
-      and keeps_phrases(slot.selection.included, earlier.selection.included))
+      and adds_exception(slot.selection, earlier.selection))
+}
+
+// No exception that the selection had is lost or changed.
+pub spec fn adds_exception(selection: Selection, before: Selection) -> Bool {
+  keeps_phrases(selection.included, before.included)
+    and before.exceptions.is_prefix_of(selection.exceptions)
 }
 
 // An exception may bring one more place for each phrase, as in "except the lamp from the table".

@@ -9,37 +9,38 @@ import ./scene { Scene }
 import ./sharing
 import ./words
 
-// What fills a slot, such as "the lamp and the boxes on the table except the small one".
-pub data Selection { included: List<Phrase>, excepted: List<Phrase> = [] }
+// What fills a slot, such as "the lamp and the boxes on the table except the small one". Each
+// exception is a list, and is taken from what those before it leave.
+pub data Selection { included: List<Phrase>, exceptions: List<List<Phrase>> = [] }
+
+pub fn Selection.phrases(self) -> List<Phrase> { @included + @exceptions.flat_map(list => list) }
 
 pub fn Selection.full_text(self) -> Text { @join(phrase => phrase.full_text()) }
 pub fn Selection.paraphrase(self) -> Text { @join(phrase => phrase.paraphrase()) }
 
 // Such as "(the boxes except the red one)", which shows what the exception is taken from.
 pub fn Selection.bracketed(self) -> Text {
-  if @excepted.is_empty() { @paraphrase() } else { "({@paraphrase()})" }
+  if @exceptions.is_empty() { @paraphrase() } else { "({@paraphrase()})" }
 }
 
 fn Selection.join(self, text_of: fn(Phrase) -> Text) -> Text {
   included = @included.map(text_of).join(" and ")
-  if @excepted.is_empty() { return included }
-  "{included} except {@excepted.map(text_of).join(" and ")}"
+  if @exceptions.is_empty() { return included }
+  exceptions = @exceptions.map(list => "except {list.map(text_of).join(" and ")}")
+  "{included} {exceptions.join(" and ")}"
 }
 
 pub fn Selection.pronoun(self) -> Text? {
   claim (result is not none) == rules.selection_has_pronoun(self)
 
-  (@included + @excepted).filter_map(phrase => phrase.pronoun()).first()
+  @phrases().filter_map(phrase => phrase.pronoun()).first()
 }
 
-pub fn Selection.has_place_list(self) -> Bool {
-  @included.any(phrase => phrase.has_place_list())
-    or @excepted.any(phrase => phrase.has_place_list())
-}
+pub fn Selection.has_place_list(self) -> Bool { @phrases().any(phrase => phrase.has_place_list()) }
 
 // Whether it asks for several things, whichever they turn out to be.
 pub fn Selection.counts_several(self) -> Bool {
-  @excepted.is_empty() and @included.any(phrase => phrase.quantity is :exactly(_))
+  @exceptions.is_empty() and @included.any(phrase => phrase.quantity is :exactly(_))
 }
 
 data Span { start: Int, end: Int, setting: Setting }
@@ -80,7 +81,7 @@ pub fn Reader.selections(edit self, start: Int, end: Int, setting: Setting) -> L
   found
 }
 
-// Returns each way to read these words as what's excepted from a selection.
+// Returns each way to read these words as one more exception to a selection.
 pub fn Reader.late_exceptions(
   edit self,
   selection: Selection,
@@ -88,7 +89,7 @@ pub fn Reader.late_exceptions(
   end: Int,
 ) -> List<Selection> {
   claim if succeeds {
-    every other in result { rules.keeps_phrases(other.included, selection.included) }
+    every other in result { rules.adds_exception(other, selection) }
   }
 
   lists = @read_lists(@without_commas(start, end, :among_others))
@@ -117,7 +118,7 @@ fn Reader.read_literally(edit self, start: Int, end: Int, setting: Setting) -> L
     opening = words.leading(@said[at..end], phrases.exception_openings) else continue
     for included in @read_lists(@without_commas(start, at, setting)) {
       for excepted in @read_lists(@without_commas(at + opening, end, :among_others)) {
-        found.push(Selection { included, excepted })
+        found.push(Selection { included, exceptions: [excepted] })
       }
 
       @check_count(found.size)

@@ -8,27 +8,29 @@ import ./rules
 import ./scene { Scene }
 import ./selections { Reader, Selection }
 
-// `reader` is the one that the selection came from.
+// `reader` is the one that the selection came from, so it has no late exception yet.
 pub fn readings(selection: Selection, reader: Reader) -> List<Selection> {
+  require selection.exceptions.size <= 1
   claim if succeeds {
     every other in result { other.included.size == selection.included.size }
   }
 
   scene = reader.scene
   var found = List<Selection>()
-  if counts_across_items(selection.included) or counts_across_items(selection.excepted) {
-    return found
+  if counts_across_items(selection.included) or selection.included.any(is_bare_one) { return found }
+  var variants: List<List<List<Phrase>>> = [[]]
+  if selection.exceptions.first() is some(list) {
+    variants = exception_readings(list, reader).map(excepted => [excepted])
   }
 
-  if selection.included.any(is_bare_one) { return found }
-  for excepted in with_shared_nouns(selection.excepted, reader) {
+  for exceptions in variants {
     for list in with_shared_nouns(selection.included, reader) {
       named = replace_ones(list, scene)
 
       // These two aren't tried on exceptions, where a wrong guess would except too little.
       for described in share_openings(named, reader) {
         for included in share_places(described, reader) {
-          found.push_unique(move_source(Selection { included, excepted }))
+          found.push_unique(move_source(Selection { included, exceptions }))
         }
 
         reader.check_count(found.size)
@@ -47,15 +49,20 @@ pub fn with_late_exception(
   reader: Reader,
 ) -> List<Selection> {
   claim if succeeds {
-    every other in result { rules.keeps_phrases(other.included, selection.included) }
+    every other in result { rules.adds_exception(other, selection) }
   }
 
-  if counts_across_items(list) { return [] }
-  with_shared_nouns(list, reader).map(named => {
-    // Answers are kept by position, so these mustn't have the positions of an earlier utterance.
-    excepted = named.map(phrase => phrase.shifted(-reader.said.size))
-    move_source(Selection { ..selection, excepted })
+  // Answers are kept by position, so these mustn't have the positions of an earlier utterance.
+  lowest = selection.phrases().map(phrase => phrase.at).min() else 0
+  offset = min(lowest, 0) - reader.said.size
+  exception_readings(list, reader).map(named => {
+    excepted = named.map(phrase => phrase.shifted(offset))
+    move_source(Selection { ..selection, exceptions: selection.exceptions + [excepted] })
   })
+}
+
+fn exception_readings(list: [Phrase], reader: Reader) -> List<List<Phrase>> {
+  if counts_across_items(list) { [] } else { with_shared_nouns(list, reader) }
 }
 
 // "The ones" says nothing about which, and mustn't be taken to mean everything.
@@ -265,7 +272,8 @@ fn replacing(take list: List<Phrase>, at: Int, take phrase: Phrase) -> List<Phra
 fn move_source(take selection: Selection) -> Selection {
   claim rules.keeps_phrases(result.included, (old selection).included)
 
-  edit exception = selection.excepted.last() else return selection
+  edit list = selection.exceptions.last() else return selection
+  edit exception = list.last() else return selection
   is_source = exception.places.last() is some(place) and place.said.starts_with("from")
   if not is_source or (exception.description.is_empty() and not exception.is_pronoun) {
     return selection

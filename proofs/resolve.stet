@@ -62,21 +62,52 @@ spec fn has_holders(held: Set<Text>, ids: Set<Text>, place: Place, scene: Scene)
   }
 }
 
+spec fn is_in_any(sets: [Set<Text>], id: Text) -> Bool {
+  any set in sets { set.has(id) }
+}
+
+spec fn is_rest(rest: Set<Text>, ids: Set<Text>, excepted: [Set<Text>]) -> Bool {
+  every id: Text {
+    rest.has(id) == (ids.has(id) and not is_in_any(excepted, id))
+  }
+}
+
+// Whether each exception has a set of things that it means, and those up to it have all such
+// things.
+spec fn are_excepted(
+  sets: [Set<Text>],
+  exceptions: [List<Phrase>],
+  whole: Set<Text>,
+  context: Context,
+) -> Bool {
+  sets.size == exceptions.size and every turn, list in exceptions {
+    (every id in sets[turn] { any_means(list, id, context) }) and every id in whole {
+      if any_means(list, id, context) {
+        any at in 0..=turn { sets[at].has(id) }
+      }
+    }
+  }
+}
+
+spec fn is_remaining(ids: Set<Text>, selection: Selection, turn: Int, context: Context) -> Bool {
+  every id: Text { ids.has(id) == rules.remains(selection, turn, id, context) }
+}
+
 // Whether a phrase's answer is among its candidates, or else they're as many as it asks for.
 spec fn is_certain(
   phrase: Phrase,
   candidates: Set<Text>,
-  excepted: Set<Text>,
+  excepted: [Set<Text>],
   context: Context,
 ) -> Bool {
   if rules.answer_for(phrase, context) is some(chosen) {
-    return every id in chosen { candidates.has(id) and not excepted.has(id) }
+    return every id in chosen { candidates.has(id) and not is_in_any(excepted, id) }
   }
 
   wanted = rules.count_of(phrase) else return true
-  candidates.size == wanted or any left: Set<Text> {
-    left.size == wanted and every id: Text {
-      left.has(id) == (candidates.has(id) and not excepted.has(id))
+  any turn in 0..=excepted.size {
+    any left: Set<Text> {
+      left.size == wanted and is_rest(left, candidates, excepted[..turn])
     }
   }
 }
@@ -116,47 +147,48 @@ proof fn size_is_count(ids: Set<Text>, scene: Scene, test: fn(Text) -> Bool) {
 
 proof fn phrase_is_settled(
   phrase: Phrase,
-  exceptions: [Phrase],
+  exceptions: [List<Phrase>],
   candidates: Set<Text>,
-  excepted: Set<Text>,
+  excepted: [Set<Text>],
   context: Context,
 ) {
   require every id: Text { candidates.has(id) == rules.fits(phrase, id, context) }
-  require every id in candidates { excepted.has(id) == any_means(exceptions, id, context) }
+  require are_excepted(excepted, exceptions, candidates, context)
   require is_certain(phrase, candidates, excepted, context)
   claim rules.is_phrase_settled(phrase, exceptions, context)
 
-  size_is_count(candidates, context.scene, id => rules.fits(phrase, id, context))
-  prove every left: Set<Text> {
-    if every id: Text {
-      left.has(id) == (candidates.has(id) and not excepted.has(id))
-    } {
-      left.size == rules.count_left(phrase, exceptions, context)
+  prove every turn in 0..=excepted.size {
+    every left: Set<Text> {
+      if is_rest(left, candidates, excepted[..turn]) {
+        left.size == rules.count_left(phrase, exceptions[..turn], context)
+      }
     }
   } by {
-    size_is_count(left, context.scene, id => rules.is_left(phrase, exceptions, id, context))
+    earlier = exceptions[..turn]
+    size_is_count(left, context.scene, id => rules.is_left(phrase, earlier, id, context))
   }
 }
 
 proof fn exception_is_settled(
   phrase: Phrase,
-  included: [Phrase],
+  selection: Selection,
+  turn: Int,
   candidates: Set<Text>,
   context: Context,
 ) {
   require every id: Text {
-    candidates.has(id) == rules.is_among(phrase, included, id, context)
+    candidates.has(id) == rules.is_among(phrase, selection, turn, id, context)
   }
 
-  require is_certain(phrase, candidates, Set(), context)
-  claim rules.is_exception_settled(phrase, included, context)
+  require is_certain(phrase, candidates, [], context)
+  claim rules.is_exception_settled(phrase, selection, turn, context)
 
   prove every left: Set<Text> {
     if every id: Text { left.has(id) == candidates.has(id) } {
-      left.size == rules.count_among(phrase, included, context)
+      left.size == rules.count_among(phrase, selection, turn, context)
     }
   } by {
-    size_is_count(left, context.scene, id => rules.is_among(phrase, included, id, context))
+    size_is_count(left, context.scene, id => rules.is_among(phrase, selection, turn, id, context))
   }
 }
 
@@ -173,7 +205,7 @@ proof fn places_do_agree(list: [Phrase], groups: [Set<Text>], a: Text, b: Text, 
 proof fn included_are_settled(
   selection: Selection,
   groups: [Set<Text>],
-  excepted: Set<Text>,
+  excepted: [Set<Text>],
   context: Context,
 ) {
   require groups.size == selection.included.size,
@@ -181,46 +213,48 @@ proof fn included_are_settled(
   require every at, phrase in selection.included {
     is_certain(phrase, groups[at], excepted, context)
       and (every id: Text { groups[at].has(id) == rules.fits(phrase, id, context) })
-      and every id in groups[at] {
-        excepted.has(id) == any_means(selection.excepted, id, context)
-      }
+      and are_excepted(excepted, selection.exceptions, groups[at], context)
   }
 
   claim rules.are_included_settled(selection, context)
 
   prove every at, phrase in selection.included {
-    rules.is_phrase_settled(phrase, selection.excepted, context)
+    rules.is_phrase_settled(phrase, selection.exceptions, context)
   } by {
-    phrase_is_settled(phrase, selection.excepted, groups[at], excepted, context)
+    phrase_is_settled(phrase, selection.exceptions, groups[at], excepted, context)
   }
 }
 
-proof fn exceptions_are_settled(selection: Selection, groups: [Set<Text>], context: Context) {
-  require groups.size == selection.excepted.size,
-    are_placed_alike(groups, selection.excepted, context)
-  require every at, phrase in selection.excepted {
-    is_certain(phrase, groups[at], Set(), context) and every id: Text {
-      groups[at].has(id) == rules.is_among(phrase, selection.included, id, context)
+proof fn list_is_settled(
+  list: [Phrase],
+  selection: Selection,
+  turn: Int,
+  groups: [Set<Text>],
+  context: Context,
+) {
+  require groups.size == list.size, are_placed_alike(groups, list, context)
+  require every at, phrase in list {
+    is_certain(phrase, groups[at], [], context) and every id: Text {
+      groups[at].has(id) == rules.is_among(phrase, selection, turn, id, context)
     }
   }
 
-  claim rules.are_exceptions_settled(selection, context)
+  claim rules.is_list_settled(list, selection, turn, context)
 
-  prove every at, phrase in selection.excepted {
-    rules.is_exception_settled(phrase, selection.included, context)
+  prove every at, phrase in list {
+    rules.is_exception_settled(phrase, selection, turn, context)
   } by {
-    exception_is_settled(phrase, selection.included, groups[at], context)
+    exception_is_settled(phrase, selection, turn, groups[at], context)
   }
 
   prove every a: Text {
     every b: Text {
-      if rules.any_fits(selection.included, a, context)
-          and rules.any_fits(selection.included, b, context) {
-        rules.places_agree(selection.excepted, a, b, context)
+      if rules.remains(selection, turn, a, context) and rules.remains(selection, turn, b, context) {
+        rules.places_agree(list, a, b, context)
       }
     }
   } by {
-    places_do_agree(selection.excepted, groups, a, b, context)
+    places_do_agree(list, groups, a, b, context)
   }
 }
 
@@ -237,7 +271,7 @@ proof fn anchors_are_settled(
     groups.size == anchors.size,
     are_placed_alike(groups, anchors, context)
   require every at, anchor in anchors {
-    (groups[at].is_empty() or is_certain(anchor, groups[at], Set(), context)) and every id: Text {
+    (groups[at].is_empty() or is_certain(anchor, groups[at], [], context)) and every id: Text {
       groups[at].has(id)
         == (rules.fits(anchor, id, context) and (held.has(id) or anchor.quantity is :exactly(_)))
     }
@@ -262,7 +296,7 @@ proof fn anchor_is_settled(
   b: Text,
   context: Context,
 ) {
-  require candidates.has(a), candidates.has(b), is_certain(anchor, candidates, Set(), context)
+  require candidates.has(a), candidates.has(b), is_certain(anchor, candidates, [], context)
   require every id in candidates { rules.fits(anchor, id, context) }
   require if anchor.quantity is :exactly(_) {
     every id: Text {
