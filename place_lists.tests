@@ -1,6 +1,7 @@
 // Lists that follow a preposition, such as "on the table and the shelf".
-import ./playroom { reply }
-import ./storeroom { placed, thing }
+import ./conversation { summary }
+import ./playroom { new_parser, reply, reply_among }
+import ./storeroom { placed, scene_of, thing }
 import ./visible { Thing }
 
 test "a list that may be places or things is a question" {
@@ -123,4 +124,67 @@ test "a long list of things with places of their own has few readings" {
   items = List.filled_by(12, at => "the pens on the n{at} desk")
   expect reply("burn {items.join(", ")}", more.flat_map(pair => pair))
     == "burn {List.filled_by(12, at => "n{at}_pen").join(" ")}"
+}
+
+// Each room but the garage has a light.
+fn rooms() -> List<Thing> {
+  ["kitchen", "garage", "hall", "bedroom"].map(id => Thing { ..thing(id), is_scenery: true })
+    + ["kitchen", "hall", "bedroom"].map(id => placed("light#{id}", :inside, id))
+}
+
+const three_rooms = "in the kitchen, the garage and the hall"
+
+test "a place between the first and the last needn't hold such a thing" {
+  command = "turn off everything except the lights {three_rooms}"
+  expect reply_among(rooms(), command)
+    == "Do you mean 1) turn off everything except the lights "
+      + "(in the kitchen and in the garage and in the hall) or "
+      + "2) turn off everything except the lights (in the kitchen) and the garage and the hall?"
+  expect reply_among(rooms(), "{command} / 1") == "turn_off light#bedroom"
+  expect reply_among(rooms(), "{command} / 2") == "turn_off light#hall light#bedroom"
+  expect reply_among(rooms(), "turn off the lights except the lights {three_rooms}")
+    == "turn_off light#bedroom"
+  expect reply_among(rooms(), "turn off the lights {three_rooms} / 1")
+    == "turn_off light#kitchen light#hall"
+}
+
+test "the first and the last have to" {
+  expect reply_among(rooms(), "turn off the lights in the garage, the kitchen and the hall")
+    == `Nothing here fits "the lights in the garage".`
+  expect reply_among(rooms(), "turn off the lights in the kitchen and the garage")
+    == "turn_off light#kitchen garage"
+}
+
+test "a place between them has to be present" {
+  start = "turn off the lights in the kitchen"
+  expect reply_among(rooms(), "{start}, the attic and the hall") == `Nothing here fits "the attic".`
+  expect reply_among(rooms(), "{start}, the two garages and the hall")
+    == `I only see 1 for "the two garages".`
+
+  var parser = new_parser()
+  _ = parser.hear("turn off the lights {three_rooms}", scene_of(rooms()))
+  expect parser.hear("1", scene_of(rooms().filter(room => room.id != "garage")))
+    == :problem(:no_such_thing("the garage"))
+}
+
+test "a place that holds no such thing isn't asked about" {
+  garages = each("the garage", "two garages")
+  list = "in the kitchen, {garages} and the hall"
+  doors = ["garage", "big_garage", "small_garage"].map(id => Thing {
+    ..placed("door#{id}", :inside, id),
+    is_scenery: true,
+  })
+
+  things = rooms() + [thing("big_garage"), thing("small_garage")] + doors
+  expect reply_among(things, "turn off the lights except the ones {list}")
+    == "turn_off light#bedroom"
+  expect reply_among(things, "turn off {each("the lights", "everything")} {list} / 1")
+    == "turn_off light#kitchen light#hall"
+}
+
+test "an empty place covers what has come into it by the time of the answer" {
+  var parser = new_parser()
+  _ = parser.hear("turn off everything except the lights {three_rooms}", scene_of(rooms()))
+  expect summary(parser.hear("1", scene_of(rooms() + [placed("light", :inside, "garage")])))
+    == "turn_off light#bedroom"
 }
