@@ -2,7 +2,7 @@
 // then put into words, so the model never parses anything, and it uses none of the package's code.
 import random { Rng }
 import ./conversation { Verb, new_parser }
-import ./visible { Action, Parser, Scene, Thing }
+import ./visible { Action, Location, Parser, Scene, Thing }
 import ./worlds {
   Color, Item, Kind, Noun, ids, maybe_color, of_kind, present, random_kind, random_world, scene_of,
 }
@@ -238,8 +238,12 @@ fn meanings_with_list(world: [Item], request: Request, list: [Kind]) -> List<Set
   var found = List<Set<Int>>()
   most_places = if request.count == 1 { 1 } else { list.size }
   for place_count in 1..=most_places {
-    holders = list[..place_count].map(kind => {
-      of_kind(world, kind).filter(at => not on_one_of(world, request.kind, [at]).is_empty())
+    holders: List<List<Int>> = List.filled_by(place_count, position => {
+      places = of_kind(world, list[position])
+      holding = places.filter(at => not on_one_of(world, request.kind, [at]).is_empty())
+
+      // A place between the first and the last only has to be present.
+      if holding.is_empty() and 0 < position < place_count - 1 { places } else { holding }
     })
 
     for supports in one_of_each(holders) {
@@ -277,7 +281,7 @@ test "a list after a preposition may begin with any number of places" (seed: u32
     scene = scene_of(world)
     kind = Kind { noun: world[0].noun, color: none, is_small: false }
     alike = of_kind(world, kind)
-    list = List.filled_by(2 + rng.below(2), _ => {
+    list = List.filled_by(2 + rng.below(3), _ => {
       holder = world[alike[rng.below(alike.size)]].support
       kind_at(world, if rng.below(4) == 0 { rng.below(world.size) } else { holder }, edit rng)
     })
@@ -301,6 +305,34 @@ test "a list after a preposition may begin with any number of places" (seed: u32
     command = ["take everything", "turn everything off"][rng.below(2)]
     expect endings(new_parser(), "{command} except {text}", scene)
       == Set.of(rests.filter(rest => not rest.is_empty()).map(rest => ending_of(rest)))
+  }
+}
+
+test "an empty room between two places changes nothing, and isn't asked about" (seed: u32) {
+  var rng = random.new(seed)
+  for _ in 0..10 {
+    world = random_world(edit rng)
+    rooms = List.filled_by(2 + rng.below(3), at => Thing { id: "room {at}", names: ["room"] })
+    lamps = List.filled_by(6, at => Thing {
+      id: "lamp {at}",
+      names: ["lamp"],
+      locations: [Location { relation: :on, id: "{rng.below(world.size)}" }],
+    })
+
+    // Only lamps can be excepted from lamps, so each item of the list is a place.
+    scene = scene_of(world, rooms + lamps)
+    start = "take the lamps except the ones on the {random_kind(edit rng).text()}"
+    end = "and the {random_kind(edit rng).text()}"
+    room = ["the room", "two rooms", "the rooms", "one of the rooms"][rng.below(4)]
+    var parser = new_parser(), other = new_parser()
+    var reply = parser.hear("{start}, {room} {end}", scene)
+    var plain = other.hear("{start} {end}", scene)
+    while plain is :question(_) {
+      expect reply == plain
+      (reply, plain) = (parser.hear("1", scene), other.hear("1", scene))
+    }
+
+    expect reply == plain or (reply is :problem(_) and plain is :problem(_))
   }
 }
 
