@@ -39,7 +39,7 @@
 1. An action only names things that are present, and that fit every word I used for them.
 2. If I speak of one thing and several fit, I'm asked which.
 3. What I excepted is never included, whether I say so in the middle of the command or at its end,
-   and however many exceptions I gave.
+   however many exceptions I gave and whichever places I listed.
 4. If "it" or "them" means something that has gone, I'm told, and nothing takes its place.
 5. If my command could mean two different actions on the things present, I'm asked which.
 6. My answer completes the command that I gave, and only picks from what I was offered.
@@ -78,8 +78,10 @@
 - A noun that's both singular and plural among the things present, such as "sheep", is singular.
 - After a plural phrase or "everything", a list that follows a preposition may be places, or places
   and then things. Its items share words as in any list, and a count covers all its places together.
-- A list is only places if each holds such a thing. In an exception, that thing has to be among those
-  that the exception is taken from, and for "everything" it can't be scenery.
+- A list is only places if its first and last each hold such a thing. In an exception, that thing has to
+  be among those that the exception is taken from, and for "everything" it can't be scenery.
+- A place between them has to be present, and as many as I said. It isn't asked about if nothing that
+  fits it holds such a thing. With three or more places, scenery is no reason to ask about any of them.
 - A count can't span a list of things. "Two of the cups and plates" isn't understood, and "two cups and
   plates" means two plates or all of them.
 - A complete reading that fits the scene wins over an unfinished one. But two slots in a row don't

@@ -60,6 +60,10 @@ pub fn Phrase.paraphrase(self) -> Text {
 // In "one of the balls", it's the balls that a place describes.
 pub fn Phrase.is_plural(self) -> Bool { @quantity != :one or @lead.has("of") }
 
+pub fn Phrase.is_everything(self) -> Bool {
+  @quantity == :all and @description.is_empty() and not @is_pronoun
+}
+
 // Whether a place of the phrase, or of a phrase in its places, has several anchors.
 pub fn Phrase.has_place_list(self) -> Bool {
   @places.any(

@@ -82,8 +82,8 @@ fn gather(
   edit doubts: List<Doubt>,
 ) -> List<Set<Text>> fails Problem {
   claim adds_doubts(doubts, old doubts, included, context)
-  claim if succeeds and doubts.size == old doubts.size {
-    are_placed_alike(result, included, context)
+  claim if succeeds and doubts.size == old doubts.size and scope is :sparing(_) {
+    rules.are_places_settled(included, context)
   }
 
   claim if succeeds { result.size == included.size }
@@ -109,8 +109,40 @@ fn gather(
     groups.push(matches)
   }
 
+  if scope is :sparing(_) and included.any(may_pass_scenery) {
+    // The scenery has no say in what's asked, but it stays in its group, since it can be excepted.
+    var counted = without_scenery(included, groups, context.scene), unasked = List<Doubt>()
+    narrow_by_places(included, edit counted, context, edit doubts)
+    narrow_by_places(included, edit groups, context, edit unasked)
+    prove if doubts.size == old doubts.size { rules.are_places_settled(included, context) } by {
+      places_are_settled(included, counted, context)
+    }
+
+    return groups
+  }
+
   narrow_by_places(included, edit groups, context, edit doubts)
+  prove if doubts.size == old doubts.size and scope is :sparing(_) {
+    rules.are_places_settled(included, context)
+  } by {
+    places_are_settled(included, groups, context)
+  }
+
   groups
+}
+
+// In "everything in the kitchen, the garage and the hall", the garage may hold only scenery.
+fn may_pass_scenery(phrase: Phrase) -> Bool {
+  phrase.is_everything() and phrase.places.any(place => place.anchors.size > 2)
+}
+
+fn without_scenery(list: [Phrase], groups: [Set<Text>], scene: Scene) -> List<Set<Text>> {
+  require groups.size == list.size
+
+  List.filled_by(
+    list.size,
+    at => groups[at].filter(id => not is_unnamed_scenery(id, list[at], scene)),
+  )
 }
 
 fn union_of(groups: [Set<Text>]) -> Set<Text> {
@@ -123,24 +155,19 @@ fn union_of(groups: [Set<Text>]) -> Set<Text> {
   whole
 }
 
-// Fails unless each place in a list holds one of the things that its phrase stands for here.
+// Checks the lists of places against the things that their phrases stand for here.
 fn check_included(included: [Phrase], groups: [Set<Text>], scope: Scope, context: Context)
     fails Problem {
   require groups.size == included.size
 
   if not included.any(phrase => phrase.has_place_list()) { return }
-  var meant = copy groups
-  for at, phrase in included {
-    if phrase.quantity == :all and scope is :sparing(_) {
-      meant[at].retain(id => not is_unnamed_scenery(id, phrase, context.scene))
-    }
-  }
-
-  check_place_lists(included, meant, context)
+  if scope is :offered(_) { return check_place_lists(included, groups, context) }
+  check_place_lists(included, without_scenery(included, groups, context.scene), context)
 }
 
-// Each phrase has its things in `groups`. Phrases that share a list of places count together, as in
-// "the cups and plates on the table and the shelf".
+// Fails unless the first and last places of each list hold one of its phrase's things, and the
+// others are present. Each phrase has its things in `groups`. Phrases that share a list of places
+// count together, as in "the cups and plates on the table and the shelf".
 fn check_place_lists(list: [Phrase], groups: [Set<Text>], context: Context) fails Problem {
   require groups.size == list.size
 
@@ -149,10 +176,21 @@ fn check_place_lists(list: [Phrase], groups: [Set<Text>], context: Context) fail
     for place in phrase.places {
       held = holders(list, groups, place, context.scene)
       anchors = place.anchors.map(anchor => matching(anchor, context))
-      if not anchors.all(group => group.has_any(held)) { fail :not_there(phrase.full_text()) }
+      for at, anchor in place.anchors {
+        if anchors[at].has_any(held) { continue }
+        if at == 0 or at == anchors.size - 1 { fail :not_there(phrase.full_text()) }
+        check_present(anchor, context)
+      }
+
       check_place_lists(place.anchors, anchors, context)
     }
   }
+}
+
+// Fails unless there are as many things as the phrase asks for. It doesn't matter which are meant.
+fn check_present(phrase: Phrase, context: Context) fails Problem {
+  var groups: List<Set<Text>> = [require_matches(phrase, context)], unasked = List<Doubt>()
+  _ = resolve_list([phrase], edit groups, context, edit unasked)
 }
 
 // Whether anything fits the phrase, or might, depending on what a pronoun means.
@@ -204,10 +242,7 @@ fn pick_each(
 }
 
 fn is_unnamed_scenery(id: Text, phrase: Phrase, scene: Scene) -> Bool {
-  phrase.description.is_empty()
-    and not phrase.is_pronoun
-    and scene.entries.get(id) is some(entry)
-    and entry.is_scenery
+  phrase.is_everything() and scene.entries.get(id) is some(entry) and entry.is_scenery
 }
 
 // Returns the things of each exception, which are among those that the ones before it leave.
@@ -546,14 +581,18 @@ fn resolve_anchors(
       every id: Text {
         groups[at].has(id)
           == (describes(place.anchors[at], id, context.scene, context.focus)
-            and (held.has(id) or place.anchors[at].quantity is :exactly(_)))
+            and (held.has(id) or counts_empty_ones(place.anchors[at], held, context)))
       }
     }
 
     var candidates = matching(anchor, context)
 
-    // "The box" in "the key in the box" isn't an empty one, but one of "the two boxes" may be.
-    if anchor.quantity is not :exactly(_) { candidates.retain_all(held) }
+    // "The box" in "the key in the box" isn't an empty one, but one of "the two boxes" may be. If
+    // they're all empty, there's nothing to ask.
+    if anchor.quantity is not :exactly(_) or not candidates.has_any(held) {
+      candidates.retain_all(held)
+    }
+
     groups.push(candidates)
   }
 

@@ -159,9 +159,24 @@ pub spec fn is_settled(selection: Selection, context: Context) -> Bool {
 
 pub spec fn are_included_settled(selection: Selection, context: Context) -> Bool {
   (every phrase in selection.included { is_phrase_settled(phrase, selection.exceptions, context) })
-    and every a: Text {
-      every b: Text { places_agree(selection.included, a, b, context) }
+    and are_places_settled(selection.included, context)
+}
+
+pub spec fn are_places_settled(included: [Phrase], context: Context) -> Bool {
+  every a: Text {
+    every b: Text {
+      if has_say(included, a, context.scene) and has_say(included, b, context.scene) {
+        places_agree(included, a, b, context)
+      }
     }
+  }
+}
+
+// A place in the middle of a list isn't asked about for the sake of scenery that's left out.
+pub spec fn has_say(included: [Phrase], id: Text, scene: Scene) -> Bool {
+  not any phrase in included {
+    leaves_out(phrase, id, false, scene) and any place in phrase.places { place.anchors.size > 2 }
+  }
 }
 
 pub spec fn are_exceptions_settled(selection: Selection, context: Context) -> Bool {

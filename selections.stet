@@ -52,7 +52,7 @@ pub type Reader {
   pub readonly max_readings: Int,
   phrases: Map<Span, List<Phrase>> = Map(),
   lists: Map<Span, List<List<Phrase>>> = Map(),
-  occupied: Map<Place, Bool> = Map(),
+  fitting: Map<Phrase, Bool> = Map(),
 }
   claim every _, known in @lists {
     every list in known { not list.is_empty() }
@@ -184,17 +184,20 @@ fn Reader.read_phrases(edit self, span: Span) -> List<Phrase> {
   found
 }
 
-// Returns each way to give a place several anchors. A list is dropped if an anchor holds nothing.
-// It could never fit, and in "the cups on the table, the plates on the shelf, the keys in …", such
-// lists would soon use up `Limits.max_readings`.
+// Returns each way to give a place several anchors. A list is dropped if an anchor is absent, or
+// its first or last holds nothing. It could never fit, and in "the cups on the table, the plates on
+// the shelf, the keys in …", such lists would soon use up `Limits.max_readings`.
 // allow(may-not-terminate): the span is shorter than that of the phrase which the place describes.
 fn Reader.read_place_lists(edit self, opening: Place, span: Span) -> List<Place> {
   var found = List<Place>()
   for list in @read_lists(span) {
     if list.size == 1 { continue }
     for shared in sharing.readings(Selection { included: list }, self) {
-      if shared.included.all(anchor => @may_be_occupied(opening.with_anchors([anchor]))) {
-        found.push(opening.with_anchors(shared.included))
+      anchors = shared.included
+      ends = anchors.first_items(1) + anchors.last_items(1)
+      if ends.all(end => @may_fit(everything_in(opening.with_anchors([end]))))
+          and anchors.all(anchor => ends.has(anchor) or @may_fit(anchor)) {
+        found.push(opening.with_anchors(anchors))
       }
     }
 
@@ -204,9 +207,13 @@ fn Reader.read_place_lists(edit self, opening: Place, span: Span) -> List<Place>
   found
 }
 
-fn Reader.may_be_occupied(edit self, place: Place) -> Bool {
-  if @occupied.get(place) is some(known) { return known }
-  answer = resolve.may_fit(Phrase { at: 0, said: "", quantity: :all, places: [place] }, @scene)
-  @occupied[place] = answer
+fn everything_in(take place: Place) -> Phrase {
+  Phrase { at: 0, said: "", quantity: :all, places: [place] }
+}
+
+fn Reader.may_fit(edit self, phrase: Phrase) -> Bool {
+  if @fitting.get(phrase) is some(known) { return known }
+  answer = resolve.may_fit(phrase, @scene)
+  @fitting[phrase] = answer
   answer
 }

@@ -52,6 +52,11 @@ spec fn is_chosen(phrase: Phrase, id: Text, context: Context) -> Bool {
   if rules.answer_for(phrase, context) is some(chosen) { chosen.has(id) }
 }
 
+spec fn counts_empty_ones(anchor: Phrase, held: Set<Text>, context: Context) -> Bool {
+  anchor.quantity is :exactly(_)
+    and any id in held { describes(anchor, id, context.scene, context.focus) }
+}
+
 spec fn has_holders(held: Set<Text>, ids: Set<Text>, place: Place, scene: Scene) -> Bool {
   every id in ids {
     if scene.entries.get(id) is some(entry) {
@@ -202,6 +207,19 @@ proof fn places_do_agree(list: [Phrase], groups: [Set<Text>], a: Text, b: Text, 
   claim rules.places_agree(list, a, b, context)
 }
 
+proof fn places_are_settled(list: [Phrase], groups: [Set<Text>], context: Context) {
+  require groups.size == list.size, are_placed_alike(groups, list, context)
+  require every at, phrase in list {
+    every id: Text {
+      if rules.fits(phrase, id, context) and rules.has_say(list, id, context.scene) {
+        groups[at].has(id)
+      }
+    }
+  }
+
+  claim rules.are_places_settled(list, context)
+}
+
 proof fn included_are_settled(
   selection: Selection,
   groups: [Set<Text>],
@@ -209,7 +227,7 @@ proof fn included_are_settled(
   context: Context,
 ) {
   require groups.size == selection.included.size,
-    are_placed_alike(groups, selection.included, context)
+    rules.are_places_settled(selection.included, context)
   require every at, phrase in selection.included {
     is_certain(phrase, groups[at], excepted, context)
       and (every id: Text { groups[at].has(id) == rules.fits(phrase, id, context) })
@@ -273,7 +291,8 @@ proof fn anchors_are_settled(
   require every at, anchor in anchors {
     (groups[at].is_empty() or is_certain(anchor, groups[at], [], context)) and every id: Text {
       groups[at].has(id)
-        == (rules.fits(anchor, id, context) and (held.has(id) or anchor.quantity is :exactly(_)))
+        == (rules.fits(anchor, id, context)
+          and (held.has(id) or counts_empty_ones(anchor, held, context)))
     }
   }
 
