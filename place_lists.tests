@@ -1,6 +1,6 @@
 // Lists that follow a preposition, such as "on the table and the shelf".
 import ./conversation { summary }
-import ./playroom { new_parser, reply, reply_among }
+import ./playroom { new_parser, reply, reply_among, tidy_reply }
 import ./storeroom { placed, scene_of, thing }
 import ./visible { Thing }
 
@@ -187,4 +187,26 @@ test "an empty place covers what has come into it by the time of the answer" {
   _ = parser.hear("turn off everything except the lights {three_rooms}", scene_of(rooms()))
   expect summary(parser.hear("1", scene_of(rooms() + [placed("light", :inside, "garage")])))
     == "turn_off light#bedroom"
+}
+
+test "the list after a source may be places, though the exception is singular" {
+  command = "take everything except the lamp from the table and the shelf"
+  expect tidy_reply(command)
+    == "Do you mean 1) take everything (from the table and from the shelf) except the lamp or "
+      + "2) take everything except the lamp (from the table) and the shelf?"
+  expect tidy_reply("{command} / 1") == "get red_ball green_ball yellow_ball"
+  expect tidy_reply("{command} / 2") == "get red_box blue_box red_ball green_ball yellow_ball"
+  expect tidy_reply("take the balls except the red one from the table and the shelf")
+    == "get green_ball yellow_ball"
+  expect tidy_reply(
+    "pick the balls up except the red one from the table, the blue box and the shelf"
+  ) == "get green_ball yellow_ball"
+}
+
+test "a \"from\" that only describes a singular phrase has no list" {
+  expect tidy_reply("take the balls except the one from the shelf and the table")
+    == `None of those fits "the table".`
+  expect tidy_reply("take the lamp from the table and the shelf") == "get lamp shelf"
+  expect tidy_reply("take everything except the lamp on the table and the shelf")
+    == "get red_box blue_box red_ball green_ball yellow_ball"
 }
