@@ -308,19 +308,45 @@ test "a list after a preposition may begin with any number of places" (seed: u32
   }
 }
 
+// Lamps of both colors, on any of the world's items.
+fn random_lamps(world: [Item], edit rng: Rng) -> List<Thing> {
+  List.filled_by(6, at => Thing {
+    id: "lamp {at}",
+    names: ["lamp"],
+    adjectives: ["{Color.all[rng.below(2)]}"],
+    locations: [Location { relation: :on, id: "{rng.below(world.size)}" }],
+  })
+}
+
+test "a source means the same after an exception as before it" (seed: u32) {
+  var rng = random.new(seed)
+  for _ in 0..10 {
+    world = random_world(edit rng)
+    scene = scene_of(world, random_lamps(world, edit rng))
+    places = List.filled_by(1 + rng.below(3), _ => {
+      "the {kind_at(world, rng.below(world.size), edit rng).text()}"
+    })
+
+    source = "{["from", "from on top of"][rng.below(2)]} {places.join(" and ")}"
+    exception = "except {["the red lamp", "a lamp", "the blue lamps", "two lamps"][rng.below(4)]}"
+    command = ["take the lamps", "turn the lamps off"][rng.below(2)]
+
+    // Before the exception, the list may go on with things, and after it with more exceptions. Only
+    // lamps can be excepted from lamps, so that leaves the readings that take nothing else.
+    possible = endings(new_parser(), "take the lamps {source} {exception}", scene)
+      .filter(ending => ending.things.all(id => id.starts_with("lamp")))
+    expect endings(new_parser(), "{command} {exception} {source}", scene) == possible
+  }
+}
+
 test "an empty room between two places changes nothing, and isn't asked about" (seed: u32) {
   var rng = random.new(seed)
   for _ in 0..10 {
     world = random_world(edit rng)
     rooms = List.filled_by(2 + rng.below(3), at => Thing { id: "room {at}", names: ["room"] })
-    lamps = List.filled_by(6, at => Thing {
-      id: "lamp {at}",
-      names: ["lamp"],
-      locations: [Location { relation: :on, id: "{rng.below(world.size)}" }],
-    })
 
     // Only lamps can be excepted from lamps, so each item of the list is a place.
-    scene = scene_of(world, rooms + lamps)
+    scene = scene_of(world, rooms + random_lamps(world, edit rng))
     start = "take the lamps except the ones on the {random_kind(edit rng).text()}"
     end = "and the {random_kind(edit rng).text()}"
     room = ["the room", "two rooms", "the rooms", "one of the rooms"][rng.below(4)]
