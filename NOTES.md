@@ -22,8 +22,6 @@
   since they describe the balls. Otherwise the shelf would be burned with no question.
 - **If phrases share a list of places, must each place hold something of each phrase?** No. In
   "the red and green balls on the table and the shelf", each needs a red ball or a green one.
-- **Does "everything except the lamp from the table and the shelf" have a list of places?** No,
-  because the list comes straight after a singular phrase. The shelf is a second exception.
 
 ## Questions that the owner has settled
 - **What does "the two red boxes except the small one" count?** Either count is accepted. With two
@@ -62,7 +60,8 @@
   leave, and a count may be met before, between or after them. They don't take two in a row.
 - If such an exception fits neither way, the problem is from the reading whose things it's among.
 - "From" after an exception says where everything comes from, as in "all but the lamp from the
-  table", unless it's all that describes the exception.
+  table", unless it's all that describes the exception. Where it does, the list after it may be places,
+  even if the exception is singular.
 - A noun that a list shares is a whole name, and may bring the adjectives before it. "The small and big
   red boxes" asks whether the small ones have to be red.
 - An item with no article may take adjectives, "those" or a count from the item before it, and one with

@@ -36,6 +36,9 @@ pub data Place { said: Text, relations: List<Relation>, anchors: List<Phrase> }
 
 pub fn Place.with_anchors(self, take anchors: List<Phrase>) -> Place { Place { ..self, anchors } }
 
+// Whether it can say where everything comes from, if it ends an exception.
+pub fn Place.is_source(self) -> Bool { @said.starts_with("from") }
+
 // Where a phrase stands. An answer or an exception picks from things that are already known, so it
 // can be shorter than a phrase that stands alone.
 pub type Setting = alone | among_others
@@ -60,9 +63,10 @@ pub fn Phrase.paraphrase(self) -> Text {
 // In "one of the balls", it's the balls that a place describes.
 pub fn Phrase.is_plural(self) -> Bool { @quantity != :one or @lead.has("of") }
 
-pub fn Phrase.is_everything(self) -> Bool {
-  @quantity == :all and @description.is_empty() and not @is_pronoun
-}
+// Whether only its places say which things it is, as in "the one" or "two things".
+pub fn Phrase.is_nondescript(self) -> Bool { @description.is_empty() and not @is_pronoun }
+
+pub fn Phrase.is_everything(self) -> Bool { @quantity == :all and @is_nondescript() }
 
 // Whether a place of the phrase, or of a phrase in its places, has several anchors.
 pub fn Phrase.has_place_list(self) -> Bool {

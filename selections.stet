@@ -92,7 +92,7 @@ pub fn Reader.late_exceptions(
     every other in result { rules.adds_exception(other, selection) }
   }
 
-  lists = @read_lists(@without_commas(start, end, :among_others))
+  lists = @read_exception(start, end)
   lists.flat_map(list => sharing.with_late_exception(selection, list, self))
 }
 
@@ -117,7 +117,7 @@ fn Reader.read_literally(edit self, start: Int, end: Int, setting: Setting) -> L
   for at in start + 1..end {
     opening = words.leading(@said[at..end], phrases.exception_openings) else continue
     for included in @read_lists(@without_commas(start, at, setting)) {
-      for excepted in @read_lists(@without_commas(at + opening, end, :among_others)) {
+      for excepted in @read_exception(at + opening, end) {
         found.push(Selection { included, exceptions: [excepted] })
       }
 
@@ -126,6 +126,28 @@ fn Reader.read_literally(edit self, start: Int, end: Int, setting: Setting) -> L
   }
 
   found
+}
+
+// An exception is any list. If it ends with a source, that may have several places even after a
+// singular phrase, since it's not that phrase which it describes.
+fn Reader.read_exception(edit self, start: Int, end: Int) -> List<List<Phrase>> {
+  span = @without_commas(start, end, :among_others)
+  var found = List<List<Phrase>>()
+  for at in span.start + 1..span.end {
+    (opening, anchors) = @place_at(at, span.end) else continue
+    if not opening.is_source() { continue }
+    for list in @read_lists(Span { ..span, end: at }) {
+      last = list[list.size - 1]
+      if last.is_plural() or last.is_nondescript() { continue }
+      for place in @read_place_lists(opening, anchors) {
+        found.push(list[..list.size - 1] + [Phrase { ..last, places: last.places + [place] }])
+      }
+
+      @check_count(found.size)
+    }
+  }
+
+  found + @read_lists(span)
 }
 
 // A comma at either end is only a pause, as in "move the boxes, except that one, to the shelf".
@@ -164,11 +186,7 @@ fn Reader.read_phrases(edit self, span: Span) -> List<Phrase> {
   if @phrases.get(span) is some(known) { return known }
   var found = phrases.read_simple(@said[span.start..span.end], span.start, span.setting, @scene)
   for at in span.start + 1..span.end {
-    preposition = phrases.read_preposition(@said[at..span.end]) else continue
-    anchor_start = at + preposition.word_count
-    said = @said[at..anchor_start].join(" ")
-    opening = Place { said, relations: preposition.relations, anchors: [] }
-    anchors = Span { start: anchor_start, end: span.end, setting: :alone }
+    (opening, anchors) = @place_at(at, span.end) else continue
     for phrase in @read_phrases(Span { ..span, end: at }) {
       var places = @read_phrases(anchors).map(anchor => opening.with_anchors([anchor]))
       if phrase.is_plural() { places.append(@read_place_lists(opening, anchors)) }
@@ -182,6 +200,19 @@ fn Reader.read_phrases(edit self, span: Span) -> List<Phrase> {
 
   @phrases[span] = found
   found
+}
+
+// If a preposition begins here, returns a place with no anchors yet, and the words for those.
+fn Reader.place_at(self, at: Int, end: Int) -> (Place, Span)? {
+  preposition = try phrases.read_preposition(@said[at..end])
+  start = at + preposition.word_count
+  opening = Place {
+    said: @said[at..start].join(" "),
+    relations: preposition.relations,
+    anchors: [],
+  }
+
+  (opening, Span { start, end, setting: :alone })
 }
 
 // Returns each way to give a place several anchors. A list is dropped if an anchor is absent, or
