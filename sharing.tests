@@ -97,10 +97,44 @@ test "the words that open a list may be meant for items that have adjectives of 
     == "drop small_red_box small_blue_box"
 }
 
+test "an option says \"anywhere\" of an item that another gives a shared place" {
+  command = "take the cups and plates on the table"
+  expect reply(command)
+    == "Do you mean 1) take the cups (anywhere) and plates (on the table) or "
+      + "2) take the cups (on the table) and plates (on the table)?"
+  expect reply("{command} / 1") == "get red_cup blue_cup big_green_cup red_plate"
+  expect reply("{command} / 2") == "get red_cup red_plate"
+}
+
+test "so it does in a list of places, and where the place may be a destination" {
+  things = [
+    thing("table"),
+    placed("box", :on, "table"),
+    thing("box#2"),
+    placed("bag", :on, "table"),
+    placed("key", :inside, "box"),
+    placed("key#2", :inside, "box#2"),
+    placed("key#3", :inside, "bag"),
+  ]
+  expect last_reply("take the keys in the boxes and bags on the table", scene_of(things))
+    .contains("take the keys (in the boxes (anywhere) and in bags (on the table))")
+  expect reply("drop the cups and plates on the table")
+    .ends_with("3) drop the cups (anywhere) and plates (anywhere) on the table?")
+}
+
+test "it isn't said of other items" {
+  expect reply("take the blue cup and the cups and plates on the table")
+    .starts_with("Do you mean 1) take the blue cup and the cups (anywhere) and plates (on")
+
+  // "The cups" and "the blue plate" each begin at the second word of their utterance.
+  expect reply("move the cups and plates on the table / to the blue plate")
+    .contains("the cups (anywhere) and plates (on the table) to the blue plate or")
+}
+
 test "an option shows each reading that it stands for" {
   expect reply("take a cat, the cups and plates on the table")
-    == "Do you mean 1) take a cat and the cups and plates (on the table) / "
-      + "take a cat and the cups (on the table) and plates (on the table) or "
+    == "Do you mean 1) take a cat (anywhere) and the cups (anywhere) and plates (on the table) / "
+      + "take a cat (anywhere) and the cups (on the table) and plates (on the table) or "
       + "2) take a cat (on the table) and the cups (on the table) and plates (on the table)?"
 }
 
