@@ -137,7 +137,9 @@ fn check_wordings(parser: Parser<Verb>, chosen: Text?, scene: Scene) {
   for at, option in question.options {
     wording = if option.id is none { option.text } else { chosen }
     if option.id is none and chosen is some(earlier) {
-      expect option.text.split_text(" / ").all(reading => earlier.contains(reading))
+      // "Anywhere" only tells an option from the others of its own question.
+      readings = option.text.replace(" (anywhere)", "").split_text(" / ")
+      expect readings.all(reading => earlier.replace(" (anywhere)", "").contains(reading))
     }
 
     var next = copy parser
@@ -151,4 +153,34 @@ test "no reading turns up after I've chosen an option that didn't show it" (seed
   list = with_article(random_group(edit rng), edit rng)
   _ = parser.hear("take a small red plate, {list.text} on the table", scene)
   check_wordings(parser, none, scene)
+}
+
+test "an option only takes things from off the table if it says that it will" (seed: u32) {
+  var rng = random.new(seed), parser = new_parser()
+  things = random_things(edit rng)
+  scene = scene_of(things + [Thing { id: "table", names: ["table"] }])
+  var nouns = copy names
+  rng.shuffle(edit nouns)
+  nouns.truncate(2 + rng.below(2))
+
+  // No two items are of the same things, so each can be checked alone.
+  items = nouns.map(name => Item { adjectives: maybe_one_of(sizes, edit rng), name })
+  texts = items.map(item => "the {(item.adjectives + [item.name]).join(" ")}s")
+  :question(question) = parser.hear("take {texts.join(" and ")} on the table", scene) else return
+  for at, option in question.options {
+    var next = copy parser
+    :action(action) = next.hear("{at + 1}", scene) else panic("a plural needs no question")
+    for position, item in items {
+      text = texts[position]
+      taken = things.filter(thing => item.fits(thing) and action.things.has(thing.id))
+      if option.text.contains("{text} (on the table)") {
+        expect taken.all(thing => not thing.locations.is_empty())
+        continue
+      }
+
+      is_in_question = question.options.any(other => other.text.contains("{text} (on the table)"))
+      expect option.text.contains("{text} (anywhere)") == is_in_question
+      expect taken.size == things.count(thing => item.fits(thing))
+    }
+  }
 }
