@@ -99,4 +99,6 @@
 - Case, quotes and closing punctuation are ignored. So is "please" at either end, unless a pattern
   has that word.
 - Readings that go on to the same question share an option, which shows them with " / " between.
+- Where one option gives an item a place that it shares with another item, each option that gives it no
+  place says "(anywhere)" after it.
 - Questions put "the" before a thing, unless its description begins with a capital letter.

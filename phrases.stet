@@ -51,13 +51,28 @@ pub fn Phrase.full_text(self) -> Text {
   ([@said] + places).join(" ")
 }
 
-// Places are put in parentheses, which show what each one describes.
-pub fn Phrase.paraphrase(self) -> Text {
+// Places are put in parentheses, which show what each one describes. `sharers` has the positions of
+// the phrases that another reading gives a shared place, so that one with no place can say so.
+pub fn Phrase.paraphrase(self, sharers: Set<Int>) -> Text {
+  if @places.is_empty() and sharers.has(@at) { return "{@said} (anywhere)" }
   places = @places.map(place => {
-    "({place.anchors.map(anchor => "{place.said} {anchor.paraphrase()}").join(" and ")})"
+    "({place.anchors.map(anchor => "{place.said} {anchor.paraphrase(sharers)}").join(" and ")})"
   })
 
   ([@said] + places).join(" ")
+}
+
+// Returns the positions of the phrases, however deep in the list, that share a place with another.
+pub fn sharers(list: [Phrase]) -> List<Int> {
+  var found = List<Int>()
+  for phrase in list {
+    for place in phrase.places {
+      if list.count(other => other.places.has(place)) > 1 { found.push(phrase.at) }
+      found.append(sharers(place.anchors))
+    }
+  }
+
+  found
 }
 
 // In "one of the balls", it's the balls that a place describes.

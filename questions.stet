@@ -63,15 +63,11 @@ fn meaning_options(meanings: [Meaning], scene: Scene) -> List<Option> {
   })
 
   // Without brackets, one option would only repeat a command that has a late exception.
-  all_shown = shown.flat_map(readings => readings)
+  all_shown = shown.flat_map(list => list)
   needs_brackets = Set.of(all_shown.map(reading => reading.late_exception_count)).size > 1
-  paraphrases = shown.map(readings => {
-    wordings = readings.map(reading => if needs_brackets {
-      reading.bracketed()
-    } else {
-      reading.paraphrase()
-    })
-
+  sharers = readings.sharers(all_shown)
+  paraphrases = shown.map(list => {
+    wordings = list.map(reading => reading.paraphrase(sharers, needs_brackets))
     Set.of(wordings).keys().join(" / ")
   })
 

@@ -29,14 +29,32 @@ pub data Reading {
   late_exception_count: Int = 0,
 }
 
-pub fn Reading.full_text(self) -> Text { @join(selection => selection.full_text()) }
-pub fn Reading.paraphrase(self) -> Text { @join(selection => selection.paraphrase()) }
-pub fn Reading.bracketed(self) -> Text { @join(selection => selection.bracketed()) }
+// For each field of an action, the positions of the phrases that some reading gives a shared place.
+pub type Sharers = Map<Role, Set<Int>>
 
-fn Reading.join(self, text_of: fn(Selection) -> Text) -> Text {
+pub fn sharers(readings: [Reading]) -> Sharers {
+  Map.of([Role.things, :target, :tool], field => {
+    positions = readings.flat_map(reading => {
+      phrases.sharers((reading.slot(field) else return []).selection.phrases())
+    })
+
+    (field, Set.of(positions))
+  })
+}
+
+pub fn Reading.full_text(self) -> Text { @join(slot => slot.selection.full_text()) }
+
+pub fn Reading.paraphrase(self, all_sharers: Sharers = Map(), has_brackets: Bool = false) -> Text {
+  @join(slot => {
+    own = all_sharers.get(slot.role.field()) else Set()
+    if has_brackets { slot.selection.bracketed(own) } else { slot.selection.paraphrase(own) }
+  })
+}
+
+fn Reading.join(self, text_of: fn(Slot) -> Text) -> Text {
   texts = @pieces.map(piece => match piece {
     :word(word) => word
-    :slot(slot) => text_of(slot.selection)
+    :slot(slot) => text_of(slot)
   })
 
   texts.join(" ")

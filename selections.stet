@@ -16,11 +16,14 @@ pub data Selection { included: List<Phrase>, exceptions: List<List<Phrase>> = []
 pub fn Selection.phrases(self) -> List<Phrase> { @included + @exceptions.flat_map(list => list) }
 
 pub fn Selection.full_text(self) -> Text { @join(phrase => phrase.full_text()) }
-pub fn Selection.paraphrase(self) -> Text { @join(phrase => phrase.paraphrase()) }
+
+pub fn Selection.paraphrase(self, sharers: Set<Int> = Set()) -> Text {
+  @join(phrase => phrase.paraphrase(sharers))
+}
 
 // Such as "(the boxes except the red one)", which shows what the exception is taken from.
-pub fn Selection.bracketed(self) -> Text {
-  if @exceptions.is_empty() { @paraphrase() } else { "({@paraphrase()})" }
+pub fn Selection.bracketed(self, sharers: Set<Int>) -> Text {
+  if @exceptions.is_empty() { @paraphrase(sharers) } else { "({@paraphrase(sharers)})" }
 }
 
 fn Selection.join(self, text_of: fn(Phrase) -> Text) -> Text {
