@@ -1,4 +1,5 @@
 import ./conversation { last_reply, new_parser, summary }
+import ./playroom { tidy_reply }
 import ./storeroom { placed, scene_of, storeroom, storeroom_things, storeroom_without, thing }
 import ./visible { Parser }
 
@@ -99,6 +100,24 @@ test "\"any\" doesn't except a thing that would be left out anyway" {
   expect reply("take all but one / any") == "get big_red_box blue_box lamp key red_ball"
   expect reply("put the boxes except one in the small box / any")
     == "put_in blue_box -> small_red_box"
+}
+
+test "the target and the tool are asked about before an exception that's only a number" {
+  which_box = `Which do you mean by "the box": 1) the red box or 2) the blue box?`
+  command = "put all but one in the box"
+  expect tidy_reply(command) == which_box
+  expect tidy_reply("{command} / the red one").starts_with(`Which do you mean by "one"`)
+  expect tidy_reply("{command} / the red one / any")
+    == "put_in red_ball green_ball yellow_ball lamp -> red_box"
+  expect tidy_reply("push all but two to the box with the ball") == which_box
+  expect tidy_reply("push all but two to the box with the ball / red / red / any")
+    == "move yellow_ball lamp -> red_box with red_ball"
+}
+
+test "any other exception is asked about first" {
+  (exception, place) = each(("a ball", ""), ("the red one", ""), ("one", "on the table"))
+  expect tidy_reply("put all but {exception} {place} in the box")
+    .starts_with("Which do you mean by \"{exception}\"")
 }
 
 test "a verb that takes one thing asks again after several" {
