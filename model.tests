@@ -2,7 +2,7 @@
 // then put into words, so the model never parses anything, and it uses none of the package's code.
 import random { Rng }
 import ./conversation { Verb, new_parser }
-import ./visible { Action, Location, Parser, Scene, Thing }
+import ./visible { Action, Location, Parser, Reply, Scene, Thing }
 import ./worlds {
   Color, Item, Kind, Noun, ids, maybe_color, of_kind, present, random_kind, random_world, scene_of,
 }
@@ -501,6 +501,17 @@ test "a thing can be named and excepted, whatever words its name has" (seed: u32
   }
 }
 
+// Answers each question about an exception with "any", and each other with this option.
+fn after_answers(command: Str, option: Int, scene: Scene) -> Reply<Verb> {
+  var parser = new_parser(), reply = parser.hear(command, scene)
+  while reply is :question(question) {
+    is_about_number = question.text.contains(`"1"`) or question.text.contains(`"2"`)
+    reply = parser.hear(if is_about_number { "any" } else { "{option}" }, scene)
+  }
+
+  reply
+}
+
 test "\"all but two\" leaves out two more things than \"all\", if the parser chooses" (seed: u32) {
   var rng = random.new(seed)
   for _ in 0..20 {
@@ -508,13 +519,16 @@ test "\"all but two\" leaves out two more things than \"all\", if the parser cho
     for edit item in world { item.is_scenery = rng.below(3) == 0 }
     scene = scene_of(world)
     things = ["everything", "the {world[0].noun.plural}"][rng.below(2)]
-    (target, count) = (random_kind(edit rng), 1 + rng.below(2))
-    (verb, rest) = [("take", ""), ("move", "to the {target.text()}")][rng.below(2)]
+    (target, tool) = (random_kind(edit rng), random_kind(edit rng))
+    (count, option) = (1 + rng.below(2), 1 + rng.below(2))
+    (verb, rest) = [
+      ("take", ""),
+      ("move", "to the {target.text()}"),
+      ("push", "to the {target.text()} with the {tool.text()}"),
+    ][rng.below(3)]
 
-    var parser = new_parser()
-    :action(whole) = parser.hear("{verb} {things} {rest}", scene) else continue
-    var reply = parser.hear("{verb} {things} but {count} {rest}", scene)
-    if reply is :question(_) { reply = parser.hear("any", scene) }
+    :action(whole) = after_answers("{verb} {things} {rest}", option, scene) else continue
+    reply = after_answers("{verb} {things} but {count} {rest}", option, scene)
     if whole.things.size > count {
       expect reply is :action(action) and action.things.size == whole.things.size - count
     } else {

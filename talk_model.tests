@@ -186,8 +186,9 @@ fn View.work_out(self, command: Command) -> Outcome fails Refusal {
     meant = @fill_slot(role, slot, spared, edit asks)
     if asks.is_empty() { spared.extend(meant) }
 
-    // Questions come in the order things, target, tool.
-    outcome.ask = if role == :tool {
+    // Questions come in the order things, target, tool, unless the things except only a number.
+    is_number = slot.excepted is some(phrase) and phrase.head == :anything and phrase.count > 0
+    outcome.ask = if role == :tool or (role != :target and is_number) {
       outcome.ask else asks.first()
     } else {
       asks.first() else outcome.ask
