@@ -16,8 +16,8 @@
   readings that fitted when I was asked are resolved again, so rule 5 is about those.
 - **What does an answer such as "not the red one" rule out, if two options are red?** Both. I'm asked
   again among the others, even if that's just one. The alternative is to ask which red one I meant.
-- **Should "put all but one in the box" ask which box first?** It asks which one first. If I answer "any"
-  and then choose that very box, nothing else is left out.
+- **Should "put all but one box in the box" ask about the target first too?** Only a bare number does.
+  After "one box" or "one of them", "any" can still except the box that I choose next.
 - **Is "one of the balls on the table and the shelf" a plural phrase?** For its list of places it is,
   since they describe the balls. Otherwise the shelf would be burned with no question.
 - **If phrases share a list of places, must each place hold something of each phrase?** No. In
@@ -89,6 +89,8 @@
   but "the first" is an adjective if an option has it.
 - An answer may repeat the preposition before the phrase, or use one like it. If "in the big one" could
   be the big box or the box that's in it, I'm asked again.
+- Questions are about the things, then the target, then the tool. But the things come last if one of
+  their exceptions is only a number, such as "one", "two things" or "a thing".
 - "Any" chooses the first options, but passes over the target and tool, and then scenery, if it can.
 - An answer to a singular question may choose several things, if the slot takes several.
 - A question stays open after words that neither answer it nor are a command, and after an answer

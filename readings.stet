@@ -349,9 +349,12 @@ pub fn Reading.outcome(self, scene: Scene, focus: Focus) -> Outcome fails Proble
   spared = target.settled().union(tool.settled())
   things = @fill(:things, spared, scene, focus)
 
-  if things.doubt is some(doubt) { return :doubt(:things, doubt) }
+  // In "all but one", "any" can only pass over the target and the tool once they're known.
+  are_things_last = @slot(:things) is some(slot) and slot.selection.excepts_a_number()
+  if things.doubt is some(doubt) and not are_things_last { return :doubt(:things, doubt) }
   if target.doubt is some(doubt) { return :doubt(:target, doubt) }
   if tool.doubt is some(doubt) { return :doubt(:tool, doubt) }
+  if things.doubt is some(doubt) { return :doubt(:things, doubt) }
   :deed(Deed { verb: @verb, things: things.ids, target: target.only(), tool: tool.only() })
 }
 

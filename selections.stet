@@ -46,6 +46,13 @@ pub fn Selection.counts_several(self) -> Bool {
   @exceptions.is_empty() and @included.any(phrase => phrase.quantity is :exactly(_))
 }
 
+// Whether it has an exception that's only a number, as "all but one" does.
+pub fn Selection.excepts_a_number(self) -> Bool {
+  @exceptions.any(list => list.any(phrase => {
+    phrase.quantity != :all and phrase.is_nondescript() and phrase.places.is_empty()
+  }))
+}
+
 data Span { start: Int, end: Int, setting: Setting }
 
 // Reads spans of one utterance, and remembers them so that none is read twice.
