@@ -1,0 +1,41 @@
+// Phrases such as "two of the nine boxes", which also say how many there are.
+import ./conversation { summary }
+import ./playroom { new_parser, reply_among, tidy_reply, tidy_things }
+import ./storeroom { placed, scene_of, thing }
+
+test "there can't be fewer than I said" {
+  lead = each("one", "two", "three", "both", "any", "either")
+  expect tidy_reply("burn {lead} of the nine boxes") == `I only see 2 for "the nine boxes".`
+}
+
+test "there may be more" {
+  expect tidy_reply("burn one of the two boxes")
+    == `Which do you mean by "one of the two boxes": 1) the red box or 2) the blue box?`
+  expect tidy_reply("burn one of the two balls")
+    .ends_with("1) the red ball, 2) the green ball or 3) the yellow ball?")
+}
+
+test "they're counted before the exceptions" {
+  expect tidy_reply("burn two of the three balls except the red one")
+    == "burn green_ball yellow_ball"
+}
+
+test "a place's empty things count too" {
+  things = tidy_things() + [placed("key", :inside, "red_box")]
+  expect reply_among(things, "burn the key in one of the two boxes") == "burn key"
+  expect reply_among(things, "burn the key in one of the three boxes")
+    == `I only see 2 for "the three boxes".`
+}
+
+test "only those in the place that I chose count" {
+  things = tidy_things() + [thing("low_table"), placed("blue_ball", :on, "low_table")]
+  expect reply_among(things, "burn two of the three balls on the table / 1")
+    == `I only see 2 for "the three balls on the table".`
+}
+
+test "they're counted again after an answer" {
+  var parser = new_parser()
+  _ = parser.hear("burn one of the two boxes", scene_of(tidy_things()))
+  rest = scene_of(tidy_things().filter(thing => thing.id != "red_box"))
+  expect summary(parser.hear("blue", rest)) == `I only see 1 for "the two boxes".`
+}
