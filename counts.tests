@@ -1,7 +1,9 @@
 // Phrases such as "two of the nine boxes", which also say how many there are.
+import random
 import ./conversation { summary }
 import ./playroom { new_parser, reply_among, tidy_reply, tidy_things }
 import ./storeroom { placed, scene_of, thing }
+import ./worlds { random_kind, random_world }
 
 test "there can't be fewer than I said" {
   lead = each("one", "two", "three", "both", "any", "either")
@@ -38,4 +40,37 @@ test "they're counted again after an answer" {
   _ = parser.hear("burn one of the two boxes", scene_of(tidy_things()))
   rest = scene_of(tidy_things().filter(thing => thing.id != "red_box"))
   expect summary(parser.hear("blue", rest)) == `I only see 1 for "the two boxes".`
+}
+
+// Each "_" is where a counted phrase goes.
+const frames: List<Text> = [
+  "burn _",
+  "burn _ except the red ones",
+  "burn everything except _",
+  "pick the small things up except _",
+  "burn the things on _",
+  "put everything in _",
+]
+
+test "\"one of the three\" is refused just where there aren't three" (seed: u32) {
+  var rng = random.new(seed)
+  for _ in 0..20 {
+    world = random_world(edit rng)
+    scene = worlds.scene_of(world)
+    (kind, total) = (random_kind(edit rng), 2 + rng.below(3))
+    (frame, lead) = (frames[rng.below(frames.size)], ["one of", "two of"][rng.below(2)])
+    all_of_them = "the {total} {kind.text(true)}"
+    var parser = new_parser(), other = new_parser()
+    reply = parser.hear(frame.replace("_", "{lead} {all_of_them}"), scene)
+
+    // An exception only counts what it's taken from.
+    fitting =
+      worlds.of_kind(world, kind).count(at => world[at].is_small or not frame.contains("small"))
+    if fitting < total {
+      expect reply is :problem(_) and reply == other.hear(frame.replace("_", all_of_them), scene)
+    } else {
+      uncounted = other.hear(frame.replace("_", "{lead} the {kind.text(true)}"), scene)
+      expect summary(reply).replace("the {total} ", "the ") == summary(uncounted)
+    }
+  }
 }
