@@ -7,8 +7,8 @@
 - **Are an exception for the target and one for the things "two in a row"?** "Put the balls in any box
   but the red one except the green one" was understood, and still is. If the balls have an exception
   straight after them as well, it wasn't, and still isn't. Both could be read, or both refused.
-- **Does the "nine" of "two of the nine boxes" have to be true?** No, it's ignored. It could be a problem
-  if there aren't nine.
+- **What does the "nine" of "except two of the nine boxes" count?** Only the boxes that the exception is
+  taken from, as "except the nine boxes" does. It could count every box that's present.
 - **Can "the shelf" in "the red and blue boxes on the shelf" be a different shelf for each color?**
   No. If no shelf holds both, those words don't fit. Otherwise I'm asked among the shelves that hold
   either, if there are several.
@@ -81,6 +81,8 @@
   be among those that the exception is taken from, and for "everything" it can't be scenery.
 - A place between them has to be present, and as many as I said. It isn't asked about if nothing that
   fits it holds such a thing. With three or more places, scenery is no reason to ask about any of them.
+- "Two of the nine boxes" needs nine or more to fit, before any exception and again after each answer.
+  Otherwise it gets the problem that "the nine boxes" gets. As a place, it counts the empty ones too.
 - A count can't span a list of things. "Two of the cups and plates" isn't understood, and "two cups and
   plates" means two plates or all of them.
 - A complete reading that fits the scene wins over an unfinished one. But two slots in a row don't

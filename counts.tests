@@ -67,7 +67,10 @@ test "\"one of the three\" is refused just where there aren't three" (seed: u32)
     fitting =
       worlds.of_kind(world, kind).count(at => world[at].is_small or not frame.contains("small"))
     if fitting < total {
-      expect reply is :problem(_) and reply == other.hear(frame.replace("_", all_of_them), scene)
+      // If the place holds nothing, the problem is about "the things", and quotes their words.
+      expect reply is :problem(_)
+      expect summary(reply).replace("the things on {lead} ", "the things on ")
+        == summary(other.hear(frame.replace("_", all_of_them), scene))
     } else {
       uncounted = other.hear(frame.replace("_", "{lead} the {kind.text(true)}"), scene)
       expect summary(reply).replace("the {total} ", "the ") == summary(uncounted)

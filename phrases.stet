@@ -22,6 +22,8 @@ pub data Phrase {
   // The words before its adjectives, such as "two of the".
   lead: List<Text> = [],
   quantity: Quantity,
+  // How many have to fit at least, which is 9 in "two of the nine boxes".
+  total: Int = 0,
   // Whether it refers to what was last spoken of, as "it" and "those boxes" do.
   is_pronoun: Bool = false,
   // Its adjectives, and then its name if it has one.
@@ -49,6 +51,14 @@ pub fn Phrase.full_text(self) -> Text {
   })
 
   ([@said] + places).join(" ")
+}
+
+// The words to blame if too few things fit, which for "two of the nine boxes" are "the nine boxes".
+pub fn Phrase.blamed(self) -> Phrase {
+  if @total == 0 { return self }
+  article_at =
+    @lead.find_where(word => article_of(word) is not none) else panic("a total has an article")
+  Phrase { ..self, said: @said.trim_prefix("{@lead[..article_at].join(" ")} ") }
 }
 
 // Places are put in parentheses, which show what each one describes. `sharers` has the positions of
@@ -162,6 +172,7 @@ table pronoun_quantity(said: Str) -> Quantity? {
 data Lead {
   // This is none if it's up to the noun.
   quantity: Quantity? = none,
+  total: Int = 0,
   // Whether it begins with "each" or "every".
   is_each: Bool = false,
   article: Article? = none,
@@ -213,7 +224,12 @@ fn read_lead(said: [Text]) -> Lead? {
 
   // In "two of the three boxes", it's the first number that says how many are wanted.
   number = try words.leading_number(rest[1..])
-  if lead.quantity is none or lead.quantity == :all { lead.quantity = counted(number.value) }
+  if lead.quantity is none or lead.quantity == :all {
+    lead.quantity = counted(number.value)
+  } else {
+    lead.total = number.value
+  }
+
   if rest.size == 1 + number.word_count { lead } else { none }
 }
 
@@ -233,7 +249,14 @@ fn counted(count: Int) -> Quantity {
 // The caller fills in `at`, `said` and `lead`.
 fn read_after_lead(lead: Lead, rest: [Text], setting: Setting, scene: Scene) -> List<Phrase> {
   is_pronoun = lead.article == :this or lead.article == :these
-  bare = Phrase { at: 0, said: "", quantity: lead.quantity else :one, is_pronoun }
+  bare = Phrase {
+    at: 0,
+    said: "",
+    quantity: lead.quantity else :one,
+    total: lead.total,
+    is_pronoun,
+  }
+
   if lead.ends_in_of {
     return if rest == ["them"] { [Phrase { ..bare, is_pronoun: true }] } else { [] }
   }

@@ -215,6 +215,10 @@ fn pick_each(
   claim adds_doubts(doubts, old doubts, included, context)
   claim if succeeds { included.is_empty() or not result.is_empty() }
   claim if succeeds {
+    every at, phrase in included { groups[at].size >= phrase.total }
+  }
+
+  claim if succeeds {
     every id: Text {
       result.has(id)
         == (not is_in_any(excepted, id) and any at in 0..included.size {
@@ -229,6 +233,7 @@ fn pick_each(
 
   var ids = Set<Text>()
   for at, phrase in included {
+    check_total(phrase, groups[at], excepted)
     var picked = pick(phrase, groups[at], excepted, context, edit doubts)
     if phrase.quantity == :all and scope is :sparing(spared) {
       picked.retain(id => not spared.has(id) and not is_unnamed_scenery(id, phrase, context.scene))
@@ -329,7 +334,7 @@ fn resolve_exception(
   var groups = List<Set<Text>>()
   for done, phrase in list {
     invariant groups.size == done and every at in 0..done {
-      not groups[at].is_empty() and every id: Text {
+      not groups[at].is_empty() and has_total(list[at], groups[at], context) and every id: Text {
         groups[at].has(id)
           == (left.has(id) and describes(list[at], id, context.scene, context.focus))
       }
@@ -338,7 +343,8 @@ fn resolve_exception(
     among = require_matches(phrase, context).intersection(left)
 
     // The person expects something that isn't so, and may have meant to protect another thing.
-    if among.is_empty() { fail :not_among(phrase.full_text()) }
+    if among.is_empty() { fail :not_among(phrase.blamed().full_text()) }
+    check_total_in_place(phrase, among, context)
     groups.push(among)
   }
 
@@ -585,7 +591,10 @@ fn resolve_anchors(
       }
     }
 
+    invariant every at in 0..done { is_anchor_total_met(place.anchors[at], context) }
+
     var candidates = matching(anchor, context)
+    check_total_in_place(anchor, candidates, context)
 
     // "The box" in "the key in the box" isn't an empty one, but one of "the two boxes" may be. If
     // they're all empty, there's nothing to ask.
@@ -607,6 +616,27 @@ fn resolve_anchors(
   }
 
   meant
+}
+
+// If fewer than nine things fit "two of the nine boxes", fails as "the nine boxes" would.
+fn check_total(phrase: Phrase, candidates: Set<Text>, excepted: [Set<Text>]) fails Problem {
+  claim fails == (candidates.size < phrase.total)
+
+  if candidates.size >= phrase.total { return }
+  remaining = without(candidates, excepted)
+  if remaining.is_empty() { fail :nothing_left(phrase.blamed().full_text()) }
+  fail :too_few(phrase.blamed().full_text(), remaining.size)
+}
+
+// The same, for matches that may be in places which an answer has passed over.
+fn check_total_in_place(phrase: Phrase, matches: Set<Text>, context: Context) fails Problem {
+  proved require every id in matches { describes(phrase, id, context.scene, context.focus) }
+  claim if succeeds { has_total(phrase, matches, context) }
+
+  if phrase.total == 0 or matches.is_empty() { return }
+  var groups: List<Set<Text>> = [matches], unasked = List<Doubt>()
+  narrow_by_places([phrase], edit groups, context, edit unasked)
+  check_total(phrase, groups[0], [])
 }
 
 // Applies a phrase's quantity to the things that fit it, where `excepted` has the things of each
@@ -771,14 +801,14 @@ fn require_matches(phrase: Phrase, context: Context) -> Set<Text> fails Problem 
 
 // Blames the smallest part of the phrase that nothing fits.
 fn why_no_match(phrase: Phrase, context: Context) -> Problem {
-  if matching_words(phrase, context).is_empty() { return :no_such_thing(phrase.said) }
+  if matching_words(phrase, context).is_empty() { return :no_such_thing(phrase.blamed().said) }
   for place in phrase.places {
     for anchor in place.anchors {
       if matching(anchor, context).is_empty() { return why_no_match(anchor, context) }
     }
   }
 
-  :not_there(phrase.full_text())
+  :not_there(phrase.blamed().full_text())
 }
 
 // Fails if there's a pronoun and any of what it refers to has gone. Callers check this before they

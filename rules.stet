@@ -200,12 +200,14 @@ pub spec fn is_list_settled(
 }
 
 // All that was chosen for it still fits, or else just as many things fit as it asks for. They may
-// be counted before the exceptions, between them or after them.
+// be counted before the exceptions, between them or after them. "Two of the nine" needs nine to
+// fit.
 pub spec fn is_phrase_settled(
   phrase: Phrase,
   exceptions: [List<Phrase>],
   context: Context,
 ) -> Bool {
+  if count_fitting(phrase, context) < phrase.total { return false }
   if answer_for(phrase, context) is some(chosen) {
     return every id in chosen { is_left(phrase, exceptions, id, context) }
   }
@@ -220,6 +222,7 @@ pub spec fn is_exception_settled(
   turn: Int,
   context: Context,
 ) -> Bool {
+  if count_among(phrase, selection, turn, context) < phrase.total { return false }
   if answer_for(phrase, context) is some(chosen) {
     return every id in chosen { is_among(phrase, selection, turn, id, context) }
   }
@@ -270,6 +273,7 @@ pub spec fn anchors_agree(anchors: [Phrase], a: Text, b: Text, context: Context)
 
 // Here `a` and `b` both fit the anchor, and hold things that are in question.
 pub spec fn is_anchor_settled(anchor: Phrase, a: Text, b: Text, context: Context) -> Bool {
+  if count_fitting(anchor, context) < anchor.total { return false }
   if answer_for(anchor, context) is some(chosen) {
     return every id in chosen { fits(anchor, id, context) }
   }

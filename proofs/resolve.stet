@@ -57,6 +57,23 @@ spec fn counts_empty_ones(anchor: Phrase, held: Set<Text>, context: Context) -> 
     and any id in held { describes(anchor, id, context.scene, context.focus) }
 }
 
+// Whether as many of the matches fit as the phrase says there are, unless there are none at all.
+spec fn has_total(phrase: Phrase, matches: Set<Text>, context: Context) -> Bool {
+  phrase.total <= 0 or matches.is_empty() or any ids: Set<Text> {
+    ids.size >= phrase.total and every id: Text {
+      ids.has(id) == (matches.has(id) and rules.fits(phrase, id, context))
+    }
+  }
+}
+
+spec fn is_anchor_total_met(anchor: Phrase, context: Context) -> Bool {
+  any matches: Set<Text> {
+    has_total(anchor, matches, context) and every id: Text {
+      matches.has(id) == describes(anchor, id, context.scene, context.focus)
+    }
+  }
+}
+
 spec fn has_holders(held: Set<Text>, ids: Set<Text>, place: Place, scene: Scene) -> Bool {
   every id in ids {
     if scene.entries.get(id) is some(entry) {
@@ -159,9 +176,10 @@ proof fn phrase_is_settled(
 ) {
   require every id: Text { candidates.has(id) == rules.fits(phrase, id, context) }
   require are_excepted(excepted, exceptions, candidates, context)
-  require is_certain(phrase, candidates, excepted, context)
+  require is_certain(phrase, candidates, excepted, context), candidates.size >= phrase.total
   claim rules.is_phrase_settled(phrase, exceptions, context)
 
+  size_is_count(candidates, context.scene, id => rules.fits(phrase, id, context))
   prove every turn in 0..=excepted.size {
     every left: Set<Text> {
       if is_rest(left, candidates, excepted[..turn]) {
@@ -186,6 +204,7 @@ proof fn exception_is_settled(
   }
 
   require is_certain(phrase, candidates, [], context)
+  require not candidates.is_empty(), has_total(phrase, candidates, context)
   claim rules.is_exception_settled(phrase, selection, turn, context)
 
   prove every left: Set<Text> {
@@ -230,6 +249,7 @@ proof fn included_are_settled(
     rules.are_places_settled(selection.included, context)
   require every at, phrase in selection.included {
     is_certain(phrase, groups[at], excepted, context)
+      and groups[at].size >= phrase.total
       and (every id: Text { groups[at].has(id) == rules.fits(phrase, id, context) })
       and are_excepted(excepted, selection.exceptions, groups[at], context)
   }
@@ -252,9 +272,12 @@ proof fn list_is_settled(
 ) {
   require groups.size == list.size, are_placed_alike(groups, list, context)
   require every at, phrase in list {
-    is_certain(phrase, groups[at], [], context) and every id: Text {
-      groups[at].has(id) == rules.is_among(phrase, selection, turn, id, context)
-    }
+    is_certain(phrase, groups[at], [], context)
+      and not groups[at].is_empty()
+      and has_total(phrase, groups[at], context)
+      and every id: Text {
+        groups[at].has(id) == rules.is_among(phrase, selection, turn, id, context)
+      }
   }
 
   claim rules.is_list_settled(list, selection, turn, context)
@@ -296,6 +319,7 @@ proof fn anchors_are_settled(
     }
   }
 
+  require every anchor in anchors { is_anchor_total_met(anchor, context) }
   claim rules.anchors_agree(anchors, a, b, context)
 
   places_do_agree(anchors, groups, a, b, context)
@@ -317,6 +341,7 @@ proof fn anchor_is_settled(
 ) {
   require candidates.has(a), candidates.has(b), is_certain(anchor, candidates, [], context)
   require every id in candidates { rules.fits(anchor, id, context) }
+  require is_anchor_total_met(anchor, context)
   require if anchor.quantity is :exactly(_) {
     every id: Text {
       if rules.fits(anchor, id, context) { candidates.has(id) }
