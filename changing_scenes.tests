@@ -1,5 +1,6 @@
 // Commands that have several readings, when the scene changes before the answer.
 import ./conversation { new_parser, summary }
+import ./playroom { tidy_things }
 import ./storeroom { placed, scene_of, thing }
 import ./visible { Location, Thing }
 
@@ -61,4 +62,28 @@ test "an exception covers what has come to fit it" {
     == "move green_ball blue_ball -> blue_box"
   expect replies("move the balls except the red one to the box", before, "blue", after)[1]
     == `Which do you mean by "the red one": 1) the red ball or 2) the red ball?`
+}
+
+// Asks which box to burn, and then says this when these have gone. Also returns whether a question
+// is left open.
+fn after_losing(gone: [Text], said: Str) -> (Text, Bool) {
+  var parser = playroom.new_parser()
+  _ = parser.hear("burn the box", scene_of(tidy_things()))
+  reply = parser.hear(said, scene_of(tidy_things().filter(thing => not gone.has(thing.id))))
+  (summary(reply), parser.question() is not none)
+}
+
+test "a question whose things have all gone says so, and is dropped" {
+  expect after_losing(["red_box", "blue_box"], each("any", "1", "the red one", "what?", ""))
+    == ("I no longer see the red box or the blue box.", false)
+}
+
+test "a cancel or a new command still replaces it" {
+  expect after_losing(["red_box", "blue_box"], "take the lamp") == ("get lamp", false)
+  expect after_losing(["red_box", "blue_box"], "never mind") == ("canceled", false)
+}
+
+test "a question goes on while one of its things is left" {
+  expect after_losing(["red_box"], "any") == ("burn blue_box", false)
+  expect after_losing(["red_box"], "what?") == ("That doesn't answer the question.", true)
 }
