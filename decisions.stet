@@ -110,6 +110,13 @@ pub spec fn asks_of_lost(query: Query, scene: Scene, focus: Focus) -> Bool {
   }
 }
 
+// Whether it's a question about things, none of which is present.
+pub spec fn offers_only_lost(query: Query, scene: Scene) -> Bool {
+  query is :which_things(_, doubt, _)
+    and not doubt.options.is_empty()
+    and every id in doubt.options { not scene.entries.has(id) }
+}
+
 // Whether the question has the query's options in their order, since answers may use their numbers.
 pub spec fn shows(question: Question, query: Query) -> Bool {
   match query {

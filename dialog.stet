@@ -61,6 +61,7 @@ pub fn Dialog.hear(edit self, text: Str, scene: Scene) -> Step fails Problem {
   claim if succeeds { (old self).may_take(result, self, text, scene) }
   claim if fails { (old self).is_undisturbed(self) }
   claim if (old self).hears_of_lost(text, scene) { fails :gone(_) }
+  claim if (old self).hears_at_dead_end(text, scene) { fails :gone(_) and @question() is none }
 
   reader = @listen(text, scene)
   var unanswered = Problem.not_an_answer

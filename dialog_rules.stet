@@ -94,6 +94,15 @@ spec fn Dialog.is_stuck(self, pending: Pending, reader: Reader) -> Bool {
     and readings.read_command(@patterns, reader) returns []
 }
 
+// All of the open question's things have gone, and the words are no cancel or new command.
+pub spec fn Dialog.hears_at_dead_end(self, text: Str, scene: Scene) -> Bool {
+  pending = @pending else return false
+  @listen(text, scene) returns reader
+    and not answers.is_cancel(reader.said)
+    and decisions.offers_only_lost(pending.query, scene)
+    and readings.read_command(@patterns, reader) returns []
+}
+
 spec fn Dialog.is_lost_reply(self, pending: Pending, reader: Reader) -> Bool {
   answers.apply(pending.query, reader, pending.focus) returns progress and match progress {
     none => @is_lost_command(reader)

@@ -382,6 +382,13 @@ fn Model.hear(edit self, move: Move) -> Expected fails Refusal {
     }
   }
 
+  if move != :cancel
+      and open.ask is some(ask)
+      and not ask.options.any(at => @world[at].is_present) {
+    @open = none
+    fail :gone(ask.options.sorted())
+  }
+
   match (move, open.ask) {
     (:rest(command), _) => @attempt(Open { ..open, command })
     (:numbers(numbers), some(ask)) => {
@@ -438,6 +445,13 @@ test "a conversation agrees with the model, while the world changes" (seed: u32)
   var model = Model { world: random_world(edit rng) }
   for _ in 0..100 {
     if rng.below(3) == 0 { change(edit model.world, edit rng) }
+    world = copy model.world
+
+    // Single changes seldom take away all of a question's things. They're back after this turn.
+    if model.open?.ask is some(ask) and rng.below(20) == 0 {
+      for at in ask.options { model.world[at].is_present = false }
+    }
+
     scene = scene_of(model.world)
     if rng.below(10) == 0 {
       model.focus = [rng.below(model.world.size)]
@@ -451,5 +465,6 @@ test "a conversation agrees with the model, while the world changes" (seed: u32)
     expect "{text}: {observed(reply)}" == "{text}: {expected}"
     expect "{text}: {parser.question() is none}" == "{text}: {model.open is none}"
     if reply is :question(question) { expect parser.question() == question }
+    model.world = world
   }
 }

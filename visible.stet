@@ -88,6 +88,10 @@ pub fn Parser.hear(edit self, text: Str, present: Scene) -> Reply<Verb> {
   }
 
   claim if before.hears_of_lost(text, present) { result is :problem(:gone(_)) }
+  claim if before.hears_at_dead_end(text, present) {
+    result is :problem(:gone(_)) and @question() is none
+  }
+
   claim identical(@verbs, old @verbs) and @dialog.patterns == before.patterns
 
   step = @dialog.hear(text, present) catch problem { return :problem(problem) }
