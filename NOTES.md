@@ -97,6 +97,8 @@
 - An answer to a singular question may choose several things, if the slot takes several.
 - A question stays open after words that neither answer it nor are a command, and after an answer
   with the wrong number of things.
+- If all of a question's things have gone, anything but a cancel or a new command is told which they
+  were, and the question is dropped.
 - After an answer, the whole command is resolved against the new scene. A chosen thing that has gone,
   or no longer fits, is a problem.
 - A comma between a digit and just three more is part of a number, so "1,200" isn't options 1 and 200.

@@ -95,13 +95,15 @@ fn Dialog.listen(self, text: Str, scene: Scene) -> Reader fails Problem {
   Reader(@without_please(spoken), scene, @limits.max_readings)
 }
 
-// No answer can complete a command whose pronoun has lost its thing. Returns that problem, unless
-// the words may be a new command.
+// No answer can complete a command whose pronoun has lost its thing, or choose among things that
+// have all gone. Returns that problem, unless the words may be a new command.
 fn Dialog.dead_end(self, pending: Pending, reader: Reader) -> Problem? {
+  proved require decisions.shows(pending.question, pending.query)
   claim result is none or result is some(:gone(_))
   claim if @is_stuck(pending, reader) { result is not none }
 
-  problem = try pending.query.lost(reader.scene, pending.focus)
+  problem =
+    try (pending.query.lost(reader.scene, pending.focus) else pending.question.lost(reader.scene))
   command = readings.read_command(@patterns, reader) catch _ { return none }
   if command.is_empty() { problem } else { none }
 }

@@ -78,29 +78,29 @@ pub spec fn Dialog.is_undisturbed(self, after: Dialog) -> Bool {
   identical(after.focus, @focus) and (after.pending is none or identical(after.pending, @pending))
 }
 
-// Rule 4 of NOTES.md. The words give, complete or try to go on with a command whose pronoun means
-// something that's gone.
+// Rule 4 of NOTES.md. The words give or complete a command whose pronoun means something that's
+// gone. `hears_at_dead_end` covers those that only try to go on with one.
 pub spec fn Dialog.hears_of_lost(self, text: Str, scene: Scene) -> Bool {
   @listen(text, scene) returns reader and match @pending {
     none => @is_lost_command(reader)
-    some(pending) => not answers.is_cancel(reader.said)
-      and (@is_stuck(pending, reader) or @is_lost_reply(pending, reader))
+    some(pending) => not answers.is_cancel(reader.said) and @is_lost_reply(pending, reader)
   }
 }
 
-// The open question's command has lost its thing, and the words aren't a new command.
+// The open question has lost its pronoun's thing or all its options, and the words aren't a new
+// command.
 spec fn Dialog.is_stuck(self, pending: Pending, reader: Reader) -> Bool {
-  decisions.asks_of_lost(pending.query, reader.scene, pending.focus)
+  (decisions.asks_of_lost(pending.query, reader.scene, pending.focus)
+      or decisions.offers_only_lost(pending.query, reader.scene))
     and readings.read_command(@patterns, reader) returns []
 }
 
-// All of the open question's things have gone, and the words are no cancel or new command.
+// Nothing can answer the open question any more, and the words are no cancel or new command.
 pub spec fn Dialog.hears_at_dead_end(self, text: Str, scene: Scene) -> Bool {
   pending = @pending else return false
   @listen(text, scene) returns reader
     and not answers.is_cancel(reader.said)
-    and decisions.offers_only_lost(pending.query, scene)
-    and readings.read_command(@patterns, reader) returns []
+    and @is_stuck(pending, reader)
 }
 
 spec fn Dialog.is_lost_reply(self, pending: Pending, reader: Reader) -> Bool {

@@ -9,7 +9,7 @@ pub type Problem =
   | too_long(Int)            // It has more words than `Limits.max_words`, which is this.
   | too_many_readings(Int)   // It has more readings than `Limits.max_readings`, which is this.
   | nothing_mentioned(Text)  // There's a pronoun, but nothing has been spoken of yet.
-  | gone(List<Mention>)      // A pronoun means these things, which are no longer present.
+  | gone(List<Mention>)      // A pronoun or a question means these things, which have gone.
   | no_such_thing(Text)
   | not_there(Text)     // There is such a thing, but not in the place that was said.
   | not_among(Text)     // An exception fits none of the things that it's taken from.

@@ -2,7 +2,7 @@
 import unicode
 import ./decide { Meaning, Query }
 import ./decisions
-import ./problems { join_list }
+import ./problems { Mention, Problem, join_list }
 import ./readings { Reading }
 import ./resolve { Doubt }
 import ./scene { Scene }
@@ -13,6 +13,16 @@ pub data Option { text: Text, id: Text? = none }
 // `text` numbers the options from 1, and `wanted` is how many of them to choose. A question that
 // asks for the rest of a command has no options.
 pub data Question { text: Text, options: List<Option>, wanted: Int = 1 }
+
+// Returns the problem to report, if the options are things and they've all gone.
+internal fn Question.lost(self, scene: Scene) -> Problem? {
+  if @options.is_empty()
+      or not @options.all(option => option.id is some(id) and not scene.has(id)) {
+    return none
+  }
+
+  :gone(@options.filter_map(option => Mention { id: try option.id, text: option.text }))
+}
 
 pub fn word(query: Query, scene: Scene) -> Question {
   claim decisions.shows(result, query)
