@@ -77,6 +77,14 @@ test "what an ambiguous answer rules out isn't offered again" {
   expect reply("take a red box / {answer}") == "That doesn't answer the question."
 }
 
+test "\"yes\" chooses the only option, and is no answer if there are several" {
+  yes = each("yes", "Yes, please!")
+  expect reply("take a box / not the red one / {yes}") == "get blue_box"
+  expect reply("take a box / {yes}") == "That doesn't answer the question."
+  expect reply("take a box / {yes} / blue") == "get blue_box"
+  expect reply("drop the lamp on the table / {yes}") == "That doesn't answer the question."
+}
+
 test "an answer's exception holds though its place is in doubt" {
   expect reply("take a box / the ones on the shelf but not the blue one / all") == "get big_red_box"
 }
