@@ -94,6 +94,7 @@
 - Questions are about the things, then the target, then the tool. But the things come last if one of
   their exceptions is only a number, such as "one", "two things" or "a thing".
 - "Any" chooses the first options, but passes over the target and tool, and then scenery, if it can.
+- "Yes" chooses the option of a question that has just one. With several, it's no answer.
 - An answer to a singular question may choose several things, if the slot takes several.
 - A question stays open after words that neither answer it nor are a command, and after an answer
   with the wrong number of things.

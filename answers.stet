@@ -52,7 +52,8 @@ fn read_answer(reader: Reader, doubt: Doubt, asked: Reading, role: Role, focus: 
     every id in ids { doubt.options.has(id) }
   }
 
-  found = read_any(reader, doubt, asked, focus)
+  found = read_yes(reader, doubt)
+    else read_any(reader, doubt, asked, focus)
     else read_numbered(reader, doubt)
     else read_description(reader, doubt, asked.words_before(role, doubt.at), focus)
   answer = try found
@@ -63,6 +64,10 @@ fn read_answer(reader: Reader, doubt: Doubt, asked: Reading, role: Role, focus: 
     :chosen(ids) if ids.size > doubt.wanted and doubt.wanted > 1 => Answer.narrowed(ids)
     else => answer
   }
+}
+
+fn read_yes(reader: Reader, doubt: Doubt) -> Answer? {
+  if reader.said == ["yes"] and doubt.options.size == 1 { :chosen(doubt.options) } else { none }
 }
 
 // Reads "any", "either one" or "any two of them", which leave the choice to the parser.
