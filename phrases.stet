@@ -38,6 +38,9 @@ pub data Place { said: Text, relations: List<Relation>, anchors: List<Phrase> }
 
 pub fn Place.with_anchors(self, take anchors: List<Phrase>) -> Place { Place { ..self, anchors } }
 
+// Only the first and last anchors have to hold what the place describes.
+pub fn Place.may_be_empty(self, anchor_at: Int) -> Bool { 0 < anchor_at < @anchors.size - 1 }
+
 // Whether it can say where everything comes from, if it ends an exception.
 pub fn Place.is_source(self) -> Bool { @said.starts_with("from") }
 

@@ -153,6 +153,10 @@ test "the first and the last have to" {
     == `Nothing here fits "the lights in the garage".`
   expect reply_among(rooms(), "turn off the lights in the kitchen and the garage")
     == "turn_off light#kitchen garage"
+  expect reply_among(
+    rooms() + [placed("car", :inside, "garage")],
+    "turn off the lights in two garages and the hall",
+  ) == `I only see 1 for "two garages".`
 }
 
 test "a place between them has to be present" {

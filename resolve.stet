@@ -178,7 +178,7 @@ fn check_place_lists(list: [Phrase], groups: [Set<Text>], context: Context) fail
       anchors = place.anchors.map(anchor => matching(anchor, context))
       for at, anchor in place.anchors {
         if anchors[at].has_any(held) { continue }
-        if at == 0 or at == anchors.size - 1 { fail :not_there(phrase.full_text()) }
+        if not place.may_be_empty(at) { fail :not_there(phrase.full_text()) }
         check_present(anchor, context)
       }
 
@@ -587,7 +587,7 @@ fn resolve_anchors(
       every id: Text {
         groups[at].has(id)
           == (describes(place.anchors[at], id, context.scene, context.focus)
-            and (held.has(id) or counts_empty_ones(place.anchors[at], held, context)))
+            and (held.has(id) or counts_empty_ones(place, at, held, context)))
       }
     }
 
@@ -597,11 +597,9 @@ fn resolve_anchors(
     check_total_in_place(anchor, candidates, context)
 
     // "The box" in "the key in the box" isn't an empty one, but one of "the two boxes" may be. If
-    // they're all empty, there's nothing to ask.
-    if anchor.quantity is not :exactly(_) or not candidates.has_any(held) {
-      candidates.retain_all(held)
-    }
-
+    // they all are, in the middle of a list, there's nothing to ask.
+    is_idle = place.may_be_empty(done) and not candidates.has_any(held)
+    if anchor.quantity is not :exactly(_) or is_idle { candidates.retain_all(held) }
     groups.push(candidates)
   }
 
@@ -612,7 +610,7 @@ fn resolve_anchors(
       if doubts.size == old doubts.size { rules.anchors_agree(place.anchors, a, b, context) }
     }
   } by {
-    anchors_are_settled(place.anchors, groups, held, a, b, context)
+    anchors_are_settled(place, groups, held, a, b, context)
   }
 
   meant

@@ -52,9 +52,11 @@ spec fn is_chosen(phrase: Phrase, id: Text, context: Context) -> Bool {
   if rules.answer_for(phrase, context) is some(chosen) { chosen.has(id) }
 }
 
-spec fn counts_empty_ones(anchor: Phrase, held: Set<Text>, context: Context) -> Bool {
+spec fn counts_empty_ones(place: Place, at: Int, held: Set<Text>, context: Context) -> Bool {
+  anchor = place.anchors.get(at) else return false
   anchor.quantity is :exactly(_)
-    and any id in held { describes(anchor, id, context.scene, context.focus) }
+    and (not place.may_be_empty(at)
+      or any id in held { describes(anchor, id, context.scene, context.focus) })
 }
 
 // Whether as many of the matches fit as the phrase says there are, unless there are none at all.
@@ -300,7 +302,7 @@ proof fn list_is_settled(
 }
 
 proof fn anchors_are_settled(
-  anchors: [Phrase],
+  place: Place,
   groups: [Set<Text>],
   held: Set<Text>,
   a: Text,
@@ -309,21 +311,21 @@ proof fn anchors_are_settled(
 ) {
   require held.has(a),
     held.has(b),
-    groups.size == anchors.size,
-    are_placed_alike(groups, anchors, context)
-  require every at, anchor in anchors {
+    groups.size == place.anchors.size,
+    are_placed_alike(groups, place.anchors, context)
+  require every at, anchor in place.anchors {
     (groups[at].is_empty() or is_certain(anchor, groups[at], [], context)) and every id: Text {
       groups[at].has(id)
         == (rules.fits(anchor, id, context)
-          and (held.has(id) or counts_empty_ones(anchor, held, context)))
+          and (held.has(id) or counts_empty_ones(place, at, held, context)))
     }
   }
 
-  require every anchor in anchors { is_anchor_total_met(anchor, context) }
-  claim rules.anchors_agree(anchors, a, b, context)
+  require every anchor in place.anchors { is_anchor_total_met(anchor, context) }
+  claim rules.anchors_agree(place.anchors, a, b, context)
 
-  places_do_agree(anchors, groups, a, b, context)
-  prove every at, anchor in anchors {
+  places_do_agree(place.anchors, groups, a, b, context)
+  prove every at, anchor in place.anchors {
     if rules.fits(anchor, a, context) and rules.fits(anchor, b, context) {
       rules.is_anchor_settled(anchor, a, b, context)
     }
