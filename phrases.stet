@@ -41,8 +41,8 @@ pub fn Place.with_anchors(self, take anchors: List<Phrase>) -> Place { Place { .
 // Only the first and last anchors have to hold what the place describes.
 pub fn Place.may_be_empty(self, anchor_at: Int) -> Bool { 0 < anchor_at < @anchors.size - 1 }
 
-// Whether it can say where everything comes from, if it ends an exception.
-pub fn Place.is_source(self) -> Bool { @said.starts_with("from") }
+// A place that begins with this can say where everything comes from, if it ends an exception.
+pub const source_word = "from"
 
 // Where a phrase stands. An answer or an exception picks from things that are already known, so it
 // can be shorter than a phrase that stands alone.

@@ -144,8 +144,8 @@ fn Reader.read_exception(edit self, start: Int, end: Int) -> List<List<Phrase>> 
   span = @without_commas(start, end, :among_others)
   var found = List<List<Phrase>>()
   for at in span.start + 1..span.end {
+    if @said[at] != phrases.source_word { continue }
     (opening, anchors) = @place_at(at, span.end) else continue
-    if not opening.is_source() { continue }
     for list in @read_lists(Span { ..span, end: at }) {
       last = list[list.size - 1]
       if last.is_plural() or last.is_nondescript() { continue }
@@ -157,7 +157,8 @@ fn Reader.read_exception(edit self, start: Int, end: Int) -> List<List<Phrase>> 
     }
   }
 
-  found + @read_lists(span)
+  found.append(@read_lists(span))
+  found
 }
 
 // A comma at either end is only a pause, as in "move the boxes, except that one, to the shelf".

@@ -41,7 +41,12 @@ fn is_stop(c: Char) -> Bool { c is '.' | '!' | '?' | ';' | ':' }
 
 // Returns the length of the longest of the expressions that the words begin with.
 pub fn leading(words: [Text], expressions: [Term]) -> Int? {
-  expressions.filter(expression => words.starts_with(expression)).map(found => found.size).max()
+  var longest: Int? = none
+  for expression in expressions {
+    if words.starts_with(expression) { longest = max(longest else 0, expression.size) }
+  }
+
+  longest
 }
 
 // Splits a list such as "next to|near" into its terms.
