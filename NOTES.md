@@ -1,27 +1,15 @@
 # Notes
 
 ## Open questions about the spec
-- **Should a list of exceptions ask about words that it may share?** It only shares nouns, and otherwise
-  excepts the most that it could mean. "Everything except the cups and plates on the table" keeps every
-  cup, and in "except the blue boxes and the red ones" any red thing is kept. Rule 5 would have it ask.
 - **Are an exception for the target and one for the things "two in a row"?** "Put the balls in any box
   but the red one except the green one" was understood, and still is. If the balls have an exception
   straight after them as well, it wasn't, and still isn't. Both could be read, or both refused.
 - **What does the "nine" of "except two of the nine boxes" count?** Only the boxes that the exception is
   taken from, as "except the nine boxes" does. It could count every box that's present.
-- **Can "the shelf" in "the red and blue boxes on the shelf" be a different shelf for each color?**
-  No. If no shelf holds both, those words don't fit. Otherwise I'm asked among the shelves that hold
-  either, if there are several.
-- **If the scene changes before my answer, can a reading that didn't fit come back?** No. Only the
-  readings that fitted when I was asked are resolved again, so rule 5 is about those.
-- **What does an answer such as "not the red one" rule out, if two options are red?** Both. I'm asked
-  again among the others, even if that's just one. The alternative is to ask which red one I meant.
-- **Should "put all but one box in the box" ask about the target first too?** Only a bare number does.
-  After "one box" or "one of them", "any" can still except the box that I choose next.
-- **Is "one of the balls on the table and the shelf" a plural phrase?** For its list of places it is,
-  since they describe the balls. Otherwise the shelf would be burned with no question.
-- **If phrases share a list of places, must each place hold something of each phrase?** No. In
-  "the red and green balls on the table and the shelf", each needs a red ball or a green one.
+- **Should "put all but one box in the box" ask about the target first too?** Only a number does. After
+  "one box" or "one of them", "any" can still except the box that I choose next.
+- **Should "any" pass over what another exception means?** It doesn't. In "put the balls but one in the
+  blue box except the red one" it may choose the red ball, and then none is left to fit "the red one".
 
 ## Questions that the owner has settled
 - **What does "the two red boxes except the small one" count?** Either count is accepted. With two
@@ -32,6 +20,20 @@
   is empty. Likewise "except the small one" only matches among the things that it's taken from.
 - **Does "a box" or "any box" let the parser choose?** No. The spec says that a singular phrase
   always asks. The person can then answer "any".
+- **Does a list of exceptions ask about words that it may share?** No. It only shares nouns, and otherwise
+  excepts the most that it could mean. "Everything except the cups and plates on the table" keeps every
+  cup, and in "except the blue boxes and the red ones" any red thing is kept. That's a limit of rule 5.
+- **What does an answer such as "not the red one" rule out?** Every red option. I'm asked again among
+  the others, even if that's just one.
+- **Can "the shelf" in "the red and blue boxes on the shelf" be a different shelf for each color?**
+  No. If no shelf holds both, those words don't fit. Otherwise I'm asked among the shelves that hold
+  either, if there are several.
+- **If the scene changes before my answer, can a reading that didn't fit come back?** No. Only the
+  readings that fitted when I was asked are resolved again, so rule 5 is about those.
+- **Is "one of the balls on the table and the shelf" a plural phrase?** For its list of places it is,
+  since they describe the balls. Otherwise the shelf would be burned with no question.
+- **If phrases share a place, must it hold something of each?** In a list of places, no. In "the red
+  and green balls on the table and the shelf", each needs a red ball or a green one.
 
 ## Rules that must always hold
 1. An action only names things that are present, and that fit every word I used for them.
@@ -39,7 +41,8 @@
 3. What I excepted is never included, whether I say so in the middle of the command or at its end,
    however many exceptions I gave and whichever places I listed.
 4. If "it" or "them" means something that has gone, I'm told, and nothing takes its place.
-5. If my command could mean two different actions on the things present, I'm asked which.
+5. If my command could mean two different actions on the things present, I'm asked which, and the
+   option that I choose does what it says.
 6. My answer completes the command that I gave, and only picks from what I was offered.
 
 ## Other rules
