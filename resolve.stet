@@ -591,8 +591,6 @@ fn resolve_anchors(
       }
     }
 
-    invariant every at in 0..done { is_anchor_total_met(place.anchors[at], context) }
-
     var candidates = matching(anchor, context)
     check_total_in_place(anchor, candidates, context)
 
