@@ -1,15 +1,15 @@
 # Notes
 
 ## Open questions about the spec
-- **Are an exception for the target and one for the things "two in a row"?** "Put the balls in any box
-  but the red one except the green one" was understood, and still is. If the balls have an exception
-  straight after them as well, it wasn't, and still isn't. Both could be read, or both refused.
-- **What does the "nine" of "except two of the nine boxes" count?** Only the boxes that the exception is
-  taken from, as "except the nine boxes" does. It could count every box that's present.
-- **Should "put all but one box in the box" ask about the target first too?** Only a number does. After
-  "one box" or "one of them", "any" can still except the box that I choose next.
-- **Should "any" pass over what another exception means?** It doesn't. In "put the balls but one in the
-  blue box except the red one" it may choose the red ball, and then none is left to fit "the red one".
+- **What if one item of an exception's list suits and another doesn't?** "Turn off everything except the
+  lights in the kitchen, the fan and the hall" fits as three places, with an empty one in the middle.
+  Reading the hall only as a place would turn off the fan, against rule 3. So I'm still asked.
+- **Is it a problem if what I chose for "all but one" has stopped suiting?** No, since an exception needn't
+  suit. It's excepted, and isn't listed. It could get the problem that other chosen things get.
+- **Should "lock the three doors except one" offer the door that can't be locked?** It doesn't, as an
+  exception that's only a number offers only what suits. So each answer ends in the problem.
+- **Do a verb's patterns conflict if their words only overlap?** Yes, if they have the same slots with other
+  traits, as `turn|switch off <things:a>` and `turn off <things:b>` do. `<thing:a>` and `<things:b>` don't.
 
 ## Questions that the owner has settled
 - **What does "the two red boxes except the small one" count?** Either count is accepted. With two
@@ -34,16 +34,28 @@
   since they describe the balls. Otherwise the shelf would be burned with no question.
 - **If phrases share a place, must it hold something of each?** In a list of places, no. In "the red
   and green balls on the table and the shelf", each needs a red ball or a green one.
+- **Are an exception for the target and one for the things "two in a row"?** "Put the balls in any box
+  but the red one except the green one" is understood. If the balls have an exception straight after
+  them as well, it isn't.
+- **What does the "nine" of "except two of the nine boxes" count?** Only the boxes that the exception is
+  taken from, as "except the nine boxes" does.
+- **Does "put all but one box in the box" ask about the target first too?** No, only a number does. After
+  "one box" or "one of them", "any" can except the box that I choose next.
+- **Does "any" pass over what another exception means?** No. In "put the balls but one in the blue box
+  except the red one" it may choose the red ball, and then none is left to fit "the red one".
 
 ## Rules that must always hold
 1. An action only names things that are present, and that fit every word I used for them.
-2. If I speak of one thing and several fit, I'm asked which.
+2. If I speak of one thing and several fit, I'm asked which, even if only one of them suits its slot.
 3. What I excepted is never included, whether I say so in the middle of the command or at its end,
    however many exceptions I gave and whichever places I listed.
 4. If "it" or "them" means something that has gone, I'm told, and nothing takes its place.
 5. If my command could mean two different actions on the things present, I'm asked which, and the
    option that I choose does what it says.
 6. My answer completes the command that I gave, and only picks from what I was offered.
+7. An action never has a thing, target or tool that doesn't suit its slot.
+8. Nothing is dropped silently for its traits: it's listed as skipped, or I'm asked or told. What I
+   excepted is neither acted on nor listed.
 
 ## Other rules
 - "It" and "them" both mean the things of the last action, or else its target or tool. An action with
@@ -83,7 +95,8 @@
 - A list is only places if its first and last each hold such a thing. In an exception, that thing has to
   be among those that the exception is taken from, and for "everything" it can't be scenery.
 - A place between them has to be present, and as many as I said. It isn't asked about if nothing that
-  fits it holds such a thing. With three or more places, scenery is no reason to ask about any of them.
+  fits it holds such a thing. For "everything", scenery is no reason to ask about it either, though it
+  is for the first and the last.
 - "Two of the nine boxes" needs nine or more to fit, before any exception and again after each answer.
   Otherwise it gets the problem that "the nine boxes" gets. As a place, it counts the empty ones too.
 - A count can't span a list of things. "Two of the cups and plates" isn't understood, and "two cups and
@@ -96,8 +109,9 @@
   be the big box or the box that's in it, I'm asked again.
 - Questions are about the things, then the target, then the tool. But the things come last if one of
   their exceptions is only a number, such as "one", "two things" or "a thing".
-- "Any" chooses the first options, but passes over the target and tool, and then scenery, if it can.
-- "Yes" chooses the option of a question that has just one. With several, it's no answer.
+- "Any" chooses the first options. If it can, it passes over those that no longer suit, then the target
+  and tool, and then scenery.
+- "Yes" chooses all the options of a question that has just as many as it wants. With more, it's no answer.
 - An answer to a singular question may choose several things, if the slot takes several.
 - A question stays open after words that neither answer it nor are a command, and after an answer
   with the wrong number of things.
@@ -112,3 +126,18 @@
 - Where one option gives an item a place that it shares with another item, each option that gives it no
   place says "(anywhere)" after it.
 - Questions put "the" before a thing, unless its description begins with a capital letter.
+- A plural with no number skips what doesn't suit. What it leaves out anyway isn't listed, and a later
+  pronoun doesn't mean what was skipped. A slot for one thing refuses a plural that fits several, however
+  many of them suit.
+- A singular or counted phrase matches and asks whatever the traits, but offers only what suits. Its
+  options are told apart from look-alikes that don't. If an answer narrows it, it offers what suits then.
+- It's the problem `:unsuitable` if a plural is left with nothing that suits, or another phrase can only
+  be met with a thing that doesn't, or a thing that I chose for it has stopped suiting. That comes before
+  any question, even in an unfinished command, but after any other problem of the same reading.
+- That problem is about the first such phrase of the target, the tool or the things, in that order. A
+  reading that has it isn't offered. If no reading fits, it's reported before any other but a pronoun's.
+- Readings that differ only in what they skip are one action, which lists what the first one skips.
+- Places and exceptions needn't suit. But an exception that's only a number offers only what suits, and
+  gets `:unsuitable` at once if it would except all of that.
+- Where "and the hall" in an exception fits as a place, it isn't also read as a thing unless a hall
+  suits. That holds even if reading it as a place leaves nothing to act on.
