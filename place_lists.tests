@@ -186,6 +186,40 @@ test "a place that holds no such thing isn't asked about" {
     == "turn_off light#kitchen light#hall"
 }
 
+// The low shelf holds only scenery.
+fn study() -> List<Thing> {
+  ["top_shelf", "low_shelf", "desk", "table"].map(id => Thing { ..thing(id), is_scenery: true }) + [
+    placed("ball", :on, "top_shelf"),
+    Thing { ..placed("vase", :on, "low_shelf"), is_scenery: true },
+    placed("key", :on, "desk"),
+    placed("cup", :on, "table"),
+  ]
+}
+
+test "the first and the last are asked about as in a list of two, even for scenery" {
+  list = each(
+    "the shelf and the table",
+    "the shelf, the desk and the table",
+    "the table and the shelf",
+    "the table, the desk and the shelf",
+  )
+  expect reply_among(study(), "take everything on {list}")
+    == `Which do you mean by "the shelf": 1) the top shelf or 2) the low shelf?`
+}
+
+test "scenery is no reason to ask about a place between them, but can be excepted" {
+  command = "take everything on the desk, the shelf and the table"
+  expect reply_among(study(), "{command} / 1") == "get ball key cup"
+  expect reply_among(study(), "{command} except the vase / 1") == "get ball key cup"
+}
+
+test "the places of a list are asked about in their order" {
+  things = study() + [thing("old_desk"), placed("pen", :on, "old_desk")]
+  command = "take everything on the shelf, the desk and the table"
+  expect reply_among(things, "{command} / top").starts_with(`Which do you mean by "the desk"`)
+  expect reply_among(things, "{command} / top / old / 1") == "get ball cup pen"
+}
+
 test "an empty place covers what has come into it by the time of the answer" {
   var parser = new_parser()
   _ = parser.hear("turn off everything except the lights {three_rooms}", scene_of(rooms()))

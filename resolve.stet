@@ -110,14 +110,7 @@ fn gather(
   }
 
   if scope is :sparing(_) and included.any(may_pass_scenery) {
-    // The scenery has no say in what's asked, but it stays in its group, since it can be excepted.
-    var counted = without_scenery(included, groups, context.scene), unasked = List<Doubt>()
-    narrow_by_places(included, edit counted, context, edit doubts)
-    narrow_by_places(included, edit groups, context, edit unasked)
-    prove if doubts.size == old doubts.size { rules.are_places_settled(included, context) } by {
-      places_are_settled(included, counted, context)
-    }
-
+    narrow_past_scenery(included, edit groups, context, edit doubts)
     return groups
   }
 
@@ -134,6 +127,40 @@ fn gather(
 // In "everything in the kitchen, the garage and the hall", the garage may hold only scenery.
 fn may_pass_scenery(phrase: Phrase) -> Bool {
   phrase.is_everything() and phrase.places.any(place => place.anchors.size > 2)
+}
+
+// Like `narrow_by_places`, but scenery has no say in what's asked about the middle of a list. It
+// stays in its group all the same, since it can be excepted.
+fn narrow_past_scenery(
+  list: [Phrase],
+  edit groups: List<Set<Text>>,
+  context: Context,
+  edit doubts: List<Doubt>,
+) fails Problem {
+  require groups.size == list.size
+  proved require are_matches(groups, list, context) and have_all_fitting(groups, list, context)
+  claim adds_doubts(doubts, old doubts, list, context)
+  claim if succeeds { are_narrowed(groups, old groups, list, context) }
+  claim if succeeds and doubts.size == old doubts.size { rules.are_places_settled(list, context) }
+
+  var unasked = List<Doubt>()
+  places = places_of(list)
+  for done, place in places {
+    invariant adds_doubts(doubts, old doubts, list, context)
+    invariant are_narrowed_by(places, done, groups, old groups, list, context)
+    invariant if doubts.size == old doubts.size {
+      every earlier in 0..done { rules.is_place_settled(places[earlier], list, context) }
+    }
+
+    held = holders(list, groups, place, context.scene)
+    counted = holders(list, without_scenery(list, groups, context.scene), place, context.scene)
+    _ = resolve_anchors(place, held, counted, context, edit doubts)
+    prove if doubts.size == old doubts.size { rules.is_place_settled(place, list, context) } by {
+      place_is_settled(place, list, held, counted, context)
+    }
+
+    narrow_by_place(list, edit groups, place, context, edit unasked)
+  }
 }
 
 fn without_scenery(list: [Phrase], groups: [Set<Text>], scene: Scene) -> List<Set<Text>> {
@@ -425,19 +452,9 @@ fn narrow_by_places(
   for done, place in places {
     invariant adds_doubts(doubts, old doubts, list, context) and groups.size == list.size
     invariant are_still_filled(groups, old groups)
-    invariant every at, phrase in list {
-      every id: Text {
-        groups[at].has(id)
-          == ((old groups)[at].has(id) and every earlier in 0..done {
-            if phrase.places.has(places[earlier]) {
-              rules.is_in_meant_place(places[earlier], id, context)
-            }
-          })
-      }
-    }
-
+    invariant are_narrowed_by(places, done, groups, old groups, list, context)
     invariant if doubts.size == old doubts.size {
-      every earlier in 0..done { is_place_settled(places[earlier], groups, list, context) }
+      every earlier in 0..done { is_placed_alike(places[earlier], groups, list, context) }
     }
 
     narrow_by_place(list, edit groups, place, context, edit doubts)
@@ -466,7 +483,7 @@ fn narrow_by_place(
   }
 
   claim if succeeds and doubts.size == old doubts.size {
-    is_place_settled(place, groups, list, context)
+    is_placed_alike(place, groups, list, context)
   }
 
   held = holders(list, groups, place, context.scene)
@@ -479,7 +496,7 @@ fn narrow_by_place(
   }
 
   if held.is_empty() { return }
-  meant = resolve_anchors(place, held, context, edit doubts)
+  meant = resolve_anchors(place, held, held, context, edit doubts)
   prove every at, phrase in list {
     if phrase.places.has(place) {
       every id in groups[at] {
@@ -563,21 +580,24 @@ fn check_shared_place(
 }
 
 // Returns what a place's anchors mean, where `held` is all that holds one of the things in
-// question.
+// question. For an anchor in the middle of a list, only those in `held_between` count.
 fn resolve_anchors(
   place: Place,
   held: Set<Text>,
+  held_between: Set<Text>,
   context: Context,
   edit doubts: List<Doubt>,
 ) -> Set<Text> fails Problem {
   claim adds_doubts(doubts, old doubts, place.anchors, context)
   claim if succeeds {
-    every id in held { result.has(id) == any_means(place.anchors, id, context) }
+    every id in held {
+      if held_between.has(id) { result.has(id) == any_means(place.anchors, id, context) }
+    }
   }
 
   claim if succeeds and doubts.size == old doubts.size {
     every a in held {
-      every b in held { rules.anchors_agree(place.anchors, a, b, context) }
+      every b in held { holders_agree(place, held_between, a, b, context) }
     }
   }
 
@@ -587,7 +607,7 @@ fn resolve_anchors(
       every id: Text {
         groups[at].has(id)
           == (describes(place.anchors[at], id, context.scene, context.focus)
-            and (held.has(id) or counts_empty_ones(place, at, held, context)))
+            and is_counted(id, place, at, held, held_between, context))
       }
     }
 
@@ -596,8 +616,9 @@ fn resolve_anchors(
 
     // "The box" in "the key in the box" isn't an empty one, but one of "the two boxes" may be. If
     // they all are, in the middle of a list, there's nothing to ask.
-    is_idle = place.may_be_empty(done) and not candidates.has_any(held)
-    if anchor.quantity is not :exactly(_) or is_idle { candidates.retain_all(held) }
+    filled = if place.may_be_empty(done) { held_between } else { held }
+    is_idle = place.may_be_empty(done) and not candidates.has_any(filled)
+    if anchor.quantity is not :exactly(_) or is_idle { candidates.retain_all(filled) }
     groups.push(candidates)
   }
 
@@ -605,10 +626,10 @@ fn resolve_anchors(
 
   prove every a in held {
     every b in held {
-      if doubts.size == old doubts.size { rules.anchors_agree(place.anchors, a, b, context) }
+      if doubts.size == old doubts.size { holders_agree(place, held_between, a, b, context) }
     }
   } by {
-    anchors_are_settled(place, groups, held, a, b, context)
+    anchors_are_settled(place, groups, held, held_between, a, b, context)
   }
 
   meant

@@ -163,16 +163,34 @@ pub spec fn are_included_settled(selection: Selection, context: Context) -> Bool
 }
 
 pub spec fn are_places_settled(included: [Phrase], context: Context) -> Bool {
+  every phrase in included {
+    every place in phrase.places { is_place_settled(place, included, context) }
+  }
+}
+
+// Whether the place is the same one for all the things of the phrases that have it.
+pub spec fn is_place_settled(place: Place, included: [Phrase], context: Context) -> Bool {
   every a: Text {
     every b: Text {
-      if has_say(included, a, context.scene) and has_say(included, b, context.scene) {
-        places_agree(included, a, b, context)
+      if is_placed_by(place, included, a, context) and is_placed_by(place, included, b, context) {
+        have_say = has_say(included, a, context.scene) and has_say(included, b, context.scene)
+        is_same_place(place, if have_say { place.anchors } else { ends(place) }, a, b, context)
       }
     }
   }
 }
 
-// A place in the middle of a list isn't asked about for the sake of scenery that's left out.
+pub spec fn is_placed_by(place: Place, included: [Phrase], id: Text, context: Context) -> Bool {
+  any phrase in included { phrase.places.has(place) and fits(phrase, id, context) }
+}
+
+// A place's anchors, without those in the middle of a list.
+pub spec fn ends(place: Place) -> [Phrase] {
+  size = place.anchors.size
+  if size > 2 { [place.anchors[0], place.anchors[size - 1]] } else { place.anchors }
+}
+
+// Scenery has no say in the middle of a list, where it's left out of "everything".
 pub spec fn has_say(included: [Phrase], id: Text, scene: Scene) -> Bool {
   not any phrase in included {
     leaves_out(phrase, id, false, scene) and any place in phrase.places { place.anchors.size > 2 }
@@ -238,18 +256,25 @@ pub spec fn places_agree(list: [Phrase], a: Text, b: Text, context: Context) -> 
     every second in list {
       if fits(first, a, context) and fits(second, b, context) {
         every place in first.places {
-          if second.places.has(place) { is_same_place(place, a, b, context) }
+          if second.places.has(place) { is_same_place(place, place.anchors, a, b, context) }
         }
       }
     }
   }
 }
 
-pub spec fn is_same_place(place: Place, a: Text, b: Text, context: Context) -> Bool {
+// Whether they are as far as these of the place's anchors go.
+pub spec fn is_same_place(
+  place: Place,
+  anchors: [Phrase],
+  a: Text,
+  b: Text,
+  context: Context,
+) -> Bool {
   every under_a: Text {
     every under_b: Text {
       if holds(under_a, a, place, context.scene) and holds(under_b, b, place, context.scene) {
-        anchors_agree(place.anchors, under_a, under_b, context)
+        anchors_agree(anchors, under_a, under_b, context)
       }
     }
   }

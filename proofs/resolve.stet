@@ -26,6 +26,38 @@ spec fn are_narrowed(
   }
 }
 
+// The same, as far as the first few places go.
+spec fn are_narrowed_by(
+  places: [Place],
+  done: Int,
+  groups: [Set<Text>],
+  before: [Set<Text>],
+  list: [Phrase],
+  context: Context,
+) -> Bool {
+  groups.size == list.size
+    and before.size == list.size
+    and done <= places.size
+    and every at, phrase in list {
+      every id: Text {
+        groups[at].has(id)
+          == (before[at].has(id) and every earlier in 0..done {
+            if phrase.places.has(places[earlier]) {
+              rules.is_in_meant_place(places[earlier], id, context)
+            }
+          })
+      }
+    }
+}
+
+spec fn have_all_fitting(groups: [Set<Text>], list: [Phrase], context: Context) -> Bool {
+  groups.size == list.size and every at, phrase in list {
+    every id: Text {
+      if rules.fits(phrase, id, context) { groups[at].has(id) }
+    }
+  }
+}
+
 spec fn are_still_filled(groups: [Set<Text>], before: [Set<Text>]) -> Bool {
   groups.size == before.size
     and every at, group in before { group.is_empty() or not groups[at].is_empty() }
@@ -52,11 +84,20 @@ spec fn is_chosen(phrase: Phrase, id: Text, context: Context) -> Bool {
   if rules.answer_for(phrase, context) is some(chosen) { chosen.has(id) }
 }
 
-spec fn counts_empty_ones(place: Place, at: Int, held: Set<Text>, context: Context) -> Bool {
+// Whether a thing that an anchor describes is one of its candidates.
+spec fn is_counted(
+  id: Text,
+  place: Place,
+  at: Int,
+  held: Set<Text>,
+  held_between: Set<Text>,
+  context: Context,
+) -> Bool {
   anchor = place.anchors.get(at) else return false
-  anchor.quantity is :exactly(_)
-    and (not place.may_be_empty(at)
-      or any id in held { describes(anchor, id, context.scene, context.focus) })
+  if not place.may_be_empty(at) { return held.has(id) or anchor.quantity is :exactly(_) }
+  held_between.has(id)
+    or (anchor.quantity is :exactly(_)
+      and any other in held_between { describes(anchor, other, context.scene, context.focus) })
 }
 
 // Whether as many of the matches fit as the phrase says there are, unless there are none at all.
@@ -138,12 +179,12 @@ spec fn is_certain(
 
 spec fn are_placed_alike(groups: [Set<Text>], list: [Phrase], context: Context) -> Bool {
   every phrase in list {
-    every place in phrase.places { is_place_settled(place, groups, list, context) }
+    every place in phrase.places { is_placed_alike(place, groups, list, context) }
   }
 }
 
 // Whether the place is the same one for all the things of the phrases that have it.
-spec fn is_place_settled(
+spec fn is_placed_alike(
   place: Place,
   groups: [Set<Text>],
   list: [Phrase],
@@ -153,11 +194,25 @@ spec fn is_place_settled(
     every second in 0..list.size {
       if list[first].places.has(place) and list[second].places.has(place) {
         every a in groups[first] {
-          every b in groups[second] { rules.is_same_place(place, a, b, context) }
+          every b in groups[second] { rules.is_same_place(place, place.anchors, a, b, context) }
         }
       }
     }
   }
+}
+
+// Whether the ends of a list agree about two holders, and the rest do if both count for those.
+spec fn holders_agree(
+  place: Place,
+  held_between: Set<Text>,
+  a: Text,
+  b: Text,
+  context: Context,
+) -> Bool {
+  rules.anchors_agree(rules.ends(place), a, b, context)
+    and if held_between.has(a) and held_between.has(b) {
+      rules.anchors_agree(place.anchors, a, b, context)
+    }
 }
 
 proof fn size_is_count(ids: Set<Text>, scene: Scene, test: fn(Text) -> Bool) {
@@ -229,16 +284,51 @@ proof fn places_do_agree(list: [Phrase], groups: [Set<Text>], a: Text, b: Text, 
 }
 
 proof fn places_are_settled(list: [Phrase], groups: [Set<Text>], context: Context) {
-  require groups.size == list.size, are_placed_alike(groups, list, context)
-  require every at, phrase in list {
-    every id: Text {
-      if rules.fits(phrase, id, context) and rules.has_say(list, id, context.scene) {
-        groups[at].has(id)
+  require have_all_fitting(groups, list, context), are_placed_alike(groups, list, context)
+  claim rules.are_places_settled(list, context)
+
+  prove every place: Place {
+    every a: Text {
+      every b: Text {
+        if rules.anchors_agree(place.anchors, a, b, context) {
+          rules.anchors_agree(rules.ends(place), a, b, context)
+        }
+      }
+    }
+  } by {
+    ends_agree(place, a, b, context)
+  }
+}
+
+proof fn ends_agree(place: Place, a: Text, b: Text, context: Context) {
+  require rules.anchors_agree(place.anchors, a, b, context)
+  claim rules.anchors_agree(rules.ends(place), a, b, context)
+}
+
+proof fn place_is_settled(
+  place: Place,
+  list: [Phrase],
+  held: Set<Text>,
+  held_between: Set<Text>,
+  context: Context,
+) {
+  require every id: Text {
+    every holder: Text {
+      if rules.is_placed_by(place, list, id, context)
+          and rules.holds(holder, id, place, context.scene) {
+        held.has(holder)
+          and if place.anchors.size > 2 and rules.has_say(list, id, context.scene) {
+            held_between.has(holder)
+          }
       }
     }
   }
 
-  claim rules.are_places_settled(list, context)
+  require every a in held {
+    every b in held { holders_agree(place, held_between, a, b, context) }
+  }
+
+  claim rules.is_place_settled(place, list, context)
 }
 
 proof fn included_are_settled(
@@ -305,6 +395,7 @@ proof fn anchors_are_settled(
   place: Place,
   groups: [Set<Text>],
   held: Set<Text>,
+  held_between: Set<Text>,
   a: Text,
   b: Text,
   context: Context,
@@ -317,21 +408,28 @@ proof fn anchors_are_settled(
     (groups[at].is_empty() or is_certain(anchor, groups[at], [], context)) and every id: Text {
       groups[at].has(id)
         == (rules.fits(anchor, id, context)
-          and (held.has(id) or counts_empty_ones(place, at, held, context)))
+          and is_counted(id, place, at, held, held_between, context))
     }
   }
 
   require every anchor in place.anchors { is_anchor_total_met(anchor, context) }
-  claim rules.anchors_agree(place.anchors, a, b, context)
+  claim holders_agree(place, held_between, a, b, context)
 
-  places_do_agree(place.anchors, groups, a, b, context)
+  is_between = held_between.has(a) and held_between.has(b)
   prove every at, anchor in place.anchors {
-    if rules.fits(anchor, a, context) and rules.fits(anchor, b, context) {
+    if (is_between or not place.may_be_empty(at))
+        and rules.fits(anchor, a, context)
+        and rules.fits(anchor, b, context) {
       rules.is_anchor_settled(anchor, a, b, context)
     }
   } by {
     anchor_is_settled(anchor, groups[at], a, b, context)
   }
+
+  if is_between { places_do_agree(place.anchors, groups, a, b, context) }
+  last = groups.size - 1
+  end_groups = if groups.size > 2 { [groups[0], groups[last]] } else { groups }
+  places_do_agree(rules.ends(place), end_groups, a, b, context)
 }
 
 proof fn anchor_is_settled(
