@@ -174,6 +174,7 @@ pub spec fn has_choice(
   if not rules.is_for(earlier.role, field) { return identical(piece, before) }
   piece is :slot(slot)
     and slot.role == earlier.role
+    and slot.traits == earlier.traits
     and slot.selection == earlier.selection
     and (slot.choices.get(position) is some(chosen) and identical(chosen, ids))
     and every other: Int {

@@ -9,17 +9,23 @@ pub fn Role.field(self) -> Role {
   if self == :thing { :things } else { self }
 }
 
+// A thing suits a slot if it has any one of these, or there are none.
+pub type Traits = List<Text>
+
 // Any one of a part's words will do.
-pub type Part = word(List<Text>) | slot(Role)
+pub type Part = word(List<Text>) | slot(Role, Traits)
 
 // `verb` is a position in the parser's list of verbs.
 pub data Pattern { verb: Int, parts: List<Part> }
 
 pub type PatternFault =
   | bad_part(Text)  // It's neither a slot nor single words joined by "|".
+  | blank_trait
   | repeated_slot
   | no_words
-  | conflict  // Another verb has a pattern that no command could tell from this one.
+  // Another verb has a pattern that no command could tell from this one, or this verb has one that
+  // differs only in its traits.
+  | conflict
 
 pub data PatternError { pattern: Text, fault: PatternFault }
 
@@ -27,9 +33,10 @@ PatternError is Shown {
   fn text(self) -> Text {
     fault = match @fault {
       :bad_part(part) => "has {part}, which isn't a word, <thing>, <things>, <target> or <tool>"
+      :blank_trait => "has a blank trait"
       :repeated_slot => "fills the same slot twice"
       :no_words => "has no word of its own"
-      :conflict => "fits the same commands as a pattern of another verb"
+      :conflict => "fits the same commands as a pattern of another verb, or one with other traits"
     }
 
     "the pattern \"{@pattern}\" {fault}"
@@ -52,7 +59,7 @@ pub fn parse(text: Str, verb: Int, known: [Pattern]) -> Pattern fails PatternErr
 
 fn parse_part(text: Str) -> Part? {
   if text.has('<') or text.has('>') {
-    return :slot(try Role.from_name(try (try text.strip_prefix("<")).strip_suffix(">")))
+    return parse_slot(try (try text.strip_prefix("<")).strip_suffix(">"))
   }
 
   var choices = List<Text>()
@@ -64,15 +71,34 @@ fn parse_part(text: Str) -> Part? {
   :word(choices)
 }
 
-fn Pattern.fault(self, known: [Pattern]) -> PatternFault? {
-  roles: List<Role> = @parts.filter_map(part => match part {
-    :word(_) => none
-    :slot(role) => role.field()
-  })
+// Reads "things" or "tool:opener|magic".
+fn parse_slot(text: Str) -> Part? {
+  if text.has('<') or text.has('>') { return none }
+  (name, list) = text.cut(':')
+  traits: Traits = if list is some(named) { named.split('|').map(item => copy item) } else { [] }
+  :slot(try Role.from_name(name), traits)
+}
 
+fn Pattern.fault(self, known: [Pattern]) -> PatternFault? {
+  if @parts.any(part => part is :slot(_, traits) and traits.any(words.is_blank)) {
+    return :blank_trait
+  }
+
+  roles = @slots().map(slot => slot.0.field())
   if Set.of(roles).size < roles.size { return :repeated_slot }
   if roles.size == @parts.size { return :no_words }
-  if known.any(other => other.verb != @verb and @overlaps(other)) { :conflict } else { none }
+  if known.any(other => @conflicts_with(other)) { :conflict } else { none }
+}
+
+fn Pattern.conflicts_with(self, other: Pattern) -> Bool {
+  if not @overlaps(other) { return false }
+  if other.verb != @verb { return true }
+  (own, others) = (@slots(), other.slots())
+  own != others and own.map(slot => slot.0) == others.map(slot => slot.0)
+}
+
+fn Pattern.slots(self) -> List<(Role, Set<Text>)> {
+  @parts.filter_map(part => if part is :slot(role, traits) { (role, Set.of(traits)) } else { none })
 }
 
 fn Pattern.overlaps(self, other: Pattern) -> Bool {
@@ -80,7 +106,7 @@ fn Pattern.overlaps(self, other: Pattern) -> Bool {
   for at, part in @parts {
     is_alike = match part {
       :word(choices) => choices.any(choice => other.parts[at].accepts(choice))
-      :slot(_) => other.parts[at] is :slot(_)
+      :slot(_, _) => other.parts[at] is :slot(_, _)
     }
 
     if not is_alike { return false }

@@ -1,6 +1,6 @@
 // Matches a command's words with patterns, and works out what each reading would do.
 import ./decisions
-import ./patterns { Part, Pattern, Role }
+import ./patterns { Part, Pattern, Role, Traits }
 import ./phrases
 import ./problems { Problem }
 import ./resolve { Choices, Context, Doubt, Focus }
@@ -9,7 +9,7 @@ import ./scene { Scene }
 import ./selections { Reader, Selection }
 import ./words { Term }
 
-pub data Slot { role: Role, selection: Selection, choices: Choices = Map() }
+pub data Slot { role: Role, traits: Traits, selection: Selection, choices: Choices = Map() }
 
 // What was said for one part of a pattern.
 pub type Piece = word(Text) | slot(Slot)
@@ -249,7 +249,7 @@ fn match_parts(parts: [Part], start: Int, end: Int, edit reader: Reader) -> List
 
   word = reader.said[..end].get(start) else return [[]]
   part = parts.first() else return []
-  :slot(role) = part else {
+  :slot(role, traits) = part else {
     if not part.accepts(word) { return [] }
     return match_parts(parts[1..], start + 1, end, edit reader)
       .map(rest => [Piece.word(word)] + rest)
@@ -259,10 +259,13 @@ fn match_parts(parts: [Part], start: Int, end: Int, edit reader: Reader) -> List
   for cut in start + 1..=end {
     rests = match_parts(parts[1..], cut, end, edit reader)
     if rests.is_empty() { continue }
-    is_before_slot = cut < end and parts.get(1) is some(:slot(_))
+    is_before_slot = cut < end and parts.get(1) is some(:slot(_, _))
     for selection in reader.selections(start, cut, :alone) {
       if is_before_slot and reader.leads_into(selection, cut) { continue }
-      for rest in rests { found.push([Piece.slot(Slot { role, selection })] + rest) }
+      for rest in rests {
+        found.push([Piece.slot(Slot { role, traits, selection })] + rest)
+      }
+
       reader.check_count(found.size)
     }
   }

@@ -431,16 +431,19 @@ pub spec fn fills_pattern(deed: Deed, patterns: [Pattern]) -> Bool {
 
 pub spec fn has_shape(deed: Deed, pattern: Pattern) -> Bool {
   deed.verb == pattern.verb
-    and (deed.things.size > 0)
-      == (pattern.parts.has(:slot(:things)) or pattern.parts.has(:slot(:thing)))
-    and (deed.things.size <= 1 or pattern.parts.has(:slot(:things)))
-    and (deed.target is not none) == pattern.parts.has(:slot(:target))
-    and (deed.tool is not none) == pattern.parts.has(:slot(:tool))
+    and (deed.things.size > 0) == (has_slot(pattern, :things) or has_slot(pattern, :thing))
+    and (deed.things.size <= 1 or has_slot(pattern, :things))
+    and (deed.target is not none) == has_slot(pattern, :target)
+    and (deed.tool is not none) == has_slot(pattern, :tool)
+}
+
+pub spec fn has_slot(pattern: Pattern, role: Role) -> Bool {
+  any part in pattern.parts { part is :slot(own, _) and own == role }
 }
 
 pub spec fn has_distinct_slots(pattern: Pattern) -> Bool {
   every field: Role {
-    pattern.parts.count(part => part is :slot(role) and is_for(role, field)) <= 1
+    pattern.parts.count(part => part is :slot(role, _) and is_for(role, field)) <= 1
   }
 }
 
@@ -458,8 +461,10 @@ pub spec fn are_pieces_for(pieces: [Piece], parts: [Part]) -> Bool {
 pub spec fn is_piece_for(piece: Piece, part: Part) -> Bool {
   match piece {
     :word(word) => part is :word(choices) and choices.has(word)
-    :slot(slot) =>
-      part is :slot(role) and role == slot.role and not slot.selection.included.is_empty()
+    :slot(slot) => part is :slot(role, traits)
+      and role == slot.role
+      and traits == slot.traits
+      and not slot.selection.included.is_empty()
   }
 }
 
@@ -498,6 +503,7 @@ pub spec fn is_kept(piece: Piece, before: Piece) -> Bool {
     or (piece is :slot(slot)
       and before is :slot(earlier)
       and slot.role == earlier.role
+      and slot.traits == earlier.traits
       and is_for(slot.role, :things)
       and identical(slot.choices, earlier.choices)
       and adds_exception(slot.selection, earlier.selection))

@@ -30,10 +30,12 @@ pub data Thing {
   plurals: List<Text> = [],
   // Scenery can be named, but "everything" leaves it out.
   is_scenery: Bool = false,
+  // Such as "switchable", for a slot to ask for. They're matched exactly, and nobody can say them.
+  traits: List<Text> = [],
 }
 
 // Each case holds the id of the thing that's at fault.
-pub type SceneError = duplicate_id(Text) | no_name(Text) | blank_word(Text)
+pub type SceneError = duplicate_id(Text) | no_name(Text) | blank_word(Text) | blank_trait(Text)
 
 SceneError is Shown {
   fn text(self) -> Text {
@@ -41,6 +43,7 @@ SceneError is Shown {
       :duplicate_id(id) => "two things have the id {id}"
       :no_name(id) => "the thing {id} has no name"
       :blank_word(id) => "the thing {id} has a name or an adjective with no words in it"
+      :blank_trait(id) => "the thing {id} has a blank trait"
     }
   }
 }
@@ -54,6 +57,7 @@ internal data Entry {
   adjectives: List<Term>,
   locations: List<Location>,
   is_scenery: Bool,
+  traits: List<Text>,
 }
 
 pub type Scene {
@@ -82,10 +86,12 @@ pub fn Scene.new(things: [Thing]) -> Scene fails SceneError {
   scene
 }
 
-// An entry has its thing's own words and locations. How words are split and made plural isn't said.
+// An entry has its thing's own words, locations and traits. How words are split and made plural
+// isn't said.
 spec fn is_entry_for(entry: Entry, thing: Thing) -> Bool {
   entry.locations == thing.locations
     and entry.is_scenery == thing.is_scenery
+    and entry.traits == thing.traits
     and are_terms_for(entry.adjectives, thing.adjectives)
     and (every text in thing.names + thing.plurals { entry.names.has(words.split(text)) })
     and every name in entry.names { is_name_of(name, thing) }
@@ -118,6 +124,7 @@ fn Scene.add(edit self, thing: Thing) fails SceneError {
   singulars = to_terms(thing.names, thing.id)
   plurals = singulars.flat_map(term => words.plurals(term)) + to_terms(thing.plurals, thing.id)
   adjectives = to_terms(thing.adjectives, thing.id)
+  if thing.traits.any(words.is_blank) { fail :blank_trait(thing.id) }
 
   for term in singulars + plurals + adjectives { @longest_term = max(@longest_term, term.size) }
   @singulars.extend(singulars)
@@ -129,6 +136,7 @@ fn Scene.add(edit self, thing: Thing) fails SceneError {
     adjectives,
     locations: thing.locations,
     is_scenery: thing.is_scenery,
+    traits: thing.traits,
   }
 }
 

@@ -46,3 +46,11 @@ test "a thing that couldn't be told apart or spoken of is refused" {
   expect Scene.new([Thing { ..lamp, names: ["lamp", " "] }]) fails :blank_word("a")
   expect Scene.new([Thing { ..lamp, adjectives: ["?"] }]) fails :blank_word("a")
 }
+
+test "a blank trait is refused" {
+  lamp = Thing { id: "a", names: ["lamp"], traits: ["switchable", "?"] }
+  expect Scene.new([lamp]) succeeds
+  expect Scene.new([
+    Thing { ..lamp, traits: ["switchable", each("", " ", "\u{a0}")] },
+  ]) fails :blank_trait("a")
+}

@@ -53,7 +53,8 @@ pub fn Parser.new(limits: Limits = Limits {}) -> Parser<Verb> {
 }
 
 // Adds a way to say a verb, such as "move|put <things> to|on <target>". The slots are <things>,
-// which takes any number, and <thing>, <target> and <tool>, which take one each.
+// which takes any number, and <thing>, <target> and <tool>, which take one each. A slot may
+// name traits, as <tool:opener|magic> does, and then only takes things that have one of them.
 pub fn Parser.add(edit self, take verb: Verb, pattern: Str) fails PatternError {
   // Each pattern stays with the verb that it was added for.
   claim (old @verbs).is_prefix_of(@verbs) and (old @dialog.patterns).is_prefix_of(@dialog.patterns)

@@ -19,6 +19,8 @@ pub fn split(text: Str) -> List<Text> {
   words
 }
 
+pub fn is_blank(text: Text) -> Bool { unicode.trim(text).is_empty() }
+
 // The comma of "1,200" is dropped instead.
 fn with_spaced_commas(text: Str) -> Text {
   parts = text.split(',').list()
