@@ -160,9 +160,9 @@ fn read_description(reader: Reader, doubt: Doubt, echoes: [Term], focus: Focus) 
     var own_doubts = List<Doubt>()
 
     // As with a command, a reading that doesn't fit the things isn't the one that was meant.
-    ids = resolve.resolve(selection, scope, context, edit own_doubts) catch _ { continue }
+    meant = resolve.resolve(selection, scope, context, edit own_doubts) catch _ { continue }
 
-    meanings.push_unique(ids)
+    meanings.push_unique(meant.ids)
     doubts.append(own_doubts)
   }
 

@@ -98,7 +98,7 @@ pub fn decide(readings: [Reading], scene: Scene, focus: Focus) -> Decision fails
       continue
     }
 
-    match meanings.find_where(meaning => meaning.outcome == outcome) {
+    match meanings.find_where(meaning => meaning.outcome.is_like(outcome)) {
       some(same) => meanings[same].readings.push(reading)
       none => meanings.push(Meaning { outcome, readings: [reading] })
     }
@@ -151,10 +151,12 @@ fn is_misreading(reading: Reading, problem: Problem, readings: [Reading]) -> Boo
 }
 
 // When every reading fails, the lowest is reported. A reading that was never meant tends to fail by
-// putting things in the wrong place, or by running words together into a name that nothing has.
+// putting things in the wrong place, or by running words together into a name that nothing has. One
+// that only fails for its traits fits in every other way.
 table rank(problem: Problem) -> Int {
   :gone(_) or :nothing_mentioned(_) => 0
-  :no_such_thing(_)                 => 2
-  :not_there(_)                     => 3
-  else                              => 1
+  :unsuitable(_, _)                 => 1
+  :no_such_thing(_)                 => 3
+  :not_there(_)                     => 4
+  else                              => 2
 }

@@ -26,7 +26,7 @@ pub spec fn may_act(deed: Deed, readings: [Reading], scene: Scene, focus: Focus)
   })
     and every reading in readings {
       if reading.missing.is_empty() and reading.outcome(scene, focus) returns outcome {
-        outcome is :deed(other) and other == deed
+        are_alike(outcome, :deed(deed))
       }
     }
 }
@@ -50,6 +50,14 @@ pub spec fn may_ask(query: Query, readings: [Reading], scene: Scene, focus: Focu
         is_one_of(reading, readings) and not reading.missing.is_empty()
       })
       and every reading in readings { not is_candidate(reading, scene, focus) }
+  }
+}
+
+// Deeds are one action if they differ only in what they skip.
+pub spec fn are_alike(a: Outcome, b: Outcome) -> Bool {
+  match a {
+    :deed(deed) => b is :deed(other) and deed == Deed { ..other, skipped: deed.skipped }
+    :doubt(_, _) => a == b
   }
 }
 
@@ -77,7 +85,7 @@ pub spec fn lead_to(
     is_one_of(reading, readings)
       and reading.missing.is_empty()
       and reading.outcome(scene, focus) returns own
-      and outcome == own
+      and are_alike(outcome, own)
   }
 }
 
@@ -90,7 +98,7 @@ pub spec fn are_meanings(
 ) -> Bool {
   every at, meaning in meanings {
     lead_to(meaning.outcome, meaning.readings, readings, scene, focus)
-      and every earlier in 0..at { meanings[earlier].outcome != meaning.outcome }
+      and every earlier in 0..at { not are_alike(meanings[earlier].outcome, meaning.outcome) }
   }
 }
 

@@ -57,7 +57,7 @@ pub fn Dialog.cancel(edit self) { @pending = none }
 
 pub fn Dialog.hear(edit self, text: Str, scene: Scene) -> Step fails Problem {
   claim if succeeds and result is :act(deed) { rules.are_present(deed, scene) }
-  claim if succeeds and result is :act(deed) { rules.fills_pattern(deed, @patterns) }
+  claim if succeeds and result is :act(deed) { rules.fills_pattern(deed, @patterns, scene) }
   claim if succeeds { (old self).may_take(result, self, text, scene) }
   claim if fails { (old self).is_undisturbed(self) }
   claim if (old self).hears_of_lost(text, scene) { fails :gone(_) }
@@ -114,7 +114,7 @@ fn Dialog.try_answer(edit self, pending: Pending, reader: Reader, edit unanswere
     fails Problem {
   proved require decisions.follows(pending.query, @patterns)
   claim if succeeds and result is some(:act(deed)) {
-    rules.are_present(deed, reader.scene) and rules.fills_pattern(deed, @patterns)
+    rules.are_present(deed, reader.scene) and rules.fills_pattern(deed, @patterns, reader.scene)
   }
 
   progress = answers.apply(pending.query, reader, pending.focus) catch problem {
@@ -139,7 +139,9 @@ fn Dialog.try_answer(edit self, pending: Pending, reader: Reader, edit unanswere
     }
   }
 
-  prove if progress is some(:answered(_)) { decisions.is_from(decision, @patterns) } by {
+  prove if progress is some(:answered(_)) {
+    decisions.is_from(decision, @patterns, reader.scene)
+  } by {
     if progress is some(:answered(command)) {
       decisions.answers_keep_to_patterns(command, pending.query, @patterns)
       decisions.keeps_to_patterns(decision, command, @patterns, reader.scene, pending.focus)

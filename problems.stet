@@ -19,6 +19,8 @@ pub type Problem =
   | changed(Text)       // What was chosen for this phrase has gone, or no longer fits it.
   | not_an_answer       // It neither answers the open question nor is a new command.
   | wrong_count(Int)    // An answer chose fewer things than this.
+  // The command needs these things, or some of them, and they have none of their slot's traits.
+  | unsuitable(List<Mention>, List<Text>)
 
 Problem is Shown {
   fn text(self) -> Text {
@@ -27,7 +29,7 @@ Problem is Shown {
       :too_long(limit) => "That's longer than my limit of {limit} words."
       :too_many_readings(limit) => "That can be read in more ways than my limit of {limit}."
       :nothing_mentioned(said) => "I don't know what \"{said}\" refers to."
-      :gone(things) => "I no longer see {join_list(things.map(thing => thing.text), "or")}."
+      :gone(things) => "I no longer see {any_of(things)}."
       :no_such_thing(said) | :not_there(said) => "Nothing here fits \"{said}\"."
       :not_among(said) => "None of those fits \"{said}\"."
       :too_few(said, count) => "I only see {count} for \"{said}\"."
@@ -36,9 +38,12 @@ Problem is Shown {
       :changed(said) => "What you chose for \"{said}\" doesn't fit any more."
       :not_an_answer => "That doesn't answer the question."
       :wrong_count(count) => "Please choose {count}."
+      :unsuitable(things, _) => "I can't do that with {any_of(things)}."
     }
   }
 }
+
+fn any_of(things: [Mention]) -> Text { join_list(things.map(thing => thing.text), "or") }
 
 // Makes "a, b or c".
 pub fn join_list(items: [Text], conjunction: Str) -> Text {

@@ -3,10 +3,11 @@ import ./decisions
 import ./patterns { Part, Pattern, Role, Traits }
 import ./phrases
 import ./problems { Problem }
-import ./resolve { Choices, Context, Doubt, Focus }
+import ./resolve { Choices, Context, Doubt, Focus, Meant }
 import ./rules
 import ./scene { Scene }
 import ./selections { Reader, Selection }
+import ./suiting
 import ./words { Term }
 
 pub data Slot { role: Role, traits: Traits, selection: Selection, choices: Choices = Map() }
@@ -274,7 +275,7 @@ fn match_parts(parts: [Part], start: Int, end: Int, edit reader: Reader) -> List
 }
 
 // An action, with its verb as a position in the parser's list.
-pub data Deed { verb: Int, things: Set<Text>, target: Text?, tool: Text? }
+pub data Deed { verb: Int, things: Set<Text>, target: Text?, tool: Text?, skipped: Set<Text> }
 
 pub fn Deed.ids(self) -> List<Text> { @things.keys() + [@target, @tool].filter_map(id => id) }
 
@@ -288,6 +289,20 @@ pub fn Deed.subjects(self) -> List<Text> {
 }
 
 pub type Outcome = deed(Deed) | doubt(Role, Doubt)
+
+// Whether there's nothing to choose between the two.
+pub fn Outcome.is_like(self, other: Outcome) -> Bool {
+  claim result == decisions.are_alike(self, other)
+
+  match self {
+    :deed(a) => other is :deed(b)
+      and a.verb == b.verb
+      and a.things == b.things
+      and a.target == b.target
+      and a.tool == b.tool
+    :doubt(_, _) => self == other
+  }
+}
 
 pub fn Reading.slot(self, role: Role) -> read Slot? {
   claim identical(result, rules.slot_for(self, role))
@@ -351,6 +366,7 @@ pub fn Reading.outcome(self, scene: Scene, focus: Focus) -> Outcome fails Proble
   // "Put everything in the crate" doesn't mean the crate.
   spared = target.settled().union(tool.settled())
   things = @fill(:things, spared, scene, focus)
+  if (target.refusal else tool.refusal else things.refusal) is some(problem) { fail problem }
 
   // In "all but one", "any" can only pass over the target and the tool once they're known.
   are_things_last = @slot(:things) is some(slot) and slot.selection.excepts_a_number()
@@ -358,7 +374,13 @@ pub fn Reading.outcome(self, scene: Scene, focus: Focus) -> Outcome fails Proble
   if target.doubt is some(doubt) { return :doubt(:target, doubt) }
   if tool.doubt is some(doubt) { return :doubt(:tool, doubt) }
   if things.doubt is some(doubt) { return :doubt(:things, doubt) }
-  :deed(Deed { verb: @verb, things: things.ids, target: target.only(), tool: tool.only() })
+  :deed(Deed {
+    verb: @verb,
+    things: things.ids,
+    target: target.only(),
+    tool: tool.only(),
+    skipped: things.skipped,
+  })
 }
 
 // The target and the tool, where they fit and need no question.
@@ -372,7 +394,13 @@ pub fn Reading.spared(self, scene: Scene, focus: Focus) -> Set<Text> {
   ids
 }
 
-data Filling { ids: Set<Text> = Set(), doubt: Doubt? = none }
+data Filling {
+  ids: Set<Text> = Set(),
+  skipped: Set<Text> = Set(),
+  doubt: Doubt? = none,
+  // A problem with the slot's traits, which is only reported if the words of every slot fit.
+  refusal: Problem? = none,
+}
 
 fn Filling.settled(self) -> Set<Text> {
   if @doubt is none { @ids } else { Set() }
@@ -382,27 +410,36 @@ fn Filling.only(self) -> Text? { @ids.keys().first() }
 
 fn Reading.fill(self, role: Role, spared: Set<Text>, scene: Scene, focus: Focus) -> Filling
     fails Problem {
-  claim if succeeds and result.doubt is none {
-    every id: Text {
-      result.ids.has(id) == rules.fills(self, role, id, spared.has(id), scene, focus)
-    }
+  claim if succeeds and result.doubt is none and result.refusal is none {
+    (every id: Text {
+      is_meant = rules.fills(self, role, id, spared.has(id), scene, focus)
+      result.ids.has(id) == (is_meant and rules.suits_field(self, role, id, scene))
+        and result.skipped.has(id) == (is_meant and not rules.suits_field(self, role, id, scene))
+    })
+      and (every id in result.skipped { rules.may_skip(self, role, id, scene, focus) })
+      and rules.is_field_settled(self, role, scene, focus)
+      and rules.is_filled(self, role, result.ids.size)
   }
 
-  claim if succeeds and result.doubt is some(doubt) {
+  claim if succeeds and result.doubt is some(doubt) and result.refusal is none {
     rules.may_doubt(self, role, doubt, scene, focus)
   }
-
-  claim if succeeds and result.doubt is none { rules.is_field_settled(self, role, scene, focus) }
-  claim if succeeds and result.doubt is none { rules.is_filled(self, role, result.ids.size) }
 
   slot = @slot(role) else return Filling {}
   var doubts = List<Doubt>()
   context = Context { scene, focus, choices: slot.choices }
-  ids = resolve.resolve(slot.selection, :sparing(spared), context, edit doubts)
+  Meant { ids, by_phrase } =
+    take resolve.resolve(slot.selection, :sparing(spared), context, edit doubts)
   if slot.role != :things
       and ((doubts.is_empty() and ids.size > 1) or slot.selection.counts_several()) {
     fail :only_one(slot.selection.full_text())
   }
 
-  Filling { ids, doubt: doubts.first() }
+  if slot.traits.is_empty() { return Filling { ids, doubt: doubts.first() } }
+  suiting.check(slot, by_phrase, doubts, context) catch refusal {
+    return Filling { ids, doubt: doubts.first(), refusal }
+  }
+
+  skipped = ids.filter(id => scene.is_unsuitable(id, slot.traits))
+  Filling { ids: ids.difference(skipped), skipped, doubt: doubts.first() }
 }

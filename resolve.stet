@@ -18,6 +18,12 @@ pub data Context { scene: read Scene, focus: read Focus, choices: read Choices }
 // More things fit the phrase at this position than it asks for.
 pub data Doubt { at: Int, said: Text, wanted: Int, options: Set<Text> }
 
+// Whether it's about one of these very phrases, and not about a place of theirs.
+pub fn Doubt.is_about_any(self, list: [Phrase]) -> Bool { list.any(phrase => phrase.at == @at) }
+
+// The things of a selection, and those of each of its included phrases.
+pub data Meant { ids: Set<Text>, by_phrase: List<Set<Text>> }
+
 // A command may mean anything, though an open-ended phrase such as "the boxes" leaves out the
 // things that are spared. An answer may only mean what was offered.
 pub type Scope = sparing(Set<Text>) | offered(Set<Text>)
@@ -32,10 +38,10 @@ pub fn resolve(
   scope: Scope,
   context: Context,
   edit doubts: List<Doubt>,
-) -> Set<Text> fails Problem {
+) -> Meant fails Problem {
   claim if succeeds and doubts.size == old doubts.size and scope is :sparing(spared) {
     every id: Text {
-      result.has(id) == rules.selects(selection, id, spared.has(id), context)
+      result.ids.has(id) == rules.selects(selection, id, spared.has(id), context)
     }
   }
 
@@ -44,16 +50,24 @@ pub fn resolve(
   }
 
   claim if succeeds and scope is :offered(options) {
-    every id in result {
+    every id in result.ids {
       options.has(id) and any_means(selection.included, id, context)
     }
   }
 
   claim if succeeds and (doubts.size == old doubts.size or scope is :offered(_)) {
-    every id in result { not rules.is_excepted(selection.exceptions, id, context) }
+    every id in result.ids { not rules.is_excepted(selection.exceptions, id, context) }
   }
 
-  claim if succeeds { selection.included.is_empty() or not result.is_empty() }
+  claim if succeeds { selection.included.is_empty() or not result.ids.is_empty() }
+  claim if succeeds { is_divided(result, selection.included) }
+  claim if succeeds and doubts.size == old doubts.size and scope is :sparing(_) {
+    every at, phrase in selection.included {
+      every id in result.ids {
+        if phrase.quantity != :all and means(phrase, id, context) { result.by_phrase[at].has(id) }
+      }
+    }
+  }
 
   claim every at in old doubts.size..doubts.size {
     rules.is_about_selection(doubts[at], selection, context)
@@ -64,14 +78,14 @@ pub fn resolve(
   check_included(selection.included, groups, scope, context)
   var excepted = resolve_exceptions(selection, union_of(groups), context, edit doubts)
   if doubts.size > doubts_before and scope is :sparing(_) { excepted.clear() }
-  ids = pick_each(selection.included, groups, excepted, scope, context, edit doubts)
+  meant = pick_each(selection.included, groups, excepted, scope, context, edit doubts)
   prove if doubts.size == doubts_before and scope is :sparing(_) {
     rules.are_included_settled(selection, context)
   } by {
     included_are_settled(selection, groups, excepted, context)
   }
 
-  ids
+  meant
 }
 
 // Returns the things that fit each phrase.
@@ -233,24 +247,35 @@ fn pick_each(
   scope: Scope,
   context: Context,
   edit doubts: List<Doubt>,
-) -> Set<Text> fails Problem {
+) -> Meant fails Problem {
   require groups.size == included.size
   proved require every at, phrase in included {
     every id in groups[at] { rules.fits(phrase, id, context) }
   }
 
   claim adds_doubts(doubts, old doubts, included, context)
-  claim if succeeds { included.is_empty() or not result.is_empty() }
+  claim if succeeds { included.is_empty() or not result.ids.is_empty() }
   claim if succeeds {
     every at, phrase in included { groups[at].size >= phrase.total }
   }
 
   claim if succeeds {
     every id: Text {
-      result.has(id)
+      result.ids.has(id)
         == (not is_in_any(excepted, id) and any at in 0..included.size {
           groups[at].has(id) and is_kept(included[at], id, scope, context)
         })
+    }
+  }
+
+  claim if succeeds { is_divided(result, included) }
+  claim if succeeds {
+    every at, phrase in included {
+      every id in groups[at] {
+        if not is_in_any(excepted, id) and is_kept(phrase, id, scope, context) {
+          result.by_phrase[at].has(id)
+        }
+      }
     }
   }
 
@@ -258,7 +283,7 @@ fn pick_each(
     every at, phrase in included { is_certain(phrase, groups[at], excepted, context) }
   }
 
-  var ids = Set<Text>()
+  var ids = Set<Text>(), by_phrase = List<Set<Text>>()
   for at, phrase in included {
     check_total(phrase, groups[at], excepted)
     var picked = pick(phrase, groups[at], excepted, context, edit doubts)
@@ -268,9 +293,10 @@ fn pick_each(
 
     if picked.is_empty() { fail :nothing_left(phrase.full_text()) }
     ids.add_all(picked)
+    by_phrase.push(picked)
   }
 
-  ids
+  Meant { ids, by_phrase }
 }
 
 fn is_unnamed_scenery(id: Text, phrase: Phrase, scene: Scene) -> Bool {

@@ -11,7 +11,7 @@ fn meaning(text: Str) -> Text {
   selection = found.first() else return "no reading"
   focus: Focus = Map.of_pairs([("red_ball", "the red ball"), ("lamp", "the lamp")])
   choices = Choices()
-  ids = resolve(
+  meant = resolve(
     selection,
     :sparing(Set()),
     Context { scene, focus, choices },
@@ -20,7 +20,7 @@ fn meaning(text: Str) -> Text {
     return "{problem}"
   }
 
-  doubt = doubts.first() else return ids.keys().join(" ")
+  doubt = doubts.first() else return meant.ids.keys().join(" ")
   "{doubt.wanted} of {doubt.options.keys().join(" ")}?"
 }
 

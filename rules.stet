@@ -369,7 +369,8 @@ pub spec fn has_pronoun(reading: Reading) -> Bool {
   }
 }
 
-// Whether a reading needs no question, and a deed has just what its slots mean.
+// Whether a reading needs no question, and a deed has just what its slots mean. Of the things, it
+// acts on those that suit and lists the others as skipped, which is rule 8.
 pub spec fn permits(reading: Reading, deed: Deed, scene: Scene, focus: Focus) -> Bool {
   deed.verb == reading.verb
     and not (has_pronoun(reading) and is_lost(focus, scene))
@@ -381,14 +382,32 @@ pub spec fn permits(reading: Reading, deed: Deed, scene: Scene, focus: Focus) ->
     and is_field_settled(reading, :tool, scene, focus)
     and (every id: Text {
       is_spared = deed.target == id or deed.tool == id
-      deed.things.has(id) == fills(reading, :things, id, is_spared, scene, focus)
+      is_meant = fills(reading, :things, id, is_spared, scene, focus)
+      deed.things.has(id) == (is_meant and suits_field(reading, :things, id, scene))
+        and deed.skipped.has(id) == (is_meant and not suits_field(reading, :things, id, scene))
     })
+    and (every id in deed.skipped { may_skip(reading, :things, id, scene, focus) })
+    and (if deed.target is some(id) { suits_field(reading, :target, id, scene) })
+    and (if deed.tool is some(id) { suits_field(reading, :tool, id, scene) })
     and (every id: Text {
       (deed.target == id) == fills(reading, :target, id, false, scene, focus)
     })
     and (every id: Text {
       (deed.tool == id) == fills(reading, :tool, id, false, scene, focus)
     })
+}
+
+pub spec fn suits_field(reading: Reading, field: Role, id: Text, scene: Scene) -> Bool {
+  if slot_for(reading, field) is some(slot) { suits(id, slot.traits, scene) }
+}
+
+// Only a slot for several things skips any, and never one that a singular or counted phrase means.
+pub spec fn may_skip(reading: Reading, field: Role, id: Text, scene: Scene, focus: Focus) -> Bool {
+  slot = slot_for(reading, field) else return false
+  context = Context { scene, focus, choices: slot.choices }
+  slot.role == :things and every phrase in slot.selection.included {
+    phrase.quantity == :all or not means(phrase, id, context)
+  }
 }
 
 // Whether a field may have this many things.
@@ -424,9 +443,30 @@ pub spec fn slot_for(reading: Reading, field: Role) -> Slot? {
   if reading.pieces[at] is :slot(slot) { slot } else { none }
 }
 
-// Whether a pattern of the deed's verb has a slot for just those fields that aren't empty.
-pub spec fn fills_pattern(deed: Deed, patterns: [Pattern]) -> Bool {
-  any pattern in patterns { has_shape(deed, pattern) }
+// Whether a pattern of the deed's verb has a slot for just those fields that aren't empty, and each
+// thing suits its slot.
+pub spec fn fills_pattern(deed: Deed, patterns: [Pattern], scene: Scene) -> Bool {
+  any pattern in patterns {
+    has_shape(deed, pattern) and suits_pattern(deed, pattern, scene)
+  }
+}
+
+// Rule 7.
+pub spec fn suits_pattern(deed: Deed, pattern: Pattern, scene: Scene) -> Bool {
+  every part in pattern.parts {
+    if part is :slot(role, traits) {
+      match role {
+        :thing | :things => every id in deed.things { suits(id, traits, scene) }
+        :target => deed.target is some(id) and suits(id, traits, scene)
+        :tool => deed.tool is some(id) and suits(id, traits, scene)
+      }
+    }
+  }
+}
+
+pub spec fn suits(id: Text, traits: [Text], scene: Scene) -> Bool {
+  traits.is_empty()
+    or (scene.entries.get(id) is some(entry) and any own in entry.traits { traits.has(own) })
 }
 
 pub spec fn has_shape(deed: Deed, pattern: Pattern) -> Bool {

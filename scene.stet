@@ -159,6 +159,15 @@ fn to_terms(texts: [Text], id: Str) -> List<Term> fails SceneError {
   terms
 }
 
+// Whether the thing is present, and has none of the traits that a slot names.
+internal fn Scene.is_unsuitable(self, id: Text, traits: [Text]) -> Bool {
+  claim result == (@entries.has(id) and not rules.suits(id, traits, self))
+
+  not traits.is_empty()
+    and @entries.get(id) is some(entry)
+    and not traits.any(wanted => entry.traits.has(wanted))
+}
+
 // All that's known of an absent thing is its id.
 internal fn Scene.label(self, id: Text) -> Text { @entries.get(id)?.label else id }
 

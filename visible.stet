@@ -25,12 +25,14 @@ pub type Problem = problems.Problem
 pub type Mention = problems.Mention
 
 // The ids that fill a pattern's slots. `things` is for <thing> or <things>, and has no id twice. A
-// field is empty only if the pattern has no such slot.
+// slot's field is empty only if the pattern has no such slot.
 pub data Action<Verb: Owned> {
   verb: Verb,
   things: List<Text> = [],
   target: Text? = none,
   tool: Text? = none,
+  // What a plural such as "the doors" left out only because it lacks the slot's traits.
+  skipped: List<Text> = [],
 }
 
 pub type Reply<Verb: Owned> =
@@ -80,7 +82,7 @@ pub fn Parser.hear(edit self, text: Str, present: Scene) -> Reply<Verb> {
   claim match result {
     :action(action) => any deed: Deed {
       is_action_for(action, deed, @verbs)
-        and rules.fills_pattern(deed, @dialog.patterns)
+        and rules.fills_pattern(deed, @dialog.patterns, present)
         and before.may_take(:act(deed), @dialog, text, present)
     }
     :question(question) => before.may_take(:ask(question), @dialog, text, present)
@@ -102,6 +104,7 @@ pub fn Parser.hear(edit self, text: Str, present: Scene) -> Reply<Verb> {
       things: deed.things.keys(),
       target: deed.target,
       tool: deed.tool,
+      skipped: deed.skipped.keys(),
     })
     :ask(question) => :question(question)
     :canceled => :canceled
@@ -120,6 +123,8 @@ spec fn is_action_for<Verb: Owned + Copy + Equal>(
     and (every id: Text { action.things.has(id) == deed.things.has(id) })
     and action.target == deed.target
     and action.tool == deed.tool
+    and action.skipped.all_distinct(id => id)
+    and every id: Text { action.skipped.has(id) == deed.skipped.has(id) }
 }
 
 // Returns the question that's waiting for an answer. One stays open after an answer that won't do.

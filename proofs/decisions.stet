@@ -1,9 +1,9 @@
 // Lemmas that a command keeps to its pattern, through its questions and answers to its deed.
 part of decisions
 
-pub spec fn is_from(decision: Decision, patterns: [Pattern]) -> Bool {
+pub spec fn is_from(decision: Decision, patterns: [Pattern], scene: Scene) -> Bool {
   match decision {
-    :act(deed) => rules.fills_pattern(deed, patterns)
+    :act(deed) => rules.fills_pattern(deed, patterns, scene)
     :ask(query) => follows(query, patterns)
   }
 }
@@ -16,7 +16,7 @@ pub proof fn keeps_to_patterns(
   focus: Focus,
 ) {
   require rules.all_follow(readings, patterns), is_right(decision, readings, scene, focus)
-  claim is_from(decision, patterns)
+  claim is_from(decision, patterns, scene)
 
   if decision is :act(deed) {
     prove every reading in readings {
@@ -24,7 +24,7 @@ pub proof fn keeps_to_patterns(
         if reading.missing.is_empty()
             and rules.follows(reading, pattern)
             and rules.permits(reading, deed, scene, focus) {
-          rules.has_shape(deed, pattern)
+          rules.has_shape(deed, pattern) and rules.suits_pattern(deed, pattern, scene)
         }
       }
     } by {
@@ -43,7 +43,7 @@ proof fn deed_has_shape(
   require reading.missing.is_empty(),
     rules.follows(reading, pattern),
     rules.permits(reading, deed, scene, focus)
-  claim rules.has_shape(deed, pattern)
+  claim rules.has_shape(deed, pattern) and rules.suits_pattern(deed, pattern, scene)
 }
 
 pub proof fn answers_keep_to_patterns(command: [Reading], query: Query, patterns: [Pattern]) {

@@ -73,6 +73,13 @@ spec fn adds_doubts(doubts: [Doubt], before: [Doubt], list: [Phrase], context: C
     and every at in before.size..doubts.size { rules.is_about(doubts[at], list, context) }
 }
 
+// Whether each phrase has some of the things.
+spec fn is_divided(meant: Meant, included: [Phrase]) -> Bool {
+  meant.by_phrase.size == included.size and every own in meant.by_phrase {
+    not own.is_empty() and every id in own { meant.ids.has(id) }
+  }
+}
+
 spec fn is_kept(phrase: Phrase, id: Text, scope: Scope, context: Context) -> Bool {
   is_chosen(phrase, id, context)
     and if scope is :sparing(spared) {

@@ -1,0 +1,57 @@
+// Applies a slot's traits to what its words mean. They have no say in what the words match, so this
+// comes after resolve.stet.
+import ./patterns { Traits }
+import ./phrases { Phrase }
+import ./problems { Mention, Problem }
+import ./readings { Slot }
+import ./resolve { Context, Doubt }
+import ./rules
+import ./scene { Scene }
+
+// Fails if a phrase of the slot can't be met with things that suit, however its doubts are
+// answered. Each phrase has all that it might mean in `by_phrase`.
+pub fn check(slot: Slot, by_phrase: [Set<Text>], doubts: [Doubt], context: Context) fails Problem {
+  require by_phrase.size == slot.selection.included.size
+  claim if succeeds and doubts.is_empty() {
+    every at, phrase in slot.selection.included {
+      (by_phrase[at].is_empty()
+          or any id in by_phrase[at] { not context.scene.is_unsuitable(id, slot.traits) })
+        and every id in by_phrase[at] {
+          phrase.quantity == :all or not context.scene.is_unsuitable(id, slot.traits)
+        }
+    }
+  }
+
+  selection = slot.selection
+
+  // While a place or an exception is in doubt, nothing has been excepted yet, so a count may turn
+  // out to be met with fewer things.
+  are_exceptions_pending = not selection.exceptions.is_empty()
+    and doubts.first() is some(first)
+    and not first.is_about_any(selection.included)
+  for at, phrase in selection.included {
+    ids = by_phrase[at]
+    unsuitable = ids.filter(id => context.scene.is_unsuitable(id, slot.traits))
+    needed = if phrase.quantity == :all or are_exceptions_pending {
+      1
+    } else {
+      doubts.first_where(doubt => doubt.at == phrase.at)?.wanted else ids.size
+    }
+
+    if not unsuitable.is_empty() and ids.size - unsuitable.size < needed {
+      fail problem(unsuitable, slot.traits, context.scene)
+    }
+  }
+}
+
+// A thing that has a look-alike is named with where it is.
+fn problem(ids: Set<Text>, traits: Traits, scene: Scene) -> Problem {
+  var counts = Map<Text, Int>()
+  for _, entry in scene.entries { counts.increment(entry.label) }
+  mentions = ids.map(id => {
+    label = scene.label(id)
+    Mention { id, text: if counts.get(label) == 1 { label } else { label + scene.whereabouts(id) } }
+  })
+
+  :unsuitable(mentions, traits)
+}
