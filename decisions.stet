@@ -53,11 +53,14 @@ pub spec fn may_ask(query: Query, readings: [Reading], scene: Scene, focus: Focu
   }
 }
 
-// Deeds are one action if they differ only in what they skip.
+// Deeds are one action if they differ only in what they skip, and doubts are one question if they
+// differ only in what they don't offer.
 pub spec fn are_alike(a: Outcome, b: Outcome) -> Bool {
   match a {
     :deed(deed) => b is :deed(other) and deed == Deed { ..other, skipped: deed.skipped }
-    :doubt(_, _) => a == b
+    :doubt(role, doubt) => b is :doubt(other_role, other)
+      and role == other_role
+      and doubt == Doubt { ..other, traits: doubt.traits, withheld: doubt.withheld }
   }
 }
 

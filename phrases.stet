@@ -94,6 +94,10 @@ pub fn Phrase.is_plural(self) -> Bool { @quantity != :one or @lead.has("of") }
 // Whether only its places say which things it is, as in "the one" or "two things".
 pub fn Phrase.is_nondescript(self) -> Bool { @description.is_empty() and not @is_pronoun }
 
+pub fn Phrase.is_only_a_number(self) -> Bool {
+  @quantity != :all and @is_nondescript() and @places.is_empty()
+}
+
 pub fn Phrase.is_everything(self) -> Bool { @quantity == :all and @is_nondescript() }
 
 // Whether a place of the phrase, or of a phrase in its places, has several anchors.

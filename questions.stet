@@ -61,9 +61,10 @@ fn numbered(options: [Option]) -> Text {
 }
 
 fn thing_options(doubt: Doubt, scene: Scene) -> List<Option> {
-  ids = doubt.options.keys()
+  // The things that are withheld come last, and only count as look-alikes.
+  ids = doubt.options.keys() + doubt.withheld.keys()
   texts = tell_apart(ids.map(id => scene.label(id)), at => scene.whereabouts(ids[at]))
-  List.filled_by(ids.size, at => Option { text: texts[at], id: ids[at] })
+  List.filled_by(doubt.options.size, at => Option { text: texts[at], id: ids[at] })
 }
 
 fn meaning_options(meanings: [Meaning], scene: Scene) -> List<Option> {

@@ -300,7 +300,12 @@ pub fn Outcome.is_like(self, other: Outcome) -> Bool {
       and a.things == b.things
       and a.target == b.target
       and a.tool == b.tool
-    :doubt(_, _) => self == other
+    :doubt(role, a) => other is :doubt(other_role, b)
+      and role == other_role
+      and a.at == b.at
+      and a.said == b.said
+      and a.wanted == b.wanted
+      and a.options == b.options
   }
 }
 
@@ -369,7 +374,8 @@ pub fn Reading.outcome(self, scene: Scene, focus: Focus) -> Outcome fails Proble
   if (target.refusal else tool.refusal else things.refusal) is some(problem) { fail problem }
 
   // In "all but one", "any" can only pass over the target and the tool once they're known.
-  are_things_last = @slot(:things) is some(slot) and slot.selection.excepts_a_number()
+  are_things_last =
+    @slot(:things) is some(slot) and not slot.selection.excepted_numbers().is_empty()
   if things.doubt is some(doubt) and not are_things_last { return :doubt(:things, doubt) }
   if target.doubt is some(doubt) { return :doubt(:target, doubt) }
   if tool.doubt is some(doubt) { return :doubt(:tool, doubt) }
@@ -435,11 +441,16 @@ fn Reading.fill(self, role: Role, spared: Set<Text>, scene: Scene, focus: Focus)
     fail :only_one(slot.selection.full_text())
   }
 
-  if slot.traits.is_empty() { return Filling { ids, doubt: doubts.first() } }
-  suiting.check(slot, by_phrase, doubts, context) catch refusal {
-    return Filling { ids, doubt: doubts.first(), refusal }
+  var filling = Filling { ids, doubt: doubts.first() }
+  if slot.traits.is_empty() { return filling }
+  {
+    suiting.check(slot, by_phrase, doubts, context)
+    if doubts.first() is some(doubt) { filling.doubt = suiting.ask(slot, doubt, scene) }
+  } catch refusal {
+    return Filling { ..filling, refusal }
   }
 
-  skipped = ids.filter(id => scene.is_unsuitable(id, slot.traits))
-  Filling { ids: ids.difference(skipped), skipped, doubt: doubts.first() }
+  filling.skipped = filling.ids.filter(id => scene.is_unsuitable(id, slot.traits))
+  filling.ids = filling.ids.difference(filling.skipped)
+  filling
 }

@@ -1,6 +1,7 @@
 // Decides which things a selection means.
 part proofs/resolve
 
+import ./patterns { Traits }
 import ./phrases { Phrase, Place }
 import ./problems { Mention, Problem }
 import ./rules { any_means, describes, means }
@@ -16,7 +17,15 @@ pub type Choices = Map<Int, Set<Text>>
 pub data Context { scene: read Scene, focus: read Focus, choices: read Choices }
 
 // More things fit the phrase at this position than it asks for.
-pub data Doubt { at: Int, said: Text, wanted: Int, options: Set<Text> }
+pub data Doubt {
+  at: Int,
+  said: Text,
+  wanted: Int,
+  options: Set<Text>,
+  // What an option has to suit, and the things that fit but aren't offered because they don't.
+  traits: Traits = [],
+  withheld: Set<Text> = Set(),
+}
 
 // Whether it's about one of these very phrases, and not about a place of theirs.
 pub fn Doubt.is_about_any(self, list: [Phrase]) -> Bool { list.any(phrase => phrase.at == @at) }

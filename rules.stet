@@ -329,6 +329,7 @@ pub spec fn is_doubt_of(doubt: Doubt, phrase: Phrase, context: Context) -> Bool 
     and answer_for(phrase, context) is none
     and count_of(phrase) == doubt.wanted
     and doubt.options.size > doubt.wanted
+    and doubt.traits.is_empty()
     and every id in doubt.options { fits(phrase, id, context) }
 }
 
@@ -340,7 +341,24 @@ pub spec fn may_doubt(
   focus: Focus,
 ) -> Bool {
   slot = slot_for(reading, field) else return false
-  is_about_selection(doubt, slot.selection, Context { scene, focus, choices: slot.choices })
+  any whole: Doubt {
+    is_about_selection(whole, slot.selection, Context { scene, focus, choices: slot.choices })
+      and offers(doubt, whole, slot, scene)
+  }
+}
+
+// Whether a question offers enough of a doubt's things. It only holds back those that don't suit,
+// and holds back all of those if it's about an included phrase.
+pub spec fn offers(doubt: Doubt, whole: Doubt, slot: Slot, scene: Scene) -> Bool {
+  is_included = any phrase in slot.selection.included { phrase.at == doubt.at }
+  doubt.at == whole.at
+    and doubt.wanted == whole.wanted
+    and doubt.options.size >= doubt.wanted
+    and (every id in doubt.options {
+      whole.options.has(id)
+        and if is_included and scene.entries.has(id) { suits(id, slot.traits, scene) }
+    })
+    and every id in whole.options { doubt.options.has(id) or not suits(id, slot.traits, scene) }
 }
 
 // Rule 4.

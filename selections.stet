@@ -46,11 +46,9 @@ pub fn Selection.counts_several(self) -> Bool {
   @exceptions.is_empty() and @included.any(phrase => phrase.quantity is :exactly(_))
 }
 
-// Whether it has an exception that's only a number, as "all but one" does.
-pub fn Selection.excepts_a_number(self) -> Bool {
-  @exceptions.any(list => list.any(phrase => {
-    phrase.quantity != :all and phrase.is_nondescript() and phrase.places.is_empty()
-  }))
+// Its exceptions that are only a number, as in "all but one".
+pub fn Selection.excepted_numbers(self) -> List<Phrase> {
+  @exceptions.flat_map(list => list.filter(phrase => phrase.is_only_a_number()))
 }
 
 data Span { start: Int, end: Int, setting: Setting }

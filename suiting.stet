@@ -44,6 +44,35 @@ pub fn check(slot: Slot, by_phrase: [Set<Text>], doubts: [Doubt], context: Conte
   }
 }
 
+// Returns the doubt as it's to be asked. A place or an exception needn't suit, but "all but one"
+// would except nothing if it chose a thing that's skipped anyway.
+pub fn ask(slot: Slot, doubt: Doubt, scene: Scene) -> Doubt fails Problem {
+  proved require doubt.options.size > doubt.wanted and doubt.traits.is_empty()
+  claim if succeeds { rules.offers(result, doubt, slot, scene) }
+
+  must_suit = doubt.is_about_any(slot.selection.included + slot.selection.excepted_numbers())
+  if must_suit { withhold(Doubt { ..doubt, traits: slot.traits }, scene) } else { doubt }
+}
+
+// Leaves out the options that don't suit. Fails if that leaves too few.
+pub fn withhold(take doubt: Doubt, scene: Scene) -> Doubt fails Problem {
+  claim if succeeds {
+    identical(result, Doubt { ..old doubt, options: result.options, withheld: result.withheld })
+      and ((old doubt).options.size < result.wanted or result.options.size >= result.wanted)
+      and every id: Text {
+        result.options.has(id)
+          == ((old doubt).options.has(id) and not scene.is_unsuitable(id, result.traits))
+      }
+  }
+
+  unsuitable = doubt.options.filter(id => scene.is_unsuitable(id, doubt.traits))
+  if unsuitable.is_empty() { return doubt }
+  doubt.options = doubt.options.difference(unsuitable)
+  if doubt.options.size < doubt.wanted { fail problem(unsuitable, doubt.traits, scene) }
+  doubt.withheld.add_all(unsuitable)
+  doubt
+}
+
 // A thing that has a look-alike is named with where it is.
 fn problem(ids: Set<Text>, traits: Traits, scene: Scene) -> Problem {
   var counts = Map<Text, Int>()

@@ -1,5 +1,6 @@
-import ./house { house, house_with, new_parser, reply }
-import ./storeroom { scene_of }
+import ./house { fixture, house, house_with, new_parser, reply }
+import ./storeroom { scene_of, thing }
+import ./visible { Location, Thing }
 
 const switchable = "light#kitchen fan#kitchen light#hall light#bedroom"
 const doors = "door#kitchen door#hall door#garage"
@@ -98,4 +99,68 @@ test "readings that differ only in what they skip are one action" {
   things = house_with("door#kitchen", ["switchable"])
   expect reply(command, things) == "off door#kitchen light#kitchen skipping door#hall door#garage"
   expect reply(command.replace("turn off", "take"), things).starts_with("Do you mean")
+}
+
+const which_door = `Which do you mean by "the door": `
+
+test "a singular phrase asks as it would without traits, but offers only what suits" {
+  command = "put the key in the box"
+  expect reply(command) == `Which do you mean by "the box": 1) the red box?`
+  expect reply("{command} / {each("", "the blue one / ")}yes") == "put key -> red_box"
+  expect reply("{command} / {each("the blue one", "2")}") == "That doesn't answer the question."
+  expect reply("lock the door")
+    == which_door + "1) the door in the kitchen or 2) the door in the garage?"
+  expect reply("lock the door / yes") == "That doesn't answer the question."
+  expect reply("lock the door / all") == "lock door#kitchen door#garage"
+  expect reply("take the boxes / put the key in it") == `Which do you mean by "it": 1) the red box?`
+}
+
+test "so does a count" {
+  expect reply("lock two doors")
+    == `Which 2 do you mean by "two doors": 1) the door in the kitchen or 2) the door in the garage?`
+  expect reply("lock two doors / both") == "lock door#kitchen door#garage"
+  expect reply("lock two doors", house_with("door#kitchen", []))
+    == "not lockable: door#kitchen door#hall"
+}
+
+test "an option is told apart from a look-alike that isn't offered" {
+  expect reply("lock the door", house_with("door#kitchen", []))
+    == which_door + "1) the door in the garage?"
+}
+
+test "readings that differ only in what they don't offer share their question" {
+  // The old bolt is on the hall's door, but isn't said to be in the hall.
+  on_door = [
+    Location { relation: :on, id: "door#hall" },
+    Location { relation: :inside, id: "hall" },
+  ]
+  elsewhere = [Location { relation: :on, id: "door#hall" }]
+  bolts = [
+    Thing { ..thing("red_bolt"), locations: on_door, traits: ["lockable"] },
+    Thing { ..thing("blue_bolt"), locations: on_door },
+    Thing { ..thing("old_bolt"), locations: elsewhere },
+  ]
+
+  expect reply("lock the bolt on the door in the hall", house() + bolts)
+    == `Which do you mean by "the bolt": 1) the red bolt?`
+}
+
+test "a place or an exception needn't suit" {
+  expect reply("turn off everything except the door")
+    == which_door
+      + "1) the door in the kitchen, 2) the door in the hall or 3) the door in the garage?"
+  lamps = [fixture("lamp", "red_box", ["switchable"]), fixture("lamp", "blue_box", [])]
+  command = "turn off the lamp in the box"
+  expect reply(command, house() + lamps)
+    == `Which do you mean by "the box": 1) the red box or 2) the blue box?`
+  expect reply("{command} / red", house() + lamps) == "off lamp#red_box"
+  expect reply("{command} / blue", house() + lamps) == "not switchable: lamp#blue_box"
+}
+
+test "an exception that's only a number offers only what suits" {
+  expect reply("turn off all but one")
+    == `Which do you mean by "one": 1) the light in the kitchen, 2) the fan, `
+      + "3) the light in the hall or 4) the light in the bedroom?"
+  expect reply("turn off all but one / any")
+    == "off fan#kitchen light#hall light#bedroom skipping {doors} red_box blue_box key"
 }
