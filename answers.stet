@@ -67,7 +67,11 @@ fn read_answer(reader: Reader, doubt: Doubt, asked: Reading, role: Role, focus: 
 }
 
 fn read_yes(reader: Reader, doubt: Doubt) -> Answer? {
-  if reader.said == ["yes"] and doubt.options.size == 1 { :chosen(doubt.options) } else { none }
+  if reader.said == ["yes"] and doubt.options.size == doubt.wanted {
+    :chosen(doubt.options)
+  } else {
+    none
+  }
 }
 
 // Reads "any", "either one" or "any two of them", which leave the choice to the parser.

@@ -85,6 +85,11 @@ test "\"yes\" chooses the only option, and is no answer if there are several" {
   expect reply("drop the lamp on the table / {yes}") == "That doesn't answer the question."
 }
 
+test "\"yes\" chooses all the options, if they're just as many as are wanted" {
+  expect reply("take two boxes / yes") == "That doesn't answer the question."
+  expect reply("take two boxes / the ones on the shelf / yes") == "get big_red_box blue_box"
+}
+
 test "an answer's exception holds though its place is in doubt" {
   expect reply("take a box / the ones on the shelf but not the blue one / all") == "get big_red_box"
 }

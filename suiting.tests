@@ -118,7 +118,7 @@ test "a singular phrase asks as it would without traits, but offers only what su
 test "so does a count" {
   expect reply("lock two doors")
     == `Which 2 do you mean by "two doors": 1) the door in the kitchen or 2) the door in the garage?`
-  expect reply("lock two doors / both") == "lock door#kitchen door#garage"
+  expect reply("lock two doors / {each("yes", "both")}") == "lock door#kitchen door#garage"
   expect reply("lock two doors", house_with("door#kitchen", []))
     == "not lockable: door#kitchen door#hall"
 }

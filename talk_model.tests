@@ -350,7 +350,7 @@ fn random_description(world: [Item], ask: Ask, edit rng: Rng) -> Move {
 }
 
 fn random_answer(world: [Item], ask: Ask, edit rng: Rng) -> Move {
-  if rng.below(if ask.options.size == 1 { 2 } else { 12 }) == 0 { return :yes }
+  if rng.below(if ask.options.size == ask.wanted { 2 } else { 12 }) == 0 { return :yes }
   if rng.below(3) > 0 { return random_description(world, ask, edit rng) }
   if rng.below(4) == 0 { return :any }
 
@@ -405,7 +405,7 @@ fn Model.hear(edit self, move: Move) -> Expected fails Refusal {
         .sorted_by(at => (view.is_target_or_tool(at, open.command), @world[at].is_scenery))
       @choose(open, ask, options.first_items(ask.wanted))
     }
-    (:yes, some(ask)) if ask.options.size == 1 => @choose(open, ask, ask.options)
+    (:yes, some(ask)) if ask.options.size == ask.wanted => @choose(open, ask, ask.options)
     (:cancel, _) => {
       @open = none
       :canceled
