@@ -9,6 +9,7 @@ import ./resolve { Choices, Context, Doubt, Focus, Scope }
 import ./rules
 import ./scene { Relation, Scene }
 import ./selections { Reader, Selection }
+import ./suiting
 import ./words { Term }
 
 // `narrowed` holds the options that an answer which is itself ambiguous might mean.
@@ -38,7 +39,11 @@ pub fn apply(query: Query, reader: Reader, focus: Focus) -> Progress? fails Prob
     :which_things(role, doubt, asked) => {
       match try read_answer(reader, doubt, asked[0], role, focus) {
         :chosen(ids) => :answered(asked.map(reading => reading.choosing(role, doubt.at, ids)))
-        :narrowed(options) => :narrowed(:which_things(role, Doubt { ..doubt, options }, asked))
+        :narrowed(options) => {
+          // Some of them may have stopped suiting since they were offered.
+          next = suiting.withhold(Doubt { ..doubt, options }, reader.scene)
+          :narrowed(:which_things(role, next, asked))
+        }
       }
     }
   }
@@ -88,8 +93,11 @@ fn read_any(reader: Reader, doubt: Doubt, asked: Reading, focus: Focus) -> Answe
   // In "all but one", it would do nothing to except a thing that's left out anyway.
   spared = asked.spared(reader.scene, focus)
   present = doubt.options.keys().filter(id => reader.scene.entries.has(id))
-  best_first =
-    present.sorted_by(id => (spared.has(id), reader.scene.entries.get(id)?.is_scenery == true))
+  best_first = present.sorted_by(id => {
+    is_scenery = reader.scene.entries.get(id)?.is_scenery == true
+    (reader.scene.is_unsuitable(id, doubt.traits), spared.has(id), is_scenery)
+  })
+
   :chosen(Set.of(best_first.first_items(doubt.wanted)))
 }
 

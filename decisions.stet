@@ -199,7 +199,7 @@ pub spec fn narrows(query: Query, before: Query) -> Bool {
   query is :which_things(next_role, next, next_asked)
     and next_role == role
     and identical(next_asked, asked)
-    and identical(next, Doubt { ..doubt, options: next.options })
+    and identical(next, Doubt { ..doubt, options: next.options, withheld: next.withheld })
     and every id in next.options { doubt.options.has(id) }
 }
 

@@ -1,4 +1,4 @@
-import ./house { fixture, house, house_with, new_parser, reply }
+import ./house { fixture, house, house_with, new_parser, reply, summary }
 import ./storeroom { scene_of, thing }
 import ./visible { Location, Thing }
 
@@ -163,4 +163,47 @@ test "an exception that's only a number offers only what suits" {
       + "3) the light in the hall or 4) the light in the bedroom?"
   expect reply("turn off all but one / any")
     == "off fan#kitchen light#hall light#bedroom skipping {doors} red_box blue_box key"
+}
+
+// Gives the command in the house, and the answers once this thing has lost its traits.
+fn after_loss(command: Str, id: Str, answers: Str) -> Text {
+  var parser = new_parser(), last = summary(parser.hear(command, scene_of(house())))
+  for answer in answers.split_text(" / ") {
+    last = summary(parser.hear(answer, scene_of(house_with(id, []))))
+  }
+
+  last
+}
+
+test "a chosen thing that no longer suits is the problem" {
+  answer = each("1", "the one in the kitchen", "both")
+  expect after_loss("lock the door", "door#kitchen", answer) == "not lockable: door#kitchen"
+  expect after_loss("lock two doors", "door#kitchen", each("yes", "any"))
+    == "not lockable: door#kitchen"
+}
+
+test "a plural skips what has stopped suiting by the time of the answer" {
+  expect after_loss("plug the lights into the box", "light#hall", "red")
+    == "plug light#kitchen light#bedroom -> red_box skipping light#hall"
+}
+
+test "\"any\" passes over an option that no longer suits, if it had to suit" {
+  expect after_loss("lock the door", "door#kitchen", "any") == "lock door#garage"
+  expect after_loss("put the key in the box", "red_box", "any") == "not container: red_box"
+  expect after_loss("turn off the lights but one", "light#kitchen", "any")
+    == "off light#bedroom skipping light#kitchen"
+  expect after_loss("lock the doors except the door", "door#kitchen", "any")
+    == "lock door#garage skipping door#hall"
+}
+
+test "what I chose to except needn't still suit" {
+  expect after_loss("turn off the lights but one", "light#kitchen", "1")
+    == "off light#hall light#bedroom"
+}
+
+test "a question that an answer narrows offers what suits by then" {
+  expect after_loss("lock the door", "door#kitchen", "the door")
+    == which_door + "1) the door in the garage?"
+  expect after_loss("turn off two lights", "light#hall", "all / yes")
+    == "off light#kitchen light#bedroom"
 }
