@@ -243,6 +243,14 @@ fn check_present(phrase: Phrase, context: Context) fails Problem {
   _ = resolve_list([phrase], edit groups, context, edit unasked)
 }
 
+// Returns all that a phrase may mean, as far as the answers have settled it.
+pub fn may_mean(phrase: Phrase, context: Context) -> Set<Text> fails Problem {
+  if context.choices.get(phrase.at) is some(chosen) { return chosen }
+  var groups: List<Set<Text>> = [matching(phrase, context)], unasked = List<Doubt>()
+  narrow_by_places([phrase], edit groups, context, edit unasked)
+  groups[0]
+}
+
 // Whether anything fits the phrase, or might, depending on what a pronoun means.
 pub fn may_fit(phrase: Phrase, scene: Scene) -> Bool {
   (focus, choices) = (Focus(), Choices())

@@ -1,7 +1,7 @@
 // Applies a slot's traits to what its words mean. They have no say in what the words match, so this
 // comes after resolve.stet.
 import ./patterns { Traits }
-import ./phrases { Phrase }
+import ./phrases
 import ./problems { Mention, Problem }
 import ./readings { Slot }
 import ./resolve { Context, Doubt }
@@ -29,8 +29,9 @@ pub fn check(slot: Slot, by_phrase: [Set<Text>], doubts: [Doubt], context: Conte
   are_exceptions_pending = not selection.exceptions.is_empty()
     and doubts.first() is some(first)
     and not first.is_about_any(selection.included)
+  excepted = if are_exceptions_pending { surely_excepted(slot, doubts, context) } else { Set() }
   for at, phrase in selection.included {
-    ids = by_phrase[at]
+    ids = by_phrase[at].difference(excepted)
     unsuitable = ids.filter(id => context.scene.is_unsuitable(id, slot.traits))
     needed = if phrase.quantity == :all or are_exceptions_pending {
       1
@@ -42,6 +43,29 @@ pub fn check(slot: Slot, by_phrase: [Set<Text>], doubts: [Doubt], context: Conte
       fail problem(unsuitable, slot.traits, context.scene)
     }
   }
+}
+
+// Returns things that the slot's exceptions take out, however its doubts are answered.
+fn surely_excepted(slot: Slot, doubts: [Doubt], context: Context) -> Set<Text> {
+  var ids = Set<Text>()
+  for phrase in slot.selection.exceptions.flat_map(list => list) {
+    own = doubts.first_where(doubt => {
+      doubt.at == phrase.at or phrases.place_of(doubt.at, [phrase]) is not none
+    })
+
+    doubt = own else {
+      // A phrase that shares its place may not fit alone, and then nothing is sure.
+      ids.add_all(resolve.may_mean(phrase, context) catch _ { continue })
+      continue
+    }
+
+    // "All but two" can only choose among what suits.
+    if not phrase.is_only_a_number() { continue }
+    suitable = doubt.options.filter(id => not context.scene.is_unsuitable(id, slot.traits))
+    if suitable.size <= doubt.wanted { ids.add_all(suitable) }
+  }
+
+  ids
 }
 
 // Returns the doubt as it's to be asked. A place or an exception needn't suit, but "all but one"

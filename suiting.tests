@@ -207,3 +207,42 @@ test "a question that an answer narrows offers what suits by then" {
   expect after_loss("turn off two lights", "light#hall", "all / yes")
     == "off light#kitchen light#bedroom"
 }
+
+test "nothing is asked about one exception, if another leaves nothing that suits" {
+  expect reply("turn off everything except the door, the lights, the fan and the boxes")
+    == "not switchable: {doors} key"
+}
+
+test "the problem doesn't name what's excepted, even while a place is in doubt" {
+  things = house()
+    + [fixture("rag", "red_box", []), fixture("pen", "red_box", []), fixture("cup", "blue_box", [])]
+
+  expect reply("turn off everything in the box except the pen", things)
+    == "not switchable: rag#red_box cup#blue_box"
+}
+
+test "an exception's own place may leave something that suits" {
+  things = house() + ["red_box", "blue_box"].map(id => fixture("lamp", id, ["switchable"]))
+  command = "turn off the things in the boxes except the lamps in the box"
+  expect reply("{command} / red", things + [fixture("rag", "red_box", [])])
+    == "off lamp#blue_box skipping rag#red_box"
+}
+
+test "a number that would except all that suits is the problem at once" {
+  expect reply("lock all but {each("two", "three")}")
+    == "not lockable: light#kitchen fan#kitchen light#hall door#hall light#bedroom red_box blue_box key"
+  expect reply("turn off the doors but one") == "not switchable: {doors}"
+}
+
+test "exceptions that share a place may each be in one that I chose" {
+  things = house() + [
+    fixture("old_lamp", "red_box", ["switchable"]),
+    fixture("new_lamp", "red_box", ["switchable"]),
+    fixture("new_lamp", "blue_box", ["switchable"]),
+  ]
+
+  expect reply(
+    "turn off everything except the old and new lamps in the box and the door / both",
+    things,
+  ).starts_with(which_door)
+}
