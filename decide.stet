@@ -4,6 +4,7 @@ import ./patterns { Role }
 import ./problems { Problem }
 import ./readings { Deed, Outcome, Reading }
 import ./resolve { Doubt, Focus }
+import ./rivals
 import ./rules
 import ./scene { Scene }
 import ./words
@@ -47,9 +48,10 @@ pub fn decide(readings: [Reading], scene: Scene, focus: Focus) -> Decision fails
 
   // There's only a problem if no reading fits.
   claim if fails {
-    every reading in readings { reading.outcome(scene, focus) fails _ }
+    every reading in readings { decisions.is_dropped(reading, readings, scene, focus) }
   }
 
+  with_places = rivals.find(readings, scene, focus)
   var meanings = List<Meaning>(), unfinished = List<Reading>(), failures = List<Failure>()
   for at, reading in readings {
     invariant if rules.is_lost(focus, scene)
@@ -70,7 +72,7 @@ pub fn decide(readings: [Reading], scene: Scene, focus: Focus) -> Decision fails
     }
 
     invariant every done in 0..at {
-      if decisions.is_candidate(readings[done], scene, focus) {
+      if decisions.is_candidate(readings[done], readings, scene, focus) {
         decisions.is_offered(readings[done], meanings)
       }
     }
@@ -80,19 +82,21 @@ pub fn decide(readings: [Reading], scene: Scene, focus: Focus) -> Decision fails
     }
 
     invariant if meanings.is_empty() and unfinished.is_empty() {
-      every done in 0..at { readings[done].outcome(scene, focus) fails _ }
+      every done in 0..at { decisions.is_dropped(readings[done], readings, scene, focus) }
     }
 
+    is_overruled = rivals.overrule(with_places, reading, scene, focus)
     outcome = reading.outcome(scene, focus) catch problem {
       failures.push(Failure {
         problem,
         is_misgrouped: is_misgrouped(reading, problem, scene),
-        is_misreading: is_misreading(reading, problem, readings),
+        is_misreading: is_overruled or is_misreading(reading, problem, readings),
       })
 
       continue
     }
 
+    if is_overruled { continue }
     if not reading.missing.is_empty() {
       unfinished.push(reading)
       continue

@@ -5,6 +5,7 @@ part proofs/decisions
 
 import ./decide { Decision, Meaning, Query }
 import ./patterns { Pattern, Role }
+import ./phrases { Phrase }
 import ./questions { Question }
 import ./readings { Deed, Outcome, Piece, Reading }
 import ./resolve { Doubt, Focus }
@@ -25,7 +26,8 @@ pub spec fn may_act(deed: Deed, readings: [Reading], scene: Scene, focus: Focus)
     reading.missing.is_empty() and rules.permits(reading, deed, scene, focus)
   })
     and every reading in readings {
-      if reading.missing.is_empty() and reading.outcome(scene, focus) returns outcome {
+      if is_candidate(reading, readings, scene, focus)
+          and reading.outcome(scene, focus) returns outcome {
         are_alike(outcome, :deed(deed))
       }
     }
@@ -37,19 +39,19 @@ pub spec fn may_ask(query: Query, readings: [Reading], scene: Scene, focus: Focu
     :which_things(role, doubt, asked) => {
       outcome = Outcome.doubt(role, doubt)
       lead_to(outcome, asked, readings, scene, focus) and every reading in readings {
-        if is_candidate(reading, scene, focus) { is_one_of(reading, asked) }
+        if is_candidate(reading, readings, scene, focus) { is_one_of(reading, asked) }
       }
     }
     :which_meaning(meanings) => meanings.size > 1
       and are_meanings(meanings, readings, scene, focus)
       and every reading in readings {
-        if is_candidate(reading, scene, focus) { is_offered(reading, meanings) }
+        if is_candidate(reading, readings, scene, focus) { is_offered(reading, meanings) }
       }
     :rest(unfinished) => not unfinished.is_empty()
       and (every reading in unfinished {
         is_one_of(reading, readings) and not reading.missing.is_empty()
       })
-      and every reading in readings { not is_candidate(reading, scene, focus) }
+      and every reading in readings { not is_candidate(reading, readings, scene, focus) }
   }
 }
 
@@ -64,8 +66,51 @@ pub spec fn are_alike(a: Outcome, b: Outcome) -> Bool {
   }
 }
 
-pub spec fn is_candidate(reading: Reading, scene: Scene, focus: Focus) -> Bool {
-  reading.missing.is_empty() and reading.outcome(scene, focus) returns _
+pub spec fn is_candidate(
+  reading: Reading,
+  readings: [Reading],
+  scene: Scene,
+  focus: Focus,
+) -> Bool {
+  reading.missing.is_empty()
+    and not may_give_way(reading, readings, scene, focus)
+    and reading.outcome(scene, focus) returns _
+}
+
+pub spec fn is_dropped(reading: Reading, readings: [Reading], scene: Scene, focus: Focus) -> Bool {
+  may_give_way(reading, readings, scene, focus) or reading.outcome(scene, focus) fails _
+}
+
+// Whether an exception of the reading has an item that another reads as a place, and that describes
+// nothing which suits the slot.
+pub spec fn may_give_way(
+  reading: Reading,
+  readings: [Reading],
+  scene: Scene,
+  focus: Focus,
+) -> Bool {
+  any piece in reading.pieces {
+    piece is :slot(slot) and any list in slot.selection.exceptions {
+      any item in list {
+        is_read_as_place(item.at, slot.role, readings)
+          and suits_nothing(item, slot.traits, scene, focus)
+      }
+    }
+  }
+}
+
+pub spec fn is_read_as_place(at: Int, role: Role, readings: [Reading]) -> Bool {
+  any reading in readings {
+    any piece in reading.pieces {
+      piece is :slot(slot) and slot.role == role and rules.has_place_at(slot.selection, at)
+    }
+  }
+}
+
+pub spec fn suits_nothing(phrase: Phrase, traits: [Text], scene: Scene, focus: Focus) -> Bool {
+  every id: Text {
+    not (rules.describes(phrase, id, scene, focus) and rules.suits(id, traits, scene))
+  }
 }
 
 pub spec fn is_one_of(reading: Reading, readings: [Reading]) -> Bool {

@@ -243,6 +243,21 @@ fn check_present(phrase: Phrase, context: Context) fails Problem {
   _ = resolve_list([phrase], edit groups, context, edit unasked)
 }
 
+// Whether a command's phrases and exceptions all have things in their places, whatever that leaves.
+pub fn do_places_fit(selection: Selection, context: Context) -> Bool {
+  scope = Scope.sparing(Set())
+  var unasked = List<Doubt>()
+  {
+    groups = gather(selection.included, scope, context, edit unasked)
+    check_included(selection.included, groups, scope, context)
+    _ = resolve_exceptions(selection, union_of(groups), context, edit unasked)
+  } catch _ {
+    return false
+  }
+
+  true
+}
+
 // Returns all that a phrase may mean, as far as the answers have settled it.
 pub fn may_mean(phrase: Phrase, context: Context) -> Set<Text> fails Problem {
   if context.choices.get(phrase.at) is some(chosen) { return chosen }

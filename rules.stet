@@ -361,6 +361,20 @@ pub spec fn offers(doubt: Doubt, whole: Doubt, slot: Slot, scene: Scene) -> Bool
     and every id in whole.options { doubt.options.has(id) or not suits(id, slot.traits, scene) }
 }
 
+// Whether the phrase at this position is in one of the selection's places, however deep.
+pub spec fn has_place_at(selection: Selection, at: Int) -> Bool {
+  (any phrase in selection.included { has_anchor_at(phrase, at) })
+    or any list in selection.exceptions {
+      any phrase in list { has_anchor_at(phrase, at) }
+    }
+}
+
+pub spec fn has_anchor_at(phrase: Phrase, at: Int) -> Bool {
+  any place in phrase.places {
+    any anchor in place.anchors { anchor.at == at or has_anchor_at(anchor, at) }
+  }
+}
+
 // Rule 4.
 pub spec fn is_lost(focus: Focus, scene: Scene) -> Bool {
   any id, _ in focus { not scene.entries.has(id) }
