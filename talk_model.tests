@@ -3,14 +3,16 @@
 // code.
 import random { Rng }
 import ./visible { Parser, Reply }
-import ./worlds { Color, Item, Kind, ids, of_kind, present, random_kind, random_world, scene_of }
+import ./worlds {
+  Color, Item, Kind, ids, of_kind, present, random_kind, random_traits, random_world, scene_of,
+}
 
-// A slot, with the word before it.
-table Role | opening: Str {
-  things   | ""
-  thing    | ""
-  target   | "to "
-  tool     | "with "
+// A slot, with the word before it, and the traits that it names if the patterns have any.
+table Role | opening: Str | traits: Str {
+  things   | ""           | "light"
+  thing    | ""           | "hollow"
+  target   | "to "        | "hollow|light"
+  tool     | "with "      | "sharp|hollow"
 }
 
 // A verb is a position in this list.
@@ -24,10 +26,13 @@ const verbs: List<(Text, List<Role>)> = [
   ("wait", []),
 ]
 
-fn new_parser() -> Parser<Int> {
+fn new_parser(has_traits: Bool) -> Parser<Int> {
   var parser = Parser<Int>.new()
   for verb, (word, roles) in verbs {
-    parts = [word] + roles.map(role => "{role.opening}<{role}>")
+    parts = [word] + roles.map(role => {
+      if has_traits { "{role.opening}<{role}:{role.traits}>" } else { "{role.opening}<{role}>" }
+    })
+
     parser.add(verb, parts.join(" ")) catch e { panic("{e}") }
   }
 
@@ -60,6 +65,10 @@ fn Slot.text(self) -> Text {
   "{@phrase.text()}{support}{excepted}"
 }
 
+fn Slot.excepts_a_number(self) -> Bool {
+  @excepted is some(phrase) and phrase.head == :anything and phrase.count > 0
+}
+
 fn Slot.has_pronoun(self) -> Bool {
   @phrase.head == :pronoun or @support?.head == :pronoun or @excepted?.head == :pronoun
 }
@@ -76,21 +85,23 @@ fn Command.slots_text(self, start: Int) -> Text {
 type Part = phrase | support | excepted
 data Spot { role: Role, part: Part }
 
-data Ask { spot: Spot, wanted: Int, options: List<Int> }
+data Ask { spot: Spot, wanted: Int, options: List<Int>, must_suit: Bool = false }
 
 // All that's known when a command or an answer is worked out.
 data View {
   world: List<Item>,
+  has_traits: Bool,
   focus: List<Int>,
   chosen: Map<Spot, List<Int>> = Map(),
   is_answer: Bool = false,
 }
 
-type Refusal = gone(List<Int>) | several | other
+type Refusal = gone(List<Int>) | several | unsuitable(List<Int>) | other
 
 type Expected =
-  | action(Int, List<Int>, List<Int>, List<Int>)  // The verb, things, target and tool.
-  | question(Int, List<Int>)                      // How many are wanted, and the options.
+  // The verb, things, target, tool and what's skipped.
+  | action(Int, List<Int>, List<Int>, List<Int>, List<Int>)
+  | question(Int, List<Int>)  // How many are wanted, and the options.
   | refusal(Refusal)
   | canceled
 
@@ -151,7 +162,55 @@ fn View.fill(self, role: Role, slot: Slot, among: [Int], edit asks: List<Ask>) -
 }
 
 // The things in each slot, and the first question.
-data Outcome { filled: Map<Role, List<Int>> = Map(), ask: Ask? = none }
+data Outcome { filled: Map<Role, List<Int>> = Map(), skipped: List<Int> = [], ask: Ask? = none }
+
+fn View.suits(self, at: Int, role: Role) -> Bool {
+  not @has_traits or role.traits.split('|').any(name => @world[at].traits.any(own => own == name))
+}
+
+// Refuses a slot in which too few things suit, leaving aside what's sure to be excepted.
+fn View.check_traits(self, role: Role, slot: Slot, meant: [Int], asks: [Ask]) fails Refusal {
+  var left = copy meant, needed = max(slot.phrase.count, 1)
+  if asks.is_empty() and slot.phrase.count > 0 { needed = meant.size }
+  if slot.excepted is some(phrase) and asks.first() is some(first) and first.spot.part != :phrase {
+    needed = 1
+    match asks.first_where(ask => ask.spot.part == :excepted) {
+      none => {
+        excepted = @chosen.get(Spot { role, part: :excepted }) else @fitting(phrase)
+        left.retain(at => not excepted.has(at))
+      }
+      some(ask) => if slot.excepts_a_number()
+          and ask.options.count(at => @suits(at, role)) <= ask.wanted {
+        left.retain(at => not @suits(at, role))
+      }
+    }
+  } else if @chosen.has(Spot { role, part: :phrase }) {
+    needed = meant.size
+  }
+
+  unsuitable = left.filter(at => not @suits(at, role))
+  if not unsuitable.is_empty() and left.size - unsuitable.size < needed {
+    fail :unsuitable(unsuitable.sorted())
+  }
+}
+
+fn View.offer(self, ask: Ask) -> Ask fails Refusal {
+  unsuitable = ask.options.filter(
+    at => ask.must_suit and @world[at].is_present and not @suits(at, ask.spot.role)
+  )
+  options = ask.options.filter(at => not unsuitable.has(at))
+  if options.size < ask.wanted { fail :unsuitable(unsuitable.sorted()) }
+  Ask { ..ask, options }
+}
+
+// Returns the slot's first question.
+fn View.apply_traits(self, role: Role, slot: Slot, meant: [Int], asks: [Ask]) -> Ask?
+    fails Refusal {
+  @check_traits(role, slot, meant, asks)
+  ask = try asks.first()
+  must_suit = ask.spot.part == :phrase or (ask.spot.part == :excepted and slot.excepts_a_number())
+  @offer(Ask { ..ask, must_suit })
+}
 
 fn View.fill_slot(self, role: Role, slot: Slot, spared: [Int], edit asks: List<Ask>) -> List<Int>
     fails Refusal {
@@ -179,34 +238,44 @@ fn View.is_target_or_tool(self, at: Int, command: Command) -> Bool {
 
 fn View.work_out(self, command: Command) -> Outcome fails Refusal {
   if command.slots.any(slot => slot.has_pronoun()) { @check_focus() }
-  var outcome = Outcome {}, spared = List<Int>()
+  var outcome = Outcome {}, spared = List<Int>(), refusal: Refusal? = none
   for role in [Role.target, :tool, :things, :thing] {
     slot = command.slots.get(command.roles().find(role) else continue) else continue
     var asks = List<Ask>()
     meant = @fill_slot(role, slot, spared, edit asks)
     if asks.is_empty() { spared.extend(meant) }
-
-    // Questions come in the order things, target, tool, unless the things except only a number.
-    is_number = slot.excepted is some(phrase) and phrase.head == :anything and phrase.count > 0
-    outcome.ask = if role == :tool or (role != :target and is_number) {
-      outcome.ask else asks.first()
-    } else {
-      asks.first() else outcome.ask
+    ask = @apply_traits(role, slot, meant, asks) catch own {
+      refusal = refusal else own
+      continue
     }
 
-    outcome.filled[if role == :thing { :things } else { role }] = meant.sorted()
+    // Questions come in the order things, target, tool, unless the things except only a number.
+    outcome.ask = if role == :tool or (role != :target and slot.excepts_a_number()) {
+      outcome.ask else ask
+    } else {
+      ask else outcome.ask
+    }
+
+    outcome.filled[if role == :thing { :things } else { role }] =
+      meant.filter(at => @suits(at, role)).sorted()
+    outcome.skipped.append(meant.filter(at => not @suits(at, role)).sorted())
   }
 
+  if refusal is some(first) { fail first }
   outcome
 }
 
 // A command that's waiting for an answer, or for its rest if there's no `ask`.
 data Open { command: Command, focus: List<Int>, chosen: Map<Spot, List<Int>>, ask: Ask? }
 
-data Model { world: List<Item>, focus: List<Int> = [], open: Open? = none }
+data Model { world: List<Item>, has_traits: Bool, focus: List<Int> = [], open: Open? = none }
+
+fn Model.view(self, open: Open) -> View {
+  View { world: @world, has_traits: @has_traits, focus: open.focus, chosen: open.chosen }
+}
 
 fn Model.attempt(edit self, open: Open) -> Expected fails Refusal {
-  outcome = View { world: @world, focus: open.focus, chosen: open.chosen }.work_out(open.command)
+  outcome = @view(open).work_out(open.command)
   if open.command.slots.size < open.command.roles().size {
     @open = Open { ..open, ask: none }
     return :question(1, [])
@@ -221,7 +290,7 @@ fn Model.attempt(edit self, open: Open) -> Expected fails Refusal {
   things = outcome.filled.get(:things) else []
   (target, tool) = (outcome.filled.get(:target), outcome.filled.get(:tool))
   @focus = outcome.filled.get(:things) else target else tool else @focus
-  :action(open.command.verb, things, target else [], tool else [])
+  :action(open.command.verb, things, target else [], tool else [], outcome.skipped)
 }
 
 fn Model.command(edit self, command: Command) -> Expected fails Refusal {
@@ -241,12 +310,13 @@ fn Model.choose(edit self, take open: Open, ask: Ask, chosen: [Int]) -> Expected
 
 fn Model.narrow(edit self, open: Open, ask: Ask, options: [Int]) -> Expected fails Refusal {
   if options.size < ask.wanted { fail :other }
-  @open = Open { ..open, ask: Ask { ..ask, options } }
-  :question(ask.wanted, options)
+  next = @view(open).offer(Ask { ..ask, options })
+  @open = Open { ..open, ask: next }
+  :question(ask.wanted, next.options)
 }
 
 fn Model.describe(edit self, open: Open, ask: Ask, slots: [Slot]) -> Expected fails Refusal {
-  view = View { world: @world, focus: open.focus, is_answer: true }
+  view = View { ..@view(open), chosen: Map(), is_answer: true }
   if slots.any(slot => slot.has_pronoun()) { view.check_focus() }
   var meanings = List<List<Int>>(), is_certain = true
   for slot in slots {
@@ -379,7 +449,7 @@ fn Model.hear(edit self, move: Move) -> Expected fails Refusal {
   if move is :command(command) { return @command(command) }
   open = copy @open else panic("only a command is said with no question open")
   if move != :cancel and open.command.slots.any(slot => slot.has_pronoun()) {
-    View { world: @world, focus: open.focus }.check_focus() catch refusal {
+    @view(open).check_focus() catch refusal {
       @open = none
       fail refusal
     }
@@ -399,10 +469,12 @@ fn Model.hear(edit self, move: Move) -> Expected fails Refusal {
     }
     (:description(slots, _), some(ask)) => @describe(open, ask, slots)
     (:any, some(ask)) => {
-      view = View { world: @world, focus: open.focus, chosen: open.chosen }
-      options = ask.options
-        .filter(at => @world[at].is_present)
-        .sorted_by(at => (view.is_target_or_tool(at, open.command), @world[at].is_scenery))
+      view = @view(open)
+      options = ask.options.filter(at => @world[at].is_present).sorted_by(at => {
+        is_unsuitable = ask.must_suit and not view.suits(at, ask.spot.role)
+        (is_unsuitable, view.is_target_or_tool(at, open.command), @world[at].is_scenery)
+      })
+
       @choose(open, ask, options.first_items(ask.wanted))
     }
     (:yes, some(ask)) if ask.options.size == ask.wanted => @choose(open, ask, ask.options)
@@ -423,10 +495,13 @@ fn observed(reply: Reply<Int>) -> Expected {
       action.things.map(id => position(id)).sorted(),
       [action.target].filter_map(id => position(try id)),
       [action.tool].filter_map(id => position(try id)),
+      action.skipped.map(id => position(id)).sorted(),
     )
     :question(question) =>
       :question(question.wanted, question.options.map(option => position(option.id else "")))
     :problem(:gone(things)) => :refusal(:gone(things.map(thing => position(thing.id)).sorted()))
+    :problem(:unsuitable(things, _)) =>
+      :refusal(:unsuitable(things.map(thing => position(thing.id)).sorted()))
     :problem(:only_one(_)) => :refusal(:several)
     :problem(_) => :refusal(:other)
     :canceled => :canceled
@@ -445,10 +520,23 @@ fn change(edit world: List<Item>, edit rng: Rng) {
 }
 
 test "a conversation agrees with the model, while the world changes" (seed: u32) {
-  var rng = random.new(seed), parser = new_parser()
-  var model = Model { world: random_world(edit rng) }
+  converse(seed, has_traits: false)
+}
+
+test "so does one whose slots name traits, while those change too" (seed: u32) {
+  converse(seed, has_traits: true)
+}
+
+fn converse(seed: u32, has_traits: Bool) {
+  var rng = random.new(seed), parser = new_parser(has_traits)
+  var model = Model { world: random_world(edit rng), has_traits }
+  for edit item in model.world { item.traits = random_traits(edit rng) }
   for _ in 0..100 {
     if rng.below(3) == 0 { change(edit model.world, edit rng) }
+    if rng.below(3) == 0 {
+      model.world[rng.below(model.world.size)].traits = random_traits(edit rng)
+    }
+
     world = copy model.world
 
     // Single changes seldom take away all of a question's things. They're back after this turn.

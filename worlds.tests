@@ -18,6 +18,7 @@ pub data Item {
   support: Int,
   is_scenery: Bool = false,
   is_present: Bool = true,
+  traits: List<Text> = [],
 }
 
 // Such as "small red box".
@@ -33,6 +34,11 @@ pub fn random_world(edit rng: Rng) -> List<Item> {
   })
 }
 
+pub fn random_traits(edit rng: Rng) -> List<Text> {
+  traits: List<Text> = ["light", "hollow", "sharp"]
+  traits.filter(_ => rng.below(5) < 3)
+}
+
 pub fn maybe_color(edit rng: Rng) -> Color? { Color.all.get(rng.below(5)) }
 
 pub fn random_kind(edit rng: Rng) -> Kind {
@@ -46,6 +52,7 @@ pub fn scene_of(world: [Item], more_things: [Thing] = []) -> Scene {
     adjectives: [if world[at].is_small { "small" } else { "big" }, "{world[at].color}"],
     locations: [Location { relation: :on, id: "{world[at].support}" }],
     is_scenery: world[at].is_scenery,
+    traits: world[at].traits,
   })
 
   Scene.new(things + more_things) catch e { panic("{e}") }
