@@ -7,28 +7,40 @@ type Verb = look | put_on | put_in | burn
 fn new_parser() -> Parser<Verb> {
   var parser = Parser<Verb>.new()
   parser.add(:look, "look")
-  parser.add(:put_on, "move|put <things> to|on|onto <target>")
-  parser.add(:put_on, "put <things> on top of <target>")
-  parser.add(:put_in, "put <things> in|into <target>")
-  parser.add(:burn, "burn <things>")
+  parser.add(:put_on, "move|put <things:portable> to|on|onto <target:surface|container>")
+  parser.add(:put_on, "put <things:portable> on top of <target:surface|container>")
+  parser.add(:put_in, "put <things:portable> in|into <target:container>")
+  parser.add(:burn, "burn <things:flammable>")
   parser
 }
 
 fn on(id: Str) -> List<Location> { [Location { relation: :on, id }] }
 
 fn storeroom() -> List<Thing> {
+  furniture = Thing { id: "table", names: ["table"], is_scenery: true, traits: ["surface"] }
+  box = Thing { id: "box", names: ["box"], traits: ["portable", "container", "flammable"] }
   [
-    Thing { id: "table", names: ["table"], is_scenery: true },
-    Thing { id: "top shelf", names: ["shelf"], adjectives: ["top"], is_scenery: true },
-    Thing { id: "low shelf", names: ["shelf"], adjectives: ["low"], is_scenery: true },
-    Thing { id: "small box", names: ["box"], adjectives: ["small", "red"], locations: on("table") },
-    Thing { id: "big box", names: ["box"], adjectives: ["big", "red"], locations: on("low shelf") },
-    Thing { id: "blue box", names: ["box", "crate"], adjectives: ["blue"] },
-    Thing { id: "lamp", names: ["lamp", "light"], locations: on("table") },
+    furniture,
+    Thing { ..furniture, id: "top shelf", names: ["shelf"], adjectives: ["top"] },
+    Thing { ..furniture, id: "low shelf", names: ["shelf"], adjectives: ["low"] },
+    Thing { ..box, id: "small box", adjectives: ["small", "red"], locations: on("table") },
+    Thing { ..box, id: "big box", adjectives: ["big", "red"], locations: on("low shelf") },
+    Thing {
+      id: "blue box",
+      names: ["box", "crate"],
+      adjectives: ["blue"],
+      traits: ["portable", "container"],
+    },
+    Thing {
+      id: "lamp",
+      names: ["lamp", "light"],
+      locations: on("table"),
+      traits: ["portable", "flammable"],
+    },
   ]
 }
 
-// The parser says what was meant. Whether it can be done is up to the program.
+// The parser says what was meant, and that it has the traits. The rest is up to the program.
 fn perform(edit things: List<Thing>, action: Action<Verb>) {
   match action.verb {
     :look => for thing in things {
@@ -46,6 +58,8 @@ fn perform(edit things: List<Thing>, action: Action<Verb>) {
       Console.print("Burned: {action.things.join(", ")}.")
     }
   }
+
+  if not action.skipped.is_empty() { Console.print("Skipped: {action.skipped.join(", ")}.") }
 }
 
 fn put(edit things: List<Thing>, action: Action<Verb>, relation: Relation) {

@@ -7,6 +7,8 @@ test "the session in README.md" {
     the one on the table
     burn it
     move it to the table
+    put the big box in the table
+    burn everything
     """
   var stdout = FakeStdout.new()
   code = with Console = edit stdout, Stdin = FakeStdin.new(input), Log = FakeLog.new() { main() }
@@ -18,5 +20,8 @@ test "the session in README.md" {
     "Now in small box: lamp.",
     "Burned: lamp.",
     "I no longer see the lamp.",
+    "I can't do that with the table.",
+    "Burned: small box, big box.",
+    "Skipped: blue box.",
   ]
 }
