@@ -164,7 +164,8 @@ fn Dialog.conclude(edit self, decision: Decision, focus: Focus, scene: Scene) ->
   match decision {
     :act(deed) => {
       @cancel()
-      if not deed.ids().is_empty() { @mention(deed.subjects(), scene) }
+      subjects = deed.subjects()
+      if not subjects.is_empty() { @mention(subjects, scene) }
       :act(deed)
     }
     :ask(query) => {

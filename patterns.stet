@@ -116,3 +116,9 @@ fn Pattern.overlaps(self, other: Pattern) -> Bool {
 }
 
 pub fn Part.accepts(self, word: Text) -> Bool { self is :word(choices) and choices.has(word) }
+
+// Whether a command that begins with these words could be of this pattern.
+pub fn Pattern.may_begin(self, said: [Text]) -> Bool {
+  first = @parts.first() else return true
+  first is :slot(_, _) or (said.first() is some(word) and first.accepts(word))
+}

@@ -67,7 +67,13 @@ pub fn read_command(patterns: [Pattern], take reader: Reader) -> List<Reading> {
     every reading in result { rules.are_unanswered(reading.pieces) }
   }
 
-  starts = patterns.map(pattern => Reading { verb: pattern.verb, missing: pattern.parts })
+  starts = patterns.filter_map(pattern => {
+    if pattern.may_begin(reader.said) {
+      Reading { verb: pattern.verb, missing: pattern.parts }
+    } else {
+      none
+    }
+  })
 
   // Without this, any noun would be the start of a pattern such as "<things> off".
   extend(starts, edit reader).filter(reading => reading.pieces.any(piece => piece is :word(_)))
@@ -451,6 +457,6 @@ fn Reading.fill(self, role: Role, spared: Set<Text>, scene: Scene, focus: Focus)
   }
 
   filling.skipped = filling.ids.filter(id => scene.is_unsuitable(id, slot.traits))
-  filling.ids = filling.ids.difference(filling.skipped)
+  filling.ids.retain(id => not filling.skipped.has(id))
   filling
 }

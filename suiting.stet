@@ -31,17 +31,21 @@ pub fn check(slot: Slot, by_phrase: [Set<Text>], doubts: [Doubt], context: Conte
     and not first.is_about_any(selection.included)
   excepted = if are_exceptions_pending { surely_excepted(slot, doubts, context) } else { Set() }
   for at, phrase in selection.included {
-    ids = by_phrase[at].difference(excepted)
-    unsuitable = ids.filter(id => context.scene.is_unsuitable(id, slot.traits))
+    ids = by_phrase[at]
     needed = if phrase.quantity == :all or are_exceptions_pending {
       1
     } else {
       doubts.first_where(doubt => doubt.at == phrase.at)?.wanted else ids.size
     }
 
-    if not unsuitable.is_empty() and ids.size - unsuitable.size < needed {
-      fail problem(unsuitable, slot.traits, context.scene)
+    if ids.count(id => not excepted.has(id) and not context.scene.is_unsuitable(id, slot.traits))
+        >= needed {
+      continue
     }
+
+    unsuitable =
+      ids.filter(id => not excepted.has(id) and context.scene.is_unsuitable(id, slot.traits))
+    if not unsuitable.is_empty() { fail problem(unsuitable, slot.traits, context.scene) }
   }
 }
 
@@ -91,7 +95,7 @@ pub fn withhold(take doubt: Doubt, scene: Scene) -> Doubt fails Problem {
 
   unsuitable = doubt.options.filter(id => scene.is_unsuitable(id, doubt.traits))
   if unsuitable.is_empty() { return doubt }
-  doubt.options = doubt.options.difference(unsuitable)
+  doubt.options.retain(id => not unsuitable.has(id))
   if doubt.options.size < doubt.wanted { fail problem(unsuitable, doubt.traits, scene) }
   doubt.withheld.add_all(unsuitable)
   doubt
