@@ -84,7 +84,11 @@ fn Pattern.fault(self, known: [Pattern]) -> PatternFault? {
     return :blank_trait
   }
 
-  roles = @slots().map(slot => slot.0.field())
+  roles: List<Role> = @parts.filter_map(part => match part {
+    :word(_) => none
+    :slot(role, _) => role.field()
+  })
+
   if Set.of(roles).size < roles.size { return :repeated_slot }
   if roles.size == @parts.size { return :no_words }
   if known.any(other => @conflicts_with(other)) { :conflict } else { none }

@@ -1,8 +1,10 @@
 // What must never happen, in simpler terms than the rules that `hear` claims to keep. A slip in
 // rules.stet that let one of these through would be caught here.
 import ./phrases { Phrase }
-import ./resolve { Context }
+import ./readings { Deed, Reading, Slot }
+import ./resolve { Context, Focus }
 import ./rules { describes, means }
+import ./scene { Scene }
 import ./selections { Selection }
 
 // Whether no answer has chosen things for the phrase, or for a phrase in its places.
@@ -92,4 +94,50 @@ pub proof fn two_exceptions_need_a_question(
   require rules.is_among(phrase, selection, turn, a, context),
     rules.is_among(phrase, selection, turn, b, context)
   claim a == b
+}
+
+// What a phrase means is acted on or listed as skipped, unless it would be left out whatever its
+// traits. If the phrase is singular or counted, it's acted on.
+pub proof fn nothing_is_dropped_silently(
+  reading: Reading,
+  slot: Slot,
+  phrase: Phrase,
+  id: Text,
+  deed: Deed,
+  scene: Scene,
+  focus: Focus,
+) {
+  spec context = Context { scene, focus, choices: slot.choices }
+
+  require rules.permits(reading, deed, scene, focus)
+  require identical(rules.slot_for(reading, :things), slot), slot.selection.included.has(phrase)
+  require means(phrase, id, context), not rules.is_excepted(slot.selection.exceptions, id, context)
+
+  claim deed.things.has(id)
+    or (phrase.quantity == :all
+      and (deed.skipped.has(id)
+        or deed.target == id
+        or deed.tool == id
+        or scene.entries.get(id)?.is_scenery == true))
+}
+
+// What's listed as skipped isn't in the action, wasn't excepted, and has none of the slot's traits.
+pub proof fn only_the_unsuitable_is_skipped(
+  reading: Reading,
+  id: Text,
+  deed: Deed,
+  scene: Scene,
+  focus: Focus,
+) {
+  require rules.permits(reading, deed, scene, focus), deed.skipped.has(id)
+  claim not deed.things.has(id) and deed.target != id and deed.tool != id
+  claim rules.slot_for(reading, :things) is some(slot)
+    and not rules.is_excepted(slot.selection.exceptions, id, Context {
+      scene,
+      focus,
+      choices: slot.choices,
+    })
+    and not slot.traits.is_empty()
+    and scene.entries.get(id) is some(entry)
+    and every name in slot.traits { not entry.traits.has(name) }
 }

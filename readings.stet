@@ -447,16 +447,33 @@ fn Reading.fill(self, role: Role, spared: Set<Text>, scene: Scene, focus: Focus)
     fail :only_one(slot.selection.full_text())
   }
 
-  var filling = Filling { ids, doubt: doubts.first() }
-  if slot.traits.is_empty() { return filling }
-  {
-    suiting.check(slot, by_phrase, doubts, context)
-    if doubts.first() is some(doubt) { filling.doubt = suiting.ask(slot, doubt, scene) }
-  } catch refusal {
-    return Filling { ..filling, refusal }
+  if slot.traits.is_empty() { return Filling { ids, doubt: doubts.first() } }
+  doubt = suiting.review(slot, by_phrase, doubts, context) catch refusal {
+    return Filling { ids, doubt: doubts.first(), refusal }
   }
 
-  filling.skipped = filling.ids.filter(id => scene.is_unsuitable(id, slot.traits))
-  filling.ids.retain(id => not filling.skipped.has(id))
-  filling
+  prove if doubts.is_empty() {
+    every id in ids { scene.entries.has(id) }
+  }
+
+  prove every at, phrase in slot.selection.included {
+    every id in ids {
+      if doubts.is_empty() and phrase.quantity != :all and rules.means(phrase, id, context) {
+        by_phrase[at].has(id) and rules.suits(id, slot.traits, scene)
+      }
+    }
+  }
+
+  var kept = ids
+  skipped = suiting.skip(edit kept, slot.traits, scene)
+  prove if doubts.is_empty() and not by_phrase.is_empty() {
+    any id in by_phrase[0] { kept.has(id) }
+  }
+
+  prove if doubts.is_empty() { slot.role == :things or skipped.is_empty() }
+  prove if doubts.is_empty() {
+    every id in skipped { rules.may_skip(self, role, id, scene, focus) }
+  }
+
+  Filling { ids: kept, skipped, doubt }
 }

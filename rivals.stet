@@ -71,15 +71,27 @@ pub fn overrule(rivals: [Rival], reading: Reading, scene: Scene, focus: Focus) -
 }
 
 fn overrule_slot(rivals: [Rival], slot: Slot, scene: Scene, focus: Focus) -> Bool {
+  claim if result {
+    any list in slot.selection.exceptions {
+      any item in list {
+        decisions.suits_nothing(item, slot.traits, scene, focus)
+          and any rival in rivals { rival.role == slot.role and rival.anchors.has(item.at) }
+      }
+    }
+  }
+
   context = Context { scene, focus, choices: slot.choices }
   var suitable = List<Phrase>(), unsuitable = List<Phrase>()
-  for list in slot.selection.exceptions {
-    for item in list {
-      if resolve.matching(item, context).all(id => scene.is_unsuitable(id, slot.traits)) {
-        unsuitable.push(item)
-      } else {
-        suitable.push(item)
-      }
+  for item in slot.selection.exceptions.flat_map(list => list) {
+    invariant every known in unsuitable {
+      decisions.suits_nothing(known, slot.traits, scene, focus)
+        and any list in slot.selection.exceptions { list.has(known) }
+    }
+
+    if resolve.matching(item, context).all(id => scene.is_unsuitable(id, slot.traits)) {
+      unsuitable.push(item)
+    } else {
+      suitable.push(item)
     }
   }
 

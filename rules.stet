@@ -313,6 +313,10 @@ pub spec fn is_anchor_settled(anchor: Phrase, a: Text, b: Text, context: Context
 // Whether the doubt is about an unanswered phrase in the list or its places. It wants as many
 // things as that phrase does, and has more than that to choose from, which all fit.
 pub spec fn is_about(doubt: Doubt, list: [Phrase], context: Context) -> Bool {
+  claim if result {
+    doubt.options.size > doubt.wanted and doubt.traits.is_empty()
+  }
+
   any phrase in list {
     is_doubt_of(doubt, phrase, context)
       or any place in phrase.places { is_about(doubt, place.anchors, context) }

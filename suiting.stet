@@ -8,19 +8,41 @@ import ./resolve { Context, Doubt }
 import ./rules
 import ./scene { Scene }
 
+// Returns the question to ask, if there's a doubt.
+pub fn review(slot: Slot, by_phrase: [Set<Text>], doubts: [Doubt], context: Context) -> Doubt?
+    fails Problem {
+  require by_phrase.size == slot.selection.included.size
+  proved require every doubt in doubts { rules.is_about_selection(doubt, slot.selection, context) }
+  claim if succeeds { (result is none) == doubts.is_empty() }
+  claim if succeeds and result is some(doubt) {
+    rules.offers(doubt, doubts[0], slot, context.scene)
+  }
+
+  claim if succeeds and doubts.is_empty() { are_met(slot, by_phrase, context.scene) }
+
+  check(slot, by_phrase, doubts, context)
+  ask(slot, try doubts.first(), context.scene)
+}
+
+// Takes out the things that don't suit, and returns them.
+pub fn skip(edit ids: Set<Text>, traits: Traits, scene: Scene) -> Set<Text> {
+  claim every id: Text {
+    result.has(id) == ((old ids).has(id) and scene.is_unsuitable(id, traits))
+      and ids.has(id) == ((old ids).has(id) and not scene.is_unsuitable(id, traits))
+  }
+
+  claim ids.size <= (old ids).size
+
+  unsuitable = ids.filter(id => scene.is_unsuitable(id, traits))
+  ids.retain(id => not unsuitable.has(id))
+  unsuitable
+}
+
 // Fails if a phrase of the slot can't be met with things that suit, however its doubts are
 // answered. Each phrase has all that it might mean in `by_phrase`.
-pub fn check(slot: Slot, by_phrase: [Set<Text>], doubts: [Doubt], context: Context) fails Problem {
+fn check(slot: Slot, by_phrase: [Set<Text>], doubts: [Doubt], context: Context) fails Problem {
   require by_phrase.size == slot.selection.included.size
-  claim if succeeds and doubts.is_empty() {
-    every at, phrase in slot.selection.included {
-      (by_phrase[at].is_empty()
-          or any id in by_phrase[at] { not context.scene.is_unsuitable(id, slot.traits) })
-        and every id in by_phrase[at] {
-          phrase.quantity == :all or not context.scene.is_unsuitable(id, slot.traits)
-        }
-    }
-  }
+  claim if succeeds and doubts.is_empty() { are_met(slot, by_phrase, context.scene) }
 
   selection = slot.selection
 
@@ -49,6 +71,21 @@ pub fn check(slot: Slot, by_phrase: [Set<Text>], doubts: [Doubt], context: Conte
   }
 }
 
+// Whether each plural has a thing that suits, and each other phrase has only such things.
+pub spec fn are_met(slot: Slot, by_phrase: [Set<Text>], scene: Scene) -> Bool {
+  by_phrase.size == slot.selection.included.size and every at, phrase in slot.selection.included {
+    (by_phrase[at].is_empty()
+        or any id in by_phrase[at] { not is_unsuitable(id, slot.traits, scene) })
+      and every id in by_phrase[at] {
+        phrase.quantity == :all or not is_unsuitable(id, slot.traits, scene)
+      }
+  }
+}
+
+spec fn is_unsuitable(id: Text, traits: Traits, scene: Scene) -> Bool {
+  scene.entries.has(id) and not rules.suits(id, traits, scene)
+}
+
 // Returns things that the slot's exceptions take out, however its doubts are answered.
 fn surely_excepted(slot: Slot, doubts: [Doubt], context: Context) -> Set<Text> {
   var ids = Set<Text>()
@@ -74,7 +111,7 @@ fn surely_excepted(slot: Slot, doubts: [Doubt], context: Context) -> Set<Text> {
 
 // Returns the doubt as it's to be asked. A place or an exception needn't suit, but "all but one"
 // would except nothing if it chose a thing that's skipped anyway.
-pub fn ask(slot: Slot, doubt: Doubt, scene: Scene) -> Doubt fails Problem {
+fn ask(slot: Slot, doubt: Doubt, scene: Scene) -> Doubt fails Problem {
   proved require doubt.options.size > doubt.wanted and doubt.traits.is_empty()
   claim if succeeds { rules.offers(result, doubt, slot, scene) }
 
@@ -93,9 +130,8 @@ pub fn withhold(take doubt: Doubt, scene: Scene) -> Doubt fails Problem {
       }
   }
 
-  unsuitable = doubt.options.filter(id => scene.is_unsuitable(id, doubt.traits))
+  unsuitable = skip(edit doubt.options, doubt.traits, scene)
   if unsuitable.is_empty() { return doubt }
-  doubt.options.retain(id => not unsuitable.has(id))
   if doubt.options.size < doubt.wanted { fail problem(unsuitable, doubt.traits, scene) }
   doubt.withheld.add_all(unsuitable)
   doubt

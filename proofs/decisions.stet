@@ -16,6 +16,7 @@ pub proof fn keeps_to_patterns(
   focus: Focus,
 ) {
   require rules.all_follow(readings, patterns), is_right(decision, readings, scene, focus)
+  require every pattern in patterns { rules.has_distinct_slots(pattern) }
   claim is_from(decision, patterns, scene)
 
   if decision is :act(deed) {
@@ -41,6 +42,7 @@ proof fn deed_has_shape(
   focus: Focus,
 ) {
   require reading.missing.is_empty(),
+    rules.has_distinct_slots(pattern),
     rules.follows(reading, pattern),
     rules.permits(reading, deed, scene, focus)
   claim rules.has_shape(deed, pattern) and rules.suits_pattern(deed, pattern, scene)
