@@ -117,6 +117,13 @@ pub fn decide(readings: [Reading], scene: Scene, focus: Focus) -> Decision fails
     fail (likeliest?.problem else Problem.not_understood)
   }
 
+  prove decisions.lead_to(meaning.outcome, meaning.readings, readings, scene, focus)
+  prove every reading in readings {
+    if decisions.is_candidate(reading, readings, scene, focus) {
+      decisions.is_one_of(reading, meaning.readings)
+    }
+  }
+
   match meaning.outcome {
     :deed(deed) => :act(deed)
     :doubt(role, doubt) => :ask(:which_things(role, doubt, meaning.readings))
