@@ -132,8 +132,9 @@
 - A singular or counted phrase matches and asks whatever the traits, but offers only what suits. Its
   options are told apart from look-alikes that don't. If an answer narrows it, it offers what suits then.
 - It's the problem `:unsuitable` if a plural is left with nothing that suits, or another phrase can only
-  be met with a thing that doesn't, or a thing that I chose for it has stopped suiting. That comes before
-  any question, even in an unfinished command, but after any other problem of the same reading.
+  be met with a thing that doesn't, or a thing that I chose for it has stopped suiting. That comes at
+  once, even in an unfinished command, unless it turns on a place or an exception that I've yet to choose.
+  Any other problem of the same reading comes first.
 - That problem is about the first such phrase of the target, the tool or the things, in that order. A
   reading that has it isn't offered. If no reading fits, it's reported before any other but a pronoun's.
 - Readings that differ only in what they skip are one action, which lists what the first one skips.
