@@ -59,7 +59,9 @@ pub spec fn may_ask(query: Query, readings: [Reading], scene: Scene, focus: Focu
 // differ only in what they don't offer.
 pub spec fn are_alike(a: Outcome, b: Outcome) -> Bool {
   match a {
-    :deed(deed) => b is :deed(other) and deed == Deed { ..other, skipped: deed.skipped }
+    :deed(deed) => b is :deed(other)
+      and (deed.verb, deed.target, deed.tool) == (other.verb, other.target, other.tool)
+      and every id: Text { deed.things.has(id) == other.things.has(id) }
     :doubt(role, doubt) => b is :doubt(other_role, other)
       and role == other_role
       and doubt == Doubt { ..other, traits: doubt.traits, withheld: doubt.withheld }
