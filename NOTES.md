@@ -1,15 +1,12 @@
 # Notes
 
 ## Open questions about the spec
-- **What if one item of an exception's list suits and another doesn't?** "Turn off everything except the
-  lights in the kitchen, the fan and the hall" fits as three places, with an empty one in the middle.
-  Reading the hall only as a place would turn off the fan, against rule 3. So I'm still asked.
-- **Is it a problem if what I chose for "all but one" has stopped suiting?** No, since an exception needn't
-  suit. It's excepted, and isn't listed. It could get the problem that other chosen things get.
-- **Should "lock the three doors except one" offer the door that can't be locked?** It doesn't, as an
-  exception that's only a number offers only what suits. So each answer ends in the problem.
-- **Do a verb's patterns conflict if their words only overlap?** Yes, if they have the same slots with other
-  traits, as `turn|switch off <things:a>` and `turn off <things:b>` do. `<thing:a>` and `<things:b>` don't.
+- **Does "it" turn to the box if the key has gone?** No. Rule 4 comes first, so I'm told about the key. If
+  it's the box that has gone, that doesn't suit: "it" turns to a tool that does, or the problem is the key's.
+- **Can "it" turn while a question is open?** No, it keeps the meaning that it had when I said it. If that
+  has gone or stopped suiting, I'm told. If it had turned and the key now suits, the problem is `:changed`.
+- **Which "it" is bare?** One with no place of its own, even in a list or before an exception. So it turns
+  in "close it and the jar", but not in "close it on the table", or as an answer to "Which box?".
 
 ## Questions that the owner has settled
 - **What does "the two red boxes except the small one" count?** Either count is accepted. With two
@@ -43,10 +40,20 @@
   "one box" or "one of them", "any" can except the box that I choose next.
 - **Does "any" pass over what another exception means?** No. In "put the balls but one in the blue box
   except the red one" it may choose the red ball, and then none is left to fit "the red one".
+- **What if one item of an exception's list suits and another doesn't?** "Turn off everything except the
+  lights in the kitchen, the fan and the hall" fits as three places, with an empty one in the middle.
+  Reading the hall only as a place would turn off the fan, against rule 3. So I'm still asked.
+- **Is it a problem if what I chose for "all but one" has stopped suiting?** No, since an exception needn't
+  suit. It's excepted, and isn't listed.
+- **Should "lock the three doors except one" offer the door that can't be locked?** It doesn't, as an
+  exception that's only a number offers only what suits. So each answer ends in the problem.
+- **Do a verb's patterns conflict if their words only overlap?** Yes, if they have the same slots with other
+  traits, as `turn|switch off <things:a>` and `turn off <things:b>` do. `<thing:a>` and `<things:b>` don't.
 
 ## Rules that must always hold
 1. An action only names things that are present, and that fit every word I used for them.
 2. If I speak of one thing and several fit, I'm asked which, even if only one of them suits its slot.
+   An "it" that turns to the last target or tool only fits those that suit.
 3. What I excepted is never included, whether I say so in the middle of the command or at its end,
    however many exceptions I gave and whichever places I listed.
 4. If "it" or "them" means something that has gone, I'm told, and nothing takes its place.
@@ -55,12 +62,18 @@
 6. My answer completes the command that I gave, and only picks from what I was offered.
 7. An action never has a thing, target or tool that doesn't suit its slot.
 8. Nothing is dropped silently for its traits: it's listed as skipped, or I'm asked or told. What I
-   excepted is neither acted on nor listed.
+   excepted is neither acted on nor listed, and nor is what "it" has turned away from.
+9. "It" never turns to the last action's target or tool while something that it usually means suits the slot.
+10. "It" only ever means something from the last action that had a slot, or what the program has mentioned
+    since.
 
 ## Other rules
-- "It" and "them" both mean the things of the last action, or else its target or tool. An action with
+- "It" and "them" usually mean the things of the last action, or else its target or tool. An action with
   no slots, a problem and a cancel leave that alone. If it's several things, "it" asks which.
 - If any of those things has gone, every pronoun reports it, even "that key" when the key remains.
+- If none of them suits its slot, a bare "it" turns to that action's target or tool, whichever suits, and
+  asks if both do. That's in any slot, and in the rest of a command, but not in a place or an exception.
+  The target and tool are remembered for as long as the things are, so `mention` forgets them.
 - While a question is open, pronouns in its command and its answers mean what they did when the
   command was given, whatever `mention` is given. A new command gets the new meaning. If what the
   command's pronoun means has gone, any answer is told so, and the question is dropped.
