@@ -5,7 +5,7 @@ import ./answers
 import ./decide { Decision, Query }
 import ./decisions
 import ./patterns { Pattern }
-import ./problems { Problem }
+import ./problems { Mention, Problem }
 import ./questions { Question }
 import ./readings { Deed, Reading }
 import ./resolve { Doubt, Focus }
@@ -25,7 +25,7 @@ data Pending { query: Query, question: Question, focus: Focus }
 pub type Dialog {
   limits: Limits,
   pub readonly patterns: List<Pattern> = [],
-  pub readonly focus: Focus = Map(),
+  pub readonly focus: Focus = Focus {},
   pending: Pending? = none,
 }
   claim every pattern in @patterns { rules.has_distinct_slots(pattern) }
@@ -46,10 +46,10 @@ pub fn Dialog.add_pattern(edit self, text: Str, verb: Int) {
 }
 
 pub fn Dialog.mention(edit self, ids: [Text], scene: Scene) {
-  claim every id: Text { @focus.has(id) == ids.has(id) }
+  claim rules.is_only_on(@focus, ids)
   claim identical(self, Dialog { ..old self, focus: @focus })
 
-  @focus = Map.of(ids, id => (id, scene.label(id)))
+  @focus = Focus { subjects: Map.of(ids, id => (id, scene.label(id))) }
 }
 
 pub fn Dialog.question(self) -> Question? { @pending?.question }
@@ -165,7 +165,12 @@ fn Dialog.conclude(edit self, decision: Decision, focus: Focus, scene: Scene) ->
     :act(deed) => {
       @cancel()
       subjects = deed.subjects()
-      if not subjects.is_empty() { @mention(subjects, scene) }
+      if not subjects.is_empty() {
+        @mention(subjects, scene)
+        @focus.target = deed.target.map(id => Mention { id, text: scene.label(id) })
+        @focus.tool = deed.tool.map(id => Mention { id, text: scene.label(id) })
+      }
+
       :act(deed)
     }
     :ask(query) => {

@@ -52,15 +52,15 @@ spec fn Dialog.carries_out(
 }
 
 // No question is left open, and a pronoun now means the deed's things, or else its target or tool.
+// Nothing is remembered of an earlier deed, unless this one has no slot.
 spec fn Dialog.has_acted(self, deed: Deed, after: Dialog) -> Bool {
   if after.pending is not none { return false }
-  if not deed.things.is_empty() {
-    return every id: Text { after.focus.has(id) == deed.things.has(id) }
-  }
-
   subject = deed.target else deed.tool
-  if subject is none { return identical(after.focus, @focus) }
-  every id: Text { after.focus.has(id) == (subject == id) }
+  if deed.things.is_empty() and subject is none { return identical(after.focus, @focus) }
+  after.focus.target?.id == deed.target and after.focus.tool?.id == deed.tool and every id: Text {
+    after.focus.subjects.has(id)
+      == if deed.things.is_empty() { subject == id } else { deed.things.has(id) }
+  }
 }
 
 // The question that's returned is the one that's kept, along with what its command's pronouns mean.

@@ -13,7 +13,7 @@ fn outcomes(text: Str) -> List<Text> {
 }
 
 fn summary(reading: Reading, scene: Scene) -> Text {
-  outcome = reading.outcome(scene, Focus()) catch problem { return "{problem}" }
+  outcome = reading.outcome(scene, Focus {}) catch problem { return "{problem}" }
   match outcome {
     :deed(deed) => "{deed.things.keys().join(" ")}/{deed.target else ""}/{deed.tool else ""}"
     :doubt(role, _) => "which {role}?"

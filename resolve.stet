@@ -8,8 +8,9 @@ import ./rules { any_means, describes, means }
 import ./scene { Entry, Scene }
 import ./selections { Selection }
 
-// What a pronoun refers to: each id, with words for its thing in case that has gone.
-pub type Focus = Map<Text, Text>
+// What a pronoun can refer to, with words for each thing in case it has gone. The subjects are what
+// was last acted on or mentioned, by id, and the target and the tool are of that same action.
+pub data Focus { subjects: Map<Text, Text> = Map(), target: Mention? = none, tool: Mention? = none }
 
 // The ids that answers have chosen, by the position of the phrase that was asked about.
 pub type Choices = Map<Int, Set<Text>>
@@ -268,7 +269,7 @@ pub fn may_mean(phrase: Phrase, context: Context) -> Set<Text> fails Problem {
 
 // Whether anything fits the phrase, or might, depending on what a pronoun means.
 pub fn may_fit(phrase: Phrase, scene: Scene) -> Bool {
-  (focus, choices) = (Focus(), Choices())
+  (focus, choices) = (Focus {}, Choices())
   phrase.pronoun() is not none or not matching(phrase, Context { scene, focus, choices }).is_empty()
 }
 
@@ -819,7 +820,9 @@ fn matching_words(phrase: Phrase, context: Context) -> Set<Text> {
 
   var ids = Set<Text>()
   for id, entry in context.scene.entries {
-    if (not phrase.is_pronoun or context.focus.has(id)) and fits(entry, phrase) { ids.add(id) }
+    if (not phrase.is_pronoun or context.focus.subjects.has(id)) and fits(entry, phrase) {
+      ids.add(id)
+    }
   }
 
   ids
@@ -892,9 +895,9 @@ pub fn check_pronoun(pronoun: Text?, focus: Focus, scene: Scene) fails Problem {
   claim if pronoun is not none and rules.is_lost(focus, scene) { fails :gone(_) }
 
   said = pronoun else return
-  if focus.is_empty() { fail :nothing_mentioned(said) }
+  if focus.subjects.is_empty() { fail :nothing_mentioned(said) }
   var gone = List<Mention>()
-  for id, text in focus {
+  for id, text in focus.subjects {
     if not scene.entries.has(id) { gone.push(Mention { id, text }) }
   }
 

@@ -9,7 +9,7 @@ fn meaning(text: Str) -> Text {
   var reader = Reader(said, scene, max_readings: 20), doubts = List<Doubt>()
   found = reader.selections(0, said.size, :alone)
   selection = found.first() else return "no reading"
-  focus: Focus = Map.of_pairs([("red_ball", "the red ball"), ("lamp", "the lamp")])
+  focus = Focus { subjects: Map.of_pairs([("red_ball", "the red ball"), ("lamp", "the lamp")]) }
   choices = Choices()
   meant = resolve(
     selection,
@@ -79,10 +79,10 @@ test "pronouns" {
 }
 
 test "a pronoun needs all that it refers to" {
-  focus: Focus = Map.of_pairs([("vase", "the vase"), ("lamp", "the lamp")])
+  focus = Focus { subjects: Map.of_pairs([("vase", "the vase"), ("lamp", "the lamp")]) }
   expect check_pronoun("them", focus, storeroom()) fails :gone([
     Mention { id: "vase", text: "the vase" },
   ])
-  expect check_pronoun("it", Focus(), storeroom()) fails :nothing_mentioned("it")
+  expect check_pronoun("it", Focus {}, storeroom()) fails :nothing_mentioned("it")
   expect check_pronoun(none, focus, storeroom()) succeeds
 }

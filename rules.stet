@@ -32,7 +32,7 @@ pub spec fn words_fit(phrase: Phrase, id: Text, scene: Scene, focus: Focus) -> B
   entry = scene.entries.get(id) else return false
   is_named = phrase.head is :name | :unsaid and are_adjectives_and_name(phrase.description, entry)
   is_described = phrase.head != :name and are_adjectives(phrase.description, entry.adjectives)
-  (is_named or is_described) and (focus.has(id) or not phrase.is_pronoun)
+  (is_named or is_described) and (focus.subjects.has(id) or not phrase.is_pronoun)
 }
 
 // Whether the thing is present, and fits every word of the phrase and of its places.
@@ -379,9 +379,16 @@ pub spec fn has_anchor_at(phrase: Phrase, at: Int) -> Bool {
   }
 }
 
+// Whether the subjects are these and no others, with no target or tool beside them.
+pub spec fn is_only_on(focus: Focus, ids: [Text]) -> Bool {
+  (every id: Text { focus.subjects.has(id) == ids.has(id) })
+    and focus.target is none
+    and focus.tool is none
+}
+
 // Rule 4.
 pub spec fn is_lost(focus: Focus, scene: Scene) -> Bool {
-  any id, _ in focus { not scene.entries.has(id) }
+  any id, _ in focus.subjects { not scene.entries.has(id) }
 }
 
 pub spec fn phrase_has_pronoun(phrase: Phrase) -> Bool {

@@ -49,7 +49,7 @@ pub type Parser<Verb: Owned + Copy + Equal> { verbs: List<Verb>, dialog: Dialog 
   claim every pub method except [hear, mention] { identical(@dialog.focus, old @dialog.focus) }
 
 pub fn Parser.new(limits: Limits = Limits {}) -> Parser<Verb> {
-  claim result.dialog.focus.is_empty() and result.question() is none
+  claim rules.is_only_on(result.dialog.focus, []) and result.question() is none
 
   Parser { verbs: [], dialog: Dialog(limits) }
 }
@@ -137,9 +137,10 @@ pub fn Parser.cancel(edit self) {
   @dialog.cancel()
 }
 
-// Makes "it" and "them" mean these things, as when the program has just spoken of them.
+// Makes "it" and "them" mean these things, as when the program has just spoken of them. The last
+// action's target and tool are forgotten.
 pub fn Parser.mention(edit self, ids: [Text], present: Scene) {
-  claim every id: Text { @dialog.focus.has(id) == ids.has(id) }
+  claim rules.is_only_on(@dialog.focus, ids)
   claim @question() == (old self).question()
 
   @dialog.mention(ids, present)
