@@ -4,6 +4,7 @@ import ./decisions
 import ./patterns { Role }
 import ./phrases { Phrase }
 import ./problems { Problem }
+import ./pronouns
 import ./readings { Reading }
 import ./resolve { Choices, Context, Doubt, Focus, Scope }
 import ./rules
@@ -29,7 +30,7 @@ pub fn apply(query: Query, reader: Reader, focus: Focus) -> Progress? fails Prob
 
   match query {
     :rest(unfinished) => {
-      continued = readings.read_rest(unfinished, reader)
+      continued = pronouns.bind(readings.read_rest(unfinished, reader), reader.scene, focus)
       if continued.is_empty() { none } else { :answered(continued) }
     }
     :which_meaning(meanings) => {

@@ -2,6 +2,7 @@
 import ./decisions
 import ./patterns { Role }
 import ./problems { Problem }
+import ./pronouns
 import ./readings { Deed, Outcome, Reading }
 import ./resolve { Doubt, Focus }
 import ./rivals
@@ -30,8 +31,17 @@ pub fn Query.lost(self, scene: Scene, focus: Focus) -> Problem? {
     :which_meaning(meanings) => meanings.flat_map(meaning => meaning.readings)
   }
 
-  if asked.any(reading => reading.pronoun() is none) { return none }
-  resolve.check_pronoun((try asked.first()).pronoun(), focus, scene) catch problem {
+  var first: Problem? = none
+  for reading in asked {
+    problem = try loss(reading, scene, focus)
+    if first is none { first = problem }
+  }
+
+  first
+}
+
+fn loss(reading: Reading, scene: Scene, focus: Focus) -> Problem? {
+  pronouns.check(reading, scene, focus) catch problem {
     return if problem is :gone(_) { problem } else { none }
   }
 

@@ -6,6 +6,7 @@ import ./decide { Decision, Query }
 import ./decisions
 import ./patterns { Pattern }
 import ./problems { Mention, Problem }
+import ./pronouns
 import ./questions { Question }
 import ./readings { Deed, Reading }
 import ./resolve { Doubt, Focus }
@@ -79,7 +80,7 @@ pub fn Dialog.hear(edit self, text: Str, scene: Scene) -> Step fails Problem {
     if @try_answer(pending, reader, edit unanswered) is some(step) { return step }
   }
 
-  command = readings.read_command(@patterns, reader)
+  command = pronouns.bind(readings.read_command(@patterns, reader), scene, @focus)
   if command.is_empty() and @pending is not none { fail unanswered }
   @cancel()
   decision = decide.decide(command, scene, @focus)

@@ -13,6 +13,10 @@ pub type Head =
   | thing   // "the red thing", "everything" or "it"
   | unsaid  // "the red" or "the box", in an answer or an exception, where the noun is optional
 
+// Which things of the focus a pronoun refers to. Only a bare "it" is ever bound, and any pronoun
+// that's unbound refers to the subjects.
+pub type Referent = unbound | subjects | target | tool | target_or_tool
+
 pub data Phrase {
   // The position of its first word, which tells it from the other phrases of its selection. In a
   // late exception, it's negative, and below those of any earlier one.
@@ -26,6 +30,7 @@ pub data Phrase {
   total: Int = 0,
   // Whether it refers to what was last spoken of, as "it" and "those boxes" do.
   is_pronoun: Bool = false,
+  referent: Referent = :unbound,
   // Its adjectives, and then its name if it has one.
   description: List<Text> = [],
   head: Head = :thing,
@@ -93,6 +98,10 @@ pub fn Phrase.is_plural(self) -> Bool { @quantity != :one or @lead.has("of") }
 
 // Whether only its places say which things it is, as in "the one" or "two things".
 pub fn Phrase.is_nondescript(self) -> Bool { @description.is_empty() and not @is_pronoun }
+
+pub fn Phrase.is_bare_it(self) -> Bool { @said == "it" and @places.is_empty() }
+
+pub fn Phrase.has_turned(self) -> Bool { @referent is :target | :tool | :target_or_tool }
 
 pub fn Phrase.is_only_a_number(self) -> Bool {
   @quantity != :all and @is_nondescript() and @places.is_empty()

@@ -16,7 +16,7 @@ pub type Problem =
   | too_few(Text, Int)  // This many things fit.
   | only_one(Text)      // The phrase means several things, where the verb takes one.
   | nothing_left(Text)  // All that fits was excepted or left out.
-  | changed(Text)       // What was chosen for this phrase has gone, or no longer fits it.
+  | changed(Text)       // What this phrase was taken to mean has gone, or no longer fits it.
   | not_an_answer       // It neither answers the open question nor is a new command.
   | wrong_count(Int)    // An answer chose fewer things than this.
   // The command needs these things, or some of them, and they have none of their slot's traits.

@@ -3,6 +3,7 @@ import ./decisions
 import ./patterns { Part, Pattern, Role, Traits }
 import ./phrases
 import ./problems { Problem }
+import ./pronouns
 import ./resolve { Choices, Context, Doubt, Focus, Meant }
 import ./rules
 import ./scene { Scene }
@@ -370,7 +371,7 @@ pub fn Reading.outcome(self, scene: Scene, focus: Focus) -> Outcome fails Proble
 
   claim if rules.has_pronoun(self) and rules.is_lost(focus, scene) { fails :gone(_) }
 
-  resolve.check_pronoun(@pronoun(), focus, scene)
+  pronouns.check(self, scene, focus)
   target = @fill(:target, Set(), scene, focus)
   tool = @fill(:tool, Set(), scene, focus)
 

@@ -2,7 +2,7 @@
 part proofs/resolve
 
 import ./patterns { Traits }
-import ./phrases { Phrase, Place }
+import ./phrases { Phrase, Place, Referent }
 import ./problems { Mention, Problem }
 import ./rules { any_means, describes, means }
 import ./scene { Entry, Scene }
@@ -11,6 +11,15 @@ import ./selections { Selection }
 // What a pronoun can refer to, with words for each thing in case it has gone. The subjects are what
 // was last acted on or mentioned, by id, and the target and the tool are of that same action.
 pub data Focus { subjects: Map<Text, Text> = Map(), target: Mention? = none, tool: Mention? = none }
+
+pub fn Focus.has(self, referent: Referent, id: Text) -> Bool {
+  match referent {
+    :unbound | :subjects => @subjects.has(id)
+    :target => @target?.id == id
+    :tool => @tool?.id == id
+    :target_or_tool => @target?.id == id or @tool?.id == id
+  }
+}
 
 // The ids that answers have chosen, by the position of the phrase that was asked about.
 pub type Choices = Map<Int, Set<Text>>
@@ -820,7 +829,7 @@ fn matching_words(phrase: Phrase, context: Context) -> Set<Text> {
 
   var ids = Set<Text>()
   for id, entry in context.scene.entries {
-    if (not phrase.is_pronoun or context.focus.subjects.has(id)) and fits(entry, phrase) {
+    if (not phrase.is_pronoun or context.focus.has(phrase.referent, id)) and fits(entry, phrase) {
       ids.add(id)
     }
   }

@@ -32,8 +32,16 @@ pub spec fn words_fit(phrase: Phrase, id: Text, scene: Scene, focus: Focus) -> B
   entry = scene.entries.get(id) else return false
   is_named = phrase.head is :name | :unsaid and are_adjectives_and_name(phrase.description, entry)
   is_described = phrase.head != :name and are_adjectives(phrase.description, entry.adjectives)
-  (is_named or is_described) and (focus.subjects.has(id) or not phrase.is_pronoun)
+  (is_named or is_described) and (refers_to(phrase, id, focus) or not phrase.is_pronoun)
 }
+
+pub spec fn refers_to(pronoun: Phrase, id: Text, focus: Focus) -> Bool {
+  if not has_turned(pronoun) { return focus.subjects.has(id) }
+  (pronoun.referent != :tool and focus.target?.id == id)
+    or (pronoun.referent != :target and focus.tool?.id == id)
+}
+
+pub spec fn has_turned(phrase: Phrase) -> Bool { phrase.referent is not :unbound | :subjects }
 
 // Whether the thing is present, and fits every word of the phrase and of its places.
 pub spec fn describes(phrase: Phrase, id: Text, scene: Scene, focus: Focus) -> Bool {

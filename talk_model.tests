@@ -39,7 +39,8 @@ fn new_parser(has_traits: Bool) -> Parser<Int> {
   parser
 }
 
-type Head = kind(Kind) | color(Color) | pronoun | anything
+// `turned` is an "it" that means these things, which were the last action's target or tool.
+type Head = kind(Kind) | color(Color) | pronoun | turned(List<Int>) | anything
 
 // A count of 0 means all of them.
 data Phrase { count: Int, head: Head }
@@ -54,7 +55,7 @@ fn Phrase.text(self) -> Text {
   match @head {
     :kind(kind) => "{lead} {kind.text(@count != 1)}"
     :color(color) => "{lead} {color} {if @count == 1 { "one" } else { "ones" }}"
-    :pronoun => ["them", "it", "two of them"][@count]
+    :pronoun | :turned(_) => ["them", "it", "two of them"][@count]
     :anything => ["everything", "a thing", "two things"][@count]
   }
 }
@@ -70,7 +71,7 @@ fn Slot.excepts_a_number(self) -> Bool {
 }
 
 fn Slot.has_pronoun(self) -> Bool {
-  @phrase.head == :pronoun or @support?.head == :pronoun or @excepted?.head == :pronoun
+  @phrase.head is :pronoun | :turned(_) or @support?.head == :pronoun or @excepted?.head == :pronoun
 }
 
 fn Command.roles(self) -> List<Role> { verbs[@verb].1 }
@@ -110,6 +111,7 @@ fn View.fitting(self, phrase: Phrase) -> List<Int> {
     :kind(kind) => of_kind(@world, kind)
     :color(color) => present(@world).filter(at => @world[at].color == color)
     :pronoun => present(@world).filter(at => @focus.has(at))
+    :turned(stand_ins) => present(@world).filter(at => stand_ins.has(at))
     :anything => present(@world)
   }
 }
@@ -119,6 +121,18 @@ fn View.check_focus(self) fails Refusal {
   gone = @focus.filter(at => not @world[at].is_present)
   if not gone.is_empty() { fail :gone(gone.sorted()) }
 }
+
+fn View.check_pronouns(self, command: Command) fails Refusal {
+  if command.slots.any(slot => slot.has_pronoun()) { @check_focus() }
+  gone = command.slots.flat_map(slot => {
+    :turned(stand_ins) = slot.phrase.head else return []
+    stand_ins.filter(at => not @world[at].is_present)
+  })
+
+  if not gone.is_empty() { fail :gone(Set.of(gone).keys().sorted()) }
+}
+
+fn View.does_focus_suit(self, role: Role) -> Bool { @focus.any(at => @suits(at, role)) }
 
 // Applies a count. Until its question is answered, a phrase stands for all that it might mean.
 fn View.count_out(
@@ -237,7 +251,11 @@ fn View.is_target_or_tool(self, at: Int, command: Command) -> Bool {
 }
 
 fn View.work_out(self, command: Command) -> Outcome fails Refusal {
-  if command.slots.any(slot => slot.has_pronoun()) { @check_focus() }
+  @check_pronouns(command)
+  for at, slot in command.slots {
+    if slot.phrase.head is :turned(_) and @does_focus_suit(command.roles()[at]) { fail :other }
+  }
+
   var outcome = Outcome {}, spared = List<Int>(), refusal: Refusal? = none
   for role in [Role.target, :tool, :things, :thing] {
     slot = command.slots.get(command.roles().find(role) else continue) else continue
@@ -266,12 +284,41 @@ fn View.work_out(self, command: Command) -> Outcome fails Refusal {
 }
 
 // A command that's waiting for an answer, or for its rest if there's no `ask`.
-data Open { command: Command, focus: List<Int>, chosen: Map<Spot, List<Int>>, ask: Ask? }
+data Open {
+  command: Command,
+  focus: List<Int>,
+  stand_ins: List<Int>,
+  chosen: Map<Spot, List<Int>>,
+  ask: Ask?,
+}
 
-data Model { world: List<Item>, has_traits: Bool, focus: List<Int> = [], open: Open? = none }
+// The stand-ins are the last action's target and tool.
+data Model {
+  world: List<Item>,
+  has_traits: Bool,
+  focus: List<Int> = [],
+  stand_ins: List<Int> = [],
+  open: Open? = none,
+}
 
 fn Model.view(self, open: Open) -> View {
   View { world: @world, has_traits: @has_traits, focus: open.focus, chosen: open.chosen }
+}
+
+// Turns each bare "it" in the slots from this one on, if only a stand-in suits.
+fn Model.turn(self, take open: Open, start: Int) -> Open {
+  view = @view(open)
+  roles = open.command.roles()
+  for at in start..open.command.slots.size {
+    slot = open.command.slots[at]
+    is_bare_it = slot.phrase == Phrase { count: 1, head: :pronoun } and slot.support is none
+    suitable = present(@world).filter(id => open.stand_ins.has(id) and view.suits(id, roles[at]))
+    if is_bare_it and not view.does_focus_suit(roles[at]) and not suitable.is_empty() {
+      open.command.slots[at].phrase.head = :turned(suitable)
+    }
+  }
+
+  open
 }
 
 fn Model.attempt(edit self, open: Open) -> Expected fails Refusal {
@@ -290,12 +337,14 @@ fn Model.attempt(edit self, open: Open) -> Expected fails Refusal {
   things = outcome.filled.get(:things) else []
   (target, tool) = (outcome.filled.get(:target), outcome.filled.get(:tool))
   @focus = outcome.filled.get(:things) else target else tool else @focus
+  if not open.command.slots.is_empty() { @stand_ins = (target else []) + (tool else []) }
   :action(open.command.verb, things, target else [], tool else [], outcome.skipped)
 }
 
 fn Model.command(edit self, command: Command) -> Expected fails Refusal {
   @open = none
-  @attempt(Open { command, focus: @focus, chosen: Map(), ask: none })
+  open = Open { command, focus: @focus, stand_ins: @stand_ins, chosen: Map(), ask: none }
+  @attempt(@turn(open, 0))
 }
 
 fn Model.choose(edit self, take open: Open, ask: Ask, chosen: [Int]) -> Expected fails Refusal {
@@ -448,8 +497,8 @@ fn Move.text(self, model: Model) -> Text {
 fn Model.hear(edit self, move: Move) -> Expected fails Refusal {
   if move is :command(command) { return @command(command) }
   open = copy @open else panic("only a command is said with no question open")
-  if move != :cancel and open.command.slots.any(slot => slot.has_pronoun()) {
-    @view(open).check_focus() catch refusal {
+  if move != :cancel {
+    @view(open).check_pronouns(open.command) catch refusal {
       @open = none
       fail refusal
     }
@@ -463,7 +512,7 @@ fn Model.hear(edit self, move: Move) -> Expected fails Refusal {
   }
 
   match (move, open.ask) {
-    (:rest(command), _) => @attempt(Open { ..open, command })
+    (:rest(command), _) => @attempt(@turn(Open { ..open, command }, open.command.slots.size))
     (:numbers(numbers), some(ask)) => {
       @choose(open, ask, numbers.map(number => ask.options.get(number - 1) else fail Refusal.other))
     }
@@ -527,7 +576,20 @@ test "so does one whose slots name traits, while those change too" (seed: u32) {
   converse(seed, has_traits: true)
 }
 
-fn converse(seed: u32, has_traits: Bool) {
+test "and so does one that keeps saying \"it\"" (seed: u32) {
+  converse(seed, has_traits: true, is_terse: true)
+}
+
+// Puts "it" in half of the slots that have just been said, and makes the others short, so that
+// actions come often enough for "it" to turn.
+fn shorten(edit command: Command, start: Int, edit rng: Rng) {
+  for edit slot in command.slots[start..] {
+    head: Head = if rng.below(2) == 0 { :pronoun } else { :anything }
+    slot = Slot { phrase: Phrase { count: 1, head }, support: none, excepted: none }
+  }
+}
+
+fn converse(seed: u32, has_traits: Bool, is_terse: Bool = false) {
   var rng = random.new(seed), parser = new_parser(has_traits)
   var model = Model { world: random_world(edit rng), has_traits }
   for edit item in model.world { item.traits = random_traits(edit rng) }
@@ -547,10 +609,16 @@ fn converse(seed: u32, has_traits: Bool) {
     scene = scene_of(model.world)
     if rng.below(10) == 0 {
       model.focus = [rng.below(model.world.size)]
+      model.stand_ins.clear()
       parser.mention(ids(model.focus), scene)
     }
 
-    move = random_move(model, edit rng)
+    var move = random_move(model, edit rng)
+    if is_terse and edit move is :command(command) { shorten(edit command, 0, edit rng) }
+    if is_terse and model.open is some(open) and edit move is :rest(command) {
+      shorten(edit command, open.command.slots.size, edit rng)
+    }
+
     text = move.text(model)
     expected = model.hear(move) catch refusal { Expected.refusal(refusal) }
     reply = parser.hear(text, scene)
