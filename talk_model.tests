@@ -593,10 +593,18 @@ fn converse(seed: u32, has_traits: Bool, is_terse: Bool = false) {
   var rng = random.new(seed), parser = new_parser(has_traits)
   var model = Model { world: random_world(edit rng), has_traits }
   for edit item in model.world { item.traits = random_traits(edit rng) }
-  for _ in 0..100 {
+  for _ in 0..if is_terse { 400 } else { 100 } {
     if rng.below(3) == 0 { change(edit model.world, edit rng) }
     if rng.below(3) == 0 {
       model.world[rng.below(model.world.size)].traits = random_traits(edit rng)
+    }
+
+    // Few things suit, and that keeps changing, often while a question is open.
+    if is_terse and rng.below(2) == 0 {
+      for edit item in model.world {
+        item.traits = random_traits(edit rng).filter(_ => rng.below(2) == 0)
+        item.is_present = rng.below(8) > 0
+      }
     }
 
     world = copy model.world
