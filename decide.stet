@@ -120,7 +120,7 @@ pub fn decide(readings: [Reading], scene: Scene, focus: Focus) -> Decision fails
 
   if meanings.size > 1 { return :ask(:which_meaning(meanings)) }
   if meanings.is_empty() and not unfinished.is_empty() { return :ask(ask_for_rest(unfinished)) }
-  meaning = meanings.first() else {
+  meaning = meanings.pop() else {
     likeliest = failures.min_by(
       failure => (failure.is_misgrouped, failure.is_misreading, rank(failure.problem))
     )
@@ -134,7 +134,7 @@ pub fn decide(readings: [Reading], scene: Scene, focus: Focus) -> Decision fails
     }
   }
 
-  match meaning.outcome {
+  match take meaning.outcome {
     :deed(deed) => :act(deed)
     :doubt(role, doubt) => :ask(:which_things(role, doubt, meaning.readings))
   }

@@ -152,9 +152,9 @@ fn Dialog.try_answer(edit self, pending: Pending, reader: Reader, edit unanswere
   @conclude(decision, pending.focus, reader.scene)
 }
 
-fn Dialog.conclude(edit self, decision: Decision, focus: Focus, scene: Scene) -> Step {
+fn Dialog.conclude(edit self, take decision: Decision, focus: Focus, scene: Scene) -> Step {
   proved require if decision is :ask(query) { decisions.follows(query, @patterns) }
-  claim match decision {
+  claim match old decision {
     :act(deed) =>
       result is :act(done) and identical(done, deed) and (old self).has_acted(deed, self)
     :ask(query) => (old self).asks(result, self, focus)
@@ -162,7 +162,7 @@ fn Dialog.conclude(edit self, decision: Decision, focus: Focus, scene: Scene) ->
       and identical(next.query, query)
   }
 
-  match decision {
+  match take decision {
     :act(deed) => {
       @cancel()
       subjects = deed.subjects()

@@ -54,11 +54,8 @@ pub fn check(reading: Reading, scene: Scene, focus: Focus) fails Problem {
     for phrase in slot.selection.included {
       if not phrase.has_turned() { continue }
       if not may_turn(slot.traits, scene, focus) { changed = phrase.said }
-      for stand_in in [focus.target, focus.tool] {
-        thing = stand_in else continue
-        if focus.has(phrase.referent, thing.id) and not scene.has(thing.id) {
-          gone.push_unique(thing)
-        }
+      for id, text in focus.stand_ins(phrase.referent) {
+        if not scene.has(id) { gone.push_unique(Mention { id, text }) }
       }
     }
   }

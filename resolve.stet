@@ -12,13 +12,15 @@ import ./selections { Selection }
 // was last acted on or mentioned, by id, and the target and the tool are of that same action.
 pub data Focus { subjects: Map<Text, Text> = Map(), target: Mention? = none, tool: Mention? = none }
 
-pub fn Focus.has(self, referent: Referent, id: Text) -> Bool {
-  match referent {
-    :unbound | :subjects => @subjects.has(id)
-    :target => @target?.id == id
-    :tool => @tool?.id == id
-    :target_or_tool => @target?.id == id or @tool?.id == id
+// Returns the things that an "it" has turned to, in the same form as the subjects.
+pub fn Focus.stand_ins(self, referent: Referent) -> Map<Text, Text> {
+  var found = Map<Text, Text>()
+  if referent is :target | :target_or_tool and @target is some(target) {
+    found[target.id] = target.text
   }
+
+  if referent is :tool | :target_or_tool and @tool is some(tool) { found[tool.id] = tool.text }
+  found
 }
 
 // The ids that answers have chosen, by the position of the phrase that was asked about.
@@ -827,11 +829,11 @@ fn matching_words(phrase: Phrase, context: Context) -> Set<Text> {
     result.has(id) == rules.words_fit(phrase, id, context.scene, context.focus)
   }
 
+  stand_ins = context.focus.stand_ins(phrase.referent)
+  referred = if phrase.has_turned() { stand_ins } else { context.focus.subjects }
   var ids = Set<Text>()
   for id, entry in context.scene.entries {
-    if (not phrase.is_pronoun or context.focus.has(phrase.referent, id)) and fits(entry, phrase) {
-      ids.add(id)
-    }
+    if (not phrase.is_pronoun or referred.has(id)) and fits(entry, phrase) { ids.add(id) }
   }
 
   ids

@@ -36,8 +36,10 @@ fn Selection.join(self, text_of: fn(Phrase) -> Text) -> Text {
 pub fn Selection.pronoun(self) -> Text? {
   claim (result is not none) == rules.selection_has_pronoun(self)
 
-  @phrases().filter_map(phrase => phrase.pronoun()).first()
+  first_pronoun(@included) else @exceptions.filter_map(list => first_pronoun(list)).first()
 }
+
+fn first_pronoun(list: [Phrase]) -> Text? { list.filter_map(phrase => phrase.pronoun()).first() }
 
 pub fn Selection.has_place_list(self) -> Bool { @phrases().any(phrase => phrase.has_place_list()) }
 
