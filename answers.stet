@@ -4,7 +4,6 @@ import ./decisions
 import ./patterns { Role }
 import ./phrases { Phrase }
 import ./problems { Problem }
-import ./pronouns
 import ./readings { Reading }
 import ./resolve { Choices, Context, Doubt, Focus, Scope }
 import ./rules
@@ -30,7 +29,7 @@ pub fn apply(query: Query, reader: Reader, focus: Focus) -> Progress? fails Prob
 
   match query {
     :rest(unfinished) => {
-      continued = pronouns.bind(readings.read_rest(unfinished, reader), reader.scene, focus)
+      continued = readings.read_rest(unfinished, reader)
       if continued.is_empty() { none } else { :answered(continued) }
     }
     :which_meaning(meanings) => {

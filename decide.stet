@@ -41,6 +41,9 @@ pub fn Query.lost(self, scene: Scene, focus: Focus) -> Problem? {
 }
 
 fn loss(reading: Reading, scene: Scene, focus: Focus) -> Problem? {
+  claim result is none or result is some(:gone(_))
+  claim if rules.has_lost_pronoun(reading, scene, focus) { result is not none }
+
   pronouns.check(reading, scene, focus) catch problem {
     return if problem is :gone(_) { problem } else { none }
   }
@@ -64,8 +67,7 @@ pub fn decide(readings: [Reading], scene: Scene, focus: Focus) -> Decision fails
   with_places = rivals.find(readings, scene, focus)
   var meanings = List<Meaning>(), unfinished = List<Reading>(), failures = List<Failure>()
   for at, reading in readings {
-    invariant if rules.is_lost(focus, scene)
-        and every other in readings { rules.has_pronoun(other) } {
+    invariant if decisions.speak_of_lost(readings, scene, focus) {
       meanings.is_empty()
         and unfinished.is_empty()
         and failures.size == at

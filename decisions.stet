@@ -7,7 +7,7 @@ import ./decide { Decision, Meaning, Query }
 import ./patterns { Pattern, Role }
 import ./phrases { Phrase }
 import ./questions { Question }
-import ./readings { Deed, Outcome, Piece, Reading }
+import ./readings { Deed, Outcome, Piece, Reading, Slot }
 import ./resolve { Doubt, Focus }
 import ./rules
 import ./scene { Scene }
@@ -152,11 +152,51 @@ pub spec fn are_meanings(
   }
 }
 
+// Whether these are the command's readings, with nothing changed but what a bare "it" refers to.
+pub spec fn binds(bound: [Reading], command: [Reading], scene: Scene, focus: Focus) -> Bool {
+  bound.size == command.size
+    and every at, reading in bound { binds_reading(reading, command[at], scene, focus) }
+}
+
+pub spec fn binds_reading(reading: Reading, before: Reading, scene: Scene, focus: Focus) -> Bool {
+  identical(reading, Reading { ..before, pieces: reading.pieces })
+    and reading.pieces.size == before.pieces.size
+    and every at, piece in reading.pieces { binds_piece(piece, before.pieces[at], scene, focus) }
+}
+
+pub spec fn binds_piece(piece: Piece, before: Piece, scene: Scene, focus: Focus) -> Bool {
+  :slot(earlier) = before else return piece == before
+  piece is :slot(slot)
+    and identical(slot, Slot { ..earlier, selection: slot.selection })
+    and slot.selection.exceptions == earlier.selection.exceptions
+    and slot.selection.included.size == earlier.selection.included.size
+    and every at, phrase in slot.selection.included {
+      binds_phrase(phrase, earlier.selection.included[at], slot.traits, scene, focus)
+    }
+}
+
+// An "it" that was bound before the question keeps its meaning. With no target or tool, it can only
+// ever mean the subjects, and so it needn't be bound.
+pub spec fn binds_phrase(
+  phrase: Phrase,
+  before: Phrase,
+  traits: [Text],
+  scene: Scene,
+  focus: Focus,
+) -> Bool {
+  is_new_it = before.said == "it" and before.places.is_empty() and before.referent == :unbound
+  if not is_new_it or (focus.target is none and focus.tool is none) { return phrase == before }
+  phrase == Phrase { ..before, referent: phrase.referent }
+    and phrase.referent != :unbound
+    and every id: Text {
+      rules.refers_to(phrase, id, focus) == rules.it_means(id, traits, scene, focus)
+    }
+}
+
 // Rule 4. However the words are read, they have a pronoun that means something which has gone.
 pub spec fn speak_of_lost(readings: [Reading], scene: Scene, focus: Focus) -> Bool {
-  rules.is_lost(focus, scene)
-    and not readings.is_empty()
-    and every reading in readings { rules.has_pronoun(reading) }
+  not readings.is_empty()
+    and every reading in readings { rules.has_lost_pronoun(reading, scene, focus) }
 }
 
 // The same, of the command that a question is about.

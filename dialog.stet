@@ -80,11 +80,10 @@ pub fn Dialog.hear(edit self, text: Str, scene: Scene) -> Step fails Problem {
     if @try_answer(pending, reader, edit unanswered) is some(step) { return step }
   }
 
-  command = pronouns.bind(readings.read_command(@patterns, reader), scene, @focus)
+  command = readings.read_command(@patterns, reader)
   if command.is_empty() and @pending is not none { fail unanswered }
   @cancel()
-  decision = decide.decide(command, scene, @focus)
-  proof decisions.keeps_to_patterns(decision, command, @patterns, scene, @focus)
+  decision = @interpret(command, scene, @focus)
   @conclude(decision, @focus, scene)
 }
 
@@ -128,7 +127,7 @@ fn Dialog.try_answer(edit self, pending: Pending, reader: Reader, edit unanswere
   decision = match try progress {
     :narrowed(query) => Decision.ask(query)
     // The whole command is resolved again, since the scene may have changed since it was given.
-    :answered(command) => decide.decide(command, reader.scene, pending.focus) catch problem {
+    :answered(command) => @interpret(command, reader.scene, pending.focus) catch problem {
       if pending.query is :rest(_) {
         unanswered = problem
         return none
@@ -145,11 +144,36 @@ fn Dialog.try_answer(edit self, pending: Pending, reader: Reader, edit unanswere
   } by {
     if progress is some(:answered(command)) {
       decisions.answers_keep_to_patterns(command, pending.query, @patterns)
-      decisions.keeps_to_patterns(decision, command, @patterns, reader.scene, pending.focus)
     }
   }
 
   @conclude(decision, pending.focus, reader.scene)
+}
+
+fn Dialog.interpret(self, take command: List<Reading>, scene: Scene, focus: Focus) -> Decision
+    fails Problem {
+  claim if succeeds {
+    any bound: List<Reading> {
+      decisions.binds(bound, old command, scene, focus)
+        and decisions.is_right(result, bound, scene, focus)
+    }
+  }
+
+  claim if succeeds and rules.all_follow(old command, @patterns) {
+    decisions.is_from(result, @patterns, scene)
+  }
+
+  claim if succeeds and result is :act(deed) { rules.are_present(deed, scene) }
+  claim if decisions.speak_of_lost(old command, scene, focus) { fails :gone(_) }
+
+  bound = pronouns.bind(command, scene, focus)
+  proof decisions.binding_keeps_the_rest(bound, old command, @patterns, scene, focus)
+  decision = decide.decide(bound, scene, focus)
+  prove if rules.all_follow(bound, @patterns) { decisions.is_from(decision, @patterns, scene) } by {
+    decisions.keeps_to_patterns(decision, bound, @patterns, scene, focus)
+  }
+
+  decision
 }
 
 fn Dialog.conclude(edit self, take decision: Decision, focus: Focus, scene: Scene) -> Step {

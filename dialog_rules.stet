@@ -42,25 +42,23 @@ spec fn Dialog.carries_out(
   scene: Scene,
   focus: Focus,
 ) -> Bool {
-  if step is :act(deed) {
-    return decisions.may_act(deed, command, scene, focus) and @has_acted(deed, after)
+  any bound: List<Reading> {
+    decisions.binds(bound, command, scene, focus)
+      and if step is :act(deed) {
+        decisions.may_act(deed, bound, scene, focus) and @has_acted(deed, after)
+      } else {
+        @asks(step, after, focus)
+          and after.pending is some(next)
+          and decisions.may_ask(next.query, bound, scene, focus)
+      }
   }
-
-  @asks(step, after, focus)
-    and after.pending is some(next)
-    and decisions.may_ask(next.query, command, scene, focus)
 }
 
-// No question is left open, and a pronoun now means the deed's things, or else its target or tool.
-// Nothing is remembered of an earlier deed, unless this one has no slot.
+// No question is left open, and pronouns now go by this deed, unless it has no slot.
 spec fn Dialog.has_acted(self, deed: Deed, after: Dialog) -> Bool {
-  if after.pending is not none { return false }
-  subject = deed.target else deed.tool
-  if deed.things.is_empty() and subject is none { return identical(after.focus, @focus) }
-  after.focus.target?.id == deed.target and after.focus.tool?.id == deed.tool and every id: Text {
-    after.focus.subjects.has(id)
-      == if deed.things.is_empty() { subject == id } else { deed.things.has(id) }
-  }
+  has_slot = not deed.things.is_empty() or deed.target is not none or deed.tool is not none
+  after.pending is none
+    and if has_slot { rules.remembers(after.focus, deed) } else { identical(after.focus, @focus) }
 }
 
 // The question that's returned is the one that's kept, along with what its command's pronouns mean.

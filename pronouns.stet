@@ -1,28 +1,41 @@
 // After "put the key in the box", the "it" of "close it" is the box, since a key can't be closed.
+import ./decisions
 import ./patterns { Traits }
-import ./phrases { Phrase, Referent }
+import ./phrases { Referent }
 import ./problems { Mention, Problem }
-import ./readings { Reading }
+import ./readings { Piece, Reading, Slot }
 import ./resolve { Focus }
+import ./rules
 import ./scene { Scene }
 
 // Decides whether each bare "it" that has just been said turns to the target or the tool. That's
 // only done once, so that it can't come to mean another thing while a question is open.
 pub fn bind(take command: List<Reading>, scene: Scene, focus: Focus) -> List<Reading> {
+  claim decisions.binds(result, old command, scene, focus)
+
   if focus.target is none and focus.tool is none { return command }
-  for edit reading in command {
-    for edit piece in reading.pieces {
-      if edit piece is :slot(slot) {
-        for edit phrase in slot.selection.included {
-          if phrase.is_bare_it() and phrase.referent == :unbound {
-            phrase.referent = referent_for(slot.traits, scene, focus)
-          }
-        }
+  for edit reading in command { bind_reading(edit reading, scene, focus) }
+  command
+}
+
+fn bind_reading(edit reading: Reading, scene: Scene, focus: Focus) {
+  proved require focus.target is not none or focus.tool is not none
+  claim decisions.binds_reading(reading, old reading, scene, focus)
+
+  for edit piece in reading.pieces { bind_piece(edit piece, scene, focus) }
+}
+
+fn bind_piece(edit piece: Piece, scene: Scene, focus: Focus) {
+  proved require focus.target is not none or focus.tool is not none
+  claim decisions.binds_piece(piece, old piece, scene, focus)
+
+  if edit piece is :slot(slot) {
+    for edit phrase in slot.selection.included {
+      if phrase.is_bare_it() and phrase.referent == :unbound {
+        phrase.referent = referent_for(slot.traits, scene, focus)
       }
     }
   }
-
-  command
 }
 
 fn referent_for(traits: Traits, scene: Scene, focus: Focus) -> Referent {
@@ -37,6 +50,8 @@ fn referent_for(traits: Traits, scene: Scene, focus: Focus) -> Referent {
 
 // Nothing takes the place of a subject that has gone, or of one that suits.
 fn may_turn(traits: Traits, scene: Scene, focus: Focus) -> Bool {
+  claim result == rules.may_turn(traits, scene, focus)
+
   focus.subjects.all((id, _) => scene.is_unsuitable(id, traits))
 }
 
@@ -46,20 +61,35 @@ fn suits(thing: Mention?, traits: Traits, scene: Scene) -> Bool {
 
 // Fails if a pronoun of the reading can't mean what it did when it was said.
 pub fn check(reading: Reading, scene: Scene, focus: Focus) fails Problem {
+  claim if rules.has_lost_pronoun(reading, scene, focus) { fails :gone(_) }
+  claim if succeeds and rules.has_pronoun(reading) { rules.turns_rightly(reading, scene, focus) }
+
   pronoun = reading.pronoun() else return
-  resolve.check_pronoun(pronoun, focus, scene)
-  var gone = List<Mention>(), changed: Text? = none
+  var gone = List<Mention>()
   for piece in reading.pieces {
-    :slot(slot) = piece else continue
-    for phrase in slot.selection.included {
-      if not phrase.has_turned() { continue }
-      if not may_turn(slot.traits, scene, focus) { changed = phrase.said }
-      for id, text in focus.stand_ins(phrase.referent) {
-        if not scene.has(id) { gone.push_unique(Mention { id, text }) }
-      }
-    }
+    if piece is :slot(slot) { add_lost_stand_ins(edit gone, slot, scene, focus) }
   }
 
   if not gone.is_empty() { fail :gone(gone) }
-  if changed is some(said) { fail :changed(said) }
+  resolve.check_pronoun(pronoun, focus, scene)
+
+  // A subject may have come to suit while a question was open.
+  for piece in reading.pieces {
+    :slot(slot) = piece else continue
+    turned = slot.selection.included.first_where(phrase => phrase.has_turned()) else continue
+    if not may_turn(slot.traits, scene, focus) { fail :changed(turned.said) }
+  }
+}
+
+fn add_lost_stand_ins(edit gone: List<Mention>, slot: Slot, scene: Scene, focus: Focus) {
+  claim if not (old gone).is_empty()
+      or any phrase in slot.selection.included { rules.has_lost_stand_in(phrase, scene, focus) } {
+    not gone.is_empty()
+  }
+
+  for phrase in slot.selection.included {
+    for id, text in focus.stand_ins(phrase.referent) {
+      if not scene.has(id) { gone.push_unique(Mention { id, text }) }
+    }
+  }
 }

@@ -168,6 +168,7 @@ test "if what it turned to has gone by the answer, I'm told and the question is 
   expect reply("{start} / {each("blue", "of course")}") == "I no longer see the red box."
   expect reply("{start} / blue / blue") == "I don't understand that."
   expect reply("{start} / take it") == "take coin"
+  expect reply("{start} / [remove coin] / blue") == "I no longer see the red box."
   expect reply("{both_suit} / close it / [remove red_box] / the jar")
     == "I no longer see the red box."
 }

@@ -141,3 +141,38 @@ pub proof fn only_the_unsuitable_is_skipped(
     and scene.entries.get(id) is some(entry)
     and every name in slot.traits { not entry.traits.has(name) }
 }
+
+// While a thing that was last spoken of suits the slot, a pronoun there means no other thing.
+pub proof fn it_never_turns_from_what_suits(
+  reading: Reading,
+  slot: Slot,
+  pronoun: Phrase,
+  suitable: Text,
+  id: Text,
+  deed: Deed,
+  scene: Scene,
+  focus: Focus,
+) {
+  require rules.permits(reading, deed, scene, focus), reading.pieces.has(:slot(slot))
+  require slot.selection.included.has(pronoun), pronoun.is_pronoun
+  require focus.subjects.has(suitable), rules.suits(suitable, slot.traits, scene)
+  require describes(pronoun, id, scene, focus)
+  claim focus.subjects.has(id)
+}
+
+// A pronoun only means something from the last action, or else from what was mentioned since.
+pub proof fn pronouns_mean_nothing_older(
+  pronoun: Phrase,
+  id: Text,
+  deed: Deed,
+  mentioned: [Text],
+  scene: Scene,
+  focus: Focus,
+) {
+  require pronoun.is_pronoun, describes(pronoun, id, scene, focus)
+  claim if rules.remembers(focus, deed) {
+    deed.things.has(id) or deed.target == id or deed.tool == id
+  }
+
+  claim if rules.is_only_on(focus, mentioned) { mentioned.has(id) }
+}

@@ -369,7 +369,7 @@ pub fn Reading.outcome(self, scene: Scene, focus: Focus) -> Outcome fails Proble
     rules.may_doubt(self, role, doubt, scene, focus)
   }
 
-  claim if rules.has_pronoun(self) and rules.is_lost(focus, scene) { fails :gone(_) }
+  claim if rules.has_lost_pronoun(self, scene, focus) { fails :gone(_) }
 
   pronouns.check(self, scene, focus)
   target = @fill(:target, Set(), scene, focus)

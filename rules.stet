@@ -394,7 +394,58 @@ pub spec fn is_only_on(focus: Focus, ids: [Text]) -> Bool {
     and focus.tool is none
 }
 
-// Rule 4.
+// Rule 10. The subjects are the deed's things, or else its target or tool, and nothing is left of
+// an earlier deed.
+pub spec fn remembers(focus: Focus, deed: Deed) -> Bool {
+  subject = deed.target else deed.tool
+  focus.target?.id == deed.target and focus.tool?.id == deed.tool and every id: Text {
+    focus.subjects.has(id)
+      == if deed.things.is_empty() { subject == id } else { deed.things.has(id) }
+  }
+}
+
+// What a bare "it" means, if it's said now in a slot that has these traits.
+pub spec fn it_means(id: Text, traits: [Text], scene: Scene, focus: Focus) -> Bool {
+  has_stand_in = (focus.target is some(target) and may_stand_in(target.id, traits, scene, focus))
+    or (focus.tool is some(tool) and may_stand_in(tool.id, traits, scene, focus))
+  if has_stand_in { may_stand_in(id, traits, scene, focus) } else { focus.subjects.has(id) }
+}
+
+pub spec fn may_stand_in(id: Text, traits: [Text], scene: Scene, focus: Focus) -> Bool {
+  may_turn(traits, scene, focus)
+    and (focus.target?.id == id or focus.tool?.id == id)
+    and scene.entries.has(id)
+    and suits(id, traits, scene)
+}
+
+pub spec fn may_turn(traits: [Text], scene: Scene, focus: Focus) -> Bool {
+  every id, _ in focus.subjects { scene.entries.has(id) and not suits(id, traits, scene) }
+}
+
+// Rule 9.
+pub spec fn turns_rightly(reading: Reading, scene: Scene, focus: Focus) -> Bool {
+  every piece in reading.pieces {
+    if piece is :slot(slot) {
+      every phrase in slot.selection.included {
+        if has_turned(phrase) { may_turn(slot.traits, scene, focus) }
+      }
+    }
+  }
+}
+
+// Rule 4. Any pronoun needs all the subjects, and an "it" needs all that it has turned to as well.
+pub spec fn has_lost_pronoun(reading: Reading, scene: Scene, focus: Focus) -> Bool {
+  has_pronoun(reading)
+    and (is_lost(focus, scene) or any piece in reading.pieces {
+      piece is :slot(slot)
+        and any phrase in slot.selection.included { has_lost_stand_in(phrase, scene, focus) }
+    })
+}
+
+pub spec fn has_lost_stand_in(phrase: Phrase, scene: Scene, focus: Focus) -> Bool {
+  has_turned(phrase) and any id: Text { refers_to(phrase, id, focus) and not scene.entries.has(id) }
+}
+
 pub spec fn is_lost(focus: Focus, scene: Scene) -> Bool {
   any id, _ in focus.subjects { not scene.entries.has(id) }
 }
@@ -424,7 +475,8 @@ pub spec fn has_pronoun(reading: Reading) -> Bool {
 // acts on those that suit and lists the others as skipped, which is rule 8.
 pub spec fn permits(reading: Reading, deed: Deed, scene: Scene, focus: Focus) -> Bool {
   deed.verb == reading.verb
-    and not (has_pronoun(reading) and is_lost(focus, scene))
+    and not has_lost_pronoun(reading, scene, focus)
+    and (not has_pronoun(reading) or turns_rightly(reading, scene, focus))
     and is_filled(reading, :things, deed.things.size)
     and is_filled(reading, :target, Int(deed.target is not none))
     and is_filled(reading, :tool, Int(deed.tool is not none))

@@ -123,13 +123,13 @@ fn View.check_focus(self) fails Refusal {
 }
 
 fn View.check_pronouns(self, command: Command) fails Refusal {
-  if command.slots.any(slot => slot.has_pronoun()) { @check_focus() }
   gone = command.slots.flat_map(slot => {
     :turned(stand_ins) = slot.phrase.head else return []
     stand_ins.filter(at => not @world[at].is_present)
   })
 
   if not gone.is_empty() { fail :gone(Set.of(gone).keys().sorted()) }
+  if command.slots.any(slot => slot.has_pronoun()) { @check_focus() }
 }
 
 fn View.does_focus_suit(self, role: Role) -> Bool { @focus.any(at => @suits(at, role)) }

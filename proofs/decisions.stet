@@ -52,3 +52,15 @@ pub proof fn answers_keep_to_patterns(command: [Reading], query: Query, patterns
   require follows(query, patterns), completes(command, query)
   claim rules.all_follow(command, patterns)
 }
+
+pub proof fn binding_keeps_the_rest(
+  bound: [Reading],
+  command: [Reading],
+  patterns: [Pattern],
+  scene: Scene,
+  focus: Focus,
+) {
+  require binds(bound, command, scene, focus)
+  claim if rules.all_follow(command, patterns) { rules.all_follow(bound, patterns) }
+  claim if speak_of_lost(command, scene, focus) { speak_of_lost(bound, scene, focus) }
+}
