@@ -8,7 +8,7 @@ import ./patterns { Pattern, Role }
 import ./phrases { Phrase }
 import ./questions { Question }
 import ./readings { Deed, Outcome, Piece, Reading, Slot }
-import ./resolve { Doubt, Focus }
+import ./resolve { Context, Doubt, Focus }
 import ./rules
 import ./scene { Scene }
 
@@ -83,8 +83,8 @@ pub spec fn is_dropped(reading: Reading, readings: [Reading], scene: Scene, focu
   may_give_way(reading, readings, scene, focus) or reading.outcome(scene, focus) fails _
 }
 
-// Whether an exception of the reading has an item that another reads as a place, and that describes
-// nothing which suits the slot.
+// Whether an exception of the reading has an item that fits as a place in another, and that
+// describes nothing which suits the slot.
 pub spec fn may_give_way(
   reading: Reading,
   readings: [Reading],
@@ -94,17 +94,26 @@ pub spec fn may_give_way(
   any piece in reading.pieces {
     piece is :slot(slot) and any list in slot.selection.exceptions {
       any item in list {
-        is_read_as_place(item.at, slot.role, readings)
+        fits_as_place(item.at, slot.role, readings, scene, focus)
           and suits_nothing(item, slot.traits, scene, focus)
       }
     }
   }
 }
 
-pub spec fn is_read_as_place(at: Int, role: Role, readings: [Reading]) -> Bool {
+pub spec fn fits_as_place(
+  at: Int,
+  role: Role,
+  readings: [Reading],
+  scene: Scene,
+  focus: Focus,
+) -> Bool {
   any reading in readings {
     any piece in reading.pieces {
-      piece is :slot(slot) and slot.role == role and rules.has_place_at(slot.selection, at)
+      piece is :slot(slot)
+        and slot.role == role
+        and rules.has_place_at(slot.selection, at)
+        and rules.do_places_fit(slot.selection, Context { scene, focus, choices: slot.choices })
     }
   }
 }

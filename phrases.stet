@@ -111,6 +111,8 @@ pub fn Phrase.is_everything(self) -> Bool { @quantity == :all and @is_nondescrip
 
 // Whether a place of the phrase, or of a phrase in its places, has several anchors.
 pub fn Phrase.has_place_list(self) -> Bool {
+  claim result == rules.has_place_list(self)
+
   @places.any(
     place => place.anchors.size > 1 or place.anchors.any(anchor => anchor.has_place_list())
   )

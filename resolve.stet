@@ -122,6 +122,7 @@ fn gather(
   }
 
   claim if succeeds { result.size == included.size }
+  claim if succeeds { are_all_present(included, context) }
   claim if succeeds {
     every at, phrase in included {
       every id: Text {
@@ -221,6 +222,11 @@ fn union_of(groups: [Set<Text>]) -> Set<Text> {
 fn check_included(included: [Phrase], groups: [Set<Text>], scope: Scope, context: Context)
     fails Problem {
   require groups.size == included.size
+  claim if succeeds and scope is :sparing(_) and every at, phrase in included {
+    every id in groups[at] { rules.fits(phrase, id, context) }
+  } {
+    rules.do_lists_fit(included, :included, context)
+  }
 
   if not included.any(phrase => phrase.has_place_list()) { return }
   if scope is :offered(_) { return check_place_lists(included, groups, context) }
@@ -232,31 +238,62 @@ fn check_included(included: [Phrase], groups: [Set<Text>], scope: Scope, context
 // count together, as in "the cups and plates on the table and the shelf".
 fn check_place_lists(list: [Phrase], groups: [Set<Text>], context: Context) fails Problem {
   require groups.size == list.size
+  claim every standing: rules.Standing {
+    if succeeds and stand_for(groups, list, standing, context) {
+      rules.do_lists_fit(list, standing, context)
+    }
+  }
 
   for phrase in list {
     if not phrase.has_place_list() { continue }
-    for place in phrase.places {
-      held = holders(list, groups, place, context.scene)
-      anchors = place.anchors.map(anchor => matching(anchor, context))
-      for at, anchor in place.anchors {
-        if anchors[at].has_any(held) { continue }
-        if not place.may_be_empty(at) { fail :not_there(phrase.full_text()) }
-        check_present(anchor, context)
-      }
+    for place in phrase.places { check_place(place, phrase, list, groups, context) }
+  }
+}
 
-      check_place_lists(place.anchors, anchors, context)
+// Checks one place of this phrase of the list.
+fn check_place(place: Place, phrase: Phrase, list: [Phrase], groups: [Set<Text>], context: Context)
+    fails Problem {
+  require groups.size == list.size
+  claim if succeeds { rules.do_lists_fit(place.anchors, :anchor, context) }
+  claim every standing: rules.Standing {
+    if succeeds and stand_for(groups, list, standing, context) {
+      rules.do_anchors_fit(place, list, standing, context)
     }
   }
+
+  held = holders(list, groups, place, context.scene)
+  anchors = place.anchors.map(anchor => matching(anchor, context))
+  for at, anchor in place.anchors {
+    invariant every done in 0..at {
+      any holder: Text {
+        describes(place.anchors[done], holder, context.scene, context.focus)
+          and (place.may_be_empty(done) or held.has(holder))
+      }
+    }
+
+    if anchors[at].has_any(held) { continue }
+    if not place.may_be_empty(at) { fail :not_there(phrase.full_text()) }
+    check_present(anchor, context)
+  }
+
+  prove stand_for(anchors, place.anchors, :anchor, context)
+  check_place_lists(place.anchors, anchors, context)
 }
 
 // Fails unless there are as many things as the phrase asks for. It doesn't matter which are meant.
 fn check_present(phrase: Phrase, context: Context) fails Problem {
+  claim if succeeds {
+    any id: Text { describes(phrase, id, context.scene, context.focus) }
+  }
+
   var groups: List<Set<Text>> = [require_matches(phrase, context)], unasked = List<Doubt>()
   _ = resolve_list([phrase], edit groups, context, edit unasked)
 }
 
 // Whether a command's phrases and exceptions all have things in their places, whatever that leaves.
 pub fn do_places_fit(selection: Selection, context: Context) -> Bool {
+  claim if result { rules.do_places_fit(selection, context) }
+
   scope = Scope.sparing(Set())
   var unasked = List<Doubt>()
   {
@@ -371,6 +408,12 @@ fn resolve_exceptions(
     rules.are_exceptions_settled(selection, context)
   }
 
+  claim if succeeds and is_whole {
+    every turn, list in selection.exceptions {
+      rules.is_list_placed(list, :excepted(selection, turn), context)
+    }
+  }
+
   doubts_before = doubts.size
   var excepted = List<Set<Text>>(), left = whole
   for turn, list in selection.exceptions {
@@ -380,11 +423,26 @@ fn resolve_exceptions(
     }
 
     invariant are_excepted(excepted, selection.exceptions[..turn], old whole, context)
+    invariant every id in left { (old whole).has(id) }
     invariant every id in old whole { left.has(id) or is_in_any(excepted, id) }
     invariant if doubts.size == doubts_before and is_whole {
       is_remaining(left, selection, turn, context) and every done in 0..turn {
         rules.is_list_settled(selection.exceptions[done], selection, done, context)
       }
+    }
+
+    invariant if is_whole {
+      every done in 0..turn {
+        rules.is_list_placed(selection.exceptions[done], :excepted(selection, done), context)
+      }
+    }
+
+    prove if doubts.size > doubts_before {
+      rules.is_about_selection(doubts[doubts_before], selection, context)
+    }
+
+    prove if is_whole {
+      every id in left { rules.may_remain(selection, turn, id, context) }
     }
 
     ids = resolve_exception(list, left, context, edit doubts)
@@ -417,6 +475,14 @@ fn resolve_exception(
           rules.is_list_settled(list, selection, turn, context)
         }
       }
+    }
+  }
+
+  claim every standing: rules.Standing {
+    if succeeds
+        and standing is :excepted(selection, turn)
+        and every id in left { rules.may_remain(selection, turn, id, context) } {
+      rules.is_list_placed(list, standing, context)
     }
   }
 
@@ -862,6 +928,12 @@ fn holders(list: [Phrase], groups: [Set<Text>], place: Place, scene: Scene) -> S
     if phrase.places.has(place) { has_holders(result, groups[at], place, scene) }
   }
 
+  claim every holder in result {
+    any at in 0..list.size {
+      list[at].places.has(place) and any id in groups[at] { rules.holds(holder, id, place, scene) }
+    }
+  }
+
   var found = Set<Text>()
   for at, phrase in list {
     if phrase.places.has(place) { add_holders(edit found, groups[at], place, scene) }
@@ -873,6 +945,9 @@ fn holders(list: [Phrase], groups: [Set<Text>], place: Place, scene: Scene) -> S
 fn add_holders(edit found: Set<Text>, ids: Set<Text>, place: Place, scene: Scene) {
   claim every id in old found { found.has(id) }
   claim has_holders(found, ids, place, scene)
+  claim every holder in found {
+    (old found).has(holder) or any id in ids { rules.holds(holder, id, place, scene) }
+  }
 
   for id in ids {
     entry = scene.entries.get(id) else panic("a match is in the scene")

@@ -14,7 +14,7 @@ pub data Rival { role: Role, anchors: Map<Int, Text> }
 // A reading counts even if it then leaves nothing to act on. Otherwise the hall would be read as a
 // thing, and its light turned off.
 pub fn find(readings: [Reading], scene: Scene, focus: Focus) -> List<Rival> {
-  claim are_from(result, readings)
+  claim are_from(result, readings, scene, focus)
 
   var found = List<Rival>()
   for reading in readings {
@@ -32,9 +32,11 @@ pub fn find(readings: [Reading], scene: Scene, focus: Focus) -> List<Rival> {
   found
 }
 
-pub spec fn are_from(rivals: [Rival], readings: [Reading]) -> Bool {
+pub spec fn are_from(rivals: [Rival], readings: [Reading], scene: Scene, focus: Focus) -> Bool {
   every rival in rivals {
-    every at, _ in rival.anchors { decisions.is_read_as_place(at, rival.role, readings) }
+    every at, _ in rival.anchors {
+      decisions.fits_as_place(at, rival.role, readings, scene, focus)
+    }
   }
 }
 
@@ -59,7 +61,7 @@ fn anchors_of(list: [Phrase]) -> Map<Int, Text> {
 // does, as in "the lights in the kitchen, the fan and the hall", it may be meant as a thing.
 pub fn overrule(rivals: [Rival], reading: Reading, scene: Scene, focus: Focus) -> Bool {
   claim every readings: List<Reading> {
-    if result and are_from(rivals, readings) {
+    if result and are_from(rivals, readings, scene, focus) {
       decisions.may_give_way(reading, readings, scene, focus)
     }
   }

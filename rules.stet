@@ -387,6 +387,88 @@ pub spec fn has_anchor_at(phrase: Phrase, at: Int) -> Bool {
   }
 }
 
+// Whether each phrase of a selection has a thing in its places, and each list of places fits.
+pub spec fn do_places_fit(selection: Selection, context: Context) -> Bool {
+  (every phrase in selection.included {
+    any id: Text { describes(phrase, id, context.scene, context.focus) }
+  })
+    and do_lists_fit(selection.included, :included, context)
+    and every turn, list in selection.exceptions {
+      is_list_placed(list, :excepted(selection, turn), context)
+    }
+}
+
+// Where a phrase stands, which says what things count for its places. An exception has its turn.
+pub type Standing = included | excepted(Selection, Int) | anchor
+
+pub spec fn stands_for(phrase: Phrase, standing: Standing, id: Text, context: Context) -> Bool {
+  describes(phrase, id, context.scene, context.focus) and match standing {
+    :included => fits(phrase, id, context) and not leaves_out(phrase, id, false, context.scene)
+    :excepted(selection, turn) => may_remain(selection, turn, id, context)
+    :anchor => true
+  }
+}
+
+// While there may be a question to ask, it isn't known what the earlier exceptions take out.
+pub spec fn may_remain(selection: Selection, turn: Int, id: Text, context: Context) -> Bool {
+  remains(selection, turn, id, context)
+    or (any_fits(selection.included, id, context)
+      and any doubt: Doubt { is_about_selection(doubt, selection, context) })
+}
+
+pub spec fn is_list_placed(list: [Phrase], standing: Standing, context: Context) -> Bool {
+  do_lists_fit(list, standing, context) and every phrase in list {
+    any id: Text { stands_for(phrase, standing, id, context) }
+  }
+}
+
+// Whether each list of places that these phrases have fits, however deep it is.
+pub spec fn do_lists_fit(list: [Phrase], standing: Standing, context: Context) -> Bool {
+  every phrase in list {
+    if has_place_list(phrase) {
+      every place in phrase.places {
+        do_anchors_fit(place, list, standing, context)
+          and do_lists_fit(place.anchors, :anchor, context)
+      }
+    }
+  }
+}
+
+pub spec fn has_place_list(phrase: Phrase) -> Bool {
+  any place in phrase.places {
+    place.anchors.size > 1 or any anchor in place.anchors { has_place_list(anchor) }
+  }
+}
+
+// Each anchor is present, and the first and last hold a thing of a phrase that has the place.
+pub spec fn do_anchors_fit(
+  place: Place,
+  list: [Phrase],
+  standing: Standing,
+  context: Context,
+) -> Bool {
+  every at, anchor in place.anchors {
+    any holder: Text {
+      describes(anchor, holder, context.scene, context.focus)
+        and (0 < at < place.anchors.size - 1 or holds_any(holder, place, list, standing, context))
+    }
+  }
+}
+
+pub spec fn holds_any(
+  holder: Text,
+  place: Place,
+  list: [Phrase],
+  standing: Standing,
+  context: Context,
+) -> Bool {
+  any phrase in list {
+    phrase.places.has(place) and any id: Text {
+      stands_for(phrase, standing, id, context) and holds(holder, id, place, context.scene)
+    }
+  }
+}
+
 // Whether the subjects are these and no others, with no target or tool beside them.
 pub spec fn is_only_on(focus: Focus, ids: [Text]) -> Bool {
   (every id: Text { focus.subjects.has(id) == ids.has(id) })

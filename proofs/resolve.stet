@@ -12,6 +12,24 @@ spec fn are_matches(groups: [Set<Text>], list: [Phrase], context: Context) -> Bo
   }
 }
 
+spec fn are_all_present(list: [Phrase], context: Context) -> Bool {
+  every phrase in list {
+    any id: Text { describes(phrase, id, context.scene, context.focus) }
+  }
+}
+
+// Whether each phrase of a list has a group, of things that count for its places.
+spec fn stand_for(
+  groups: [Set<Text>],
+  list: [Phrase],
+  standing: rules.Standing,
+  context: Context,
+) -> Bool {
+  groups.size == list.size and every at, phrase in list {
+    every id in groups[at] { rules.stands_for(phrase, standing, id, context) }
+  }
+}
+
 // Whether the groups have kept just those of their things that fit.
 spec fn are_narrowed(
   groups: [Set<Text>],
