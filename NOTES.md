@@ -7,6 +7,8 @@
   has gone or stopped suiting, I'm told. If it had turned and the key now suits, the problem is `:changed`.
 - **Which "it" is bare?** One with no place of its own, even in a list or before an exception. So it turns
   in "close it and the jar", but not in "close it on the table", or as an answer to "Which box?".
+- **What if the key suits a slot of another pattern that the words fit?** Each reading goes by its own slot.
+  So with `turn <thing:container>` and `turn <thing:opener> in <target>`, "turn it" is complete with the box.
 
 ## Questions that the owner has settled
 - **What does "the two red boxes except the small one" count?** Either count is accepted. With two

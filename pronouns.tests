@@ -12,6 +12,8 @@ const sentences: List<(Text, Text)> = [
   ("look", "look"),
   ("empty", "empty <things:container>"),
   ("dig", "dig at <target> with <tool>"),
+  ("spin", "turn <thing:container>"),
+  ("twist", "turn <thing:opener> in <target>"),
 ]
 
 fn cellar() -> List<Thing> {
@@ -98,6 +100,11 @@ test "each \"it\" goes by its own slot" {
     == "unlock door with wand"
   expect reply("{key_in_box} / put everything in it")
     == "put blue_box jar key wand door coin marble -> red_box"
+}
+
+test "so does each reading of the same words" {
+  expect reply("{key_in_box} / turn it") == "spin red_box"
+  expect reply("{key_in_box} / turn it in the door") == "twist key -> door"
 }
 
 test "other pronouns don't turn" {
