@@ -1,5 +1,10 @@
 // Commands such as "burn all but one of the boxes", where the exception says what "all" is of.
+import random
+import ./conversation { new_parser }
+import ./model { combinations, endings }
 import ./store { reply }
+import ./visible { Thing }
+import ./worlds { Kind, ids, maybe_color, of_kind, random_world, scene_of }
 
 test "\"all but\" a number of a kind is only of that kind" {
   exception = each("one of the boxes", "one box")
@@ -33,4 +38,52 @@ test "\"everything\", and \"all\" with any other exception, cover the whole scen
     == "burn red_box blue_box green_box red_cup blue_cup key coin"
   expect reply("burn all but {each("the two", "both")} cups")
     == "burn red_box blue_box lamp green_box key coin"
+}
+
+// Each "_" is where the exception goes, and a "/" ends an unfinished command.
+const frames: List<Text> = [
+  "take all _",
+  "take the stick and all _",
+  "turn all off _",
+  "move all _ to the crate",
+  "move all to the crate _",
+  "move all / to the crate _",
+]
+
+test "\"all but\" some number of a kind acts on the rest of that kind, and no other" (seed: u32) {
+  var rng = random.new(seed)
+  for _ in 0..20 {
+    var world = random_world(edit rng)
+    for edit item in world { item.is_scenery = rng.below(4) == 0 }
+    scene = scene_of(world, ["stick", "crate"].map(id => Thing { id, names: [id] }))
+    kind = Kind { noun: world[0].noun, color: maybe_color(edit rng), is_small: false }
+    (count, fitting) = (1 + rng.below(2), of_kind(world, kind))
+    var parser = new_parser()
+    parser.mention(ids(fitting), scene)
+
+    // The things that are of the kind, for each thing that its place could be.
+    var groups: List<List<Int>> = [fitting], place = ""
+    if world.get(world[0].support) is some(support) and rng.below(2) == 0 {
+      place = "{["on", "from", "that are on"][rng.below(3)]} the {support.noun}"
+      groups = of_kind(world, Kind { noun: support.noun, color: none, is_small: false })
+        .map(holder => fitting.filter(at => world[at].support == holder))
+    }
+
+    number = [["one", "1", "any one"], ["two", "2", "any two"]][count - 1][rng.below(3)]
+    noun = [kind.text(count > 1), "of the {kind.text(true)}", "of them"][rng.below(3)]
+    opening = ["but", "except", "except for", "apart from"][rng.below(4)]
+    frame = frames[rng.below(frames.size)]
+    command = frame.replace("_", "{opening} {number} {noun} {place}")
+    (start, rest) = command.cut('/')
+    if rest is not none { _ = parser.hear(start, scene) }
+
+    // "From" also says where the stick is, and it's nowhere.
+    others: List<Text> = if frame.contains("stick") { ["stick"] } else { [] }
+    if not others.is_empty() and place.starts_with("from") { groups.clear() }
+    possible = groups
+      .filter(group => group.size > count)
+      .flat_map(group => combinations(group, group.size - count))
+    expect Set.of(endings(parser, rest else start, scene).map(ending => ending.things))
+      == Set.of(possible.map(things => ids(things) + others))
+  }
 }
