@@ -1,14 +1,9 @@
 # Notes
 
 ## Open questions about the spec
-- **Does "it" turn to the box if the key has gone?** No. Rule 4 comes first, so I'm told about the key. If
-  it's the box that has gone, that doesn't suit: "it" turns to a tool that does, or the problem is the key's.
-- **Can "it" turn while a question is open?** No, it keeps the meaning that it had when I said it. If that
-  has gone or stopped suiting, I'm told. If it had turned and the key now suits, the problem is `:changed`.
-- **Which "it" is bare?** One with no place of its own, even in a list or before an exception. So it turns
-  in "close it and the jar", but not in "close it on the table", or as an answer to "Which box?".
-- **What if the key suits a slot of another pattern that the words fit?** Each reading goes by its own slot.
-  So with `turn <thing:container>` and `turn <thing:opener> in <target>`, "turn it" is complete with the box.
+- **Is "all but one on the table" a number of a kind?** Yes, it's only of the things on the table, as "all
+  but one of the things on the table" is. "All but a box" and "all but both cups" have no number of their
+  own, and "all on the table but one box" has said what it's of, so none of those is only boxes or cups.
 
 ## Questions that the owner has settled
 - **What does "the two red boxes except the small one" count?** Either count is accepted. With two
@@ -51,6 +46,14 @@
   exception that's only a number offers only what suits. So each answer ends in the problem.
 - **Do a verb's patterns conflict if their words only overlap?** Yes, if they have the same slots with other
   traits, as `turn|switch off <things:a>` and `turn off <things:b>` do. `<thing:a>` and `<things:b>` don't.
+- **Does "it" turn to the box if the key has gone?** No. Rule 4 comes first, so I'm told about the key. If
+  it's the box that has gone, that doesn't suit: "it" turns to a tool that does, or the problem is the key's.
+- **Can "it" turn while a question is open?** No, it keeps the meaning that it had when I said it. If that
+  has gone or stopped suiting, I'm told. If it had turned and the key now suits, the problem is `:changed`.
+- **Which "it" is bare?** One with no place of its own, even in a list or before an exception. So it turns
+  in "close it and the jar", but not in "close it on the table", or as an answer to "Which box?".
+- **What if the key suits a slot of another pattern that the words fit?** Each reading goes by its own slot.
+  So with `turn <thing:container>` and `turn <thing:opener> in <target>`, "turn it" is complete with the box.
 
 ## Rules that must always hold
 1. An action only names things that are present, and that fit every word I used for them.
@@ -68,6 +71,7 @@
 9. "It" never turns to the last action's target or tool while something that it usually means suits the slot.
 10. "It" only ever means something from the last action that had a slot, or what the program has mentioned
     since.
+11. "All but" some number of a kind of thing only ever acts on that kind.
 
 ## Other rules
 - "It" and "them" usually mean the things of the last action, or else its target or tool. An action with
@@ -101,6 +105,9 @@
   any thing, and not for an earlier command's noun. A bare "the ones" isn't understood.
 - With no noun, "each" and a number are of what "them" means, but "all" is everything. A bare "every"
   isn't understood.
+- A bare "all" is only of one kind if its first exception, early or late, begins with a number of that
+  kind, such as "one box on the table" or "two of them". It then has that phrase's places too. In "all but
+  the lamp and one box" it's everything.
 - A name may have any words, and is read beside their usual meaning. Only a bare "it" or "them" is
   never a name, so a book called "It" has to be "the It".
 - A command needs a noun or "one". An answer or an exception can be just an adjective.

@@ -3,6 +3,7 @@ import random
 import ./conversation { new_parser }
 import ./model { combinations, endings }
 import ./store { reply }
+import ./storeroom { thing }
 import ./visible { Thing }
 import ./worlds { Kind, ids, maybe_color, of_kind, random_world, scene_of }
 
@@ -38,6 +39,32 @@ test "\"everything\", and \"all\" with any other exception, cover the whole scen
     == "burn red_box blue_box green_box red_cup blue_cup key coin"
   expect reply("burn all but {each("the two", "both")} cups")
     == "burn red_box blue_box lamp green_box key coin"
+}
+
+test "its kind may be \"those\", or only have adjectives or places" {
+  expect reply("take the cups / burn all but one of those / red") == "burn blue_cup"
+  expect reply("burn all but one red one / the box") == "burn red_cup"
+  expect reply("burn all but two {each("", "of the things ")}on the table / the boxes")
+    == "burn lamp"
+  expect reply("burn all but two of the boxes on the table and the shelf / red and blue")
+    == "burn green_box"
+}
+
+test "a name that's an adjective too is only a name there" {
+  things = ["big_light", "small_light", "light_box"].map(id => thing(id))
+  expect reply("burn all but one light / the big one", things) == "burn small_light"
+}
+
+test "its problems and questions have the words that I said" {
+  expect reply("burn all but one sofa") == `Nothing here fits "one sofa".`
+  expect reply("burn all but one of them") == `I don't know what "one of them" refers to.`
+  expect reply("burn all but one of the three cups") == `I only see 2 for "the three cups".`
+  expect reply("burn all but one lamp") == `That leaves nothing for "all".`
+  expect reply("put all but one box on the table") == "Put all except one box on the table in what?"
+}
+
+test "an answer that rules out a number of a kind leaves the other kinds" {
+  expect reply("burn two things on the table / not one lamp") == "burn red_box blue_box"
 }
 
 // Each "_" is where the exception goes, and a "/" ends an unfinished command.

@@ -199,7 +199,7 @@ fn answer_selections(reader: Reader, wanted: Int, echoes: [Term]) -> List<Select
   }
 
   if said.first() == "not" {
-    wordings.push([if wanted == 1 { "one" } else { "all" }, "but"] + said)
+    wordings.push([if wanted == 1 { "one" } else { "everything" }, "but"] + said)
   }
 
   var found = List<Selection>()

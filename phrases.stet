@@ -35,6 +35,8 @@ pub data Phrase {
   description: List<Text> = [],
   head: Head = :thing,
   places: List<Place> = [],
+  // The "all" of "all but one box" takes its description from the exception, which has these words.
+  kind_said: Text? = none,
 }
 
 // Such as "on the table and the shelf", where the table and the shelf are the anchors. Any one of
@@ -63,6 +65,7 @@ pub fn Phrase.full_text(self) -> Text {
 
 // The words to blame if too few things fit, which for "two of the nine boxes" are "the nine boxes".
 pub fn Phrase.blamed(self) -> Phrase {
+  if @kind_said is some(said) { return Phrase { ..self, said } }
   if @total == 0 { return self }
   article_at =
     @lead.find_where(word => article_of(word) is not none) else panic("a total has an article")
@@ -107,7 +110,17 @@ pub fn Phrase.is_only_a_number(self) -> Bool {
   @quantity != :all and @is_nondescript() and @places.is_empty()
 }
 
+// Such as "one box" or "any two of them", but not "two things" or "the two boxes".
+pub fn Phrase.is_number_of_a_kind(self) -> Bool {
+  number = @lead.strip_prefix(["any"]) else @lead
+  words.leading_number(number) is not none and not @is_only_a_number()
+}
+
 pub fn Phrase.is_everything(self) -> Bool { @quantity == :all and @is_nondescript() }
+
+pub fn Phrase.is_bare_all(self) -> Bool {
+  @said == "all" and @is_everything() and @places.is_empty()
+}
 
 // Whether a place of the phrase, or of a phrase in its places, has several anchors.
 pub fn Phrase.has_place_list(self) -> Bool {
@@ -149,7 +162,11 @@ pub fn place_of(at: Int, list: [Phrase]) -> Place? {
 pub fn Phrase.pronoun(self) -> Text? {
   claim (result is not none) == rules.phrase_has_pronoun(self)
 
-  if @is_pronoun { @said } else { @places.filter_map(place => place.pronoun()).first() }
+  if @is_pronoun {
+    @kind_said else @said
+  } else {
+    @places.filter_map(place => place.pronoun()).first()
+  }
 }
 
 fn Place.pronoun(self) -> Text? {

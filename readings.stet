@@ -36,10 +36,7 @@ pub type Sharers = Map<Role, Set<Int>>
 
 pub fn sharers(readings: [Reading]) -> Sharers {
   Map.of([Role.things, :target, :tool], field => {
-    positions = readings.flat_map(reading => {
-      phrases.sharers((reading.slot(field) else return []).selection.phrases())
-    })
-
+    positions = readings.flat_map(reading => reading.slot(field)?.selection.sharers() else [])
     (field, Set.of(positions))
   })
 }

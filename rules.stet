@@ -741,11 +741,27 @@ pub spec fn adds_exception(selection: Selection, before: Selection) -> Bool {
 }
 
 // An exception may bring one more place for each phrase, as in "except the lamp from the table".
+// It may also say what a bare "all" is of, as in "all but one box".
 pub spec fn keeps_phrases(list: [Phrase], before: [Phrase]) -> Bool {
   list.size == before.size and every at, phrase in list {
-    phrase == Phrase { ..before[at], places: phrase.places }
+    (phrase == Phrase { ..before[at], places: phrase.places } or is_all_of(phrase, before[at]))
       and before[at].places.is_prefix_of(phrase.places)
   }
+}
+
+pub spec fn is_all_of(phrase: Phrase, before: Phrase) -> Bool {
+  before.said == "all"
+    and before.description.is_empty()
+    and not before.is_pronoun
+    and before.places.is_empty()
+    and phrase == Phrase {
+      ..before,
+      is_pronoun: phrase.is_pronoun,
+      description: phrase.description,
+      head: phrase.head,
+      places: phrase.places,
+      kind_said: phrase.kind_said,
+    }
 }
 
 pub spec fn all_continue(readings: [Reading], starts: [Reading]) -> Bool {

@@ -27,10 +27,24 @@ pub fn Selection.bracketed(self, sharers: Set<Int>) -> Text {
 }
 
 fn Selection.join(self, text_of: fn(Phrase) -> Text) -> Text {
-  included = @included.map(text_of).join(" and ")
+  included = @included_as_said().map(text_of).join(" and ")
   if @exceptions.is_empty() { return included }
   exceptions = @exceptions.map(list => "except {list.map(text_of).join(" and ")}")
   "{included} {exceptions.join(" and ")}"
+}
+
+// In "all but one box on the table", "all" has the exception's place, which is only shown once.
+fn Selection.included_as_said(self) -> List<Phrase> {
+  @included.map(phrase => {
+    if phrase.kind_said is none { return phrase }
+    counted = @exceptions[0][0]
+    Phrase { ..phrase, places: phrase.places.filter(place => not counted.places.has(place)) }
+  })
+}
+
+// The positions of the phrases that are shown with a place which another has too.
+pub fn Selection.sharers(self) -> List<Int> {
+  phrases.sharers(@included_as_said() + @exceptions.flat_map(list => list))
 }
 
 pub fn Selection.pronoun(self) -> Text? {

@@ -30,7 +30,8 @@ pub fn readings(selection: Selection, reader: Reader) -> List<Selection> {
       // These two aren't tried on exceptions, where a wrong guess would except too little.
       for described in share_openings(named, reader) {
         for included in share_places(described, reader) {
-          found.push_unique(move_source(Selection { included, exceptions }))
+          narrowed = narrow_all(Selection { included, exceptions }, scene) else continue
+          found.push_unique(move_source(narrowed))
         }
 
         reader.check_count(found.size)
@@ -55,9 +56,10 @@ pub fn with_late_exception(
   // Answers are kept by position, so these mustn't have the positions of an earlier utterance.
   lowest = selection.phrases().map(phrase => phrase.at).min() else 0
   offset = min(lowest, 0) - reader.said.size
-  exception_readings(list, reader).map(named => {
+  exception_readings(list, reader).filter_map(named => {
     excepted = named.map(phrase => phrase.shifted(offset))
-    move_source(Selection { ..selection, exceptions: selection.exceptions + [excepted] })
+    excepting = Selection { ..selection, exceptions: selection.exceptions + [excepted] }
+    move_source(try narrow_all(excepting, reader.scene))
   })
 }
 
@@ -267,6 +269,30 @@ fn replacing(take list: List<Phrase>, at: Int, take phrase: Phrase) -> List<Phra
   list
 }
 
+// In "all but one box", "all" is only the boxes. Returns none for "all but one box and the lamp",
+// which doesn't say what it is.
+fn narrow_all(take selection: Selection, scene: Scene) -> Selection? {
+  claim if result is some(narrowed) {
+    narrowed.exceptions == (old selection).exceptions
+      and rules.keeps_phrases(narrowed.included, (old selection).included)
+  }
+
+  [list] = selection.exceptions[..] else return selection
+  counted = list.first() else return selection
+  edit last = selection.included.last() else return selection
+  if not last.is_bare_all() or not counted.is_number_of_a_kind() { return selection }
+  if list.size > 1 { return none }
+
+  // An exception's "one light" also fits a light box, but that isn't of the kind.
+  is_named = counted.head == :unsaid and scene.name_start(counted.description) is not none
+  last.head = if is_named { :name } else { counted.head }
+  last.description = counted.description
+  last.is_pronoun = counted.is_pronoun
+  last.places = counted.places
+  last.kind_said = counted.blamed().said
+  selection
+}
+
 // In "everything except the lamp from the table", the table is where everything comes from. In
 // "except the one from the table", it's all that describes the exception, and so it stays there.
 fn move_source(take selection: Selection) -> Selection {
@@ -277,6 +303,6 @@ fn move_source(take selection: Selection) -> Selection {
   is_source = exception.places.last() is some(place) and place.said.starts_with(phrases.source_word)
   if not is_source or exception.is_nondescript() { return selection }
   source = exception.places.remove(exception.places.size - 1)
-  for edit phrase in selection.included { phrase.places.push(source) }
+  for edit phrase in selection.included { phrase.places.push_unique(source) }
   selection
 }
