@@ -2,7 +2,7 @@
 // then put into words, so the model never parses anything, and it uses none of the package's code.
 import random { Rng }
 import ./conversation { Verb, new_parser }
-import ./visible { Action, Location, Parser, Reply, Scene, Thing }
+import ./visible { Action, Location, Parser, Relation, Reply, Scene, Thing }
 import ./worlds {
   Color, Item, Kind, Noun, ids, maybe_color, of_kind, present, random_kind, random_world, scene_of,
 }
@@ -309,25 +309,39 @@ test "a list after a preposition may begin with any number of places" (seed: u32
 }
 
 // Lamps of both colors, on any of the world's items.
-fn random_lamps(world: [Item], edit rng: Rng) -> List<Thing> {
+fn random_lamps(world: [Item], edit rng: Rng, relation: Relation = :on) -> List<Thing> {
   List.filled_by(6, at => Thing {
     id: "lamp {at}",
     names: ["lamp"],
     adjectives: ["{Color.all[rng.below(2)]}"],
-    locations: [Location { relation: :on, id: "{rng.below(world.size)}" }],
+    locations: [Location { relation, id: "{rng.below(world.size)}" }],
   })
 }
 
+// Each way to say where things are taken from, and where those things are.
+const sources: List<(Text, Relation)> = [
+  ("from", :on),
+  ("from on top of", :on),
+  ("off", :on),
+  ("off of", :on),
+  ("out of", :inside),
+  ("from inside", :inside),
+  ("from under", :under),
+  ("from above", :above),
+  ("from behind", :behind),
+]
+
 test "a source means the same after an exception as before it" (seed: u32) {
   var rng = random.new(seed)
-  for _ in 0..10 {
+  for _ in 0..20 {
     world = random_world(edit rng)
-    scene = scene_of(world, random_lamps(world, edit rng))
+    (preposition, relation) = sources[rng.below(sources.size)]
+    scene = scene_of(world, random_lamps(world, edit rng, relation))
     places = List.filled_by(1 + rng.below(3), _ => {
       "the {kind_at(world, rng.below(world.size), edit rng).text()}"
     })
 
-    source = "{["from", "from on top of"][rng.below(2)]} {places.join(" and ")}"
+    source = "{preposition} {places.join(" and ")}"
     exception = "except {["the red lamp", "a lamp", "the blue lamps", "two lamps"][rng.below(4)]}"
     command = ["take the lamps", "turn the lamps off"][rng.below(2)]
 
