@@ -93,9 +93,10 @@
 - Things may take late exceptions though they already have one. Each is taken from what those before it
   leave, and a count may be met before, between or after them. They don't take two in a row.
 - If such an exception fits neither way, the problem is from the reading whose things it's among.
-- "From" after an exception says where everything comes from, as in "all but the lamp from the
-  table", unless it's all that describes the exception. Where it does, the list after it may be places,
-  even if the exception is singular. After a second exception, it narrows what the first is taken from.
+- "From", "out of", "off" or "off of" after an exception says where everything comes from, as in "all but
+  the lamp off the table", unless it's all that describes the exception or follows "that is". Where it does,
+  the list after it may be places, even if the exception is singular. After a second exception, it narrows
+  what the first is taken from.
 - A noun that a list shares is a whole name, and may bring the adjectives before it. "The small and big
   red boxes" asks whether the small ones have to be red.
 - An item with no article may take adjectives, "those" or a count from the item before it, and one with

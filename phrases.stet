@@ -48,8 +48,10 @@ pub fn Place.with_anchors(self, take anchors: List<Phrase>) -> Place { Place { .
 // Only the first and last anchors have to hold what the place describes.
 pub fn Place.may_be_empty(self, anchor_at: Int) -> Bool { 0 < anchor_at < @anchors.size - 1 }
 
-// A place that begins with this can say where everything comes from, if it ends an exception.
-pub const source_word = "from"
+// Whether it can say where everything comes from, if it ends an exception.
+pub fn Place.is_source(self) -> Bool { begins_source(@said.cut(' ').0) }
+
+pub fn begins_source(word: Str) -> Bool { word is "from" | "out" | "off" }
 
 // Where a phrase stands. An answer or an exception picks from things that are already known, so it
 // can be shorter than a phrase that stands alone.

@@ -158,7 +158,7 @@ fn Reader.read_exception(edit self, start: Int, end: Int) -> List<List<Phrase>> 
   span = @without_commas(start, end, :among_others)
   var found = List<List<Phrase>>()
   for at in span.start + 1..span.end {
-    if @said[at] != phrases.source_word { continue }
+    if not phrases.begins_source(@said[at]) { continue }
     (opening, anchors) = @place_at(at, span.end) else continue
     for list in @read_lists(Span { ..span, end: at }) {
       last = list[list.size - 1]

@@ -300,7 +300,7 @@ fn move_source(take selection: Selection) -> Selection {
 
   edit list = selection.exceptions.last() else return selection
   edit exception = list.last() else return selection
-  is_source = exception.places.last() is some(place) and place.said.starts_with(phrases.source_word)
+  is_source = exception.places.last() is some(place) and place.is_source()
   if not is_source or exception.is_nondescript() { return selection }
   source = exception.places.remove(exception.places.size - 1)
   for edit phrase in selection.included { phrase.places.push_unique(source) }

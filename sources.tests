@@ -1,5 +1,7 @@
 // Places after an exception that say where everything comes from.
-import ./store { reply }
+import ./conversation { summary }
+import ./store { new_parser, reply, store }
+import ./storeroom { scene_of }
 
 test "\"out of\", \"off\" and \"off of\" say where everything comes from" {
   expect reply("take everything but the key out of the red box") == "get coin"
@@ -18,4 +20,11 @@ test "they're still a pattern's own words" {
   expect reply("turn everything but the lamp off")
     == "turn_off red_box blue_box green_box red_cup blue_cup key coin"
   expect reply("turn everything but the lamp off the table off") == "turn_off red_box blue_box"
+}
+
+test "they may come before a target too" {
+  var parser = new_parser()
+  parser.add(:move, "lift <things> off <target>")
+  expect summary(parser.hear("lift the boxes except the red one off the table", scene_of(store())))
+    == "move blue_box green_box -> table"
 }
