@@ -1,5 +1,11 @@
 // "Those" with a place, which isn't a pronoun in an exception or after a plural noun.
-import ./store { reply }
+import random { Rng }
+import ./conversation { Verb, new_parser, summary }
+import ./model { endings }
+import ./store { reply, store }
+import ./storeroom { placed }
+import ./visible { Parser, Scene, Thing }
+import ./worlds { Item, ids, present, random_world, scene_of }
 
 test "\"those\" with a place, in an exception, means the ones that are there" {
   before = each("", "open the red box / ")
@@ -27,4 +33,85 @@ test "and so it is with a noun or an adjective of its own" {
   noun = each("boxes", "red ones", "things")
   expect reply("open the red box / burn the boxes except those {noun} on the table")
     == "burn blue_box green_box"
+}
+
+test "a place within an exception is part of it, but a source isn't" {
+  things = store() + [placed("gold_coin", :inside, "blue_box"), placed("pen", :inside, "green_box")]
+  expect reply(
+    "open the red box / burn the things in the boxes except the ones in those on the table",
+    things,
+  ) == "burn pen"
+  expect reply("open the red box / take all but the key from those on the table", things)
+    == "get coin"
+}
+
+// A parser that has just spoken of any of the world's items, and perhaps of one that has gone.
+fn after_anything(world: [Item], scene: Scene, edit rng: Rng) -> Parser<Verb> {
+  var parser = new_parser()
+  parser.mention(ids(present(world) + [world.size]).filter(_ => rng.below(3) == 0), scene)
+  parser
+}
+
+// Each "#" is a plural noun, each "@" a place, and each "_" is "those" or "the ones".
+const frames: List<Text> = [
+  "take the # except _ @",
+  "take everything but _ @ and _ @",
+  "take the # except the red one and all _ @",
+  "take all but one of _ @",
+  // This only shows that what came before doesn't matter. "On the ones" can also be on anything.
+  "take everything except the # on those @",
+  "turn the # off except _ @",
+  "move the # to the crate except two of _ @",
+  "take the # and _ @",
+  "take the # @ and _ @",
+  "take the red things @ and one of _ @",
+  "take the # @, _ @, _ @ and _ @",
+  "take the things on the # @ and _ @ but the red ones",
+]
+
+test "there, it gets every reply that \"the ones\" does, whatever came before" (seed: u32) {
+  var rng = random.new(seed)
+  for _ in 0..10 {
+    world = random_world(edit rng)
+    scene = scene_of(world, [Thing { id: "crate", names: ["crate"] }])
+    var command = ""
+    for at, part in frames[rng.below(frames.size)].split('@').list() {
+      preposition = ["on", "on", "that are on", "from"][rng.below(4)]
+      if at > 0 {
+        command.add("{preposition} the {world[rng.below(world.size)].noun}")
+      }
+
+      command.add(part.replace("#", world[0].noun.plural))
+    }
+
+    var parser = after_anything(world, scene, edit rng), plain = new_parser()
+    var said = command.replace("_", "those"), plain_said = command.replace("_", "the ones")
+    loop {
+      expected = summary(plain.hear(plain_said, scene)).replace("the ones", "those")
+      expect "{command}: {summary(parser.hear(said, scene))}" == "{command}: {expected}"
+      question = plain.question() else break
+      last = question.wanted + rng.below(question.options.size - question.wanted + 1)
+      said = List.filled_by(question.wanted, at => "{last - at}").join(" and ")
+      plain_said = said
+    }
+  }
+}
+
+test "what I except as \"those\" in some place is never included" (seed: u32) {
+  var rng = random.new(seed)
+  for _ in 0..10 {
+    var world = random_world(edit rng)
+    table_at = world.size + 1
+    for edit item in world { item.support = [item.support, table_at][rng.below(2)] }
+    on_table = ids(present(world).filter(at => world[at].support == table_at))
+    scene = scene_of(world, [Thing { id: "{table_at}", names: ["table"] }])
+    things = ["everything", "all", "the {world[0].noun.plural}", "them", "two things"][rng.below(5)]
+    command = ["take {things}", "turn {things} off"][rng.below(2)]
+    those = ["those", "all those", "all of those", "those ones"][rng.below(4)]
+    place = ["on", "that are on", "from", "off"][rng.below(4)]
+    parser = after_anything(world, scene, edit rng)
+    for ending in endings(parser, "{command} except {those} {place} the table", scene) {
+      expect not ending.things.any(id => on_table.has(id))
+    }
+  }
 }
