@@ -4,6 +4,9 @@
 - **Is "all but one on the table" a number of a kind?** Yes, it's only of the things on the table, as "all
   but one of the things on the table" is. "All but a box" and "all but both cups" have no number of their
   own, and "all on the table but one box" has said what it's of, so none of those is only boxes or cups.
+- **Is "things" a noun, for "those"?** Yes, and "ones" isn't. So "except those things on the table" has a
+  pronoun, and "except those ones on the table" doesn't. "These" is always a pronoun. "Every box" counts as a
+  plural noun, and "everything" doesn't.
 
 ## Questions that the owner has settled
 - **What does "the two red boxes except the small one" count?** Either count is accepted. With two
@@ -72,6 +75,7 @@
 10. "It" only ever means something from the last action that had a slot, or what the program has mentioned
     since.
 11. "All but" some number of a kind of thing only ever acts on that kind.
+12. What I except as "those" in some place is never included, whatever I did before.
 
 ## Other rules
 - "It" and "them" usually mean the things of the last action, or else its target or tool. An action with
@@ -104,6 +108,9 @@
   adjectives of its own only takes more if it has the same noun.
 - In a list, "one" and "ones" stand for the noun before them. Elsewhere in a command they stand for
   any thing, and not for an earlier command's noun. A bare "the ones" isn't understood.
+- "Those" with a place, and no noun or adjective of its own, is "the ones" anywhere in an exception but its
+  source. It's that too straight after a plural item that has a noun, or that stands for one, as in "the
+  boxes on the table, those on the shelf and two of those in the bag". Elsewhere it's a pronoun.
 - With no noun, "each" and a number are of what "them" means, but "all" is everything. A bare "every"
   isn't understood.
 - A bare "all" is only of one kind if its first exception, early or late, begins with a number of that

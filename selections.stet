@@ -67,7 +67,8 @@ pub fn Selection.excepted_numbers(self) -> List<Phrase> {
   @exceptions.flat_map(list => list.filter(phrase => phrase.is_only_a_number()))
 }
 
-data Span { start: Int, end: Int, setting: Setting }
+// In an exception, "those" with a place isn't a pronoun.
+data Span { start: Int, end: Int, setting: Setting, is_excepted: Bool = false }
 
 // Reads spans of one utterance, and remembers them so that none is read twice.
 pub type Reader {
@@ -155,15 +156,15 @@ fn Reader.read_literally(edit self, start: Int, end: Int, setting: Setting) -> L
 // An exception is any list. If it ends with a source, that may have several places even after a
 // singular phrase, since it's not that phrase which it describes.
 fn Reader.read_exception(edit self, start: Int, end: Int) -> List<List<Phrase>> {
-  span = @without_commas(start, end, :among_others)
+  span = Span { ..@without_commas(start, end, :among_others), is_excepted: true }
   var found = List<List<Phrase>>()
   for at in span.start + 1..span.end {
     if not phrases.begins_source(@said[at]) { continue }
-    (opening, anchors) = @place_at(at, span.end) else continue
+    (opening, anchors) = @place_at(at, span) else continue
     for list in @read_lists(Span { ..span, end: at }) {
       last = list[list.size - 1]
       if last.is_plural() or last.is_nondescript() { continue }
-      for place in @read_place_lists(opening, anchors) {
+      for place in @read_place_lists(opening, anchors, are_those_ones: true) {
         found.push(list[..list.size - 1] + [Phrase { ..last, places: last.places + [place] }])
       }
 
@@ -211,12 +212,19 @@ fn Reader.read_phrases(edit self, span: Span) -> List<Phrase> {
   if @phrases.get(span) is some(known) { return known }
   var found = phrases.read_simple(@said[span.start..span.end], span.start, span.setting, @scene)
   for at in span.start + 1..span.end {
-    (opening, anchors) = @place_at(at, span.end) else continue
+    (opening, anchors) = @place_at(at, span) else continue
     for phrase in @read_phrases(Span { ..span, end: at }) {
+      if ends_in_ones(phrase, span.is_excepted) { continue }
+      are_those_ones = span.is_excepted or may_have_noun(phrase)
       var places = @read_phrases(anchors).map(anchor => opening.with_anchors([anchor]))
-      if phrase.is_plural() { places.append(@read_place_lists(opening, anchors)) }
+      if phrase.is_plural() {
+        places.append(@read_place_lists(opening, anchors, are_those_ones))
+      }
+
       for place in take places {
-        found.push(Phrase { ..phrase, places: phrase.places + [place] })
+        var placed = Phrase { ..phrase, places: phrase.places + [place] }
+        if span.is_excepted { placed.read_those_as_ones() }
+        found.push(placed)
       }
 
       @check_count(found.size)
@@ -227,9 +235,30 @@ fn Reader.read_phrases(edit self, span: Span) -> List<Phrase> {
   found
 }
 
+// Whether it has a noun, or may stand for that of the item before it.
+fn may_have_noun(phrase: Phrase) -> Bool {
+  phrase.has_noun() or phrase.head == :one or phrase.is_bare_those()
+}
+
+// Whether its places end in a "those" that a place would make "the ones". The next place is then
+// that one's, so "the boxes on the table and those on the shelf" has no pronoun in any reading.
+// allow(may-not-terminate): each call is for an anchor of the phrase before it.
+fn ends_in_ones(phrase: Phrase, is_excepted: Bool) -> Bool {
+  place = phrase.places.last() else return false
+  anchor = place.anchors.last() else return false
+  is_anchor_excepted = is_excepted and not place.is_source()
+  if not anchor.places.is_empty() { return ends_in_ones(anchor, is_anchor_excepted) }
+  anchor.is_bare_those()
+    and if place.anchors.size > 1 {
+      is_excepted or may_have_noun(phrase)
+    } else {
+      is_anchor_excepted
+    }
+}
+
 // If a preposition begins here, returns a place with no anchors yet, and the words for those.
-fn Reader.place_at(self, at: Int, end: Int) -> (Place, Span)? {
-  preposition = try phrases.read_preposition(@said[at..end])
+fn Reader.place_at(self, at: Int, span: Span) -> (Place, Span)? {
+  preposition = try phrases.read_preposition(@said[at..span.end])
   start = at + preposition.word_count
   opening = Place {
     said: @said[at..start].join(" "),
@@ -237,17 +266,28 @@ fn Reader.place_at(self, at: Int, end: Int) -> (Place, Span)? {
     anchors: [],
   }
 
-  (opening, Span { start, end, setting: :alone })
+  is_excepted = span.is_excepted and not opening.is_source()
+  (opening, Span { start, end: span.end, setting: :alone, is_excepted })
 }
 
 // Returns each way to give a place several anchors. A list is dropped if an anchor is absent, or
 // its first or last holds nothing. It could never fit, and in "the cups on the table, the plates on
 // the shelf, the keys in …", such lists would soon use up `Limits.max_readings`.
+// `are_those_ones` says that "those" with a place isn't a pronoun in any anchor after the first.
 // allow(may-not-terminate): the span is shorter than that of the phrase which the place describes.
-fn Reader.read_place_lists(edit self, opening: Place, span: Span) -> List<Place> {
-  var found = List<Place>()
-  for list in @read_lists(span) {
+fn Reader.read_place_lists(
+  edit self,
+  opening: Place,
+  span: Span,
+  are_those_ones: Bool,
+) -> List<Place> {
+  var found = List<Place>(), lists = @read_lists(span)
+  for edit list in lists {
     if list.size == 1 { continue }
+    if are_those_ones {
+      for edit anchor in list[1..] { anchor.read_those_as_ones() }
+    }
+
     for shared in sharing.readings(Selection { included: list }, self) {
       anchors = shared.included
       ends = anchors.first_items(1) + anchors.last_items(1)

@@ -159,10 +159,11 @@ fn noun_of(phrase: Phrase, scene: Scene) -> List<Text>? {
   copy phrase.description[try scene.noun_start(phrase.description)..]
 }
 
-// In "the blue boxes and the red ones", the red ones are boxes.
+// In "the blue boxes and the red ones", the red ones are boxes. So are "those on the shelf" there.
 fn replace_ones(list: [Phrase], scene: Scene) -> List<Phrase> {
   var named = copy list
   for at in 1..named.size {
+    if named[at - 1].is_plural() and named[at - 1].has_noun() { named[at].read_those_as_ones() }
     if named[at].head == :one
         and not named[at].is_pronoun
         and noun_of(named[at - 1], scene) is some(noun) {
