@@ -1,5 +1,9 @@
 // Answers in several parts, such as "3, the green one".
+import random { Rng }
+import ./conversation { Verb, new_parser }
 import ./store { reply }
+import ./storeroom { placed, scene_of, thing }
+import ./visible { Parser, Scene }
 
 test "a number that's one part of an answer is an option's" {
   answer = each("3, the green one", "the green one, 3", "three, the green one", "the 3")
@@ -13,4 +17,67 @@ test "with other words, it's still a count" {
   answer = each("all 3", "all three", "the 3 boxes", "the three")
   expect reply("burn the box / {answer}") == "burn red_box blue_box green_box"
   expect reply("burn two boxes / two but not the red one") == "burn blue_box green_box"
+}
+
+const colors: List<Text> = ["red", "blue", "green", "white", "black"]
+const numbers: List<Text> = ["one", "two", "three", "four", "five"]
+
+// Boxes that each have their own color, and are on a shelf of that color.
+fn boxes(count: Int) -> Scene {
+  shelves = colors.map(color => thing("{color}_shelf"))
+  scene_of(shelves + colors[..count].map(color => placed("{color}_box", :on, "{color}_shelf")))
+}
+
+// One of the ways to name the box that's at this position, as one part of an answer.
+fn naming(at: Int, edit rng: Rng) -> Text {
+  (digits, color) = ("{at + 1}", colors[at])
+  ways: List<Text> = [
+    digits,
+    "the {digits}",
+    "number {digits}",
+    numbers[at],
+    color,
+    "the {color} one",
+    "the {color} box",
+    "the one on the {color} shelf",
+  ]
+
+  ways[rng.below(ways.size)]
+}
+
+fn naming_each(positions: [Int], separators: [Text], edit rng: Rng) -> Text {
+  var text = ""
+  for at in positions {
+    if not text.is_empty() { text.add(separators[rng.below(separators.size)]) }
+    text.add(naming(at, edit rng))
+  }
+
+  text
+}
+
+// A parser that has asked which box, perhaps after an action on all of them.
+fn asking(scene: Scene, edit rng: Rng) -> Parser<Verb> {
+  var parser = new_parser()
+  if rng.below(2) == 0 { _ = parser.hear("take the boxes", scene) }
+  _ = parser.hear("take the box", scene)
+  parser
+}
+
+// Returns the colors of the boxes that the answer leads to an action on, in their order.
+fn chosen(edit parser: Parser<Verb>, answer: Str, scene: Scene) -> List<Text> {
+  :action(action) = parser.hear(answer, scene) else return []
+  colors.filter(color => action.things.has("{color}_box"))
+}
+
+test "an answer chooses just the options that its parts name" (seed: u32) {
+  var rng = random.new(seed)
+  for _ in 0..10 {
+    count = 2 + rng.below(4)
+    scene = boxes(count)
+    named = List.filled_by(1 + rng.below(3), _ => rng.below(count))
+    answer = naming_each(named, [", ", " and ", ", and "], edit rng)
+    var parser = asking(scene, edit rng)
+    expect (answer, chosen(edit parser, answer, scene))
+      == (answer, Set.of(named.sorted()).map(at => colors[at]))
+  }
 }
