@@ -7,6 +7,7 @@
 - **Is "things" a noun, for "those"?** Yes, and "ones" isn't. So "except those things on the table" has a
   pronoun, and "except those ones on the table" doesn't. "These" is always a pronoun. "Every box" counts as a
   plural noun, and "everything" doesn't.
+- **Is "the three" an option's number, as "the 3" is?** No. Like "the one" and "the two", it counts things.
 
 ## Questions that the owner has settled
 - **What does "the two red boxes except the small one" count?** Either count is accepted. With two
@@ -76,6 +77,7 @@
     since.
 11. "All but" some number of a kind of thing only ever acts on that kind.
 12. What I except as "those" in some place is never included, whatever I did before.
+13. An answer that says which I want never chooses an option that it didn't name.
 
 ## Other rules
 - "It" and "them" usually mean the things of the last action, or else its target or tool. An action with
@@ -135,6 +137,8 @@
   part a word such as "that" or "one" from its noun, so "give that lamp" is unfinished.
 - Words that could be an answer or a new command are an answer. Digits are always an option's number,
   but "the first" is an adjective if an option has it.
+- A number that's all of one part of an answer is an option's, as in "3, the green one" or "the 3 and the
+  red one". The answer chooses all that its parts name. "All 3" and "3 boxes" are counts.
 - An answer may repeat the preposition before the phrase, or use one like it. If "in the big one" could
   be the big box or the box that's in it, I'm asked again.
 - Questions are about the things, then the target, then the tool. But the things come last if one of

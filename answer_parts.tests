@@ -19,6 +19,17 @@ test "with other words, it's still a count" {
   expect reply("burn two boxes / two but not the red one") == "burn blue_box green_box"
 }
 
+test "so it is before an exception, in one, and after a repeated preposition" {
+  expect reply("burn the box / 1 and 3 but not the blue one") == "burn red_box green_box"
+  expect reply("burn the box / all but the red one and 2") == "burn green_box"
+  expect reply("take the key / put it in the box / in 3") == "put_in key -> green_box"
+}
+
+test "a number that's no option's doesn't answer" {
+  expect reply("burn the box / {each("4, the green one", "the 4", "0 and red")}")
+    == "That doesn't answer the question."
+}
+
 const colors: List<Text> = ["red", "blue", "green", "white", "black"]
 const numbers: List<Text> = ["one", "two", "three", "four", "five"]
 

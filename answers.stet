@@ -102,22 +102,26 @@ fn read_any(reader: Reader, doubt: Doubt, asked: Reading, focus: Focus) -> Answe
 }
 
 fn read_numbered(reader: Reader, doubt: Doubt) -> Answer? {
-  // "The first" means the first drawer, if that's an option, wherever it is in the list.
-  is_adjective = reader.said.chunks(1).any(word => {
-    not words.is_digits(word[0]) and doubt.options.any(id => {
-      reader.scene.entries.get(id) is some(entry) and entry.is_described_by(word)
-    })
-  })
-
-  if is_adjective { return none }
+  if has_adjective(reader.said, doubt, reader.scene) { return none }
   positions = try read_positions(reader.said, doubt.options.size)
   :chosen(Set.of(positions.map(at => doubt.options.key_at(at))))
 }
 
+// "The first" means the first drawer, if that's an option, wherever it is in the list.
+fn has_adjective(said: [Text], doubt: Doubt, scene: Scene) -> Bool {
+  said.chunks(1).any(word => {
+    not words.is_digits(word[0]) and doubt.options.any(id => {
+      scene.entries.get(id) is some(entry) and entry.is_described_by(word)
+    })
+  })
+}
+
+fn is_separator(word: Text) -> Bool { word is "," | "and" }
+
 // Reads "2", "the last one" or "first and third" as positions that count from 0.
 fn read_positions(said: [Text], option_count: Int) -> List<Int>? {
   var positions = List<Int>()
-  for item in said.split_where(word => word is "," | "and") {
+  for item in said.split_where(is_separator) {
     if item.is_empty() { continue }
     number = try read_position(item, option_count)
     if number > option_count { return none }
@@ -128,16 +132,23 @@ fn read_positions(said: [Text], option_count: Int) -> List<Int>? {
 }
 
 fn read_position(item: [Text], option_count: Int) -> Int? {
-  cardinal = item.strip_prefix(["number"]) else item.strip_prefix(["option"]) else item
-  if words.leading_number(cardinal) is some(number) and number.word_count == cardinal.size {
-    return number.value
-  }
-
+  if read_cardinal(item) is some(number) { return number }
   rest = item.strip_prefix(["the"]) else item
   ordinal = rest.strip_suffix(["one"]) else rest
   [word] = ordinal else return none
   if word == "last" { option_count } else { words.ordinal(word) }
 }
+
+// Reads "three", "number 3" or "the 3". "The one" and "the three" count things instead.
+fn read_cardinal(item: [Text]) -> Int? {
+  if item is ["the", word] and words.is_digits(word) { return words.number(word) }
+  cardinal = item.strip_prefix(["number"]) else item.strip_prefix(["option"]) else item
+  number = try words.leading_number(cardinal)
+  if number.word_count == cardinal.size { number.value } else { none }
+}
+
+// One way to read an answer. Each phrase that's an option's number has that option as its choice.
+data AnswerReading { selection: Selection, choices: Choices }
 
 // `echoes` are the command's words before the phrase, which people repeat: "Put it on the shelf."
 // "Which?" "On the top one."
@@ -149,25 +160,25 @@ fn read_description(reader: Reader, doubt: Doubt, echoes: [Term], focus: Focus) 
 
   // What the words choose fits all of them, and isn't what they rule out.
   claim if succeeds and result is some(:chosen(ids)) {
-    any selection in answer_selections(reader, doubt.wanted, echoes) {
-      every id in ids { is_meant(id, selection, reader.scene, focus) }
+    any reading in answer_readings(reader, doubt, echoes) {
+      every id in ids { is_meant(id, reading, reader.scene, focus) }
     }
   }
 
   // Nor is anything offered again that they rule out, or a later "any" could choose it.
   claim if succeeds and result is some(:narrowed(ids)) {
     every id in ids {
-      any selection in answer_selections(reader, doubt.wanted, echoes) {
-        is_meant(id, selection, reader.scene, focus)
+      any reading in answer_readings(reader, doubt, echoes) {
+        is_meant(id, reading, reader.scene, focus)
       }
     }
   }
 
   var meanings = List<Set<Text>>(), doubts = List<Doubt>()
-  choices = Choices()
   scope = Scope.offered(doubt.options)
-  context = Context { scene: reader.scene, focus, choices }
-  for selection in answer_selections(reader, doubt.wanted, echoes) {
+  for reading in answer_readings(reader, doubt, echoes) {
+    selection = reading.selection
+    context = Context { scene: reader.scene, focus, choices: reading.choices }
     resolve.check_pronoun(selection.pronoun(), focus, reader.scene)
     var own_doubts = List<Doubt>()
 
@@ -183,15 +194,15 @@ fn read_description(reader: Reader, doubt: Doubt, echoes: [Term], focus: Focus) 
   :narrowed(doubt.options.filter(id => meanings.any(ids => ids.has(id))))
 }
 
-spec fn is_meant(id: Text, selection: Selection, scene: Scene, focus: Focus) -> Bool {
-  choices = Choices()
-  context = Context { scene, focus, choices }
-  rules.any_means(selection.included, id, context)
-    and not rules.is_excepted(selection.exceptions, id, context)
+spec fn is_meant(id: Text, reading: AnswerReading, scene: Scene, focus: Focus) -> Bool {
+  context = Context { scene, focus, choices: reading.choices }
+  rules.any_means(reading.selection.included, id, context)
+    and not rules.is_excepted(reading.selection.exceptions, id, context)
 }
 
-fn answer_selections(reader: Reader, wanted: Int, echoes: [Term]) -> List<Selection> fails Problem {
-  said = reader.said
+fn answer_readings(reader: Reader, doubt: Doubt, echoes: [Term]) -> List<AnswerReading>
+    fails Problem {
+  (said, wanted) = (reader.said, doubt.wanted)
   var wordings: List<List<Text>> = [said]
   wordings.append(echoes.filter_map(echo => without_echo(said, echo)))
   if phrases.read_preposition(said) is not none {
@@ -202,20 +213,56 @@ fn answer_selections(reader: Reader, wanted: Int, echoes: [Term]) -> List<Select
     wordings.push([if wanted == 1 { "one" } else { "everything" }, "but"] + said)
   }
 
-  var found = List<Selection>()
+  var found = List<AnswerReading>()
   for wording in wordings {
-    var own_reader = Reader(wording, reader.scene, reader.max_readings)
-    found.append(own_reader.selections(0, wording.size, :among_others))
+    (plain, choices) = without_option_numbers(wording, doubt, reader.scene)
+    var own_reader = Reader(plain, reader.scene, reader.max_readings)
+    for selection in own_reader.selections(0, plain.size, :among_others) {
+      // The 3 of "the ones on the table and 3" isn't a place.
+      if choices.all((at, _) => selection.phrases().any(phrase => phrase.at == at)) {
+        found.push(AnswerReading { selection, choices })
+      }
+    }
   }
 
   // A bare "red" is neither singular nor plural, so it's whichever the question needs.
-  for edit selection in found {
-    for edit phrase in selection.included {
+  for edit reading in found {
+    for edit phrase in reading.selection.included {
       if wanted > 1 and is_bare_adjective(phrase, reader.scene) { phrase.quantity = :all }
     }
   }
 
   found
+}
+
+// Puts "one" in place of each part that's only an option's number, as in "3, the green one", and
+// returns those options by the position of their "one".
+fn without_option_numbers(said: [Text], doubt: Doubt, scene: Scene) -> (List<Text>, Choices) {
+  var plain = List<Text>(), choices = Choices(), start = 0
+  for end in 0..=said.size {
+    // An exception ends the last part of a list, but "two except the red one" is a count.
+    if said.get(end) is some(word)
+        and not is_separator(word)
+        and (start == 0 or words.leading(said[end..], phrases.exception_openings) is none) {
+      continue
+    }
+
+    part = said[start..end]
+    if (start == 0 or is_separator(said[start - 1]))
+        and read_cardinal(part) is some(number)
+        and number <= doubt.options.size
+        and not has_adjective(part, doubt, scene) {
+      choices[plain.size] = Set.of([doubt.options.key_at(number - 1)])
+      plain.push("one")
+    } else {
+      plain.extend(part)
+    }
+
+    plain.extend(said[end..].first_items(1))
+    start = end + 1
+  }
+
+  (plain, choices)
 }
 
 // Returns the rest of an answer that begins with the end of `echo`, or with a preposition like it.
