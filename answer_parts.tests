@@ -30,6 +30,24 @@ test "a number that's no option's doesn't answer" {
     == "That doesn't answer the question."
 }
 
+test "after \"not …\" and a comma, one more part chooses among what's left" {
+  answer =
+    each("not the red one, the blue one", "not red, blue", "not the red one, the one on the table")
+  expect reply("burn the box / {answer}") == "burn blue_box"
+}
+
+test "more parts than that don't answer, and the question stays open" {
+  script = "burn the box / not the red one, the blue one{each(" and", ",")} the green one"
+  expect reply(script) == "That doesn't answer the question."
+  expect reply("{script} / 2") == "burn blue_box"
+}
+
+test "with no comma, it all rules options out" {
+  expect reply("burn the box / not the red one")
+    == `Which do you mean by "the box": 1) the blue box or 2) the green box?`
+  expect reply("burn the box / not the red one and the blue one") == "burn green_box"
+}
+
 const colors: List<Text> = ["red", "blue", "green", "white", "black"]
 const numbers: List<Text> = ["one", "two", "three", "four", "five"]
 
