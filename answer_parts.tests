@@ -110,3 +110,21 @@ test "an answer chooses just the options that its parts name" (seed: u32) {
       == (answer, Set.of(named.sorted()).map(at => colors[at]))
   }
 }
+
+test "one that rules options out first chooses the one that it goes on to name" (seed: u32) {
+  var rng = random.new(seed)
+  for _ in 0..10 {
+    count = 2 + rng.below(4)
+    scene = boxes(count)
+    refused = List.filled_by(1 + rng.below(2), _ => rng.below(count))
+    named = List.filled_by(1 + rng.below(2), _ => rng.below(count))
+    answer = "not {naming_each(refused, [" and "], edit rng)}, {naming_each(named, [", ", " and "], edit rng)}"
+    var parser = asking(scene, edit rng)
+    question = parser.question()
+    if named.size == 1 and not refused.has(named[0]) {
+      expect (answer, chosen(edit parser, answer, scene)) == (answer, [colors[named[0]]])
+    } else {
+      expect parser.hear(answer, scene) is :problem(_) and parser.question() == question
+    }
+  }
+}
