@@ -139,6 +139,9 @@
   but "the first" is an adjective if an option has it.
 - A number that's all of one part of an answer is an option's, as in "3, the green one" or "the 3 and the
   red one". The answer chooses all that its parts name. "All 3" and "3 boxes" are counts.
+- In "not the red one, the blue one", the first part rules out every option that it could mean as an answer,
+  and the second chooses among the rest, which keep their numbers. It's no answer if either means none of
+  those. The comma of "not the big, red one" parts nothing if an option is both, but that of "not big, red" does.
 - An answer may repeat the preposition before the phrase, or use one like it. If "in the big one" could
   be the big box or the box that's in it, I'm asked again.
 - Questions are about the things, then the target, then the tool. But the things come last if one of

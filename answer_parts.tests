@@ -42,6 +42,24 @@ test "more parts than that don't answer, and the question stays open" {
   expect reply("{script} / 2") == "burn blue_box"
 }
 
+test "the options keep their numbers, and any short answer may choose" {
+  start = "burn the box / not the red one,"
+  expect reply("{start} {each("2", "any", "on the table", "not the green one")}") == "burn blue_box"
+  expect reply("{start} {each("both", "all")}") == "burn blue_box green_box"
+  expect reply("{start} {each("1", "red", "the lamp")}") == "That doesn't answer the question."
+  expect reply("{start} the box")
+    == `Which do you mean by "the box": 1) the blue box or 2) the green box?`
+  expect reply("burn two boxes / not the red one, the blue one") == "Please choose 2."
+}
+
+test "a comma between the adjectives of one option doesn't part them" {
+  things = ["big_red_box", "small_red_box", "big_blue_box"].map(id => thing(id))
+  expect reply("burn the box / not the big, red one", things)
+    == `Which do you mean by "the box": 1) the small red box or 2) the big blue box?`
+  expect reply("burn the box / not the blue one, the big, red one", things).contains("big red box")
+  expect reply("burn the box / not big, red", things) == "burn small_red_box"
+}
+
 test "with no comma, it all rules options out" {
   expect reply("burn the box / not the red one")
     == `Which do you mean by "the box": 1) the blue box or 2) the green box?`

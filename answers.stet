@@ -57,10 +57,11 @@ fn read_answer(reader: Reader, doubt: Doubt, asked: Reading, role: Role, focus: 
     every id in ids { doubt.options.has(id) }
   }
 
-  found = read_yes(reader, doubt)
-    else read_any(reader, doubt, asked, focus)
-    else read_numbered(reader, doubt)
-    else read_description(reader, doubt, asked.words_before(role, doubt.at), focus)
+  echoes = asked.words_before(role, doubt.at)
+  (choosing, left) = try read_ruling_out(reader, doubt, echoes, focus)
+  found = read_yes(choosing, doubt, left)
+    else read_any(choosing, doubt, left, asked, focus)
+    else read_named(choosing, doubt, left, echoes, focus)
   answer = try found
 
   // "Both" may answer a question about one thing, but a number in the command has to be met.
@@ -71,16 +72,63 @@ fn read_answer(reader: Reader, doubt: Doubt, asked: Reading, role: Role, focus: 
   }
 }
 
-fn read_yes(reader: Reader, doubt: Doubt) -> Answer? {
-  if reader.said == ["yes"] and doubt.options.size == doubt.wanted {
-    :chosen(doubt.options)
-  } else {
-    none
+// Returns the words that choose, and the options that they choose among. In "not the red one, the
+// blue one", those are what follows the comma and what isn't red. Returns none if the words before
+// such a comma mean no option, or if several parts follow it.
+fn read_ruling_out(
+  reader: Reader,
+  doubt: Doubt,
+  echoes: [Term],
+  focus: Focus,
+) -> (Reader, Set<Text>)? fails Problem {
+  claim if succeeds and result is some((_, left)) {
+    every id in left { doubt.options.has(id) }
   }
+
+  said = reader.said
+  comma = said.find(",") else said.size
+  if said.first() != "not"
+      or comma >= said.size - 1
+      or is_one_part(reader.over(said[1..]), doubt, focus) {
+    return (reader, doubt.options)
+  }
+
+  (refusing, choosing) = (reader.over(said[1..comma]), reader.over(said[comma + 1..]))
+  if not is_one_part(choosing, doubt, focus) { return none }
+  :chosen(refused) | :narrowed(refused) =
+    try read_named(refusing, doubt, doubt.options, echoes, focus) else return none
+  (choosing, doubt.options.filter(id => not refused.has(id)))
+}
+
+// A comma or "and" doesn't part the words for one option, as in "the big, red one". It does part
+// adjectives that have nothing to hold them together, as in "big, red".
+fn is_one_part(take reader: Reader, doubt: Doubt, focus: Focus) -> Bool fails Problem {
+  if not reader.said.any(is_separator) { return true }
+  choices = Choices()
+  context = Context { scene: reader.scene, focus, choices }
+  reader.selections(0, reader.said.size, :among_others).any(selection => {
+    [phrase] = selection.phrases()[..] else return false
+    is_loose = phrase.lead.is_empty()
+      and phrase.head == :unsaid
+      and context.scene.name_start(phrase.description) is none
+    not is_loose
+      and not phrase.has_place_list()
+      and resolve.matching(phrase, context).has_any(doubt.options)
+  })
+}
+
+fn read_yes(reader: Reader, doubt: Doubt, left: Set<Text>) -> Answer? {
+  if reader.said == ["yes"] and left.size == doubt.wanted { :chosen(left) } else { none }
 }
 
 // Reads "any", "either one" or "any two of them", which leave the choice to the parser.
-fn read_any(reader: Reader, doubt: Doubt, asked: Reading, focus: Focus) -> Answer? {
+fn read_any(
+  reader: Reader,
+  doubt: Doubt,
+  left: Set<Text>,
+  asked: Reading,
+  focus: Focus,
+) -> Answer? {
   first = try reader.said.first()
   if first is not "any" | "either" | "whichever" { return none }
   var rest = reader.said[1..]
@@ -92,7 +140,7 @@ fn read_any(reader: Reader, doubt: Doubt, asked: Reading, focus: Focus) -> Answe
 
   // In "all but one", it would do nothing to except a thing that's left out anyway.
   spared = asked.spared(reader.scene, focus)
-  present = doubt.options.keys().filter(id => reader.scene.entries.has(id))
+  present = left.keys().filter(id => reader.scene.entries.has(id))
   best_first = present.sorted_by(id => {
     is_scenery = reader.scene.entries.get(id)?.is_scenery == true
     (reader.scene.is_unsuitable(id, doubt.traits), spared.has(id), is_scenery)
@@ -101,10 +149,28 @@ fn read_any(reader: Reader, doubt: Doubt, asked: Reading, focus: Focus) -> Answe
   :chosen(Set.of(best_first.first_items(doubt.wanted)))
 }
 
-fn read_numbered(reader: Reader, doubt: Doubt) -> Answer? {
+// Reads words that name some of the options that are left. Those keep the numbers that they were
+// offered with.
+fn read_named(
+  reader: Reader,
+  doubt: Doubt,
+  left: Set<Text>,
+  echoes: [Term],
+  focus: Focus,
+) -> Answer? fails Problem {
+  claim if succeeds and result is some(:chosen(ids) | :narrowed(ids)) {
+    every id in ids { left.has(id) }
+  }
+
+  ids = read_numbered(reader, doubt)
+    else return read_description(reader, doubt, left, echoes, focus)
+  if left.has_all(ids) { :chosen(ids) } else { none }
+}
+
+fn read_numbered(reader: Reader, doubt: Doubt) -> Set<Text>? {
   if has_adjective(reader.said, doubt, reader.scene) { return none }
   positions = try read_positions(reader.said, doubt.options.size)
-  :chosen(Set.of(positions.map(at => doubt.options.key_at(at))))
+  Set.of(positions.map(at => doubt.options.key_at(at)))
 }
 
 // "The first" means the first drawer, if that's an option, wherever it is in the list.
@@ -152,10 +218,15 @@ data AnswerReading { selection: Selection, choices: Choices }
 
 // `echoes` are the command's words before the phrase, which people repeat: "Put it on the shelf."
 // "Which?" "On the top one."
-fn read_description(reader: Reader, doubt: Doubt, echoes: [Term], focus: Focus) -> Answer?
-    fails Problem {
+fn read_description(
+  reader: Reader,
+  doubt: Doubt,
+  left: Set<Text>,
+  echoes: [Term],
+  focus: Focus,
+) -> Answer? fails Problem {
   claim if succeeds and result is some(:chosen(ids) | :narrowed(ids)) {
-    every id in ids { doubt.options.has(id) }
+    every id in ids { left.has(id) }
   }
 
   // What the words choose fits all of them, and isn't what they rule out.
@@ -175,7 +246,7 @@ fn read_description(reader: Reader, doubt: Doubt, echoes: [Term], focus: Focus) 
   }
 
   var meanings = List<Set<Text>>(), doubts = List<Doubt>()
-  scope = Scope.offered(doubt.options)
+  scope = Scope.offered(left)
   for reading in answer_readings(reader, doubt, echoes) {
     selection = reading.selection
     context = Context { scene: reader.scene, focus, choices: reading.choices }
@@ -191,7 +262,7 @@ fn read_description(reader: Reader, doubt: Doubt, echoes: [Term], focus: Focus) 
 
   first = try meanings.first()
   if meanings.size == 1 and doubts.is_empty() { return :chosen(first) }
-  :narrowed(doubt.options.filter(id => meanings.any(ids => ids.has(id))))
+  :narrowed(left.filter(id => meanings.any(ids => ids.has(id))))
 }
 
 spec fn is_meant(id: Text, reading: AnswerReading, scene: Scene, focus: Focus) -> Bool {
@@ -216,7 +287,7 @@ fn answer_readings(reader: Reader, doubt: Doubt, echoes: [Term]) -> List<AnswerR
   var found = List<AnswerReading>()
   for wording in wordings {
     (plain, choices) = without_option_numbers(wording, doubt, reader.scene)
-    var own_reader = Reader(plain, reader.scene, reader.max_readings)
+    var own_reader = reader.over(plain)
     for selection in own_reader.selections(0, plain.size, :among_others) {
       // The 3 of "the ones on the table and 3" isn't a place.
       if choices.all((at, _) => selection.phrases().any(phrase => phrase.at == at)) {

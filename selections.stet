@@ -87,6 +87,13 @@ pub fn Reader.new(said: [Text], scene: Scene, max_readings: Int) -> Reader {
   Reader { said, scene, max_readings }
 }
 
+// Returns a reader of other words, in the same scene.
+pub fn Reader.over(self, said: [Text]) -> Reader {
+  from self
+
+  Reader(said, @scene, @max_readings)
+}
+
 // Each place in a row can describe any phrase before it, so readings multiply quickly.
 pub fn Reader.check_count(self, reading_count: Int) {
   if reading_count > @max_readings { fail Problem.too_many_readings(@max_readings) }
