@@ -1,5 +1,8 @@
 // A place in the middle of a list that holds nothing, but that the verb could act on.
-import ./house { reply }
+import random
+import ./house { fixture, new_parser, reply }
+import ./storeroom { placed, scene_of, thing }
+import ./visible { Thing }
 
 const with_fan = "the lights in the kitchen, the fan and the hall"
 
@@ -12,4 +15,52 @@ test "one that doesn't suit needs no question, and nor does a last item that doe
     == "off light#kitchen light#hall"
   expect reply("turn off the lights in the kitchen, the hall and the fan")
     == "off light#kitchen light#hall fan#kitchen"
+}
+
+// Each "_" is where a list of places goes, and a "/" ends an unfinished command.
+const frames: List<Text> = [
+  "turn off the lights in _",
+  "turn off everything in _",
+  "turn off the radio and every light in _",
+  "turn off the lights except the ones in _",
+  "turn off everything except the lights in _",
+  "turn off the lights but the old one from _",
+  "turn off the bulbs on the lights in _",
+  "plug the lights in _ into the radio",
+  "plug the lights in _ / into the radio",
+  "plug the lights into the radio except those in _",
+]
+
+const rooms: List<Text> = ["kitchen", "closet", "cabinet", "hall"]
+
+test "there's only an action at once if no empty place in a list suits" (seed: u32) {
+  var rng = random.new(seed)
+  for _ in 0..10 {
+    var things: List<Thing> = [
+      Thing { ..thing("radio"), traits: ["switchable"] },
+      Thing { ..thing("light"), traits: ["switchable"] },
+      Thing { ..fixture("old_light", "kitchen", ["switchable"]), id: "old" },
+    ]
+
+    // The first and the last always have a light, with a bulb on it.
+    var is_any_suitable = false, is_passed_over = false
+    for at, room in rooms {
+      (suits, is_empty) = (rng.below(3) == 0, 0 < at < rooms.size - 1 and rng.below(2) == 0)
+      things.push(Thing { ..thing(room), traits: if suits { ["switchable"] } else { [] } })
+      is_any_suitable = is_any_suitable or suits
+      is_passed_over = is_passed_over or (suits and is_empty)
+      if is_empty { continue }
+      things.push(fixture("light", room, ["switchable"]))
+      things.push(Thing { ..placed("bulb#{room}", :on, "light#{room}"), traits: ["switchable"] })
+    }
+
+    list = "the {rooms.join([", the ", " and the ", ", "][rng.below(3)])}"
+    command = frames[rng.below(frames.size)].replace("_", list)
+    var parser = new_parser()
+    replies = command.split('/').map(text => parser.hear(text, scene_of(things)))
+    has_acted = replies.any(said => said is :action(_))
+    if is_passed_over or not is_any_suitable {
+      expect (command, has_acted) == (command, not is_passed_over)
+    }
+  }
 }
