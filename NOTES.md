@@ -129,6 +129,10 @@
 - A place between them has to be present, and as many as I said. It isn't asked about if nothing that
   fits it holds such a thing. For "everything", scenery is no reason to ask about it either, though it
   is for the first and the last.
+- If such an empty place itself suits a slot that has traits, there's no action until I've been shown the
+  command's readings and have chosen one. Where there's no other reading to ask about, the problem is
+  `:not_there`. That goes for a list in an exception, in another place, in an unfinished command or in an
+  answer, and by the scene at each answer. A place that holds a thing which is skipped or excepted isn't empty.
 - "Two of the nine boxes" needs nine or more to fit, before any exception and again after each answer.
   Otherwise it gets the problem that "the nine boxes" gets. As a place, it counts the empty ones too.
 - A count can't span a list of things. "Two of the cups and plates" isn't understood, and "two cups and

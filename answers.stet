@@ -1,6 +1,7 @@
 // Reads short answers to questions, such as "the red one", "both" or "2".
 import ./decide { Query }
 import ./decisions
+import ./middles
 import ./patterns { Role }
 import ./phrases { Phrase }
 import ./problems { Problem }
@@ -245,7 +246,7 @@ fn read_description(
     }
   }
 
-  var meanings = List<Set<Text>>(), doubts = List<Doubt>()
+  var meanings = List<Set<Text>>(), doubts = List<Doubt>(), passed_over: Problem? = none
   scope = Scope.offered(left)
   for reading in answer_readings(reader, doubt, echoes) {
     selection = reading.selection
@@ -256,11 +257,13 @@ fn read_description(
     // As with a command, a reading that doesn't fit the things isn't the one that was meant.
     meant = resolve.resolve(selection, scope, context, edit own_doubts) catch _ { continue }
 
+    passed_over = passed_over else middles.in_selection(selection, doubt.traits, context)
     meanings.push_unique(meant.ids)
     doubts.append(own_doubts)
   }
 
   first = try meanings.first()
+  if meanings.size == 1 and passed_over is some(problem) { fail problem }
   if meanings.size == 1 and doubts.is_empty() { return :chosen(first) }
   :narrowed(left.filter(id => meanings.any(ids => ids.has(id))))
 }

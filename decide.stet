@@ -1,5 +1,6 @@
 // Lets the things that are present choose among a command's readings.
 import ./decisions
+import ./middles
 import ./patterns { Role }
 import ./problems { Problem }
 import ./pronouns
@@ -54,14 +55,17 @@ fn loss(reading: Reading, scene: Scene, focus: Focus) -> Problem? {
 // Why a reading doesn't fit.
 data Failure { problem: Problem, is_misgrouped: Bool, is_misreading: Bool }
 
-pub fn decide(readings: [Reading], scene: Scene, focus: Focus) -> Decision fails Problem {
+// `were_shown` says that the readings were spelled out in a question, and these were chosen.
+pub fn decide(readings: [Reading], were_shown: Bool, scene: Scene, focus: Focus) -> Decision
+    fails Problem {
   claim if succeeds { decisions.is_right(result, readings, scene, focus) }
   claim if succeeds and result is :act(deed) { rules.are_present(deed, scene) }
   claim if decisions.speak_of_lost(readings, scene, focus) { fails :gone(_) }
 
-  // There's only a problem if no reading fits.
+  // There's only a problem if no reading fits, or the ones to go by all pass over a middle place.
   claim if fails {
-    every reading in readings { decisions.is_dropped(reading, readings, scene, focus) }
+    (every reading in readings { decisions.is_dropped(reading, readings, scene, focus) })
+      or (not were_shown and decisions.pass_over_middle(readings, scene, focus))
   }
 
   with_places = rivals.find(readings, scene, focus)
@@ -121,6 +125,11 @@ pub fn decide(readings: [Reading], scene: Scene, focus: Focus) -> Decision fails
   }
 
   if meanings.size > 1 { return :ask(:which_meaning(meanings)) }
+  if not were_shown {
+    fitting = if meanings.is_empty() { unfinished } else { meanings[0].readings }
+    if middles.in_each(fitting, scene, focus) is some(problem) { fail problem }
+  }
+
   if meanings.is_empty() and not unfinished.is_empty() { return :ask(ask_for_rest(unfinished)) }
   meaning = meanings.pop() else {
     likeliest = failures.min_by(

@@ -4,6 +4,7 @@
 part proofs/decisions
 
 import ./decide { Decision, Meaning, Query }
+import ./middles
 import ./patterns { Pattern, Role }
 import ./phrases { Phrase }
 import ./questions { Question }
@@ -81,6 +82,16 @@ pub spec fn is_candidate(
 
 pub spec fn is_dropped(reading: Reading, readings: [Reading], scene: Scene, focus: Focus) -> Bool {
   may_give_way(reading, readings, scene, focus) or reading.outcome(scene, focus) fails _
+}
+
+// Whether some reading passes over an empty middle place that suits, and each candidate does.
+pub spec fn pass_over_middle(readings: [Reading], scene: Scene, focus: Focus) -> Bool {
+  (any reading in readings { middles.in_reading(reading, scene, focus) is not none })
+    and every reading in readings {
+      if is_candidate(reading, readings, scene, focus) {
+        middles.in_reading(reading, scene, focus) is not none
+      }
+    }
 }
 
 // Whether an exception of the reading has an item that fits as a place in another, and that

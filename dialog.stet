@@ -21,7 +21,8 @@ pub data Limits { max_words: Int = 100, max_readings: Int = 200 }
 pub type Step = act(Deed) | ask(Question) | canceled
 
 // A question that hasn't been answered. Until it is, pronouns mean what they did in its command.
-data Pending { query: Query, question: Question, focus: Focus }
+// `has_shown_readings` says that it, or an earlier question about its command, spelled those out.
+data Pending { query: Query, question: Question, focus: Focus, has_shown_readings: Bool }
 
 pub type Dialog {
   limits: Limits,
@@ -168,7 +169,7 @@ fn Dialog.interpret(self, take command: List<Reading>, scene: Scene, focus: Focu
 
   bound = pronouns.bind(command, scene, focus)
   proof decisions.binding_keeps_the_rest(bound, old command, @patterns, scene, focus)
-  decision = decide.decide(bound, scene, focus)
+  decision = decide.decide(bound, @has_shown_readings(), scene, focus)
   prove if rules.all_follow(bound, @patterns) { decisions.is_from(decision, @patterns, scene) } by {
     decisions.keeps_to_patterns(decision, bound, @patterns, scene, focus)
   }
@@ -200,11 +201,15 @@ fn Dialog.conclude(edit self, take decision: Decision, focus: Focus, scene: Scen
     }
     :ask(query) => {
       question = questions.word(query, scene)
-      @pending = Pending { query, question, focus }
+      has_shown_readings = @has_shown_readings() or query is :which_meaning(_)
+      @pending = Pending { query, question, focus, has_shown_readings }
       :ask(question)
     }
   }
 }
+
+// A new command has canceled any question before this is asked.
+fn Dialog.has_shown_readings(self) -> Bool { @pending?.has_shown_readings == true }
 
 fn Dialog.without_please(self, said: [Text]) -> [Text] {
   from said

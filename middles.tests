@@ -1,6 +1,6 @@
 // A place in the middle of a list that holds nothing, but that the verb could act on.
 import random
-import ./house { fixture, new_parser, reply }
+import ./house { fixture, house, house_with, new_parser, reply }
 import ./storeroom { placed, scene_of, thing }
 import ./visible { Thing }
 
@@ -15,6 +15,39 @@ test "one that doesn't suit needs no question, and nor does a last item that doe
     == "off light#kitchen light#hall"
   expect reply("turn off the lights in the kitchen, the hall and the fan")
     == "off light#kitchen light#hall fan#kitchen"
+}
+
+test "the problem comes before any other question, and is the same in an answer" {
+  script = each(
+    "plug {with_fan}",
+    "plug {with_fan} into the box",
+    "plug / {with_fan} into the key",
+    "turn off a thing / {with_fan}",
+    "turn off the lights and the fan except {with_fan}",
+  )
+  expect reply(script) == `Nothing here fits "the lights in the fan".`
+}
+
+test "if the list fits as things too, I'm asked, and the option does what it says" {
+  things = house_with("hall", ["switchable"])
+  expect reply("turn off {with_fan}", things).starts_with("Do you mean")
+  expect reply("turn off {with_fan} / 1", things) == "off light#kitchen light#hall"
+  expect reply("turn off {with_fan} / 2", things) == "off light#kitchen fan#kitchen hall"
+  expect reply("plug {with_fan} into the box / red / 1", things)
+    == "plug light#kitchen light#hall -> red_box"
+  expect reply("turn off one of {with_fan} / 1 / 2", things) == "off light#hall"
+}
+
+test "a question about an earlier command doesn't count" {
+  expect reply("take the lights in the kitchen and the hall / turn off {with_fan}")
+    == `Nothing here fits "the lights in the fan".`
+}
+
+test "it goes by the traits at the time of an answer" {
+  var parser = new_parser()
+  expect parser.hear("plug {with_fan} into the box", scene_of(house_with("fan#kitchen", [])))
+    is :question(_)
+  expect parser.hear("red", scene_of(house())) == :problem(:not_there("the lights in the fan"))
 }
 
 // Each "_" is where a list of places goes, and a "/" ends an unfinished command.

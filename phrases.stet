@@ -151,6 +151,14 @@ pub fn Phrase.has_place_list(self) -> Bool {
   )
 }
 
+// Whether a list of places of the phrase, or of a phrase in its places, has a middle.
+// allow(may-not-terminate): each call is for an anchor of the phrase before it.
+pub fn Phrase.has_middle_place(self) -> Bool {
+  @places.any(
+    place => place.anchors.size > 2 or place.anchors.any(anchor => anchor.has_middle_place())
+  )
+}
+
 // Whether it, or a phrase in its places, is a plural whose adjectives are joined by "and".
 pub fn Phrase.has_joined_plural(self) -> Bool {
   (@quantity == :all and @said.contains(" and ") and not @description.has("and"))

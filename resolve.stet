@@ -199,7 +199,7 @@ fn narrow_past_scenery(
   }
 }
 
-fn without_scenery(list: [Phrase], groups: [Set<Text>], scene: Scene) -> List<Set<Text>> {
+pub fn without_scenery(list: [Phrase], groups: [Set<Text>], scene: Scene) -> List<Set<Text>> {
   require groups.size == list.size
 
   List.filled_by(
@@ -208,7 +208,7 @@ fn without_scenery(list: [Phrase], groups: [Set<Text>], scene: Scene) -> List<Se
   )
 }
 
-fn union_of(groups: [Set<Text>]) -> Set<Text> {
+pub fn union_of(groups: [Set<Text>]) -> Set<Text> {
   claim every id: Text {
     result.has(id) == any group in groups { group.has(id) }
   }
@@ -922,7 +922,7 @@ fn is_placed(id: Text, place: Place, anchors: Set<Text>, scene: Scene) -> Bool {
 
 // Returns what the things of the phrases that have this place are on, if its preposition is "on",
 // and so forth.
-fn holders(list: [Phrase], groups: [Set<Text>], place: Place, scene: Scene) -> Set<Text> {
+pub fn holders(list: [Phrase], groups: [Set<Text>], place: Place, scene: Scene) -> Set<Text> {
   require groups.size == list.size
   claim every at, phrase in list {
     if phrase.places.has(place) { has_holders(result, groups[at], place, scene) }

@@ -1,0 +1,78 @@
+// In "turn off the lights in the kitchen, the fan and the hall", the fan fits as a place that has
+// no light in it. But it can be turned off, so it was probably meant as a thing, and mustn't be
+// passed over in silence.
+import ./patterns { Traits }
+import ./phrases { Phrase }
+import ./problems { Problem }
+import ./readings { Reading }
+import ./resolve { Context, Focus }
+import ./scene { Scene }
+import ./selections { Selection }
+
+// Returns the problem to report, if each of the readings passes over such a place.
+pub fn in_each(readings: [Reading], scene: Scene, focus: Focus) -> Problem? {
+  claim if result is not none {
+    every reading in readings { in_reading(reading, scene, focus) is not none }
+  }
+
+  var first: Problem? = none
+  for reading in readings {
+    problem = try in_reading(reading, scene, focus)
+    if first is none { first = problem }
+  }
+
+  first
+}
+
+pub fn in_reading(reading: Reading, scene: Scene, focus: Focus) -> Problem? {
+  for piece in reading.pieces {
+    :slot(slot) = piece else continue
+    context = Context { scene, focus, choices: slot.choices }
+    if in_selection(slot.selection, slot.traits, context) is some(problem) { return problem }
+  }
+
+  none
+}
+
+pub fn in_selection(selection: Selection, traits: Traits, context: Context) -> Problem? {
+  if traits.is_empty() or not selection.has_middle_place() { return none }
+  included = selection.included
+  groups = included.map(phrase => resolve.matching(phrase, context))
+  asked_for = resolve.without_scenery(included, groups, context.scene)
+  if in_list(included, asked_for, traits, context) is some(problem) { return problem }
+  whole = resolve.union_of(groups)
+  selection.exceptions
+    .filter_map(list => in_list(list, among(whole, list, context), traits, context))
+    .first()
+}
+
+// Each phrase of the list has the things that it's about in `groups`.
+// allow(may-not-terminate): each call is for the anchors of a place in the list before it.
+fn in_list(list: [Phrase], groups: [Set<Text>], traits: Traits, context: Context) -> Problem? {
+  require groups.size == list.size
+
+  for phrase in list {
+    if not phrase.has_middle_place() { continue }
+    for place in phrase.places {
+      held = resolve.holders(list, groups, place, context.scene)
+      holding = among(held, place.anchors, context)
+      for at, anchor in place.anchors {
+        if place.may_be_empty(at)
+            and holding[at].is_empty()
+            and resolve.matching(anchor, context)
+              .any(id => not context.scene.is_unsuitable(id, traits)) {
+          return :not_there("{phrase.blamed().said} {place.said} {anchor.full_text()}")
+        }
+      }
+
+      if in_list(place.anchors, holding, traits, context) is some(problem) { return problem }
+    }
+  }
+
+  none
+}
+
+// Returns those of the things that fit each phrase.
+fn among(ids: Set<Text>, list: [Phrase], context: Context) -> List<Set<Text>> {
+  list.map(phrase => resolve.matching(phrase, context).intersection(ids))
+}
