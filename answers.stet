@@ -96,8 +96,10 @@ fn read_ruling_out(
 
   (refusing, choosing) = (reader.over(said[1..comma]), reader.over(said[comma + 1..]))
   if not is_one_part(choosing, doubt, focus) { return none }
-  :chosen(refused) | :narrowed(refused) =
-    try read_named(refusing, doubt, doubt.options, echoes, focus) else return none
+  refused = match try read_named(refusing, doubt, doubt.options, echoes, focus) {
+    :chosen(ids) | :narrowed(ids) => ids
+  }
+
   (choosing, doubt.options.filter(id => not refused.has(id)))
 }
 

@@ -30,7 +30,8 @@ pub fn readings(selection: Selection, reader: Reader) -> List<Selection> {
       // These two aren't tried on exceptions, where a wrong guess would except too little.
       for described in share_openings(named, reader) {
         for included in share_places(described, reader) {
-          narrowed = narrow_all(Selection { included, exceptions }, scene) else continue
+          narrowed =
+            narrow_all(Selection { included, exceptions: copy exceptions }, scene) else continue
           found.push_unique(move_source(narrowed))
         }
 
