@@ -2,7 +2,7 @@
 // no light in it. But it can be turned off, so it was probably meant as a thing, and mustn't be
 // passed over in silence.
 import ./patterns { Traits }
-import ./phrases { Phrase }
+import ./phrases { Phrase, Place }
 import ./problems { Problem }
 import ./readings { Reading }
 import ./resolve { Context, Focus }
@@ -35,7 +35,11 @@ pub fn in_reading(reading: Reading, scene: Scene, focus: Focus) -> Problem? {
 }
 
 pub fn in_selection(selection: Selection, traits: Traits, context: Context) -> Problem? {
-  if traits.is_empty() or not selection.has_middle_place() { return none }
+  if traits.is_empty() { return none }
+  may_pass_over = has_suitable_middle(selection.included, traits, context)
+    or selection.exceptions.any(list => has_suitable_middle(list, traits, context))
+  if not may_pass_over { return none }
+
   included = selection.included
   groups = included.map(phrase => resolve.matching(phrase, context))
   asked_for = resolve.without_scenery(included, groups, context.scene)
@@ -52,15 +56,11 @@ fn in_list(list: [Phrase], groups: [Set<Text>], traits: Traits, context: Context
   require groups.size == list.size
 
   for phrase in list {
-    if not phrase.has_middle_place() { continue }
     for place in phrase.places {
       held = resolve.holders(list, groups, place, context.scene)
       holding = among(held, place.anchors, context)
       for at, anchor in place.anchors {
-        if place.may_be_empty(at)
-            and holding[at].is_empty()
-            and resolve.matching(anchor, context)
-              .any(id => not context.scene.is_unsuitable(id, traits)) {
+        if holding[at].is_empty() and is_suitable_middle(place, at, traits, context) {
           return :not_there("{phrase.blamed().said} {place.said} {anchor.full_text()}")
         }
       }
@@ -70,6 +70,28 @@ fn in_list(list: [Phrase], groups: [Set<Text>], traits: Traits, context: Context
   }
 
   none
+}
+
+// This is much quicker than finding what each place holds.
+// allow(may-not-terminate): each call is for the anchors of a place in the list before it.
+fn has_suitable_middle(list: [Phrase], traits: Traits, context: Context) -> Bool {
+  for phrase in list {
+    for place in phrase.places {
+      for at in 0..place.anchors.size {
+        if is_suitable_middle(place, at, traits, context) { return true }
+      }
+
+      if has_suitable_middle(place.anchors, traits, context) { return true }
+    }
+  }
+
+  false
+}
+
+fn is_suitable_middle(place: Place, at: Int, traits: Traits, context: Context) -> Bool {
+  place.may_be_empty(at)
+    and resolve.matching(place.anchors[at], context)
+      .any(id => not context.scene.is_unsuitable(id, traits))
 }
 
 // Returns those of the things that fit each phrase.

@@ -151,14 +151,6 @@ pub fn Phrase.has_place_list(self) -> Bool {
   )
 }
 
-// Whether a list of places of the phrase, or of a phrase in its places, has a middle.
-// allow(may-not-terminate): each call is for an anchor of the phrase before it.
-pub fn Phrase.has_middle_place(self) -> Bool {
-  @places.any(
-    place => place.anchors.size > 2 or place.anchors.any(anchor => anchor.has_middle_place())
-  )
-}
-
 // Whether it, or a phrase in its places, is a plural whose adjectives are joined by "and".
 pub fn Phrase.has_joined_plural(self) -> Bool {
   (@quantity == :all and @said.contains(" and ") and not @description.has("and"))
@@ -441,8 +433,13 @@ const prepositions: List<(List<Term>, List<Relation>)> = [
   (words.terms("from"), [:on, :inside, :under, :at]),
 ]
 
+const preposition_starts: Set<Text> =
+  Set.of((links + prepositions.flat_map(((terms, _)) => terms)).map(term => term[0]))
+
 // Reads the longest preposition that the words begin with, and any "that is" before it.
 pub fn read_preposition(said: [Text]) -> Preposition? {
+  // This is asked at every word of every span, and few words begin one.
+  if not preposition_starts.has(try said.first()) { return none }
   link_size = words.leading(said, links) else 0
   found = prepositions.filter_map(((terms, relations)) => {
     Preposition { relations, word_count: link_size + try words.leading(said[link_size..], terms) }

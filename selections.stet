@@ -57,11 +57,6 @@ fn first_pronoun(list: [Phrase]) -> Text? { list.filter_map(phrase => phrase.pro
 
 pub fn Selection.has_place_list(self) -> Bool { @phrases().any(phrase => phrase.has_place_list()) }
 
-pub fn Selection.has_middle_place(self) -> Bool {
-  @included.any(phrase => phrase.has_middle_place())
-    or @exceptions.any(list => list.any(phrase => phrase.has_middle_place()))
-}
-
 // Whether it asks for several things, whichever they turn out to be.
 pub fn Selection.counts_several(self) -> Bool {
   @exceptions.is_empty() and @included.any(phrase => phrase.quantity is :exactly(_))
