@@ -8,6 +8,9 @@
   pronoun, and "except those ones on the table" doesn't. "These" is always a pronoun. "Every box" counts as a
   plural noun, and "everything" doesn't.
 - **Is "the three" an option's number, as "the 3" is?** No. Like "the one" and "the two", it counts things.
+- **Is an empty middle place that suits refused even where no harm would come?** Yes. "Turn off everything
+  in the kitchen, the fan and the hall" is refused though the fan is in the kitchen, and so is "turn off the
+  lights except the ones in" that list, though the fan is no light.
 
 ## Questions that the owner has settled
 - **What does "the two red boxes except the small one" count?** Either count is accepted. With two

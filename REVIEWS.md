@@ -1,4 +1,6 @@
 # Reviews
+Bugs 1 to 4 of the first review and bug 1 of the second have been fixed. The others are open, and bug 9 of
+the second now goes for "off" and "out of" as well as "from".
 
 ## 2027-01-09, of commit 9fa857e
 I called the package from a driver that isn't committed. I tried about 190 conversations by hand, with
