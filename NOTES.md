@@ -4,6 +4,9 @@
 - **Is "all but one on the table" a number of a kind?** Yes, it's only of the things on the table, as "all
   but one of the things on the table" is. "All but a box" and "all but both cups" have no number of their
   own, and "all on the table but one box" has said what it's of, so none of those is only boxes or cups.
+- **Does "all but one box and …" refuse words that can be read another way?** No, only that reading is
+  dropped. So in "put all in the box but one red box and the blue box", the exception is the target's, and in
+  "all but two boxes on the table and the shelf", the shelf is a place.
 - **Is "things" a noun, for "those"?** Yes, and "ones" isn't. So "except those things on the table" has a
   pronoun, and "except those ones on the table" doesn't. "These" is always a pronoun. "Every box" counts as a
   plural noun, and "everything" doesn't.
