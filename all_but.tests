@@ -1,11 +1,11 @@
 // Commands such as "burn all but one of the boxes", where the exception says what "all" is of.
 import random
 import ./conversation { new_parser }
-import ./model { combinations, endings }
+import ./endings { combinations, endings }
 import ./store { reply }
-import ./storeroom { thing }
+import ./things { thing }
 import ./visible { Thing }
-import ./worlds { Kind, ids, maybe_color, of_kind, random_world, scene_of }
+import ./worlds { Kind, ids, maybe_color, of_kind, random_world, world_scene }
 
 test "\"all but\" a number of a kind is only of that kind" {
   exception = each("one of the boxes", "one box")
@@ -82,7 +82,7 @@ test "\"all but\" some number of a kind acts on the rest of that kind, and no ot
   for _ in 0..20 {
     var world = random_world(edit rng)
     for edit item in world { item.is_scenery = rng.below(4) == 0 }
-    scene = scene_of(world, ["stick", "crate"].map(id => Thing { id, names: [id] }))
+    scene = world_scene(world, ["stick", "crate"].map(id => Thing { id, names: [id] }))
     kind = Kind { noun: world[0].noun, color: maybe_color(edit rng), is_small: false }
     (count, fitting) = (1 + rng.below(2), of_kind(world, kind))
     var parser = new_parser()

@@ -2,7 +2,7 @@
 import random { Rng }
 import ./conversation { Verb, new_parser }
 import ./store { reply }
-import ./storeroom { placed, scene_of, thing }
+import ./things { placed, scene_of, thing }
 import ./visible { Parser, Scene }
 
 test "a number that's one part of an answer is an option's" {

@@ -1,9 +1,10 @@
 import ./conversation { last_reply, new_parser, summary }
 import ./playroom { tidy_reply }
-import ./storeroom { placed, scene_of, storeroom, storeroom_things, storeroom_without, thing }
+import ./things { placed, scene_of, thing }
 import ./visible { Parser }
+import ./workshop { workshop, workshop_things, workshop_without }
 
-fn reply(script: Str) -> Text { last_reply(script, storeroom()) }
+fn reply(script: Str) -> Text { last_reply(script, workshop()) }
 
 test "a short answer completes the command" {
   answer = each(
@@ -145,7 +146,7 @@ test "a question ends with its answer, a new command or a cancel" {
   expect reply("take a box / {ending} / 1") == "I don't understand that."
 
   var parser = new_parser()
-  asked = summary(parser.hear("take a box", storeroom()))
+  asked = summary(parser.hear("take a box", workshop()))
   expect parser.question()?.text == asked
   parser.cancel()
   expect parser.question() is none
@@ -169,36 +170,36 @@ test "an adjective comes before a position" {
 
 test "the scene may change before the answer" {
   var parser = new_parser()
-  _ = parser.hear("move a box to the table", storeroom())
+  _ = parser.hear("move a box to the table", workshop())
   var other = copy parser, third = copy parser
-  expect summary(parser.hear("1", storeroom_without("small_red_box")))
+  expect summary(parser.hear("1", workshop_without("small_red_box")))
     == `What you chose for "a box" doesn't fit any more.`
-  expect summary(other.hear("1", storeroom_without("table"))) == `Nothing here fits "the table".`
-  expect summary(third.hear("1", scene_of(storeroom_things() + [thing("low_table")])))
+  expect summary(other.hear("1", workshop_without("table"))) == `Nothing here fits "the table".`
+  expect summary(third.hear("1", scene_of(workshop_things() + [thing("low_table")])))
     == `Which do you mean by "the table": 1) the table or 2) the low table?`
 }
 
 test "a choice that has gone isn't replaced by what's left" {
   var parser = new_parser()
-  _ = parser.hear("take two boxes", storeroom())
-  expect parser.hear("1 and 2", storeroom_without("big_red_box")) == :problem(:changed("two boxes"))
+  _ = parser.hear("take two boxes", workshop())
+  expect parser.hear("1 and 2", workshop_without("big_red_box")) == :problem(:changed("two boxes"))
 }
 
 test "a pronoun keeps its meaning while a question is open" {
   var parser = new_parser()
-  _ = parser.hear("take the lamp", storeroom())
-  _ = parser.hear("put it on a shelf", storeroom())
-  parser.mention(["key"], storeroom())
+  _ = parser.hear("take the lamp", workshop())
+  _ = parser.hear("put it on a shelf", workshop())
+  parser.mention(["key"], workshop())
   var other = copy parser
-  expect summary(parser.hear("top", storeroom())) == "put_on lamp -> top_shelf"
-  expect summary(other.hear("top", storeroom_without("lamp"))) == "I no longer see the lamp."
+  expect summary(parser.hear("top", workshop())) == "put_on lamp -> top_shelf"
+  expect summary(other.hear("top", workshop_without("lamp"))) == "I no longer see the lamp."
 }
 
 test "a question about a pronoun reports it once its things have gone" {
   var parser = new_parser()
-  _ = parser.hear("take the red boxes", storeroom())
-  _ = parser.hear("open it", storeroom())
-  scene = scene_of(storeroom_things().filter(thing => not thing.id.ends_with("red_box")))
+  _ = parser.hear("take the red boxes", workshop())
+  _ = parser.hear("open it", workshop())
+  scene = scene_of(workshop_things().filter(thing => not thing.id.ends_with("red_box")))
   expect summary(parser.hear(each("the small one", "any", "1"), scene))
     == "I no longer see the small red box or the big red box."
   expect parser.question() is none
@@ -206,8 +207,8 @@ test "a question about a pronoun reports it once its things have gone" {
 
 test "a new command's pronoun doesn't depend on the question that it replaces" {
   var parser = new_parser()
-  scene = storeroom_without("lamp")
-  if each(false, true) { _ = parser.hear("take the lamp", storeroom()) }
+  scene = workshop_without("lamp")
+  if each(false, true) { _ = parser.hear("take the lamp", workshop()) }
   _ = parser.hear("take a box", scene)
   parser.mention(["key"], scene)
   expect summary(parser.hear("look at it", scene)) == "look -> key"
@@ -215,8 +216,8 @@ test "a new command's pronoun doesn't depend on the question that it replaces" {
 
 test "an answer's pronoun is reported if its thing has gone, and the question stays open" {
   var parser = new_parser()
-  scene = storeroom_without("table")
-  _ = parser.hear("look at the table", storeroom())
+  scene = workshop_without("table")
+  _ = parser.hear("look at the table", workshop())
   _ = parser.hear("take a box", scene)
   expect summary(parser.hear("the one on it", scene)) == "I no longer see the table."
   expect summary(parser.hear("blue", scene)) == "get blue_box"
@@ -275,6 +276,6 @@ test "what doesn't finish a command is a new one, or a problem" {
 test "a noun alone doesn't start a command" {
   var parser = Parser<Int>.new()
   parser.add(0, "<things> off")
-  expect parser.hear("lamp", storeroom()) == :problem(:not_understood)
-  expect parser.hear("lamp off", storeroom()) is :action(_)
+  expect parser.hear("lamp", workshop()) == :problem(:not_understood)
+  expect parser.hear("lamp off", workshop()) is :action(_)
 }

@@ -1,7 +1,7 @@
 // Commands that have several readings, when the scene changes before the answer.
 import ./conversation { new_parser, summary }
 import ./playroom { tidy_things }
-import ./storeroom { placed, scene_of, thing }
+import ./things { placed, scene_of, thing }
 import ./visible { Location, Thing }
 
 // Gives the command among some things and the answer among others, and returns both replies.

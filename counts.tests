@@ -2,7 +2,7 @@
 import random
 import ./conversation { summary }
 import ./playroom { new_parser, reply_among, tidy_reply, tidy_things }
-import ./storeroom { placed, scene_of, thing }
+import ./things { placed, scene_of, thing }
 import ./worlds { random_kind, random_world }
 
 test "there can't be fewer than I said" {
@@ -56,7 +56,7 @@ test "\"one of the three\" is refused just where there aren't three" (seed: u32)
   var rng = random.new(seed)
   for _ in 0..20 {
     world = random_world(edit rng)
-    scene = worlds.scene_of(world)
+    scene = worlds.world_scene(world)
     (kind, total) = (random_kind(edit rng), 2 + rng.below(3))
     (frame, lead) = (frames[rng.below(frames.size)], ["one of", "two of"][rng.below(2)])
     all_of_them = "the {total} {kind.text(true)}"

@@ -2,9 +2,9 @@
 // other models, it uses none of the package's code.
 import random { Rng }
 import ./conversation { new_parser }
-import ./model { Ending, combinations, endings }
+import ./endings { Ending, combinations, endings }
 import ./visible { Thing }
-import ./worlds { Item, ids, present, random_world, scene_of }
+import ./worlds { Item, ids, present, random_world, world_scene }
 
 // Such as "except the red one" or "except the small ones".
 data Exception { adjective: Text, is_plural: Bool }
@@ -53,7 +53,7 @@ test "no exception is lost, however many there are" (seed: u32) {
       item.noun = if at % 3 == 0 { :box } else { :key }
     }
 
-    scene = scene_of(world, [Thing { id: "stick", names: ["stick"] }])
+    scene = world_scene(world, [Thing { id: "stick", names: ["stick"] }])
     keys = present(world).filter(at => world[at].noun == :key)
     boxes = present(world).filter(at => world[at].noun == :box)
     count = rng.below(4)

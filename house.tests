@@ -1,5 +1,5 @@
 // A house whose things have traits, and patterns that ask for them.
-import ./storeroom { placed, scene_of, thing }
+import ./things { placed, scene_of, thing }
 import ./visible { Parser, Reply, Thing }
 
 const sentences: List<(Text, Text)> = [

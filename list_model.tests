@@ -2,8 +2,8 @@
 // The parser has to act on that meaning, or else offer it.
 import random { Rng }
 import ./conversation { Verb, new_parser }
-import ./model { Ending, endings }
-import ./storeroom { scene_of }
+import ./endings { Ending, endings }
+import ./things { scene_of }
 import ./visible { Location, Parser, Scene, Thing }
 
 const sizes: List<Text> = ["small", "big"]

@@ -1,7 +1,7 @@
 // A place in the middle of a list that holds nothing, but that the verb could act on.
 import random
 import ./house { fixture, house, house_with, new_parser, reply }
-import ./storeroom { placed, scene_of, thing }
+import ./things { placed, scene_of, thing }
 import ./visible { Thing }
 
 const with_fan = "the lights in the kitchen, the fan and the hall"

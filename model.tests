@@ -2,9 +2,11 @@
 // then put into words, so the model never parses anything, and it uses none of the package's code.
 import random { Rng }
 import ./conversation { Verb, new_parser }
+import ./endings { Ending, combinations, endings }
 import ./visible { Action, Location, Parser, Relation, Reply, Scene, Thing }
 import ./worlds {
-  Color, Item, Kind, Noun, ids, maybe_color, of_kind, present, random_kind, random_world, scene_of,
+  Color, Item, Kind, Noun, ids, maybe_color, of_kind, present, random_kind, random_world,
+  world_scene,
 }
 
 // A count of 0 means all of them. An exception is a color: "the red one" or "the red ones".
@@ -84,7 +86,7 @@ test "quantities, places, exceptions and answers agree with the model" (seed: u3
 }
 
 fn follow(world: [Item], request: Request, edit rng: Rng) {
-  scene = scene_of(world)
+  scene = world_scene(world)
   var parser = new_parser(), answers = List<List<Int>>()
   var reply = parser.hear(request.text(), scene)
   while reply is :question(question) {
@@ -121,7 +123,8 @@ test "a command with two possible destinations is only acted on if just one fits
     ].filter(((things, targets)) => not things.is_empty() and not targets.is_empty())
 
     var parser = new_parser()
-    reply = parser.hear("put the {a.text()} on the {b.text()} on the {c.text()}", scene_of(world))
+    reply =
+      parser.hear("put the {a.text()} on the {b.text()} on the {c.text()}", world_scene(world))
     [(things, targets), ..] = readings[..] else {
       expect reply is :problem(_)
       continue
@@ -134,35 +137,6 @@ test "a command with two possible destinations is only acted on if just one fits
       expect reply is :question(_)
     }
   }
-}
-
-// The things and the target of an action.
-pub data Ending { things: List<Text>, target: Text? = none }
-
-// Every way to choose `count` of the options.
-pub fn combinations(options: [Int], count: Int) -> List<List<Int>> {
-  if count == 0 { return [[]] }
-  first = options.first() else return []
-  with_first: List<List<Int>> = combinations(options[1..], count - 1).map(rest => [first] + rest)
-  with_first + combinations(options[1..], count)
-}
-
-// Every action that the parser comes to after these words, by any answers to its questions. If this
-// is just what the words could mean, it has neither guessed nor let an excepted thing in.
-pub fn endings(take parser: Parser<Verb>, text: Str, scene: Scene) -> Set<Ending> {
-  var found = Set<Ending>()
-  match parser.hear(text, scene) {
-    :action(action) => found.add(Ending { things: action.things.sorted(), target: action.target })
-    :question(question) => {
-      numbers = List.filled_by(question.options.size, at => at + 1)
-      for answer in combinations(numbers, question.wanted) {
-        found.add_all(endings(parser, ids(answer).join(" and "), scene))
-      }
-    }
-    :problem(_) | :canceled => {}
-  }
-
-  found
 }
 
 // Every list of things that the model comes to, by any further answers.
@@ -197,7 +171,7 @@ test "an exception after the target may be taken from it or from the things" (se
   var rng = random.new(seed)
   for _ in 0..20 {
     world = random_world(edit rng)
-    scene = scene_of(world, [Thing { id: "stick", names: ["stick"] }])
+    scene = world_scene(world, [Thing { id: "stick", names: ["stick"] }])
     things = Request {
       count: rng.below(3),
       kind: random_kind(edit rng),
@@ -278,7 +252,7 @@ test "a list after a preposition may begin with any number of places" (seed: u32
   var rng = random.new(seed)
   for _ in 0..10 {
     world = random_world(edit rng)
-    scene = scene_of(world)
+    scene = world_scene(world)
     kind = Kind { noun: world[0].noun, color: none, is_small: false }
     alike = of_kind(world, kind)
     list = List.filled_by(2 + rng.below(3), _ => {
@@ -336,7 +310,7 @@ test "a source means the same after an exception as before it" (seed: u32) {
   for _ in 0..20 {
     world = random_world(edit rng)
     (preposition, relation) = sources[rng.below(sources.size)]
-    scene = scene_of(world, random_lamps(world, edit rng, relation))
+    scene = world_scene(world, random_lamps(world, edit rng, relation))
     places = List.filled_by(1 + rng.below(3), _ => {
       "the {kind_at(world, rng.below(world.size), edit rng).text()}"
     })
@@ -360,7 +334,7 @@ test "an empty room between two places changes nothing, and isn't asked about" (
     rooms = List.filled_by(2 + rng.below(3), at => Thing { id: "room {at}", names: ["room"] })
 
     // Only lamps can be excepted from lamps, so each item of the list is a place.
-    scene = scene_of(world, rooms + random_lamps(world, edit rng))
+    scene = world_scene(world, rooms + random_lamps(world, edit rng))
     start = "take the lamps except the ones on the {random_kind(edit rng).text()}"
     end = "and the {random_kind(edit rng).text()}"
     room = ["the room", "two rooms", "the rooms", "one of the rooms"][rng.below(4)]
@@ -393,7 +367,7 @@ test "phrases that share a singular place are all in the same one" (seed: u32) {
     (noun, support) = (world[world.size - 1].noun, kind_at(world, 0, edit rng))
     text = "the red and blue {noun.plural} on the {support.text()}"
     possible = meanings_with_one_place(world, noun, support)
-    scene = scene_of(world)
+    scene = world_scene(world)
     expect endings(new_parser(), "take {text}", scene) == Set.of(possible.map(ending_of))
 
     rests = possible.map(excepted => present(world).filter(at => not excepted.has(at)))
@@ -406,7 +380,7 @@ test "words that are said to fit nothing don't fit anything when they're said al
   var rng = random.new(seed)
   for _ in 0..10 {
     world = random_world(edit rng)
-    scene = scene_of(world)
+    scene = world_scene(world)
     nouns = world[0].noun.plural
     things =
       ["the red and blue {nouns}", "the small and big {nouns}", "the red {nouns}"][rng.below(3)]
@@ -437,7 +411,7 @@ test "an answer that repeats the preposition means no other thing than one witho
   parser.add(0, "put <things> on top of <target>")
   for _ in 0..20 {
     world = random_world(edit rng)
-    scene = scene_of(world, [Thing { id: "stick", names: ["stick"] }])
+    scene = world_scene(world, [Thing { id: "stick", names: ["stick"] }])
     command = commands_ending_in_on[rng.below(commands_ending_in_on.size)]
     if parser.hear("{command} the {world[0].noun}", scene) is not :question(_) { continue }
 
@@ -464,7 +438,7 @@ test "whatever is said while the world changes, an action names only what's pres
     opening = openings[rng.below(openings.size)]
     rest =
       List.filled_by(1 + rng.below(1 + rng.below(7)), _ => vocabulary[rng.below(vocabulary.size)])
-    match parser.hear("{opening} {rest.join(" ")}", scene_of(world)) {
+    match parser.hear("{opening} {rest.join(" ")}", world_scene(world)) {
       :action(action) => {
         named = action.things + [action.target, action.tool].filter_map(id => id)
         expect not action.things.is_empty() and parser.question() is none
@@ -531,7 +505,7 @@ test "\"all but two\" leaves out two more things than \"all\", if the parser cho
   for _ in 0..20 {
     var world = random_world(edit rng)
     for edit item in world { item.is_scenery = rng.below(3) == 0 }
-    scene = scene_of(world)
+    scene = world_scene(world)
     things = ["everything", "the {world[0].noun.plural}"][rng.below(2)]
     (target, tool) = (random_kind(edit rng), random_kind(edit rng))
     (count, option) = (1 + rng.below(2), 1 + rng.below(2))

@@ -1,7 +1,7 @@
 // Lists that follow a preposition, such as "on the table and the shelf".
 import ./conversation { summary }
 import ./playroom { new_parser, reply, reply_among, tidy_reply }
-import ./storeroom { placed, scene_of, thing }
+import ./things { placed, scene_of, thing }
 import ./visible { Thing }
 
 test "a list that may be places or things is a question" {

@@ -1,6 +1,6 @@
 // A scene in which a word such as "red" fits both the things to move and where they might go.
 import ./conversation { Verb, summary }
-import ./storeroom { placed, scene_of, thing }
+import ./things { placed, scene_of, thing }
 import ./visible { Parser, Thing }
 
 const sentences: List<(Verb, Text)> = [

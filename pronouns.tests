@@ -1,5 +1,5 @@
 import ./house { summary }
-import ./storeroom { placed, scene_of, thing }
+import ./things { placed, scene_of, thing }
 import ./visible { Parser, Thing }
 
 const sentences: List<(Text, Text)> = [

@@ -1,10 +1,10 @@
-import ./storeroom { storeroom }
 import ./words
+import ./workshop { workshop }
 
 fn outcomes(text: Str) -> List<Text> {
   sentences = ["put <things> on <target>", "give <target> <thing>", "open <thing> with <tool>"]
   known = sentences.map(sentence => patterns.parse(sentence, 0, []))
-  scene = storeroom()
+  scene = workshop()
   said = words.split(text)
   reader = Reader(said, scene, max_readings: 20)
   read_command(known, reader)

@@ -1,5 +1,5 @@
 import ./house { fixture, house, house_with, new_parser, reply, summary }
-import ./storeroom { scene_of }
+import ./things { scene_of }
 
 const rest = "door#kitchen door#hall door#garage red_box blue_box key"
 const but_two_rooms = "everything except the lights in the kitchen and the hall"

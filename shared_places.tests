@@ -1,6 +1,6 @@
 // A singular place that's said once for several phrases, as in "the cups and plates on the shelf".
 import ./conversation { last_reply }
-import ./storeroom { placed, scene_of, thing }
+import ./things { placed, scene_of, thing }
 import ./visible { Thing }
 
 fn reply(script: Str, more_things: [Thing] = []) -> Text {

@@ -1,5 +1,5 @@
 import ./conversation { last_reply }
-import ./storeroom { placed, scene_of, thing }
+import ./things { placed, scene_of, thing }
 
 fn reply_among(ids: [Str], script: Str) -> Text {
   last_reply(script, scene_of(ids.map(id => thing(id))))

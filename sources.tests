@@ -1,7 +1,7 @@
 // Places after an exception that say where everything comes from.
 import ./conversation { summary }
 import ./store { new_parser, reply, store }
-import ./storeroom { scene_of }
+import ./things { scene_of }
 
 test "\"out of\", \"off\" and \"off of\" say where everything comes from" {
   expect reply("take everything but the key out of the red box") == "get coin"

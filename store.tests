@@ -1,6 +1,6 @@
 // A store with boxes and cups on a table and a shelf, where one box has things in it.
 import ./conversation { Verb, summary }
-import ./storeroom { placed, scene_of, thing }
+import ./things { placed, scene_of, thing }
 import ./visible { Parser, Thing }
 
 const sentences: List<(Verb, Text)> = [

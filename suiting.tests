@@ -1,5 +1,5 @@
 import ./house { fixture, house, house_with, new_parser, reply, summary }
-import ./storeroom { scene_of, thing }
+import ./things { scene_of, thing }
 import ./visible { Location, Thing }
 
 const switchable = "light#kitchen fan#kitchen light#hall light#bedroom"

@@ -4,7 +4,7 @@
 import random { Rng }
 import ./visible { Parser, Reply }
 import ./worlds {
-  Color, Item, Kind, ids, of_kind, present, random_kind, random_traits, random_world, scene_of,
+  Color, Item, Kind, ids, of_kind, present, random_kind, random_traits, random_world, world_scene,
 }
 
 // A slot, with the word before it, and the traits that it names if the patterns have any.
@@ -614,7 +614,7 @@ fn converse(seed: u32, has_traits: Bool, is_terse: Bool = false) {
       for at in ask.options { model.world[at].is_present = false }
     }
 
-    scene = scene_of(model.world)
+    scene = world_scene(model.world)
     if rng.below(10) == 0 {
       model.focus = [rng.below(model.world.size)]
       model.stand_ins.clear()

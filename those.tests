@@ -1,11 +1,11 @@
 // "Those" with a place, which isn't a pronoun in an exception or after a plural noun.
 import random { Rng }
 import ./conversation { Verb, new_parser, summary }
-import ./model { endings }
+import ./endings { endings }
 import ./store { reply, store }
-import ./storeroom { placed }
+import ./things { placed }
 import ./visible { Parser, Scene, Thing }
-import ./worlds { Item, ids, present, random_world, scene_of }
+import ./worlds { Item, ids, present, random_world, world_scene }
 
 test "\"those\" with a place, in an exception, means the ones that are there" {
   before = each("", "open the red box / ")
@@ -73,7 +73,7 @@ test "there, it gets every reply that \"the ones\" does, whatever came before" (
   var rng = random.new(seed)
   for _ in 0..10 {
     world = random_world(edit rng)
-    scene = scene_of(world, [Thing { id: "crate", names: ["crate"] }])
+    scene = world_scene(world, [Thing { id: "crate", names: ["crate"] }])
     var command = ""
     for at, part in frames[rng.below(frames.size)].split('@').list() {
       preposition = ["on", "on", "that are on", "from"][rng.below(4)]
@@ -104,7 +104,7 @@ test "what I except as \"those\" in some place is never included" (seed: u32) {
     table_at = world.size + 1
     for edit item in world { item.support = [item.support, table_at][rng.below(2)] }
     on_table = ids(present(world).filter(at => world[at].support == table_at))
-    scene = scene_of(world, [Thing { id: "{table_at}", names: ["table"] }])
+    scene = world_scene(world, [Thing { id: "{table_at}", names: ["table"] }])
     things = ["everything", "all", "the {world[0].noun.plural}", "them", "two things"][rng.below(5)]
     command = ["take {things}", "turn {things} off"][rng.below(2)]
     those = ["those", "all those", "all of those", "those ones"][rng.below(4)]

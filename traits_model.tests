@@ -2,9 +2,9 @@
 // questions can lead to. Unlike talk_model.tests, it knows nothing of when a problem is found.
 import random { Rng }
 import ./conversation { Verb }
-import ./model { Ending, endings }
+import ./endings { Ending, endings }
 import ./visible { Location, Parser, Thing }
-import ./worlds { Item, random_kind, random_traits, random_world, scene_of }
+import ./worlds { Item, random_kind, random_traits, random_world, world_scene }
 
 fn new_parser(has_traits: Bool) -> Parser<Verb> {
   (things, target) = if has_traits { (":light", ":hollow") } else { ("", "") }
@@ -46,7 +46,7 @@ test "traits only take out what doesn't suit, however a command is read" (seed: 
     places = List.filled_by(rng.below(3), _ => "on the {random_kind(edit rng).text()}")
     words =
       [["take", "put"][rng.below(2)], things] + places + [exceptions[rng.below(exceptions.size)]]
-    (command, scene) = (words.join(" "), scene_of(world))
+    (command, scene) = (words.join(" "), world_scene(world))
     plain = endings(new_parser(has_traits: false), command, scene)
 
     expect endings(new_parser(has_traits: true), command, scene)
@@ -66,7 +66,7 @@ test "a list of places in an exception is never read as things that don't suit" 
     })
 
     // Only lamps can be excepted from lamps, so in the first command each item is a place.
-    scene = scene_of(world, lamps + [Thing { id: "spare", names: ["lamp"], traits: ["light"] }])
+    scene = world_scene(world, lamps + [Thing { id: "spare", names: ["lamp"], traits: ["light"] }])
     list = List.filled_by(2 + rng.below(2), _ => "the {world[rng.below(world.size)].noun}")
     exception = "except the lamps on {list.join(" and ")}"
     as_places = endings(new_parser(has_traits: false), "take the lamps {exception}", scene)

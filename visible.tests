@@ -1,11 +1,12 @@
 import ./conversation { Verb, last_reply, new_parser, summary }
-import ./storeroom { placed, scene_of, storeroom, storeroom_without, thing }
+import ./things { placed, scene_of, thing }
+import ./workshop { workshop, workshop_without }
 
-fn reply(script: Str) -> Text { last_reply(script, storeroom()) }
+fn reply(script: Str) -> Text { last_reply(script, workshop()) }
 
 test "the spec's example" {
   var parser = new_parser()
-  expect parser.hear("move the two red boxes except the small one to the top shelf", storeroom())
+  expect parser.hear("move the two red boxes except the small one to the top shelf", workshop())
     == :action(Action { verb: Verb.move, things: ["big_red_box"], target: "top_shelf" })
 }
 
@@ -48,7 +49,7 @@ test "the problem that's reported is from the likeliest reading" {
 
 test "a question lists its options" {
   var parser = new_parser()
-  expect parser.hear("take a red box", storeroom()) == :question(Question {
+  expect parser.hear("take a red box", workshop()) == :question(Question {
     text: `Which do you mean by "a red box": 1) the small red box or 2) the big red box?`,
     options: [
       Option { text: "the small red box", id: "small_red_box" },
@@ -104,8 +105,8 @@ test "words with no noun only reach past what was spoken of if one of them is \"
   first = each("every", "each", "both", "any", "either", "the", "those", "that", "one", "two")
   rest = each("", "one", "ones", "two", "of them", "one of them", "of those", "one of those")
   var parser = new_parser()
-  parser.mention(["lamp", "key"], storeroom())
-  if parser.hear("take {first} {rest}", storeroom()) is :action(action) {
+  parser.mention(["lamp", "key"], workshop())
+  if parser.hear("take {first} {rest}", workshop()) is :action(action) {
     expect action.things.all(id => id is "lamp" | "key")
   }
 }
@@ -120,7 +121,7 @@ test "each way to say \"all of\" means the same" {
 
 test "a pronoun whose thing is gone is reported" {
   var parser = new_parser()
-  _ = parser.hear("take the lamp and the key", storeroom())
+  _ = parser.hear("take the lamp and the key", workshop())
   command = each(
     "drop them",
     "drop it",
@@ -129,14 +130,14 @@ test "a pronoun whose thing is gone is reported" {
     "put a sofa on it",
     "take the box by it",
   )
-  expect parser.hear(command, storeroom_without("lamp"))
+  expect parser.hear(command, workshop_without("lamp"))
     == :problem(:gone([Mention { id: "lamp", text: "the lamp" }]))
 }
 
 test "the program can say what a pronoun means" {
   var parser = new_parser()
-  parser.mention(["key"], storeroom())
-  expect summary(parser.hear("take it", storeroom())) == "get key"
+  parser.mention(["key"], workshop())
+  expect summary(parser.hear("take it", workshop())) == "get key"
 }
 
 test "a pattern that's refused adds nothing" {
@@ -144,15 +145,15 @@ test "a pattern that's refused adds nothing" {
   parser.add(1, "say please")
   expect parser.add(2, "say please") fails PatternError { fault: :conflict, .. }
   parser.add(3, "wait")
-  expect parser.hear("say please", storeroom()) == :action(Action { verb: 1 })
-  expect parser.hear("wait", storeroom()) == :action(Action { verb: 3 })
+  expect parser.hear("say please", workshop()) == :action(Action { verb: 1 })
+  expect parser.hear("wait", workshop()) == :action(Action { verb: 3 })
 }
 
 test "the limits can be changed" {
   var parser = new_parser(Limits { max_words: 8, max_readings: 1 })
-  expect summary(parser.hear("take key in box", storeroom())) == "get key"
-  expect parser.hear("take key in box on shelf", storeroom()) == :problem(:too_many_readings(1))
-  expect parser.hear("take the key in the box on the shelf", storeroom()) == :problem(:too_long(8))
+  expect summary(parser.hear("take key in box", workshop())) == "get key"
+  expect parser.hear("take key in box on shelf", workshop()) == :problem(:too_many_readings(1))
+  expect parser.hear("take the key in the box on the shelf", workshop()) == :problem(:too_long(8))
 }
 
 test "a caller's mistake says what's wrong" {

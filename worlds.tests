@@ -45,7 +45,7 @@ pub fn random_kind(edit rng: Rng) -> Kind {
   Kind { noun: Noun.all[rng.below(3)], color: maybe_color(edit rng), is_small: rng.below(5) == 0 }
 }
 
-pub fn scene_of(world: [Item], more_things: [Thing] = []) -> Scene {
+pub fn world_scene(world: [Item], more_things: [Thing] = []) -> Scene {
   things = present(world).map(at => Thing {
     id: "{at}",
     names: ["{world[at].noun}"],
