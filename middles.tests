@@ -1,19 +1,19 @@
 // A place in the middle of a list that holds nothing, but that the verb could act on.
 import random
-import ./house { fixture, house, house_with, new_parser, reply }
+import ./house { fixture, house }
 import ./things { placed, scene_of, thing }
 import ./visible { Thing }
 
 const with_fan = "the lights in the kitchen, the fan and the hall"
 
 test "a middle place that holds nothing and suits is a problem" {
-  expect reply("turn off {with_fan}") == `Nothing here fits "the lights in the fan".`
+  expect house.reply("turn off {with_fan}") == `Nothing here fits "the lights in the fan".`
 }
 
 test "one that doesn't suit needs no question, and nor does a last item that does" {
-  expect reply("turn off the lights in the kitchen, the garage and the hall")
+  expect house.reply("turn off the lights in the kitchen, the garage and the hall")
     == "off light#kitchen light#hall"
-  expect reply("turn off the lights in the kitchen, the hall and the fan")
+  expect house.reply("turn off the lights in the kitchen, the hall and the fan")
     == "off light#kitchen light#hall fan#kitchen"
 }
 
@@ -25,29 +25,29 @@ test "the problem comes before any other question, and is the same in an answer"
     "turn off a thing / {with_fan}",
     "turn off the lights and the fan except {with_fan}",
   )
-  expect reply(script) == `Nothing here fits "the lights in the fan".`
+  expect house.reply(script) == `Nothing here fits "the lights in the fan".`
 }
 
 test "if the list fits as things too, I'm asked, and the option does what it says" {
-  things = house_with("hall", ["switchable"])
-  expect reply("turn off {with_fan}", things).starts_with("Do you mean")
-  expect reply("turn off {with_fan} / 1", things) == "off light#kitchen light#hall"
-  expect reply("turn off {with_fan} / 2", things) == "off light#kitchen fan#kitchen hall"
-  expect reply("plug {with_fan} into the box / red / 1", things)
+  stage = house.with_traits("hall", ["switchable"])
+  expect stage.reply("turn off {with_fan}").starts_with("Do you mean")
+  expect stage.reply("turn off {with_fan} / 1") == "off light#kitchen light#hall"
+  expect stage.reply("turn off {with_fan} / 2") == "off light#kitchen fan#kitchen hall"
+  expect stage.reply("plug {with_fan} into the box / red / 1")
     == "plug light#kitchen light#hall -> red_box"
-  expect reply("turn off one of {with_fan} / 1 / 2", things) == "off light#hall"
+  expect stage.reply("turn off one of {with_fan} / 1 / 2") == "off light#hall"
 }
 
 test "a question about an earlier command doesn't count" {
-  expect reply("take the lights in the kitchen and the hall / turn off {with_fan}")
+  expect house.reply("take the lights in the kitchen and the hall / turn off {with_fan}")
     == `Nothing here fits "the lights in the fan".`
 }
 
 test "it goes by the traits at the time of an answer" {
-  var parser = new_parser()
-  expect parser.hear("plug {with_fan} into the box", scene_of(house_with("fan#kitchen", [])))
+  var parser = house.parser()
+  expect parser.hear("plug {with_fan} into the box", house.with_traits("fan#kitchen", []).scene())
     is :question(_)
-  expect parser.hear("red", scene_of(house())) == :problem(:not_there("the lights in the fan"))
+  expect parser.hear("red", house.scene()) == :problem(:not_there("the lights in the fan"))
 }
 
 // Each "_" is where a list of places goes, and a "/" ends an unfinished command.
@@ -89,7 +89,7 @@ test "there's only an action at once if no empty place in a list suits" (seed: u
 
     list = "the {rooms.join([", the ", " and the ", ", "][rng.below(3)])}"
     command = frames[rng.below(frames.size)].replace("_", list)
-    var parser = new_parser()
+    var parser = house.parser()
     replies = command.split('/').map(text => parser.hear(text, scene_of(things)))
     has_acted = replies.any(said => said is :action(_))
     if is_passed_over or not is_any_suitable {

@@ -1,23 +1,9 @@
-import ./house { summary }
-import ./things { placed, scene_of, thing }
-import ./visible { Parser, Thing }
+import ./stage { Stage }
+import ./things { placed, thing }
+import ./visible { Thing }
 
-const sentences: List<(Text, Text)> = [
-  ("take", "take <things>"),
-  ("put", "put <things> in <target:container>"),
-  ("close", "close <thing:container>"),
-  ("wave", "wave <thing:magic>"),
-  ("unlock", "unlock <thing:lockable> with <tool:opener|magic>"),
-  ("move", "move <things> to <target> with <tool>"),
-  ("look", "look"),
-  ("empty", "empty <things:container>"),
-  ("dig", "dig at <target> with <tool>"),
-  ("spin", "turn <thing:container>"),
-  ("twist", "turn <thing:opener> in <target>"),
-]
-
-fn cellar() -> List<Thing> {
-  [
+const cellar = Stage {
+  things: [
     Thing { ..thing("red_box"), traits: ["container"] },
     thing("blue_box"),
     Thing { ..thing("jar"), traits: ["container"] },
@@ -26,30 +12,20 @@ fn cellar() -> List<Thing> {
     Thing { ..thing("door"), traits: ["lockable"] },
     thing("coin"),
     placed("marble", :inside, "red_box"),
-  ]
-}
-
-// Plays the steps, which are separated by " / ", and returns the last reply. Those in brackets are
-// the program's: "[mention key]", "[remove key]", and "[set key magic]" for a thing's traits.
-fn reply(script: Str) -> Text {
-  var parser = Parser<Text>.new(), things = cellar(), last = ""
-  for (verb, sentence) in sentences {
-    parser.add(verb, sentence) catch e { panic("{e}") }
-  }
-
-  for step in script.split_text(" / ") {
-    said: List<Text> = step.trim_suffix("]").words().map(word => copy word)
-    match said[0] {
-      "[mention" => parser.mention(said[1..], scene_of(things))
-      "[remove" => things.retain(other => other.id != said[1])
-      "[set" => for edit other in things {
-        if other.id == said[1] { other.traits = copy said[2..] }
-      }
-      else => last = summary(parser.hear(step, scene_of(things)))
-    }
-  }
-
-  last
+  ],
+  patterns: [
+    ("take", "take <things>"),
+    ("put", "put <things> in <target:container>"),
+    ("close", "close <thing:container>"),
+    ("wave", "wave <thing:magic>"),
+    ("unlock", "unlock <thing:lockable> with <tool:opener|magic>"),
+    ("move", "move <things> to <target> with <tool>"),
+    ("look", "look"),
+    ("empty", "empty <things:container>"),
+    ("dig", "dig at <target> with <tool>"),
+    ("spin", "turn <thing:container>"),
+    ("twist", "turn <thing:opener> in <target>"),
+  ],
 }
 
 const key_in_box = "put the key in the red box"
@@ -57,130 +33,134 @@ const both_suit = "move the coin to the red box with the jar"
 const which_it = `Which do you mean by "it": `
 
 test "\"it\" turns to the target if the thing doesn't suit" {
-  expect reply("{key_in_box} / close it") == "close red_box"
-  expect reply("{key_in_box} / close it / take it") == "take red_box"
-  expect reply("{key_in_box} / put the coin in it") == "put coin -> red_box"
+  expect cellar.reply("{key_in_box} / close it") == "close red_box"
+  expect cellar.reply("{key_in_box} / close it / take it") == "take red_box"
+  expect cellar.reply("{key_in_box} / put the coin in it") == "put coin -> red_box"
   verb = each("close", "empty")
-  expect reply("put the key and the coin in the red box / {verb} it") == "{verb} red_box"
+  expect cellar.reply("put the key and the coin in the red box / {verb} it") == "{verb} red_box"
 }
 
 test "it doesn't while anything that it usually means suits" {
-  expect reply("{key_in_box} / take it") == "take key"
-  expect reply("put the jar in the red box / close it") == "close jar"
+  expect cellar.reply("{key_in_box} / take it") == "take key"
+  expect cellar.reply("put the jar in the red box / close it") == "close jar"
   two_things = "put the key and the jar in the red box"
-  expect reply("{two_things} / close it") == which_it + "1) the jar?"
-  expect reply("{two_things} / close it except the jar") == "not container: key"
+  expect cellar.reply("{two_things} / close it") == which_it + "1) the jar?"
+  expect cellar.reply("{two_things} / close it except the jar") == "not container: key"
 }
 
 test "if neither the target nor the tool suits, the problem is the thing's" {
-  expect reply("{key_in_box} / wave it") == "not magic: key"
-  expect reply("{key_in_box} / {each("[set red_box]", "[remove red_box]")} / close it")
+  expect cellar.reply("{key_in_box} / wave it") == "not magic: key"
+  expect cellar.reply("{key_in_box} / {each("[set red_box]", "[remove red_box]")} / close it")
     == "not container: key"
 }
 
 test "it turns to whichever of the target and the tool suits" {
-  expect reply("unlock the door with the wand / wave it") == "wave wand"
-  expect reply("move the coin to the blue box with the jar / close it") == "close jar"
-  expect reply("move the coin to the jar with the jar / close it") == "close jar"
-  expect reply("dig at the door with the jar / close it") == "close jar"
-  expect reply("{both_suit} / [remove red_box] / close it") == "close jar"
+  expect cellar.reply("unlock the door with the wand / wave it") == "wave wand"
+  expect cellar.reply("move the coin to the blue box with the jar / close it") == "close jar"
+  expect cellar.reply("move the coin to the jar with the jar / close it") == "close jar"
+  expect cellar.reply("dig at the door with the jar / close it") == "close jar"
+  expect cellar.reply("{both_suit} / [remove red_box] / close it") == "close jar"
 }
 
 test "it asks if both do" {
-  expect reply("{both_suit} / close it") == which_it + "1) the red box or 2) the jar?"
-  expect reply("{both_suit} / close it / {each("the jar", "2")}") == "close jar"
-  expect reply("{both_suit} / close it / the coin") == "That doesn't answer the question."
-  expect reply("{both_suit} / close it except the jar") == "close red_box"
+  expect cellar.reply("{both_suit} / close it") == which_it + "1) the red box or 2) the jar?"
+  expect cellar.reply("{both_suit} / close it / {each("the jar", "2")}") == "close jar"
+  expect cellar.reply("{both_suit} / close it / the coin") == "That doesn't answer the question."
+  expect cellar.reply("{both_suit} / close it except the jar") == "close red_box"
 }
 
 test "each \"it\" goes by its own slot" {
-  expect reply("{key_in_box} / put it in it") == "put key -> red_box"
-  expect reply("{key_in_box} / empty it and the jar") == "empty red_box jar"
-  expect reply("move the coin to the door with the wand / unlock it with it")
+  expect cellar.reply("{key_in_box} / put it in it") == "put key -> red_box"
+  expect cellar.reply("{key_in_box} / empty it and the jar") == "empty red_box jar"
+  expect cellar.reply("move the coin to the door with the wand / unlock it with it")
     == "unlock door with wand"
-  expect reply("{key_in_box} / put everything in it")
+  expect cellar.reply("{key_in_box} / put everything in it")
     == "put blue_box jar key wand door coin marble -> red_box"
 }
 
 test "so does each reading of the same words" {
-  expect reply("{key_in_box} / turn it") == "spin red_box"
-  expect reply("{key_in_box} / turn it in the door") == "twist key -> door"
+  expect cellar.reply("{key_in_box} / turn it") == "spin red_box"
+  expect cellar.reply("{key_in_box} / turn it in the door") == "twist key -> door"
 }
 
 test "other pronouns don't turn" {
   pronoun = each("them", "that one", "that", "one of them", "one")
-  expect reply("{key_in_box} / close {pronoun}") == "not container: key"
-  expect reply("{key_in_box} / empty it and them") == "not container: key"
+  expect cellar.reply("{key_in_box} / close {pronoun}") == "not container: key"
+  expect cellar.reply("{key_in_box} / empty it and them") == "not container: key"
 }
 
 test "nor does \"it\" in a place or an exception" {
   verb = each("take", "empty")
-  expect reply("{key_in_box} / {verb} the marble in it") == `Nothing here fits "the marble in it".`
-  expect reply("{key_in_box} / take everything except it")
+  expect cellar.reply("{key_in_box} / {verb} the marble in it")
+    == `Nothing here fits "the marble in it".`
+  expect cellar.reply("{key_in_box} / take everything except it")
     == "take red_box blue_box jar wand door coin marble"
-  expect reply("{key_in_box} / empty everything except it")
+  expect cellar.reply("{key_in_box} / empty everything except it")
     == "empty red_box jar skipping blue_box wand door coin marble"
 }
 
 test "nor does one that has a place of its own, or that answers which" {
   start = "[set marble magic] / move the coin to the marble with the key"
-  expect reply("{start} / wave it") == "wave marble"
-  expect reply("{start} / wave it in the red box") == `Nothing here fits "it in the red box".`
-  expect reply("{key_in_box} / close the box / it") == "That doesn't answer the question."
+  expect cellar.reply("{start} / wave it") == "wave marble"
+  expect cellar.reply("{start} / wave it in the red box")
+    == `Nothing here fits "it in the red box".`
+  expect cellar.reply("{key_in_box} / close the box / it") == "That doesn't answer the question."
 }
 
 test "it turns in an unfinished command, and in its rest" {
-  expect reply("{key_in_box} / close") == "Close what?"
-  expect reply("{key_in_box} / close / {each("", "[mention coin] / ")}it") == "close red_box"
-  expect reply("{key_in_box} / put the coin / {each("it", "in it")}") == "put coin -> red_box"
-  expect reply("move the coin to the door with the jar / unlock it / the key")
+  expect cellar.reply("{key_in_box} / close") == "Close what?"
+  expect cellar.reply("{key_in_box} / close / {each("", "[mention coin] / ")}it") == "close red_box"
+  expect cellar.reply("{key_in_box} / put the coin / {each("it", "in it")}")
+    == "put coin -> red_box"
+  expect cellar.reply("move the coin to the door with the jar / unlock it / the key")
     == "unlock door with key"
 }
 
 test "the target is remembered for as long as the things are" {
   between = each("look", "take the sofa", "take the box / never mind")
-  expect reply("{key_in_box} / {between} / close it") == "close red_box"
-  expect reply("{key_in_box} / take the coin / close it") == "not container: coin"
-  expect reply("{key_in_box} / [mention key] / close it") == "not container: key"
-  expect reply("{key_in_box} / [mention] / close it") == `I don't know what "it" refers to.`
-  expect reply("unlock the door with the wand / {key_in_box} / wave it") == "not magic: key"
+  expect cellar.reply("{key_in_box} / {between} / close it") == "close red_box"
+  expect cellar.reply("{key_in_box} / take the coin / close it") == "not container: coin"
+  expect cellar.reply("{key_in_box} / [mention key] / close it") == "not container: key"
+  expect cellar.reply("{key_in_box} / [mention] / close it") == `I don't know what "it" refers to.`
+  expect cellar.reply("unlock the door with the wand / {key_in_box} / wave it") == "not magic: key"
 }
 
 test "nothing takes the place of a thing that has gone" {
-  expect reply("{key_in_box} / [remove key] / close it") == "I no longer see the key."
-  expect reply("put the key and the coin in the red box / [remove coin] / close it")
+  expect cellar.reply("{key_in_box} / [remove key] / close it") == "I no longer see the key."
+  expect cellar.reply("put the key and the coin in the red box / [remove coin] / close it")
     == "I no longer see the coin."
 }
 
 test "a target that has gone doesn't matter while \"it\" is the thing" {
-  expect reply("{key_in_box} / [remove red_box] / take {each("it", "them")}") == "take key"
+  expect cellar.reply("{key_in_box} / [remove red_box] / take {each("it", "them")}") == "take key"
 }
 
 test "while a question is open, \"it\" means what it did" {
   asked = "put the box in it"
-  expect reply("{key_in_box} / {asked}")
+  expect cellar.reply("{key_in_box} / {asked}")
     == `Which do you mean by "the box": 1) the red box or 2) the blue box?`
-  expect reply("{key_in_box} / {asked} / [mention coin] / the blue one")
+  expect cellar.reply("{key_in_box} / {asked} / [mention coin] / the blue one")
     == "put blue_box -> red_box"
-  expect reply("put the jar in the red box / {asked} / [set jar] / blue") == "not container: jar"
-  expect reply("{key_in_box} / {asked} / [set red_box] / blue") == "not container: red_box"
-  expect reply("{both_suit} / close it / [set jar] / the jar") == "not container: jar"
-  expect reply(
+  expect cellar.reply("put the jar in the red box / {asked} / [set jar] / blue")
+    == "not container: jar"
+  expect cellar.reply("{key_in_box} / {asked} / [set red_box] / blue") == "not container: red_box"
+  expect cellar.reply("{both_suit} / close it / [set jar] / the jar") == "not container: jar"
+  expect cellar.reply(
     "move the door to the jar with the key / unlock it / [set door] / [set jar lockable] / the key"
   ) == "not lockable: door"
 }
 
 test "if what it turned to has gone by the answer, I'm told and the question is dropped" {
   start = "[set jar] / {both_suit} / put the box in it / [remove red_box] / [set jar container]"
-  expect reply("{start} / {each("blue", "of course")}") == "I no longer see the red box."
-  expect reply("{start} / blue / blue") == "I don't understand that."
-  expect reply("{start} / take it") == "take coin"
-  expect reply("{start} / [remove coin] / blue") == "I no longer see the red box."
-  expect reply("{both_suit} / close it / [remove red_box] / the jar")
+  expect cellar.reply("{start} / {each("blue", "of course")}") == "I no longer see the red box."
+  expect cellar.reply("{start} / blue / blue") == "I don't understand that."
+  expect cellar.reply("{start} / take it") == "take coin"
+  expect cellar.reply("{start} / [remove coin] / blue") == "I no longer see the red box."
+  expect cellar.reply("{both_suit} / close it / [remove red_box] / the jar")
     == "I no longer see the red box."
 }
 
 test "if the thing suits by the answer, neither it nor the target is acted on" {
-  expect reply("{key_in_box} / put the box in it / [set key container] / blue")
+  expect cellar.reply("{key_in_box} / put the box in it / [set key container] / blue")
     == `What you chose for "it" doesn't fit any more.`
 }

@@ -9,6 +9,8 @@ pub fn thing(id: Str) -> Thing {
   Thing { id, names: parts.last_items(1), adjectives: parts[..parts.size - 1] }
 }
 
+pub fn scenery(id: Str) -> Thing { Thing { ..thing(id), is_scenery: true } }
+
 pub fn placed(id: Str, relation: Relation, anchor: Str) -> Thing {
   Thing { ..thing(id), locations: [Location { relation, id: anchor }] }
 }
