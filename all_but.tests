@@ -1,20 +1,21 @@
 // Commands such as "burn all but one of the boxes", where the exception says what "all" is of.
 import random
-import ./conversation { new_parser }
 import ./endings { combinations, endings }
-import ./store { reply }
+import ./store { store }
 import ./things { thing }
 import ./visible { Thing }
+import ./workshop { workshop }
 import ./worlds { Kind, ids, maybe_color, of_kind, random_world, world_scene }
 
 test "\"all but\" a number of a kind is only of that kind" {
   exception = each("one of the boxes", "one box")
-  expect reply("burn all but {exception}")
+  expect store.reply("burn all but {exception}")
     == "Which do you mean by \"{exception}\": 1) the red box, 2) the blue box or 3) the green box?"
-  expect reply("burn all but {exception} / {each("1", "the red one")}") == "burn blue_box green_box"
-  expect reply("burn all except two of the boxes / 1 and 2") == "burn green_box"
-  expect reply("burn all but one of the boxes on the table / the red one") == "burn blue_box"
-  expect reply("take the cups / burn all but one of them / the red one") == "burn blue_cup"
+  expect store.reply("burn all but {exception} / {each("1", "the red one")}")
+    == "burn blue_box green_box"
+  expect store.reply("burn all except two of the boxes / 1 and 2") == "burn green_box"
+  expect store.reply("burn all but one of the boxes on the table / the red one") == "burn blue_box"
+  expect store.reply("take the cups / burn all but one of them / the red one") == "burn blue_cup"
 }
 
 test "so it is beside a target, and with a late exception" {
@@ -23,48 +24,49 @@ test "so it is beside a target, and with a late exception" {
     "put all in the green box but one of the cups",
     "put all / in the green box except one cup",
   )
-  expect reply("{command} / the red one") == "put_in blue_cup -> green_box"
+  expect store.reply("{command} / the red one") == "put_in blue_cup -> green_box"
 }
 
 test "such an exception can't go on to other things" {
   command = each("burn all but one box and the lamp", "turn all off except two boxes, the lamp")
-  expect reply(command) == "I don't understand that."
+  expect store.reply(command) == "I don't understand that."
 }
 
 test "\"everything\", and \"all\" with any other exception, cover the whole scene" {
   command = each("everything but one of the boxes", "everything but one box", "all but one")
-  expect reply("burn {command} / the red box")
+  expect store.reply("burn {command} / the red box")
     == "burn blue_box lamp green_box red_cup blue_cup key coin"
-  expect reply("burn all but the lamp")
+  expect store.reply("burn all but the lamp")
     == "burn red_box blue_box green_box red_cup blue_cup key coin"
-  expect reply("burn all but {each("the two", "both")} cups")
+  expect store.reply("burn all but {each("the two", "both")} cups")
     == "burn red_box blue_box lamp green_box key coin"
 }
 
 test "its kind may be \"those\", or only have adjectives or places" {
-  expect reply("take the cups / burn all but one of those / red") == "burn blue_cup"
-  expect reply("burn all but one red one / the box") == "burn red_cup"
-  expect reply("burn all but two {each("", "of the things ")}on the table / the boxes")
+  expect store.reply("take the cups / burn all but one of those / red") == "burn blue_cup"
+  expect store.reply("burn all but one red one / the box") == "burn red_cup"
+  expect store.reply("burn all but two {each("", "of the things ")}on the table / the boxes")
     == "burn lamp"
-  expect reply("burn all but two of the boxes on the table and the shelf / red and blue")
+  expect store.reply("burn all but two of the boxes on the table and the shelf / red and blue")
     == "burn green_box"
 }
 
 test "a name that's an adjective too is only a name there" {
   things = ["big_light", "small_light", "light_box"].map(id => thing(id))
-  expect reply("burn all but one light / the big one", things) == "burn small_light"
+  expect store.with_only(things).reply("burn all but one light / the big one") == "burn small_light"
 }
 
 test "its problems and questions have the words that I said" {
-  expect reply("burn all but one sofa") == `Nothing here fits "one sofa".`
-  expect reply("burn all but one of them") == `I don't know what "one of them" refers to.`
-  expect reply("burn all but one of the three cups") == `I only see 2 for "the three cups".`
-  expect reply("burn all but one lamp") == `That leaves nothing for "all".`
-  expect reply("put all but one box on the table") == "Put all except one box on the table in what?"
+  expect store.reply("burn all but one sofa") == `Nothing here fits "one sofa".`
+  expect store.reply("burn all but one of them") == `I don't know what "one of them" refers to.`
+  expect store.reply("burn all but one of the three cups") == `I only see 2 for "the three cups".`
+  expect store.reply("burn all but one lamp") == `That leaves nothing for "all".`
+  expect store.reply("put all but one box on the table")
+    == "Put all except one box on the table in what?"
 }
 
 test "an answer that rules out a number of a kind leaves the other kinds" {
-  expect reply("burn two things on the table / not one lamp") == "burn red_box blue_box"
+  expect store.reply("burn two things on the table / not one lamp") == "burn red_box blue_box"
 }
 
 // Each "_" is where the exception goes, and a "/" ends an unfinished command.
@@ -85,7 +87,7 @@ test "\"all but\" some number of a kind acts on the rest of that kind, and no ot
     scene = world_scene(world, ["stick", "crate"].map(id => Thing { id, names: [id] }))
     kind = Kind { noun: world[0].noun, color: maybe_color(edit rng), is_small: false }
     (count, fitting) = (1 + rng.below(2), of_kind(world, kind))
-    var parser = new_parser()
+    var parser = workshop.parser()
     parser.mention(ids(fitting), scene)
 
     // The things that are of the kind, for each thing that its place could be.

@@ -1,69 +1,73 @@
 // Answers in several parts, such as "3, the green one".
 import random { Rng }
-import ./conversation { Verb, new_parser }
-import ./store { reply }
+import ./store { store }
 import ./things { placed, scene_of, thing }
 import ./visible { Parser, Scene }
+import ./workshop { workshop }
 
 test "a number that's one part of an answer is an option's" {
   answer = each("3, the green one", "the green one, 3", "three, the green one", "the 3")
-  expect reply("burn the box / {answer}") == "burn green_box"
-  expect reply("open the box / {answer}") == "open green_box"
-  expect reply("burn the box / 3 and the red one") == "burn green_box red_box"
-  expect reply("burn the cup / 2, blue") == "burn blue_cup"
+  expect store.reply("burn the box / {answer}") == "burn green_box"
+  expect store.reply("open the box / {answer}") == "open green_box"
+  expect store.reply("burn the box / 3 and the red one") == "burn green_box red_box"
+  expect store.reply("burn the cup / 2, blue") == "burn blue_cup"
 }
 
 test "with other words, it's still a count" {
   answer = each("all 3", "all three", "the 3 boxes", "the three")
-  expect reply("burn the box / {answer}") == "burn red_box blue_box green_box"
-  expect reply("burn two boxes / two but not the red one") == "burn blue_box green_box"
+  expect store.reply("burn the box / {answer}") == "burn red_box blue_box green_box"
+  expect store.reply("burn two boxes / two but not the red one") == "burn blue_box green_box"
 }
 
 test "so it is before an exception, in one, and after a repeated preposition" {
-  expect reply("burn the box / 1 and 3 but not the blue one") == "burn red_box green_box"
-  expect reply("burn the box / all but the red one and 2") == "burn green_box"
-  expect reply("take the key / put it in the box / in 3") == "put_in key -> green_box"
+  expect store.reply("burn the box / 1 and 3 but not the blue one") == "burn red_box green_box"
+  expect store.reply("burn the box / all but the red one and 2") == "burn green_box"
+  expect store.reply("take the key / put it in the box / in 3") == "put_in key -> green_box"
 }
 
 test "a number that's no option's doesn't answer" {
-  expect reply("burn the box / {each("4, the green one", "the 4", "0 and red")}")
+  expect store.reply("burn the box / {each("4, the green one", "the 4", "0 and red")}")
     == "That doesn't answer the question."
 }
 
 test "after \"not …\" and a comma, one more part chooses among what's left" {
   answer =
     each("not the red one, the blue one", "not red, blue", "not the red one, the one on the table")
-  expect reply("burn the box / {answer}") == "burn blue_box"
+  expect store.reply("burn the box / {answer}") == "burn blue_box"
 }
 
 test "more parts than that don't answer, and the question stays open" {
   script = "burn the box / not the red one, the blue one{each(" and", ",")} the green one"
-  expect reply(script) == "That doesn't answer the question."
-  expect reply("{script} / 2") == "burn blue_box"
+  expect store.reply(script) == "That doesn't answer the question."
+  expect store.reply("{script} / 2") == "burn blue_box"
 }
 
 test "the options keep their numbers, and any short answer may choose" {
   start = "burn the box / not the red one,"
-  expect reply("{start} {each("2", "any", "on the table", "not the green one")}") == "burn blue_box"
-  expect reply("{start} {each("both", "all")}") == "burn blue_box green_box"
-  expect reply("{start} {each("1", "red", "the lamp")}") == "That doesn't answer the question."
-  expect reply("{start} the box")
+  expect store.reply("{start} {each("2", "any", "on the table", "not the green one")}")
+    == "burn blue_box"
+  expect store.reply("{start} {each("both", "all")}") == "burn blue_box green_box"
+  expect store.reply("{start} {each("1", "red", "the lamp")}")
+    == "That doesn't answer the question."
+  expect store.reply("{start} the box")
     == `Which do you mean by "the box": 1) the blue box or 2) the green box?`
-  expect reply("burn two boxes / not the red one, the blue one") == "Please choose 2."
+  expect store.reply("burn two boxes / not the red one, the blue one") == "Please choose 2."
 }
 
 test "a comma between the adjectives of one option doesn't part them" {
   things = ["big_red_box", "small_red_box", "big_blue_box"].map(id => thing(id))
-  expect reply("burn the box / not the big, red one", things)
+  expect store.with_only(things).reply("burn the box / not the big, red one")
     == `Which do you mean by "the box": 1) the small red box or 2) the big blue box?`
-  expect reply("burn the box / not the blue one, the big, red one", things).contains("big red box")
-  expect reply("burn the box / not big, red", things) == "burn small_red_box"
+  expect store.with_only(things)
+    .reply("burn the box / not the blue one, the big, red one")
+    .contains("big red box")
+  expect store.with_only(things).reply("burn the box / not big, red") == "burn small_red_box"
 }
 
 test "with no comma, it all rules options out" {
-  expect reply("burn the box / not the red one")
+  expect store.reply("burn the box / not the red one")
     == `Which do you mean by "the box": 1) the blue box or 2) the green box?`
-  expect reply("burn the box / not the red one and the blue one") == "burn green_box"
+  expect store.reply("burn the box / not the red one and the blue one") == "burn green_box"
 }
 
 const colors: List<Text> = ["red", "blue", "green", "white", "black"]
@@ -103,15 +107,15 @@ fn naming_each(positions: [Int], separators: [Text], edit rng: Rng) -> Text {
 }
 
 // A parser that has asked which box, perhaps after an action on all of them.
-fn asking(scene: Scene, edit rng: Rng) -> Parser<Verb> {
-  var parser = new_parser()
+fn asking(scene: Scene, edit rng: Rng) -> Parser<Text> {
+  var parser = workshop.parser()
   if rng.below(2) == 0 { _ = parser.hear("take the boxes", scene) }
   _ = parser.hear("take the box", scene)
   parser
 }
 
 // Returns the colors of the boxes that the answer leads to an action on, in their order.
-fn chosen(edit parser: Parser<Verb>, answer: Str, scene: Scene) -> List<Text> {
+fn chosen(edit parser: Parser<Text>, answer: Str, scene: Scene) -> List<Text> {
   :action(action) = parser.hear(answer, scene) else return []
   colors.filter(color => action.things.has("{color}_box"))
 }

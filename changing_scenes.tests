@@ -1,12 +1,13 @@
 // Commands that have several readings, when the scene changes before the answer.
-import ./conversation { new_parser, summary }
-import ./playroom { tidy_things }
+import ./playroom { tidy_room }
+import ./stage { summary }
 import ./things { placed, scene_of, thing }
 import ./visible { Location, Thing }
+import ./workshop { workshop }
 
 // Gives the command among some things and the answer among others, and returns both replies.
 fn replies(command: Str, before: [Thing], answer: Str, after: [Thing]) -> List<Text> {
-  var parser = new_parser()
+  var parser = workshop.parser()
   [summary(parser.hear(command, scene_of(before))), summary(parser.hear(answer, scene_of(after)))]
 }
 
@@ -67,9 +68,9 @@ test "an exception covers what has come to fit it" {
 // Asks which box to burn, and then says this when these have gone. Also returns whether a question
 // is left open.
 fn after_losing(gone: [Text], said: Str) -> (Text, Bool) {
-  var parser = playroom.new_parser()
-  _ = parser.hear("burn the box", scene_of(tidy_things()))
-  reply = parser.hear(said, scene_of(tidy_things().filter(thing => not gone.has(thing.id))))
+  var parser = tidy_room.parser()
+  _ = parser.hear("burn the box", tidy_room.scene())
+  reply = parser.hear(said, scene_of(tidy_room.things.filter(thing => not gone.has(thing.id))))
   (summary(reply), parser.question() is not none)
 }
 

@@ -1,44 +1,44 @@
 // Phrases such as "two of the nine boxes", which also say how many there are.
 import random
-import ./conversation { summary }
-import ./playroom { new_parser, reply_among, tidy_reply, tidy_things }
-import ./things { placed, scene_of, thing }
+import ./playroom { playroom, tidy_room }
+import ./stage { summary }
+import ./things { placed, thing }
 import ./worlds { random_kind, random_world }
 
 test "there can't be fewer than I said" {
   lead = each("one", "two", "three", "both", "any", "either")
-  expect tidy_reply("burn {lead} of the nine boxes") == `I only see 2 for "the nine boxes".`
+  expect tidy_room.reply("burn {lead} of the nine boxes") == `I only see 2 for "the nine boxes".`
 }
 
 test "there may be more" {
-  expect tidy_reply("burn one of the two boxes")
+  expect tidy_room.reply("burn one of the two boxes")
     == `Which do you mean by "one of the two boxes": 1) the red box or 2) the blue box?`
-  expect tidy_reply("burn one of the two balls")
+  expect tidy_room.reply("burn one of the two balls")
     .ends_with("1) the red ball, 2) the green ball or 3) the yellow ball?")
 }
 
 test "they're counted before the exceptions" {
-  expect tidy_reply("burn two of the three balls except the red one")
+  expect tidy_room.reply("burn two of the three balls except the red one")
     == "burn green_ball yellow_ball"
 }
 
 test "a place's empty things count too" {
-  things = tidy_things() + [placed("key", :inside, "red_box")]
-  expect reply_among(things, "burn the key in one of the two boxes") == "burn key"
-  expect reply_among(things, "burn the key in one of the three boxes")
+  stage = tidy_room.with_more([placed("key", :inside, "red_box")])
+  expect stage.reply("burn the key in one of the two boxes") == "burn key"
+  expect stage.reply("burn the key in one of the three boxes")
     == `I only see 2 for "the three boxes".`
 }
 
 test "only those in the place that I chose count" {
-  things = tidy_things() + [thing("low_table"), placed("blue_ball", :on, "low_table")]
-  expect reply_among(things, "burn two of the three balls on the table / 1")
+  stage = tidy_room.with_more([thing("low_table"), placed("blue_ball", :on, "low_table")])
+  expect stage.reply("burn two of the three balls on the table / 1")
     == `I only see 2 for "the three balls on the table".`
 }
 
 test "they're counted again after an answer" {
-  var parser = new_parser()
-  _ = parser.hear("burn one of the two boxes", scene_of(tidy_things()))
-  rest = scene_of(tidy_things().filter(thing => thing.id != "red_box"))
+  var parser = playroom.parser()
+  _ = parser.hear("burn one of the two boxes", tidy_room.scene())
+  rest = tidy_room.without("red_box").scene()
   expect summary(parser.hear("blue", rest)) == `I only see 1 for "the two boxes".`
 }
 
@@ -60,7 +60,7 @@ test "\"one of the three\" is refused just where there aren't three" (seed: u32)
     (kind, total) = (random_kind(edit rng), 2 + rng.below(3))
     (frame, lead) = (frames[rng.below(frames.size)], ["one of", "two of"][rng.below(2)])
     all_of_them = "the {total} {kind.text(true)}"
-    var parser = new_parser(), other = new_parser()
+    var parser = playroom.parser(), other = playroom.parser()
     reply = parser.hear(frame.replace("_", "{lead} {all_of_them}"), scene)
 
     // An exception only counts what it's taken from.

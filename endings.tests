@@ -1,5 +1,4 @@
 // Follows every answer to a command's questions, for the tests that compare it with a model.
-import ./conversation { Verb }
 import ./visible { Parser, Scene }
 import ./worlds { ids }
 
@@ -8,7 +7,7 @@ pub data Ending { things: List<Text>, target: Text? = none }
 
 // Every action that the parser comes to after these words, by any answers to its questions. If this
 // is just what the words could mean, it has neither guessed nor let an excepted thing in.
-pub fn endings(take parser: Parser<Verb>, text: Str, scene: Scene) -> Set<Ending> {
+pub fn endings(take parser: Parser<Text>, text: Str, scene: Scene) -> Set<Ending> {
   var found = Set<Ending>()
   match parser.hear(text, scene) {
     :action(action) => found.add(Ending { things: action.things.sorted(), target: action.target })

@@ -1,9 +1,9 @@
 // Draws commands that have up to three exceptions, and works out all that each could mean. Like the
 // other models, it uses none of the package's code.
 import random { Rng }
-import ./conversation { new_parser }
 import ./endings { Ending, combinations, endings }
 import ./visible { Thing }
+import ./workshop { workshop }
 import ./worlds { Item, ids, present, random_world, world_scene }
 
 // Such as "except the red one" or "except the small ones".
@@ -77,7 +77,7 @@ test "no exception is lost, however many there are" (seed: u32) {
     ]
 
     // Any of the parts may be the rest of an unfinished command.
-    var parser = new_parser(), said = copy parts[0]
+    var parser = workshop.parser(), said = copy parts[0]
     for part in parts[1..] {
       if rng.below(3) == 0 { _ = parser.hear(replace(edit said, ""), scene) }
       said.add(" {part}")

@@ -1,10 +1,10 @@
 // Draws what a list means, and then says it with the words that its items share said only once.
 // The parser has to act on that meaning, or else offer it.
 import random { Rng }
-import ./conversation { Verb, new_parser }
 import ./endings { Ending, endings }
 import ./things { scene_of }
 import ./visible { Location, Parser, Scene, Thing }
+import ./workshop { workshop }
 
 const sizes: List<Text> = ["small", "big"]
 const colors: List<Text> = ["red", "blue"]
@@ -119,7 +119,7 @@ test "what a list means is acted on or offered" (seed: u32) {
     if not list.items.all(item => things.any(thing => item.fits(thing))) { continue }
 
     scene = scene_of(things + [Thing { id: "table", names: ["table"], is_scenery: true }])
-    var parser = new_parser()
+    var parser = workshop.parser()
     parser.mention(things.filter(is_mentioned).map(thing => thing.id), scene)
     meant = things.filter(thing => list.items.any(item => item.fits(thing))).map(thing => thing.id)
     expect endings(parser, "take {list.text}", scene).has(Ending { things: meant.sorted() })
@@ -132,7 +132,7 @@ test "what a list means is acted on or offered" (seed: u32) {
 
 // Follows every answer, and expects each wording that's asked about to have been in the last one
 // that was chosen.
-fn check_wordings(parser: Parser<Verb>, chosen: Text?, scene: Scene) {
+fn check_wordings(parser: Parser<Text>, chosen: Text?, scene: Scene) {
   question = parser.question() else return
   for at, option in question.options {
     wording = if option.id is none { option.text } else { chosen }
@@ -148,7 +148,7 @@ fn check_wordings(parser: Parser<Verb>, chosen: Text?, scene: Scene) {
 }
 
 test "no reading turns up after I've chosen an option that didn't show it" (seed: u32) {
-  var rng = random.new(seed), parser = new_parser()
+  var rng = random.new(seed), parser = workshop.parser()
   scene = scene_of(random_things(edit rng) + [Thing { id: "table", names: ["table"] }])
   list = with_article(random_group(edit rng), edit rng)
   _ = parser.hear("take a small red plate, {list.text} on the table", scene)
@@ -156,7 +156,7 @@ test "no reading turns up after I've chosen an option that didn't show it" (seed
 }
 
 test "an option only takes things from off the table if it says that it will" (seed: u32) {
-  var rng = random.new(seed), parser = new_parser()
+  var rng = random.new(seed), parser = workshop.parser()
   things = random_things(edit rng)
   scene = scene_of(things + [Thing { id: "table", names: ["table"] }])
   var nouns = copy names

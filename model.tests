@@ -1,9 +1,9 @@
 // Compares the parser with a plain model, in small random worlds. A request is made as data and
 // then put into words, so the model never parses anything, and it uses none of the package's code.
 import random { Rng }
-import ./conversation { Verb, new_parser }
 import ./endings { Ending, combinations, endings }
 import ./visible { Action, Location, Parser, Relation, Reply, Scene, Thing }
+import ./workshop { workshop }
 import ./worlds {
   Color, Item, Kind, Noun, ids, maybe_color, of_kind, present, random_kind, random_world,
   world_scene,
@@ -87,7 +87,7 @@ test "quantities, places, exceptions and answers agree with the model" (seed: u3
 
 fn follow(world: [Item], request: Request, edit rng: Rng) {
   scene = world_scene(world)
-  var parser = new_parser(), answers = List<List<Int>>()
+  var parser = workshop.parser(), answers = List<List<Int>>()
   var reply = parser.hear(request.text(), scene)
   while reply is :question(question) {
     :question(options) =
@@ -101,7 +101,7 @@ fn follow(world: [Item], request: Request, edit rng: Rng) {
   }
 
   match expected(world, request, answers) {
-    :things(things) => expect reply == :action(Action { verb: Verb.get, things: ids(things) })
+    :things(things) => expect reply == :action(Action { verb: "get", things: ids(things) })
     else => expect reply is :problem(_) and is_hopeless(world, request, answers)
   }
 }
@@ -122,7 +122,7 @@ test "a command with two possible destinations is only acted on if just one fits
       (of_kind(world, a), on_one_of(world, b, of_kind(world, c))),
     ].filter(((things, targets)) => not things.is_empty() and not targets.is_empty())
 
-    var parser = new_parser()
+    var parser = workshop.parser()
     reply =
       parser.hear("put the {a.text()} on the {b.text()} on the {c.text()}", world_scene(world))
     [(things, targets), ..] = readings[..] else {
@@ -132,7 +132,7 @@ test "a command with two possible destinations is only acted on if just one fits
 
     if things.size == 1 and targets.size == 1 and readings.all(other => other == readings[0]) {
       expect reply
-        == :action(Action { verb: Verb.put_on, things: ids(things), target: "{targets[0]}" })
+        == :action(Action { verb: "put_on", things: ids(things), target: "{targets[0]}" })
     } else {
       expect reply is :question(_)
     }
@@ -186,7 +186,7 @@ test "an exception after the target may be taken from it or from the things" (se
     (verb, end) = [("move", ""), ("push", "with the stick"), ("send", "now")][rng.below(3)]
     start = "{verb} {things.phrase()}"
     rest = "to {target.phrase()}{things.exception()} {end}"
-    var parser = new_parser()
+    var parser = workshop.parser()
     expect endings(parser, "{start} {rest}", scene) == possible
     expect endings(parser, "turn {things.phrase()} off{things.exception()}", scene)
       == Set.of(meanings(world, things).map(meant => Ending { things: ids(meant) }))
@@ -271,13 +271,13 @@ test "a list after a preposition may begin with any number of places" (seed: u32
     separator = [" and ", ", "][rng.below(2)]
     text = "{request.phrase()} on {list.map(item => "the {item.text()}").join(separator)}"
     possible = meanings_with_list(world, request, list)
-    expect endings(new_parser(), "take {text}", scene)
+    expect endings(workshop.parser(), "take {text}", scene)
       == Set.of(possible.map(meant => ending_of(meant.keys())))
 
     everything = List.filled_by(world.size, at => at)
     rests = possible.map(excepted => everything.filter(at => not excepted.has(at)))
     command = ["take everything", "turn everything off"][rng.below(2)]
-    expect endings(new_parser(), "{command} except {text}", scene)
+    expect endings(workshop.parser(), "{command} except {text}", scene)
       == Set.of(rests.filter(rest => not rest.is_empty()).map(rest => ending_of(rest)))
   }
 }
@@ -321,9 +321,9 @@ test "a source means the same after an exception as before it" (seed: u32) {
 
     // Before the exception, the list may go on with things, and after it with more exceptions. Only
     // lamps can be excepted from lamps, so that leaves the readings that take nothing else.
-    possible = endings(new_parser(), "take the lamps {source} {exception}", scene)
+    possible = endings(workshop.parser(), "take the lamps {source} {exception}", scene)
       .filter(ending => ending.things.all(id => id.starts_with("lamp")))
-    expect endings(new_parser(), "{command} {exception} {source}", scene) == possible
+    expect endings(workshop.parser(), "{command} {exception} {source}", scene) == possible
   }
 }
 
@@ -338,7 +338,7 @@ test "an empty room between two places changes nothing, and isn't asked about" (
     start = "take the lamps except the ones on the {random_kind(edit rng).text()}"
     end = "and the {random_kind(edit rng).text()}"
     room = ["the room", "two rooms", "the rooms", "one of the rooms"][rng.below(4)]
-    var parser = new_parser(), other = new_parser()
+    var parser = workshop.parser(), other = workshop.parser()
     var reply = parser.hear("{start}, {room} {end}", scene)
     var plain = other.hear("{start} {end}", scene)
     while plain is :question(_) {
@@ -368,10 +368,10 @@ test "phrases that share a singular place are all in the same one" (seed: u32) {
     text = "the red and blue {noun.plural} on the {support.text()}"
     possible = meanings_with_one_place(world, noun, support)
     scene = world_scene(world)
-    expect endings(new_parser(), "take {text}", scene) == Set.of(possible.map(ending_of))
+    expect endings(workshop.parser(), "take {text}", scene) == Set.of(possible.map(ending_of))
 
     rests = possible.map(excepted => present(world).filter(at => not excepted.has(at)))
-    expect endings(new_parser(), "take everything except {text}", scene)
+    expect endings(workshop.parser(), "take everything except {text}", scene)
       == Set.of(rests.filter(rest => not rest.is_empty()).map(ending_of))
   }
 }
@@ -385,7 +385,7 @@ test "words that are said to fit nothing don't fit anything when they're said al
     things =
       ["the red and blue {nouns}", "the small and big {nouns}", "the red {nouns}"][rng.below(3)]
     verb = ["take", "take everything except", "move"][rng.below(3)]
-    var parser = new_parser()
+    var parser = workshop.parser()
     reply = parser.hear("{verb} {things} on the {random_kind(edit rng).text()}", scene)
     if reply is :problem(:no_such_thing(said)) {
       expect parser.hear("take {said}", scene) is :problem(_)
@@ -432,7 +432,7 @@ const vocabulary: List<Text> = [
 ]
 
 test "whatever is said while the world changes, an action names only what's present" (seed: u32) {
-  var rng = random.new(seed), parser = new_parser(), world = random_world(edit rng)
+  var rng = random.new(seed), parser = workshop.parser(), world = random_world(edit rng)
   for _ in 0..200 {
     if rng.below(4) == 0 { world = random_world(edit rng) }
     opening = openings[rng.below(openings.size)]
@@ -458,7 +458,7 @@ test "any text gets a reply" (first: Text, second: Text, name: Text) {
     return
   }
 
-  var parser = new_parser()
+  var parser = workshop.parser()
   for text in ["take {first}", second, "take a thing", first, "take {name}"] {
     _ = parser.hear(text, scene)
   }
@@ -482,7 +482,7 @@ test "a thing can be named and excepted, whatever words its name has" (seed: u32
     leads = if name is "it" | "them" or name.starts_with("them ") { ["the"] } else { ["the", ""] }
     said = "{(leads + ["the old"])[rng.below(leads.size + 1)]} {name}"
     for (command, id) in [("take {said}", "named"), ("take all except {said}", "other")] {
-      if not endings(new_parser(), command, scene).has(Ending { things: [id] }) {
+      if not endings(workshop.parser(), command, scene).has(Ending { things: [id] }) {
         panic("{command}")
       }
     }
@@ -490,8 +490,8 @@ test "a thing can be named and excepted, whatever words its name has" (seed: u32
 }
 
 // Answers each question about an exception with "any", and each other with this option.
-fn after_answers(command: Str, option: Int, scene: Scene) -> Reply<Verb> {
-  var parser = new_parser(), reply = parser.hear(command, scene)
+fn after_answers(command: Str, option: Int, scene: Scene) -> Reply<Text> {
+  var parser = workshop.parser(), reply = parser.hear(command, scene)
   while reply is :question(question) {
     is_about_number = question.text.contains(`"1"`) or question.text.contains(`"2"`)
     reply = parser.hear(if is_about_number { "any" } else { "{option}" }, scene)

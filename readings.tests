@@ -4,7 +4,7 @@ import ./workshop { workshop }
 fn outcomes(text: Str) -> List<Text> {
   sentences = ["put <things> on <target>", "give <target> <thing>", "open <thing> with <tool>"]
   known = sentences.map(sentence => patterns.parse(sentence, 0, []))
-  scene = workshop()
+  scene = workshop.scene()
   said = words.split(text)
   reader = Reader(said, scene, max_readings: 20)
   read_command(known, reader)

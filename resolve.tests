@@ -4,7 +4,7 @@ import ./workshop { workshop }
 
 // The red ball and the lamp were the last things spoken of.
 fn meaning(text: Str) -> Text {
-  scene = workshop()
+  scene = workshop.scene()
   said = words.split(text)
   var reader = Reader(said, scene, max_readings: 20), doubts = List<Doubt>()
   found = reader.selections(0, said.size, :alone)
@@ -80,9 +80,9 @@ test "pronouns" {
 
 test "a pronoun needs all that it refers to" {
   focus = Focus { subjects: Map.of_pairs([("vase", "the vase"), ("lamp", "the lamp")]) }
-  expect check_pronoun("them", focus, workshop()) fails :gone([
+  expect check_pronoun("them", focus, workshop.scene()) fails :gone([
     Mention { id: "vase", text: "the vase" },
   ])
-  expect check_pronoun("it", Focus {}, workshop()) fails :nothing_mentioned("it")
-  expect check_pronoun(none, focus, workshop()) succeeds
+  expect check_pronoun("it", Focus {}, workshop.scene()) fails :nothing_mentioned("it")
+  expect check_pronoun(none, focus, workshop.scene()) succeeds
 }

@@ -1,19 +1,15 @@
 // A singular place that's said once for several phrases, as in "the cups and plates on the shelf".
-import ./conversation { last_reply }
-import ./things { placed, scene_of, thing }
-import ./visible { Thing }
+import ./things { placed, thing }
+import ./workshop { workshop }
 
-fn reply(script: Str, more_things: [Thing] = []) -> Text {
-  things = [
-    thing("top_shelf"),
-    thing("low_shelf"),
-    placed("red_box", :on, "top_shelf"),
-    placed("blue_box", :on, "low_shelf"),
-    placed("key", :inside, "red_box"),
-    placed("key#2", :inside, "blue_box"),
-  ]
-  last_reply(script, scene_of(things + more_things))
-}
+const shelves = workshop.with_only([
+  thing("top_shelf"),
+  thing("low_shelf"),
+  placed("red_box", :on, "top_shelf"),
+  placed("blue_box", :on, "low_shelf"),
+  placed("key", :inside, "red_box"),
+  placed("key#2", :inside, "blue_box"),
+])
 
 test "a shared place isn't one thing for one phrase and another for the next" {
   command = each(
@@ -21,42 +17,46 @@ test "a shared place isn't one thing for one phrase and another for the next" {
     "take everything except the red and blue boxes on the shelf",
     "take the keys except the ones in the red and blue boxes on the shelf",
   )
-  expect reply(command)
+  expect shelves.reply(command)
     == `Nothing here fits "the red boxes on the shelf and blue boxes on the shelf".`
 }
 
 test "a place that can't be shared belongs to the last phrase" {
-  expect reply("take the red box and the blue box on the shelf") == "get red_box blue_box"
+  expect shelves.reply("take the red box and the blue box on the shelf") == "get red_box blue_box"
 }
 
 test "a phrase that doesn't share the place needn't be there" {
   more = [thing("lamp"), placed("red_box#2", :on, "low_shelf")]
-  expect reply("take the lamp and the red and blue boxes on the shelf / low", more)
+  expect shelves.with_more(more)
+      .reply("take the lamp and the red and blue boxes on the shelf / low")
     == "get lamp red_box#2 blue_box"
 }
 
 test "the answer about a shared place holds for each phrase" {
   command = "take the red and blue boxes on the shelf"
   more = [placed("red_box#2", :on, "low_shelf")]
-  expect reply(command, more)
+  expect shelves.with_more(more).reply(command)
     == `Which do you mean by "the shelf": 1) the top shelf or 2) the low shelf?`
-  expect reply("{command} / low", more) == "get red_box#2 blue_box"
-  expect reply("{command} / both", more) == "get red_box red_box#2 blue_box"
-  expect reply("{command} / top", more) == `Nothing here fits "blue boxes on the shelf".`
+  expect shelves.with_more(more).reply("{command} / low") == "get red_box#2 blue_box"
+  expect shelves.with_more(more).reply("{command} / both") == "get red_box red_box#2 blue_box"
+  expect shelves.with_more(more).reply("{command} / top")
+    == `Nothing here fits "blue boxes on the shelf".`
 }
 
 test "a singular place in a shared list asks, though each phrase is only in one" {
   more = [thing("table"), placed("red_box#2", :on, "table")]
   command = "take the red and blue boxes on the table and the shelf"
-  expect reply(command, more)
+  expect shelves.with_more(more).reply(command)
     == `Which do you mean by "the shelf": 1) the top shelf or 2) the low shelf?`
-  expect reply("{command} / low", more) == "get red_box#2 blue_box"
+  expect shelves.with_more(more).reply("{command} / low") == "get red_box#2 blue_box"
 }
 
 test "a source is shared too" {
   more = [placed("cup", :on, "top_shelf"), placed("box", :on, "low_shelf")]
-  expect reply("take the cups and the boxes except the blue one from the shelf", more)
+  expect shelves.with_more(more)
+      .reply("take the cups and the boxes except the blue one from the shelf")
     == `Which do you mean by "the shelf": 1) the top shelf or 2) the low shelf?`
-  expect reply("take the cups and the blue boxes except the red one from the shelf", more)
+  expect shelves.with_more(more)
+      .reply("take the cups and the blue boxes except the red one from the shelf")
     == `Nothing here fits "the cups from the shelf and the blue boxes from the shelf".`
 }

@@ -1,30 +1,30 @@
 // Places after an exception that say where everything comes from.
-import ./conversation { summary }
-import ./store { new_parser, reply, store }
-import ./things { scene_of }
+import ./stage { summary }
+import ./store { store }
 
 test "\"out of\", \"off\" and \"off of\" say where everything comes from" {
-  expect reply("take everything but the key out of the red box") == "get coin"
-  expect reply("take the boxes except the red one off the table") == "get blue_box"
-  expect reply("take everything but the lamp off of the table") == "get red_box blue_box"
+  expect store.reply("take everything but the key out of the red box") == "get coin"
+  expect store.reply("take the boxes except the red one off the table") == "get blue_box"
+  expect store.reply("take everything but the lamp off of the table") == "get red_box blue_box"
 }
 
 test "unless that's all that describes the exception, or \"that is\" ties it to that" {
   word = each("from", "off", "off of")
-  expect reply("take the boxes except the ones {word} the table") == "get green_box"
-  expect reply("take the boxes except the red one that is {word} the table")
+  expect store.reply("take the boxes except the ones {word} the table") == "get green_box"
+  expect store.reply("take the boxes except the red one that is {word} the table")
     == "get blue_box green_box"
 }
 
 test "they're still a pattern's own words" {
-  expect reply("turn everything but the lamp off")
+  expect store.reply("turn everything but the lamp off")
     == "turn_off red_box blue_box green_box red_cup blue_cup key coin"
-  expect reply("turn everything but the lamp off the table off") == "turn_off red_box blue_box"
+  expect store.reply("turn everything but the lamp off the table off")
+    == "turn_off red_box blue_box"
 }
 
 test "they may come before a target too" {
-  var parser = new_parser()
-  parser.add(:move, "lift <things> off <target>")
-  expect summary(parser.hear("lift the boxes except the red one off the table", scene_of(store())))
+  var parser = store.parser()
+  parser.add("move", "lift <things> off <target>")
+  expect summary(parser.hear("lift the boxes except the red one off the table", store.scene()))
     == "move blue_box green_box -> table"
 }

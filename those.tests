@@ -1,53 +1,54 @@
 // "Those" with a place, which isn't a pronoun in an exception or after a plural noun.
 import random { Rng }
-import ./conversation { Verb, new_parser, summary }
 import ./endings { endings }
-import ./store { reply, store }
+import ./stage { summary }
+import ./store { store }
 import ./things { placed }
 import ./visible { Parser, Scene, Thing }
+import ./workshop { workshop }
 import ./worlds { Item, ids, present, random_world, world_scene }
 
 test "\"those\" with a place, in an exception, means the ones that are there" {
   before = each("", "open the red box / ")
   link = each("", "that are ")
-  expect reply("{before}burn the boxes except those {link}on the table") == "burn green_box"
+  expect store.reply("{before}burn the boxes except those {link}on the table") == "burn green_box"
 }
 
 test "so it does after a plural noun in a list" {
   before = each("", "take the red cup / ")
-  expect reply("{before}burn the boxes on the table and those on the shelf")
+  expect store.reply("{before}burn the boxes on the table and those on the shelf")
     == "burn red_box blue_box green_box"
 }
 
 test "elsewhere it's still a pronoun" {
   before = "take the red box and the red cup"
-  expect reply("{before} / burn those on the shelf") == "burn red_cup"
-  expect reply("{before} / burn the lamp and those on the shelf") == "burn lamp red_cup"
-  expect reply("{before} / burn everything in the red box and those on the shelf")
+  expect store.reply("{before} / burn those on the shelf") == "burn red_cup"
+  expect store.reply("{before} / burn the lamp and those on the shelf") == "burn lamp red_cup"
+  expect store.reply("{before} / burn everything in the red box and those on the shelf")
     == "burn key coin red_cup"
-  expect reply("take the cups / burn everything except those")
+  expect store.reply("take the cups / burn everything except those")
     == "burn red_box blue_box lamp green_box key coin"
 }
 
 test "and so it is with a noun or an adjective of its own" {
   noun = each("boxes", "red ones", "things")
-  expect reply("open the red box / burn the boxes except those {noun} on the table")
+  expect store.reply("open the red box / burn the boxes except those {noun} on the table")
     == "burn blue_box green_box"
 }
 
 test "a place within an exception is part of it, but a source isn't" {
-  things = store() + [placed("gold_coin", :inside, "blue_box"), placed("pen", :inside, "green_box")]
-  expect reply(
-    "open the red box / burn the things in the boxes except the ones in those on the table",
-    things,
+  things = [placed("gold_coin", :inside, "blue_box"), placed("pen", :inside, "green_box")]
+  expect store.with_more(things).reply(
+    "open the red box / burn the things in the boxes except the ones in those on the table"
   ) == "burn pen"
-  expect reply("open the red box / take all but the key from those on the table", things)
+  expect store.with_more(things)
+      .reply("open the red box / take all but the key from those on the table")
     == "get coin"
 }
 
 // A parser that has just spoken of any of the world's items, and perhaps of one that has gone.
-fn after_anything(world: [Item], scene: Scene, edit rng: Rng) -> Parser<Verb> {
-  var parser = new_parser()
+fn after_anything(world: [Item], scene: Scene, edit rng: Rng) -> Parser<Text> {
+  var parser = workshop.parser()
   parser.mention(ids(present(world) + [world.size]).filter(_ => rng.below(3) == 0), scene)
   parser
 }
@@ -84,7 +85,7 @@ test "there, it gets every reply that \"the ones\" does, whatever came before" (
       command.add(part.replace("#", world[0].noun.plural))
     }
 
-    var parser = after_anything(world, scene, edit rng), plain = new_parser()
+    var parser = after_anything(world, scene, edit rng), plain = workshop.parser()
     var said = command.replace("_", "those"), plain_said = command.replace("_", "the ones")
     loop {
       expected = summary(plain.hear(plain_said, scene)).replace("the ones", "those")

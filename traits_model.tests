@@ -1,19 +1,17 @@
 // Compares a parser whose slots name traits with one whose slots don't, by every action that their
 // questions can lead to. Unlike talk_model.tests, it knows nothing of when a problem is found.
-import random { Rng }
-import ./conversation { Verb }
+import random
 import ./endings { Ending, endings }
+import ./stage { parser_for }
 import ./visible { Location, Parser, Thing }
 import ./worlds { Item, random_kind, random_traits, random_world, world_scene }
 
-fn new_parser(has_traits: Bool) -> Parser<Verb> {
+fn new_parser(has_traits: Bool) -> Parser<Text> {
   (things, target) = if has_traits { (":light", ":hollow") } else { ("", "") }
-  var parser = Parser<Verb>.new()
-  for pattern in ["take <things{things}>", "put <things{things}> on <target{target}>"] {
-    parser.add(:move, pattern) catch e { panic("{e}") }
-  }
-
-  parser
+  parser_for([
+    ("move", "take <things{things}>"),
+    ("move", "put <things{things}> on <target{target}>"),
+  ])
 }
 
 fn has_trait(world: [Item], id: Str, name: Text) -> Bool {

@@ -1,23 +1,26 @@
-import ./conversation { Verb, last_reply, new_parser, summary }
+import ./stage { summary }
 import ./things { placed, scene_of, thing }
-import ./workshop { workshop, workshop_without }
-
-fn reply(script: Str) -> Text { last_reply(script, workshop()) }
+import ./workshop { workshop }
 
 test "the spec's example" {
-  var parser = new_parser()
-  expect parser.hear("move the two red boxes except the small one to the top shelf", workshop())
-    == :action(Action { verb: Verb.move, things: ["big_red_box"], target: "top_shelf" })
+  var parser = workshop.parser()
+  expect parser.hear(
+    "move the two red boxes except the small one to the top shelf",
+    workshop.scene(),
+  ) == :action(Action { verb: "move", things: ["big_red_box"], target: "top_shelf" })
 }
 
 test "commands" {
-  expect reply("Please, pick up the LAMP!") == "get lamp"
-  expect reply("look, please") == "look"
-  expect reply("open the blue box with the key") == "open blue_box with key"
-  expect reply("move the boxes, except the red ones, to the table") == "move blue_box -> table"
-  expect reply("put everything on the table in the small box") == "put_in lamp -> small_red_box"
-  expect reply("turn the lamp on the table off") == "turn_off lamp"
-  expect reply(each("", "please", "dance", "don't take the lamp")) == "I don't understand that."
+  expect workshop.reply("Please, pick up the LAMP!") == "get lamp"
+  expect workshop.reply("look, please") == "look"
+  expect workshop.reply("open the blue box with the key") == "open blue_box with key"
+  expect workshop.reply("move the boxes, except the red ones, to the table")
+    == "move blue_box -> table"
+  expect workshop.reply("put everything on the table in the small box")
+    == "put_in lamp -> small_red_box"
+  expect workshop.reply("turn the lamp on the table off") == "turn_off lamp"
+  expect workshop.reply(each("", "please", "dance", "don't take the lamp"))
+    == "I don't understand that."
 }
 
 test "the things decide between a description and a destination" {
@@ -25,9 +28,9 @@ test "the things decide between a description and a destination" {
   on_towel = [placed("apple", :on, "towel"), thing("apple#2"), thing("towel"), thing("box")]
   in_box = [thing("apple"), placed("towel", :inside, "box"), thing("towel#2"), thing("box")]
   both = [placed("apple", :on, "towel"), placed("towel", :inside, "box"), thing("box")]
-  expect last_reply(command, scene_of(on_towel)) == "put_in apple -> box"
-  expect last_reply(command, scene_of(in_box)) == "put_on apple -> towel"
-  expect last_reply(command, scene_of(both))
+  expect workshop.with_only(on_towel).reply(command) == "put_in apple -> box"
+  expect workshop.with_only(in_box).reply(command) == "put_on apple -> towel"
+  expect workshop.with_only(both).reply(command)
     == "Do you mean 1) put the apple on the towel (in the box) or "
       + "2) put the apple (on the towel) in the box?"
 }
@@ -39,17 +42,18 @@ test "readings that agree need no question" {
     placed("table", :inside, "hall"),
     thing("hall"),
   ]
-  expect last_reply("take the lamp on the table in the hall", scene_of(things)) == "get lamp"
+  expect workshop.with_only(things).reply("take the lamp on the table in the hall") == "get lamp"
 }
 
 test "the problem that's reported is from the likeliest reading" {
-  expect reply("put the key in the blue box on the sofa") == `Nothing here fits "the sofa".`
-  expect reply("drop four boxes on the lamp") == `I only see 3 for "four boxes".`
+  expect workshop.reply("put the key in the blue box on the sofa")
+    == `Nothing here fits "the sofa".`
+  expect workshop.reply("drop four boxes on the lamp") == `I only see 3 for "four boxes".`
 }
 
 test "a question lists its options" {
-  var parser = new_parser()
-  expect parser.hear("take a red box", workshop()) == :question(Question {
+  var parser = workshop.parser()
+  expect parser.hear("take a red box", workshop.scene()) == :question(Question {
     text: `Which do you mean by "a red box": 1) the small red box or 2) the big red box?`,
     options: [
       Option { text: "the small red box", id: "small_red_box" },
@@ -65,48 +69,48 @@ test "options that look alike say where they are" {
     placed("red_cup", :on, "Ann"),
     thing("Ann"),
   ]
-  expect last_reply("take 2 cups", scene_of(things))
+  expect workshop.with_only(things).reply("take 2 cups")
     == `Which 2 do you mean by "2 cups": 1) the cup on Ann, 2) the cup or 3) the red cup?`
 }
 
 test "readings that look alike say what they'd act on" {
-  scene = scene_of([Thing { id: "a", names: ["One Ring"] }, thing("gold_ring")])
-  expect last_reply("take the one ring", scene)
+  stage = workshop.with_only([Thing { id: "a", names: ["One Ring"] }, thing("gold_ring")])
+  expect stage.reply("take the one ring")
     == "Do you mean 1) take the one ring [One Ring] or 2) take the one ring [the gold ring]?"
 }
 
 test "a name may end in a word that stands for any thing" {
-  scene = scene_of([thing("Swamp Thing"), thing("swamp_boot"), thing("old_Player One")])
-  expect last_reply("take the Swamp Thing", scene).starts_with("Do you mean")
-  expect last_reply("take all but the Swamp Thing", scene).starts_with("Do you mean")
-  expect last_reply("take the old Player One", scene) == "get old_Player One"
-  expect last_reply("take Everything", scene_of([thing("Everything"), thing("lamp")]))
+  stage = workshop.with_only([thing("Swamp Thing"), thing("swamp_boot"), thing("old_Player One")])
+  expect stage.reply("take the Swamp Thing").starts_with("Do you mean")
+  expect stage.reply("take all but the Swamp Thing").starts_with("Do you mean")
+  expect stage.reply("take the old Player One") == "get old_Player One"
+  expect workshop.with_only([thing("Everything"), thing("lamp")]).reply("take Everything")
     == "Do you mean 1) take everything [Everything, the lamp] or 2) take everything [Everything]?"
 }
 
 test "a pronoun means what was last acted on" {
-  expect reply("take the lamp / put it on the top shelf") == "put_on lamp -> top_shelf"
-  expect reply("move the key to the table / look / dance / take it") == "get key"
-  expect reply("look at the table / take everything on it") == "get small_red_box lamp"
-  expect reply("take the red boxes / drop them except the big one") == "drop small_red_box"
-  expect reply("take the red boxes / open it").starts_with(`Which do you mean by "it"`)
-  expect reply("take it") == `I don't know what "it" refers to.`
+  expect workshop.reply("take the lamp / put it on the top shelf") == "put_on lamp -> top_shelf"
+  expect workshop.reply("move the key to the table / look / dance / take it") == "get key"
+  expect workshop.reply("look at the table / take everything on it") == "get small_red_box lamp"
+  expect workshop.reply("take the red boxes / drop them except the big one") == "drop small_red_box"
+  expect workshop.reply("take the red boxes / open it").starts_with(`Which do you mean by "it"`)
+  expect workshop.reply("take it") == `I don't know what "it" refers to.`
 }
 
 test "\"each\" and \"every one\" mean all of the things in question, and no others" {
-  expect reply("take the red boxes / drop {each("each", "each one", "every one")}")
+  expect workshop.reply("take the red boxes / drop {each("each", "each one", "every one")}")
     == "drop small_red_box big_red_box"
-  expect reply("take everything except every one of the boxes") == "get lamp key red_ball"
-  expect reply("take a red box / every one") == "get small_red_box big_red_box"
-  expect reply("take every") == "I don't understand that."
+  expect workshop.reply("take everything except every one of the boxes") == "get lamp key red_ball"
+  expect workshop.reply("take a red box / every one") == "get small_red_box big_red_box"
+  expect workshop.reply("take every") == "I don't understand that."
 }
 
 test "words with no noun only reach past what was spoken of if one of them is \"all\"" {
   first = each("every", "each", "both", "any", "either", "the", "those", "that", "one", "two")
   rest = each("", "one", "ones", "two", "of them", "one of them", "of those", "one of those")
-  var parser = new_parser()
-  parser.mention(["lamp", "key"], workshop())
-  if parser.hear("take {first} {rest}", workshop()) is :action(action) {
+  var parser = workshop.parser()
+  parser.mention(["lamp", "key"], workshop.scene())
+  if parser.hear("take {first} {rest}", workshop.scene()) is :action(action) {
     expect action.things.all(id => id is "lamp" | "key")
   }
 }
@@ -115,13 +119,13 @@ test "each way to say \"all of\" means the same" {
   lead = each("each of", "each one of", "every one of")
   command = each("take", "take everything except", "take the things on", "take a box /")
   noun = each("the boxes", "the shelves", "the three boxes", "them")
-  expect reply("take the red boxes / {command} {lead} {noun}").replace(lead, "all of")
-    == reply("take the red boxes / {command} all of {noun}")
+  expect workshop.reply("take the red boxes / {command} {lead} {noun}").replace(lead, "all of")
+    == workshop.reply("take the red boxes / {command} all of {noun}")
 }
 
 test "a pronoun whose thing is gone is reported" {
-  var parser = new_parser()
-  _ = parser.hear("take the lamp and the key", workshop())
+  var parser = workshop.parser()
+  _ = parser.hear("take the lamp and the key", workshop.scene())
   command = each(
     "drop them",
     "drop it",
@@ -130,14 +134,14 @@ test "a pronoun whose thing is gone is reported" {
     "put a sofa on it",
     "take the box by it",
   )
-  expect parser.hear(command, workshop_without("lamp"))
+  expect parser.hear(command, workshop.without("lamp").scene())
     == :problem(:gone([Mention { id: "lamp", text: "the lamp" }]))
 }
 
 test "the program can say what a pronoun means" {
-  var parser = new_parser()
-  parser.mention(["key"], workshop())
-  expect summary(parser.hear("take it", workshop())) == "get key"
+  var parser = workshop.parser()
+  parser.mention(["key"], workshop.scene())
+  expect summary(parser.hear("take it", workshop.scene())) == "get key"
 }
 
 test "a pattern that's refused adds nothing" {
@@ -145,15 +149,17 @@ test "a pattern that's refused adds nothing" {
   parser.add(1, "say please")
   expect parser.add(2, "say please") fails PatternError { fault: :conflict, .. }
   parser.add(3, "wait")
-  expect parser.hear("say please", workshop()) == :action(Action { verb: 1 })
-  expect parser.hear("wait", workshop()) == :action(Action { verb: 3 })
+  expect parser.hear("say please", workshop.scene()) == :action(Action { verb: 1 })
+  expect parser.hear("wait", workshop.scene()) == :action(Action { verb: 3 })
 }
 
 test "the limits can be changed" {
-  var parser = new_parser(Limits { max_words: 8, max_readings: 1 })
-  expect summary(parser.hear("take key in box", workshop())) == "get key"
-  expect parser.hear("take key in box on shelf", workshop()) == :problem(:too_many_readings(1))
-  expect parser.hear("take the key in the box on the shelf", workshop()) == :problem(:too_long(8))
+  var parser = workshop.parser(Limits { max_words: 8, max_readings: 1 })
+  expect summary(parser.hear("take key in box", workshop.scene())) == "get key"
+  expect parser.hear("take key in box on shelf", workshop.scene())
+    == :problem(:too_many_readings(1))
+  expect parser.hear("take the key in the box on the shelf", workshop.scene())
+    == :problem(:too_long(8))
 }
 
 test "a caller's mistake says what's wrong" {
@@ -170,13 +176,13 @@ test "a caller's mistake says what's wrong" {
 }
 
 test "a plural isn't another noun's" {
-  scene = scene_of([thing("safe"), thing("save"), thing("cafe"), thing("cave")])
-  expect last_reply("take the saves and the caves", scene) == "get save cave"
+  stage = workshop.with_only([thing("safe"), thing("save"), thing("cafe"), thing("cave")])
+  expect stage.reply("take the saves and the caves") == "get save cave"
 }
 
 test "a number may have commas" {
   scene = scene_of([thing("lamp")] + List.filled_by(1_200, at => thing("coin#{at}")))
-  var parser = new_parser()
+  var parser = workshop.parser()
   _ = parser.hear("take the lamp", scene)
   expect parser.hear("take 1,200 coins", scene) is :action(action) and action.things.size == 1_200
   _ = parser.hear("take a coin", scene)
@@ -187,7 +193,7 @@ test "a number may have commas" {
 
 test "a crowded scene" {
   scene = scene_of(List.filled_by(5_000, at => thing("n{at}_box")))
-  var parser = new_parser()
+  var parser = workshop.parser()
   expect parser.hear("take all boxes except the n7 one", scene) is :action(action)
     and action.things.size == 4_999
     and not action.things.has("n7_box")
