@@ -18,7 +18,7 @@ test "\"all but\" a number of a kind is only of that kind" {
   expect store.reply("take the cups / burn all but one of them / the red one") == "burn blue_cup"
 }
 
-test "so it is beside a target, and with a late exception" {
+test "\"all but one cup\" is only of cups beside a target, and as a late exception" {
   command = each(
     "put all but one of the cups in the green box",
     "put all in the green box but one of the cups",
@@ -27,7 +27,7 @@ test "so it is beside a target, and with a late exception" {
   expect store.reply("{command} / the red one") == "put_in blue_cup -> green_box"
 }
 
-test "such an exception can't go on to other things" {
+test "\"all but one box\" can't go on to other things" {
   command = each("burn all but one box and the lamp", "turn all off except two boxes, the lamp")
   expect store.reply(command) == "I don't understand that."
 }
@@ -42,7 +42,7 @@ test "\"everything\", and \"all\" with any other exception, cover the whole scen
     == "burn red_box blue_box lamp green_box key coin"
 }
 
-test "its kind may be \"those\", or only have adjectives or places" {
+test "the kind of \"all but one …\" may be \"those\", or only have adjectives or places" {
   expect store.reply("take the cups / burn all but one of those / red") == "burn blue_cup"
   expect store.reply("burn all but one red one / the box") == "burn red_cup"
   expect store.reply("burn all but two {each("", "of the things ")}on the table / the boxes")
@@ -51,12 +51,12 @@ test "its kind may be \"those\", or only have adjectives or places" {
     == "burn green_box"
 }
 
-test "a name that's an adjective too is only a name there" {
+test "in \"all but one light\", a name that's an adjective too is only a name" {
   things = ["big_light", "small_light", "light_box"].map(id => thing(id))
   expect store.with_only(things).reply("burn all but one light / the big one") == "burn small_light"
 }
 
-test "its problems and questions have the words that I said" {
+test "the problems and questions of \"all but one …\" have the words that I said" {
   expect store.reply("burn all but one sofa") == `Nothing here fits "one sofa".`
   expect store.reply("burn all but one of them") == `I don't know what "one of them" refers to.`
   expect store.reply("burn all but one of the three cups") == `I only see 2 for "the three cups".`

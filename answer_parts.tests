@@ -13,13 +13,13 @@ test "a number that's one part of an answer is an option's" {
   expect store.reply("burn the cup / 2, blue") == "burn blue_cup"
 }
 
-test "with other words, it's still a count" {
+test "an answer's number is a count if its part has other words" {
   answer = each("all 3", "all three", "the 3 boxes", "the three")
   expect store.reply("burn the box / {answer}") == "burn red_box blue_box green_box"
   expect store.reply("burn two boxes / two but not the red one") == "burn blue_box green_box"
 }
 
-test "so it is before an exception, in one, and after a repeated preposition" {
+test "a number is an option's before an exception, in one, and after a repeated preposition" {
   expect store.reply("burn the box / 1 and 3 but not the blue one") == "burn red_box green_box"
   expect store.reply("burn the box / all but the red one and 2") == "burn green_box"
   expect store.reply("take the key / put it in the box / in 3") == "put_in key -> green_box"
@@ -36,13 +36,13 @@ test "after \"not …\" and a comma, one more part chooses among what's left" {
   expect store.reply("burn the box / {answer}") == "burn blue_box"
 }
 
-test "more parts than that don't answer, and the question stays open" {
+test "after \"not …\" and a comma, several parts don't answer, and the question stays open" {
   script = "burn the box / not the red one, the blue one{each(" and", ",")} the green one"
   expect store.reply(script) == "That doesn't answer the question."
   expect store.reply("{script} / 2") == "burn blue_box"
 }
 
-test "the options keep their numbers, and any short answer may choose" {
+test "after \"not …\" and a comma, options keep their numbers and any short answer may choose" {
   start = "burn the box / not the red one,"
   expect store.reply("{start} {each("2", "any", "on the table", "not the green one")}")
     == "burn blue_box"
@@ -64,7 +64,7 @@ test "a comma between the adjectives of one option doesn't part them" {
   expect store.with_only(things).reply("burn the box / not big, red") == "burn small_red_box"
 }
 
-test "with no comma, it all rules options out" {
+test "all that follows \"not\" rules options out, if there's no comma" {
   expect store.reply("burn the box / not the red one")
     == `Which do you mean by "the box": 1) the blue box or 2) the green box?`
   expect store.reply("burn the box / not the red one and the blue one") == "burn green_box"
@@ -133,7 +133,7 @@ test "an answer chooses just the options that its parts name" (seed: u32) {
   }
 }
 
-test "one that rules options out first chooses the one that it goes on to name" (seed: u32) {
+test "an answer that rules options out first chooses the one that it goes on to name" (seed: u32) {
   var rng = random.new(seed)
   for _ in 0..10 {
     count = 2 + rng.below(4)

@@ -130,7 +130,7 @@ test "the target and the tool are asked about before an exception that's only a 
     == "move yellow_ball lamp -> red_box with red_ball"
 }
 
-test "any other exception is asked about first" {
+test "an exception that's more than a number is asked about before the target" {
   (exception, place) = each(("a ball", ""), ("the red one", ""), ("one", "on the table"))
   expect tidy_room.reply("put all but {exception} {place} in the box")
     .starts_with("Which do you mean by \"{exception}\"")

@@ -79,7 +79,7 @@ test "a question whose things have all gone says so, and is dropped" {
     == ("I no longer see the red box or the blue box.", false)
 }
 
-test "a cancel or a new command still replaces it" {
+test "a cancel or a new command replaces a question whose things have all gone" {
   expect after_losing(["red_box", "blue_box"], "take the lamp") == ("get lamp", false)
   expect after_losing(["red_box", "blue_box"], "never mind") == ("canceled", false)
 }

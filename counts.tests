@@ -5,37 +5,37 @@ import ./stage { summary }
 import ./things { placed, thing }
 import ./worlds { random_kind, random_world }
 
-test "there can't be fewer than I said" {
+test "\"two of the nine boxes\" is refused if there are fewer than nine" {
   lead = each("one", "two", "three", "both", "any", "either")
   expect tidy_room.reply("burn {lead} of the nine boxes") == `I only see 2 for "the nine boxes".`
 }
 
-test "there may be more" {
+test "\"one of the two balls\" is accepted if there are more than two" {
   expect tidy_room.reply("burn one of the two boxes")
     == `Which do you mean by "one of the two boxes": 1) the red box or 2) the blue box?`
   expect tidy_room.reply("burn one of the two balls")
     .ends_with("1) the red ball, 2) the green ball or 3) the yellow ball?")
 }
 
-test "they're counted before the exceptions" {
+test "the total of \"two of the three balls\" is counted before the exceptions" {
   expect tidy_room.reply("burn two of the three balls except the red one")
     == "burn green_ball yellow_ball"
 }
 
-test "a place's empty things count too" {
+test "the total of \"in one of the two boxes\" counts the empty boxes too" {
   stage = tidy_room.with_more([placed("key", :inside, "red_box")])
   expect stage.reply("burn the key in one of the two boxes") == "burn key"
   expect stage.reply("burn the key in one of the three boxes")
     == `I only see 2 for "the three boxes".`
 }
 
-test "only those in the place that I chose count" {
+test "the total of \"two of the three balls\" only counts those in the place that I chose" {
   stage = tidy_room.with_more([thing("low_table"), placed("blue_ball", :on, "low_table")])
   expect stage.reply("burn two of the three balls on the table / 1")
     == `I only see 2 for "the three balls on the table".`
 }
 
-test "they're counted again after an answer" {
+test "the total of \"one of the two boxes\" is counted again after an answer" {
   var parser = playroom.parser()
   _ = parser.hear("burn one of the two boxes", tidy_room.scene())
   rest = tidy_room.without("red_box").scene()

@@ -27,7 +27,7 @@ test "an exception that only fits the target is taken from it" {
   expect playroom.reply("put the lamp in any box but the red one") == "put_in lamp -> blue_box"
 }
 
-test "an exception that fits neither is a problem" {
+test "an exception that fits neither the things nor the target is a problem" {
   expect playroom.reply("put the balls in the blue box except the lamp")
     == `None of those fits "the lamp".`
 }
@@ -91,7 +91,7 @@ test "a count can't cover a whole list in a late exception" {
   expect playroom.reply("{command} except two of the balls and lamps") == "I don't understand that."
 }
 
-test "the problem is from the reading that the exception fits" {
+test "a late exception's problem is from the reading that it fits" {
   expect playroom.reply("put four balls in the blue box except the red one")
     == `I only see 2 for "four balls".`
   expect playroom.reply("put the lamp in the red box except the red one")

@@ -10,14 +10,14 @@ test "a middle place that holds nothing and suits is a problem" {
   expect house.reply("turn off {with_fan}") == `Nothing here fits "the lights in the fan".`
 }
 
-test "one that doesn't suit needs no question, and nor does a last item that does" {
+test "an empty middle place that doesn't suit needs no question, nor a last item that does" {
   expect house.reply("turn off the lights in the kitchen, the garage and the hall")
     == "off light#kitchen light#hall"
   expect house.reply("turn off the lights in the kitchen, the hall and the fan")
     == "off light#kitchen light#hall fan#kitchen"
 }
 
-test "the problem comes before any other question, and is the same in an answer" {
+test "a middle place's problem comes before any other question, and is the same in an answer" {
   script = each(
     "plug {with_fan}",
     "plug {with_fan} into the box",
@@ -28,7 +28,7 @@ test "the problem comes before any other question, and is the same in an answer"
   expect house.reply(script) == `Nothing here fits "the lights in the fan".`
 }
 
-test "if the list fits as things too, I'm asked, and the option does what it says" {
+test "an empty middle place that fits as a thing is asked about, and options do what they say" {
   stage = house.with_traits("hall", ["switchable"])
   expect stage.reply("turn off {with_fan}").starts_with("Do you mean")
   expect stage.reply("turn off {with_fan} / 1") == "off light#kitchen light#hall"
@@ -38,12 +38,12 @@ test "if the list fits as things too, I'm asked, and the option does what it say
   expect stage.reply("turn off one of {with_fan} / 1 / 2") == "off light#hall"
 }
 
-test "a question about an earlier command doesn't count" {
+test "a question about an earlier command doesn't let a middle place be passed over" {
   expect house.reply("take the lights in the kitchen and the hall / turn off {with_fan}")
     == `Nothing here fits "the lights in the fan".`
 }
 
-test "it goes by the traits at the time of an answer" {
+test "whether a middle place suits goes by its traits at the time of an answer" {
   var parser = house.parser()
   expect parser.hear("plug {with_fan} into the box", house.with_traits("fan#kitchen", []).scene())
     is :question(_)

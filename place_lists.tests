@@ -13,7 +13,7 @@ test "a list that may be places or things is a question" {
   expect playroom.reply("{command} / 2") == "burn red_ball shelf"
 }
 
-test "so is such a list in an exception" {
+test "a list in an exception that may be places or things is a question" {
   command = "burn everything except the balls on the table and the shelf"
   expect playroom.reply(command)
     == "Do you mean 1) burn everything except the balls (on the table and on the shelf) or "
@@ -118,7 +118,7 @@ test "a list of places may be a source, or have a pronoun" {
     == "burn red_ball green_ball"
 }
 
-test "if the places don't fit, the problem is from the other reading" {
+test "if a list doesn't fit as places, the problem is from its reading as things" {
   expect playroom.reply("burn the boxes on the table and the shelf")
     == `Nothing here fits "the boxes on the table".`
 }
@@ -152,7 +152,7 @@ test "a place between the first and the last needn't hold such a thing" {
     == "turn_off light#kitchen light#hall"
 }
 
-test "the first and the last have to" {
+test "the first and last places of a list have to hold such a thing" {
   expect four_rooms.reply("turn off the lights in the garage, the kitchen and the hall")
     == `Nothing here fits "the lights in the garage".`
   expect four_rooms.reply("turn off the lights in the kitchen and the garage")
@@ -162,7 +162,7 @@ test "the first and the last have to" {
     == `I only see 1 for "two garages".`
 }
 
-test "a place between them has to be present" {
+test "a middle place has to be present" {
   start = "turn off the lights in the kitchen"
   expect four_rooms.reply("{start}, the attic and the hall") == `Nothing here fits "the attic".`
   expect four_rooms.reply("{start}, the two garages and the hall")
@@ -198,7 +198,7 @@ const study = playroom.with_only(
   ]
 )
 
-test "the first and the last are asked about as in a list of two, even for scenery" {
+test "the first and last places are asked about as in a list of two, even for scenery" {
   list = each(
     "the shelf and the table",
     "the shelf, the desk and the table",
@@ -209,7 +209,7 @@ test "the first and the last are asked about as in a list of two, even for scene
     == `Which do you mean by "the shelf": 1) the top shelf or 2) the low shelf?`
 }
 
-test "scenery is no reason to ask about a place between them, but can be excepted" {
+test "scenery is no reason to ask about a middle place, but can be excepted" {
   command = "take everything on the desk, the shelf and the table"
   expect study.reply("{command} / 1") == "get ball key cup"
   expect study.reply("{command} except the vase / 1") == "get ball key cup"

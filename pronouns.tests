@@ -40,7 +40,7 @@ test "\"it\" turns to the target if the thing doesn't suit" {
   expect cellar.reply("put the key and the coin in the red box / {verb} it") == "{verb} red_box"
 }
 
-test "it doesn't while anything that it usually means suits" {
+test "\"it\" doesn't turn while anything that it usually means suits" {
   expect cellar.reply("{key_in_box} / take it") == "take key"
   expect cellar.reply("put the jar in the red box / close it") == "close jar"
   two_things = "put the key and the jar in the red box"
@@ -48,13 +48,13 @@ test "it doesn't while anything that it usually means suits" {
   expect cellar.reply("{two_things} / close it except the jar") == "not container: key"
 }
 
-test "if neither the target nor the tool suits, the problem is the thing's" {
+test "if \"it\" has no target or tool that suits, the problem is the thing's" {
   expect cellar.reply("{key_in_box} / wave it") == "not magic: key"
   expect cellar.reply("{key_in_box} / {each("[set red_box]", "[remove red_box]")} / close it")
     == "not container: key"
 }
 
-test "it turns to whichever of the target and the tool suits" {
+test "\"it\" turns to whichever of the target and the tool suits" {
   expect cellar.reply("unlock the door with the wand / wave it") == "wave wand"
   expect cellar.reply("move the coin to the blue box with the jar / close it") == "close jar"
   expect cellar.reply("move the coin to the jar with the jar / close it") == "close jar"
@@ -62,7 +62,7 @@ test "it turns to whichever of the target and the tool suits" {
   expect cellar.reply("{both_suit} / [remove red_box] / close it") == "close jar"
 }
 
-test "it asks if both do" {
+test "\"it\" asks which, if the target and the tool both suit" {
   expect cellar.reply("{both_suit} / close it") == which_it + "1) the red box or 2) the jar?"
   expect cellar.reply("{both_suit} / close it / {each("the jar", "2")}") == "close jar"
   expect cellar.reply("{both_suit} / close it / the coin") == "That doesn't answer the question."
@@ -78,18 +78,18 @@ test "each \"it\" goes by its own slot" {
     == "put blue_box jar key wand door coin marble -> red_box"
 }
 
-test "so does each reading of the same words" {
+test "whether \"it\" turns goes by each reading's own slot" {
   expect cellar.reply("{key_in_box} / turn it") == "spin red_box"
   expect cellar.reply("{key_in_box} / turn it in the door") == "twist key -> door"
 }
 
-test "other pronouns don't turn" {
+test "pronouns other than \"it\" don't turn" {
   pronoun = each("them", "that one", "that", "one of them", "one")
   expect cellar.reply("{key_in_box} / close {pronoun}") == "not container: key"
   expect cellar.reply("{key_in_box} / empty it and them") == "not container: key"
 }
 
-test "nor does \"it\" in a place or an exception" {
+test "\"it\" doesn't turn in a place or an exception" {
   verb = each("take", "empty")
   expect cellar.reply("{key_in_box} / {verb} the marble in it")
     == `Nothing here fits "the marble in it".`
@@ -99,7 +99,7 @@ test "nor does \"it\" in a place or an exception" {
     == "empty red_box jar skipping blue_box wand door coin marble"
 }
 
-test "nor does one that has a place of its own, or that answers which" {
+test "\"it\" doesn't turn if it has a place of its own, or answers which" {
   start = "[set marble magic] / move the coin to the marble with the key"
   expect cellar.reply("{start} / wave it") == "wave marble"
   expect cellar.reply("{start} / wave it in the red box")
@@ -107,7 +107,7 @@ test "nor does one that has a place of its own, or that answers which" {
   expect cellar.reply("{key_in_box} / close the box / it") == "That doesn't answer the question."
 }
 
-test "it turns in an unfinished command, and in its rest" {
+test "\"it\" turns in an unfinished command, and in its rest" {
   expect cellar.reply("{key_in_box} / close") == "Close what?"
   expect cellar.reply("{key_in_box} / close / {each("", "[mention coin] / ")}it") == "close red_box"
   expect cellar.reply("{key_in_box} / put the coin / {each("it", "in it")}")
@@ -150,7 +150,7 @@ test "while a question is open, \"it\" means what it did" {
   ) == "not lockable: door"
 }
 
-test "if what it turned to has gone by the answer, I'm told and the question is dropped" {
+test "if what \"it\" turned to has gone by the answer, I'm told and the question is dropped" {
   start = "[set jar] / {both_suit} / put the box in it / [remove red_box] / [set jar container]"
   expect cellar.reply("{start} / {each("blue", "of course")}") == "I no longer see the red box."
   expect cellar.reply("{start} / blue / blue") == "I don't understand that."
@@ -160,7 +160,7 @@ test "if what it turned to has gone by the answer, I'm told and the question is 
     == "I no longer see the red box."
 }
 
-test "if the thing suits by the answer, neither it nor the target is acted on" {
+test "if what \"it\" turned from suits by the answer, nothing is acted on" {
   expect cellar.reply("{key_in_box} / put the box in it / [set key container] / blue")
     == `What you chose for "it" doesn't fit any more.`
 }

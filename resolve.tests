@@ -24,7 +24,7 @@ fn meaning(text: Str) -> Text {
   "{doubt.wanted} of {doubt.options.keys().join(" ")}?"
 }
 
-test "quantities" {
+test "a phrase means as many things as its quantity says" {
   expect meaning("the blue box") == "blue_box"
   expect meaning("the red boxes") == "small_red_box big_red_box"
   expect meaning("both red boxes") == "small_red_box big_red_box"
@@ -45,7 +45,7 @@ test "scenery has to be named" {
   expect meaning("the shelves") == "top_shelf bottom_shelf"
 }
 
-test "places" {
+test "a place keeps only the things that are in it" {
   expect meaning("the box on the table") == "small_red_box"
   expect meaning("everything from the table") == "small_red_box lamp"
   expect meaning("the key in the box on the top shelf") == "key"
@@ -57,7 +57,7 @@ test "places" {
   expect meaning("the key in the vase") == `Nothing here fits "the vase".`
 }
 
-test "exceptions" {
+test "an exception is taken out of what the phrase means" {
   expect meaning("the two red boxes except the small one") == "big_red_box"
   expect meaning("the two boxes except the small one") == "big_red_box blue_box"
   expect meaning("the red box except the small one") == "big_red_box"
@@ -71,7 +71,7 @@ test "exceptions" {
   expect meaning("the lamp except the lamp") == `That leaves nothing for "the lamp".`
 }
 
-test "pronouns" {
+test "a pronoun means what was last spoken of" {
   expect meaning("them") == "lamp red_ball"
   expect meaning("it") == "1 of lamp red_ball?"
   expect meaning("that red thing") == "red_ball"

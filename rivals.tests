@@ -13,7 +13,7 @@ test "what fits as a place in an exception isn't read as a thing too" {
     == "off light#bedroom skipping {rest}"
 }
 
-test "unless such a thing suits" {
+test "what fits as a place in an exception is read as a thing too, if such a thing suits" {
   expect house.reply("take {but_two_rooms}").starts_with("Do you mean")
   expect house.with_traits("hall", ["switchable"]).reply("turn off {but_two_rooms}")
     == "Do you mean 1) turn off everything except the lights (in the kitchen and in the hall) or "
@@ -39,7 +39,7 @@ test "a thing that suits isn't lost in the middle of a list of places" {
   expect house.reply("{command} / 2") == "off light#hall light#bedroom skipping {rest}"
 }
 
-test "it's the same in a late exception, an unfinished command or a source" {
+test "a place isn't read as a thing too in a late exception, an unfinished command or a source" {
   exception = "except the lights in the kitchen and the hall"
   script = each(
     "plug everything into the key {exception}",
@@ -52,7 +52,7 @@ test "it's the same in a late exception, an unfinished command or a source" {
     == "off light#kitchen light#hall skipping door#kitchen door#hall"
 }
 
-test "it goes by the traits at the time of an answer, but the option that I chose stands" {
+test "a reading gives way by the traits at the time of an answer, unless I chose it" {
   before = house.with_traits("hall", ["switchable"]).scene()
   var parser = house.parser()
   expect parser.hear("plug {but_two_rooms} into the box", before) is :question(_)

@@ -29,7 +29,7 @@ test "a place may begin with a link" {
   expect readings("the key which is in it") == ["the key (which is in it)"]
 }
 
-test "lists and exceptions" {
+test "lists and exceptions are read with their commas and opening words" {
   expect readings("the key, a cup, and it") == ["the key and a cup and it"]
   expect readings("all, but not the key and the cup,") == ["all except the key and the cup"]
   expect readings("all except for the key") == ["all except the key"]

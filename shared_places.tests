@@ -51,7 +51,7 @@ test "a singular place in a shared list asks, though each phrase is only in one"
   expect shelves.with_more(more).reply("{command} / low") == "get red_box#2 blue_box"
 }
 
-test "a source is shared too" {
+test "a source is one place for all the phrases that come from it" {
   more = [placed("cup", :on, "top_shelf"), placed("box", :on, "low_shelf")]
   expect shelves.with_more(more)
       .reply("take the cups and the boxes except the blue one from the shelf")

@@ -103,7 +103,7 @@ test "an option says \"anywhere\" of an item that another gives a shared place" 
   expect pantry.reply("{command} / 2") == "get red_cup red_plate"
 }
 
-test "so it does in a list of places, and where the place may be a destination" {
+test "an option says \"anywhere\" in a list of places, and where a place may be a destination" {
   things = [
     thing("table"),
     placed("box", :on, "table"),
@@ -120,7 +120,7 @@ test "so it does in a list of places, and where the place may be a destination" 
     .ends_with("3) drop the cups (anywhere) and plates (anywhere) on the table?")
 }
 
-test "it isn't said of other items" {
+test "an option doesn't say \"anywhere\" of an item that no reading gives a shared place" {
   expect pantry.reply("take the blue cup and the cups and plates on the table")
     .starts_with("Do you mean 1) take the blue cup and the cups (anywhere) and plates (on")
 

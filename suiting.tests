@@ -14,7 +14,7 @@ test "a plural skips what doesn't suit, and lists it" {
     == "lock door#kitchen door#garage skipping door#hall"
 }
 
-test "what's excepted, or is the target, isn't listed" {
+test "what's excepted, or is the target, isn't listed as skipped" {
   expect house.reply("turn off everything except the key")
     == "off {switchable} skipping {doors} red_box blue_box"
   expect house.reply("plug everything into the red box except the doors")
@@ -46,7 +46,7 @@ test "a plural that's left with nothing that suits is a problem" {
     == "not lockable: door#hall"
 }
 
-test "so is a phrase that can only be met with a thing that doesn't suit" {
+test "a phrase that can only be met with a thing that doesn't suit is a problem" {
   expect house.reply("put the key in the blue box") == "not container: blue_box"
   expect house.reply(each("lock the door in the hall", "lock three doors"))
     == "not lockable: door#hall"
@@ -64,7 +64,7 @@ test "a count may be met before an exception that takes out what doesn't suit" {
   expect house.reply("lock the three doors except the door / 1") == "not lockable: door#hall"
 }
 
-test "the problem comes before any question, even in an unfinished command" {
+test "`:unsuitable` comes before any question, even in an unfinished command" {
   expect house.reply("unlock the key") == "not lockable: key"
   expect house.reply("put the light in the blue box") == "not container: blue_box"
   expect house.reply("plug the key into the box") == "not switchable: key"
@@ -80,7 +80,7 @@ test "words that don't fit get the problem that they would without traits" {
   expect house.reply("lock four doors") == `I only see 3 for "four doors".`
 }
 
-test "the problem names its things, and says where look-alikes are" {
+test "`:unsuitable` names its things, and says where look-alikes are" {
   var parser = house.parser()
   expect parser.hear("put the key in the blue box", house.scene())
     == :problem(:unsuitable([Mention { id: "blue_box", text: "the blue box" }], ["container"]))
@@ -89,7 +89,7 @@ test "the problem names its things, and says where look-alikes are" {
     == "I can't do that with the door in the kitchen, the door in the hall or the door in the garage."
 }
 
-test "a reading that has the problem isn't offered" {
+test "a reading whose things don't suit isn't offered" {
   expect house.reply("turn off the lights in the kitchen and the hall")
     == "off light#kitchen light#hall"
   expect house.reply("turn off the lights in the kitchen and the garage")
@@ -122,7 +122,7 @@ test "a singular phrase asks as it would without traits, but offers only what su
     == `Which do you mean by "it": 1) the red box?`
 }
 
-test "so does a count" {
+test "a count asks as it would without traits, but offers only what suits" {
   expect house.reply("lock two doors")
     == `Which 2 do you mean by "two doors": 1) the door in the kitchen or 2) the door in the garage?`
   expect house.reply("lock two doors / {each("yes", "both")}") == "lock door#kitchen door#garage"
@@ -211,7 +211,7 @@ test "nothing is asked about one exception, if another leaves nothing that suits
     == "not switchable: {doors} key"
 }
 
-test "the problem doesn't name what's excepted, even while a place is in doubt" {
+test "`:unsuitable` doesn't name what's excepted, even while a place is in doubt" {
   stage = house.with_more([
     fixture("rag", "red_box", []),
     fixture("pen", "red_box", []),

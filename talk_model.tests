@@ -572,11 +572,11 @@ test "a conversation agrees with the model, while the world changes" (seed: u32)
   converse(seed, has_traits: false)
 }
 
-test "so does one whose slots name traits, while those change too" (seed: u32) {
+test "a conversation with traits agrees with the model, while those change too" (seed: u32) {
   converse(seed, has_traits: true)
 }
 
-test "and so does one that keeps saying \"it\"" (seed: u32) {
+test "a conversation that keeps saying \"it\" agrees with the model" (seed: u32) {
   converse(seed, has_traits: true, is_terse: true)
 }
 

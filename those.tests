@@ -14,13 +14,13 @@ test "\"those\" with a place, in an exception, means the ones that are there" {
   expect store.reply("{before}burn the boxes except those {link}on the table") == "burn green_box"
 }
 
-test "so it does after a plural noun in a list" {
+test "\"those\" with a place, after a plural noun in a list, means the ones that are there" {
   before = each("", "take the red cup / ")
   expect store.reply("{before}burn the boxes on the table and those on the shelf")
     == "burn red_box blue_box green_box"
 }
 
-test "elsewhere it's still a pronoun" {
+test "\"those\" is a pronoun unless it has a place, and is excepted or follows a plural noun" {
   before = "take the red box and the red cup"
   expect store.reply("{before} / burn those on the shelf") == "burn red_cup"
   expect store.reply("{before} / burn the lamp and those on the shelf") == "burn lamp red_cup"
@@ -30,13 +30,13 @@ test "elsewhere it's still a pronoun" {
     == "burn red_box blue_box lamp green_box key coin"
 }
 
-test "and so it is with a noun or an adjective of its own" {
+test "\"those\" is a pronoun if it has a noun or an adjective of its own" {
   noun = each("boxes", "red ones", "things")
   expect store.reply("open the red box / burn the boxes except those {noun} on the table")
     == "burn blue_box green_box"
 }
 
-test "a place within an exception is part of it, but a source isn't" {
+test "\"those\" is \"the ones\" in an exception's place, but not in its source" {
   things = [placed("gold_coin", :inside, "blue_box"), placed("pen", :inside, "green_box")]
   expect store.with_more(things).reply(
     "open the red box / burn the things in the boxes except the ones in those on the table"
@@ -70,7 +70,9 @@ const frames: List<Text> = [
   "take the things on the # @ and _ @ but the red ones",
 ]
 
-test "there, it gets every reply that \"the ones\" does, whatever came before" (seed: u32) {
+test "where \"those\" is \"the ones\", it gets all the same replies, whatever came before" (
+  seed: u32,
+) {
   var rng = random.new(seed)
   for _ in 0..10 {
     world = random_world(edit rng)

@@ -2,7 +2,7 @@ import ./stage { summary }
 import ./things { placed, scene_of, thing }
 import ./workshop { workshop }
 
-test "the spec's example" {
+test "the spec's example moves the big red box to the top shelf" {
   var parser = workshop.parser()
   expect parser.hear(
     "move the two red boxes except the small one to the top shelf",
@@ -10,7 +10,7 @@ test "the spec's example" {
   ) == :action(Action { verb: "move", things: ["big_red_box"], target: "top_shelf" })
 }
 
-test "commands" {
+test "a plain command gets its action, and other words aren't understood" {
   expect workshop.reply("Please, pick up the LAMP!") == "get lamp"
   expect workshop.reply("look, please") == "look"
   expect workshop.reply("open the blue box with the key") == "open blue_box with key"
