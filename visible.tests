@@ -162,17 +162,17 @@ test "the limits can be changed" {
     == :problem(:too_long(8))
 }
 
-test "a caller's mistake says what's wrong" {
-  var parser = Parser<Int>.new()
-  parser.add(1, "open <door>") catch e {
-    expect "{e}"
-      == `the pattern "open <door>" has <door>, which isn't a word, <thing>, <things>, <target> or <tool>`
-  }
+test "a pattern with an unknown slot is refused, in words that say what's wrong" {
+  var parser = Parser<Int>.new(), message = ""
+  parser.add(1, "open <door>") catch e { message = "{e}" }
+  expect message
+    == `the pattern "open <door>" has <door>, which isn't a word, <thing>, <things>, <target> or <tool>`
+}
 
-  _ = Scene.new([thing("lamp"), thing("lamp")]) catch e {
-    expect "{e}" == "two things have the id lamp"
-    return
-  }
+test "a scene with a repeated id is refused, in words that say what's wrong" {
+  var message = ""
+  _ = Scene.new([thing("lamp"), thing("lamp")]) catch e { message = "{e}" }
+  expect message == "two things have the id lamp"
 }
 
 test "a plural isn't another noun's" {
