@@ -42,6 +42,22 @@ test "\"everything\", and \"all\" with any other exception, cover the whole scen
     == "burn red_box blue_box lamp green_box key coin"
 }
 
+test "\"all but a box\" covers the whole scene, since it has no number" {
+  expect store.reply("Burn all but a box / the red one")
+    == "burn blue_box lamp green_box red_cup blue_cup key coin"
+}
+
+test "\"all on the table but one box\" is of all that's on the table" {
+  command = "Burn all on the table but one box"
+  expect store.reply(command)
+    == `Which do you mean by "one box": 1) the red box or 2) the blue box?`
+  expect store.reply("{command} / the red one") == "burn blue_box lamp"
+}
+
+test "\"all but\" numbers of two kinds isn't understood" {
+  expect store.reply("Burn all but one cup and one box") == "I don't understand that."
+}
+
 test "the kind of \"all but one …\" may be \"those\", or only have adjectives or places" {
   expect store.reply("take the cups / burn all but one of those / red") == "burn blue_cup"
   expect store.reply("burn all but one red one / the box") == "burn red_cup"

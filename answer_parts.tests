@@ -70,6 +70,15 @@ test "all that follows \"not\" rules options out, if there's no comma" {
   expect store.reply("burn the box / not the red one and the blue one") == "burn green_box"
 }
 
+test "the part after \"not …\" and a comma may be a number, or rule out another option" {
+  expect store.reply("burn the box / {each("not 1, 3", "not red, not blue")}") == "burn green_box"
+}
+
+test "\"not 1\" alone doesn't answer, and the question stays open" {
+  expect store.reply("burn the box / not 1") == "That doesn't answer the question."
+  expect store.reply("burn the box / not 1 / 2") == "burn blue_box"
+}
+
 const colors: List<Text> = ["red", "blue", "green", "white", "black"]
 const numbers: List<Text> = ["one", "two", "three", "four", "five"]
 

@@ -1,5 +1,6 @@
 import ./playroom { tidy_room }
 import ./stage { summary }
+import ./store { store }
 import ./things { placed, scene_of, thing }
 import ./visible { Parser }
 import ./workshop { workshop }
@@ -153,6 +154,15 @@ test "a question ends with its answer, a new command or a cancel" {
   expect parser.question()?.text == asked
   parser.cancel()
   expect parser.question() is none
+}
+
+test "\"option 2\" chooses the second option, and \"whichever\" the first" {
+  expect store.reply("burn the box / option 2") == "burn blue_box"
+  expect store.reply("burn the box / whichever") == "burn red_box"
+}
+
+test "\"neither\" and \"nothing\" cancel a question" {
+  expect store.reply("burn the box / {each("neither", "nothing")}") == "canceled"
 }
 
 test "a reading is chosen by its number" {

@@ -10,6 +10,11 @@ test "a middle place that holds nothing and suits is a problem" {
   expect house.reply("turn off {with_fan}") == `Nothing here fits "the lights in the fan".`
 }
 
+test "an empty middle place that suits is a problem even where no harm would come" {
+  expect house.reply("turn off everything in the kitchen, the fan and the hall")
+    == `Nothing here fits "everything in the fan".`
+}
+
 test "an empty middle place that doesn't suit needs no question, nor a last item that does" {
   expect house.reply("turn off the lights in the kitchen, the garage and the hall")
     == "off light#kitchen light#hall"

@@ -1,4 +1,5 @@
 import ./house { fixture, house }
+import ./stage { summary }
 import ./things { thing }
 import ./visible { Location, Thing }
 
@@ -170,6 +171,14 @@ test "an exception that's only a number offers only what suits" {
       + "3) the light in the hall or 4) the light in the bedroom?"
   expect house.reply("turn off all but one / any")
     == "off fan#kitchen light#hall light#bedroom skipping {doors} red_box blue_box key"
+}
+
+test "an exception that's only a number offers what suits, even if no answer can then do" {
+  var parser = house.parser()
+  expect summary(parser.hear("Lock the three doors except one", house.scene()))
+    == `Which do you mean by "one": 1) the door in the kitchen or 2) the door in the garage?`
+  expect parser.hear("1", house.scene()) is :problem(problem)
+    and "{problem}" == "I can't do that with the door in the hall."
 }
 
 test "a chosen thing that no longer suits is the problem" {

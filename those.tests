@@ -46,6 +46,17 @@ test "\"those\" is \"the ones\" in an exception's place, but not in its source" 
     == "get coin"
 }
 
+test "\"these\" is a pronoun even with a place, in an exception" {
+  expect store.reply("take the red box and the red cup / burn the boxes except these on the table")
+    == "burn blue_box green_box"
+}
+
+test "\"every box\" is a plural noun, so \"those\" with a place after it is \"the ones\"" {
+  before = "take the red box and the red cup"
+  expect store.reply("{before} / burn every box on the table and those on the shelf")
+    == "burn red_box blue_box green_box"
+}
+
 // A parser that has just spoken of any of the world's items, and perhaps of one that has gone.
 fn after_anything(world: [Item], scene: Scene, edit rng: Rng) -> Parser<Text> {
   var parser = workshop.parser()

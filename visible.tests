@@ -1,4 +1,5 @@
 import ./stage { summary }
+import ./store { store }
 import ./things { placed, scene_of, thing }
 import ./workshop { workshop }
 
@@ -21,6 +22,41 @@ test "a plain command gets its action, and other words aren't understood" {
   expect workshop.reply("turn the lamp on the table off") == "turn_off lamp"
   expect workshop.reply(each("", "please", "dance", "don't take the lamp"))
     == "I don't understand that."
+}
+
+test "\"other than\" and \"excluding\" begin an exception" {
+  expect store.reply("Take everything other than the boxes") == "get lamp red_cup blue_cup key coin"
+  expect store.reply("Take the boxes excluding the red one") == "get blue_box green_box"
+}
+
+const bedroom = store.with_only([
+  thing("bed"),
+  placed("red_ball", :under, "bed"),
+  placed("blue_ball", :behind, "bed"),
+  placed("green_ball", :beside, "bed"),
+  placed("white_ball", :above, "bed"),
+  placed("black_ball", :in_front, "bed"),
+  placed("pink_ball", :at, "bed"),
+])
+
+test "each preposition finds the thing that's in its own relation" {
+  (preposition, color) = each(
+    ("beneath", "red"),
+    ("underneath", "red"),
+    ("below", "red"),
+    ("behind", "blue"),
+    ("near", "green"),
+    ("by", "green"),
+    ("next to", "green"),
+    ("over", "white"),
+    ("in front of", "black"),
+    ("at", "pink"),
+  )
+  expect bedroom.reply("Take the ball {preposition} the bed") == "get {color}_ball"
+}
+
+test "\"from\" covers what's under a thing or at it, but not what's around it" {
+  expect bedroom.reply("Take the balls from the bed") == "get red_ball pink_ball"
 }
 
 test "the things decide between a description and a destination" {
@@ -95,6 +131,10 @@ test "a pronoun means what was last acted on" {
   expect workshop.reply("take the red boxes / drop them except the big one") == "drop small_red_box"
   expect workshop.reply("take the red boxes / open it").starts_with(`Which do you mean by "it"`)
   expect workshop.reply("take it") == `I don't know what "it" refers to.`
+}
+
+test "\"them both\" and \"them all\" mean just the last things" {
+  expect store.reply("take the cups / burn them {each("both", "all")}") == "burn red_cup blue_cup"
 }
 
 test "\"each\" and \"every one\" mean all of the things in question, and no others" {
