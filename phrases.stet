@@ -1,5 +1,6 @@
 // Noun phrases, such as "two of the red boxes on the table". They hold words and not things, so one
 // can be resolved again when the scene has changed.
+import ./all_but
 import ./rules
 import ./scene { Relation, Scene }
 import ./words { Term }
@@ -35,7 +36,7 @@ pub data Phrase {
   description: List<Text> = [],
   head: Head = :thing,
   places: List<Place> = [],
-  // The "all" of "all but one box" takes its description from the exception, which has these words.
+  // The words of "one box", if this is the "all" of "all but one box". Only all_but.stet uses it.
   kind_said: Text? = none,
 }
 
@@ -47,11 +48,6 @@ pub fn Place.with_anchors(self, take anchors: List<Phrase>) -> Place { Place { .
 
 // Only the first and last anchors have to hold what the place describes.
 pub fn Place.may_be_empty(self, anchor_at: Int) -> Bool { 0 < anchor_at < @anchors.size - 1 }
-
-// Whether it can say where everything comes from, if it ends an exception.
-pub fn Place.is_source(self) -> Bool { begins_source(@said.cut(' ').0) }
-
-pub fn begins_source(word: Str) -> Bool { word is "from" | "out" | "off" }
 
 // Where a phrase stands. An answer or an exception picks from things that are already known, so it
 // can be shorter than a phrase that stands alone.
@@ -65,10 +61,11 @@ pub fn Phrase.full_text(self) -> Text {
   ([@said] + places).join(" ")
 }
 
-// The words to blame if too few things fit, which for "two of the nine boxes" are "the nine boxes".
+// Returns the phrase with the words to blame if too few things fit. Those are the words that said
+// its kind, as "one box" does for the "all" of "all but one box". For "two of the nine boxes",
+// they're just "the nine boxes".
 pub fn Phrase.blamed(self) -> Phrase {
-  if @kind_said is some(said) { return Phrase { ..self, said } }
-  if @total == 0 { return self }
+  if @total == 0 { return Phrase { ..self, said: all_but.kind_words(self) } }
   article_at =
     @lead.find_where(word => article_of(word) is not none) else panic("a total has an article")
   Phrase { ..self, said: @said.trim_prefix("{@lead[..article_at].join(" ")} ") }
@@ -130,17 +127,7 @@ pub fn Phrase.is_only_a_number(self) -> Bool {
   @quantity != :all and @is_nondescript() and @places.is_empty()
 }
 
-// Such as "one box" or "any two of them", but not "two things" or "the two boxes".
-pub fn Phrase.is_number_of_a_kind(self) -> Bool {
-  number = @lead.strip_prefix(["any"]) else @lead
-  words.leading_number(number) is not none and not @is_only_a_number()
-}
-
 pub fn Phrase.is_everything(self) -> Bool { @quantity == :all and @is_nondescript() }
-
-pub fn Phrase.is_bare_all(self) -> Bool {
-  @said == "all" and @is_everything() and @places.is_empty()
-}
 
 // Whether a place of the phrase, or of a phrase in its places, has several anchors.
 pub fn Phrase.has_place_list(self) -> Bool {
@@ -183,7 +170,7 @@ pub fn Phrase.pronoun(self) -> Text? {
   claim (result is not none) == rules.phrase_has_pronoun(self)
 
   if @is_pronoun {
-    @kind_said else @said
+    all_but.kind_words(self)
   } else {
     @places.filter_map(place => place.pronoun()).first()
   }

@@ -1,12 +1,14 @@
 // Finds every way to read some words as a list of phrases with places and exceptions. The scene's
 // vocabulary is used here, but it's left to resolve.stet to say which readings fit its things. Only
 // lists of places and shared words are sifted first, since there would be too many.
+import ./all_but
 import ./phrases { Phrase, Place, Setting }
 import ./problems { Problem }
 import ./resolve
+import ./rewording
 import ./rules
 import ./scene { Scene }
-import ./sharing
+import ./sources
 import ./words
 
 // What fills a slot, such as "the lamp and the boxes on the table except the small one". Each
@@ -27,24 +29,15 @@ pub fn Selection.bracketed(self, sharers: Set<Int>) -> Text {
 }
 
 fn Selection.join(self, text_of: fn(Phrase) -> Text) -> Text {
-  included = @included_as_said().map(text_of).join(" and ")
+  included = all_but.included_as_said(self).map(text_of).join(" and ")
   if @exceptions.is_empty() { return included }
   exceptions = @exceptions.map(list => "except {list.map(text_of).join(" and ")}")
   "{included} {exceptions.join(" and ")}"
 }
 
-// In "all but one box on the table", "all" has the exception's place, which is only shown once.
-fn Selection.included_as_said(self) -> List<Phrase> {
-  @included.map(phrase => {
-    if phrase.kind_said is none { return phrase }
-    counted = @exceptions[0][0]
-    Phrase { ..phrase, places: phrase.places.filter(place => not counted.places.has(place)) }
-  })
-}
-
 // The positions of the phrases that are shown with a place which another has too.
 pub fn Selection.sharers(self) -> List<Int> {
-  phrases.sharers(@included_as_said() + @exceptions.flat_map(list => list))
+  phrases.sharers(all_but.included_as_said(self) + @exceptions.flat_map(list => list))
 }
 
 pub fn Selection.pronoun(self) -> Text? {
@@ -106,7 +99,7 @@ pub fn Reader.selections(edit self, start: Int, end: Int, setting: Setting) -> L
 
   var found = List<Selection>()
   for selection in @read_literally(start, end, setting) {
-    found.append(sharing.readings(selection, self))
+    found.append(rewording.readings(selection, self))
     @check_count(found.size)
   }
 
@@ -125,7 +118,7 @@ pub fn Reader.late_exceptions(
   }
 
   lists = @read_exception(start, end)
-  lists.flat_map(list => sharing.with_late_exception(selection, list, self))
+  lists.flat_map(list => rewording.with_late_exception(selection, list, self))
 }
 
 // Whether a selection is only the lead of a phrase that goes on at this position, as "that" is in
@@ -166,11 +159,13 @@ fn Reader.read_exception(edit self, start: Int, end: Int) -> List<List<Phrase>> 
   span = Span { ..@without_commas(start, end, :among_others), is_excepted: true }
   var found = List<List<Phrase>>()
   for at in span.start + 1..span.end {
-    if not phrases.begins_source(@said[at]) { continue }
+    if not sources.is_first_word(@said[at]) { continue }
     (opening, anchors) = @place_at(at, span) else continue
     for list in @read_lists(Span { ..span, end: at }) {
       last = list[list.size - 1]
-      if last.is_plural() or last.is_nondescript() { continue }
+
+      // Any place after a plural may have several anchors, so those are found below.
+      if last.is_plural() or not sources.may_follow(last) { continue }
       for place in @read_place_lists(opening, anchors, are_those_ones: true) {
         found.push(list[..list.size - 1] + [Phrase { ..last, places: last.places + [place] }])
       }
@@ -253,7 +248,7 @@ fn may_have_noun(phrase: Phrase) -> Bool {
 fn ends_in_ones(phrase: Phrase, is_excepted: Bool) -> Bool {
   place = phrase.places.last() else return false
   anchor = place.anchors.last() else return false
-  is_anchor_excepted = is_excepted and not place.is_source()
+  is_anchor_excepted = is_excepted and not sources.may_be(place)
   if not anchor.places.is_empty() { return ends_in_ones(anchor, is_anchor_excepted) }
   anchor.is_bare_those()
     and if place.anchors.size > 1 {
@@ -273,7 +268,7 @@ fn Reader.place_at(self, at: Int, span: Span) -> (Place, Span)? {
     anchors: [],
   }
 
-  is_excepted = span.is_excepted and not opening.is_source()
+  is_excepted = span.is_excepted and not sources.may_be(opening)
   (opening, Span { start, end: span.end, setting: :alone, is_excepted })
 }
 
@@ -295,7 +290,7 @@ fn Reader.read_place_lists(
       for edit anchor in list[1..] { anchor.read_those_as_ones() }
     }
 
-    for shared in sharing.readings(Selection { included: list }, self) {
+    for shared in rewording.readings(Selection { included: list }, self) {
       anchors = shared.included
       ends = anchors.first_items(1) + anchors.last_items(1)
       if ends.all(end => @may_fit(everything_in(opening.with_anchors([end]))))

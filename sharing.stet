@@ -4,90 +4,10 @@
 // offered to an item that nothing would then fit.
 import ./phrases { Phrase }
 import ./resolve
-import ./rules
 import ./scene { Scene }
-import ./selections { Reader, Selection }
+import ./selections { Reader }
 
-// `reader` is the one that the selection came from, so it has no late exception yet.
-pub fn readings(selection: Selection, reader: Reader) -> List<Selection> {
-  require selection.exceptions.size <= 1
-  claim if succeeds {
-    every other in result { other.included.size == selection.included.size }
-  }
-
-  scene = reader.scene
-  var found = List<Selection>()
-  if counts_across_items(selection.included) or selection.included.any(is_bare_one) { return found }
-  var variants: List<List<List<Phrase>>> = [[]]
-  if selection.exceptions.first() is some(list) {
-    variants = exception_readings(list, reader).map(excepted => [excepted])
-  }
-
-  for exceptions in variants {
-    for list in with_shared_nouns(selection.included, reader) {
-      named = replace_ones(list, scene)
-
-      // These two aren't tried on exceptions, where a wrong guess would except too little.
-      for described in share_openings(named, reader) {
-        for included in share_places(described, reader) {
-          narrowed =
-            narrow_all(Selection { included, exceptions: copy exceptions }, scene) else continue
-          found.push_unique(move_source(narrowed))
-        }
-
-        reader.check_count(found.size)
-      }
-    }
-  }
-
-  found
-}
-
-// Gives one of those readings an exception that came later, as if it had come straight after it.
-// `reader` has the exception's utterance, which needn't be the selection's.
-pub fn with_late_exception(
-  selection: Selection,
-  list: [Phrase],
-  reader: Reader,
-) -> List<Selection> {
-  claim if succeeds {
-    every other in result { rules.adds_exception(other, selection) }
-  }
-
-  // Answers are kept by position, so these mustn't have the positions of an earlier utterance.
-  lowest = selection.phrases().map(phrase => phrase.at).min() else 0
-  offset = min(lowest, 0) - reader.said.size
-  exception_readings(list, reader).filter_map(named => {
-    excepted = named.map(phrase => phrase.shifted(offset))
-    excepting = Selection { ..selection, exceptions: selection.exceptions + [excepted] }
-    move_source(try narrow_all(excepting, reader.scene))
-  })
-}
-
-fn exception_readings(list: [Phrase], reader: Reader) -> List<List<Phrase>> {
-  if counts_across_items(list) { [] } else { with_shared_nouns(list, reader) }
-}
-
-// "The ones" says nothing about which, and mustn't be taken to mean everything.
-fn is_bare_one(phrase: Phrase) -> Bool {
-  phrase.head == :one
-    and phrase.description.is_empty()
-    and phrase.places.is_empty()
-    and not phrase.is_pronoun
-}
-
-// "Two of the cups and plates" isn't understood. Read item by item, it would take every plate.
-fn counts_across_items(list: [Phrase]) -> Bool {
-  for at in 1..list.size {
-    before = list[at - 1]
-    is_bare_plural = list[at].lead.is_empty() and list[at].quantity == :all
-    if before.quantity != :all and before.lead.has("of") and is_bare_plural { return true }
-  }
-
-  false
-}
-
-fn with_shared_nouns(list: [Phrase], reader: Reader) -> List<List<Phrase>> {
+pub fn with_shared_nouns(list: [Phrase], reader: Reader) -> List<List<Phrase>> {
   claim if succeeds {
     every other in result { other.size == list.size }
   }
@@ -161,7 +81,7 @@ fn noun_of(phrase: Phrase, scene: Scene) -> List<Text>? {
 }
 
 // In "the blue boxes and the red ones", the red ones are boxes. So are "those on the shelf" there.
-fn replace_ones(list: [Phrase], scene: Scene) -> List<Phrase> {
+pub fn replace_ones(list: [Phrase], scene: Scene) -> List<Phrase> {
   var named = copy list
   for at in 1..named.size {
     if named[at - 1].is_plural() and named[at - 1].has_noun() { named[at].read_those_as_ones() }
@@ -178,7 +98,7 @@ fn replace_ones(list: [Phrase], scene: Scene) -> List<Phrase> {
 
 // "The red cups and plates" may mean red plates, "those cups and plates" those plates, and "two
 // cups and plates" two plates. Each item may or may not take such words from the one before it.
-fn share_openings(list: [Phrase], reader: Reader) -> List<List<Phrase>> {
+pub fn share_openings(list: [Phrase], reader: Reader) -> List<List<Phrase>> {
   claim if succeeds {
     every other in result { other.size == list.size }
   }
@@ -243,7 +163,7 @@ fn with_adjectives(phrase: Phrase, adjectives: [Text]) -> Phrase {
 
 // "The cups and plates on the table" may mean cups on the table. Each item that has no place may or
 // may not take those of the one after it.
-fn share_places(list: [Phrase], reader: Reader) -> List<List<Phrase>> {
+pub fn share_places(list: [Phrase], reader: Reader) -> List<List<Phrase>> {
   claim if succeeds {
     every other in result { other.size == list.size }
   }
@@ -269,42 +189,4 @@ fn replacing(take list: List<Phrase>, at: Int, take phrase: Phrase) -> List<Phra
 
   list[at] = phrase
   list
-}
-
-// In "all but one box", "all" is only the boxes. Returns none for "all but one box and the lamp",
-// which doesn't say what it is.
-fn narrow_all(take selection: Selection, scene: Scene) -> Selection? {
-  claim if result is some(narrowed) {
-    narrowed.exceptions == (old selection).exceptions
-      and rules.keeps_phrases(narrowed.included, (old selection).included)
-  }
-
-  [list] = selection.exceptions[..] else return selection
-  counted = list.first() else return selection
-  edit last = selection.included.last() else return selection
-  if not last.is_bare_all() or not counted.is_number_of_a_kind() { return selection }
-  if list.size > 1 { return none }
-
-  // An exception's "one light" also fits a light box, but that isn't of the kind.
-  is_named = counted.head == :unsaid and scene.name_start(counted.description) is not none
-  last.head = if is_named { :name } else { counted.head }
-  last.description = counted.description
-  last.is_pronoun = counted.is_pronoun
-  last.places = counted.places
-  last.kind_said = counted.blamed().said
-  selection
-}
-
-// In "everything except the lamp from the table", the table is where everything comes from. In
-// "except the one from the table", it's all that describes the exception, and so it stays there.
-fn move_source(take selection: Selection) -> Selection {
-  claim rules.keeps_phrases(result.included, (old selection).included)
-
-  edit list = selection.exceptions.last() else return selection
-  edit exception = list.last() else return selection
-  is_source = exception.places.last() is some(place) and place.is_source()
-  if not is_source or exception.is_nondescript() { return selection }
-  source = exception.places.remove(exception.places.size - 1)
-  for edit phrase in selection.included { phrase.places.push_unique(source) }
-  selection
 }
