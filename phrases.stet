@@ -103,24 +103,6 @@ pub fn Phrase.is_nondescript(self) -> Bool { @description.is_empty() and not @is
 
 pub fn Phrase.is_bare_it(self) -> Bool { @said == "it" and @places.is_empty() }
 
-// Such as "those" or "two of those", with no noun or adjective of its own.
-pub fn Phrase.is_bare_those(self) -> Bool {
-  @is_pronoun and @description.is_empty() and @lead.has("those") and not @has_noun()
-}
-
-pub fn Phrase.has_noun(self) -> Bool {
-  @head is :name | :unsaid or @said.ends_with("things") or @said.ends_with(" thing")
-}
-
-// Makes "those on the table" mean what "the ones on the table" does. Any other phrase is left
-// alone.
-pub fn Phrase.read_those_as_ones(edit self) {
-  if @is_bare_those() and not @places.is_empty() {
-    @is_pronoun = false
-    @head = :one
-  }
-}
-
 pub fn Phrase.has_turned(self) -> Bool { @referent is :target | :tool | :target_or_tool }
 
 pub fn Phrase.is_only_a_number(self) -> Bool {

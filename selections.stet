@@ -9,6 +9,7 @@ import ./rewording
 import ./rules
 import ./scene { Scene }
 import ./sources
+import ./those { Sense }
 import ./words
 
 // What fills a slot, such as "the lamp and the boxes on the table except the small one". Each
@@ -60,8 +61,7 @@ pub fn Selection.excepted_numbers(self) -> List<Phrase> {
   @exceptions.flat_map(list => list.filter(phrase => phrase.is_only_a_number()))
 }
 
-// In an exception, "those" with a place isn't a pronoun.
-data Span { start: Int, end: Int, setting: Setting, is_excepted: Bool = false }
+data Span { start: Int, end: Int, setting: Setting, those: Sense = :pronoun }
 
 // Reads spans of one utterance, and remembers them so that none is read twice.
 pub type Reader {
@@ -156,7 +156,7 @@ fn Reader.read_literally(edit self, start: Int, end: Int, setting: Setting) -> L
 // An exception is any list. If it ends with a source, that may have several places even after a
 // singular phrase, since it's not that phrase which it describes.
 fn Reader.read_exception(edit self, start: Int, end: Int) -> List<List<Phrase>> {
-  span = Span { ..@without_commas(start, end, :among_others), is_excepted: true }
+  span = Span { ..@without_commas(start, end, :among_others), those: :ones }
   var found = List<List<Phrase>>()
   for at in span.start + 1..span.end {
     if not sources.is_first_word(@said[at]) { continue }
@@ -166,7 +166,7 @@ fn Reader.read_exception(edit self, start: Int, end: Int) -> List<List<Phrase>> 
 
       // Any place after a plural may have several anchors, so those are found below.
       if last.is_plural() or not sources.may_follow(last) { continue }
-      for place in @read_place_lists(opening, anchors, are_those_ones: true) {
+      for place in @read_place_lists(opening, anchors, span.those.later_in_places_of(last)) {
         found.push(list[..list.size - 1] + [Phrase { ..last, places: last.places + [place] }])
       }
 
@@ -216,16 +216,15 @@ fn Reader.read_phrases(edit self, span: Span) -> List<Phrase> {
   for at in span.start + 1..span.end {
     (opening, anchors) = @place_at(at, span) else continue
     for phrase in @read_phrases(Span { ..span, end: at }) {
-      if ends_in_ones(phrase, span.is_excepted) { continue }
-      are_those_ones = span.is_excepted or may_have_noun(phrase)
+      if span.those.takes_next_place(phrase) { continue }
       var places = @read_phrases(anchors).map(anchor => opening.with_anchors([anchor]))
       if phrase.is_plural() {
-        places.append(@read_place_lists(opening, anchors, are_those_ones))
+        places.append(@read_place_lists(opening, anchors, span.those.later_in_places_of(phrase)))
       }
 
       for place in take places {
         var placed = Phrase { ..phrase, places: phrase.places + [place] }
-        if span.is_excepted { placed.read_those_as_ones() }
+        span.those.apply(edit placed)
         found.push(placed)
       }
 
@@ -235,27 +234,6 @@ fn Reader.read_phrases(edit self, span: Span) -> List<Phrase> {
 
   @phrases[span] = found
   found
-}
-
-// Whether it has a noun, or may stand for that of the item before it.
-fn may_have_noun(phrase: Phrase) -> Bool {
-  phrase.has_noun() or phrase.head == :one or phrase.is_bare_those()
-}
-
-// Whether its places end in a "those" that a place would make "the ones". The next place is then
-// that one's, so "the boxes on the table and those on the shelf" has no pronoun in any reading.
-// allow(may-not-terminate): each call is for an anchor of the phrase before it.
-fn ends_in_ones(phrase: Phrase, is_excepted: Bool) -> Bool {
-  place = phrase.places.last() else return false
-  anchor = place.anchors.last() else return false
-  is_anchor_excepted = is_excepted and not sources.may_be(place)
-  if not anchor.places.is_empty() { return ends_in_ones(anchor, is_anchor_excepted) }
-  anchor.is_bare_those()
-    and if place.anchors.size > 1 {
-      is_excepted or may_have_noun(phrase)
-    } else {
-      is_anchor_excepted
-    }
 }
 
 // If a preposition begins here, returns a place with no anchors yet, and the words for those.
@@ -268,28 +246,19 @@ fn Reader.place_at(self, at: Int, span: Span) -> (Place, Span)? {
     anchors: [],
   }
 
-  is_excepted = span.is_excepted and not sources.may_be(opening)
-  (opening, Span { start, end: span.end, setting: :alone, is_excepted })
+  (opening, Span { start, end: span.end, setting: :alone, those: span.those.within(opening) })
 }
 
 // Returns each way to give a place several anchors. A list is dropped if an anchor is absent, or
 // its first or last holds nothing. It could never fit, and in "the cups on the table, the plates on
 // the shelf, the keys in …", such lists would soon use up `Limits.max_readings`.
-// `are_those_ones` says that "those" with a place isn't a pronoun in any anchor after the first.
+// `later` is the sense of "those" in any anchor after the first.
 // allow(may-not-terminate): the span is shorter than that of the phrase which the place describes.
-fn Reader.read_place_lists(
-  edit self,
-  opening: Place,
-  span: Span,
-  are_those_ones: Bool,
-) -> List<Place> {
+fn Reader.read_place_lists(edit self, opening: Place, span: Span, later: Sense) -> List<Place> {
   var found = List<Place>(), lists = @read_lists(span)
   for edit list in lists {
     if list.size == 1 { continue }
-    if are_those_ones {
-      for edit anchor in list[1..] { anchor.read_those_as_ones() }
-    }
-
+    for edit anchor in list[1..] { later.apply(edit anchor) }
     for shared in rewording.readings(Selection { included: list }, self) {
       anchors = shared.included
       ends = anchors.first_items(1) + anchors.last_items(1)

@@ -6,6 +6,7 @@ import ./phrases { Phrase }
 import ./resolve
 import ./scene { Scene }
 import ./selections { Reader }
+import ./those
 
 pub fn with_shared_nouns(list: [Phrase], reader: Reader) -> List<List<Phrase>> {
   claim if succeeds {
@@ -84,7 +85,7 @@ fn noun_of(phrase: Phrase, scene: Scene) -> List<Text>? {
 pub fn replace_ones(list: [Phrase], scene: Scene) -> List<Phrase> {
   var named = copy list
   for at in 1..named.size {
-    if named[at - 1].is_plural() and named[at - 1].has_noun() { named[at].read_those_as_ones() }
+    those.sense_after(named[at - 1]).apply(edit named[at])
     if named[at].head == :one
         and not named[at].is_pronoun
         and noun_of(named[at - 1], scene) is some(noun) {
