@@ -2,6 +2,7 @@
 import ./decide { Query }
 import ./decisions
 import ./middles
+import ./option_numbers
 import ./patterns { Role }
 import ./phrases { Phrase }
 import ./problems { Problem }
@@ -34,7 +35,7 @@ pub fn apply(query: Query, reader: Reader, focus: Focus) -> Progress? fails Prob
       if continued.is_empty() { none } else { :answered(continued) }
     }
     :which_meaning(meanings) => {
-      [at] = (try read_positions(reader.said, meanings.size))[..] else return none
+      [at] = (try option_numbers.read_positions(reader.said, meanings.size))[..] else return none
       :answered(meanings[at].readings)
     }
     :which_things(role, doubt, asked) => {
@@ -106,7 +107,7 @@ fn read_ruling_out(
 // A comma or "and" doesn't part the words for one option, as in "the big, red one". It does part
 // adjectives that have nothing to hold them together, as in "big, red".
 fn is_one_part(take reader: Reader, doubt: Doubt, focus: Focus) -> Bool fails Problem {
-  if not reader.said.any(is_separator) { return true }
+  if not reader.said.any(words.is_separator) { return true }
   choices = Choices()
   context = Context { scene: reader.scene, focus, choices }
   reader.selections(0, reader.said.size, :among_others).any(selection => {
@@ -165,55 +166,9 @@ fn read_named(
     every id in ids { left.has(id) }
   }
 
-  ids = read_numbered(reader, doubt)
+  ids = option_numbers.read_options(reader.said, doubt, reader.scene)
     else return read_description(reader, doubt, left, echoes, focus)
   if left.has_all(ids) { :chosen(ids) } else { none }
-}
-
-fn read_numbered(reader: Reader, doubt: Doubt) -> Set<Text>? {
-  if has_adjective(reader.said, doubt, reader.scene) { return none }
-  positions = try read_positions(reader.said, doubt.options.size)
-  Set.of(positions.map(at => doubt.options.key_at(at)))
-}
-
-// "The first" means the first drawer, if that's an option, wherever it is in the list.
-fn has_adjective(said: [Text], doubt: Doubt, scene: Scene) -> Bool {
-  said.chunks(1).any(word => {
-    not words.is_digits(word[0]) and doubt.options.any(id => {
-      scene.entries.get(id) is some(entry) and entry.is_described_by(word)
-    })
-  })
-}
-
-fn is_separator(word: Text) -> Bool { word is "," | "and" }
-
-// Reads "2", "the last one" or "first and third" as positions that count from 0.
-fn read_positions(said: [Text], option_count: Int) -> List<Int>? {
-  var positions = List<Int>()
-  for item in said.split_where(is_separator) {
-    if item.is_empty() { continue }
-    number = try read_position(item, option_count)
-    if number > option_count { return none }
-    positions.push(number - 1)
-  }
-
-  if positions.is_empty() { none } else { positions }
-}
-
-fn read_position(item: [Text], option_count: Int) -> Int? {
-  if read_cardinal(item) is some(number) { return number }
-  rest = item.strip_prefix(["the"]) else item
-  ordinal = rest.strip_suffix(["one"]) else rest
-  [word] = ordinal else return none
-  if word == "last" { option_count } else { words.ordinal(word) }
-}
-
-// Reads "three", "number 3" or "the 3". "The one" and "the three" count things instead.
-fn read_cardinal(item: [Text]) -> Int? {
-  if item is ["the", word] and words.is_digits(word) { return words.number(word) }
-  cardinal = item.strip_prefix(["number"]) else item.strip_prefix(["option"]) else item
-  number = try words.leading_number(cardinal)
-  if number.word_count == cardinal.size { number.value } else { none }
 }
 
 // One way to read an answer. Each phrase that's an option's number has that option as its choice.
@@ -291,7 +246,7 @@ fn answer_readings(reader: Reader, doubt: Doubt, echoes: [Term]) -> List<AnswerR
 
   var found = List<AnswerReading>()
   for wording in wordings {
-    (plain, choices) = without_option_numbers(wording, doubt, reader.scene)
+    (plain, choices) = option_numbers.as_choices(wording, doubt, reader.scene)
     var own_reader = reader.over(plain)
     for selection in own_reader.selections(0, plain.size, :among_others) {
       // The 3 of "the ones on the table and 3" isn't a place.
@@ -309,36 +264,6 @@ fn answer_readings(reader: Reader, doubt: Doubt, echoes: [Term]) -> List<AnswerR
   }
 
   found
-}
-
-// Puts "one" in place of each part that's only an option's number, as in "3, the green one", and
-// returns those options by the position of their "one".
-fn without_option_numbers(said: [Text], doubt: Doubt, scene: Scene) -> (List<Text>, Choices) {
-  var plain = List<Text>(), choices = Choices(), start = 0
-  for end in 0..=said.size {
-    // An exception ends the last part of a list, but "two except the red one" is a count.
-    if said.get(end) is some(word)
-        and not is_separator(word)
-        and (start == 0 or words.leading(said[end..], phrases.exception_openings) is none) {
-      continue
-    }
-
-    part = said[start..end]
-    if (start == 0 or is_separator(said[start - 1]))
-        and read_cardinal(part) is some(number)
-        and number <= doubt.options.size
-        and not has_adjective(part, doubt, scene) {
-      choices[plain.size] = Set.of([doubt.options.key_at(number - 1)])
-      plain.push("one")
-    } else {
-      plain.extend(part)
-    }
-
-    plain.extend(said[end..].first_items(1))
-    start = end + 1
-  }
-
-  (plain, choices)
 }
 
 // Returns the rest of an answer that begins with the end of `echo`, or with a preposition like it.

@@ -157,3 +157,6 @@ fn regular_plural(word: Str) -> Text {
   has_vowel = ["ay", "ey", "oy", "uy"].any(ending => word.ends_with(ending))
   if word.strip_suffix("y") is some(stem) and not has_vowel { "{stem}ies" } else { "{word}s" }
 }
+
+// Whether the word parts the items of a list.
+pub fn is_separator(word: Text) -> Bool { word is "," | "and" }
