@@ -1,9 +1,11 @@
 // Reads short answers to questions, such as "the red one", "both" or "2", and works them into the
 // command. option_numbers.stet, descriptions.stet and ruling_out.stet each read one kind.
+import ./commands
 import ./decide { Query }
 import ./decisions
 import ./descriptions
 import ./option_numbers
+import ./outcomes
 import ./patterns { Role }
 import ./problems { Problem }
 import ./readings { Reading }
@@ -41,7 +43,7 @@ pub fn apply(query: Query, reader: Reader, focus: Focus) -> Progress? fails Prob
 
   match query {
     :rest(unfinished) => {
-      continued = readings.read_rest(unfinished, reader)
+      continued = commands.read_rest(unfinished, reader)
       if continued.is_empty() { none } else { :answered(continued) }
     }
     :which_meaning(meanings) => {
@@ -109,7 +111,7 @@ fn read_any(reader: Reader, offer: Offer, asked: Reading) -> Answer? {
   if not rest.is_empty() and rest != ["of", "them"] { return none }
 
   // In "all but one", it would do nothing to except a thing that's left out anyway.
-  spared = asked.spared(reader.scene, offer.focus)
+  spared = outcomes.target_and_tool(asked, reader.scene, offer.focus)
   present = offer.left.keys().filter(id => reader.scene.entries.has(id))
   best_first = present.sorted_by(id => {
     is_scenery = reader.scene.entries.get(id)?.is_scenery == true

@@ -1,10 +1,11 @@
 // Lets the things that are present choose among a command's readings.
 import ./decisions
 import ./middles
+import ./outcomes { Deed, Outcome }
 import ./patterns { Role }
 import ./problems { Problem }
 import ./pronouns
-import ./readings { Deed, Outcome, Reading }
+import ./readings { Reading }
 import ./resolve { Doubt, Focus }
 import ./rivals
 import ./rules
@@ -102,7 +103,7 @@ pub fn decide(readings: [Reading], were_shown: Bool, scene: Scene, focus: Focus)
     }
 
     is_overruled = rivals.overrule(with_places, reading, scene, focus)
-    outcome = reading.outcome(scene, focus) catch problem {
+    outcome = outcomes.work_out(reading, scene, focus) catch problem {
       failures.push(Failure {
         problem,
         is_misgrouped: is_misgrouped(reading, problem, scene),

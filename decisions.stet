@@ -1,14 +1,16 @@
 // What may be decided from a command's readings, and how an answer may change them. Like
-// rules.stet, none of this is compiled. It does call `Reading.outcome`, whose own claims say what
-// its deeds have.
+// rules.stet, none of this is compiled. It does call two of the functions that it judges by. One is
+// `outcomes.work_out`, whose own claims say what its deeds have. The other is
+// `middles.in_reading`, which has no claims, so finding a middle place is only tested.
 part proofs/decisions
 
 import ./decide { Decision, Meaning, Query }
 import ./middles
+import ./outcomes { Deed, Outcome }
 import ./patterns { Pattern, Role }
 import ./phrases { Phrase }
 import ./questions { Question }
-import ./readings { Deed, Outcome, Piece, Reading, Slot }
+import ./readings { Piece, Reading, Slot }
 import ./resolve { Context, Doubt, Focus }
 import ./rules
 import ./scene { Scene }
@@ -28,7 +30,7 @@ pub spec fn may_act(deed: Deed, readings: [Reading], scene: Scene, focus: Focus)
   })
     and every reading in readings {
       if is_candidate(reading, readings, scene, focus)
-          and reading.outcome(scene, focus) returns outcome {
+          and outcomes.work_out(reading, scene, focus) returns outcome {
         are_alike(outcome, :deed(deed))
       }
     }
@@ -77,11 +79,11 @@ pub spec fn is_candidate(
 ) -> Bool {
   reading.missing.is_empty()
     and not may_give_way(reading, readings, scene, focus)
-    and reading.outcome(scene, focus) returns _
+    and outcomes.work_out(reading, scene, focus) returns _
 }
 
 pub spec fn is_dropped(reading: Reading, readings: [Reading], scene: Scene, focus: Focus) -> Bool {
-  may_give_way(reading, readings, scene, focus) or reading.outcome(scene, focus) fails _
+  may_give_way(reading, readings, scene, focus) or outcomes.work_out(reading, scene, focus) fails _
 }
 
 // Whether some reading passes over an empty middle place that suits, and each candidate does.
@@ -154,7 +156,7 @@ pub spec fn lead_to(
   not chosen.is_empty() and every reading in chosen {
     is_one_of(reading, readings)
       and reading.missing.is_empty()
-      and reading.outcome(scene, focus) returns own
+      and outcomes.work_out(reading, scene, focus) returns own
       and are_alike(outcome, own)
   }
 }

@@ -2,13 +2,15 @@
 part dialog_rules
 
 import ./answers
+import ./commands
 import ./decide { Decision, Query }
 import ./decisions
+import ./outcomes { Deed }
 import ./patterns { Pattern }
 import ./problems { Mention, Problem }
 import ./pronouns
 import ./questions { Question }
-import ./readings { Deed, Reading }
+import ./readings { Reading }
 import ./resolve { Doubt, Focus }
 import ./rules
 import ./scene { Scene }
@@ -81,7 +83,7 @@ pub fn Dialog.hear(edit self, text: Str, scene: Scene) -> Step fails Problem {
     if @try_answer(pending, reader, edit unanswered) is some(step) { return step }
   }
 
-  command = readings.read_command(@patterns, reader)
+  command = commands.read_command(@patterns, reader)
   if command.is_empty() and @pending is not none { fail unanswered }
   @cancel()
   decision = @interpret(command, scene, @focus)
@@ -105,7 +107,7 @@ fn Dialog.dead_end(self, pending: Pending, reader: Reader) -> Problem? {
 
   problem =
     try (pending.query.lost(reader.scene, pending.focus) else pending.question.lost(reader.scene))
-  command = readings.read_command(@patterns, reader) catch _ { return none }
+  command = commands.read_command(@patterns, reader) catch _ { return none }
   if command.is_empty() { problem } else { none }
 }
 

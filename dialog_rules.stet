@@ -10,7 +10,7 @@ pub spec fn Dialog.may_take(self, step: Step, after: Dialog, text: Str, scene: S
 
 // The words are a new command, and nothing of any earlier one is in it.
 spec fn Dialog.obeys(self, step: Step, after: Dialog, reader: Reader) -> Bool {
-  readings.read_command(@patterns, reader) returns command
+  commands.read_command(@patterns, reader) returns command
     and (every reading in command { rules.are_unanswered(reading.pieces) })
     and @carries_out(step, after, command, reader.scene, @focus)
 }
@@ -90,7 +90,7 @@ pub spec fn Dialog.hears_of_lost(self, text: Str, scene: Scene) -> Bool {
 spec fn Dialog.is_stuck(self, pending: Pending, reader: Reader) -> Bool {
   (decisions.asks_of_lost(pending.query, reader.scene, pending.focus)
       or decisions.offers_only_lost(pending.query, reader.scene))
-    and readings.read_command(@patterns, reader) returns []
+    and commands.read_command(@patterns, reader) returns []
 }
 
 // Nothing can answer the open question any more, and the words are no cancel or new command.
@@ -107,11 +107,11 @@ spec fn Dialog.is_lost_reply(self, pending: Pending, reader: Reader) -> Bool {
     some(:narrowed(_)) => false
     // The rest of a command that doesn't fit may be a new command.
     some(:answered(command)) => decisions.speak_of_lost(command, reader.scene, pending.focus)
-      and (pending.query is not :rest(_) or readings.read_command(@patterns, reader) returns [])
+      and (pending.query is not :rest(_) or commands.read_command(@patterns, reader) returns [])
   }
 }
 
 spec fn Dialog.is_lost_command(self, reader: Reader) -> Bool {
-  readings.read_command(@patterns, reader) returns command
+  commands.read_command(@patterns, reader) returns command
     and decisions.speak_of_lost(command, reader.scene, @focus)
 }

@@ -1,6 +1,6 @@
 import ./scene { Thing }
 
-fn summary(text: Str, setting: Setting) -> Text {
+fn readings_text(text: Str, setting: Setting) -> Text {
   scene = Scene.new([
     Thing { id: "a", names: ["box", "jack in the box"], adjectives: ["red"] },
     Thing { id: "b", names: ["one ring", "room 101"] },
@@ -14,7 +14,7 @@ fn summary(text: Str, setting: Setting) -> Text {
   readings.join(" or ")
 }
 
-fn alone(text: Str) -> Text { summary(text, :alone) }
+fn alone(text: Str) -> Text { readings_text(text, :alone) }
 
 test alone {
   "box"                    => "one name [box]"
@@ -55,8 +55,8 @@ test alone {
 }
 
 test "a phrase that picks among others needs no noun" {
-  expect summary("the red", :among_others) == "one unsaid [red]"
-  expect summary("two", :among_others) == "exactly(2) thing []"
+  expect readings_text("the red", :among_others) == "one unsaid [red]"
+  expect readings_text("two", :among_others) == "exactly(2) thing []"
 }
 
 test "the longest preposition is read" {

@@ -1,7 +1,8 @@
 // What must never happen, in simpler terms than the rules that `hear` claims to keep. A slip in
 // rules.stet that let one of these through would be caught here.
+import ./outcomes { Deed }
 import ./phrases { Phrase }
-import ./readings { Deed, Reading, Slot }
+import ./readings { Reading, Slot }
 import ./resolve { Context, Focus }
 import ./rules { describes, means }
 import ./scene { Scene }

@@ -1,9 +1,10 @@
 // What it means for words to fit a thing, and for a deed to fit a reading and its pattern. The
 // claims of other modules are written in these terms. None of this is compiled, and it calls none
 // of the code that it judges.
+import ./outcomes { Deed }
 import ./patterns { Part, Pattern, Role }
 import ./phrases { Phrase, Place }
-import ./readings { Deed, Piece, Reading, Slot }
+import ./readings { Piece, Reading, Slot }
 import ./resolve { Context, Doubt, Focus }
 import ./scene { Entry, Scene }
 import ./selections { Selection }

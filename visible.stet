@@ -4,10 +4,10 @@
 pub module
 
 import ./dialog { Dialog }
+import ./outcomes { Deed }
 import ./patterns
 import ./problems
 import ./questions
-import ./readings { Deed }
 import ./rules
 import ./scene
 
