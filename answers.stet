@@ -8,8 +8,9 @@ import ./option_numbers
 import ./outcomes
 import ./patterns { Role }
 import ./problems { Problem }
+import ./pronouns { Focus }
 import ./readings { Reading }
-import ./resolve { Doubt, Focus }
+import ./resolve { Doubt }
 import ./ruling_out
 import ./selections { Reader }
 import ./suiting

@@ -4,9 +4,9 @@ import ./middles
 import ./outcomes { Deed, Outcome }
 import ./patterns { Role }
 import ./problems { Problem }
-import ./pronouns
+import ./pronouns { Focus }
 import ./readings { Reading }
-import ./resolve { Doubt, Focus }
+import ./resolve { Doubt }
 import ./rivals
 import ./rules
 import ./scene { Scene }

@@ -9,9 +9,10 @@ import ./middles
 import ./outcomes { Deed, Outcome }
 import ./patterns { Pattern, Role }
 import ./phrases { Phrase }
+import ./pronouns { Focus }
 import ./questions { Question }
 import ./readings { Piece, Reading, Slot }
-import ./resolve { Context, Doubt, Focus }
+import ./resolve { Context, Doubt }
 import ./rules
 import ./scene { Scene }
 

@@ -5,7 +5,8 @@ import ./middles
 import ./option_numbers
 import ./phrases { Phrase }
 import ./problems { Problem }
-import ./resolve { Choices, Context, Doubt, Focus, Scope }
+import ./pronouns { Focus }
+import ./resolve { Choices, Context, Doubt, Scope }
 import ./rules
 import ./ruling_out
 import ./scene { Relation, Scene }
@@ -41,7 +42,7 @@ pub fn read_answer(reader: Reader, offer: Offer) -> Answer? fails Problem {
   for reading in answer_readings(reader, offer) {
     selection = reading.selection
     context = Context { scene: reader.scene, focus: offer.focus, choices: reading.choices }
-    resolve.check_pronoun(selection.pronoun(), offer.focus, reader.scene)
+    pronouns.check_subjects(selection.pronoun(), offer.focus, reader.scene)
     var own_doubts = List<Doubt>()
 
     // As with a command, a reading that doesn't fit the things isn't the one that was meant.

@@ -8,10 +8,10 @@ import ./decisions
 import ./outcomes { Deed }
 import ./patterns { Pattern }
 import ./problems { Mention, Problem }
-import ./pronouns
+import ./pronouns { Focus }
 import ./questions { Question }
 import ./readings { Reading }
-import ./resolve { Doubt, Focus }
+import ./resolve { Doubt }
 import ./rules
 import ./scene { Scene }
 import ./selections { Reader }

@@ -4,8 +4,9 @@
 import ./patterns { Traits }
 import ./phrases { Phrase, Place }
 import ./problems { Problem }
+import ./pronouns { Focus }
 import ./readings { Reading }
-import ./resolve { Context, Focus }
+import ./resolve { Context }
 import ./scene { Scene }
 import ./selections { Selection }
 

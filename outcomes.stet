@@ -2,9 +2,9 @@
 import ./decisions
 import ./patterns { Role }
 import ./problems { Problem }
-import ./pronouns
+import ./pronouns { Focus }
 import ./readings { Reading }
-import ./resolve { Context, Doubt, Focus, Meant }
+import ./resolve { Context, Doubt, Meant }
 import ./rules
 import ./scene { Scene }
 import ./suiting

@@ -1,12 +1,27 @@
-// After "put the key in the box", the "it" of "close it" is the box, since a key can't be closed.
+// What a pronoun refers to, and whether that's still present. After "put the key in the box", the
+// "it" of "close it" turns to the box, since a key can't be closed.
 import ./decisions
 import ./patterns { Traits }
 import ./phrases { Referent }
 import ./problems { Mention, Problem }
 import ./readings { Piece, Reading, Slot }
-import ./resolve { Focus }
 import ./rules
 import ./scene { Scene }
+
+// What a pronoun can refer to, with words for each thing in case it has gone. The subjects are what
+// was last acted on or mentioned, by id, and the target and the tool are of that same action.
+pub data Focus { subjects: Map<Text, Text> = Map(), target: Mention? = none, tool: Mention? = none }
+
+// Returns the things that an "it" has turned to, in the same form as the subjects.
+pub fn Focus.stand_ins(self, referent: Referent) -> Map<Text, Text> {
+  var found = Map<Text, Text>()
+  if referent is :target | :target_or_tool and @target is some(target) {
+    found[target.id] = target.text
+  }
+
+  if referent is :tool | :target_or_tool and @tool is some(tool) { found[tool.id] = tool.text }
+  found
+}
 
 // Decides whether each bare "it" that has just been said turns to the target or the tool. That's
 // only done once, so that it can't come to mean another thing while a question is open.
@@ -71,7 +86,7 @@ pub fn check(reading: Reading, scene: Scene, focus: Focus) fails Problem {
   }
 
   if not gone.is_empty() { fail :gone(gone) }
-  resolve.check_pronoun(pronoun, focus, scene)
+  check_subjects(pronoun, focus, scene)
 
   // A subject may have come to suit while a question was open.
   for piece in reading.pieces {
@@ -92,4 +107,19 @@ fn add_lost_stand_ins(edit gone: List<Mention>, slot: Slot, scene: Scene, focus:
       if not scene.has(id) { gone.push_unique(Mention { id, text }) }
     }
   }
+}
+
+// Fails if there's a pronoun and any of the subjects has gone. Callers check this before they
+// resolve anything, so that no other problem or question hides it.
+pub fn check_subjects(pronoun: Text?, focus: Focus, scene: Scene) fails Problem {
+  claim if pronoun is not none and rules.is_lost(focus, scene) { fails :gone(_) }
+
+  said = pronoun else return
+  if focus.subjects.is_empty() { fail :nothing_mentioned(said) }
+  var gone = List<Mention>()
+  for id, text in focus.subjects {
+    if not scene.entries.has(id) { gone.push(Mention { id, text }) }
+  }
+
+  if not gone.is_empty() { fail :gone(gone) }
 }

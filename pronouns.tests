@@ -1,6 +1,7 @@
 import ./stage { Stage }
 import ./things { placed, thing }
 import ./visible { Thing }
+import ./workshop { workshop }
 
 const cellar = Stage {
   things: [
@@ -163,4 +164,13 @@ test "if what \"it\" turned to has gone by the answer, I'm told and the question
 test "if what \"it\" turned from suits by the answer, nothing is acted on" {
   expect cellar.reply("{key_in_box} / put the box in it / [set key container] / blue")
     == `What you chose for "it" doesn't fit any more.`
+}
+
+test "a pronoun needs all that it refers to" {
+  focus = Focus { subjects: Map.of_pairs([("vase", "the vase"), ("lamp", "the lamp")]) }
+  expect check_subjects("them", focus, workshop.scene()) fails :gone([
+    Mention { id: "vase", text: "the vase" },
+  ])
+  expect check_subjects("it", Focus {}, workshop.scene()) fails :nothing_mentioned("it")
+  expect check_subjects(none, focus, workshop.scene()) succeeds
 }

@@ -2,8 +2,9 @@
 // rules.stet that let one of these through would be caught here.
 import ./outcomes { Deed }
 import ./phrases { Phrase }
+import ./pronouns { Focus }
 import ./readings { Reading, Slot }
-import ./resolve { Context, Focus }
+import ./resolve { Context }
 import ./rules { describes, means }
 import ./scene { Scene }
 import ./selections { Selection }

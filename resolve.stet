@@ -2,26 +2,12 @@
 part proofs/resolve
 
 import ./patterns { Traits }
-import ./phrases { Phrase, Place, Referent }
-import ./problems { Mention, Problem }
+import ./phrases { Phrase, Place }
+import ./problems { Problem }
+import ./pronouns { Focus }
 import ./rules { any_means, describes, means }
 import ./scene { Entry, Scene }
 import ./selections { Selection }
-
-// What a pronoun can refer to, with words for each thing in case it has gone. The subjects are what
-// was last acted on or mentioned, by id, and the target and the tool are of that same action.
-pub data Focus { subjects: Map<Text, Text> = Map(), target: Mention? = none, tool: Mention? = none }
-
-// Returns the things that an "it" has turned to, in the same form as the subjects.
-pub fn Focus.stand_ins(self, referent: Referent) -> Map<Text, Text> {
-  var found = Map<Text, Text>()
-  if referent is :target | :target_or_tool and @target is some(target) {
-    found[target.id] = target.text
-  }
-
-  if referent is :tool | :target_or_tool and @tool is some(tool) { found[tool.id] = tool.text }
-  found
-}
 
 // The ids that answers have chosen, by the position of the phrase that was asked about.
 pub type Choices = Map<Int, Set<Text>>
@@ -973,19 +959,4 @@ fn why_no_match(phrase: Phrase, context: Context) -> Problem {
   }
 
   :not_there(phrase.blamed().full_text())
-}
-
-// Fails if there's a pronoun and any of what it refers to has gone. Callers check this before they
-// resolve anything, so that no other problem or question hides it.
-pub fn check_pronoun(pronoun: Text?, focus: Focus, scene: Scene) fails Problem {
-  claim if pronoun is not none and rules.is_lost(focus, scene) { fails :gone(_) }
-
-  said = pronoun else return
-  if focus.subjects.is_empty() { fail :nothing_mentioned(said) }
-  var gone = List<Mention>()
-  for id, text in focus.subjects {
-    if not scene.entries.has(id) { gone.push(Mention { id, text }) }
-  }
-
-  if not gone.is_empty() { fail :gone(gone) }
 }

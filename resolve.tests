@@ -77,12 +77,3 @@ test "a pronoun means what was last spoken of" {
   expect meaning("that red thing") == "red_ball"
   expect meaning("the red things except them") == "small_red_box big_red_box"
 }
-
-test "a pronoun needs all that it refers to" {
-  focus = Focus { subjects: Map.of_pairs([("vase", "the vase"), ("lamp", "the lamp")]) }
-  expect check_pronoun("them", focus, workshop.scene()) fails :gone([
-    Mention { id: "vase", text: "the vase" },
-  ])
-  expect check_pronoun("it", Focus {}, workshop.scene()) fails :nothing_mentioned("it")
-  expect check_pronoun(none, focus, workshop.scene()) succeeds
-}

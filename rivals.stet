@@ -3,8 +3,9 @@
 import ./decisions
 import ./patterns { Role }
 import ./phrases { Phrase }
+import ./pronouns { Focus }
 import ./readings { Reading, Slot }
-import ./resolve { Context, Focus }
+import ./resolve { Context }
 import ./rules
 import ./scene { Scene }
 

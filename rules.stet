@@ -4,8 +4,9 @@
 import ./outcomes { Deed }
 import ./patterns { Part, Pattern, Role }
 import ./phrases { Phrase, Place }
+import ./pronouns { Focus }
 import ./readings { Piece, Reading, Slot }
-import ./resolve { Context, Doubt, Focus }
+import ./resolve { Context, Doubt }
 import ./scene { Entry, Scene }
 import ./selections { Selection }
 import ./words { Term }
