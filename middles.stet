@@ -1,6 +1,7 @@
 // In "turn off the lights in the kitchen, the fan and the hall", the fan fits as a place that has
 // no light in it. But it can be turned off, so it was probably meant as a thing, and mustn't be
 // passed over in silence.
+import ./lookup
 import ./patterns { Traits }
 import ./phrases { Phrase, Place }
 import ./problems { Problem }
@@ -42,7 +43,7 @@ pub fn in_selection(selection: Selection, traits: Traits, context: Context) -> P
   if not may_pass_over { return none }
 
   included = selection.included
-  groups = included.map(phrase => resolve.matching(phrase, context))
+  groups = included.map(phrase => lookup.matching(phrase, context))
   asked_for = resolve.without_scenery(included, groups, context.scene)
   if in_list(included, asked_for, traits, context) is some(problem) { return problem }
   whole = resolve.union_of(groups)
@@ -58,7 +59,7 @@ fn in_list(list: [Phrase], groups: [Set<Text>], traits: Traits, context: Context
 
   for phrase in list {
     for place in phrase.places {
-      held = resolve.holders(list, groups, place, context.scene)
+      held = lookup.holders(list, groups, place, context.scene)
       holding = among(held, place.anchors, context)
       for at, anchor in place.anchors {
         if holding[at].is_empty() and is_suitable_middle(place, at, traits, context) {
@@ -91,11 +92,11 @@ fn has_suitable_middle(list: [Phrase], traits: Traits, context: Context) -> Bool
 
 fn is_suitable_middle(place: Place, at: Int, traits: Traits, context: Context) -> Bool {
   place.may_be_empty(at)
-    and resolve.matching(place.anchors[at], context)
+    and lookup.matching(place.anchors[at], context)
       .any(id => not context.scene.is_unsuitable(id, traits))
 }
 
 // Returns those of the things that fit each phrase.
 fn among(ids: Set<Text>, list: [Phrase], context: Context) -> List<Set<Text>> {
-  list.map(phrase => resolve.matching(phrase, context).intersection(ids))
+  list.map(phrase => lookup.matching(phrase, context).intersection(ids))
 }

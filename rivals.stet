@@ -1,6 +1,7 @@
 // In "turn off everything except the lights in the kitchen and the hall", the hall may be a place
 // or one more exception. If no hall could be turned off, nobody would trouble to except it.
 import ./decisions
+import ./lookup
 import ./patterns { Role }
 import ./phrases { Phrase }
 import ./pronouns { Focus }
@@ -91,7 +92,7 @@ fn overrule_slot(rivals: [Rival], slot: Slot, scene: Scene, focus: Focus) -> Boo
         and any list in slot.selection.exceptions { list.has(known) }
     }
 
-    if resolve.matching(item, context).all(id => scene.is_unsuitable(id, slot.traits)) {
+    if lookup.matching(item, context).all(id => scene.is_unsuitable(id, slot.traits)) {
       unsuitable.push(item)
     } else {
       suitable.push(item)

@@ -1,6 +1,7 @@
 // Reads the "not" that begins an answer. In "not the red one, the blue one", it rules options out
 // before the second part chooses. In "not the red one", nothing else chooses, so it's an exception.
 import ./answers { Offer }
+import ./lookup
 import ./problems { Problem }
 import ./resolve { Choices, Context }
 import ./selections { Reader }
@@ -43,7 +44,7 @@ fn is_one_part(take reader: Reader, offer: Offer) -> Bool fails Problem {
       and context.scene.name_start(phrase.description) is none
     not is_loose
       and not phrase.has_place_list()
-      and resolve.matching(phrase, context).has_any(offer.doubt.options)
+      and lookup.matching(phrase, context).has_any(offer.doubt.options)
   })
 }
 

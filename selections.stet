@@ -2,6 +2,7 @@
 // vocabulary is used here, but it's left to resolve.stet to say which readings fit its things. Only
 // lists of places and shared words are sifted first, since there would be too many.
 import ./all_but
+import ./lookup
 import ./phrases { Phrase, Place, Setting }
 import ./problems { Problem }
 import ./resolve
@@ -280,7 +281,7 @@ fn everything_in(take place: Place) -> Phrase {
 
 fn Reader.may_fit(edit self, phrase: Phrase) -> Bool {
   if @fitting.get(phrase) is some(known) { return known }
-  answer = resolve.may_fit(phrase, @scene)
+  answer = lookup.may_fit(phrase, @scene)
   @fitting[phrase] = answer
   answer
 }

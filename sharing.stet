@@ -2,8 +2,8 @@
 // cups and plates on the table". Where that's only a possibility, each reading is returned, so
 // that the things present can decide or a question can be asked. They multiply, so words aren't
 // offered to an item that nothing would then fit.
+import ./lookup
 import ./phrases { Phrase }
-import ./resolve
 import ./scene { Scene }
 import ./selections { Reader }
 import ./those
@@ -116,7 +116,7 @@ pub fn share_openings(list: [Phrase], reader: Reader) -> List<List<Phrase>> {
       }
 
       for option in options {
-        if resolve.may_fit(option, reader.scene) { found.push(replacing(known, at, option)) }
+        if lookup.may_fit(option, reader.scene) { found.push(replacing(known, at, option)) }
       }
 
       reader.check_count(found.size)
@@ -174,7 +174,7 @@ pub fn share_places(list: [Phrase], reader: Reader) -> List<List<Phrase>> {
     if not list[at - 1].places.is_empty() { continue }
     for known in copy found {
       placed = Phrase { ..list[at - 1], places: known[at].places }
-      if not placed.places.is_empty() and resolve.may_fit(placed, reader.scene) {
+      if not placed.places.is_empty() and lookup.may_fit(placed, reader.scene) {
         found.push(replacing(known, at - 1, placed))
       }
     }

@@ -142,16 +142,6 @@ spec fn is_anchor_total_met(anchor: Phrase, context: Context) -> Bool {
   }
 }
 
-spec fn has_holders(held: Set<Text>, ids: Set<Text>, place: Place, scene: Scene) -> Bool {
-  every id in ids {
-    if scene.entries.get(id) is some(entry) {
-      every location in entry.locations {
-        if place.relations.has(location.relation) { held.has(location.id) }
-      }
-    }
-  }
-}
-
 spec fn is_in_any(sets: [Set<Text>], id: Text) -> Bool {
   any set in sets { set.has(id) }
 }

@@ -1,0 +1,297 @@
+// Decides which things a phrase's places mean, and checks its lists of places.
+part of resolve
+
+// Settles which table "on the table" means, and keeps the matches that are on that one. A place
+// that phrases share is settled once, so that "the cups and plates on the table" has one table.
+fn narrow_by_places(
+  list: [Phrase],
+  edit groups: List<Set<Text>>,
+  context: Context,
+  edit doubts: List<Doubt>,
+) fails Problem {
+  require groups.size == list.size
+  proved require are_matches(groups, list, context)
+  claim adds_doubts(doubts, old doubts, list, context)
+  claim if succeeds { are_still_filled(groups, old groups) }
+  claim if succeeds { are_narrowed(groups, old groups, list, context) }
+  claim if succeeds and doubts.size == old doubts.size { are_placed_alike(groups, list, context) }
+
+  places = places_of(list)
+  for done, place in places {
+    invariant adds_doubts(doubts, old doubts, list, context) and groups.size == list.size
+    invariant are_still_filled(groups, old groups)
+    invariant are_narrowed_by(places, done, groups, old groups, list, context)
+    invariant if doubts.size == old doubts.size {
+      every earlier in 0..done { is_placed_alike(places[earlier], groups, list, context) }
+    }
+
+    narrow_by_place(list, edit groups, place, context, edit doubts)
+  }
+}
+
+// Like `narrow_by_places`, but scenery has no say in what's asked about the middle of a list. It
+// stays in its group all the same, since it can be excepted.
+fn narrow_past_scenery(
+  list: [Phrase],
+  edit groups: List<Set<Text>>,
+  context: Context,
+  edit doubts: List<Doubt>,
+) fails Problem {
+  require groups.size == list.size
+  proved require are_matches(groups, list, context) and have_all_fitting(groups, list, context)
+  claim adds_doubts(doubts, old doubts, list, context)
+  claim if succeeds { are_narrowed(groups, old groups, list, context) }
+  claim if succeeds and doubts.size == old doubts.size { rules.are_places_settled(list, context) }
+
+  var unasked = List<Doubt>()
+  places = places_of(list)
+  for done, place in places {
+    invariant adds_doubts(doubts, old doubts, list, context)
+    invariant are_narrowed_by(places, done, groups, old groups, list, context)
+    invariant if doubts.size == old doubts.size {
+      every earlier in 0..done { rules.is_place_settled(places[earlier], list, context) }
+    }
+
+    held = lookup.holders(list, groups, place, context.scene)
+    counted =
+      lookup.holders(list, without_scenery(list, groups, context.scene), place, context.scene)
+    _ = resolve_anchors(place, held, counted, context, edit doubts)
+    prove if doubts.size == old doubts.size { rules.is_place_settled(place, list, context) } by {
+      place_is_settled(place, list, held, counted, context)
+    }
+
+    narrow_by_place(list, edit groups, place, context, edit unasked)
+  }
+}
+
+fn narrow_by_place(
+  list: [Phrase],
+  edit groups: List<Set<Text>>,
+  place: Place,
+  context: Context,
+  edit doubts: List<Doubt>,
+) fails Problem {
+  require groups.size == list.size
+  proved require are_matches(groups, list, context)
+  claim adds_doubts(doubts, old doubts, place.anchors, context)
+  claim if succeeds { are_still_filled(groups, old groups) }
+  claim if succeeds {
+    every at, phrase in list {
+      every id: Text {
+        groups[at].has(id)
+          == ((old groups)[at].has(id)
+            and if phrase.places.has(place) { rules.is_in_meant_place(place, id, context) })
+      }
+    }
+  }
+
+  claim if succeeds and doubts.size == old doubts.size {
+    is_placed_alike(place, groups, list, context)
+  }
+
+  held = lookup.holders(list, groups, place, context.scene)
+  prove every at, phrase in list {
+    if phrase.places.has(place) {
+      every id in groups[at] {
+        rules.is_in_place(place, id, context.scene, context.focus) and not held.is_empty()
+      }
+    }
+  }
+
+  if held.is_empty() { return }
+  meant = resolve_anchors(place, held, held, context, edit doubts)
+  prove every at, phrase in list {
+    if phrase.places.has(place) {
+      every id in groups[at] {
+        lookup.is_placed(id, place, meant, context.scene)
+          == rules.is_in_meant_place(place, id, context)
+      }
+    }
+  }
+
+  keep_placed(list, edit groups, place, meant, context.scene)
+  check_shared_place(list, groups, place, meant, context.scene)
+}
+
+fn places_of(list: [Phrase]) -> List<Place> {
+  claim every place in result {
+    any phrase in list { phrase.places.has(place) }
+  }
+
+  claim every phrase in list {
+    every place in phrase.places { result.has(place) }
+  }
+
+  var places = List<Place>()
+  for phrase in list {
+    for place in phrase.places { places.push_unique(place) }
+  }
+
+  places
+}
+
+// Fails if that leaves a phrase with none of the things that it had.
+fn keep_placed(
+  list: [Phrase],
+  edit groups: List<Set<Text>>,
+  place: Place,
+  anchors: Set<Text>,
+  scene: Scene,
+) fails Problem {
+  require groups.size == list.size
+  claim groups.size == list.size
+  claim if succeeds { are_still_filled(groups, old groups) }
+  claim if succeeds {
+    every at, phrase in list {
+      every id: Text {
+        groups[at].has(id)
+          == ((old groups)[at].has(id)
+            and if phrase.places.has(place) { lookup.is_placed(id, place, anchors, scene) })
+      }
+    }
+  }
+
+  for at, phrase in list {
+    if groups[at].is_empty() or not phrase.places.has(place) { continue }
+    groups[at].retain(id => lookup.is_placed(id, place, anchors, scene))
+    if groups[at].is_empty() { fail :not_there(phrase.full_text()) }
+  }
+}
+
+// Fails if phrases share a singular place, and none of its candidates holds something of each. No
+// choice of one would do, and the place was probably only meant for the last phrase.
+fn check_shared_place(
+  list: [Phrase],
+  groups: [Set<Text>],
+  place: Place,
+  candidates: Set<Text>,
+  scene: Scene,
+) fails Problem {
+  require groups.size == list.size
+
+  [anchor] = place.anchors[..] else return
+  if anchor.quantity != :one or list.count(phrase => phrase.places.has(place)) < 2 { return }
+  var common = copy candidates, texts = List<Text>()
+  for at, phrase in list {
+    if groups[at].is_empty() or not phrase.places.has(place) { continue }
+    var held = Set<Text>()
+    lookup.add_holders(edit held, groups[at], place, scene)
+    common.retain_all(held)
+    texts.push(phrase.full_text())
+  }
+
+  if common.is_empty() { fail :not_there(texts.join(" and ")) }
+}
+
+// Returns what a place's anchors mean, where `held` is all that holds one of the things in
+// question. For an anchor in the middle of a list, only those in `held_between` count.
+fn resolve_anchors(
+  place: Place,
+  held: Set<Text>,
+  held_between: Set<Text>,
+  context: Context,
+  edit doubts: List<Doubt>,
+) -> Set<Text> fails Problem {
+  claim adds_doubts(doubts, old doubts, place.anchors, context)
+  claim if succeeds {
+    every id in held {
+      if held_between.has(id) { result.has(id) == any_means(place.anchors, id, context) }
+    }
+  }
+
+  claim if succeeds and doubts.size == old doubts.size {
+    every a in held {
+      every b in held { holders_agree(place, held_between, a, b, context) }
+    }
+  }
+
+  var groups = List<Set<Text>>()
+  for done, anchor in place.anchors {
+    invariant groups.size == done and every at in 0..done {
+      every id: Text {
+        groups[at].has(id)
+          == (describes(place.anchors[at], id, context.scene, context.focus)
+            and is_counted(id, place, at, held, held_between, context))
+      }
+    }
+
+    var candidates = lookup.matching(anchor, context)
+    check_total_in_place(anchor, candidates, context)
+
+    // "The box" in "the key in the box" isn't an empty one, but one of "the two boxes" may be. If
+    // they all are, in the middle of a list, there's nothing to ask.
+    filled = if place.may_be_empty(done) { held_between } else { held }
+    is_idle = place.may_be_empty(done) and not candidates.has_any(filled)
+    if anchor.quantity is not :exactly(_) or is_idle { candidates.retain_all(filled) }
+    groups.push(candidates)
+  }
+
+  meant = resolve_list(place.anchors, edit groups, context, edit doubts)
+
+  prove every a in held {
+    every b in held {
+      if doubts.size == old doubts.size { holders_agree(place, held_between, a, b, context) }
+    }
+  } by {
+    anchors_are_settled(place, groups, held, held_between, a, b, context)
+  }
+
+  meant
+}
+
+// Fails unless the first and last places of each list hold one of its phrase's things, and the
+// others are present. Each phrase has its things in `groups`. Phrases that share a list of places
+// count together, as in "the cups and plates on the table and the shelf".
+fn check_place_lists(list: [Phrase], groups: [Set<Text>], context: Context) fails Problem {
+  require groups.size == list.size
+  claim every standing: rules.Standing {
+    if succeeds and stand_for(groups, list, standing, context) {
+      rules.do_lists_fit(list, standing, context)
+    }
+  }
+
+  for phrase in list {
+    if not phrase.has_place_list() { continue }
+    for place in phrase.places { check_place(place, phrase, list, groups, context) }
+  }
+}
+
+// Checks one place of this phrase of the list.
+fn check_place(place: Place, phrase: Phrase, list: [Phrase], groups: [Set<Text>], context: Context)
+    fails Problem {
+  require groups.size == list.size
+  claim if succeeds { rules.do_lists_fit(place.anchors, :anchor, context) }
+  claim every standing: rules.Standing {
+    if succeeds and stand_for(groups, list, standing, context) {
+      rules.do_anchors_fit(place, list, standing, context)
+    }
+  }
+
+  held = lookup.holders(list, groups, place, context.scene)
+  anchors = place.anchors.map(anchor => lookup.matching(anchor, context))
+  for at, anchor in place.anchors {
+    invariant every done in 0..at {
+      any holder: Text {
+        describes(place.anchors[done], holder, context.scene, context.focus)
+          and (place.may_be_empty(done) or held.has(holder))
+      }
+    }
+
+    if anchors[at].has_any(held) { continue }
+    if not place.may_be_empty(at) { fail :not_there(phrase.full_text()) }
+    check_present(anchor, context)
+  }
+
+  prove stand_for(anchors, place.anchors, :anchor, context)
+  check_place_lists(place.anchors, anchors, context)
+}
+
+// Fails unless there are as many things as the phrase asks for. It doesn't matter which are meant.
+fn check_present(phrase: Phrase, context: Context) fails Problem {
+  claim if succeeds {
+    any id: Text { describes(phrase, id, context.scene, context.focus) }
+  }
+
+  var groups: List<Set<Text>> = [lookup.require_matches(phrase, context)], unasked = List<Doubt>()
+  _ = resolve_list([phrase], edit groups, context, edit unasked)
+}
