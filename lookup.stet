@@ -136,7 +136,7 @@ pub fn add_holders(edit found: Set<Text>, ids: Set<Text>, place: Place, scene: S
   }
 }
 
-spec fn has_holders(held: Set<Text>, ids: Set<Text>, place: Place, scene: Scene) -> Bool {
+pub spec fn has_holders(held: Set<Text>, ids: Set<Text>, place: Place, scene: Scene) -> Bool {
   every id in ids {
     if scene.entries.get(id) is some(entry) {
       every location in entry.locations {

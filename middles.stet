@@ -91,7 +91,7 @@ fn has_suitable_middle(list: [Phrase], traits: Traits, context: Context) -> Bool
 }
 
 fn is_suitable_middle(place: Place, at: Int, traits: Traits, context: Context) -> Bool {
-  place.may_be_empty(at)
+  place.is_middle(at)
     and lookup.matching(place.anchors[at], context)
       .any(id => not context.scene.is_unsuitable(id, traits))
 }

@@ -46,8 +46,10 @@ pub data Place { said: Text, relations: List<Relation>, anchors: List<Phrase> }
 
 pub fn Place.with_anchors(self, take anchors: List<Phrase>) -> Place { Place { ..self, anchors } }
 
-// Only the first and last anchors have to hold what the place describes.
-pub fn Place.may_be_empty(self, anchor_at: Int) -> Bool { 0 < anchor_at < @anchors.size - 1 }
+// A middle place is an anchor between the first and the last of a list. Unlike those, it needn't
+// hold any of what the place describes.
+pub fn Place.is_middle(self, anchor_at: Int) -> Bool { 0 < anchor_at < @anchors.size - 1 }
+pub fn Place.has_middle(self) -> Bool { @anchors.size > 2 }
 
 // Where a phrase stands. An answer or an exception picks from things that are already known, so it
 // can be shorter than a phrase that stands alone.

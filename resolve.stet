@@ -132,24 +132,15 @@ fn gather(
     groups.push(matches)
   }
 
-  if scope is :sparing(_) and included.any(may_pass_scenery) {
-    narrow_past_scenery(included, edit groups, context, edit doubts)
-    return groups
-  }
-
-  narrow_by_places(included, edit groups, context, edit doubts)
-  prove if doubts.size == old doubts.size and scope is :sparing(_) {
+  filler = filler_for(included, scope)
+  narrow_by_places(included, edit groups, context, edit doubts, filler)
+  prove if doubts.size == old doubts.size and scope is :sparing(_) and filler == :anything {
     rules.are_places_settled(included, context)
   } by {
     places_are_settled(included, groups, context)
   }
 
   groups
-}
-
-// In "everything in the kitchen, the garage and the hall", the garage may hold only scenery.
-fn may_pass_scenery(phrase: Phrase) -> Bool {
-  phrase.is_everything() and phrase.places.any(place => place.anchors.size > 2)
 }
 
 pub fn without_scenery(list: [Phrase], groups: [Set<Text>], scene: Scene) -> List<Set<Text>> {

@@ -1,6 +1,17 @@
 // Decides which things a phrase's places mean, and checks its lists of places.
 part of resolve
 
+// What a middle place has to hold before it's asked about. In "everything in the kitchen, the
+// garage and the hall", it doesn't matter which garage is meant if they only hold scenery.
+type Filler = anything | more_than_scenery
+
+fn filler_for(included: [Phrase], scope: Scope) -> Filler {
+  is_everything_in_middle = included.any(
+    phrase => phrase.is_everything() and phrase.places.any(place => place.has_middle())
+  )
+  if scope is :sparing(_) and is_everything_in_middle { :more_than_scenery } else { :anything }
+}
+
 // Settles which table "on the table" means, and keeps the matches that are on that one. A place
 // that phrases share is settled once, so that "the cups and plates on the table" has one table.
 fn narrow_by_places(
@@ -8,13 +19,21 @@ fn narrow_by_places(
   edit groups: List<Set<Text>>,
   context: Context,
   edit doubts: List<Doubt>,
+  filler: Filler = :anything,
 ) fails Problem {
   require groups.size == list.size
   proved require are_matches(groups, list, context)
   claim adds_doubts(doubts, old doubts, list, context)
   claim if succeeds { are_still_filled(groups, old groups) }
   claim if succeeds { are_narrowed(groups, old groups, list, context) }
-  claim if succeeds and doubts.size == old doubts.size { are_placed_alike(groups, list, context) }
+  claim if succeeds and doubts.size == old doubts.size {
+    match filler {
+      :anything => are_placed_alike(groups, list, context)
+      :more_than_scenery => if have_all_fitting(old groups, list, context) {
+        rules.are_places_settled(list, context)
+      }
+    }
+  }
 
   places = places_of(list)
   for done, place in places {
@@ -22,45 +41,17 @@ fn narrow_by_places(
     invariant are_still_filled(groups, old groups)
     invariant are_narrowed_by(places, done, groups, old groups, list, context)
     invariant if doubts.size == old doubts.size {
-      every earlier in 0..done { is_placed_alike(places[earlier], groups, list, context) }
+      every earlier in 0..done {
+        match filler {
+          :anything => is_placed_alike(places[earlier], groups, list, context)
+          :more_than_scenery => if have_all_fitting(old groups, list, context) {
+            rules.is_place_settled(places[earlier], list, context)
+          }
+        }
+      }
     }
 
-    narrow_by_place(list, edit groups, place, context, edit doubts)
-  }
-}
-
-// Like `narrow_by_places`, but scenery has no say in what's asked about the middle of a list. It
-// stays in its group all the same, since it can be excepted.
-fn narrow_past_scenery(
-  list: [Phrase],
-  edit groups: List<Set<Text>>,
-  context: Context,
-  edit doubts: List<Doubt>,
-) fails Problem {
-  require groups.size == list.size
-  proved require are_matches(groups, list, context) and have_all_fitting(groups, list, context)
-  claim adds_doubts(doubts, old doubts, list, context)
-  claim if succeeds { are_narrowed(groups, old groups, list, context) }
-  claim if succeeds and doubts.size == old doubts.size { rules.are_places_settled(list, context) }
-
-  var unasked = List<Doubt>()
-  places = places_of(list)
-  for done, place in places {
-    invariant adds_doubts(doubts, old doubts, list, context)
-    invariant are_narrowed_by(places, done, groups, old groups, list, context)
-    invariant if doubts.size == old doubts.size {
-      every earlier in 0..done { rules.is_place_settled(places[earlier], list, context) }
-    }
-
-    held = lookup.holders(list, groups, place, context.scene)
-    counted =
-      lookup.holders(list, without_scenery(list, groups, context.scene), place, context.scene)
-    _ = resolve_anchors(place, held, counted, context, edit doubts)
-    prove if doubts.size == old doubts.size { rules.is_place_settled(place, list, context) } by {
-      place_is_settled(place, list, held, counted, context)
-    }
-
-    narrow_by_place(list, edit groups, place, context, edit unasked)
+    narrow_by_place(list, edit groups, place, context, edit doubts, filler)
   }
 }
 
@@ -70,6 +61,7 @@ fn narrow_by_place(
   place: Place,
   context: Context,
   edit doubts: List<Doubt>,
+  filler: Filler,
 ) fails Problem {
   require groups.size == list.size
   proved require are_matches(groups, list, context)
@@ -86,7 +78,12 @@ fn narrow_by_place(
   }
 
   claim if succeeds and doubts.size == old doubts.size {
-    is_placed_alike(place, groups, list, context)
+    match filler {
+      :anything => is_placed_alike(place, groups, list, context)
+      :more_than_scenery => if have_all_fitting(old groups, list, context) {
+        rules.is_place_settled(place, list, context)
+      }
+    }
   }
 
   held = lookup.holders(list, groups, place, context.scene)
@@ -99,7 +96,11 @@ fn narrow_by_place(
   }
 
   if held.is_empty() { return }
-  meant = resolve_anchors(place, held, held, context, edit doubts)
+  meant = match filler {
+    :anything => resolve_anchors(place, held, held, context, edit doubts)
+    :more_than_scenery => resolve_past_scenery(place, held, list, groups, context, edit doubts)
+  }
+
   prove every at, phrase in list {
     if phrase.places.has(place) {
       every id in groups[at] {
@@ -183,8 +184,45 @@ fn check_shared_place(
   if common.is_empty() { fail :not_there(texts.join(" and ")) }
 }
 
+// Returns what a place's anchors mean, where scenery has no say in what's asked about a middle
+// place. One that only holds scenery is meant all the same, since that can be excepted.
+fn resolve_past_scenery(
+  place: Place,
+  held: Set<Text>,
+  list: [Phrase],
+  groups: [Set<Text>],
+  context: Context,
+  edit doubts: List<Doubt>,
+) -> Set<Text> fails Problem {
+  require groups.size == list.size
+  proved require every at, phrase in list {
+    if phrase.places.has(place) { lookup.has_holders(held, groups[at], place, context.scene) }
+  }
+
+  claim adds_doubts(doubts, old doubts, place.anchors, context)
+  claim if succeeds {
+    every id in held { result.has(id) == any_means(place.anchors, id, context) }
+  }
+
+  claim if succeeds and doubts.size == old doubts.size and have_all_fitting(groups, list, context) {
+    rules.is_place_settled(place, list, context)
+  }
+
+  scene = context.scene
+  held_between = lookup.holders(list, without_scenery(list, groups, scene), place, scene)
+  _ = resolve_anchors(place, held, held_between, context, edit doubts)
+  prove if doubts.size == old doubts.size and have_all_fitting(groups, list, context) {
+    rules.is_place_settled(place, list, context)
+  } by {
+    place_is_settled(place, list, held, held_between, context)
+  }
+
+  var unasked = List<Doubt>()
+  resolve_anchors(place, held, held, context, edit unasked)
+}
+
 // Returns what a place's anchors mean, where `held` is all that holds one of the things in
-// question. For an anchor in the middle of a list, only those in `held_between` count.
+// question. For a middle place, only those in `held_between` count.
 fn resolve_anchors(
   place: Place,
   held: Set<Text>,
@@ -220,8 +258,8 @@ fn resolve_anchors(
 
     // "The box" in "the key in the box" isn't an empty one, but one of "the two boxes" may be. If
     // they all are, in the middle of a list, there's nothing to ask.
-    filled = if place.may_be_empty(done) { held_between } else { held }
-    is_idle = place.may_be_empty(done) and not candidates.has_any(filled)
+    filled = if place.is_middle(done) { held_between } else { held }
+    is_idle = place.is_middle(done) and not candidates.has_any(filled)
     if anchor.quantity is not :exactly(_) or is_idle { candidates.retain_all(filled) }
     groups.push(candidates)
   }
@@ -273,12 +311,12 @@ fn check_place(place: Place, phrase: Phrase, list: [Phrase], groups: [Set<Text>]
     invariant every done in 0..at {
       any holder: Text {
         describes(place.anchors[done], holder, context.scene, context.focus)
-          and (place.may_be_empty(done) or held.has(holder))
+          and (place.is_middle(done) or held.has(holder))
       }
     }
 
     if anchors[at].has_any(held) { continue }
-    if not place.may_be_empty(at) { fail :not_there(phrase.full_text()) }
+    if not place.is_middle(at) { fail :not_there(phrase.full_text()) }
     check_present(anchor, context)
   }
 

@@ -119,7 +119,7 @@ spec fn is_counted(
   context: Context,
 ) -> Bool {
   anchor = place.anchors.get(at) else return false
-  if not place.may_be_empty(at) { return held.has(id) or anchor.quantity is :exactly(_) }
+  if not place.is_middle(at) { return held.has(id) or anchor.quantity is :exactly(_) }
   held_between.has(id)
     or (anchor.quantity is :exactly(_)
       and any other in held_between { describes(anchor, other, context.scene, context.focus) })
@@ -432,7 +432,7 @@ proof fn anchors_are_settled(
 
   is_between = held_between.has(a) and held_between.has(b)
   prove every at, anchor in place.anchors {
-    if (is_between or not place.may_be_empty(at))
+    if (is_between or not place.is_middle(at))
         and rules.fits(anchor, a, context)
         and rules.fits(anchor, b, context) {
       rules.is_anchor_settled(anchor, a, b, context)
