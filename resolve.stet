@@ -96,6 +96,14 @@ pub fn resolve(
   meant
 }
 
+// Runs a step for its things or its problem, and drops its doubts. That's for looking ahead or
+// checking, where a phrase that's in doubt stands for all that it might mean. A doubt that matters
+// is raised once, when its phrase is resolved in its turn.
+inline fn without_asking<T>(step: fn(edit List<Doubt>) -> T fails Problem) -> T fails Problem {
+  var unasked = List<Doubt>()
+  step(edit unasked)
+}
+
 // Returns the things that fit each phrase.
 fn gather(
   included: [Phrase],
@@ -182,12 +190,11 @@ pub fn do_places_fit(selection: Selection, context: Context) -> Bool {
   claim if result { rules.do_places_fit(selection, context) }
 
   scope = Scope.sparing(Set())
-  var unasked = List<Doubt>()
-  {
-    groups = gather(selection.included, scope, context, edit unasked)
+  _ = without_asking(doubts => {
+    groups = gather(selection.included, scope, context, edit doubts)
     check_included(selection.included, groups, scope, context)
-    _ = resolve_exceptions(selection, union_of(groups), context, edit unasked)
-  } catch _ {
+    resolve_exceptions(selection, union_of(groups), context, edit doubts)
+  }) catch _ {
     return false
   }
 
@@ -197,9 +204,7 @@ pub fn do_places_fit(selection: Selection, context: Context) -> Bool {
 // Returns all that a phrase may mean, as far as the answers have settled it.
 pub fn may_mean(phrase: Phrase, context: Context) -> Set<Text> fails Problem {
   if context.choices.get(phrase.at) is some(chosen) { return chosen }
-  var groups: List<Set<Text>> = [lookup.matching(phrase, context)], unasked = List<Doubt>()
-  narrow_by_places([phrase], edit groups, context, edit unasked)
-  groups[0]
+  in_meant_places(phrase, lookup.matching(phrase, context), context)
 }
 
 fn is_unnamed_scenery(id: Text, phrase: Phrase, scene: Scene) -> Bool {

@@ -136,7 +136,5 @@ fn check_total_in_place(phrase: Phrase, matches: Set<Text>, context: Context) fa
   claim if succeeds { has_total(phrase, matches, context) }
 
   if phrase.total == 0 or matches.is_empty() { return }
-  var groups: List<Set<Text>> = [matches], unasked = List<Doubt>()
-  narrow_by_places([phrase], edit groups, context, edit unasked)
-  check_total(phrase, groups[0], [])
+  check_total(phrase, in_meant_places(phrase, matches, context), [])
 }

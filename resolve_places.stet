@@ -114,6 +114,21 @@ fn narrow_by_place(
   check_shared_place(list, groups, place, meant, context.scene)
 }
 
+// Returns those of a phrase's matches that aren't in places which an answer has passed over.
+fn in_meant_places(phrase: Phrase, take matches: Set<Text>, context: Context) -> Set<Text>
+    fails Problem {
+  proved require every id in matches { describes(phrase, id, context.scene, context.focus) }
+  claim if succeeds {
+    every id: Text {
+      result.has(id) == ((old matches).has(id) and rules.fits(phrase, id, context))
+    }
+  }
+
+  var groups: List<Set<Text>> = [matches]
+  without_asking(doubts => narrow_by_places([phrase], edit groups, context, edit doubts))
+  groups.remove(0)
+}
+
 fn places_of(list: [Phrase]) -> List<Place> {
   claim every place in result {
     any phrase in list { phrase.places.has(place) }
@@ -217,8 +232,7 @@ fn resolve_past_scenery(
     place_is_settled(place, list, held, held_between, context)
   }
 
-  var unasked = List<Doubt>()
-  resolve_anchors(place, held, held, context, edit unasked)
+  without_asking(unasked => resolve_anchors(place, held, held, context, edit unasked))
 }
 
 // Returns what a place's anchors mean, where `held` is all that holds one of the things in
@@ -330,6 +344,6 @@ fn check_present(phrase: Phrase, context: Context) fails Problem {
     any id: Text { describes(phrase, id, context.scene, context.focus) }
   }
 
-  var groups: List<Set<Text>> = [lookup.require_matches(phrase, context)], unasked = List<Doubt>()
-  _ = resolve_list([phrase], edit groups, context, edit unasked)
+  var groups: List<Set<Text>> = [lookup.require_matches(phrase, context)]
+  _ = without_asking(doubts => resolve_list([phrase], edit groups, context, edit doubts))
 }
