@@ -128,7 +128,7 @@ pub fn decide(readings: [Reading], were_shown: Bool, scene: Scene, focus: Focus)
   if meanings.size > 1 { return :ask(:which_meaning(meanings)) }
   if not were_shown {
     fitting = if meanings.is_empty() { unfinished } else { meanings[0].readings }
-    if middles.in_each(fitting, scene, focus) is some(problem) { fail problem }
+    if middles.passed_over_by_all(fitting, scene, focus) is some(problem) { fail problem }
   }
 
   if meanings.is_empty() and not unfinished.is_empty() { return :ask(ask_for_rest(unfinished)) }

@@ -1,7 +1,7 @@
 // What may be decided from a command's readings, and how an answer may change them. Like
 // rules.stet, none of this is compiled. It does call two of the functions that it judges by. One is
 // `outcomes.work_out`, whose own claims say what its deeds have. The other is
-// `middles.in_reading`, which has no claims, so finding a middle place is only tested.
+// `middles.passed_over_by`, which has no claims, so finding a middle place is only tested.
 part proofs/decisions
 
 import ./decide { Decision, Meaning, Query }
@@ -89,10 +89,10 @@ pub spec fn is_dropped(reading: Reading, readings: [Reading], scene: Scene, focu
 
 // Whether some reading passes over an empty middle place that suits, and each candidate does.
 pub spec fn pass_over_middle(readings: [Reading], scene: Scene, focus: Focus) -> Bool {
-  (any reading in readings { middles.in_reading(reading, scene, focus) is not none })
+  (any reading in readings { middles.passed_over_by(reading, scene, focus) is not none })
     and every reading in readings {
       if is_candidate(reading, readings, scene, focus) {
-        middles.in_reading(reading, scene, focus) is not none
+        middles.passed_over_by(reading, scene, focus) is not none
       }
     }
 }

@@ -48,7 +48,7 @@ pub fn read_answer(reader: Reader, offer: Offer) -> Answer? fails Problem {
     // As with a command, a reading that doesn't fit the things isn't the one that was meant.
     meant = resolve.resolve(selection, scope, context, edit own_doubts) catch _ { continue }
 
-    passed_over = passed_over else middles.in_selection(selection, offer.doubt.traits, context)
+    passed_over = passed_over else middles.passed_over_in(selection, offer.doubt.traits, context)
     meanings.push_unique(meant.ids)
     doubts.append(own_doubts)
   }

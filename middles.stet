@@ -12,49 +12,55 @@ import ./scene { Scene }
 import ./selections { Selection }
 
 // Returns the problem to report, if each of the readings passes over such a place.
-pub fn in_each(readings: [Reading], scene: Scene, focus: Focus) -> Problem? {
+pub fn passed_over_by_all(readings: [Reading], scene: Scene, focus: Focus) -> Problem? {
   claim if result is not none {
-    every reading in readings { in_reading(reading, scene, focus) is not none }
+    every reading in readings { passed_over_by(reading, scene, focus) is not none }
   }
 
   var first: Problem? = none
   for reading in readings {
-    problem = try in_reading(reading, scene, focus)
+    problem = try passed_over_by(reading, scene, focus)
     if first is none { first = problem }
   }
 
   first
 }
 
-pub fn in_reading(reading: Reading, scene: Scene, focus: Focus) -> Problem? {
+// Returns the problem for the first empty middle place of a reading that suits its slot.
+pub fn passed_over_by(reading: Reading, scene: Scene, focus: Focus) -> Problem? {
   for piece in reading.pieces {
     :slot(slot) = piece else continue
     context = Context { scene, focus, choices: slot.choices }
-    if in_selection(slot.selection, slot.traits, context) is some(problem) { return problem }
+    if passed_over_in(slot.selection, slot.traits, context) is some(problem) { return problem }
   }
 
   none
 }
 
-pub fn in_selection(selection: Selection, traits: Traits, context: Context) -> Problem? {
+pub fn passed_over_in(selection: Selection, traits: Traits, context: Context) -> Problem? {
   if traits.is_empty() { return none }
-  may_pass_over = has_suitable_middle(selection.included, traits, context)
-    or selection.exceptions.any(list => has_suitable_middle(list, traits, context))
-  if not may_pass_over { return none }
+
+  // This is much quicker than finding what each place holds, and usually settles it.
+  if not selection.any_place(place => has_suitable_middle(place, traits, context)) { return none }
 
   included = selection.included
   groups = included.map(phrase => lookup.matching(phrase, context))
   asked_for = resolve.without_scenery(included, groups, context.scene)
-  if in_list(included, asked_for, traits, context) is some(problem) { return problem }
+  if passed_over_in_list(included, asked_for, traits, context) is some(problem) { return problem }
   whole = resolve.union_of(groups)
   selection.exceptions
-    .filter_map(list => in_list(list, among(whole, list, context), traits, context))
+    .filter_map(list => passed_over_in_list(list, among(whole, list, context), traits, context))
     .first()
 }
 
 // Each phrase of the list has the things that it's about in `groups`.
 // allow(may-not-terminate): each call is for the anchors of a place in the list before it.
-fn in_list(list: [Phrase], groups: [Set<Text>], traits: Traits, context: Context) -> Problem? {
+fn passed_over_in_list(
+  list: [Phrase],
+  groups: [Set<Text>],
+  traits: Traits,
+  context: Context,
+) -> Problem? {
   require groups.size == list.size
 
   for phrase in list {
@@ -67,24 +73,18 @@ fn in_list(list: [Phrase], groups: [Set<Text>], traits: Traits, context: Context
         }
       }
 
-      if in_list(place.anchors, holding, traits, context) is some(problem) { return problem }
+      if passed_over_in_list(place.anchors, holding, traits, context) is some(problem) {
+        return problem
+      }
     }
   }
 
   none
 }
 
-// This is much quicker than finding what each place holds.
-// allow(may-not-terminate): each call is for the anchors of a place in the list before it.
-fn has_suitable_middle(list: [Phrase], traits: Traits, context: Context) -> Bool {
-  for phrase in list {
-    for place in phrase.places {
-      for at in 0..place.anchors.size {
-        if is_suitable_middle(place, at, traits, context) { return true }
-      }
-
-      if has_suitable_middle(place.anchors, traits, context) { return true }
-    }
+fn has_suitable_middle(place: Place, traits: Traits, context: Context) -> Bool {
+  for at in 0..place.anchors.size {
+    if is_suitable_middle(place, at, traits, context) { return true }
   }
 
   false

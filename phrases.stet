@@ -113,6 +113,11 @@ pub fn Phrase.is_only_a_number(self) -> Bool {
 
 pub fn Phrase.is_everything(self) -> Bool { @quantity == :all and @is_nondescript() }
 
+// Whether a place of the phrase, or of a phrase in its places, passes the test.
+pub fn Phrase.any_place(self, test: fn(Place) -> Bool) -> Bool {
+  @places.any(place => test(place) or place.anchors.any(anchor => anchor.any_place(test)))
+}
+
 // Whether a place of the phrase, or of a phrase in its places, has several anchors.
 pub fn Phrase.has_place_list(self) -> Bool {
   claim result == rules.has_place_list(self)
@@ -124,8 +129,11 @@ pub fn Phrase.has_place_list(self) -> Bool {
 
 // Whether it, or a phrase in its places, is a plural whose adjectives are joined by "and".
 pub fn Phrase.has_joined_plural(self) -> Bool {
-  (@quantity == :all and @said.contains(" and ") and not @description.has("and"))
-    or @places.any(place => place.anchors.any(anchor => anchor.has_joined_plural()))
+  @is_joined_plural() or @any_place(place => place.anchors.any(anchor => anchor.is_joined_plural()))
+}
+
+fn Phrase.is_joined_plural(self) -> Bool {
+  @quantity == :all and @said.contains(" and ") and not @description.has("and")
 }
 
 // Adds an offset to the positions of the phrase and of those in its places.

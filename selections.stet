@@ -50,6 +50,11 @@ pub fn Selection.pronoun(self) -> Text? {
 
 fn first_pronoun(list: [Phrase]) -> Text? { list.filter_map(phrase => phrase.pronoun()).first() }
 
+pub fn Selection.any_place(self, test: fn(Place) -> Bool) -> Bool {
+  @included.any(phrase => phrase.any_place(test))
+    or @exceptions.any(list => list.any(phrase => phrase.any_place(test)))
+}
+
 pub fn Selection.has_place_list(self) -> Bool { @phrases().any(phrase => phrase.has_place_list()) }
 
 // Whether it asks for several things, whichever they turn out to be.
