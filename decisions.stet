@@ -4,7 +4,7 @@
 // `middles.passed_over_by`, which has no claims, so finding a middle place is only tested.
 part proofs/decisions
 
-import ./decide { Decision, Meaning, Query }
+import ./decide { Decision, Query }
 import ./middles
 import ./outcomes { Deed, Outcome }
 import ./patterns { Pattern, Role }
@@ -15,6 +15,7 @@ import ./readings { Piece, Reading, Slot }
 import ./resolve { Context, Doubt }
 import ./rules
 import ./scene { Scene }
+import ./sifting { Fitting, Meaning }
 
 // Rule 5 of NOTES.md, with rules 1 to 3 for a deed.
 pub spec fn is_right(decision: Decision, readings: [Reading], scene: Scene, focus: Focus) -> Bool {
@@ -59,6 +60,35 @@ pub spec fn may_ask(query: Query, readings: [Reading], scene: Scene, focus: Focu
   }
 }
 
+// Whether these are the readings that fit, with none left out that's complete.
+pub spec fn is_sifted(fitting: Fitting, readings: [Reading], scene: Scene, focus: Focus) -> Bool {
+  match fitting {
+    :complete(meanings) => not meanings.is_empty()
+      and are_meanings(meanings, readings, scene, focus)
+      and are_permitted(meanings, readings, scene, focus)
+      and every reading in readings {
+        if is_candidate(reading, readings, scene, focus) { is_offered(reading, meanings) }
+      }
+    :unfinished(unfinished) => may_ask(:rest(unfinished), readings, scene, focus)
+  }
+}
+
+// Whether a complete reading permits each of the deeds.
+pub spec fn are_permitted(
+  meanings: [Meaning],
+  readings: [Reading],
+  scene: Scene,
+  focus: Focus,
+) -> Bool {
+  every meaning in meanings {
+    if meaning.outcome is :deed(deed) {
+      any reading in readings {
+        reading.missing.is_empty() and rules.permits(reading, deed, scene, focus)
+      }
+    }
+  }
+}
+
 // Deeds are one action if they differ only in what they skip, and doubts are one question if they
 // differ only in what they don't offer.
 pub spec fn are_alike(a: Outcome, b: Outcome) -> Bool {
@@ -85,6 +115,10 @@ pub spec fn is_candidate(
 
 pub spec fn is_dropped(reading: Reading, readings: [Reading], scene: Scene, focus: Focus) -> Bool {
   may_give_way(reading, readings, scene, focus) or outcomes.work_out(reading, scene, focus) fails _
+}
+
+pub spec fn are_all_dropped(readings: [Reading], scene: Scene, focus: Focus) -> Bool {
+  every reading in readings { is_dropped(reading, readings, scene, focus) }
 }
 
 // Whether some reading passes over an empty middle place that suits, and each candidate does.

@@ -5,6 +5,7 @@ import ./answers
 import ./commands
 import ./decide { Decision, Query }
 import ./decisions
+import ./middles
 import ./outcomes { Deed }
 import ./patterns { Pattern }
 import ./problems { Mention, Problem }
@@ -15,6 +16,7 @@ import ./resolve { Doubt }
 import ./rules
 import ./scene { Scene }
 import ./selections { Reader }
+import ./sifting
 import ./words
 
 // These bound the work that one utterance can cause.
@@ -169,9 +171,22 @@ fn Dialog.interpret(self, take command: List<Reading>, scene: Scene, focus: Focu
   claim if succeeds and result is :act(deed) { rules.are_present(deed, scene) }
   claim if decisions.speak_of_lost(old command, scene, focus) { fails :gone(_) }
 
+  // There's only a problem if no reading fits, or the ones to go by all pass over a middle place.
+  claim if fails {
+    any bound: List<Reading> {
+      decisions.binds(bound, old command, scene, focus)
+        and (decisions.are_all_dropped(bound, scene, focus)
+          or (not @has_shown_readings() and decisions.pass_over_middle(bound, scene, focus)))
+    }
+  }
+
   bound = pronouns.bind(command, scene, focus)
   proof decisions.binding_keeps_the_rest(bound, old command, @patterns, scene, focus)
-  decision = decide.decide(bound, @has_shown_readings(), scene, focus)
+  fitting = sifting.sift(bound, scene, focus)
+
+  // A reading that was spelled out in a question and then chosen does what it said.
+  if not @has_shown_readings() { middles.check(fitting, scene, focus) }
+  decision = decide.decide(fitting)
   prove if rules.all_follow(bound, @patterns) { decisions.is_from(decision, @patterns, scene) } by {
     decisions.keeps_to_patterns(decision, bound, @patterns, scene, focus)
   }

@@ -1,6 +1,7 @@
 // In "turn off the lights in the kitchen, the fan and the hall", the fan fits as a place that has
 // no light in it. But it can be turned off, so it was probably meant as a thing, and mustn't be
 // passed over in silence.
+import ./decisions
 import ./lookup
 import ./patterns { Traits }
 import ./phrases { Phrase, Place }
@@ -10,20 +11,28 @@ import ./readings { Reading }
 import ./resolve { Context }
 import ./scene { Scene }
 import ./selections { Selection }
+import ./sifting { Fitting }
 
-// Returns the problem to report, if each of the readings passes over such a place.
-pub fn passed_over_by_all(readings: [Reading], scene: Scene, focus: Focus) -> Problem? {
-  claim if result is not none {
-    every reading in readings { passed_over_by(reading, scene, focus) is not none }
+// Fails if each reading that fits passes over such a place, unless they're to be asked about.
+pub fn check(fitting: Fitting, scene: Scene, focus: Focus) fails Problem {
+  claim every readings: List<Reading> {
+    if fails and decisions.is_sifted(fitting, readings, scene, focus) {
+      decisions.pass_over_middle(readings, scene, focus)
+    }
+  }
+
+  agreeing = match fitting {
+    :complete(meanings) => if meanings.size > 1 { return } else { meanings[0].readings }
+    :unfinished(unfinished) => unfinished
   }
 
   var first: Problem? = none
-  for reading in readings {
-    problem = try passed_over_by(reading, scene, focus)
+  for reading in agreeing {
+    problem = passed_over_by(reading, scene, focus) else return
     if first is none { first = problem }
   }
 
-  first
+  if first is some(problem) { fail problem }
 }
 
 // Returns the problem for the first empty middle place of a reading that suits its slot.

@@ -1,11 +1,12 @@
 // Puts a query into words.
 import unicode
-import ./decide { Meaning, Query }
+import ./decide { Query }
 import ./decisions
 import ./problems { Mention, Problem, join_list }
 import ./readings { Reading }
 import ./resolve { Doubt }
 import ./scene { Scene }
+import ./sifting { Meaning }
 
 // `id` is the thing that it stands for, unless it's a way to read the command.
 pub data Option { text: Text, id: Text? = none }
