@@ -1,4 +1,5 @@
-// Carries what was last spoken of from one utterance to the next.
+// Carries what was last spoken of, and any open question, from one utterance to the next. It says
+// whether words are a cancel, an answer or a new command.
 part dialog_rules
 
 import ./answers

@@ -43,10 +43,10 @@ Problem is Shown {
   }
 }
 
-fn any_of(things: [Mention]) -> Text { join_list(things.map(thing => thing.text), "or") }
+fn any_of(things: [Mention]) -> Text { join_with_or(things.map(thing => thing.text)) }
 
 // Makes "a, b or c".
-pub fn join_list(items: [Text], conjunction: Str) -> Text {
+pub fn join_with_or(items: [Text]) -> Text {
   if items.size < 2 { return items.join("") }
-  "{items[..items.size - 1].join(", ")} {conjunction} {items[items.size - 1]}"
+  "{items[..items.size - 1].join(", ")} or {items[items.size - 1]}"
 }

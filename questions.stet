@@ -2,7 +2,7 @@
 import unicode
 import ./decide { Query }
 import ./decisions
-import ./problems { Mention, Problem, join_list }
+import ./problems { Mention, Problem, join_with_or }
 import ./readings { Reading }
 import ./resolve { Doubt }
 import ./scene { Scene }
@@ -39,12 +39,12 @@ pub fn word(query: Query, scene: Scene) -> Question {
       options = meaning_options(meanings, scene)
       Question { text: "Do you mean {numbered(options)}?", options }
     }
-    :rest(unfinished) => Question { text: ask_for_rest(unfinished), options: [] }
+    :rest(unfinished) => Question { text: word_rest(unfinished), options: [] }
   }
 }
 
 // Such as "Put the key on what or in what?".
-fn ask_for_rest(unfinished: [Reading]) -> Text {
+fn word_rest(unfinished: [Reading]) -> Text {
   var endings = List<Text>()
   for reading in unfinished {
     var ending = reading.next_words()
@@ -54,11 +54,11 @@ fn ask_for_rest(unfinished: [Reading]) -> Text {
 
   so_far = unfinished[0].full_text()
   initial = unicode.first_graphemes(so_far, 1)
-  "{unicode.upper(initial)}{so_far.trim_prefix(initial)} {join_list(endings, "or")}?"
+  "{unicode.upper(initial)}{so_far.trim_prefix(initial)} {join_with_or(endings)}?"
 }
 
 fn numbered(options: [Option]) -> Text {
-  join_list(List.filled_by(options.size, at => "{at + 1}) {options[at].text}"), "or")
+  join_with_or(List.filled_by(options.size, at => "{at + 1}) {options[at].text}"))
 }
 
 fn thing_options(doubt: Doubt, scene: Scene) -> List<Option> {
