@@ -124,6 +124,7 @@ fn extend_from_exception(opening: Opening, end: Int, edit reader: Reader) -> Lis
 
       continued = starts.map(excepting => followed_by(excepting, rest))
       prove rules.all_continue(continued, starts)
+      prove rules.all_continue(continued, [reading])
       found.append(continued)
       reader.check_count(found.size)
     }

@@ -110,6 +110,10 @@ fn narrow_by_place(
     }
   }
 
+  prove if doubts.size == old doubts.size and filler == :anything {
+    is_placed_alike(place, groups, list, context)
+  }
+
   keep_placed(list, edit groups, place, meant, context.scene)
   check_shared_place(list, groups, place, meant, context.scene)
 }

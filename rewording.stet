@@ -65,6 +65,14 @@ pub fn with_late_exception(
 
 // The last exception may say what the included things are, and where they come from.
 fn apply_exception(take selection: Selection, scene: Scene) -> Selection? {
+  claim if result is some(applied) {
+    rules.keeps_phrases(applied.included, (old selection).included)
+      and applied.exceptions.size == (old selection).exceptions.size
+      and every at in 0..applied.exceptions.size - 1 {
+        applied.exceptions[at] == (old selection).exceptions[at]
+      }
+  }
+
   sources.move_to_included(try all_but.narrow(selection, scene))
 }
 
