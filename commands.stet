@@ -120,8 +120,6 @@ fn extend_from_exception(opening: Opening, end: Int, edit reader: Reader) -> Lis
       .map(selection => with_late_exception(reading, selection))
     prove rules.all_continue(starts, [reading])
     for rest in rests {
-      invariant rules.all_continue(found, [reading])
-
       continued = starts.map(excepting => followed_by(excepting, rest))
       prove rules.all_continue(continued, starts)
       prove rules.all_continue(continued, [reading])
