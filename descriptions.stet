@@ -15,7 +15,7 @@ import ./selections { Reader, Selection }
 // One way to read an answer. Each phrase that's an option's number has that option as its choice.
 data AnswerReading { selection: Selection, choices: Choices }
 
-// Returns none if the words fit none of the options that are offer.left.
+// Returns none if the words fit none of the options that are left.
 pub fn read_answer(reader: Reader, offer: Offer) -> Answer? fails Problem {
   claim if succeeds and result is some(:chosen(ids) | :narrowed(ids)) {
     every id in ids { offer.left.has(id) }
@@ -53,9 +53,9 @@ pub fn read_answer(reader: Reader, offer: Offer) -> Answer? fails Problem {
     doubts.append(own_doubts)
   }
 
-  first = try meanings.first()
+  if meanings.is_empty() { return none }
   if meanings.size == 1 and passed_over is some(problem) { fail problem }
-  if meanings.size == 1 and doubts.is_empty() { return :chosen(first) }
+  if meanings.size == 1 and doubts.is_empty() { return :chosen(meanings.remove(0)) }
   :narrowed(offer.left.filter(id => meanings.any(ids => ids.has(id))))
 }
 

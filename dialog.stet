@@ -13,7 +13,6 @@ import ./problems { Mention, Problem }
 import ./pronouns { Focus }
 import ./questions { Question }
 import ./readings { Reading }
-import ./resolve { Doubt }
 import ./rules
 import ./scene { Scene }
 import ./selections { Reader }

@@ -5,7 +5,6 @@ import ./all_but
 import ./lookup
 import ./phrases { Phrase, Place, Setting }
 import ./problems { Problem }
-import ./resolve
 import ./rewording
 import ./rules
 import ./scene { Scene }

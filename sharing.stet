@@ -8,6 +8,7 @@ import ./scene { Scene }
 import ./selections { Reader }
 import ./those
 
+// In "the red and blue boxes", "the red" takes its noun from the item after it.
 pub fn with_shared_nouns(list: [Phrase], reader: Reader) -> List<List<Phrase>> {
   claim if succeeds {
     every other in result { other.size == list.size }
